@@ -1,0 +1,60 @@
+// Whether a direction in the sky can be seen from a site.
+import ./scenario { Azimuth, Degrees, Obstacle }
+
+// Returns how far one turns clockwise to get from one azimuth to another.
+spec fn clockwise_turn(start: Azimuth, end: Azimuth) -> Int {
+  if start <= end { end.units - start.units } else { end.units - start.units + 36_000 }
+}
+
+// An obstacle includes both of its edges, and may run through north.
+fn spans(obstacle: Obstacle, azimuth: Azimuth) -> Bool {
+  claim if 0 < azimuth < 360 {
+    result
+      == (clockwise_turn(obstacle.from_azimuth, azimuth)
+        <= clockwise_turn(obstacle.from_azimuth, obstacle.to_azimuth))
+  }
+
+  // North is both 0 and 360, and is hidden whichever way it's written.
+  claim if azimuth == 0 or azimuth == 360 {
+    result
+      == (obstacle.from_azimuth == 0
+        or obstacle.to_azimuth == 360
+        or obstacle.from_azimuth > obstacle.to_azimuth
+        or obstacle.from_azimuth == 360
+        or obstacle.to_azimuth == 0)
+  }
+
+  (start, end) = (obstacle.from_azimuth, obstacle.to_azimuth)
+  is_north = azimuth == 0 or azimuth == 360
+  if start > end { return azimuth >= start or azimuth <= end }
+  if is_north { start == 0 or end == 360 } else { start <= azimuth <= end }
+}
+
+// Returns the skyline's elevation at an azimuth: the highest obstacle there, or else the horizon.
+pub fn height(obstacles: [Obstacle], azimuth: Azimuth) -> Degrees {
+  claim result >= 0
+  claim every obstacle in obstacles {
+    if spans(obstacle, azimuth) { result >= obstacle.elevation }
+  }
+
+  claim result == 0
+    or any obstacle in obstacles { spans(obstacle, azimuth) and result == obstacle.elevation }
+
+  var highest: Degrees = 0
+  for obstacle in obstacles {
+    if spans(obstacle, azimuth) { highest = max(highest, obstacle.elevation) }
+  }
+
+  highest
+}
+
+// A direction that only touches the skyline is hidden, so rounding an angle can't bring it into
+// view.
+pub fn is_clear(obstacles: [Obstacle], azimuth: Azimuth, elevation: Degrees) -> Bool {
+  claim result
+    == (elevation > 0 and every obstacle in obstacles {
+      if spans(obstacle, azimuth) { elevation > obstacle.elevation }
+    })
+
+  elevation > height(obstacles, azimuth)
+}
