@@ -1,5 +1,5 @@
 // Slow, textbook versions of the vector loops, one site at a time. They share no code with them.
-import ./scenario { Site }
+import ./scenario { Satellite, Site }
 
 pub data Look { azimuth: F64, elevation: F64, distance_km: F64 }
 
@@ -28,4 +28,34 @@ pub fn look(site: Site, satellite_longitude: F64) -> Look {
     elevation: 90.0 - (dot(line, up) / distance_km).clamp(-1.0, 1.0).acos().to_degrees(),
     distance_km,
   }
+}
+
+// ITU-R P.618, section 2.2.1.1, step by step and in its own symbols.
+pub fn rain_loss(site: Site, satellite: Satellite, theta: F64) -> F64 {
+  h = site.rain_height_km - site.altitude_m / 1000.0
+  gamma = satellite.rain_k * site.rain_mm_h.pow(satellite.rain_alpha)
+  if h <= 0.0 or gamma == 0.0 { return 0.0 }
+
+  (sin, cos) = (theta.to_radians().sin(), theta.to_radians().cos())
+  (f, phi) = (satellite.frequency_ghz, site.latitude.abs())
+  l_s = if theta >= 5.0 { h / sin } else { 2.0 * h / ((sin * sin + 2.0 * h / 8500.0).sqrt() + sin) }
+  l_g = l_s * cos
+  r = 1.0 / (1.0 + 0.78 * (l_g * gamma / f).sqrt() - 0.38 * (1.0 - (-2.0 * l_g).exp()))
+  zeta = (h / (l_g * r)).atan().to_degrees()
+  l_r = if zeta > theta { l_g * r / cos } else { h / sin }
+  chi = if phi < 36.0 { 36.0 - phi } else { 0.0 }
+  inner = 31.0 * (1.0 - (-theta / (1.0 + chi)).exp()) * (l_r * gamma).sqrt() / (f * f) - 0.45
+  a = gamma * l_r / (1.0 + sin.sqrt() * inner)
+  if a == 0.0 { return 0.0 }
+
+  p = 100.0 - site.availability_percent
+  beta = if p >= 1.0 or phi >= 36.0 {
+    0.0
+  } else if theta >= 25.0 {
+    -0.005 * (phi - 36.0)
+  } else {
+    -0.005 * (phi - 36.0) + 1.8 - 4.25 * sin
+  }
+
+  a * (p / 0.01).pow(-(0.655 + 0.033 * p.ln() - 0.045 * a.ln() - beta * (1.0 - p) * sin))
 }

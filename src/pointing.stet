@@ -50,6 +50,7 @@ pub data Sightings {
   azimuth: List<F64>,    // From 0 to 360.
   elevation: List<F64>,  // Negative below the horizon.
   sin_elevation: List<F64>,
+  cos_elevation: List<F64>,  // Working this out from the sine would lose it near the zenith.
   distance_km: List<F64>,
 }
 
@@ -59,7 +60,8 @@ pub simd fn Positions.sight(self, satellite_longitude: Longitude) -> Sightings {
   orbit_y = orbit_radius_km * satellite_longitude.to_radians().sin()
 
   blank = List.filled(count, 0.0)
-  var azimuth = blank, elevation = blank, sin_elevation = blank, distance_km = blank
+  var azimuth = blank, elevation = blank, distance_km = blank
+  var sin_elevation = blank, cos_elevation = blank
   for i in 0..count {
     // The line to the satellite, first in the site's meridian and then against its horizon.
     outward = orbit_x * @cos_longitude[i] + orbit_y * @sin_longitude[i] - @from_axis_km[i]
@@ -68,13 +70,14 @@ pub simd fn Positions.sight(self, satellite_longitude: Longitude) -> Sightings {
     up = outward * @cos_latitude[i] - @from_equator_km[i] * @sin_latitude[i]
 
     level_squared = east * east + north * north
-    distance = (level_squared + up * up).sqrt()
+    (level, distance) = (level_squared.sqrt(), (level_squared + up * up).sqrt())
     bearing = east.atan2(north).to_degrees()
     azimuth[i] = if bearing < 0.0 { bearing + 360.0 } else { bearing }
-    elevation[i] = up.atan2(level_squared.sqrt()).to_degrees()
+    elevation[i] = up.atan2(level).to_degrees()
     sin_elevation[i] = up / distance
+    cos_elevation[i] = level / distance
     distance_km[i] = distance
   }
 
-  Sightings { azimuth, elevation, sin_elevation, distance_km }
+  Sightings { azimuth, elevation, sin_elevation, cos_elevation, distance_km }
 }

@@ -34,6 +34,7 @@ test "the vector loop agrees with the plain version" (sites: List<Site>, satelli
     expect seen.distance_km[i].is_near(expected.distance_km, 1e-6)
     expect seen.elevation[i].is_near(expected.elevation, 1e-5)
     expect seen.sin_elevation[i].is_near(expected.elevation.to_radians().sin(), 1e-9)
+    expect seen.cos_elevation[i].is_near(expected.elevation.to_radians().cos(), 1e-7)
     expect 0.0 <= seen.azimuth[i] <= 360.0
 
     // Straight up or down, there's no azimuth to compare.

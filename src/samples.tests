@@ -1,6 +1,17 @@
 // Ordinary values, for a test to change the fields that it's about.
-import ./scenario { Site }
+import ./scenario { Satellite, Site }
 
 pub fn site() -> Site {
-  Site { latitude: -18.14, longitude: 178.44, altitude_m: 10.0 }
+  Site {
+    latitude: -18.14,
+    longitude: 178.44,
+    altitude_m: 10.0,
+    rain_mm_h: 100.0,
+    rain_height_km: 5.0,
+    availability_percent: 99.5,
+  }
+}
+
+pub fn satellite() -> Satellite {
+  Satellite { longitude: 170.0, frequency_ghz: 12.0, rain_k: 0.024, rain_alpha: 1.15 }
 }

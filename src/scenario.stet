@@ -18,7 +18,30 @@ pub type SkylineHeight = Degrees where 0 <= it <= 90, "must be from 0 to 90"
 // other.
 pub data Obstacle { from_azimuth: Azimuth, to_azimuth: Azimuth, elevation: SkylineHeight }
 
-pub data Site { latitude: Latitude, longitude: Longitude, altitude_m: Altitude }
+pub type RainRate = F64 where 0.0 <= it <= 1000.0, "must be from 0 to 1000"
+pub type RainHeight = F64 where 0.0 <= it <= 20.0, "must be from 0 to 20"
+
+// The rain model only covers this range.
+pub type Availability = F64 where 95.0 <= it <= 99.999, "must be from 95 to 99.999"
+
+pub data Site {
+  latitude: Latitude,
+  longitude: Longitude,
+  altitude_m: Altitude,
+  rain_mm_h: RainRate,                 // Exceeded for 0.01% of the year.
+  rain_height_km: RainHeight,          // Above sea level.
+  availability_percent: Availability,  // How much of the year the link has to work.
+}
+
+pub type Frequency = F64 where 1.0 <= it <= 100.0, "must be from 1 to 100"
+pub type RainCoefficient = F64 where 0.0 < it <= 2.0, "must be above 0 and at most 2"
 
 // A geostationary satellite.
-pub data Satellite { longitude: Longitude }
+pub data Satellite {
+  longitude: Longitude,
+  frequency_ghz: Frequency,
+
+  // Rain of R mm/h costs k * R ^ alpha dB for each kilometer.
+  rain_k: RainCoefficient,
+  rain_alpha: RainCoefficient,
+}
