@@ -1,5 +1,6 @@
 // Slow, textbook versions of the vector loops, one site at a time. They share no code with them.
-import ./scenario { Satellite, Site }
+import math { pi }
+import ./scenario { Dish, Satellite, Site }
 
 pub data Look { azimuth: F64, elevation: F64, distance_km: F64 }
 
@@ -58,4 +59,23 @@ pub fn rain_loss(site: Site, satellite: Satellite, theta: F64) -> F64 {
   }
 
   a * (p / 0.01).pow(-(0.655 + 0.033 * p.ln() - 0.045 * a.ln() - beta * (1.0 - p) * sin))
+}
+
+fn ratio(decibels: F64) -> F64 { 10.0.pow(decibels / 10.0) }
+
+// Follows the carrier in watts and meters, where the real code adds up decibels.
+pub fn spare_db(site: Site, satellite: Satellite, dish: Dish, seen: Look) -> F64 {
+  sin = seen.elevation.to_radians().sin()
+  air_masses = 2.0 / ((sin * sin + 2.0 * 6.0 / 8500.0).sqrt() + sin)
+  zenith_masses = 2.0 / ((1.0 + 2.0 * 6.0 / 8500.0).sqrt() + 1.0)
+  absorbed_db =
+    satellite.air_loss_db * air_masses / zenith_masses + rain_loss(site, satellite, seen.elevation)
+
+  watts_per_square_meter = ratio(satellite.eirp_dbw) / (4.0 * pi * (seen.distance_km * 1e3).powi(2))
+  area = dish.efficiency * pi * (F64(dish.diameter_m) / 2.0).powi(2)
+  kelvins = dish.noise_k + 275.0 * (1.0 - ratio(-absorbed_db))
+  noise_watts = 1.380649e-23 * kelvins * satellite.carrier_mhz * 1e6
+  10.0 * (watts_per_square_meter * area / noise_watts).log10()
+    - absorbed_db
+    - satellite.required_cn_db
 }

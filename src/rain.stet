@@ -65,6 +65,7 @@ pub simd fn Climates.losses(self, satellite: Satellite, seen: Sightings) -> List
   for i in 0..losses.size {
     elevation = max(seen.elevation[i], 0.0)
     sine = sine_above_horizon(seen.sin_elevation[i])
+    cosine = if elevation > 0.0 { seen.cos_elevation[i] } else { 1.0 }
     tropics = @into_tropics[i]
     loss_per_km = satellite.rain_k * (satellite.rain_alpha * @ln_rain_rate[i]).exp()
     reference = reference_loss(
@@ -74,7 +75,7 @@ pub simd fn Climates.losses(self, satellite: Satellite, seen: Sightings) -> List
       satellite.frequency_ghz,
       elevation,
       sine,
-      seen.cos_elevation[i],
+      cosine,
     )
 
     // Step 10 scales that to the share of the year for which the site may be cut off.

@@ -1,5 +1,5 @@
 // Ordinary values, for a test to change the fields that it's about.
-import ./scenario { Satellite, Site }
+import ./scenario { Dish, Satellite, Site }
 
 pub fn site() -> Site {
   Site {
@@ -13,5 +13,16 @@ pub fn site() -> Site {
 }
 
 pub fn satellite() -> Satellite {
-  Satellite { longitude: 170.0, frequency_ghz: 12.0, rain_k: 0.024, rain_alpha: 1.15 }
+  Satellite {
+    longitude: 170.0,
+    frequency_ghz: 12.0,
+    eirp_dbw: 48.0,
+    carrier_mhz: 30.0,
+    required_cn_db: 5.0,
+    air_loss_db: 0.1,
+    rain_k: 0.024,
+    rain_alpha: 1.15,
+  }
 }
+
+pub fn dish() -> Dish { Dish { diameter_m: 1.2, efficiency: 0.65, noise_k: 100.0 } }

@@ -34,14 +34,32 @@ pub data Site {
 }
 
 pub type Frequency = F64 where 1.0 <= it <= 100.0, "must be from 1 to 100"
+pub type CarrierWidth = F64 where 0.001 <= it <= 10_000.0, "must be from 0.001 to 10000"
+pub type Level = F64 where -100.0 <= it <= 100.0, "must be from -100 to 100"
+pub type Loss = F64 where 0.0 <= it <= 100.0, "must be from 0 to 100"
 pub type RainCoefficient = F64 where 0.0 < it <= 2.0, "must be above 0 and at most 2"
 
 // A geostationary satellite.
 pub data Satellite {
   longitude: Longitude,
   frequency_ghz: Frequency,
+  eirp_dbw: Level,  // The carrier's power toward the sites.
+  carrier_mhz: CarrierWidth,
+  required_cn_db: Level,  // The carrier-to-noise ratio that a modem needs.
+  air_loss_db: Loss,      // Through clear air, straight up.
 
   // Rain of R mm/h costs k * R ^ alpha dB for each kilometer.
   rain_k: RainCoefficient,
   rain_alpha: RainCoefficient,
+}
+
+pub type Meters = Decimal(2)
+pub type Diameter = Meters where 0 < it <= 100, "must be above 0 and at most 100"
+pub type Efficiency = F64 where 0.01 <= it <= 1.0, "must be from 0.01 to 1"
+pub type NoiseTemperature = F64 where 1.0 <= it <= 100_000.0, "must be from 1 to 100000"
+
+pub data Dish {
+  diameter_m: Diameter,
+  efficiency: Efficiency,
+  noise_k: NoiseTemperature,  // Of the dish and its receiver, without the sky.
 }
