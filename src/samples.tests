@@ -9,6 +9,7 @@ pub fn site() -> Site {
     rain_mm_h: 100.0,
     rain_height_km: 5.0,
     availability_percent: 99.5,
+    margin_db: 1,
   }
 }
 

@@ -24,6 +24,8 @@ pub type RainHeight = F64 where 0.0 <= it <= 20.0, "must be from 0 to 20"
 // The rain model only covers this range.
 pub type Availability = F64 where 95.0 <= it <= 99.999, "must be from 95 to 99.999"
 
+pub type Margin = Decibels where 0 <= it <= 100, "must be from 0 to 100"
+
 pub data Site {
   latitude: Latitude,
   longitude: Longitude,
@@ -31,6 +33,8 @@ pub data Site {
   rain_mm_h: RainRate,                 // Exceeded for 0.01% of the year.
   rain_height_km: RainHeight,          // Above sea level.
   availability_percent: Availability,  // How much of the year the link has to work.
+  margin_db: Margin,                   // The spare signal that it needs even then.
+  obstacles: List<Obstacle> = [],
 }
 
 pub type Frequency = F64 where 1.0 <= it <= 100.0, "must be from 1 to 100"
@@ -63,3 +67,6 @@ pub data Dish {
   efficiency: Efficiency,
   noise_k: NoiseTemperature,  // Of the dish and its receiver, without the sky.
 }
+
+// Elsewhere, a site, a satellite or a dish is known by its position in these lists.
+pub data Scenario { sites: List<Site>, satellites: List<Satellite>, dishes: List<Dish> }

@@ -7,7 +7,7 @@ spec fn clockwise_turn(start: Azimuth, end: Azimuth) -> Int {
 }
 
 // An obstacle includes both of its edges, and may run through north.
-fn spans(obstacle: Obstacle, azimuth: Azimuth) -> Bool {
+pub fn spans(obstacle: Obstacle, azimuth: Azimuth) -> Bool {
   claim if 0 < azimuth < 360 {
     result
       == (clockwise_turn(obstacle.from_azimuth, azimuth)

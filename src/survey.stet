@@ -1,0 +1,117 @@
+// Every site's angles and spare signal for every satellite and dish, and which dish each link
+// needs.
+import parallel
+import ./pointing { Positions }
+import ./rain { Climates }
+import ./scenario { Azimuth, Decibels, Degrees, Dish, Satellite, Scenario }
+import ./signal { Arrivals }
+import ./skyline
+
+// One satellite from one site. The angles are the ones on the card, which the skyline is held to.
+pub data Look { azimuth: Azimuth, elevation: Degrees, distance_km: F64, rain_db: F64 }
+
+// One satellite from all the sites.
+type View {
+  looks: List<Look>,
+  spare_hundredths: List<List<i32>>,  // By dish, and then by site.
+}
+
+fn nearest_hundredth(angle: F64) -> Degrees {
+  Degrees.units((angle * 100.0).round().to_int() else panic("an angle is finite"))
+}
+
+fn View.new(
+  positions: Positions,
+  climates: Climates,
+  satellite: Satellite,
+  dishes: [Dish],
+) -> View {
+  seen = positions.sight(satellite.longitude)
+  rain_db = climates.losses(satellite, seen)
+  arrivals = Arrivals(satellite, seen, rain_db)
+  looks = List.filled_by(rain_db.size, site => Look {
+    azimuth: nearest_hundredth(seen.azimuth[site]) % 360,
+    elevation: nearest_hundredth(seen.elevation[site]),
+    distance_km: seen.distance_km[site],
+    rain_db: rain_db[site],
+  })
+
+  View { looks, spare_hundredths: dishes.map(dish => arrivals.spare_hundredths(satellite, dish)) }
+}
+
+pub type Survey { pub readonly scenario: Scenario, views: List<View> }
+  where views.size == scenario.satellites.size,
+    every view in views {
+      view.looks.size == scenario.sites.size
+        and view.spare_hundredths.size == scenario.dishes.size
+        and every column in view.spare_hundredths { column.size == scenario.sites.size }
+    }
+
+pub fn Survey.new(take scenario: Scenario) -> Survey {
+  claim identical(result.scenario, old scenario)
+
+  (positions, climates) = (Positions(scenario.sites), Climates(scenario.sites))
+  views =
+    parallel.map(scenario.satellites, each => View(positions, climates, each, scenario.dishes))
+  Survey { scenario, views }
+}
+
+pub fn Survey.look(self, site: Size, satellite: Size) -> Look { @views[satellite].looks[site] }
+
+// Returns the signal that's left in rain, beyond what a modem needs. It means nothing for a
+// satellite that's below the horizon.
+pub fn Survey.spare(self, site: Size, satellite: Size, dish: Size) -> Decibels {
+  Decibels.units(@views[satellite].spare_hundredths[dish][site])
+}
+
+pub spec fn Survey.is_above_skyline(self, site: Size, satellite: Size) -> Bool {
+  look = @look(site, satellite)
+  look.elevation > 0 and every obstacle in @scenario.sites[site].obstacles {
+    if skyline.spans(obstacle, look.azimuth) { look.elevation > obstacle.elevation }
+  }
+}
+
+pub spec fn Survey.meets_margin(self, site: Size, satellite: Size, dish: Size) -> Bool {
+  @spare(site, satellite, dish) >= @scenario.sites[site].margin_db
+}
+
+pub spec fn Survey.is_smallest_that_works(self, site: Size, satellite: Size, dish: Size) -> Bool {
+  dish < @scenario.dishes.size
+    and @meets_margin(site, satellite, dish)
+    and every other in 0..@scenario.dishes.size {
+      if @meets_margin(site, satellite, other) {
+        @scenario.dishes[dish].diameter_m <= @scenario.dishes[other].diameter_m
+      }
+    }
+}
+
+// Whether a site can use a satellite, leaving capacity aside.
+pub type Fit = hidden | too_weak | dish(Size)
+
+// A larger dish may be noisier or less efficient, so this tries them all. Of two that are the same
+// size, it takes the one that's listed first.
+pub fn Survey.fit(self, site: Size, satellite: Size) -> Fit {
+  require site < @scenario.sites.size, satellite < @scenario.satellites.size
+  claim (result is :hidden) == not @is_above_skyline(site, satellite)
+  claim if result is :dish(dish) { @is_smallest_that_works(site, satellite, dish) }
+  claim if result is :too_weak {
+    every dish in 0..@scenario.dishes.size { not @meets_margin(site, satellite, dish) }
+  }
+
+  look = @look(site, satellite)
+  if not skyline.is_clear(@scenario.sites[site].obstacles, look.azimuth, look.elevation) {
+    return :hidden
+  }
+
+  var smallest: Size? = none
+  for dish, listed in @scenario.dishes {
+    if @spare(site, satellite, dish) < @scenario.sites[site].margin_db { continue }
+    if smallest is some(best) and @scenario.dishes[best].diameter_m <= listed.diameter_m {
+      continue
+    }
+
+    smallest = dish
+  }
+
+  if smallest is some(dish) { :dish(dish) } else { :too_weak }
+}
