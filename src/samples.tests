@@ -10,12 +10,14 @@ pub fn site() -> Site {
     rain_height_km: 5.0,
     availability_percent: 99.5,
     margin_db: 1,
+    bandwidth: 1,
   }
 }
 
 pub fn satellite() -> Satellite {
   Satellite {
     longitude: 170.0,
+    capacity: 100,
     frequency_ghz: 12.0,
     eirp_dbw: 48.0,
     carrier_mhz: 30.0,

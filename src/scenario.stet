@@ -26,6 +26,10 @@ pub type Availability = F64 where 95.0 <= it <= 99.999, "must be from 95 to 99.9
 
 pub type Margin = Decibels where 0 <= it <= 100, "must be from 0 to 100"
 
+// Bandwidth is counted in whole units, of whatever size the planner likes.
+pub type Bandwidth = Int where it >= 1, "must be at least 1"
+pub type Capacity = Int where it >= 0, "can't be negative"
+
 pub data Site {
   latitude: Latitude,
   longitude: Longitude,
@@ -34,6 +38,7 @@ pub data Site {
   rain_height_km: RainHeight,          // Above sea level.
   availability_percent: Availability,  // How much of the year the link has to work.
   margin_db: Margin,                   // The spare signal that it needs even then.
+  bandwidth: Bandwidth,
   obstacles: List<Obstacle> = [],
 }
 
@@ -46,6 +51,7 @@ pub type RainCoefficient = F64 where 0.0 < it <= 2.0, "must be above 0 and at mo
 // A geostationary satellite.
 pub data Satellite {
   longitude: Longitude,
+  capacity: Capacity,
   frequency_ghz: Frequency,
   eirp_dbw: Level,  // The carrier's power toward the sites.
   carrier_mhz: CarrierWidth,
