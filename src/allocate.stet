@@ -1,0 +1,88 @@
+// Picks a satellite for each site. Packing bandwidths perfectly is a bin-packing problem, so this
+// doesn't promise the best plan, only one that no single site could improve on.
+import ./plan { Plan }
+import ./scenario { Decibels, Diameter, Scenario }
+import ./survey { Survey }
+
+// Whether a site could take up spare capacity on a satellite, and so get connected or get a smaller
+// dish.
+pub spec fn would_gain(plan: Plan, site: Size, satellite: Size) -> Bool {
+  dishes = plan.survey.scenario.dishes
+  plan.survey.scenario.sites[site].bandwidth <= plan.room(satellite)
+    and plan.survey.is_above_skyline(site, satellite)
+    and any dish in 0..dishes.size {
+      plan.survey.meets_margin(site, satellite, dish)
+        and if plan.links[site] is some(link) {
+          dishes[dish].diameter_m < dishes[link.dish].diameter_m
+        }
+    }
+}
+
+pub spec fn is_settled(plan: Plan, site: Size) -> Bool {
+  every satellite in 0..plan.used.size { not would_gain(plan, site, satellite) }
+}
+
+// Returns the satellite with room that gives a site its smallest dish, and then the most spare
+// signal, or none if the site wouldn't gain by it.
+fn better_satellite(plan: Plan, site: Size) -> Size? {
+  require site < plan.links.size
+  claim if result is none { is_settled(plan, site) }
+
+  dishes = plan.survey.scenario.dishes
+  var best: Offer? = none
+  for satellite in 0..plan.used.size {
+    if plan.survey.scenario.sites[site].bandwidth > plan.room(satellite) { continue }
+    :dish(dish) = plan.survey.fit(site, satellite) else continue
+    diameter = dishes[dish].diameter_m
+    if plan.links[site] is some(link) and dishes[link.dish].diameter_m <= diameter { continue }
+
+    offer = Offer { satellite, diameter, spare: plan.survey.spare(site, satellite, dish) }
+    if best is some(other) and not offer.beats(other) { continue }
+    best = offer
+  }
+
+  best?.satellite
+}
+
+data Offer { satellite: Size, diameter: Diameter, spare: Decibels }
+
+fn Offer.beats(self, other: Offer) -> Bool { (@diameter, -@spare) < (other.diameter, -other.spare) }
+
+// Hands out spare capacity until no site gains by it. Each change connects a site or shrinks its
+// dish, so this ends.
+fn settle(edit plan: Plan, order: [Size]) {
+  claim every site in order { site < plan.links.size and is_settled(plan, site) }
+
+  loop {
+    var has_changed = false
+    for at, site in order {
+      invariant has_changed
+        or every done in order[..at] { done < plan.links.size and is_settled(plan, done) }
+
+      satellite = better_satellite(plan, site) else continue
+      plan.assign(site, satellite)
+      has_changed = true
+    }
+
+    if not has_changed { return }
+  }
+}
+
+// Serving the least bandwidth first connects the most sites. Ties go in the order of the list.
+fn serving_order(scenario: Scenario) -> List<Size> {
+  claim every site in 0..scenario.sites.size { result.has(site) }
+
+  var order: List<Size> = List.filled_by(scenario.sites.size, site => site)
+  order.sort_by(site => scenario.sites[site].bandwidth)
+  order
+}
+
+pub fn make_plan(take scenario: Scenario) -> Plan {
+  claim identical(result.survey.scenario, old scenario)
+  claim every site in 0..result.links.size { is_settled(result, site) }
+
+  order = serving_order(scenario)
+  var plan = Plan(Survey(scenario))
+  settle(edit plan, order)
+  plan
+}
