@@ -1,5 +1,8 @@
 // What the planner supplies. Each number's range is part of its type, so it's checked as it's read.
 // The ranges are far wider than any real link needs, and keep every calculation finite.
+import csv
+
+pub type Name = Text where not it.is_blank(), "can't be blank"
 
 // Angles and signal levels are compared in exact hundredths.
 pub type Degrees = Decimal(2)
@@ -31,6 +34,7 @@ pub type Bandwidth = Int where it >= 1, "must be at least 1"
 pub type Capacity = Int where it >= 0, "can't be negative"
 
 pub data Site {
+  name: Name,
   latitude: Latitude,
   longitude: Longitude,
   altitude_m: Altitude,
@@ -50,6 +54,7 @@ pub type RainCoefficient = F64 where 0.0 < it <= 2.0, "must be above 0 and at mo
 
 // A geostationary satellite.
 pub data Satellite {
+  name: Name,
   longitude: Longitude,
   capacity: Capacity,
   frequency_ghz: Frequency,
@@ -69,10 +74,15 @@ pub type Efficiency = F64 where 0.01 <= it <= 1.0, "must be from 0.01 to 1"
 pub type NoiseTemperature = F64 where 1.0 <= it <= 100_000.0, "must be from 1 to 100000"
 
 pub data Dish {
+  name: Name,
   diameter_m: Diameter,
   efficiency: Efficiency,
   noise_k: NoiseTemperature,  // Of the dish and its receiver, without the sky.
 }
+
+pub Site is csv.Csv { skip obstacles }
+pub Satellite is csv.Csv
+pub Dish is csv.Csv
 
 // Elsewhere, a site, a satellite or a dish is known by its position in these lists.
 pub data Scenario { sites: List<Site>, satellites: List<Satellite>, dishes: List<Dish> }
