@@ -1,0 +1,75 @@
+import ./allocate
+import ./samples
+import ./scenario { Dish, Obstacle, Satellite, Scenario, Site }
+
+fn report_of(take scenario: Scenario) -> Text {
+  var bytes = List<u8>()
+  write_plan(allocate.make_plan(scenario), piece => bytes.extend(piece))
+  bytes.utf8_lossy()
+}
+
+fn alone(site: Site) -> Scenario {
+  Scenario { sites: [site], satellites: [samples.satellite()], dishes: [samples.dish()] }
+}
+
+test "a whole report, with each reason for a second link" {
+  site = samples.site()
+  sites: List<Site> = [
+    Site {
+      ..site,
+      name: "Valley",
+      obstacles: [Obstacle { from_azimuth: 0, to_azimuth: 360, elevation: 80 }],
+    },
+    Site { ..site, obstacles: [Obstacle { from_azimuth: 300, to_azimuth: 10, elevation: 12.5 }] },
+    Site { ..site, name: "Stormy", margin_db: 20 },
+    Site { ..site, name: "Busy", bandwidth: 101 },
+  ]
+
+  satellites: List<Satellite> = [
+    Satellite { ..samples.satellite(), name: "Far", longitude: -20.0 },
+    samples.satellite(),
+  ]
+  dishes: List<Dish> = [Dish { ..samples.dish(), name: "Large", diameter_m: 2.4 }, samples.dish()]
+  expect report_of(Scenario { sites, satellites, dishes }) == """
+    POINTING CARDS: 1
+
+    Suva
+      Satellite  Tern at 170° E
+      Dish       Standard, 1.20 m
+      Azimuth    334.50° clockwise from true north
+      Elevation  66.63°, over a skyline of 12.50°
+      Distance   36231 km
+      Bandwidth  1 unit
+      Rain loss  up to 2.08 dB for 99.5% of the year
+      Spare      7.92 dB in that rain, and 1.00 dB is required
+
+    BRANCHES THAT NEED A SECOND KIND OF LINK: 3
+
+    Valley: no satellite is above its skyline
+    Stormy: no dish meets its rain margin (Large on Tern is 6.06 dB short)
+    Busy: no room for 101 units on Tern
+
+    CAPACITY
+
+    Satellite  Branches  Units used  Capacity
+    Far               0           0       100
+    Tern              1           1       100
+
+    """
+}
+
+test "a satellite in the west is marked W" {
+  satellite = Satellite { ..samples.satellite(), longitude: -177.5 }
+  expect report_of(Scenario { ..alone(samples.site()), satellites: [satellite] })
+    .contains("Tern at 177.5° W\n")
+}
+
+test "an empty list of dishes is given as the reason" {
+  expect report_of(Scenario { ..alone(samples.site()), dishes: [] })
+    .contains("Suva: no dish is listed\n")
+}
+
+test "a name can't add a line to a card" {
+  report = report_of(alone(Site { ..samples.site(), name: "Suva\n  Azimuth 1\u{1b}" }))
+  expect report.contains("\nSuva\u{fffd}  Azimuth 1\u{fffd}\n")
+}
