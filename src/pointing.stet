@@ -9,22 +9,33 @@ const orbit_radius_km = 42_164.17
 
 // The part of the geometry that's the same for every satellite.
 pub type Positions {
-  sin_latitude: List<F64> = [],
-  cos_latitude: List<F64> = [],
-  sin_longitude: List<F64> = [],
-  cos_longitude: List<F64> = [],
-  from_axis_km: List<F64> = [],
-  from_equator_km: List<F64> = [],
+  sin_latitude: List<F64>,
+  cos_latitude: List<F64>,
+  sin_longitude: List<F64>,
+  cos_longitude: List<F64>,
+  from_axis_km: List<F64>,
+  from_equator_km: List<F64>,
 }
 
-pub simd fn Positions.new(sites: [Site]) -> Positions {
-  blank = List.filled(sites.size, 0.0)
+pub fn Positions.new(sites: [Site]) -> Positions {
+  Positions.from_columns(
+    sites.map(site => site.latitude.to_radians()),
+    sites.map(site => site.longitude.to_radians()),
+    sites.map(site => site.altitude_m / 1000.0),
+  )
+}
+
+simd fn Positions.from_columns(
+  latitudes: [F64],
+  longitudes: [F64],
+  altitudes_km: [F64],
+) -> Positions {
+  require longitudes.size == latitudes.size, altitudes_km.size == latitudes.size
+
+  blank = List.filled(latitudes.size, 0.0)
   var sin_latitude = blank, cos_latitude = blank, sin_longitude = blank, cos_longitude = blank
   var from_axis_km = blank, from_equator_km = blank
-  latitudes = sites.map(site => site.latitude.to_radians())
-  longitudes = sites.map(site => site.longitude.to_radians())
-  altitudes_km = sites.map(site => site.altitude_m / 1000.0)
-  for i in 0..sites.size {
+  for i in 0..latitudes.size {
     (sine, cosine) = (latitudes[i].sin(), latitudes[i].cos())
     normal_km = equator_radius_km / (1.0 - eccentricity_squared * sine * sine).sqrt()
     sin_latitude[i] = sine

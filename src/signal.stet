@@ -40,13 +40,15 @@ pub simd fn Arrivals.spare_hundredths(self, satellite: Satellite, dish: Dish) ->
   watts_per_kelvin = boltzmann * satellite.carrier_mhz * 1e6
   fixed_db = (area / watts_per_kelvin).ln() / ln_per_db - satellite.required_cn_db
 
-  var spare = List.filled(@flux_db.size, i32(0))
+  // A panic inside the loop would stop it from being vectorized, so misfits are counted instead.
+  var spare = List.filled(@flux_db.size, i32(0)), misfits = 0
   for i in 0..spare.size {
     spare_db = @flux_db[i] + fixed_db - (dish.noise_k + @sky_noise_k[i]).ln() / ln_per_db
-    hundredths = (spare_db * 100.0).floor().to_int(i32.min_value(), i32.max_value())
-      else panic("the inputs' ranges keep a loss under 20 million dB")
-    spare[i] = i32(hundredths)
+    hundredths = (spare_db * 100.0).floor()
+    spare[i] = i32(hundredths.to_int_clamped(i32.min_value(), i32.max_value()))
+    misfits += Int(F64(spare[i]) != hundredths)
   }
 
+  if misfits > 0 { panic("the inputs' ranges keep a loss under 20 million dB") }
   spare
 }

@@ -53,6 +53,8 @@ pub fn Survey.new(take scenario: Scenario) -> Survey {
   (positions, climates) = (Positions(scenario.sites), Climates(scenario.sites))
   views =
     parallel.map(scenario.satellites, each => View(positions, climates, each, scenario.dishes))
+
+  // allow(slow-guard): it checks each column's size once, and none of its items.
   Survey { scenario, views }
 }
 
