@@ -1,6 +1,7 @@
 // Picks a satellite for each site. Packing bandwidths perfectly is a bin-packing problem, so this
 // doesn't promise the best plan, only one that no single site could improve on.
 import ./plan { Plan }
+import ./reshuffle { Reshuffler }
 import ./scenario { Decibels, Diameter, Scenario }
 import ./survey { Survey }
 
@@ -48,6 +49,16 @@ data Offer { satellite: Size, diameter: Diameter, spare: Decibels }
 
 fn Offer.beats(self, other: Offer) -> Bool { (@diameter, -@spare) < (other.diameter, -other.spare) }
 
+// Gives each site in turn its best satellite with room, or else moves earlier sites to make some.
+fn connect_in_order(edit plan: Plan, order: [Size]) {
+  var reshuffler = Reshuffler(plan.used.size)
+  for site in order {
+    satellite =
+      better_satellite(plan, site) else reshuffler.make_room_for(edit plan, site) else continue
+    reshuffler.assign(edit plan, site, satellite)
+  }
+}
+
 // Hands out spare capacity until no site gains by it. Each change connects a site or shrinks its
 // dish, so this ends.
 fn settle(edit plan: Plan, order: [Size]) {
@@ -83,6 +94,7 @@ pub fn make_plan(take scenario: Scenario) -> Plan {
 
   order = serving_order(scenario)
   var plan = Plan(Survey(scenario))
+  connect_in_order(edit plan, order)
   settle(edit plan, order)
   plan
 }

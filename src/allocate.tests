@@ -71,3 +71,90 @@ test "there may be no sites, no satellites or no capacity" {
   expect satellites_given([], [seeing([0])]) == [none]
   expect satellites_given([0], [seeing([0])]) == [none]
 }
+
+test "a site moves aside for one that sees only its satellite" {
+  expect satellites_given([1, 1], [seeing([0, 1]), seeing([0])]) == [1, 0]
+}
+
+test "a chain of moves makes room" {
+  sites: List<Site> = [seeing([0, 1]), seeing([1, 2]), seeing([2, 3]), seeing([0])]
+  expect satellites_given([1, 1, 1, 1], sites) == [1, 2, 3, 0]
+}
+
+test "several small sites move for a large one" {
+  sites: List<Site> = [seeing([0], 3), seeing([0, 1]), seeing([0, 1]), seeing([0, 2])]
+  expect satellites_given([3, 2, 1], sites) == [0, 1, 1, 2]
+}
+
+test "the site whose dish grows least is the one that moves" {
+  sites: List<Site> = [seeing([0, 2]), seeing([0, 1]), seeing([0])]
+  expect satellites_given([2, 1, 1], sites) == [0, 1, 0]
+}
+
+test "moves that don't make enough room are undone, so another satellite can be tried" {
+  sites: List<Site> = [seeing([0], 2), seeing([0, 1], 2), seeing([1, 2], 2), seeing([0, 1], 4)]
+  expect satellites_given([4, 4, 2], sites) == [0, 0, 2, 1]
+}
+
+test "a site takes a smaller dish when moves leave room for it" {
+  sites: List<Site> = [seeing([0, 1]), seeing([0, 1], 3), seeing([0], 3)]
+  expect satellites_given([4, 9], sites) == [0, 1, 0]
+}
+
+type SmallCount = Int where 0 <= it <= 6
+type SmallBandwidth = Int where 1 <= it <= 4
+data Branch { sees: [Bool; 4], bandwidth: SmallBandwidth, margin: SmallCount }
+
+fn Branch.site(self) -> Site {
+  visible = [0, 1, 2, 3].filter(satellite => @sees[satellite])
+  Site { ..seeing(visible, @bandwidth), margin_db: Decibels(@margin) }
+}
+
+// Returns the first and smallest dish that works, by the plain link budget.
+fn plain_dish(scenario: Scenario, site: Size, satellite: Size) -> Size? {
+  (place, craft) = (scenario.sites[site], scenario.satellites[satellite])
+  seen = plain.look(place, craft.longitude)
+  scenario.dishes.find_where(
+    dish => plain.spare_db(place, craft, dish, seen) >= F64(place.margin_db)
+  )
+}
+
+test "every plan keeps the rules" (branches: List<Branch>, capacities: [SmallCount; 4]) {
+  scenario = scenario_of(capacities.map(n => n * 2), branches.map(branch => branch.site()))
+  links = make_plan(scenario).links
+  var room = capacities.map(n => n * 2)
+  for site, branch in branches {
+    link = links[site] else continue
+    expect branch.sees[link.satellite]
+    expect link.dish == plain_dish(scenario, site, link.satellite)
+    room[link.satellite] -= branch.bandwidth
+  }
+
+  expect room.all(units => units >= 0)
+  for site, branch in branches {
+    for satellite in 0..4 {
+      if not branch.sees[satellite] or room[satellite] < branch.bandwidth { continue }
+      dish = plain_dish(scenario, site, satellite) else continue
+      expect links[site] is some(link) and link.dish <= dish
+    }
+  }
+}
+
+// By Hall's theorem, the most that can be connected is the tightest of these limits: for some set
+// of satellites, their capacity plus the sites that can use one outside it.
+test "with equal bandwidths, as many sites are connected as any plan could" (
+  views: List<[Bool; 4]>,
+  capacities: [SmallCount; 4],
+  bandwidth: SmallBandwidth,
+) {
+  sites = views.map(sees => Branch { sees, bandwidth, margin: 0 }.site())
+  connected = satellites_given(capacities.map(n => n), sites).count(given => given is not none)
+  limits = List.filled_by(16, set => {
+    inside = [0, 1, 2, 3].filter(satellite => ((set >> satellite) & 1) == 1)
+    outside = [0, 1, 2, 3].filter(satellite => not inside.has(satellite))
+    inside.sum(satellite => capacities[satellite] / bandwidth)
+      + views.count(sees => outside.any(satellite => sees[satellite]))
+  })
+
+  expect connected == limits.min()
+}
