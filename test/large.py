@@ -19,7 +19,7 @@ DIAMETERS = [1.8, 0.6, 3.8, 0.74, 1.2, 0.98, 2.4, 1.5]
 BANDS = [(3.9, 36, 0.0002, 1.4), (12.2, 46, 0.025, 1.15), (19.7, 52, 0.091, 1.02)]
 CARD = re.compile(
     r"^(\S+)\n  Satellite  (\S+) at .*\n  Dish .*\n  Azimuth    (\S+)°.*\n  Elevation  (\S+)°.*\n"
-    r"  Distance .*\n  Bandwidth  (\d+) .*\n  Rain loss .*\n  Spare      (\S+) dB",
+    r"  Distance .*\n  Bandwidth  ([\d,]+) .*\n  Rain loss .*\n  Spare      (\S+) dB",
     re.MULTILINE,
 )
 
@@ -42,7 +42,7 @@ def make_site(name):
         name=name, latitude=between(-30, 30), longitude=between(-180, 180),
         altitude_m=between(0, 900), rain_mm_h=between(20, 150), rain_height_km=between(4, 5.3),
         availability_percent=rng.choice([99, 99.5, 99.9, 99.99]), margin_db=between(0, 10),
-        bandwidth=rng.choice([1, 1, 2, 2, 4, 10]),
+        bandwidth=rng.choice([1, 1, 2, 2, 4, 10]) * 128 + rng.randrange(8),
     )
 
 
@@ -57,7 +57,7 @@ def make_satellite(number):
     frequency, power, k, alpha = BANDS[number % len(BANDS)]
     return dict(
         name=f"sat{number}", longitude=number * 360 / SATELLITE_COUNT - 180,
-        capacity=int(SITE_COUNT / SATELLITE_COUNT * between(1, 3.5)), frequency_ghz=frequency,
+        capacity=int(SITE_COUNT / SATELLITE_COUNT * 128 * between(1, 3.5)), frequency_ghz=frequency,
         eirp_dbw=power, carrier_mhz=30, required_cn_db=5, air_loss_db=0.1, rain_k=k,
         rain_alpha=alpha,
     )
@@ -87,8 +87,9 @@ for name, satellite, azimuth, elevation, bandwidth, spare in cards:
     assert float(elevation) > 0, name
     assert not any(hides(each, float(azimuth), float(elevation)) for each in skylines[name]), name
     assert float(spare) >= sites[name]["margin_db"], name
-    assert int(bandwidth) == sites[name]["bandwidth"], name
-    used[satellite] += int(bandwidth)
+    units = int(bandwidth.replace(",", ""))
+    assert units == sites[name]["bandwidth"], name
+    used[satellite] += units
 
 room = {each["name"]: each["capacity"] - used[each["name"]] for each in satellites}
 assert min(room.values()) >= 0, room
