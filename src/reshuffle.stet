@@ -113,12 +113,18 @@ pub fn Reshuffler.make_room_for(edit self, edit plan: Plan, site: Size) -> Size?
   }
 
   for (_, satellite) in choices.sorted() {
+    if @is_packed[satellite] { continue }
+
     @is_closed.fill(false)
     @undo.clear()
     if @make_room(edit plan, satellite, bandwidth_of(plan, site)) { return satellite }
 
     while @undo.pop() is some(back) { @assign(edit plan, back.site, back.satellite) }
-    @is_packed[satellite] = true
+
+    // The search failed on each satellite that's still closed, for no more bandwidth than this.
+    for other, is_closed in @is_closed {
+      if is_closed { @is_packed[other] = true }
+    }
   }
 
   none
