@@ -11,5 +11,16 @@
 2. No satellite is given more bandwidth, in whole units, than its capacity.
 3. Each connected branch gets the smallest listed dish that meets its rain margin on its satellite.
 4. No branch is forgotten: each gets either one pointing card or one line in the list of those that need a second kind of link.
-5. No branch is sent to a second kind of link, or given a larger dish, while a satellite that would do better has room for it.
+5. No branch is sent to a second kind of link, or given a larger dish, while a satellite that would do better has capacity left for it.
 6. The angles and the spare signal on a card are right, and rounding never makes a link look better than it is.
+
+## Other rules
+- Connecting one more branch comes before keeping another's dish small.
+- A branch uses one satellite for all its bandwidth, and its bandwidth doesn't change the signal that it needs.
+- A satellite's power is the same at every site that can see it. There are no beams.
+- Among sites that need the same bandwidth, the one that's listed first is served first.
+- Of two dishes of the same size that both work, the one that's listed first is used. Between satellites that need the same size, the one with more spare signal is preferred.
+- Angles are rounded to the nearest 0.01°, and the skyline is compared with those. A satellite that touches an obstacle's top or edge is hidden. No clearance is added, so a planner who wants some, or a lowest elevation, enters it as skyline.
+- Spare signal is rounded down to 0.01 dB, and a margin that's met exactly is enough.
+- Names in one file must differ by more than case. A skyline row for an unknown site, a missing skyline.csv and a number outside its physical range (src/scenario.stet) are each refused, and no plan is printed.
+- Control characters in a name are printed as �.
