@@ -9,7 +9,8 @@ import ./survey { Survey }
 // dish.
 pub spec fn would_gain(plan: Plan, site: Size, satellite: Size) -> Bool {
   dishes = plan.survey.scenario.dishes
-  plan.survey.scenario.sites[site].bandwidth <= plan.room(satellite)
+  plan.used[satellite] + plan.survey.scenario.sites[site].bandwidth
+      <= plan.survey.scenario.satellites[satellite].capacity
     and plan.survey.is_above_skyline(site, satellite)
     and any dish in 0..dishes.size {
       plan.survey.meets_margin(site, satellite, dish)
