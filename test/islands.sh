@@ -1,0 +1,8 @@
+#!/bin/sh
+# Plans the network that the program is timed on. The checksum is that of the report from before it
+# was tuned, so no answer has changed.
+set -eu
+
+python3 "$(dirname "$0")/../bench/islands.py" islands
+"$PROGRAM" islands > report
+test "$(cksum < report)" = "3263928171 165607256"
