@@ -1,4 +1,6 @@
 import ./allocate
+import ./model
+import ./networks
 import ./samples
 import ./scenario { Dish, Obstacle, Satellite, Scenario, Site }
 
@@ -72,4 +74,27 @@ test "an empty list of dishes is given as the reason" {
 test "a name can't add a line to a card" {
   report = report_of(alone(Site { ..samples.site(), name: "Suva\n  Azimuth 1\u{1b}" }))
   expect report.contains("\nSuva\u{fffd}  Azimuth 1\u{fffd}\n")
+}
+
+type Few = Int where 0 <= it <= 9
+
+test "a small network gets the plain planner's report" (
+  seed: Int,
+  site_count: u8,
+  satellite_count: Few,
+  dish_count: Few,
+) {
+  scenario = networks.network(seed, site_count, satellite_count, dish_count)
+  expect report_of(scenario) == model.report_of(scenario)
+}
+
+test "so does one with many sites, many satellites or many dishes" {
+  set_time_limit(120s)
+  (sites, satellites, dishes) = each((5000, 7, 5), (600, 70, 3), (300, 5, 40), (100, 4, 900))
+  scenario = networks.network(each(1, 2, 3), sites, satellites, dishes)
+  expect report_of(scenario) == model.report_of(scenario)
+}
+
+test "so do numbers from anywhere in their ranges" (scenario: Scenario) {
+  expect report_of(scenario) == model.report_of(scenario)
 }

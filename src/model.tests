@@ -1,0 +1,238 @@
+// The planner written plainly: every link is worked out in full, every site is listed for every
+// satellite that it could move to, and the report is built from ordinary text. The real one has to
+// print the same bytes. They share only the formulas for one link, and the skyline's rule.
+import printf
+import unicode
+import ./scenario { Decibels, Meters, Scenario }
+import ./skyline
+import ./survey { Look, Survey }
+
+// One satellite from one site.
+pub data Link {
+  look: Look,
+  spares: List<Decibels>,  // By dish.
+  is_visible: Bool,
+  dish: Size?,  // The smallest that works.
+}
+
+// Returns the links by site, and then by satellite.
+pub fn links_of(scenario: Scenario) -> List<List<Link>> {
+  survey = Survey(scenario)
+  List.filled_by(scenario.sites.size, at => List.filled_by(scenario.satellites.size, satellite => {
+    site = scenario.sites[at]
+    look = survey.look(at, satellite)
+    spares = List.filled_by(scenario.dishes.size, dish => survey.spare(at, satellite, dish))
+    is_visible = skyline.is_clear(site.obstacles, look.azimuth, look.elevation)
+    working = indexes(spares.size).filter(dish => is_visible and spares[dish] >= site.margin_db)
+    Link {
+      look,
+      spares,
+      is_visible,
+      dish: working.min_by(dish => scenario.dishes[dish].diameter_m),
+    }
+  }))
+}
+
+fn indexes(count: Size) -> List<Size> { List.filled_by(count, index => index) }
+
+data Mover { growth: Meters, site: Size }
+
+fn moves_sooner(a: Mover, b: Mover) -> Bool { (a.growth, a.site) < (b.growth, b.site) }
+
+data Move { site: Size, satellite: Size }
+
+type Planner {
+  scenario: Scenario,
+  links: List<List<Link>>,
+  given: List<Size?>,
+  room: List<Int>,
+  movers: List<Map<Size, Heap<Mover>>>,  // By their satellite, and then the one they could move to.
+  is_packed: List<Bool>,
+  is_closed: List<Bool>,
+  undo: List<Move> = [],
+}
+
+fn Planner.bandwidth(self, site: Size) -> Int { @scenario.sites[site].bandwidth }
+
+fn Planner.diameter(self, site: Size, satellite: Size) -> Meters? {
+  @scenario.dishes[try @links[site][satellite].dish].diameter_m
+}
+
+fn Planner.assign(edit self, site: Size, satellite: Size) {
+  if @given[site] is some(previous) { @room[previous] += @bandwidth(site) }
+  @room[satellite] -= @bandwidth(site)
+  @given[site] = satellite
+
+  diameter = @diameter(site, satellite) else panic("the site can use the satellite")
+  for other in 0..@room.size {
+    if other == satellite { continue }
+    other_diameter = @diameter(site, other) else continue
+    mover = Mover { growth: other_diameter - diameter, site }
+    @movers[satellite].get_or_insert(other, Heap<Mover>()).push(mover, moves_sooner)
+  }
+}
+
+fn Planner.better_satellite(self, site: Size) -> Size? {
+  var offers = List<(Meters, Decibels, Size)>()
+  for satellite, link in @links[site] {
+    dish = link.dish else continue
+    diameter = @scenario.dishes[dish].diameter_m
+    if @bandwidth(site) > @room[satellite] { continue }
+    if @given[site] is some(own) and @diameter(site, own) is some(had) and had <= diameter {
+      continue
+    }
+
+    offers.push((diameter, -link.spares[dish], satellite))
+  }
+
+  (try offers.min()).2
+}
+
+fn Planner.find_move(edit self, satellite: Size) -> Move? {
+  var ways = List<(Meters, Move)>()
+  for other, edit waiting in @movers[satellite] {
+    if @is_closed[other] { continue }
+    while waiting.peek() is some(top) and @given[top.site] != satellite {
+      waiting.pop(moves_sooner)
+    }
+
+    top = waiting.peek() else continue
+    ways.push((top.growth, Move { site: top.site, satellite: other }))
+  }
+
+  ways.sort_by(((growth, _)) => growth)
+  for (_, way) in ways {
+    if @bandwidth(way.site) <= @room[way.satellite] { return way }
+  }
+
+  for (_, way) in ways {
+    if @is_closed[way.satellite] { continue }
+    if @make_room(way.satellite, @bandwidth(way.site)) { return way }
+  }
+
+  none
+}
+
+fn Planner.make_room(edit self, satellite: Size, bandwidth: Int) -> Bool {
+  if bandwidth > @scenario.satellites[satellite].capacity { return false }
+
+  @is_closed[satellite] = true
+  while @room[satellite] < bandwidth {
+    way = @find_move(satellite) else return false
+    @assign(way.site, way.satellite)
+    @undo.push(Move { site: way.site, satellite })
+  }
+
+  @is_closed[satellite] = false
+  true
+}
+
+fn Planner.make_room_for(edit self, site: Size) -> Size? {
+  choices = indexes(@room.size).filter_map(satellite => (try @diameter(site, satellite), satellite))
+  for (_, satellite) in choices.sorted() {
+    if @is_packed[satellite] { continue }
+
+    @is_closed.fill(false)
+    @undo.clear()
+    if @make_room(satellite, @bandwidth(site)) { return satellite }
+
+    while @undo.pop() is some(back) { @assign(back.site, back.satellite) }
+    for other, is_closed in @is_closed {
+      if is_closed { @is_packed[other] = true }
+    }
+  }
+
+  none
+}
+
+fn planned(scenario: Scenario) -> Planner {
+  count = scenario.satellites.size
+  var planner = Planner {
+    scenario,
+    links: links_of(scenario),
+    given: List.filled(scenario.sites.size, none),
+    room: scenario.satellites.map(satellite => satellite.capacity),
+    movers: List.filled_by(count, _ => Map()),
+    is_packed: List.filled(count, false),
+    is_closed: List.filled(count, false),
+  }
+
+  order = indexes(scenario.sites.size).sorted_by(site => scenario.sites[site].bandwidth)
+  for site in order {
+    satellite = planner.better_satellite(site) else planner.make_room_for(site) else continue
+    planner.assign(site, satellite)
+  }
+
+  loop {
+    var has_changed = false
+    for site in order {
+      planner.assign(site, planner.better_satellite(site) else continue)
+      has_changed = true
+    }
+
+    if not has_changed { return planner }
+  }
+}
+
+fn printable(name: Str) -> Text { printf.replace_control_chars(name) }
+
+fn Planner.card(self, at: Size, given: Size) -> Text {
+  (site, satellite, link) = (@scenario.sites[at], @scenario.satellites[given], @links[at][given])
+  chosen = link.dish else panic("the site can use the satellite")
+  (dish, look) = (@scenario.dishes[chosen], link.look)
+  side = if satellite.longitude < 0.0 { "W" } else { "E" }
+  """
+    {printable(site.name)}
+      Satellite  {printable(satellite.name)} at {satellite.longitude.abs().without_exponent()}° {side}
+      Dish       {printable(dish.name)}, {dish.diameter_m} m
+      Azimuth    {look.azimuth}° clockwise from true north
+      Elevation  {look.elevation}°, over a skyline of {skyline.height(site.obstacles, look.azimuth)}°
+      Distance   {look.distance_km.to_fixed(0)} km
+      Bandwidth  {site.bandwidth.with_noun("unit", "units")}
+      Rain loss  up to {look.rain_db.to_fixed(2)} dB for {site.availability_percent}% of the year
+      Spare      {link.spares[chosen]} dB in that rain, and {site.margin_db} dB is required
+    """
+}
+
+fn Planner.why_unconnected(self, at: Size) -> Text {
+  (site, links) = (@scenario.sites[at], @links[at])
+  visible = indexes(links.size).filter(satellite => links[satellite].is_visible)
+  if visible.is_empty() { return "no satellite is above its skyline" }
+
+  usable = visible.filter(satellite => links[satellite].dish is not none)
+  if not usable.is_empty() {
+    names = usable.map(satellite => printable(@scenario.satellites[satellite].name))
+    return "no room for {site.bandwidth.with_noun("unit", "units")} on {names.join(" or ")}"
+  }
+
+  attempts = visible.flat_map(each => indexes(@scenario.dishes.size).map(dish => (each, dish)))
+  (nearest, dish) =
+    attempts.max_by(((each, tried)) => links[each].spares[tried]) else return "no dish is listed"
+  pair = "{@scenario.dishes[dish].name} on {@scenario.satellites[nearest].name}"
+  shortfall = site.margin_db - links[nearest].spares[dish]
+  "no dish meets its rain margin ({printable(pair)} is {shortfall} dB short)"
+}
+
+pub fn report_of(scenario: Scenario) -> Text {
+  planner = planned(scenario)
+  var cards = List<Text>(), left_out = List<Text>()
+  for at, site in scenario.sites {
+    if planner.given[at] is some(satellite) {
+      cards.push("{planner.card(at, satellite)}\n\n")
+    } else {
+      left_out.push("{printable(site.name)}: {planner.why_unconnected(at)}\n")
+    }
+  }
+
+  var rows: List<List<Text>> = [["Satellite", "Branches", "Units used", "Capacity"]]
+  for at, satellite in scenario.satellites {
+    branches = planner.given.count(given => given == at)
+    used = satellite.capacity - planner.room[at]
+    rows.push([satellite.name, "{branches}", "{used}", "{satellite.capacity}"])
+  }
+
+  "POINTING CARDS: {cards.size}\n\n{cards.join("")}"
+    + "BRANCHES THAT NEED A SECOND KIND OF LINK: {left_out.size}\n\n{left_out.join("")}"
+    + (if left_out.is_empty() { "" } else { "\n" })
+    + "CAPACITY\n\n{unicode.format_table(rows, [:left, :right, :right, :right])}"
+}
