@@ -3,28 +3,27 @@
 // print the same bytes. They share only the formulas for one link, and the skyline's rule.
 import printf
 import unicode
+import ./link { Beam, Link }
 import ./scenario { Decibels, Meters, Scenario }
+import ./signal { Receiver }
 import ./skyline
-import ./survey { Look, Survey }
 
 // One satellite from one site.
-pub data Link {
-  look: Look,
+pub data Prospect {
+  look: Link,
   spares: List<Decibels>,  // By dish.
   is_visible: Bool,
   dish: Size?,  // The smallest that works.
 }
 
-// Returns the links by site, and then by satellite.
-pub fn links_of(scenario: Scenario) -> List<List<Link>> {
-  survey = Survey(scenario)
-  List.filled_by(scenario.sites.size, at => List.filled_by(scenario.satellites.size, satellite => {
-    site = scenario.sites[at]
-    look = survey.look(at, satellite)
-    spares = List.filled_by(scenario.dishes.size, dish => survey.spare(at, satellite, dish))
+// Returns the prospects by site, and then by satellite.
+pub fn prospects_of(scenario: Scenario) -> List<List<Prospect>> {
+  scenario.sites.map(site => scenario.satellites.map(satellite => {
+    look = Link(site.place(), Beam(satellite))
+    spares = scenario.dishes.map(dish => Receiver(satellite, dish).spare(look.arrival))
     is_visible = skyline.is_clear(site.obstacles, look.azimuth, look.elevation)
     working = indexes(spares.size).filter(dish => is_visible and spares[dish] >= site.margin_db)
-    Link {
+    Prospect {
       look,
       spares,
       is_visible,
@@ -43,7 +42,7 @@ data Move { site: Size, satellite: Size }
 
 type Planner {
   scenario: Scenario,
-  links: List<List<Link>>,
+  prospects: List<List<Prospect>>,
   given: List<Size?>,
   room: List<Int>,
   movers: List<Map<Size, Heap<Mover>>>,  // By their satellite, and then the one they could move to.
@@ -55,7 +54,7 @@ type Planner {
 fn Planner.bandwidth(self, site: Size) -> Int { @scenario.sites[site].bandwidth }
 
 fn Planner.diameter(self, site: Size, satellite: Size) -> Meters? {
-  @scenario.dishes[try @links[site][satellite].dish].diameter_m
+  @scenario.dishes[try @prospects[site][satellite].dish].diameter_m
 }
 
 fn Planner.assign(edit self, site: Size, satellite: Size) {
@@ -74,15 +73,15 @@ fn Planner.assign(edit self, site: Size, satellite: Size) {
 
 fn Planner.better_satellite(self, site: Size) -> Size? {
   var offers = List<(Meters, Decibels, Size)>()
-  for satellite, link in @links[site] {
-    dish = link.dish else continue
+  for satellite, prospect in @prospects[site] {
+    dish = prospect.dish else continue
     diameter = @scenario.dishes[dish].diameter_m
     if @bandwidth(site) > @room[satellite] { continue }
     if @given[site] is some(own) and @diameter(site, own) is some(had) and had <= diameter {
       continue
     }
 
-    offers.push((diameter, -link.spares[dish], satellite))
+    offers.push((diameter, -prospect.spares[dish], satellite))
   }
 
   (try offers.min()).2
@@ -149,7 +148,7 @@ fn planned(scenario: Scenario) -> Planner {
   count = scenario.satellites.size
   var planner = Planner {
     scenario,
-    links: links_of(scenario),
+    prospects: prospects_of(scenario),
     given: List.filled(scenario.sites.size, none),
     room: scenario.satellites.map(satellite => satellite.capacity),
     movers: List.filled_by(count, _ => Map()),
@@ -177,9 +176,10 @@ fn planned(scenario: Scenario) -> Planner {
 fn printable(name: Str) -> Text { printf.replace_control_chars(name) }
 
 fn Planner.card(self, at: Size, given: Size) -> Text {
-  (site, satellite, link) = (@scenario.sites[at], @scenario.satellites[given], @links[at][given])
-  chosen = link.dish else panic("the site can use the satellite")
-  (dish, look) = (@scenario.dishes[chosen], link.look)
+  (site, satellite, prospect) =
+    (@scenario.sites[at], @scenario.satellites[given], @prospects[at][given])
+  chosen = prospect.dish else panic("the site can use the satellite")
+  (dish, look) = (@scenario.dishes[chosen], prospect.look)
   side = if satellite.longitude < 0.0 { "W" } else { "E" }
   """
     {printable(site.name)}
@@ -190,26 +190,26 @@ fn Planner.card(self, at: Size, given: Size) -> Text {
       Distance   {look.distance_km.to_fixed(0)} km
       Bandwidth  {site.bandwidth.with_noun("unit", "units")}
       Rain loss  up to {look.rain_db.to_fixed(2)} dB for {site.availability_percent}% of the year
-      Spare      {link.spares[chosen]} dB in that rain, and {site.margin_db} dB is required
+      Spare      {prospect.spares[chosen]} dB in that rain, and {site.margin_db} dB is required
     """
 }
 
 fn Planner.why_unconnected(self, at: Size) -> Text {
-  (site, links) = (@scenario.sites[at], @links[at])
-  visible = indexes(links.size).filter(satellite => links[satellite].is_visible)
+  (site, prospects) = (@scenario.sites[at], @prospects[at])
+  visible = indexes(prospects.size).filter(satellite => prospects[satellite].is_visible)
   if visible.is_empty() { return "no satellite is above its skyline" }
 
-  usable = visible.filter(satellite => links[satellite].dish is not none)
+  usable = visible.filter(satellite => prospects[satellite].dish is not none)
   if not usable.is_empty() {
     names = usable.map(satellite => printable(@scenario.satellites[satellite].name))
     return "no room for {site.bandwidth.with_noun("unit", "units")} on {names.join(" or ")}"
   }
 
   attempts = visible.flat_map(each => indexes(@scenario.dishes.size).map(dish => (each, dish)))
-  (nearest, dish) =
-    attempts.max_by(((each, tried)) => links[each].spares[tried]) else return "no dish is listed"
+  (nearest, dish) = attempts.max_by(((each, tried)) => prospects[each].spares[tried])
+    else return "no dish is listed"
   pair = "{@scenario.dishes[dish].name} on {@scenario.satellites[nearest].name}"
-  shortfall = site.margin_db - links[nearest].spares[dish]
+  shortfall = site.margin_db - prospects[nearest].spares[dish]
   "no dish meets its rain margin ({printable(pair)} is {shortfall} dB short)"
 }
 

@@ -1,27 +1,49 @@
-// How much signal rain takes from each site, by the method of ITU-R P.618, section 2.2.1.1.
-import ./pointing { Sightings }
-import ./scenario { Satellite, Site }
+// How much signal rain takes from a link, by the method of ITU-R P.618, section 2.2.1.1.
+import ./pointing { Sighting }
+import ./scenario { Place, Satellite }
 
 // The Earth's radius as it seems to a radio wave, which the air bends.
-const effective_radius_km = 8500.0
+pub const effective_radius_km = 8500.0
 
-// The part of the method that's the same for every satellite, as columns.
-pub type Climates {
-  ln_rain_rate: List<F64>,
-  rain_depth_km: List<F64>,  // Zero for a site that's above the rain.
-  into_tropics: List<F64>,   // Degrees inside the 36th parallels, or zero outside them.
-  outage_percent: List<F64>,
-  ln_outage_percent: List<F64>,
+pub const ln_reference_percent = 0.01.ln()
+
+// The part of the method that's the same for every satellite.
+pub data Climate {
+  ln_rain_rate: F64,
+  rain_depth_km: F64,  // Zero for a site that's above the rain.
+  into_tropics: F64,   // Degrees inside the 36th parallels, or zero outside them.
+  outage_percent: F64,
+  ln_outage_percent: F64,
 }
 
-pub fn Climates.new(sites: [Site]) -> Climates {
-  outage_percent = sites.map(site => 100.0 - site.availability_percent)
-  Climates {
-    ln_rain_rate: sites.map(site => site.rain_mm_h.ln()),
-    rain_depth_km: sites.map(site => max(site.rain_height_km - site.altitude_m / 1000.0, 0.0)),
-    into_tropics: sites.map(site => max(36.0 - site.latitude.abs(), 0.0)),
-    ln_outage_percent: outage_percent.map(percent => percent.ln()),
+pub inline fn depth_over(place: Place) -> F64 {
+  max(place.rain_height_km - place.altitude_m / 1000.0, 0.0)
+}
+
+pub inline fn Climate.new(
+  latitude: F64,
+  rain_mm_h: F64,
+  rain_depth_km: F64,
+  availability_percent: F64,
+) -> Climate {
+  outage_percent = 100.0 - availability_percent
+  Climate {
+    ln_rain_rate: rain_mm_h.ln(),
+    rain_depth_km,
+    into_tropics: max(36.0 - latitude.abs(), 0.0),
     outage_percent,
+    ln_outage_percent: outage_percent.ln(),
+  }
+}
+
+// The part that's the same for every site.
+pub data Band { frequency_ghz: F64, rain_k: F64, rain_alpha: F64 }
+
+pub fn Band.new(satellite: Satellite) -> Band {
+  Band {
+    frequency_ghz: satellite.frequency_ghz,
+    rain_k: satellite.rain_k,
+    rain_alpha: satellite.rain_alpha,
   }
 }
 
@@ -58,34 +80,22 @@ inline fn reference_loss(
   wet_loss / vertical
 }
 
-// Returns each site's loss in dB, in the heaviest rain that its link has to work through.
-pub simd fn Climates.losses(self, satellite: Satellite, seen: Sightings) -> List<F64> {
-  ln_reference_percent = 0.01.ln()
-  var losses = List.filled(@ln_rain_rate.size, 0.0)
-  for i in 0..losses.size {
-    elevation = max(seen.elevation[i], 0.0)
-    sine = sine_above_horizon(seen.sin_elevation[i])
-    cosine = if elevation > 0.0 { seen.cos_elevation[i] } else { 1.0 }
-    tropics = @into_tropics[i]
-    loss_per_km = satellite.rain_k * (satellite.rain_alpha * @ln_rain_rate[i]).exp()
-    reference = reference_loss(
-      loss_per_km,
-      @rain_depth_km[i],
-      tropics,
-      satellite.frequency_ghz,
-      elevation,
-      sine,
-      cosine,
-    )
+// Returns the loss in dB, in the heaviest rain that the link has to work through.
+pub inline fn Climate.loss(self, band: Band, seen: Sighting) -> F64 {
+  elevation = max(seen.elevation, 0.0)
+  sine = sine_above_horizon(seen.sin_elevation)
+  cosine = if elevation > 0.0 { seen.cos_elevation } else { 1.0 }
+  tropics = @into_tropics
+  loss_per_km = band.rain_k * (band.rain_alpha * @ln_rain_rate).exp()
+  reference = reference_loss(
+    loss_per_km, @rain_depth_km, tropics, band.frequency_ghz, elevation, sine, cosine,
+  )
 
-    // Step 10 scales that to the share of the year for which the site may be cut off.
-    (outage, ln_outage) = (@outage_percent[i], @ln_outage_percent[i])
-    low_angle = if elevation >= 25.0 { 0.0 } else { 1.8 - 4.25 * sine }
-    beta = if (outage < 1.0) & (tropics > 0.0) { 0.005 * tropics + low_angle } else { 0.0 }
-    power = 0.655 + 0.033 * ln_outage - 0.045 * reference.ln() - beta * (1.0 - outage) * sine
-    scaled = reference * (power * (ln_reference_percent - ln_outage)).exp()
-    losses[i] = if reference == 0.0 { 0.0 } else { scaled }
-  }
-
-  losses
+  // Step 10 scales that to the share of the year for which the site may be cut off.
+  (outage, ln_outage) = (@outage_percent, @ln_outage_percent)
+  low_angle = if elevation >= 25.0 { 0.0 } else { 1.8 - 4.25 * sine }
+  beta = if (outage < 1.0) & (tropics > 0.0) { 0.005 * tropics + low_angle } else { 0.0 }
+  power = 0.655 + 0.033 * ln_outage - 0.045 * reference.ln() - beta * (1.0 - outage) * sine
+  scaled = reference * (power * (ln_reference_percent - ln_outage)).exp()
+  if reference == 0.0 { 0.0 } else { scaled }
 }

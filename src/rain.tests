@@ -1,18 +1,22 @@
 import ./plain
-import ./pointing { Positions }
+import ./pointing { Position, Slot }
 import ./samples
-import ./scenario { Availability }
+import ./scenario { Availability, Site }
+
+fn climate_of(site: Site) -> Climate {
+  Climate(site.latitude, site.rain_mm_h, depth_over(site.place()), site.availability_percent)
+}
 
 fn loss_at(site: Site, satellite: Satellite, elevation: F64) -> F64 {
-  seen = Sightings {
-    azimuth: [180.0],
-    elevation: [elevation],
-    sin_elevation: [elevation.to_radians().sin()],
-    cos_elevation: [elevation.to_radians().cos()],
-    distance_km: [38_000.0],
+  seen = Sighting {
+    azimuth: 180.0,
+    elevation: elevation,
+    sin_elevation: elevation.to_radians().sin(),
+    cos_elevation: elevation.to_radians().cos(),
+    distance_km: 38_000.0,
   }
 
-  Climates([site]).losses(satellite, seen)[0]
+  climate_of(site).loss(Band(satellite), seen)
 }
 
 fn london_loss(availability_percent: Availability) -> F64 {
@@ -72,13 +76,13 @@ test "a satellite a hair from the zenith keeps its precision" {
     .is_near(plain.rain_loss(site, satellite, elevation), 1e-6)
 }
 
-test "the vector loop agrees with the plain version" (sites: List<Site>, satellite: Satellite) {
-  seen = Positions(sites).sight(satellite.longitude)
-  losses = Climates(sites).losses(satellite, seen)
-  for i, site in sites {
-    expect losses[i].is_finite() and losses[i] >= 0.0
-    if seen.elevation[i] <= 0.0 { continue }
-    expected = plain.rain_loss(site, satellite, seen.elevation[i])
-    expect losses[i].is_near(expected, 1e-4 * (1.0 + expected))
+test "it agrees with the plain version" (sites: List<Site>, satellite: Satellite) {
+  for site in sites {
+    seen = Position(site.latitude, site.longitude, site.altitude_m).sight(Slot(satellite.longitude))
+    loss = climate_of(site).loss(Band(satellite), seen)
+    expect loss.is_finite() and loss >= 0.0
+    if seen.elevation <= 0.0 { continue }
+    expected = plain.rain_loss(site, satellite, seen.elevation)
+    expect loss.is_near(expected, 1e-4 * (1.0 + expected))
   }
 }

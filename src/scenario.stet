@@ -46,6 +46,27 @@ pub data Site {
   obstacles: List<Obstacle> = [],
 }
 
+// What a site's links depend on, apart from its skyline and its margin.
+pub data Place {
+  latitude: F64,
+  longitude: F64,
+  altitude_m: F64,
+  rain_mm_h: F64,
+  rain_height_km: F64,
+  availability_percent: F64,
+}
+
+pub fn Site.place(self) -> Place {
+  Place {
+    latitude: @latitude,
+    longitude: @longitude,
+    altitude_m: @altitude_m,
+    rain_mm_h: @rain_mm_h,
+    rain_height_km: @rain_height_km,
+    availability_percent: @availability_percent,
+  }
+}
+
 pub type Frequency = F64 where 1.0 <= it <= 100.0, "must be from 1 to 100"
 pub type CarrierWidth = F64 where 0.001 <= it <= 10_000.0, "must be from 0.001 to 10000"
 pub type Level = F64 where -100.0 <= it <= 100.0, "must be from -100 to 100"

@@ -1,13 +1,11 @@
+import ./link { Beam }
 import ./plain
-import ./pointing { Positions }
-import ./rain { Climates }
 import ./samples
 import ./scenario { Site }
 
-fn spare_of(sites: [Site], satellite: Satellite, dish: Dish) -> List<i32> {
-  seen = Positions(sites).sight(satellite.longitude)
-  rain_db = Climates(sites).losses(satellite, seen)
-  Arrivals(satellite, seen, rain_db).spare_hundredths(satellite, dish)
+fn spare_of(sites: [Site], satellite: Satellite, dish: Dish) -> List<Int> {
+  links = link.links(sites.map(site => site.place()), List.filled(sites.size, Beam(satellite)))
+  links.map(each => Receiver(satellite, dish).spare(each.arrival).units)
 }
 
 // 48 dBW - 205.106 dB of path + 41.703 dBi - 20 dBK + 228.599 - 74.771 dBHz - 5 dB is 13.425 dB.

@@ -1,42 +1,26 @@
 // Every site's angles and spare signal for every satellite and dish, and which dish each link
 // needs.
 import parallel
-import ./pointing { Positions }
-import ./rain { Climates }
-import ./scenario { Azimuth, Decibels, Degrees, Dish, Satellite, Scenario }
-import ./signal { Arrivals }
+import ./link { Beam, Link }
+import ./scenario { Decibels, Dish, Place, Satellite, Scenario }
+import ./signal { Receiver }
 import ./skyline
-
-// One satellite from one site. The angles are the ones on the card, which the skyline is held to.
-pub data Look { azimuth: Azimuth, elevation: Degrees, distance_km: F64, rain_db: F64 }
 
 // One satellite from all the sites.
 type View {
-  looks: List<Look>,
+  looks: List<Link>,
   spare_hundredths: List<List<i32>>,  // By dish, and then by site.
 }
 
-fn nearest_hundredth(angle: F64) -> Degrees {
-  Degrees.units((angle * 100.0).round().to_int() else panic("an angle is finite"))
-}
-
-fn View.new(
-  positions: Positions,
-  climates: Climates,
-  satellite: Satellite,
-  dishes: [Dish],
-) -> View {
-  seen = positions.sight(satellite.longitude)
-  rain_db = climates.losses(satellite, seen)
-  arrivals = Arrivals(satellite, seen, rain_db)
-  looks = List.filled_by(rain_db.size, site => Look {
-    azimuth: nearest_hundredth(seen.azimuth[site]) % 360,
-    elevation: nearest_hundredth(seen.elevation[site]),
-    distance_km: seen.distance_km[site],
-    rain_db: rain_db[site],
+fn View.new(places: [Place], satellite: Satellite, dishes: [Dish]) -> View {
+  beams = List.filled(256, Beam(satellite))
+  looks = places.chunks(256).list().flat_map(chunk => link.links(chunk, beams[..chunk.size]))
+  spare_hundredths = dishes.map(dish => {
+    receiver = Receiver(satellite, dish)
+    looks.map(look => i32(receiver.spare(look.arrival).units))
   })
 
-  View { looks, spare_hundredths: dishes.map(dish => arrivals.spare_hundredths(satellite, dish)) }
+  View { looks, spare_hundredths }
 }
 
 pub type Survey { pub readonly scenario: Scenario, views: List<View> }
@@ -50,15 +34,14 @@ pub type Survey { pub readonly scenario: Scenario, views: List<View> }
 pub fn Survey.new(take scenario: Scenario) -> Survey {
   claim identical(result.scenario, old scenario)
 
-  (positions, climates) = (Positions(scenario.sites), Climates(scenario.sites))
-  views =
-    parallel.map(scenario.satellites, each => View(positions, climates, each, scenario.dishes))
+  places = scenario.sites.map(site => site.place())
+  views = parallel.map(scenario.satellites, each => View(places, each, scenario.dishes))
 
   // allow(slow-guard): it checks each column's size once, and none of its items.
   Survey { scenario, views }
 }
 
-pub fn Survey.look(self, site: Size, satellite: Size) -> Look { @views[satellite].looks[site] }
+pub fn Survey.look(self, site: Size, satellite: Size) -> Link { @views[satellite].looks[site] }
 
 // Returns the signal that's left in rain, beyond what a modem needs. It means nothing for a
 // satellite that's below the horizon.

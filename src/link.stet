@@ -1,0 +1,133 @@
+// One site's link to one satellite, worked out exactly.
+import cpu/simd512
+import ./pointing { Position, Sighting, Slot }
+import ./rain { Band, Climate }
+import ./scenario { Azimuth, Decibels, Degrees, Diameter, Dish, Obstacle, Place, Satellite }
+import ./signal { Arrival, Carrier, Receiver }
+
+// The terms that depend only on the satellite.
+pub data Beam { slot: Slot, band: Band, carrier: Carrier }
+
+pub fn Beam.new(satellite: Satellite) -> Beam {
+  Beam { slot: Slot(satellite.longitude), band: Band(satellite), carrier: Carrier(satellite) }
+}
+
+// The angles are the ones on the card, which the skyline is held to.
+pub data Link {
+  azimuth: Azimuth,
+  elevation: Degrees,
+  distance_km: F64,
+  rain_db: F64,
+  arrival: Arrival,  // It means nothing for a satellite that's below the horizon.
+}
+
+fn nearest_hundredth(angle: F64) -> Degrees {
+  Degrees.units((angle * 100.0).round().to_int() else panic("an angle is finite"))
+}
+
+inline fn Link.from_parts(seen: Sighting, rain_db: F64, arrival: Arrival) -> Link {
+  Link {
+    azimuth: nearest_hundredth(seen.azimuth) % 360,
+    elevation: nearest_hundredth(seen.elevation),
+    distance_km: seen.distance_km,
+    rain_db,
+    arrival,
+  }
+}
+
+pub fn Link.new(place: Place, beam: Beam) -> Link {
+  seen = Position(place.latitude, place.longitude, place.altitude_m).sight(beam.slot)
+  climate =
+    Climate(place.latitude, place.rain_mm_h, rain.depth_over(place), place.availability_percent)
+  rain_db = climate.loss(beam.band, seen)
+  Link.from_parts(seen, rain_db, beam.carrier.arrival(seen, rain_db))
+}
+
+// A vector loop can't load a record, so it has a column for each field that it uses.
+data Sightings {
+  azimuth: List<F64>,
+  elevation: List<F64>,
+  sin_elevation: List<F64>,
+  cos_elevation: List<F64>,
+  distance_km: List<F64>,
+}
+
+inline fn Sightings.at(self, i: Size) -> Sighting {
+  Sighting {
+    azimuth: @azimuth[i],
+    elevation: @elevation[i],
+    sin_elevation: @sin_elevation[i],
+    cos_elevation: @cos_elevation[i],
+    distance_km: @distance_km[i],
+  }
+}
+
+simd fn sight_all(places: [Place], beams: [Beam]) -> Sightings {
+  require beams.size == places.size
+
+  simd512.enable()
+  latitude = places.map(place => place.latitude)
+  longitude = places.map(place => place.longitude)
+  altitude_m = places.map(place => place.altitude_m)
+  (x_km, y_km) = (beams.map(beam => beam.slot.x_km), beams.map(beam => beam.slot.y_km))
+
+  blank = List.filled(places.size, 0.0)
+  var azimuth = blank, elevation = blank, distance_km = blank
+  var sin_elevation = blank, cos_elevation = blank
+  for i in 0..places.size {
+    slot = Slot { x_km: x_km[i], y_km: y_km[i] }
+    seen = Position(latitude[i], longitude[i], altitude_m[i]).sight(slot)
+    azimuth[i] = seen.azimuth
+    elevation[i] = seen.elevation
+    sin_elevation[i] = seen.sin_elevation
+    cos_elevation[i] = seen.cos_elevation
+    distance_km[i] = seen.distance_km
+  }
+
+  Sightings { azimuth, elevation, sin_elevation, cos_elevation, distance_km }
+}
+
+simd fn rain_losses(places: [Place], beams: [Beam], seen: Sightings) -> List<F64> {
+  require beams.size == places.size
+
+  simd512.enable()
+  latitude = places.map(place => place.latitude)
+  rain_mm_h = places.map(place => place.rain_mm_h)
+  depth_km = places.map(place => rain.depth_over(place))
+  availability = places.map(place => place.availability_percent)
+  frequency_ghz = beams.map(beam => beam.band.frequency_ghz)
+  (k, alpha) = (beams.map(beam => beam.band.rain_k), beams.map(beam => beam.band.rain_alpha))
+
+  var losses = List.filled(places.size, 0.0)
+  for i in 0..places.size {
+    band = Band { frequency_ghz: frequency_ghz[i], rain_k: k[i], rain_alpha: alpha[i] }
+    losses[i] =
+      Climate(latitude[i], rain_mm_h[i], depth_km[i], availability[i]).loss(band, seen.at(i))
+  }
+
+  losses
+}
+
+// Returns the same as `Link.new` for each place and its beam, by vector loops.
+pub simd fn links(places: [Place], beams: [Beam]) -> List<Link> {
+  require beams.size == places.size
+
+  simd512.enable()
+  seen = sight_all(places, beams)
+  rain_db = rain_losses(places, beams, seen)
+  eirp_dbw = beams.map(beam => beam.carrier.eirp_dbw)
+  air_db_per_km = beams.map(beam => beam.carrier.air_db_per_km)
+
+  var flux_db = List.filled(places.size, 0.0), sky_noise_k = List.filled(places.size, 0.0)
+  for i in 0..places.size {
+    carrier = Carrier { eirp_dbw: eirp_dbw[i], air_db_per_km: air_db_per_km[i] }
+    arrival = carrier.arrival(seen.at(i), rain_db[i])
+    flux_db[i] = arrival.flux_db
+    sky_noise_k[i] = arrival.sky_noise_k
+  }
+
+  List.filled_by(places.size, i => {
+    arrival = Arrival { flux_db: flux_db[i], sky_noise_k: sky_noise_k[i] }
+    Link.from_parts(seen.at(i), rain_db[i], arrival)
+  })
+}
