@@ -2,15 +2,16 @@
 // doesn't promise the best plan, only one that no single site could improve on.
 import ./plan { Plan }
 import ./reshuffle { Reshuffler }
-import ./scenario { Decibels, Diameter, Scenario }
+import ./scenario { Decibels, Diameter }
+import ./sites { Network }
 import ./survey { Survey }
 
 // Whether a site could take up spare capacity on a satellite, and so get connected or get a smaller
 // dish.
 pub spec fn would_gain(plan: Plan, site: Size, satellite: Size) -> Bool {
-  dishes = plan.survey.scenario.dishes
-  plan.used[satellite] + plan.survey.scenario.sites[site].bandwidth
-      <= plan.survey.scenario.satellites[satellite].capacity
+  dishes = plan.survey.network.dishes
+  plan.used[satellite] + plan.survey.network.sites.bandwidth(site)
+      <= plan.survey.network.satellites[satellite].capacity
     and plan.survey.is_above_skyline(site, satellite)
     and any dish in 0..dishes.size {
       plan.survey.meets_margin(site, satellite, dish)
@@ -30,10 +31,10 @@ fn better_satellite(plan: Plan, site: Size) -> Size? {
   require site < plan.links.size
   claim if result is none { is_settled(plan, site) }
 
-  dishes = plan.survey.scenario.dishes
+  dishes = plan.survey.network.dishes
   var best: Offer? = none
   for satellite in 0..plan.used.size {
-    if plan.survey.scenario.sites[site].bandwidth > plan.room(satellite) { continue }
+    if plan.survey.network.sites.bandwidth(site) > plan.room(satellite) { continue }
     :dish(dish) = plan.survey.fit(site, satellite) else continue
     diameter = dishes[dish].diameter_m
     if plan.links[site] is some(link) and dishes[link.dish].diameter_m <= diameter { continue }
@@ -81,20 +82,20 @@ fn settle(edit plan: Plan, order: [Size]) {
 }
 
 // Serving the least bandwidth first connects the most sites. Ties go in the order of the list.
-fn serving_order(scenario: Scenario) -> List<Size> {
-  claim every site in 0..scenario.sites.size { result.has(site) }
+fn serving_order(network: Network) -> List<Size> {
+  claim every site in 0..network.sites.count() { result.has(site) }
 
-  var order: List<Size> = List.filled_by(scenario.sites.size, site => site)
-  order.sort_by(site => scenario.sites[site].bandwidth)
+  var order: List<Size> = List.filled_by(network.sites.count(), site => site)
+  order.sort_by(site => network.sites.bandwidth(site))
   order
 }
 
-pub fn make_plan(take scenario: Scenario) -> Plan {
-  claim identical(result.survey.scenario, old scenario)
+pub fn make_plan(take network: Network) -> Plan {
+  claim identical(result.survey.network, old network)
   claim every site in 0..result.links.size { is_settled(result, site) }
 
-  order = serving_order(scenario)
-  var plan = Plan(Survey(scenario))
+  order = serving_order(network)
+  var plan = Plan(Survey(network))
   connect_in_order(edit plan, order)
   settle(edit plan, order)
   plan

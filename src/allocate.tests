@@ -1,6 +1,8 @@
 import ./plain
 import ./samples
-import ./scenario { Bandwidth, Capacity, Degrees, Dish, Meters, Obstacle, Satellite, Site }
+import ./scenario {
+  Bandwidth, Capacity, Degrees, Dish, Meters, Obstacle, Satellite, Scenario, Site,
+}
 
 const slots: List<F64> = [150.0, 165.0, -170.0, -150.0]
 
@@ -33,7 +35,7 @@ fn seeing(satellites: [Int], bandwidth: Bandwidth = 1) -> Site {
 fn to_degrees(angle: F64) -> Degrees { Degrees.from_float(angle, :down) else panic("it's finite") }
 
 fn satellites_given(capacities: [Capacity], take sites: List<Site>) -> List<Size?> {
-  make_plan(scenario_of(capacities, sites)).links.map(link => link?.satellite)
+  make_plan(Network(scenario_of(capacities, sites))).links.map(link => link?.satellite)
 }
 
 test "sites take the satellite with the smallest dish until it's full" {
@@ -52,11 +54,11 @@ test "when capacity is short, two small sites come before one large one" {
 
 test "between equal dishes, the satellite with more spare signal wins" {
   stronger = Satellite { ..samples.satellite(), eirp_dbw: 49.0 }
-  plan = make_plan(Scenario {
+  plan = make_plan(Network(Scenario {
     sites: [samples.site()],
     satellites: [samples.satellite(), stronger, samples.satellite()],
     dishes: [samples.dish()],
-  })
+  }))
 
   expect plan.links[0]?.satellite == 1
 }
@@ -121,7 +123,7 @@ fn plain_dish(scenario: Scenario, site: Size, satellite: Size) -> Size? {
 
 test "every plan keeps the rules" (branches: List<Branch>, capacities: [SmallCount; 4]) {
   scenario = scenario_of(capacities.map(n => n * 2), branches.map(branch => branch.site()))
-  links = make_plan(scenario).links
+  links = make_plan(Network(scenario)).links
   var room = capacities.map(n => n * 2)
   for site, branch in branches {
     link = links[site] else continue

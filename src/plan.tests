@@ -1,12 +1,13 @@
 import ./samples
 import ./scenario { Satellite, Scenario, Site }
+import ./sites { Network }
 
 fn empty_plan() -> Plan {
-  Plan(Survey(Scenario {
+  Plan(Survey(Network(Scenario {
     sites: [Site { ..samples.site(), bandwidth: 60 }, Site { ..samples.site(), bandwidth: 40 }],
     satellites: [samples.satellite(), Satellite { ..samples.satellite(), capacity: 70 }],
     dishes: [samples.dish()],
-  }))
+  })))
 }
 
 test "a satellite can be filled exactly" {

@@ -14,21 +14,21 @@ fn orbital_slot(longitude: Longitude) -> Text {
 }
 
 fn pointing_card(survey: Survey, at: Size, link: Link) -> Text {
-  site = survey.scenario.sites[at]
-  satellite = survey.scenario.satellites[link.satellite]
-  dish = survey.scenario.dishes[link.dish]
+  sites = survey.network.sites
+  satellite = survey.network.satellites[link.satellite]
+  dish = survey.network.dishes[link.dish]
   look = survey.look(at, link.satellite)
   spare = survey.spare(at, link.satellite, link.dish)
   """
-    {printable(site.name)}
+    {printable(sites.name(at).utf8_lossy())}
       Satellite  {printable(satellite.name)} at {orbital_slot(satellite.longitude)}
       Dish       {printable(dish.name)}, {dish.diameter_m} m
       Azimuth    {look.azimuth}° clockwise from true north
-      Elevation  {look.elevation}°, over a skyline of {skyline.height(site.obstacles, look.azimuth)}°
+      Elevation  {look.elevation}°, over a skyline of {skyline.height(sites.obstacles_of(at), look.azimuth)}°
       Distance   {look.distance_km.to_fixed(0)} km
       Bandwidth  {link.bandwidth.with_noun("unit", "units")}
-      Rain loss  up to {look.rain_db.to_fixed(2)} dB for {site.availability_percent}% of the year
-      Spare      {spare} dB in that rain, and {site.margin_db} dB is required
+      Rain loss  up to {look.rain_db.to_fixed(2)} dB for {sites.place(at).availability_percent}% of the year
+      Spare      {spare} dB in that rain, and {sites.margin(at)} dB is required
     """
 }
 
@@ -37,7 +37,7 @@ data Attempt { satellite: Size, dish: Size, spare: Decibels }
 // Returns the dish and the visible satellite that come nearest to working, or none if no dish is
 // listed.
 fn strongest_attempt(survey: Survey, site: Size, visible: [Size]) -> Attempt? {
-  attempts = visible.flat_map(satellite => List.filled_by(survey.scenario.dishes.size, dish => {
+  attempts = visible.flat_map(satellite => List.filled_by(survey.network.dishes.size, dish => {
     Attempt { satellite, dish, spare: survey.spare(site, satellite, dish) }
   }))
 
@@ -46,27 +46,27 @@ fn strongest_attempt(survey: Survey, site: Size, visible: [Size]) -> Attempt? {
 
 // Says what stands in the way of a site that has no satellite.
 fn why_unconnected(survey: Survey, at: Size) -> Text {
-  scenario = survey.scenario
-  site = scenario.sites[at]
-  satellites: List<Size> = List.filled_by(scenario.satellites.size, satellite => satellite)
+  network = survey.network
+  sites = network.sites
+  satellites: List<Size> = List.filled_by(network.satellites.size, satellite => satellite)
   visible = satellites.filter(satellite => survey.fit(at, satellite) is not :hidden)
   if visible.is_empty() { return "no satellite is above its skyline" }
 
   usable = visible.filter(satellite => survey.fit(at, satellite) is :dish(_))
   if not usable.is_empty() {
-    names = usable.map(satellite => printable(scenario.satellites[satellite].name))
-    return "no room for {site.bandwidth.with_noun("unit", "units")} on {names.join(" or ")}"
+    names = usable.map(satellite => printable(network.satellites[satellite].name))
+    return "no room for {sites.bandwidth(at).with_noun("unit", "units")} on {names.join(" or ")}"
   }
 
   best = strongest_attempt(survey, at, visible) else return "no dish is listed"
-  dish = printable(scenario.dishes[best.dish].name)
-  satellite = printable(scenario.satellites[best.satellite].name)
-  "no dish meets its rain margin ({dish} on {satellite} is {site.margin_db - best.spare} dB short)"
+  dish = printable(network.dishes[best.dish].name)
+  satellite = printable(network.satellites[best.satellite].name)
+  "no dish meets its rain margin ({dish} on {satellite} is {sites.margin(at) - best.spare} dB short)"
 }
 
 fn capacity_table(plan: Plan) -> Text {
   var rows: List<List<Text>> = [["Satellite", "Branches", "Units used", "Capacity"]]
-  for at, satellite in plan.survey.scenario.satellites {
+  for at, satellite in plan.survey.network.satellites {
     branches = plan.links.count(link => link?.satellite == at)
     rows.push([satellite.name, "{branches}", "{plan.used[at]}", "{satellite.capacity}"])
   }
@@ -82,9 +82,11 @@ pub fn write_plan<E>(plan: Plan, add: fn([u8]) fails E) {
   }
 
   add("BRANCHES THAT NEED A SECOND KIND OF LINK: {plan.links.size - connected}\n\n")
-  for at, site in plan.survey.scenario.sites {
+  for at in 0..plan.links.size {
     if plan.links[at] is none {
-      add("{printable(site.name)}: {why_unconnected(plan.survey, at)}\n")
+      add(
+        "{printable(plan.survey.network.sites.name(at).utf8_lossy())}: {why_unconnected(plan.survey, at)}\n"
+      )
     }
   }
 

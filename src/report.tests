@@ -3,10 +3,11 @@ import ./model
 import ./networks
 import ./samples
 import ./scenario { Dish, Obstacle, Satellite, Scenario, Site }
+import ./sites { Network }
 
 fn report_of(take scenario: Scenario) -> Text {
   var bytes = List<u8>()
-  write_plan(allocate.make_plan(scenario), piece => bytes.extend(piece))
+  write_plan(allocate.make_plan(Network(scenario)), piece => bytes.extend(piece))
   bytes.utf8_lossy()
 }
 

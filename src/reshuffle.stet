@@ -34,12 +34,12 @@ pub fn Reshuffler.new(satellite_count: Size) -> Reshuffler {
   }
 }
 
-fn bandwidth_of(plan: Plan, site: Size) -> Int { plan.survey.scenario.sites[site].bandwidth }
+fn bandwidth_of(plan: Plan, site: Size) -> Int { plan.survey.network.sites.bandwidth(site) }
 
 // Returns the size of the dish that a site would need on a satellite, if it can use it.
 fn diameter_on(plan: Plan, site: Size, satellite: Size) -> Meters? {
   :dish(dish) = plan.survey.fit(site, satellite) else return none
-  plan.survey.scenario.dishes[dish].diameter_m
+  plan.survey.network.dishes[dish].diameter_m
 }
 
 // Puts a site on a satellite that has room, and notes where it could go from there.
@@ -89,7 +89,7 @@ fn Reshuffler.find_move(edit self, edit plan: Plan, satellite: Size) -> Move? {
 // Moves sites off a satellite until it has this much room, and returns whether it got there. The
 // satellite is closed meanwhile, so the recursion is no deeper than the number of satellites.
 fn Reshuffler.make_room(edit self, edit plan: Plan, satellite: Size, bandwidth: Int) -> Bool {
-  if bandwidth > plan.survey.scenario.satellites[satellite].capacity { return false }
+  if bandwidth > plan.survey.network.satellites[satellite].capacity { return false }
 
   @is_closed[satellite] = true
   while plan.room(satellite) < bandwidth {

@@ -2,7 +2,8 @@
 // needs.
 import parallel
 import ./link { Beam, Link }
-import ./scenario { Decibels, Dish, Place, Satellite, Scenario }
+import ./scenario { Decibels, Dish, Place, Satellite }
+import ./sites { Network }
 import ./signal { Receiver }
 import ./skyline
 
@@ -23,22 +24,22 @@ fn View.new(places: [Place], satellite: Satellite, dishes: [Dish]) -> View {
   View { looks, spare_hundredths }
 }
 
-pub type Survey { pub readonly scenario: Scenario, views: List<View> }
-  where views.size == scenario.satellites.size,
+pub type Survey { pub readonly network: Network, views: List<View> }
+  where views.size == network.satellites.size,
     every view in views {
-      view.looks.size == scenario.sites.size
-        and view.spare_hundredths.size == scenario.dishes.size
-        and every column in view.spare_hundredths { column.size == scenario.sites.size }
+      view.looks.size == network.sites.count()
+        and view.spare_hundredths.size == network.dishes.size
+        and every column in view.spare_hundredths { column.size == network.sites.count() }
     }
 
-pub fn Survey.new(take scenario: Scenario) -> Survey {
-  claim identical(result.scenario, old scenario)
+pub fn Survey.new(take network: Network) -> Survey {
+  claim identical(result.network, old network)
 
-  places = scenario.sites.map(site => site.place())
-  views = parallel.map(scenario.satellites, each => View(places, each, scenario.dishes))
+  places = List.filled_by(network.sites.count(), site => network.sites.place(site))
+  views = parallel.map(network.satellites, each => View(places, each, network.dishes))
 
   // allow(slow-guard): it checks each column's size once, and none of its items.
-  Survey { scenario, views }
+  Survey { network, views }
 }
 
 pub fn Survey.look(self, site: Size, satellite: Size) -> Link { @views[satellite].looks[site] }
@@ -51,21 +52,21 @@ pub fn Survey.spare(self, site: Size, satellite: Size, dish: Size) -> Decibels {
 
 pub spec fn Survey.is_above_skyline(self, site: Size, satellite: Size) -> Bool {
   look = @look(site, satellite)
-  look.elevation > 0 and every obstacle in @scenario.sites[site].obstacles {
+  look.elevation > 0 and every obstacle in @network.sites.obstacles_of(site) {
     if skyline.spans(obstacle, look.azimuth) { look.elevation > obstacle.elevation }
   }
 }
 
 pub spec fn Survey.meets_margin(self, site: Size, satellite: Size, dish: Size) -> Bool {
-  @spare(site, satellite, dish) >= @scenario.sites[site].margin_db
+  @spare(site, satellite, dish) >= @network.sites.margin(site)
 }
 
 pub spec fn Survey.is_smallest_that_works(self, site: Size, satellite: Size, dish: Size) -> Bool {
-  dish < @scenario.dishes.size
+  dish < @network.dishes.size
     and @meets_margin(site, satellite, dish)
-    and every other in 0..@scenario.dishes.size {
+    and every other in 0..@network.dishes.size {
       if @meets_margin(site, satellite, other) {
-        @scenario.dishes[dish].diameter_m <= @scenario.dishes[other].diameter_m
+        @network.dishes[dish].diameter_m <= @network.dishes[other].diameter_m
       }
     }
 }
@@ -76,24 +77,22 @@ pub type Fit = hidden | too_weak | dish(Size)
 // A larger dish may be noisier or less efficient, so this tries them all. Of two that are the same
 // size, it takes the one that's listed first.
 pub fn Survey.fit(self, site: Size, satellite: Size) -> Fit {
-  require site < @scenario.sites.size, satellite < @scenario.satellites.size
+  require site < @network.sites.count(), satellite < @network.satellites.size
   claim (result is :hidden) == not @is_above_skyline(site, satellite)
   claim if result is :dish(dish) { @is_smallest_that_works(site, satellite, dish) }
   claim if result is :too_weak {
-    every dish in 0..@scenario.dishes.size { not @meets_margin(site, satellite, dish) }
+    every dish in 0..@network.dishes.size { not @meets_margin(site, satellite, dish) }
   }
 
   look = @look(site, satellite)
-  if not skyline.is_clear(@scenario.sites[site].obstacles, look.azimuth, look.elevation) {
+  if not skyline.is_clear(@network.sites.obstacles_of(site), look.azimuth, look.elevation) {
     return :hidden
   }
 
   var smallest: Size? = none
-  for dish, listed in @scenario.dishes {
-    if @spare(site, satellite, dish) < @scenario.sites[site].margin_db { continue }
-    if smallest is some(best) and @scenario.dishes[best].diameter_m <= listed.diameter_m {
-      continue
-    }
+  for dish, listed in @network.dishes {
+    if @spare(site, satellite, dish) < @network.sites.margin(site) { continue }
+    if smallest is some(best) and @network.dishes[best].diameter_m <= listed.diameter_m { continue }
 
     smallest = dish
   }

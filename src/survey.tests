@@ -1,11 +1,11 @@
 import ./plain
 import ./samples
-import ./scenario { Diameter, Obstacle, Site }
+import ./scenario { Diameter, Obstacle, Scenario, Site }
 
 fn dish(diameter_m: Diameter) -> Dish { Dish { ..samples.dish(), diameter_m } }
 
 fn survey_of(site: Site, dishes: [Dish]) -> Survey {
-  Survey(Scenario { sites: [site], satellites: [samples.satellite()], dishes })
+  Survey(Network(Scenario { sites: [site], satellites: [samples.satellite()], dishes }))
 }
 
 test "the smallest dish that works is chosen, wherever it's listed" {
@@ -53,7 +53,7 @@ test "each look and each spare signal belongs to its own site, satellite and dis
   satellites =
     List.filled_by(3, i => Satellite { ..samples.satellite(), longitude: 120.0 + F64(i) * 25.0 })
   dishes = [dish(1.8), dish(0.6)]
-  survey = Survey(Scenario { sites, satellites, dishes })
+  survey = Survey(Network(Scenario { sites, satellites, dishes }))
   for site in 0..sites.size {
     for satellite in 0..satellites.size {
       look = survey.look(site, satellite)

@@ -1,0 +1,52 @@
+// A list of numbers that gives each only as many bytes as the largest of them needs.
+
+type Width = Int where 1 <= it <= 8
+pub type Natural = Int where it >= 0
+
+// The bytes go on past the last number, so that a whole word or block can be loaded at any of them.
+const padding = 64
+
+pub type NarrowList { pub readonly size: Size, width: Width, largest: u64, bytes: List<u8> }
+
+// Returns a list of zeros, with room in each for a number up to `largest`.
+pub fn NarrowList.new(size: Size, largest: Natural) -> NarrowList {
+  width = max(largest.bit_width().ceil_div(8), 1)
+  NarrowList {
+    size,
+    width,
+    largest: u64.max_value() >> (64 - 8 * width),
+    bytes: List.filled(size * width + padding, u8(0)),
+  }
+}
+
+pub inline fn NarrowList.get(self, at: Int) -> Natural {
+  require 0 <= at < @size
+
+  Int(@bytes.load_le64(at * @width) & @largest)
+}
+
+pub inline fn NarrowList.set(edit self, at: Int, value: Natural) {
+  require 0 <= at < @size, u64(value) <= @largest
+
+  if @width == 1 {
+    @bytes[at] = u8(value)
+  } else {
+    kept = @bytes.load_le64(at * @width) & ~@largest
+    @bytes.store_le64(at * @width, kept | u64(value))
+  }
+}
+
+// Adds `base` to each value, and appends it.
+pub fn NarrowList.extend(edit self, values: [Int], base: Int = 0) {
+  largest = base + (values.max() else return)
+  if u64(largest) > @largest {
+    var wider = NarrowList(@size, largest)
+    for at in 0..@size { wider.bytes.store_le64(at * wider.width, u64(@get(at))) }
+    self = wider
+  }
+
+  (start, width) = (@size * @width, @width)
+  @bytes.grow_by(values.size * width, 0)
+  for i, value in values { @bytes.store_le64(start + i * width, u64(base + value)) }
+  @size += values.size
+}
