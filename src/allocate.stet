@@ -1,102 +1,151 @@
 // Picks a satellite for each site. Packing bandwidths perfectly is a bin-packing problem, so this
 // doesn't promise the best plan, only one that no single site could improve on.
+import parallel
+import ./grades { Grade }
+import ./offers { Offer, Offers }
 import ./plan { Plan }
 import ./reshuffle { Reshuffler }
-import ./scenario { Decibels, Diameter }
-import ./sites { Network }
+import ./sites { Sites }
 import ./survey { Survey }
+
+spec fn load_on(survey: Survey, plan: Plan, satellite: Size) -> Int {
+  loads = List.filled_by(plan.seats.size, site => {
+    if plan.satellite_of(site) == satellite { survey.network.sites.bandwidth(site) } else { 0 }
+  })
+
+  loads.sum()
+}
 
 // Whether a site could take up spare capacity on a satellite, and so get connected or get a smaller
 // dish.
-pub spec fn would_gain(plan: Plan, site: Size, satellite: Size) -> Bool {
-  dishes = plan.survey.network.dishes
-  plan.used[satellite] + plan.survey.network.sites.bandwidth(site)
-      <= plan.survey.network.satellites[satellite].capacity
-    and plan.survey.is_above_skyline(site, satellite)
+spec fn would_gain(survey: Survey, plan: Plan, site: Size, satellite: Size) -> Bool {
+  (dishes, route) = (survey.network.dishes, survey.route(site, satellite))
+  survey.network.sites.bandwidth(site) <= plan.room[satellite]
+    and survey.is_above_skyline(route)
     and any dish in 0..dishes.size {
-      plan.survey.meets_margin(site, satellite, dish)
-        and if plan.links[site] is some(link) {
-          dishes[dish].diameter_m < dishes[link.dish].diameter_m
-        }
+      survey.meets_margin(route, dish)
+        and if plan.satellite_of(site) is some(own)
+            and survey.fit(survey.route(site, own)) is :dish(had) {
+              dishes[dish].diameter_m < dishes[had].diameter_m
+            }
     }
 }
 
-pub spec fn is_settled(plan: Plan, site: Size) -> Bool {
-  every satellite in 0..plan.used.size { not would_gain(plan, site, satellite) }
-}
-
 // Returns the satellite with room that gives a site its smallest dish, and then the most spare
-// signal, or none if the site wouldn't gain by it.
-fn better_satellite(plan: Plan, site: Size) -> Size? {
-  require site < plan.links.size
-  claim if result is none { is_settled(plan, site) }
+// signal, or none if no offer has a grade below the limit.
+inline fn best_offer(
+  plan: Plan,
+  bandwidth: Int,
+  limit: Grade,
+  offer_from: fn(Size) -> Offer,
+) -> Size? {
+  var best = Int.max_value()
+  plan.each_with_room(satellite => {
+    if bandwidth <= plan.room[satellite] {
+      best = min(best, (Int(offer_from(satellite)) << 32) | satellite)
+    }
+  })
 
-  dishes = plan.survey.network.dishes
-  var best: Offer? = none
-  for satellite in 0..plan.used.size {
-    if plan.survey.network.sites.bandwidth(site) > plan.room(satellite) { continue }
-    :dish(dish) = plan.survey.fit(site, satellite) else continue
-    diameter = dishes[dish].diameter_m
-    if plan.links[site] is some(link) and dishes[link.dish].diameter_m <= diameter { continue }
-
-    offer = Offer { satellite, diameter, spare: plan.survey.spare(site, satellite, dish) }
-    if best is some(other) and not offer.beats(other) { continue }
-    best = offer
-  }
-
-  best?.satellite
+  if offers.grade_in(i32(best >> 32)) < limit { best & 0xffff_ffff } else { none }
 }
-
-data Offer { satellite: Size, diameter: Diameter, spare: Decibels }
-
-fn Offer.beats(self, other: Offer) -> Bool { (@diameter, -@spare) < (other.diameter, -other.spare) }
 
 // Gives each site in turn its best satellite with room, or else moves earlier sites to make some.
-fn connect_in_order(edit plan: Plan, order: [Size]) {
-  var reshuffler = Reshuffler(plan.used.size)
-  for site in order {
-    satellite =
-      better_satellite(plan, site) else reshuffler.make_room_for(edit plan, site) else continue
-    reshuffler.assign(edit plan, site, satellite)
+simd fn connect(survey: Survey, edit plan: Plan, edit reshuffler: Reshuffler, batch: Offers) {
+  for at, site in batch.sites { plan.grades.set_row(site, word => batch.row_word(at, word)) }
+  for at, site in batch.sites {
+    bandwidth = survey.network.sites.bandwidth(site)
+    satellite = best_offer(plan, bandwidth, grades.weak_grade(survey), each => batch.get(at, each))
+      else reshuffler.make_room_for(survey, edit plan, site)
+      else continue
+    reshuffler.assign(survey, edit plan, site, satellite)
   }
+}
+
+const batch_size = 256
+const round_size = 32 * batch_size
+
+// While one core connects a round's sites, the others work out the offers for the next.
+fn connect_in_order(survey: Survey, edit plan: Plan, order: [u32]) {
+  var reshuffler = Reshuffler(survey), ready = List<Offers>()
+  for round in order.chunks(round_size) {
+    (_, next) = parallel.both_complete(
+      () => for batch in ready { connect(survey, edit plan, edit reshuffler, batch) },
+      () => parallel.map(round.chunks(batch_size).list(), sites => Offers(survey, sites)),
+    )
+    ready = next
+  }
+
+  for batch in ready { connect(survey, edit plan, edit reshuffler, batch) }
+}
+
+inline fn present_grade(survey: Survey, plan: Plan, site: Size) -> Grade {
+  plan.grades.get(site, plan.satellite_of(site) else return grades.weak_grade(survey))
+}
+
+fn can_gain(survey: Survey, plan: Plan, site: Size) -> Bool {
+  (bandwidth, grade) = (survey.network.sites.bandwidth(site), present_grade(survey, plan, site))
+  var gains = false
+  plan.each_with_room(satellite => {
+    gains |= (bandwidth <= plan.room[satellite]) & (plan.grades.get(site, satellite) < grade)
+  })
+
+  gains
 }
 
 // Hands out spare capacity until no site gains by it. Each change connects a site or shrinks its
 // dish, so this ends.
-fn settle(edit plan: Plan, order: [Size]) {
-  claim every site in order { site < plan.links.size and is_settled(plan, site) }
-
+fn settle(survey: Survey, edit plan: Plan, order: [u32]) {
+  var start = 0
   loop {
-    var has_changed = false
-    for at, site in order {
-      invariant has_changed
-        or every done in order[..at] { done < plan.links.size and is_settled(plan, done) }
+    // It goes round the order, starting after the last site that gained.
+    at = parallel
+        .find_where(order[start..], site => can_gain(survey, plan, site))
+        .map(n => start + n)
+      else parallel.find_where(order[..start], site => can_gain(survey, plan, site))
+      else return
+    site = order[at]
+    (bandwidth, grade) = (survey.network.sites.bandwidth(site), present_grade(survey, plan, site))
+    satellite = best_offer(plan, bandwidth, grade, each => {
+      offers.exact_offer(survey, survey.route(site, each))
+    }) else panic("a site's grades are exact")
 
-      satellite = better_satellite(plan, site) else continue
-      plan.assign(site, satellite)
-      has_changed = true
-    }
-
-    if not has_changed { return }
+    plan.assign(survey, site, satellite)
+    start = at + 1
   }
 }
 
 // Serving the least bandwidth first connects the most sites. Ties go in the order of the list.
-fn serving_order(network: Network) -> List<Size> {
-  claim every site in 0..network.sites.count() { result.has(site) }
+fn serving_order(sites: Sites) -> List<u32> {
+  tested claim every site in 0..sites.count() { result.has(u32(site)) }
 
-  var order: List<Size> = List.filled_by(network.sites.count(), site => site)
-  order.sort_by(site => network.sites.bandwidth(site))
+  var order = List.filled_by(sites.count(), site => u32(site))
+  order.sort_by_int(site => sites.bandwidth(site))
   order
 }
 
-pub fn make_plan(take network: Network) -> Plan {
-  claim identical(result.survey.network, old network)
-  claim every site in 0..result.links.size { is_settled(result, site) }
+pub fn make_plan(survey: Survey) -> Plan {
+  // A site's satellite is above its skyline, and some dish meets its rain margin there.
+  tested claim every site in 0..survey.network.sites.count() {
+    if result.satellite_of(site) is some(satellite) {
+      survey.is_above_skyline(survey.route(site, satellite))
+        and any dish in 0..survey.network.dishes.size {
+          survey.meets_margin(survey.route(site, satellite), dish)
+        }
+    }
+  }
 
-  order = serving_order(network)
-  var plan = Plan(Survey(network))
-  connect_in_order(edit plan, order)
-  settle(edit plan, order)
+  // The bandwidth of a satellite's sites never adds up to more than its capacity.
+  tested claim every at, satellite in survey.network.satellites {
+    load_on(survey, result, at) == satellite.capacity - result.room[at] and result.room[at] >= 0
+  }
+
+  tested claim every site in 0..survey.network.sites.count() {
+    every satellite in 0..result.room.size { not would_gain(survey, result, site, satellite) }
+  }
+
+  order = serving_order(survey.network.sites)
+  var plan = Plan(survey)
+  connect_in_order(survey, edit plan, order)
+  settle(survey, edit plan, order)
   plan
 }

@@ -1,8 +1,9 @@
 import ./plain
 import ./samples
 import ./scenario {
-  Bandwidth, Capacity, Degrees, Dish, Meters, Obstacle, Satellite, Scenario, Site,
+  Bandwidth, Capacity, Decibels, Degrees, Dish, Meters, Obstacle, Satellite, Scenario, Site,
 }
+import ./sites { Network }
 
 const slots: List<F64> = [150.0, 165.0, -170.0, -150.0]
 
@@ -34,8 +35,20 @@ fn seeing(satellites: [Int], bandwidth: Bandwidth = 1) -> Site {
 
 fn to_degrees(angle: F64) -> Degrees { Degrees.from_float(angle, :down) else panic("it's finite") }
 
+data Given { satellite: Size, dish: Size }
+
+fn links_of(scenario: Scenario) -> List<Given?> {
+  survey = Survey(Network(scenario))
+  plan = make_plan(survey)
+  List.filled_by(scenario.sites.size, site => {
+    satellite = try plan.satellite_of(site)
+    :dish(dish) = survey.fit(survey.route(site, satellite)) else panic("it can't use its satellite")
+    Given { satellite, dish }
+  })
+}
+
 fn satellites_given(capacities: [Capacity], take sites: List<Site>) -> List<Size?> {
-  make_plan(Network(scenario_of(capacities, sites))).links.map(link => link?.satellite)
+  links_of(scenario_of(capacities, sites)).map(link => link?.satellite)
 }
 
 test "sites take the satellite with the smallest dish until it's full" {
@@ -54,13 +67,13 @@ test "when capacity is short, two small sites come before one large one" {
 
 test "between equal dishes, the satellite with more spare signal wins" {
   stronger = Satellite { ..samples.satellite(), eirp_dbw: 49.0 }
-  plan = make_plan(Network(Scenario {
+  links = links_of(Scenario {
     sites: [samples.site()],
     satellites: [samples.satellite(), stronger, samples.satellite()],
     dishes: [samples.dish()],
-  }))
+  })
 
-  expect plan.links[0]?.satellite == 1
+  expect links[0]?.satellite == 1
 }
 
 test "the largest bandwidths don't overflow" {
@@ -123,7 +136,7 @@ fn plain_dish(scenario: Scenario, site: Size, satellite: Size) -> Size? {
 
 test "every plan keeps the rules" (branches: List<Branch>, capacities: [SmallCount; 4]) {
   scenario = scenario_of(capacities.map(n => n * 2), branches.map(branch => branch.site()))
-  links = make_plan(Network(scenario)).links
+  links = links_of(scenario)
   var room = capacities.map(n => n * 2)
   for site, branch in branches {
     link = links[site] else continue

@@ -8,6 +8,7 @@ import ./allocate
 import ./input { Sheet, Sheets }
 import ./report
 import ./sites { Network }
+import ./survey { Survey }
 
 // Picks a satellite and the smallest dish for each branch, and prints pointing cards. FOLDER holds
 // sites.csv, skyline.csv, satellites.csv and dishes.csv.
@@ -38,8 +39,9 @@ fn main() -> u8 {
     return report_error(1, "{e.sheet.file_name}: {e.message}")
   }
 
-  plan = allocate.make_plan(Network(scenario))
-  io.with_stdout(add => report.write_plan(plan, add)) catch e {
+  survey = Survey(Network(scenario))
+  plan = allocate.make_plan(survey)
+  io.with_stdout(add => report.write_plan(survey, plan, add)) catch e {
     return report_error(3, "the output is incomplete: {e.text()}")
   }
 

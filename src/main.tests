@@ -75,5 +75,6 @@ test "a damaged file is refused or planned, and never causes a panic" (
   text = bytes.utf8_lossy()
 
   scenario = input.parse(sheets) catch _ { return }
-  report.write_plan(allocate.make_plan(Network(scenario)), _ => {})
+  survey = Survey(Network(scenario))
+  report.write_plan(survey, allocate.make_plan(survey), _ => {})
 }

@@ -1,63 +1,65 @@
-// Which satellite and dish each site has. The rules are claims on the Plan itself, so whatever
-// picks the satellites can't break them.
+// Which satellite each site has, and how much room that leaves.
+import masks
+import ./grades { Grades }
+import ./narrow { NarrowList }
 import ./survey { Survey }
 
-pub data Link { satellite: Size, dish: Size, bandwidth: Int }
-
-pub spec fn load_on(satellite: Int, assigned: Link?) -> Int {
-  if assigned is some(link) and link.satellite == satellite { link.bandwidth } else { 0 }
-}
-
 pub type Plan {
-  pub readonly survey: Survey,
-  pub readonly links: List<Link?>,  // By site.
-  pub readonly used: List<Int>,     // By satellite.
+  pub grades: Grades,
+  pub readonly seats: NarrowList,       // By site: one more than its satellite, or 0 for none.
+  pub readonly room: List<Int>,         // By satellite: how much of its capacity is left.
+  pub readonly has_room: List<u64>,     // A bit for each satellite that has any.
+  pub readonly site_counts: List<Int>,  // By satellite.
 }
-  claim @links.size == @survey.network.sites.count()
-  claim @used.size == @survey.network.satellites.size
-
-  // A site's satellite is above its skyline, its dish is the smallest that meets its rain margin
-  // there, and it has all the bandwidth that it asked for.
-  claim every site, assigned in @links {
-    if assigned is some(link) {
-      link.satellite < @used.size
-        and @survey.is_above_skyline(site, link.satellite)
-        and @survey.is_smallest_that_works(site, link.satellite, link.dish)
-        and link.bandwidth == @survey.network.sites.bandwidth(site)
-    }
-  }
-
-  // The bandwidth of a satellite's sites never adds up to more than its capacity.
-  claim every satellite, total in @used {
-    total == @links.sum(assigned => load_on(satellite, assigned))
-      and total <= @survey.network.satellites[satellite].capacity
-  }
 
 // Returns a plan in which no site is connected yet.
-pub fn Plan.new(take survey: Survey) -> Plan {
-  claim identical(result.survey, old survey)
+pub fn Plan.new(survey: Survey) -> Plan {
+  satellites = survey.network.satellites
+  var plan = Plan {
+    grades: Grades(survey),
+    seats: NarrowList(survey.network.sites.count(), satellites.size),
+    room: List.filled(satellites.size, 0),
+    has_room: List.filled(satellites.size.ceil_div(64), u64(0)),
+    site_counts: List.filled(satellites.size, 0),
+  }
 
-  links: List<Link?> = List.filled(survey.network.sites.count(), none)
-  used = List.filled(survey.network.satellites.size, 0)
-  Plan { survey, links, used }
+  for at, satellite in satellites { plan.add_room(at, satellite.capacity) }
+  plan
 }
 
-// Returns how much of a satellite's capacity is left.
-pub fn Plan.room(self, satellite: Size) -> Int {
-  @survey.network.satellites[satellite].capacity - @used[satellite]
+pub inline fn Plan.satellite_of(self, site: Size) -> Size? {
+  seat = @seats.get(site)
+  if seat == 0 { none } else { seat - 1 }
 }
 
-// Puts a site on a satellite, in place of any that it had. It has to have room there, and a dish
-// that works.
-pub fn Plan.assign(edit self, site: Size, satellite: Size) {
-  require site < @links.size, satellite < @used.size
-  require @survey.network.sites.bandwidth(site) <= @room(satellite)
-  claim @links[site] is some(link) and link.satellite == satellite
-  claim @links == (old @links).with_item_at(site, @links[site])
+// Visits the satellites that have any room, in order.
+pub inline fn Plan.each_with_room(self, visit: fn(Size)) {
+  for word, bits in @has_room {
+    var rest = bits
+    while rest != 0 {
+      visit(word * 64 + masks.first_set_bit(rest))
+      rest = masks.clear_first_set_bit(rest)
+    }
+  }
+}
 
-  :dish(dish) = @survey.fit(site, satellite) else panic("the site can use the satellite")
-  bandwidth = @survey.network.sites.bandwidth(site)
-  if @links[site] is some(previous) { @used[previous.satellite] -= bandwidth }
-  @used[satellite] += bandwidth
-  @links[site] = Link { satellite, dish, bandwidth }
+inline fn Plan.add_room(edit self, satellite: Size, units: Int) {
+  @room[satellite] += units
+  edit bits = @has_room[satellite / 64]
+  bits = (bits & ~(u64(1) << (satellite % 64))) | (u64(@room[satellite] > 0) << (satellite % 64))
+}
+
+// Puts a site on a satellite, in place of any that it had. It has to have room there.
+pub inline fn Plan.assign(edit self, survey: Survey, site: Size, satellite: Size) {
+  require survey.network.sites.bandwidth(site) <= @room[satellite]
+
+  bandwidth = survey.network.sites.bandwidth(site)
+  if @satellite_of(site) is some(previous) {
+    @add_room(previous, bandwidth)
+    @site_counts[previous] -= 1
+  }
+
+  @add_room(satellite, -bandwidth)
+  @site_counts[satellite] += 1
+  @seats.set(site, satellite + 1)
 }

@@ -1,7 +1,8 @@
 // The plan as people read it: pointing cards, the branches that are left over, and the capacity.
 import printf
 import unicode
-import ./plan { Link, Plan }
+import ./grades
+import ./plan { Plan }
 import ./scenario { Decibels, Longitude }
 import ./skyline
 import ./survey { Survey }
@@ -13,12 +14,14 @@ fn orbital_slot(longitude: Longitude) -> Text {
   "{longitude.abs().without_exponent()}° {if longitude < 0.0 { "W" } else { "E" }}"
 }
 
-fn pointing_card(survey: Survey, at: Size, link: Link) -> Text {
+fn pointing_card(survey: Survey, at: Size, given: Size) -> Text {
+  route = survey.route(at, given)
+  :dish(chosen) = survey.fit(route) else panic("a site can use its satellite")
   sites = survey.network.sites
-  satellite = survey.network.satellites[link.satellite]
-  dish = survey.network.dishes[link.dish]
-  look = survey.look(at, link.satellite)
-  spare = survey.spare(at, link.satellite, link.dish)
+  satellite = survey.network.satellites[given]
+  dish = survey.network.dishes[chosen]
+  look = route.link
+  spare = survey.spare(route, chosen)
   """
     {printable(sites.name(at).utf8_lossy())}
       Satellite  {printable(satellite.name)} at {orbital_slot(satellite.longitude)}
@@ -26,7 +29,7 @@ fn pointing_card(survey: Survey, at: Size, link: Link) -> Text {
       Azimuth    {look.azimuth}° clockwise from true north
       Elevation  {look.elevation}°, over a skyline of {skyline.height(sites.obstacles_of(at), look.azimuth)}°
       Distance   {look.distance_km.to_fixed(0)} km
-      Bandwidth  {link.bandwidth.with_noun("unit", "units")}
+      Bandwidth  {sites.bandwidth(at).with_noun("unit", "units")}
       Rain loss  up to {look.rain_db.to_fixed(2)} dB for {sites.place(at).availability_percent}% of the year
       Spare      {spare} dB in that rain, and {sites.margin(at)} dB is required
     """
@@ -37,22 +40,24 @@ data Attempt { satellite: Size, dish: Size, spare: Decibels }
 // Returns the dish and the visible satellite that come nearest to working, or none if no dish is
 // listed.
 fn strongest_attempt(survey: Survey, site: Size, visible: [Size]) -> Attempt? {
-  attempts = visible.flat_map(satellite => List.filled_by(survey.network.dishes.size, dish => {
-    Attempt { satellite, dish, spare: survey.spare(site, satellite, dish) }
+  routes = survey.routes(visible.map(satellite => (site, satellite)))
+  attempts = routes.flat_map(route => List.filled_by(survey.network.dishes.size, dish => {
+    Attempt { satellite: route.satellite, dish, spare: survey.spare(route, dish) }
   }))
 
   attempts.max_by(attempt => attempt.spare)
 }
 
 // Says what stands in the way of a site that has no satellite.
-fn why_unconnected(survey: Survey, at: Size) -> Text {
+fn why_unconnected(survey: Survey, plan: Plan, at: Size) -> Text {
   network = survey.network
   sites = network.sites
   satellites: List<Size> = List.filled_by(network.satellites.size, satellite => satellite)
-  visible = satellites.filter(satellite => survey.fit(at, satellite) is not :hidden)
+  visible =
+    satellites.filter(satellite => plan.grades.get(at, satellite) < grades.hidden_grade(survey))
   if visible.is_empty() { return "no satellite is above its skyline" }
 
-  usable = visible.filter(satellite => survey.fit(at, satellite) is :dish(_))
+  usable = visible.filter(satellite => plan.grades.get(at, satellite) < grades.weak_grade(survey))
   if not usable.is_empty() {
     names = usable.map(satellite => printable(network.satellites[satellite].name))
     return "no room for {sites.bandwidth(at).with_noun("unit", "units")} on {names.join(" or ")}"
@@ -64,32 +69,32 @@ fn why_unconnected(survey: Survey, at: Size) -> Text {
   "no dish meets its rain margin ({dish} on {satellite} is {sites.margin(at) - best.spare} dB short)"
 }
 
-fn capacity_table(plan: Plan) -> Text {
+fn capacity_table(survey: Survey, plan: Plan) -> Text {
   var rows: List<List<Text>> = [["Satellite", "Branches", "Units used", "Capacity"]]
-  for at, satellite in plan.survey.network.satellites {
-    branches = plan.links.count(link => link?.satellite == at)
-    rows.push([satellite.name, "{branches}", "{plan.used[at]}", "{satellite.capacity}"])
+  for at, satellite in survey.network.satellites {
+    (branches, used) = (plan.site_counts[at], satellite.capacity - plan.room[at])
+    rows.push([satellite.name, "{branches}", "{used}", "{satellite.capacity}"])
   }
 
   unicode.format_table(rows, [:left, :right, :right, :right])
 }
 
-pub fn write_plan<E>(plan: Plan, add: fn([u8]) fails E) {
-  connected = plan.links.count(link => link is not none)
+pub fn write_plan<E>(survey: Survey, plan: Plan, add: fn([u8]) fails E) {
+  connected = plan.site_counts.sum()
   add("POINTING CARDS: {connected}\n\n")
-  for site, assigned in plan.links {
-    if assigned is some(link) { add("{pointing_card(plan.survey, site, link)}\n\n") }
+  for site in 0..plan.seats.size {
+    if plan.satellite_of(site) is some(given) { add("{pointing_card(survey, site, given)}\n\n") }
   }
 
-  add("BRANCHES THAT NEED A SECOND KIND OF LINK: {plan.links.size - connected}\n\n")
-  for at in 0..plan.links.size {
-    if plan.links[at] is none {
+  add("BRANCHES THAT NEED A SECOND KIND OF LINK: {plan.seats.size - connected}\n\n")
+  for at in 0..plan.seats.size {
+    if plan.satellite_of(at) is none {
       add(
-        "{printable(plan.survey.network.sites.name(at).utf8_lossy())}: {why_unconnected(plan.survey, at)}\n"
+        "{printable(survey.network.sites.name(at).utf8_lossy())}: {why_unconnected(survey, plan, at)}\n"
       )
     }
   }
 
-  if connected < plan.links.size { add("\n") }
-  add("CAPACITY\n\n{capacity_table(plan)}")
+  if connected < plan.seats.size { add("\n") }
+  add("CAPACITY\n\n{capacity_table(survey, plan)}")
 }

@@ -7,7 +7,8 @@ import ./sites { Network }
 
 fn report_of(take scenario: Scenario) -> Text {
   var bytes = List<u8>()
-  write_plan(allocate.make_plan(Network(scenario)), piece => bytes.extend(piece))
+  survey = Survey(Network(scenario))
+  write_plan(survey, allocate.make_plan(survey), piece => bytes.extend(piece))
   bytes.utf8_lossy()
 }
 

@@ -3,6 +3,7 @@
 // augmenting path, and connects as many as any plan could.
 import ./plan { Plan }
 import ./scenario { Meters }
+import ./survey { Survey }
 
 // A site that could move to another satellite, and how much its dish would grow.
 data Mover { growth: Meters, site: Size }
@@ -26,7 +27,8 @@ pub type Reshuffler {
   undo: List<Move> = [],
 }
 
-pub fn Reshuffler.new(satellite_count: Size) -> Reshuffler {
+pub fn Reshuffler.new(survey: Survey) -> Reshuffler {
+  satellite_count = survey.beams.size
   Reshuffler {
     movers: List.filled_by(satellite_count, _ => Map()),
     is_packed: List.filled(satellite_count, false),
@@ -34,21 +36,18 @@ pub fn Reshuffler.new(satellite_count: Size) -> Reshuffler {
   }
 }
 
-fn bandwidth_of(plan: Plan, site: Size) -> Int { plan.survey.network.sites.bandwidth(site) }
-
 // Returns the size of the dish that a site would need on a satellite, if it can use it.
-fn diameter_on(plan: Plan, site: Size, satellite: Size) -> Meters? {
-  :dish(dish) = plan.survey.fit(site, satellite) else return none
-  plan.survey.network.dishes[dish].diameter_m
+fn diameter_on(survey: Survey, plan: Plan, site: Size, satellite: Size) -> Meters? {
+  survey.diameters.get(plan.grades.get(site, satellite))
 }
 
 // Puts a site on a satellite that has room, and notes where it could go from there.
-pub fn Reshuffler.assign(edit self, edit plan: Plan, site: Size, satellite: Size) {
-  plan.assign(site, satellite)
-  diameter = diameter_on(plan, site, satellite) else panic("the plan accepted it")
+pub fn Reshuffler.assign(edit self, survey: Survey, edit plan: Plan, site: Size, satellite: Size) {
+  plan.assign(survey, site, satellite)
+  diameter = diameter_on(survey, plan, site, satellite) else panic("the plan accepted it")
   for other in 0..@movers.size {
     if other == satellite { continue }
-    other_diameter = diameter_on(plan, site, other) else continue
+    other_diameter = diameter_on(survey, plan, site, other) else continue
     mover = Mover { growth: other_diameter - diameter, site }
     @movers[satellite].get_or_insert(other, Heap<Mover>()).push(mover, moves_sooner)
   }
@@ -59,7 +58,7 @@ fn Reshuffler.ways_out(edit self, plan: Plan, satellite: Size) -> List<Move> {
   var ways = List<(Meters, Move)>()
   for other, edit waiting in @movers[satellite] {
     if @is_closed[other] { continue }
-    while waiting.peek() is some(top) and plan.links[top.site]?.satellite != satellite {
+    while waiting.peek() is some(top) and plan.satellite_of(top.site) != satellite {
       waiting.pop(moves_sooner)
     }
 
@@ -72,15 +71,17 @@ fn Reshuffler.ways_out(edit self, plan: Plan, satellite: Size) -> List<Move> {
 }
 
 // Returns a move off a satellite that has room at its other end, making that room if it has to.
-fn Reshuffler.find_move(edit self, edit plan: Plan, satellite: Size) -> Move? {
+fn Reshuffler.find_move(edit self, survey: Survey, edit plan: Plan, satellite: Size) -> Move? {
   ways = @ways_out(plan, satellite)
   for way in ways {
-    if bandwidth_of(plan, way.site) <= plan.room(way.satellite) { return way }
+    if survey.network.sites.bandwidth(way.site) <= plan.room[way.satellite] { return way }
   }
 
   for way in ways {
     if @is_closed[way.satellite] { continue }
-    if @make_room(edit plan, way.satellite, bandwidth_of(plan, way.site)) { return way }
+    if @make_room(survey, edit plan, way.satellite, survey.network.sites.bandwidth(way.site)) {
+      return way
+    }
   }
 
   none
@@ -88,13 +89,19 @@ fn Reshuffler.find_move(edit self, edit plan: Plan, satellite: Size) -> Move? {
 
 // Moves sites off a satellite until it has this much room, and returns whether it got there. The
 // satellite is closed meanwhile, so the recursion is no deeper than the number of satellites.
-fn Reshuffler.make_room(edit self, edit plan: Plan, satellite: Size, bandwidth: Int) -> Bool {
-  if bandwidth > plan.survey.network.satellites[satellite].capacity { return false }
+fn Reshuffler.make_room(
+  edit self,
+  survey: Survey,
+  edit plan: Plan,
+  satellite: Size,
+  bandwidth: Int,
+) -> Bool {
+  if bandwidth > survey.network.satellites[satellite].capacity { return false }
 
   @is_closed[satellite] = true
-  while plan.room(satellite) < bandwidth {
-    way = @find_move(edit plan, satellite) else return false
-    @assign(edit plan, way.site, way.satellite)
+  while plan.room[satellite] < bandwidth {
+    way = @find_move(survey, edit plan, satellite) else return false
+    @assign(survey, edit plan, way.site, way.satellite)
     @undo.push(Move { site: way.site, satellite })
   }
 
@@ -104,10 +111,10 @@ fn Reshuffler.make_room(edit self, edit plan: Plan, satellite: Size, bandwidth: 
 
 // Returns a satellite that a site can use, after making room for it there. If it returns none,
 // every site is back where it was.
-pub fn Reshuffler.make_room_for(edit self, edit plan: Plan, site: Size) -> Size? {
+pub fn Reshuffler.make_room_for(edit self, survey: Survey, edit plan: Plan, site: Size) -> Size? {
   var choices = List<(Meters, Size)>()
   for satellite, is_packed in @is_packed {
-    if not is_packed and diameter_on(plan, site, satellite) is some(diameter) {
+    if not is_packed and diameter_on(survey, plan, site, satellite) is some(diameter) {
       choices.push((diameter, satellite))
     }
   }
@@ -117,9 +124,11 @@ pub fn Reshuffler.make_room_for(edit self, edit plan: Plan, site: Size) -> Size?
 
     @is_closed.fill(false)
     @undo.clear()
-    if @make_room(edit plan, satellite, bandwidth_of(plan, site)) { return satellite }
+    if @make_room(survey, edit plan, satellite, survey.network.sites.bandwidth(site)) {
+      return satellite
+    }
 
-    while @undo.pop() is some(back) { @assign(edit plan, back.site, back.satellite) }
+    while @undo.pop() is some(back) { @assign(survey, edit plan, back.site, back.satellite) }
 
     // The search failed on each satellite that's still closed, for no more bandwidth than this.
     for other, is_closed in @is_closed {

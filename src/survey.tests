@@ -1,6 +1,6 @@
 import ./plain
 import ./samples
-import ./scenario { Diameter, Obstacle, Scenario, Site }
+import ./scenario { Diameter, Dish, Obstacle, Satellite, Scenario, Site }
 
 fn dish(diameter_m: Diameter) -> Dish { Dish { ..samples.dish(), diameter_m } }
 
@@ -8,39 +8,43 @@ fn survey_of(site: Site, dishes: [Dish]) -> Survey {
   Survey(Network(Scenario { sites: [site], satellites: [samples.satellite()], dishes }))
 }
 
+fn Survey.first_fit(self) -> Fit { @fit(@route(0, 0)) }
+
 test "the smallest dish that works is chosen, wherever it's listed" {
   survey = survey_of(samples.site(), [dish(2.4), dish(0.3), dish(1.2), dish(1.8), dish(1.2)])
-  expect survey.fit(0, 0) == :dish(2)
+  expect survey.first_fit() == :dish(2)
 }
 
 test "a noisy dish is passed over, though a smaller and a larger one both work" {
   dishes = [Dish { ..dish(1.5), noise_k: 9000.0 }, dish(1.8), dish(1.2)]
-  expect survey_of(samples.site(), dishes).fit(0, 0) == :dish(2)
-  expect survey_of(samples.site(), dishes[..2]).fit(0, 0) == :dish(1)
+  expect survey_of(samples.site(), dishes).first_fit() == :dish(2)
+  expect survey_of(samples.site(), dishes[..2]).first_fit() == :dish(1)
 }
 
 test "a margin that's met exactly is enough, and a hundredth of a dB more isn't" {
   dishes = [dish(1.2), dish(1.8)]
-  spare = survey_of(samples.site(), dishes).spare(0, 0, 0)
-  expect survey_of(Site { ..samples.site(), margin_db: spare }, dishes).fit(0, 0) == :dish(0)
-  expect survey_of(Site { ..samples.site(), margin_db: spare + 0.01 }, dishes).fit(0, 0) == :dish(1)
+  survey = survey_of(samples.site(), dishes)
+  spare = survey.spare(survey.route(0, 0), 0)
+  expect survey_of(Site { ..samples.site(), margin_db: spare }, dishes).first_fit() == :dish(0)
+  expect survey_of(Site { ..samples.site(), margin_db: spare + 0.01 }, dishes).first_fit()
+    == :dish(1)
 }
 
 test "a link is too weak if no dish works, or none is listed" {
-  expect survey_of(samples.site(), [dish(0.3)]).fit(0, 0) == :too_weak
-  expect survey_of(samples.site(), []).fit(0, 0) == :too_weak
+  expect survey_of(samples.site(), [dish(0.3)]).first_fit() == :too_weak
+  expect survey_of(samples.site(), []).first_fit() == :too_weak
 }
 
 test "no dish helps behind a hill or below the horizon" {
   hill = Obstacle { from_azimuth: 300, to_azimuth: 20, elevation: 70 }
   site =
     each(Site { ..samples.site(), obstacles: [hill] }, Site { ..samples.site(), longitude: 0.0 })
-  expect survey_of(site, [dish(100)]).fit(0, 0) == :hidden
+  expect survey_of(site, [dish(100)]).first_fit() == :hidden
 }
 
 test "an azimuth that rounds up to 360 is given as 0" {
   survey = survey_of(Site { ..samples.site(), longitude: 170.0001 }, [])
-  expect survey.look(0, 0).azimuth == 0
+  expect survey.link(0, 0).azimuth == 0
 }
 
 test "each look and each spare signal belongs to its own site, satellite and dish" {
@@ -56,7 +60,9 @@ test "each look and each spare signal belongs to its own site, satellite and dis
   survey = Survey(Network(Scenario { sites, satellites, dishes }))
   for site in 0..sites.size {
     for satellite in 0..satellites.size {
-      look = survey.look(site, satellite)
+      route = survey.route(site, satellite)
+      expect survey.routes([(site, satellite)]) == [route]
+      look = route.link
       seen = plain.look(sites[site], satellites[satellite].longitude)
       expect F64(look.azimuth).is_near(seen.azimuth, 0.005)
       expect F64(look.elevation).is_near(seen.elevation, 0.005)
@@ -67,7 +73,7 @@ test "each look and each spare signal belongs to its own site, satellite and dis
       )
       for at, listed in dishes {
         exact = plain.spare_db(sites[site], satellites[satellite], listed, seen)
-        expect exact - 0.01 < F64(survey.spare(site, satellite, at)) <= exact
+        expect exact - 0.01 < F64(survey.spare(route, at)) <= exact
       }
     }
   }

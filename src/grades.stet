@@ -1,0 +1,60 @@
+// How large a dish each site needs on each satellite, in four bits where that's enough.
+import ./scenario { Meters }
+import ./survey { Fit, Survey }
+
+// The position of a dish's size in `Survey.diameters`. The two numbers after those stand for a link
+// that's too weak and one that's hidden, so lower is always better. There are only 10,000 sizes.
+pub type Grade = Int where 0 <= it < 1 << 14
+
+pub inline fn weak_grade(survey: Survey) -> Grade { survey.diameters.size }
+pub inline fn hidden_grade(survey: Survey) -> Grade { survey.diameters.size + 1 }
+
+pub fn grade_of_size(survey: Survey, diameter: Meters) -> Grade {
+  survey.diameters.partition_point(size => size < diameter)
+}
+
+pub fn grade_of(survey: Survey, fit: Fit) -> Grade {
+  match fit {
+    :hidden => hidden_grade(survey)
+    :too_weak => weak_grade(survey)
+    :dish(dish) => grade_of_size(survey, survey.network.dishes[dish].diameter_m)
+  }
+}
+
+// A word holds one hexadecimal digit of the grades on a group of eight satellites.
+pub const group_size = 8
+
+// A site's row has a word for each group with their lowest digits, and then any for higher digits.
+pub data RowShape { groups: Size, digits: Size }
+
+pub fn RowShape.new(survey: Survey) -> RowShape {
+  RowShape {
+    groups: survey.beams.size.ceil_div(group_size),
+    digits: hidden_grade(survey).bit_width().ceil_div(4),
+  }
+}
+
+pub inline fn RowShape.size(self) -> Size { @groups * @digits }
+
+pub type Grades { pub readonly shape: RowShape, pub readonly words: List<u32> }
+
+// Each site's row has to be set before it's read.
+pub fn Grades.new(survey: Survey) -> Grades {
+  shape = RowShape(survey)
+  Grades { shape, words: List.filled(survey.network.sites.count() * shape.size(), u32(0)) }
+}
+
+pub inline fn Grades.set_row(edit self, site: Size, word_at: fn(Size) -> u32) {
+  size = @shape.size()
+  for i in 0..size { @words[site * size + i] = word_at(i) }
+}
+
+pub inline fn Grades.get(self, site: Size, satellite: Size) -> Grade {
+  (first, shift) = (site * @shape.size() + satellite / group_size, satellite % group_size * 4)
+  var grade = Int((@words[first] >> shift) & 15)
+  for digit in 1..@shape.digits {
+    grade |= Int((@words[first + digit * @shape.groups] >> shift) & 15) << (4 * digit)
+  }
+
+  grade
+}
