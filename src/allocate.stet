@@ -57,7 +57,7 @@ simd fn connect(survey: Survey, edit plan: Plan, edit reshuffler: Reshuffler, ba
     satellite = best_offer(plan, bandwidth, grades.weak_grade(survey), each => batch.get(at, each))
       else reshuffler.make_room_for(survey, edit plan, site)
       else continue
-    reshuffler.assign(survey, edit plan, site, satellite)
+    reshuffler.connect(survey, edit plan, site, satellite)
   }
 }
 

@@ -1,10 +1,12 @@
 // A list of numbers that gives each only as many bytes as the largest of them needs.
+import masks
 
 type Width = Int where 1 <= it <= 8
 pub type Natural = Int where it >= 0
 
-// The bytes go on past the last number, so that a whole word or block can be loaded at any of them.
-const padding = 64
+// Zeros go on past the last number, so that a whole word or two blocks can be loaded at any of
+// them.
+const padding = 128
 
 pub type NarrowList { pub readonly size: Size, width: Width, largest: u64, bytes: List<u8> }
 
@@ -49,4 +51,16 @@ pub fn NarrowList.extend(edit self, values: [Int], base: Int = 0) {
   @bytes.grow_by(values.size * width, 0)
   for i, value in values { @bytes.store_le64(start + i * width, u64(base + value)) }
   @size += values.size
+}
+
+// Returns a bit for each of the 64 numbers from `first` on that equals `value`, which isn't 0.
+pub inline fn NarrowList.matches(self, first: Size, value: Natural) -> u64 {
+  if @width == 1 {
+    (block, byte) = (@bytes[first..first + 64], u8(value))
+    return masks.bitmask_x64(k => block[k] == byte)
+  }
+
+  var found: u64 = 0
+  for k in 0..min(64, @size - first) { found |= u64(@get(first + k) == value) << k }
+  found
 }

@@ -32,6 +32,11 @@ pub inline fn Plan.satellite_of(self, site: Size) -> Size? {
   if seat == 0 { none } else { seat - 1 }
 }
 
+// Returns a bit for each of the 64 sites from `first` on that's on a satellite.
+pub inline fn Plan.sites_on(self, satellite: Size, first: Size) -> u64 {
+  @seats.matches(first, satellite + 1)
+}
+
 // Visits the satellites that have any room, in order.
 pub inline fn Plan.each_with_room(self, visit: fn(Size)) {
   for word, bits in @has_room {

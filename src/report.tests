@@ -92,7 +92,8 @@ test "a small network gets the plain planner's report" (
 
 test "so does one with many sites, many satellites or many dishes" {
   set_time_limit(120s)
-  (sites, satellites, dishes) = each((5000, 7, 5), (600, 70, 3), (300, 5, 40), (100, 4, 900))
+  (sites, satellites, dishes) =
+    each((5000, 7, 5), (600, 70, 3), (400, 300, 2), (300, 5, 40), (100, 4, 900))
   scenario = networks.network(each(1, 2, 3), sites, satellites, dishes)
   expect report_of(scenario) == model.report_of(scenario)
 }

@@ -1,140 +1,152 @@
 // Makes room for a site on a full satellite, by moving other sites to their other satellites, which
 // may have to make room in turn. If all sites need the same bandwidth, this is the search for an
 // augmenting path, and connects as many as any plan could.
+import cpu/simd512
+import ./grades { group_size }
+import ./movers { Movers, Way, no_way }
 import ./plan { Plan }
-import ./scenario { Meters }
 import ./survey { Survey }
 
-// A site that could move to another satellite, and how much its dish would grow.
-data Mover { growth: Meters, site: Size }
+data Move { site: Size, from: Size, to: Size }
 
-fn moves_sooner(a: Mover, b: Mover) -> Bool { (a.growth, a.site) < (b.growth, b.site) }
-
-data Move { site: Size, satellite: Size }
+const open: Way = Int.min_value()
 
 pub type Reshuffler {
-  // By the satellite that they're on, and then the one that they could move to. A site that has
-  // left stays listed until it reaches the top.
-  movers: List<Map<Size, Heap<Mover>>>,
+  movers: Movers,
 
   // Sites come in order of bandwidth, so where room couldn't be made for one, it isn't tried again.
   is_packed: List<Bool>,
 
-  // The satellites that the current search is making room on, or has given up on.
-  is_closed: List<Bool>,
+  // `no_way` for each satellite that the current search has closed, because it's making room there
+  // or has given up on it, and `open` for the rest. Those that fill out the last group stay closed.
+  floors: List<[Way; group_size]>,
 
-  // The moves that would undo the current search, last first.
-  undo: List<Move> = [],
+  // The current search's moves.
+  moves: List<Move> = [],
 }
 
 pub fn Reshuffler.new(survey: Survey) -> Reshuffler {
-  satellite_count = survey.beams.size
-  Reshuffler {
-    movers: List.filled_by(satellite_count, _ => Map()),
-    is_packed: List.filled(satellite_count, false),
-    is_closed: List.filled(satellite_count, false),
+  count = survey.beams.size
+  var reshuffler = Reshuffler {
+    movers: Movers(survey),
+    is_packed: List.filled(count, false),
+    floors: List.filled(count.ceil_div(group_size), [no_way; group_size]),
   }
+
+  for satellite in 0..count { reshuffler.set_floor(satellite, open) }
+  reshuffler
 }
 
-// Returns the size of the dish that a site would need on a satellite, if it can use it.
-fn diameter_on(survey: Survey, plan: Plan, site: Size, satellite: Size) -> Meters? {
-  survey.diameters.get(plan.grades.get(site, satellite))
+inline fn Reshuffler.floor(self, satellite: Size) -> Way {
+  @floors[satellite / group_size][satellite % group_size]
 }
 
-// Puts a site on a satellite that has room, and notes where it could go from there.
-pub fn Reshuffler.assign(edit self, survey: Survey, edit plan: Plan, site: Size, satellite: Size) {
+inline fn Reshuffler.set_floor(edit self, satellite: Size, floor: Way) {
+  @floors[satellite / group_size][satellite % group_size] = floor
+}
+
+// Puts a site that has no satellite on one that has room.
+pub inline fn Reshuffler.connect(
+  edit self,
+  survey: Survey,
+  edit plan: Plan,
+  site: Size,
+  satellite: Size,
+) {
   plan.assign(survey, site, satellite)
-  diameter = diameter_on(survey, plan, site, satellite) else panic("the plan accepted it")
-  for other in 0..@movers.size {
-    if other == satellite { continue }
-    other_diameter = diameter_on(survey, plan, site, other) else continue
-    mover = Mover { growth: other_diameter - diameter, site }
-    @movers[satellite].get_or_insert(other, Heap<Mover>()).push(mover, moves_sooner)
-  }
+  @movers.add(plan.grades, site, satellite)
 }
 
-// Returns the best move from a satellite to each open one, starting with the dish that grows least.
-fn Reshuffler.ways_out(edit self, plan: Plan, satellite: Size) -> List<Move> {
-  var ways = List<(Meters, Move)>()
-  for other, edit waiting in @movers[satellite] {
-    if @is_closed[other] { continue }
-    while waiting.peek() is some(top) and plan.satellite_of(top.site) != satellite {
-      waiting.pop(moves_sooner)
-    }
+inline fn Reshuffler.move(edit self, survey: Survey, edit plan: Plan, move: Move) {
+  plan.assign(survey, move.site, move.to)
+  @movers.remove(plan, move.site, move.from)
+  @movers.add(plan.grades, move.site, move.to)
+}
 
-    top = waiting.peek() else continue
-    ways.push((top.growth, Move { site: top.site, satellite: other }))
-  }
-
-  ways.sort_by(((growth, _)) => growth)
-  ways.map(((_, way)) => way)
+inline fn Reshuffler.move_for(self, from: Size, way: Way) -> Move {
+  to = @movers.destination(from, way)
+  Move { site: @movers.site(from, to), from, to }
 }
 
 // Returns a move off a satellite that has room at its other end, making that room if it has to.
-fn Reshuffler.find_move(edit self, survey: Survey, edit plan: Plan, satellite: Size) -> Move? {
-  ways = @ways_out(plan, satellite)
-  for way in ways {
-    if survey.network.sites.bandwidth(way.site) <= plan.room[way.satellite] { return way }
-  }
+inline fn Reshuffler.find_move(edit self, survey: Survey, edit plan: Plan, from: Size) -> Move? {
+  var best = no_way
+  plan.each_with_room(to => {
+    way = max(@movers.way(from, to), @floor(to))
+    site = if way < no_way { @movers.site(from, to) } else { 0 }
+    best =
+      min(best, if survey.network.sites.bandwidth(site) <= plan.room[to] { way } else { no_way })
+  })
 
-  for way in ways {
-    if @is_closed[way.satellite] { continue }
-    if @make_room(survey, edit plan, way.satellite, survey.network.sites.bandwidth(way.site)) {
-      return way
+  if best < no_way { return @move_for(from, best) }
+
+  var way = open
+  loop {
+    way = @movers.next_way(from, after: way, floors: @floors)
+    if way == no_way { return none }
+
+    move = @move_for(from, way)
+    if @make_room(survey, edit plan, move.to, survey.network.sites.bandwidth(move.site)) {
+      return move
     }
   }
-
-  none
 }
 
 // Moves sites off a satellite until it has this much room, and returns whether it got there. The
 // satellite is closed meanwhile, so the recursion is no deeper than the number of satellites.
-fn Reshuffler.make_room(
+simd fn Reshuffler.make_room(
   edit self,
   survey: Survey,
   edit plan: Plan,
   satellite: Size,
   bandwidth: Int,
 ) -> Bool {
+  simd512.enable()
   if bandwidth > survey.network.satellites[satellite].capacity { return false }
 
-  @is_closed[satellite] = true
+  @set_floor(satellite, no_way)
   while plan.room[satellite] < bandwidth {
-    way = @find_move(survey, edit plan, satellite) else return false
-    @assign(survey, edit plan, way.site, way.satellite)
-    @undo.push(Move { site: way.site, satellite })
+    move = @find_move(survey, edit plan, satellite) else return false
+    @move(survey, edit plan, move)
+    @moves.push(move)
   }
 
-  @is_closed[satellite] = false
+  @set_floor(satellite, open)
   true
+}
+
+// Returns the satellite that isn't known to be packed and gives a site its smallest dish.
+fn Reshuffler.next_choice(self, survey: Survey, plan: Plan, site: Size, after: Int) -> Int? {
+  var best = grades.weak_grade(survey) << 32
+  for satellite, is_packed in @is_packed {
+    if is_packed { continue }
+    choice = (plan.grades.get(site, satellite) << 32) | satellite
+    if choice > after { best = min(best, choice) }
+  }
+
+  if best < grades.weak_grade(survey) << 32 { best } else { none }
 }
 
 // Returns a satellite that a site can use, after making room for it there. If it returns none,
 // every site is back where it was.
 pub fn Reshuffler.make_room_for(edit self, survey: Survey, edit plan: Plan, site: Size) -> Size? {
-  var choices = List<(Meters, Size)>()
-  for satellite, is_packed in @is_packed {
-    if not is_packed and diameter_on(survey, plan, site, satellite) is some(diameter) {
-      choices.push((diameter, satellite))
-    }
-  }
-
-  for (_, satellite) in choices.sorted() {
-    if @is_packed[satellite] { continue }
-
-    @is_closed.fill(false)
-    @undo.clear()
+  var choice = -1
+  loop {
+    choice = try @next_choice(survey, plan, site, after: choice)
+    satellite = choice & 0xffff_ffff
+    for other in 0..@is_packed.size { @set_floor(other, open) }
+    @moves.clear()
     if @make_room(survey, edit plan, satellite, survey.network.sites.bandwidth(site)) {
       return satellite
     }
 
-    while @undo.pop() is some(back) { @assign(survey, edit plan, back.site, back.satellite) }
+    while @moves.pop() is some(made) {
+      @move(survey, edit plan, Move { site: made.site, from: made.to, to: made.from })
+    }
 
     // The search failed on each satellite that's still closed, for no more bandwidth than this.
-    for other, is_closed in @is_closed {
-      if is_closed { @is_packed[other] = true }
+    for other in 0..@is_packed.size {
+      if @floor(other) == no_way { @is_packed[other] = true }
     }
   }
-
-  none
 }
