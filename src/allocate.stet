@@ -1,8 +1,10 @@
 // Picks a satellite for each site. Packing bandwidths perfectly is a bin-packing problem, so this
 // doesn't promise the best plan, only one that no single site could improve on.
 import parallel
+import ./estimate { Estimator }
 import ./grades { Grade }
-import ./offers { Offer, Offers }
+import ./ground { batch_size }
+import ./offers { Offers }
 import ./plan { Plan }
 import ./reshuffle { Reshuffler }
 import ./sites { Sites }
@@ -32,45 +34,60 @@ spec fn would_gain(survey: Survey, plan: Plan, site: Size, satellite: Size) -> B
 }
 
 // Returns the satellite with room that gives a site its smallest dish, and then the most spare
-// signal, or none if no offer has a grade below the limit.
-inline fn best_offer(
-  plan: Plan,
-  bandwidth: Int,
-  limit: Grade,
-  offer_from: fn(Size) -> Offer,
-) -> Size? {
-  var best = Int.max_value()
+// signal, out of those that `may_win` lets through. One of them has to be usable.
+fn best_satellite(survey: Survey, plan: Plan, site: Size, may_win: fn(Size) -> Bool) -> Size {
+  var best = (i32.max_value(), 0)
   plan.each_with_room(satellite => {
-    if bandwidth <= plan.room[satellite] {
-      best = min(best, (Int(offer_from(satellite)) << 32) | satellite)
+    if survey.network.sites.bandwidth(site) <= plan.room[satellite] and may_win(satellite) {
+      best = min(best, (offers.exact_offer(survey, site, satellite), satellite))
     }
   })
 
-  if offers.grade_in(i32(best >> 32)) < limit { best & 0xffff_ffff } else { none }
+  best.1
+}
+
+// Returns the same for any satellite, or none if the site can't use one that has room. It goes by
+// the batch's offers, unless the best is doubtful and the next is as good or a hundredth behind.
+inline fn best_offer(survey: Survey, plan: Plan, batch: Offers, at: Size) -> Size? {
+  site = batch.sites[at]
+  bandwidth = survey.network.sites.bandwidth(site)
+  var best = Int.max_value(), next = Int.max_value()
+  plan.each_with_room(satellite => {
+    ranked = (Int(batch.get(at, satellite) | 1) << 32) | satellite
+    offered = if bandwidth <= plan.room[satellite] { ranked } else { Int.max_value() }
+    (best, next) = (min(best, offered), min(next, max(best, offered)))
+  })
+
+  (offer, satellite) = (best >> 32, best & 0xffff_ffff)
+  if offers.grade_in(i32(offer)) >= grades.weak_grade(survey) { return none }
+  if (next >> 32) > offer + 2 or (batch.get(at, satellite) & 1) == 0 { return satellite }
+  best_satellite(survey, plan, site, each => batch.get(at, each) <= offer + 2)
 }
 
 // Gives each site in turn its best satellite with room, or else moves earlier sites to make some.
 simd fn connect(survey: Survey, edit plan: Plan, edit reshuffler: Reshuffler, batch: Offers) {
   for at, site in batch.sites { plan.grades.set_row(site, word => batch.row_word(at, word)) }
   for at, site in batch.sites {
-    bandwidth = survey.network.sites.bandwidth(site)
-    satellite = best_offer(plan, bandwidth, grades.weak_grade(survey), each => batch.get(at, each))
+    satellite = best_offer(survey, plan, batch, at)
       else reshuffler.make_room_for(survey, edit plan, site)
       else continue
     reshuffler.connect(survey, edit plan, site, satellite)
   }
 }
 
-const batch_size = 256
-const round_size = 32 * batch_size
+const round_size = 64 * batch_size
 
 // While one core connects a round's sites, the others work out the offers for the next.
 fn connect_in_order(survey: Survey, edit plan: Plan, order: [u32]) {
+  estimators = List.filled_by(survey.beams.size, satellite => Estimator(survey, satellite))
   var reshuffler = Reshuffler(survey), ready = List<Offers>()
   for round in order.chunks(round_size) {
     (_, next) = parallel.both_complete(
       () => for batch in ready { connect(survey, edit plan, edit reshuffler, batch) },
-      () => parallel.map(round.chunks(batch_size).list(), sites => Offers(survey, sites)),
+      () => parallel.map(
+        round.chunks(batch_size).list(),
+        sites => Offers(survey, estimators, sites),
+      ),
     )
     ready = next
   }
@@ -104,10 +121,8 @@ fn settle(survey: Survey, edit plan: Plan, order: [u32]) {
       else parallel.find_where(order[..start], site => can_gain(survey, plan, site))
       else return
     site = order[at]
-    (bandwidth, grade) = (survey.network.sites.bandwidth(site), present_grade(survey, plan, site))
-    satellite = best_offer(plan, bandwidth, grade, each => {
-      offers.exact_offer(survey, survey.route(site, each))
-    }) else panic("a site's grades are exact")
+    grade = present_grade(survey, plan, site)
+    satellite = best_satellite(survey, plan, site, each => plan.grades.get(site, each) < grade)
 
     plan.assign(survey, site, satellite)
     start = at + 1

@@ -1,9 +1,13 @@
 // What each satellite offers each site in a batch: how small a dish, and how much spare signal.
+import cpu/simd512
+import ./estimate { Estimator, Scratch }
 import ./grades { Grade, RowShape, group_size }
-import ./survey { Route, Survey }
+import ./ground { Ground, batch_size }
+import ./survey { Survey }
 
 // A lower offer is better. It has the grade in its high bits, and then how far the spare signal is
-// below `most_spare`.
+// below `most_spare`. Its lowest bit marks it as doubtful: its grade is right, but it may have a
+// hundredth of a dB less to spare.
 pub type Offer = i32
 
 pub const grade_shift = 17
@@ -13,54 +17,61 @@ pub const most_spare = 65_535
 
 pub inline fn grade_in(offer: Offer) -> Grade { offer >> grade_shift }
 
-pub fn exact_offer(survey: Survey, route: Route) -> Offer {
+pub fn exact_offer(survey: Survey, site: Size, satellite: Size) -> Offer {
+  route = survey.route(site, satellite)
   fit = survey.fit(route)
   lack = if fit is :dish(dish) { most_spare - survey.spare(route, dish).units } else { 0 }
   i32((grades.grade_of(survey, fit) << grade_shift) + lack * 2)
 }
 
-// Both lists are columns, with an item for each site in the batch.
+// Both lists are of columns, with an item for each site in the batch.
 pub type Offers {
   pub readonly sites: List<u32>,
-  offers: List<Offer>,   // A column for each satellite.
-  row_words: List<u32>,  // A column for each word of a row of grades.
+  offers: List<[Offer; batch_size]>,   // By satellite.
+  row_words: List<[u32; batch_size]>,  // By the word of a row of grades.
 }
 
-pub fn Offers.new(survey: Survey, sites: [u32]) -> Offers {
-  var offers = List<Offer>()
-  for satellite in 0..survey.beams.size {
-    routes = survey.routes(sites.map(site => (site, satellite)))
-    offers.extend(routes.map(route => exact_offer(survey, route)))
-  }
+pub simd fn Offers.new(survey: Survey, estimators: [Estimator], sites: [u32]) -> Offers {
+  simd512.enable()
+  (shape, ground) = (RowShape(survey), Ground(survey.network.sites, sites))
+  var scratch = Scratch()
+  var offers = List.filled(estimators.size, [estimate.unknown; batch_size])
+  var row_words = List.filled(shape.size(), [u32(0); batch_size])
+  for satellite, edit column in offers {
+    estimators[satellite].estimate(ground, edit scratch, edit column)
 
-  Offers { sites, row_words: row_words(survey, offers, sites.size), offers }
-}
+    var least: Offer = 0
+    for offer in column { least = min(least, offer) }
+    if least == estimate.unknown { resolve(survey, sites, satellite, edit column) }
 
-simd fn row_words(survey: Survey, offers: [Offer], count: Size) -> List<u32> {
-  shape = RowShape(survey)
-  var words = List.filled(shape.size() * count, u32(0))
-  for digit in 0..shape.digits {
-    for satellite in 0..survey.beams.size {
-      edit column = words.chunk(digit * shape.groups + satellite / group_size, count)
-      add_digits(edit column, offers.chunk(satellite, count), digit, satellite % group_size)
+    for digit in 0..shape.digits {
+      edit words = row_words[digit * shape.groups + satellite / group_size]
+      add_digits(edit words, column, digit, satellite % group_size)
     }
   }
 
-  words
+  Offers { sites, offers, row_words }
 }
 
-inline fn add_digits(edit words: [u32], offers: [Offer], digit: Size, lane: Size) {
-  require offers.size == words.size, digit < 4, lane < group_size
-
-  for i, offer in offers {
-    words[i] |= ((u32.wrap(offer) >> (grade_shift + 4 * digit)) & 15) <<% (4 * lane)
+fn resolve(survey: Survey, sites: [u32], satellite: Size, edit column: [Offer; batch_size]) {
+  for at, site in sites {
+    if column[at] == estimate.unknown { column[at] = exact_offer(survey, site, satellite) }
   }
 }
 
-pub inline fn Offers.get(self, at: Size, satellite: Size) -> Offer {
-  @offers[satellite * @sites.size + at]
+inline fn add_digits(
+  edit words: [u32; batch_size],
+  offers: [Offer; batch_size],
+  digit: Size,
+  lane: Size,
+) {
+  require digit < 4, lane < group_size
+
+  for i in 0..batch_size {
+    words[i] |= ((u32.wrap(offers[i]) >> (grade_shift + 4 * digit)) & 15) <<% (4 * lane)
+  }
 }
 
-pub inline fn Offers.row_word(self, at: Size, word: Size) -> u32 {
-  @row_words[word * @sites.size + at]
-}
+pub inline fn Offers.get(self, at: Size, satellite: Size) -> Offer { @offers[satellite][at] }
+
+pub inline fn Offers.row_word(self, at: Size, word: Size) -> u32 { @row_words[word][at] }
