@@ -41,7 +41,7 @@ fn main() -> u8 {
 
   survey = Survey(Network(scenario))
   plan = allocate.make_plan(survey)
-  io.with_stdout(add => report.write_plan(survey, plan, add)) catch e {
+  report.write_plan(survey, plan) catch e {
     return report_error(3, "the output is incomplete: {e.text()}")
   }
 

@@ -1,4 +1,5 @@
 // These tests run the real main on a simulated machine.
+import system { FakeStdout }
 import server/scenarios { CommandResult, run_command, start_command, write_file }
 import ./samples
 
@@ -76,5 +77,5 @@ test "a damaged file is refused or planned, and never causes a panic" (
 
   scenario = input.parse(sheets) catch _ { return }
   survey = Survey(Network(scenario))
-  report.write_plan(survey, allocate.make_plan(survey), _ => {})
+  with Stdout = FakeStdout() { report.write_plan(survey, allocate.make_plan(survey)) }
 }

@@ -32,6 +32,15 @@ pub inline fn Plan.satellite_of(self, site: Size) -> Size? {
   if seat == 0 { none } else { seat - 1 }
 }
 
+pub fn Plan.unconnected(self) -> List<u32> {
+  var sites = List<u32>()
+  for site in 0..@seats.size {
+    if @satellite_of(site) is none { sites.push(u32(site)) }
+  }
+
+  sites
+}
+
 // Returns a bit for each of the 64 sites from `first` on that's on a satellite.
 pub inline fn Plan.sites_on(self, satellite: Size, first: Size) -> u64 {
   @seats.matches(first, satellite + 1)

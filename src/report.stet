@@ -1,38 +1,81 @@
 // The plan as people read it: pointing cards, the branches that are left over, and the capacity.
-import printf
+import io
+import parallel
 import unicode
 import ./grades
+import ./page { Page, fixed_room, printable }
 import ./plan { Plan }
 import ./scenario { Decibels, Longitude }
 import ./skyline
-import ./survey { Survey }
-
-// A name comes from a file, and mustn't be able to add lines to a card or control the terminal.
-fn printable(name: Str) -> Text { printf.replace_control_chars(name) }
+import ./survey { Route, Survey }
 
 fn orbital_slot(longitude: Longitude) -> Text {
   "{longitude.abs().without_exponent()}° {if longitude < 0.0 { "W" } else { "E" }}"
 }
 
-fn pointing_card(survey: Survey, at: Size, given: Size) -> Text {
-  route = survey.route(at, given)
-  :dish(chosen) = survey.fit(route) else panic("a site can use its satellite")
-  sites = survey.network.sites
-  satellite = survey.network.satellites[given]
-  dish = survey.network.dishes[chosen]
-  look = route.link
-  spare = survey.spare(route, chosen)
-  """
-    {printable(sites.name(at).utf8_lossy())}
-      Satellite  {printable(satellite.name)} at {orbital_slot(satellite.longitude)}
-      Dish       {printable(dish.name)}, {dish.diameter_m} m
-      Azimuth    {look.azimuth}° clockwise from true north
-      Elevation  {look.elevation}°, over a skyline of {skyline.height(sites.obstacles_of(at), look.azimuth)}°
-      Distance   {look.distance_km.to_fixed(0)} km
-      Bandwidth  {sites.bandwidth(at).with_noun("unit", "units")}
-      Rain loss  up to {look.rain_db.to_fixed(2)} dB for {sites.place(at).availability_percent}% of the year
-      Spare      {spare} dB in that rain, and {sites.margin(at)} dB is required
-    """
+// The text that many branches share.
+type Labels {
+  satellite_names: List<Text>,
+  dish_names: List<Text>,
+  satellite_lines: List<Text>,
+  dish_lines: List<Text>,
+}
+
+fn Labels.new(survey: Survey) -> Labels {
+  (satellites, dishes) = (survey.network.satellites, survey.network.dishes)
+  Labels {
+    satellite_names: satellites.map(satellite => printable(satellite.name)),
+    dish_names: dishes.map(dish => printable(dish.name)),
+    satellite_lines: satellites.map(satellite => {
+      "\n  Satellite  {printable(satellite.name)} at {orbital_slot(satellite.longitude)}"
+    }),
+    dish_lines: dishes.map(dish => "\n  Dish       {printable(dish.name)}, {dish.diameter_m} m"),
+  }
+}
+
+// The plan went by estimates. The card has the exact link, and the dish that it needs.
+inline fn put_card(edit page: Page, survey: Survey, labels: Labels, route: Route) {
+  (sites, site, link) = (survey.network.sites, route.site, route.link)
+  :dish(dish) = survey.fit(route) else panic("a site can use its satellite")
+  (name, satellite_line) = (sites.name(site), labels.satellite_lines[route.satellite])
+  page.make_room(3 * name.size + satellite_line.size + labels.dish_lines[dish].size + fixed_room)
+
+  page.put_name(name)
+  page.put(satellite_line)
+  page.put(labels.dish_lines[dish])
+  page.put("\n  Azimuth    ")
+  page.put_hundredths(link.azimuth.units)
+  page.put("° clockwise from true north\n  Elevation  ")
+  page.put_hundredths(link.elevation.units)
+  page.put("°, over a skyline of ")
+  page.put_hundredths(skyline.height(sites.obstacles_of(site), link.azimuth).units)
+  page.put("°\n  Distance   ")
+  page.put_rounded(link.distance_km)
+  page.put(" km\n  Bandwidth  ")
+  page.put_units(sites.bandwidth(site))
+  page.put("\n  Rain loss  up to ")
+  page.put_two_places(link.rain_db)
+  page.put(" dB for ")
+  page.put_shortest(sites.place(site).availability_percent)
+  page.put("% of the year\n  Spare      ")
+  page.put_hundredths(survey.spare(route, dish).units)
+  page.put(" dB in that rain, and ")
+  page.put_hundredths(sites.margin(site).units)
+  page.put(" dB is required\n\n")
+}
+
+// The vector loops are given this many links at a time, so that their columns stay in the cache.
+const links_at_once = 64
+
+fn put_cards(edit page: Page, survey: Survey, plan: Plan, labels: Labels, first: Size, end: Size) {
+  var pairs = List<(Size, Size)>()
+  for site in first..end {
+    if plan.satellite_of(site) is some(satellite) { pairs.push((site, satellite)) }
+  }
+
+  for batch in pairs.chunks(links_at_once) {
+    for route in survey.routes(batch) { put_card(edit page, survey, labels, route) }
+  }
 }
 
 data Attempt { satellite: Size, dish: Size, spare: Decibels }
@@ -40,33 +83,48 @@ data Attempt { satellite: Size, dish: Size, spare: Decibels }
 // Returns the dish and the visible satellite that come nearest to working, or none if no dish is
 // listed.
 fn strongest_attempt(survey: Survey, site: Size, visible: [Size]) -> Attempt? {
-  routes = survey.routes(visible.map(satellite => (site, satellite)))
-  attempts = routes.flat_map(route => List.filled_by(survey.network.dishes.size, dish => {
-    Attempt { satellite: route.satellite, dish, spare: survey.spare(route, dish) }
-  }))
+  var best: Attempt? = none
+  for route in survey.routes(visible.map(satellite => (site, satellite))) {
+    for dish in 0..survey.network.dishes.size {
+      spare = survey.spare(route, dish)
+      if best is some(other) and other.spare >= spare { continue }
+      best = Attempt { satellite: route.satellite, dish, spare }
+    }
+  }
 
-  attempts.max_by(attempt => attempt.spare)
+  best
 }
 
 // Says what stands in the way of a site that has no satellite.
-fn why_unconnected(survey: Survey, plan: Plan, at: Size) -> Text {
-  network = survey.network
-  sites = network.sites
-  satellites: List<Size> = List.filled_by(network.satellites.size, satellite => satellite)
-  visible =
-    satellites.filter(satellite => plan.grades.get(at, satellite) < grades.hidden_grade(survey))
-  if visible.is_empty() { return "no satellite is above its skyline" }
+fn put_reason(edit page: Page, survey: Survey, plan: Plan, labels: Labels, site: Size) {
+  sites = survey.network.sites
+  page.make_room(3 * sites.name(site).size + fixed_room)
+  page.put_name(sites.name(site))
 
-  usable = visible.filter(satellite => plan.grades.get(at, satellite) < grades.weak_grade(survey))
-  if not usable.is_empty() {
-    names = usable.map(satellite => printable(network.satellites[satellite].name))
-    return "no room for {sites.bandwidth(at).with_noun("unit", "units")} on {names.join(" or ")}"
+  var visible = List<Size>(), usable = List<Size>()
+  for satellite in 0..plan.room.size {
+    grade = plan.grades.get(site, satellite)
+    if grade < grades.hidden_grade(survey) { visible.push(satellite) }
+    if grade < grades.weak_grade(survey) { usable.push(satellite) }
   }
 
-  best = strongest_attempt(survey, at, visible) else return "no dish is listed"
-  dish = printable(network.dishes[best.dish].name)
-  satellite = printable(network.satellites[best.satellite].name)
-  "no dish meets its rain margin ({dish} on {satellite} is {sites.margin(at) - best.spare} dB short)"
+  if visible.is_empty() { return page.put(": no satellite is above its skyline\n") }
+  if not usable.is_empty() {
+    page.put(": no room for ")
+    page.put_units(sites.bandwidth(site))
+    for i, satellite in usable {
+      page.add(if i == 0 { " on " } else { " or " })
+      page.add(labels.satellite_names[satellite])
+    }
+
+    return page.put("\n")
+  }
+
+  best = strongest_attempt(survey, site, visible) else return page.put(": no dish is listed\n")
+  pair = "{labels.dish_names[best.dish]} on {labels.satellite_names[best.satellite]}"
+  page.add(
+    ": no dish meets its rain margin ({pair} is {sites.margin(site) - best.spare} dB short)\n"
+  )
 }
 
 fn capacity_table(survey: Survey, plan: Plan) -> Text {
@@ -79,22 +137,44 @@ fn capacity_table(survey: Survey, plan: Plan) -> Text {
   unicode.format_table(rows, [:left, :right, :right, :right])
 }
 
-pub fn write_plan<E>(survey: Survey, plan: Plan, add: fn([u8]) fails E) {
-  connected = plan.site_counts.sum()
-  add("POINTING CARDS: {connected}\n\n")
-  for site in 0..plan.seats.size {
-    if plan.satellite_of(site) is some(given) { add("{pointing_card(survey, site, given)}\n\n") }
+// Fails as soon as any output is lost, so that no more is made.
+fn print(text: [u8]) { io.with_stdout(add => add(text)) }
+
+const items_per_page = 512
+const pages_per_round = 12
+
+// Writes pages for the items from 0 to `count`. While one core writes a round of them, the others
+// fill the next.
+inline fn write_pages(count: Size, fill: pure fn(edit Page, Size, Size)) {
+  var full = List.filled(pages_per_round, Page()), filling = List.filled(pages_per_round, Page())
+  for start in 0..count by items_per_page * pages_per_round {
+    _ = parallel.both_complete(
+      () => for page in full { print(page.text()) },
+      () => filling.parallel_each((i, edit page) => {
+        page.clear()
+        first = min(start + i * items_per_page, count)
+        fill(edit page, first, min(first + items_per_page, count))
+      }),
+    )
+    swap(edit full, edit filling)
   }
 
-  add("BRANCHES THAT NEED A SECOND KIND OF LINK: {plan.seats.size - connected}\n\n")
-  for at in 0..plan.seats.size {
-    if plan.satellite_of(at) is none {
-      add(
-        "{printable(survey.network.sites.name(at).utf8_lossy())}: {why_unconnected(survey, plan, at)}\n"
-      )
-    }
-  }
+  for page in full { print(page.text()) }
+}
 
-  if connected < plan.seats.size { add("\n") }
-  add("CAPACITY\n\n{capacity_table(survey, plan)}")
+pub fn write_plan(survey: Survey, plan: Plan) {
+  labels = Labels(survey)
+  print("POINTING CARDS: {plan.site_counts.sum()}\n\n")
+  write_pages(plan.seats.size, (edit page, first, end) => {
+    put_cards(edit page, survey, plan, labels, first, end)
+  })
+
+  left_out = plan.unconnected()
+  print("BRANCHES THAT NEED A SECOND KIND OF LINK: {left_out.size}\n\n")
+  write_pages(left_out.size, (edit page, first, end) => {
+    for site in left_out[first..end] { put_reason(edit page, survey, plan, labels, site) }
+  })
+
+  if not left_out.is_empty() { print("\n") }
+  print("CAPACITY\n\n{capacity_table(survey, plan)}")
 }

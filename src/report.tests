@@ -1,3 +1,4 @@
+import system { FakeStdout }
 import ./allocate
 import ./model
 import ./networks
@@ -6,10 +7,11 @@ import ./scenario { Dish, Obstacle, Satellite, Scenario, Site }
 import ./sites { Network }
 
 fn report_of(take scenario: Scenario) -> Text {
-  var bytes = List<u8>()
   survey = Survey(Network(scenario))
-  write_plan(survey, allocate.make_plan(survey), piece => bytes.extend(piece))
-  bytes.utf8_lossy()
+  with Stdout = FakeStdout() {
+    write_plan(survey, allocate.make_plan(survey))
+    Stdout.out.utf8_lossy()
+  }
 }
 
 fn alone(site: Site) -> Scenario {
@@ -93,7 +95,7 @@ test "a small network gets the plain planner's report" (
 test "so does one with many sites, many satellites or many dishes" {
   set_time_limit(120s)
   (sites, satellites, dishes) =
-    each((5000, 7, 5), (600, 70, 3), (400, 300, 2), (300, 5, 40), (100, 4, 900))
+    each((7000, 7, 5), (600, 70, 3), (400, 300, 2), (300, 5, 40), (100, 4, 900))
   scenario = networks.network(each(1, 2, 3), sites, satellites, dishes)
   expect report_of(scenario) == model.report_of(scenario)
 }
