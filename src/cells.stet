@@ -106,7 +106,7 @@ pub inline fn Cells.bounds(self, row: Size, column: Size) -> (Size, Size) {
   (Int(@marks[row * @stride + column]) + 1, @marks[row * @stride + column + 1])
 }
 
-const spaces = ascii_set(" \t")
+pub const spaces = ascii_set(" \t")
 
 // Returns a cell without the spaces around it.
 pub fn Cells.text(self, row: Size, column: Size) -> Text {

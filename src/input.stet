@@ -10,22 +10,34 @@ pub table Sheet | file_name: Str {
   dishes        | "dishes.csv"
 }
 
+pub fn Sheet.path_in(self, folder: Path) -> Path { "{folder}/{@file_name}" }
+
 // The text of each file.
 pub data Sheets { sites: Text, skyline: Text, satellites: Text, dishes: Text }
 
 pub data Mistake { sheet: Sheet, message: Text }
 
-data SkylineRow { site: Name, from_azimuth: Azimuth, to_azimuth: Azimuth, elevation: SkylineHeight }
+pub data SkylineRow {
+  site: Name,
+  from_azimuth: Azimuth,
+  to_azimuth: Azimuth,
+  elevation: SkylineHeight,
+}
 
-SkylineRow is csv.Csv
+pub SkylineRow is csv.Csv
 
 data Row<T> { line: Size, value: T }
 
 data MissingColumn { name: Text }
 
-fn decode_rows<T: csv.Csv + Owned>(text: Str) -> List<Row<T>> {
+pub fn open_rows(text: Str) -> csv.Reader {
   var reader = csv.named_reader(text, ',')
   reader.rename_columns(name => name.trim().lower_ascii())
+  reader
+}
+
+fn decode_rows<T: csv.Csv + Owned>(text: Str) -> List<Row<T>> {
+  var reader = open_rows(text)
 
   // A file with no rows needs its header too, so that one that was emptied by accident is noticed.
   for name in csv.column_names<T>() {
@@ -70,6 +82,17 @@ fn index_names<T>(sheet: Sheet, rows: [Row<T>], name_of: fn(T) -> Text) -> Map<T
   }
 
   positions
+}
+
+// Reads a file on its own, so it may not be the one that `parse` would report a mistake in first.
+pub fn parse_alone<T: csv.Csv + Owned + Copy>(
+  sheet: Sheet,
+  text: Str,
+  name_of: fn(T) -> Text,
+) -> List<T> {
+  rows = read_rows<T>(sheet, text)
+  _ = index_names(sheet, rows, name_of)
+  rows.map(row => row.value)
 }
 
 pub fn parse(sheets: Sheets) -> Scenario {

@@ -5,6 +5,7 @@ import cli
 import io
 import system
 import ./allocate
+import ./bulk
 import ./input { Sheet, Sheets }
 import ./report
 import ./sites { Network }
@@ -16,7 +17,7 @@ data Options { folder: cli.File }
 
 Options is cli.Cli { folder as "FOLDER" }
 
-fn read_sheet(folder: Path, sheet: Sheet) -> Text { io.read_text("{folder}/{sheet.file_name}") }
+fn read_sheet(folder: Path, sheet: Sheet) -> Text { io.read_text(sheet.path_in(folder)) }
 
 fn read_sheets(folder: Path) -> Sheets {
   Sheets {
@@ -34,12 +35,15 @@ fn report_error(exit_code: u8, message: Str) -> u8 {
 
 fn main() -> u8 {
   options = cli.read<Options>("dishplan") catch e { return cli.report(e) }
-  sheets = read_sheets(options.folder.path()) catch e { return report_error(2, "{e}") }
-  scenario = input.parse(sheets) catch e {
-    return report_error(1, "{e.sheet.file_name}: {e.message}")
+  folder = options.folder.path()
+  network = bulk.read(folder) else {
+    sheets = read_sheets(folder) catch e { return report_error(2, "{e}") }
+    Network(input.parse(sheets) catch e {
+      return report_error(1, "{e.sheet.file_name}: {e.message}")
+    })
   }
 
-  survey = Survey(Network(scenario))
+  survey = Survey(network)
   plan = allocate.make_plan(survey)
   report.write_plan(survey, plan) catch e {
     return report_error(3, "the output is incomplete: {e.text()}")

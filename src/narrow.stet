@@ -38,15 +38,19 @@ pub inline fn NarrowList.set(edit self, at: Int, value: Natural) {
   }
 }
 
-// Adds `base` to each value, and appends it.
-pub fn NarrowList.extend(edit self, values: [Int], base: Int = 0) {
-  largest = base + (values.max() else return)
+pub fn NarrowList.reserve(edit self, more: Size, largest: Natural) {
   if u64(largest) > @largest {
     var wider = NarrowList(@size, largest)
     for at in 0..@size { wider.bytes.store_le64(at * wider.width, u64(@get(at))) }
     self = wider
   }
 
+  @bytes.reserve(more * @width)
+}
+
+// Adds `base` to each value, and appends it.
+pub fn NarrowList.extend(edit self, values: [Int], base: Int = 0) {
+  @reserve(values.size, largest: base + (values.max() else return))
   (start, width) = (@size * @width, @width)
   @bytes.grow_by(values.size * width, 0)
   for i, value in values { @bytes.store_le64(start + i * width, u64(base + value)) }

@@ -70,6 +70,16 @@ pub data SiteBatch {
   name_ends: List<Int> = [],
 }
 
+pub fn SiteBatch.with_room(count: Size, name_bytes: Size) -> SiteBatch {
+  var batch = SiteBatch {}
+  batch.places.reserve(count)
+  batch.margins.reserve(count)
+  batch.bandwidths.reserve(count)
+  batch.names.reserve(name_bytes)
+  batch.name_ends.reserve(count)
+  batch
+}
+
 pub inline fn SiteBatch.push_packed(
   edit self,
   name: [u8],
@@ -108,7 +118,17 @@ pub type Sites {
 
 pub fn Sites.new() -> Sites { Sites {} }
 
-// Call `set_obstacles` after the last batch.
+// Makes room for this many batches like one.
+pub fn Sites.reserve(edit self, batch: SiteBatch, times: Size) {
+  count = batch.places.size * times
+  @places.reserve(count)
+  @margins.reserve(count)
+  @bandwidths.reserve(count, largest: batch.bandwidths.max() else 0)
+  @names.reserve(batch.names.size * times)
+  @name_starts.reserve(count, largest: batch.names.size * times)
+}
+
+// Call `set_skyline` after the last batch.
 pub fn Sites.append(edit self, batch: SiteBatch) {
   first = @places.size
   @places.extend(batch.places)
@@ -123,21 +143,79 @@ pub fn Sites.append(edit self, batch: SiteBatch) {
   @names.extend(batch.names)
 }
 
+// Collects obstacles by site. That's quickest if they come in the order of the sites.
+pub type SkylineBuilder {
+  site_count: Size,
+
+  // Those that came in order, and where they start for each site up to the last that has any.
+  obstacles: List<PackedObstacle> = [],
+  starts: NarrowList = NarrowList(0, 0),
+
+  // The rest, from the first batch that was out of order.
+  strays: List<PackedObstacle> = [],
+  stray_owners: List<u32> = [],
+}
+
+pub fn SkylineBuilder.new(site_count: Size) -> SkylineBuilder { SkylineBuilder { site_count } }
+
+pub fn SkylineBuilder.is_empty(self) -> Bool { @obstacles.is_empty() and @strays.is_empty() }
+
+pub fn SkylineBuilder.reserve(edit self, obstacle_count: Size) {
+  @obstacles.reserve(obstacle_count)
+  @starts.reserve(@site_count + 1, largest: obstacle_count)
+}
+
 // `owners` has the site of each obstacle.
-pub fn Sites.set_obstacles(edit self, take obstacles: List<PackedObstacle>, owners: [u32]) {
+pub fn SkylineBuilder.add(edit self, obstacles: [PackedObstacle], owners: [u32]) {
   require owners.size == obstacles.size
 
-  var starts = List.filled(@count() + 1, 0)
-  for owner in owners { starts[Int(owner) + 1] += 1 }
-  for site in 0..@count() { starts[site + 1] += starts[site] }
-  @obstacle_starts = NarrowList(0, obstacles.size)
-  @obstacle_starts.extend(starts)
-
-  @obstacles = copy obstacles
-  for i, owner in owners {
-    @obstacles[starts[owner]] = obstacles[i]
-    starts[owner] += 1
+  if owners.is_empty() { return }
+  if not @strays.is_empty() or owners[0] < @starts.size - 1 or not owners.is_sorted() {
+    @strays.extend(obstacles)
+    return @stray_owners.extend(owners)
   }
+
+  // Item n is for the nth site that has no start yet, which is where the site before it ends.
+  var starts = List.filled(Int(owners[owners.size - 1]) + 2 - @starts.size, 0)
+  for i, owner in owners { starts[Int(owner) + 1 - @starts.size] = i + 1 }
+  var furthest = 0
+  for edit start in starts {
+    furthest = max(furthest, start)
+    start = furthest
+  }
+
+  @starts.extend(starts[..starts.size - 1], base: @obstacles.size)
+  @obstacles.extend(obstacles)
+}
+
+// Puts each stray after its site's other obstacles, by a counting sort.
+fn SkylineBuilder.merge_strays(edit self) {
+  var next = List.filled(@site_count + 1, 0)
+  for owner in @stray_owners { next[Int(owner) + 1] += 1 }
+
+  var merged = List.filled(@obstacles.size + @strays.size, @strays[0]), strays_before = 0
+  var starts = NarrowList(@site_count + 1, merged.size)
+  for site in 0..@site_count {
+    (start, end) = (@starts.get(site), @starts.get(site + 1))
+    merged[start + strays_before..end + strays_before].copy_from(@obstacles[start..end])
+    next[site] = end + strays_before
+    strays_before += next[site + 1]
+    starts.set(site + 1, end + strays_before)
+  }
+
+  for i, owner in @stray_owners {
+    merged[next[owner]] = @strays[i]
+    next[owner] += 1
+  }
+
+  (@obstacles, @starts) = (merged, starts)
+}
+
+pub fn Sites.set_skyline(edit self, take skyline: SkylineBuilder) {
+  skyline.starts.extend(List.filled(@count() + 1 - skyline.starts.size, skyline.obstacles.size))
+  if not skyline.strays.is_empty() { skyline.merge_strays() }
+  @obstacles = take skyline.obstacles
+  @obstacle_starts = take skyline.starts
 }
 
 pub inline fn Sites.count(self) -> Size { @places.size }
@@ -183,6 +261,8 @@ pub fn Network.new(scenario: Scenario) -> Network {
 
   var sites = Sites()
   sites.append(batch)
-  sites.set_obstacles(obstacles, owners)
+  var skyline = SkylineBuilder(sites.count())
+  skyline.add(obstacles, owners)
+  sites.set_skyline(skyline)
   Network { sites, satellites: scenario.satellites, dishes: scenario.dishes }
 }
