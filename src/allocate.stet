@@ -1,8 +1,9 @@
 // Picks a satellite for each site. Packing bandwidths perfectly is a bin-packing problem, so this
 // doesn't promise the best plan, only one that no single site could improve on.
 import parallel
+import cpu/simd512
 import ./estimate { Estimator }
-import ./grades { Grade }
+import ./grades { Grade, band_groups }
 import ./ground { batch_size }
 import ./offers { Offers }
 import ./plan { Plan }
@@ -37,8 +38,8 @@ spec fn would_gain(survey: Survey, plan: Plan, site: Size, satellite: Size) -> B
 // signal, out of those that `may_win` lets through. One of them has to be usable.
 fn best_satellite(survey: Survey, plan: Plan, site: Size, may_win: fn(Size) -> Bool) -> Size {
   var best = (i32.max_value(), 0)
-  plan.each_with_room(satellite => {
-    if survey.network.sites.bandwidth(site) <= plan.room[satellite] and may_win(satellite) {
+  plan.each_with_room(survey.network.sites.bandwidth(site), satellite => {
+    if may_win(satellite) {
       best = min(best, (offers.exact_offer(survey, site, satellite), satellite))
     }
   })
@@ -52,9 +53,8 @@ inline fn best_offer(survey: Survey, plan: Plan, batch: Offers, at: Size) -> Siz
   site = batch.sites[at]
   bandwidth = survey.network.sites.bandwidth(site)
   var best = Int.max_value(), next = Int.max_value()
-  plan.each_with_room(satellite => {
-    ranked = (Int(batch.get(at, satellite) | 1) << 32) | satellite
-    offered = if bandwidth <= plan.room[satellite] { ranked } else { Int.max_value() }
+  plan.each_with_room(bandwidth, satellite => {
+    offered = (Int(batch.get(at, satellite) | 1) << 32) | satellite
     (best, next) = (min(best, offered), min(next, max(best, offered)))
   })
 
@@ -65,7 +65,8 @@ inline fn best_offer(survey: Survey, plan: Plan, batch: Offers, at: Size) -> Siz
 }
 
 // Gives each site in turn its best satellite with room, or else moves earlier sites to make some.
-simd fn connect(survey: Survey, edit plan: Plan, edit reshuffler: Reshuffler, batch: Offers) {
+simd fn connect<n>(survey: Survey, edit plan: Plan, edit reshuffler: Reshuffler<n>, batch: Offers) {
+  simd512.enable()
   for at, site in batch.sites { plan.grades.set_row(site, word => batch.row_word(at, word)) }
   for at, site in batch.sites {
     satellite = best_offer(survey, plan, batch, at)
@@ -78,9 +79,9 @@ simd fn connect(survey: Survey, edit plan: Plan, edit reshuffler: Reshuffler, ba
 const round_size = 64 * batch_size
 
 // While one core connects a round's sites, the others work out the offers for the next.
-fn connect_in_order(survey: Survey, edit plan: Plan, order: [u32]) {
+fn connect_in_order<n>(survey: Survey, edit plan: Plan, order: [u32]) {
   estimators = List.filled_by(survey.beams.size, satellite => Estimator(survey, satellite))
-  var reshuffler = Reshuffler(survey), ready = List<Offers>()
+  var reshuffler = Reshuffler.new<n>(survey), ready = List<Offers>()
   for round in order.chunks(round_size) {
     (_, next) = parallel.both_complete(
       () => for batch in ready { connect(survey, edit plan, edit reshuffler, batch) },
@@ -99,12 +100,10 @@ inline fn present_grade(survey: Survey, plan: Plan, site: Size) -> Grade {
   plan.grades.get(site, plan.satellite_of(site) else return grades.weak_grade(survey))
 }
 
-fn can_gain(survey: Survey, plan: Plan, site: Size) -> Bool {
+simd fn can_gain(survey: Survey, plan: Plan, site: Size) -> Bool {
   (bandwidth, grade) = (survey.network.sites.bandwidth(site), present_grade(survey, plan, site))
   var gains = false
-  plan.each_with_room(satellite => {
-    gains |= (bandwidth <= plan.room[satellite]) & (plan.grades.get(site, satellite) < grade)
-  })
+  plan.each_with_room(bandwidth, satellite => { gains |= plan.grades.get(site, satellite) < grade })
 
   gains
 }
@@ -155,12 +154,18 @@ pub fn make_plan(survey: Survey) -> Plan {
   }
 
   tested claim every site in 0..survey.network.sites.count() {
-    every satellite in 0..result.room.size { not would_gain(survey, result, site, satellite) }
+    every satellite in 0..survey.beams.size { not would_gain(survey, result, site, satellite) }
   }
 
   order = serving_order(survey.network.sites)
   var plan = Plan(survey)
-  connect_in_order(survey, edit plan, order)
+  match plan.grades.shape.groups {
+    1 => connect_in_order<1>(survey, edit plan, order)
+    2 => connect_in_order<2>(survey, edit plan, order)
+    3 => connect_in_order<3>(survey, edit plan, order)
+    else => connect_in_order<band_groups>(survey, edit plan, order)
+  }
+
   settle(survey, edit plan, order)
   plan
 }

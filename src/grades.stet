@@ -24,12 +24,16 @@ pub fn grade_of(survey: Survey, fit: Fit) -> Grade {
 // A word holds one hexadecimal digit of the grades on a group of eight satellites.
 pub const group_size = 8
 
+// Vector code takes up to this many groups at once, so a longer row is filled out to whole bands.
+pub const band_groups = 4
+
 // A site's row has a word for each group with their lowest digits, and then any for higher digits.
-pub data RowShape { groups: Size, digits: Size }
+pub data RowShape { groups: Int where 0 <= it < 1 << 30, digits: Int where 1 <= it <= 4 }
 
 pub fn RowShape.new(survey: Survey) -> RowShape {
+  groups = survey.beams.size.ceil_div(group_size)
   RowShape {
-    groups: survey.beams.size.ceil_div(group_size),
+    groups: if groups <= band_groups { groups } else { groups.round_up(band_groups) },
     digits: hidden_grade(survey).bit_width().ceil_div(4),
   }
 }

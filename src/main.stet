@@ -2,6 +2,7 @@
 //
 // Reads the planner's CSV files from a folder, and prints the plan.
 import cli
+import cores
 import io
 import system
 import ./allocate
@@ -35,6 +36,7 @@ fn report_error(exit_code: u8, message: Str) -> u8 {
 
 fn main() -> u8 {
   options = cli.read<Options>("dishplan") catch e { return cli.report(e) }
+  cores.use_huge_pages()
   folder = options.folder.path()
   network = bulk.read(folder) else {
     sheets = read_sheets(folder) catch e { return report_error(2, "{e}") }

@@ -1,241 +1,137 @@
 // For each two satellites, the site on the first that should move to the second before any other:
 // the one whose dish would grow least, and then the one that's listed first.
-//
-// A satellite has a tournament tree over all the sites, in which only its own take part. Each node
-// has a lane for every other satellite, so a few vector instructions settle all their contests.
 import hint
-import masks
-import cpu/simd512
 import ./grades { Grades, group_size }
+import ./keys { KeyLayout, span_bits }
 import ./plan { Plan }
 import ./survey { Survey }
+import ./tournament { Lanes, Tournament }
 
-// A key has the growth in centimeters in its high half, and in its low half what breaks a tie.
-type Lanes = [i32; group_size]
-
-const half = 16
-const low_half: i32 = 0xffff
-
-// A dish is at most 10,000 cm, and a link that can't be used counts as one of 30,000. So from this
-// key up, there's no site that can move.
-const unusable: i32 = 30_000 << half
-const no_mover: i32 = 20_000 << half
-
-// A leaf has 128 sites, and each node above it has a family of eight. After three tiers of those a
-// node has a span of 65,536 sites, which is as many as half a key can tell apart.
-const leaf_bits = 7
-const tiers = 3
-type Family = [Lanes; 8]
-
-// Each list but the last has an item for each group of satellites, in each of its places.
-type Tree {
-  families: List<Family> = [],
-  spans: List<Lanes> = [],
-  tops: List<Lanes> = [],   // The winners of all the spans, with the span in the low half.
-  ranks: List<Lanes> = [],  // Each satellite's position in `ranked`, or -1 until it has one.
-
-  // The satellites in the order that a site here could first have moved to them.
-  ranked: List<u32> = [],
+// A band is `n` groups of the satellites that a site could move to.
+type Band<n> {
+  tournament: Tournament<n>,
+  ranks: [Lanes; n],  // Each one's position in `ranked`, or -1 until it has one.
 }
 
-pub type Movers {
-  trees: List<Tree>,  // By satellite. One is empty until it has had a site.
-  groups: Size,
-  tier_starts: [Size; tiers + 1],  // In families.
-  span_count: Size,
-  sizes: List<i32>,  // By grade, as the high half of a key. There are at least 16.
+type Roster<n> {
+  bands: List<Band<n>> = [],  // There are none until the satellite has had a site.
+  ranked: List<u32> = [],     // The satellites, in the order that a site could first move to them.
 }
 
-pub fn Movers.new(survey: Survey) -> Movers {
-  var tier_starts: [Size; tiers + 1] = [0; tiers + 1]
-  var nodes = survey.network.sites.count().ceil_div(1 << leaf_bits)
-  for tier in 0..tiers {
-    nodes = nodes.ceil_div(8)
-    tier_starts[tier + 1] = tier_starts[tier] + nodes
-  }
+pub type Movers<n> { layout: KeyLayout, rosters: List<Roster<n>> }
 
-  var sizes = survey.diameters.map(diameter => i32(diameter.units << half))
-  sizes.grow_to(max(grades.hidden_grade(survey) + 1, 16), unusable)
-  Movers {
-    trees: List.filled(survey.beams.size, Tree {}),
-    groups: survey.beams.size.ceil_div(group_size),
-    tier_starts,
-    span_count: nodes,
-    sizes,
-  }
+pub fn Movers.new<n>(survey: Survey) -> Movers<n> {
+  Movers { layout: KeyLayout(survey), rosters: List.filled(survey.beams.size, Roster<n> {}) }
 }
 
-fn Movers.plant(edit self, satellite: Size) {
-  none_yet = [unusable; group_size]
-  @trees[satellite] = Tree {
-    families: List.filled(@tier_starts[tiers] * @groups, [none_yet; 8]),
-    spans: List.filled(@span_count * @groups, none_yet),
-    tops: List.filled(@groups, none_yet),
-    ranks: List.filled(@groups, [i32(0); group_size]),
-  }
-
-  for other in 0..@trees.size {
-    @trees[satellite].ranks[other / group_size][other % group_size] = -1
-  }
-}
-
-inline fn lower(edit lanes: Lanes, other: Lanes) {
-  for k in 0..group_size { lanes[k] = min(lanes[k], other[k]) }
-}
-
-// Returns what has to be added to the size of a dish elsewhere to make a site's key.
-inline fn key_offset(sizes: [i32], table: Grades, site: Size, satellite: Size) -> i32 {
-  i32(site & 0xffff) - sizes[table.get(site, satellite)]
-}
-
-inline fn keys_of(sizes: [i32], table: Grades, site: Size, group: Size, offset: i32) -> Lanes {
-  var keys = [i32(0); group_size]
-  if table.shape.digits == 1 {
-    var first_sizes = [i32(0); 16]
-    first_sizes.copy_from(sizes[..16])
-    word = table.words[site * table.shape.groups + group]
-    for k in 0..group_size { keys[k] = first_sizes[(word >> (4 * k)) & 15] +% offset }
-  } else {
-    for k in 0..group_size {
-      keys[k] = sizes[table.get(site, group * group_size + k)] + offset
+fn Movers.start_roster(edit self, satellite: Size) {
+  hint.no_inline()
+  for band in 0..@rosters.size.ceil_div(n * group_size) {
+    // The lanes past the last satellite never need a rank.
+    var ranks = [[i32(0); group_size]; n]
+    for lane in 0..min(n * group_size, @rosters.size - band * n * group_size) {
+      ranks[lane / group_size][lane % group_size] = -1
     }
+
+    tournament = Tournament.new<n>(@layout.hints.size, satellite, band)
+    @rosters[satellite].bands.push(Band { tournament, ranks })
   }
-
-  keys
-}
-
-inline fn tagged(keys: Lanes, span: Size) -> Lanes {
-  var result = keys
-  for k in 0..group_size { result[k] = (keys[k] & ~low_half) | i32.wrap(span) }
-  result
 }
 
 // Enters a site that has come to a satellite.
-pub simd fn Movers.add(edit self, table: Grades, site: Size, satellite: Size) {
-  simd512.enable()
-  if @trees[satellite].tops.is_empty() { @plant(satellite) }
+pub inline fn Movers.add(edit self, table: Grades, site: u32, satellite: Size) {
+  if @rosters[satellite].bands.is_empty() { @start_roster(satellite) }
 
-  edit tree = @trees[satellite]
-  offset = key_offset(@sizes, table, site, satellite)
-  for group in 0..@groups {
-    keys = keys_of(@sizes, table, site, group, offset)
-    for tier in 0..tiers {
-      node = site >> (leaf_bits + 3 * tier)
-      lower(
-        edit tree.families[(@tier_starts[tier] + (node >> 3)) * @groups + group][node & 7],
-        keys,
-      )
-    }
+  edit roster = @rosters[satellite]
+  for at in 0..roster.bands.size {
+    roster.bands[at].tournament.add(@layout, table, site)
+    if roster.bands[at].needs_ranks(@layout.no_mover) { roster.rank(at, @layout.no_mover) }
+  }
+}
 
-    lower(edit tree.spans[(site >> half) * @groups + group], keys)
-    lower(edit tree.tops[group], tagged(keys, site >> half))
-
-    ranks = tree.ranks[group]
-    var unranked: i32 = 0
+inline fn Band.needs_ranks(self, no_mover: i32) -> Bool {
+  var ranks = [i32(0); group_size]
+  for group in 0..n {
     for k in 0..group_size {
-      unranked |= if keys[k] < no_mover { ranks[k] } else { 0 }
+      ranks[k] |= if @tournament.top[group][k] < no_mover { @ranks[group][k] } else { 0 }
     }
-
-    if unranked < 0 { tree.rank_new(group) }
   }
-}
 
-fn Tree.rank_new(edit self, group: Size) {
-  hint.no_inline()
+  var unranked: u8 = 0
   for k in 0..group_size {
-    if @tops[group][k] < no_mover and @ranks[group][k] < 0 {
-      @ranks[group][k] = i32(@ranked.size)
-      @ranked.push(u32(group * group_size + k))
+    unranked |= if ranks[k] < 0 { u8(1) << k } else { 0 }
+  }
+
+  unranked != 0
+}
+
+fn Roster.rank(edit self, at: Size, no_mover: i32) {
+  hint.no_inline()
+  for lane in 0..n * group_size {
+    (group, k) = (lane / group_size, lane % group_size)
+    if @bands[at].tournament.top[group][k] < no_mover and @bands[at].ranks[group][k] < 0 {
+      @bands[at].ranks[group][k] = i32(@ranked.size)
+      @ranked.push(u32(at * n * group_size + lane))
     }
   }
 }
 
-// Replays the contests that a site was in, after the plan has taken it off a satellite.
-pub simd fn Movers.remove(edit self, plan: Plan, site: Size, satellite: Size) {
-  simd512.enable()
-  edit tree = @trees[satellite]
-  leaf = site >> leaf_bits
-  edit leaves = tree.families[(leaf >> 3) * @groups..][..@groups]
-  for edit family in leaves { family[leaf & 7] = [unusable; group_size] }
+// Withdraws a site, after the plan has taken it off a satellite.
+pub inline fn Movers.remove(edit self, plan: Plan, site: u32, satellite: Size) {
+  edit bands = @rosters[satellite].bands
+  for at in 0..bands.size { bands[at].tournament.remove(@layout, plan, site) }
+}
 
-  first = leaf << leaf_bits
-  var low = plan.sites_on(satellite, first), high = plan.sites_on(satellite, first + 64)
-  while (low | high) != 0 {
-    member = first
-      + if low != 0 { masks.first_set_bit(low) } else { 64 + masks.first_set_bit(high) }
-    high &= high -% u64(low == 0)
-    low = masks.clear_first_set_bit(low)
-
-    offset = key_offset(@sizes, plan.grades, member, satellite)
-    for group, edit family in leaves {
-      lower(edit family[leaf & 7], keys_of(@sizes, plan.grades, member, group, offset))
-    }
-  }
-
-  for group in 0..@groups {
-    var best = best_of(tree.families[(leaf >> 3) * @groups + group])
-    for tier in 1..tiers {
-      node = leaf >> (3 * tier)
-      edit family = tree.families[(@tier_starts[tier] + (node >> 3)) * @groups + group]
-      family[node & 7] = best
-      best = best_of(family)
-    }
-
-    tree.spans[(site >> half) * @groups + group] = best
-    var top = [unusable; group_size]
-    for span in 0..@span_count {
-      lower(edit top, tagged(tree.spans[span * @groups + group], span))
-    }
-
-    tree.tops[group] = top
+// A move is usually followed by another between the same satellites.
+pub inline fn Movers.prepare_next(self, plan: Plan, from: Size, to: Size) {
+  (band, group, k) = (to / (n * group_size), to / group_size % n, to % group_size)
+  tournament = @rosters[from].bands[band].tournament
+  if tournament.top[group][k] < @layout.no_mover {
+    tournament.prepare_to_remove(plan, u32(tournament.winner(@layout, group, k)))
   }
 }
 
-inline fn best_of(family: Family) -> Lanes {
-  var best = family[0]
-  for member in 1..8 { lower(edit best, family[member]) }
-  best
-}
-
-// A way off a satellite, by the first site that can move to some other one. A lower way has a dish
-// that grows less, or else leads to a satellite that was ranked earlier.
+// A way off a satellite, by the first site that can move to some other one. Ways are in order of
+// how much the dish grows, and then of the other satellite's rank. Each way that may have room at
+// its other end also comes a second time, ahead of all those, as a direct way.
 pub type Way = Int
 
-pub const no_way: Way = Int(no_mover) << half
+pub const before_all_ways: Way = Int.min_value()
+const no_way: Way = Int.max_value()
+const direct_lead: Way = 1 << 56
 
-inline fn way_of(top: i32, rank: i32) -> Way { (Int(top >> half) << 32) | Int(u32.wrap(rank)) }
+pub inline fn is_direct(way: Way) -> Bool { way < -direct_lead / 2 }
 
-// Returns at least `no_way` if no site can move.
-pub inline fn Movers.way(self, from: Size, to: Size) -> Way {
-  (tree, group, k) = (@trees[from], to / group_size, to % group_size)
-  way_of(tree.tops[group][k], tree.ranks[group][k])
-}
-
-// Returns the site that would move, which is any site at all if none can.
-pub inline fn Movers.site(self, from: Size, to: Size) -> Size {
-  (tree, group, k) = (@trees[from], to / group_size, to % group_size)
-  span = Int(tree.tops[group][k] & low_half)
-  (span << half) | Int(tree.spans[span * @groups + group][k] & low_half)
-}
-
-pub inline fn Movers.destination(self, from: Size, way: Way) -> Size {
-  @trees[from].ranked[way & 0xffff_ffff]
-}
-
-// Returns the first way above `after`. Each satellite's item of `floors` is the least way that it
-// may have, so `no_way` there rules it out.
-pub inline fn Movers.next_way(self, from: Size, after: Way, floors: [[Way; group_size]]) -> Way {
-  tree = @trees[from]
+// `closed` has `i32.max_value()` for each satellite that's ruled out, and `i32.min_value()` for the
+// rest. Both that and `room` cover whole bands.
+pub inline fn Movers.next_way(self, from: Size, after: Way, closed: [i32], room: [Int]) -> Way? {
+  (hint_bits, hint_shift, no_mover) = (@layout.hint_bits, @layout.hint_shift, @layout.no_mover)
   var best = [no_way; group_size]
-  for group, tops in tree.tops {
-    (ranks, least) = (tree.ranks[group], floors[group])
-    for k in 0..group_size {
-      way = max(way_of(tops[k], ranks[k]), least[k])
-      best[k] = min(best[k], if way > after { way } else { no_way })
+  for at, band in @rosters[from].bands {
+    (first, end) = (at * n * group_size, (at + 1) * n * group_size)
+    (floors, rooms) = (closed[first..end], room[first..end])
+    for group in 0..n {
+      for k in 0..group_size {
+        top = Int(max(band.tournament.top[group][k], floors[group * group_size + k]))
+        way = ((top >> (span_bits + hint_bits)) << 32) | Int(u32.wrap(band.ranks[group][k]))
+        may_fit = (top & ((1 << hint_bits) - 1)) < rooms[group * group_size + k] >> hint_shift
+        earliest = if may_fit & (way - direct_lead > after) { way - direct_lead } else { way }
+        best[k] =
+          min(best[k], if (top < no_mover) & (earliest > after) { earliest } else { no_way })
+      }
     }
   }
 
   var first = no_way
   for k in 0..group_size { first = min(first, best[k]) }
-  first
+  if first == no_way { none } else { first }
+}
+
+pub data Move { site: u32, from: u32, to: u32 }
+
+pub inline fn Movers.move_for(self, from: Size, way: Way) -> Move {
+  to = @rosters[from].ranked[way & 0xffff_ffff]
+  (band, group, k) = (to / (n * group_size), to / group_size % n, to % group_size)
+  site = @rosters[from].bands[band].tournament.winner(@layout, group, k)
+  Move { site: u32(site), from: u32(from), to }
 }

@@ -1,4 +1,5 @@
 // A list of numbers that gives each only as many bytes as the largest of them needs.
+import hint
 import masks
 
 type Width = Int where 1 <= it <= 8
@@ -57,13 +58,18 @@ pub fn NarrowList.extend(edit self, values: [Int], base: Int = 0) {
   @size += values.size
 }
 
-// Returns a bit for each of the 64 numbers from `first` on that equals `value`, which isn't 0.
-pub inline fn NarrowList.matches(self, first: Size, value: Natural) -> u64 {
-  if @width == 1 {
-    (block, byte) = (@bytes[first..first + 64], u8(value))
-    return masks.bitmask_x64(k => block[k] == byte)
+// Returns a bit for each of the 128 numbers from `first` on that equals `value`, which isn't 0.
+pub inline fn NarrowList.matches(self, first: Size, value: Natural) -> (u64, u64) {
+  if @width > 1 {
+    return (@wide_matches(first, value), @wide_matches(first + 64, value))
   }
 
+  (block, byte) = (@bytes[first..first + 128], u8(value))
+  (masks.bitmask_x64(k => block[k] == byte), masks.bitmask_x64(k => block[64 + k] == byte))
+}
+
+fn NarrowList.wide_matches(self, first: Size, value: Natural) -> u64 {
+  hint.no_inline()
   var found: u64 = 0
   for k in 0..min(64, @size - first) { found |= u64(@get(first + k) == value) << k }
   found

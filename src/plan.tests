@@ -15,7 +15,7 @@ test "a satellite can be filled exactly" {
   var plan = Plan(survey)
   plan.assign(survey, 0, 0)
   plan.assign(survey, 1, 0)
-  expect plan.room == [0, 70] and plan.has_room == [0b10]
+  expect plan.room[..2] == [0, 70]
 }
 
 test "a site that moves gives its bandwidth back" {
@@ -23,6 +23,7 @@ test "a site that moves gives its bandwidth back" {
   var plan = Plan(survey)
   plan.assign(survey, 0, 0)
   plan.assign(survey, 0, 1)
-  expect plan.room == [100, 10] and plan.site_counts == [0, 1]
+  expect plan.room[..2] == [100, 10]
+    and plan.census(survey) == Census { site_counts: [0, 1], unconnected: [1] }
   expect plan.satellite_of(0) == 1 and plan.satellite_of(1) is none
 }

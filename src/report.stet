@@ -102,7 +102,7 @@ fn put_reason(edit page: Page, survey: Survey, plan: Plan, labels: Labels, site:
   page.put_name(sites.name(site))
 
   var visible = List<Size>(), usable = List<Size>()
-  for satellite in 0..plan.room.size {
+  for satellite in 0..survey.beams.size {
     grade = plan.grades.get(site, satellite)
     if grade < grades.hidden_grade(survey) { visible.push(satellite) }
     if grade < grades.weak_grade(survey) { usable.push(satellite) }
@@ -127,10 +127,10 @@ fn put_reason(edit page: Page, survey: Survey, plan: Plan, labels: Labels, site:
   )
 }
 
-fn capacity_table(survey: Survey, plan: Plan) -> Text {
+fn capacity_table(survey: Survey, plan: Plan, site_counts: [Int]) -> Text {
   var rows: List<List<Text>> = [["Satellite", "Branches", "Units used", "Capacity"]]
   for at, satellite in survey.network.satellites {
-    (branches, used) = (plan.site_counts[at], satellite.capacity - plan.room[at])
+    (branches, used) = (site_counts[at], satellite.capacity - plan.room[at])
     rows.push([satellite.name, "{branches}", "{used}", "{satellite.capacity}"])
   }
 
@@ -163,18 +163,18 @@ inline fn write_pages(count: Size, fill: pure fn(edit Page, Size, Size)) {
 }
 
 pub fn write_plan(survey: Survey, plan: Plan) {
-  labels = Labels(survey)
-  print("POINTING CARDS: {plan.site_counts.sum()}\n\n")
+  (labels, census) = (Labels(survey), plan.census(survey))
+  print("POINTING CARDS: {census.site_counts.sum()}\n\n")
   write_pages(plan.seats.size, (edit page, first, end) => {
     put_cards(edit page, survey, plan, labels, first, end)
   })
 
-  left_out = plan.unconnected()
+  left_out = census.unconnected
   print("BRANCHES THAT NEED A SECOND KIND OF LINK: {left_out.size}\n\n")
   write_pages(left_out.size, (edit page, first, end) => {
     for site in left_out[first..end] { put_reason(edit page, survey, plan, labels, site) }
   })
 
   if not left_out.is_empty() { print("\n") }
-  print("CAPACITY\n\n{capacity_table(survey, plan)}")
+  print("CAPACITY\n\n{capacity_table(survey, plan, census.site_counts)}")
 }

@@ -92,12 +92,26 @@ test "a small network gets the plain planner's report" (
   expect report_of(scenario) == model.report_of(scenario)
 }
 
-test "so does one with many sites, many satellites or many dishes" {
-  set_time_limit(120s)
-  (sites, satellites, dishes) =
-    each((7000, 7, 5), (600, 70, 3), (400, 300, 2), (300, 5, 40), (100, 4, 900))
-  scenario = networks.network(each(1, 2, 3), sites, satellites, dishes)
+fn expect_plain_report(seed: Int, sites: Size, satellites: Size, dishes: Size) {
+  scenario = networks.network(seed, sites, satellites, dishes)
   expect report_of(scenario) == model.report_of(scenario)
+}
+
+test "so does one with many sites" {
+  set_time_limit(120s)
+  expect_plain_report(each(1, 2, 3), 7000, 7, 5)
+}
+
+test "so does one with two, three or more groups of satellites" {
+  set_time_limit(120s)
+  (sites, satellites, dishes) = each((900, 13, 14), (900, 24, 8), (600, 70, 3), (400, 300, 2))
+  expect_plain_report(each(1, 2, 3), sites, satellites, dishes)
+}
+
+test "so does one with many dishes" {
+  set_time_limit(120s)
+  (sites, satellites, dishes) = each((300, 5, 40), (100, 4, 900))
+  expect_plain_report(each(1, 2, 3), sites, satellites, dishes)
 }
 
 test "so do numbers from anywhere in their ranges" (scenario: Scenario) {

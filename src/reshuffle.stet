@@ -2,47 +2,35 @@
 // may have to make room in turn. If all sites need the same bandwidth, this is the search for an
 // augmenting path, and connects as many as any plan could.
 import cpu/simd512
-import ./grades { group_size }
-import ./movers { Movers, Way, no_way }
+import ./grades { RowShape, group_size }
+import ./movers { Move, Movers }
 import ./plan { Plan }
 import ./survey { Survey }
 
-data Move { site: Size, from: Size, to: Size }
+const open = i32.min_value()
+const closed = i32.max_value()
 
-const open: Way = Int.min_value()
-
-pub type Reshuffler {
-  movers: Movers,
+// `n` is the number of groups in a band of satellites.
+pub type Reshuffler<n> {
+  movers: Movers<n>,
 
   // Sites come in order of bandwidth, so where room couldn't be made for one, it isn't tried again.
   is_packed: List<Bool>,
 
-  // `no_way` for each satellite that the current search has closed, because it's making room there
-  // or has given up on it, and `open` for the rest. Those that fill out the last group stay closed.
-  floors: List<[Way; group_size]>,
+  // A satellite is closed if the current search is making room on it, or has given up on it. So are
+  // the places that fill out the last band.
+  states: List<i32>,
 
   // The current search's moves.
   moves: List<Move> = [],
 }
 
-pub fn Reshuffler.new(survey: Survey) -> Reshuffler {
-  count = survey.beams.size
-  var reshuffler = Reshuffler {
-    movers: Movers(survey),
-    is_packed: List.filled(count, false),
-    floors: List.filled(count.ceil_div(group_size), [no_way; group_size]),
+pub fn Reshuffler.new<n>(survey: Survey) -> Reshuffler<n> {
+  Reshuffler {
+    movers: Movers.new<n>(survey),
+    is_packed: List.filled(survey.beams.size, false),
+    states: List.filled(RowShape(survey).groups * group_size, closed),
   }
-
-  for satellite in 0..count { reshuffler.set_floor(satellite, open) }
-  reshuffler
-}
-
-inline fn Reshuffler.floor(self, satellite: Size) -> Way {
-  @floors[satellite / group_size][satellite % group_size]
-}
-
-inline fn Reshuffler.set_floor(edit self, satellite: Size, floor: Way) {
-  @floors[satellite / group_size][satellite % group_size] = floor
 }
 
 // Puts a site that has no satellite on one that has room.
@@ -50,7 +38,7 @@ pub inline fn Reshuffler.connect(
   edit self,
   survey: Survey,
   edit plan: Plan,
-  site: Size,
+  site: u32,
   satellite: Size,
 ) {
   plan.assign(survey, site, satellite)
@@ -60,33 +48,20 @@ pub inline fn Reshuffler.connect(
 inline fn Reshuffler.move(edit self, survey: Survey, edit plan: Plan, move: Move) {
   plan.assign(survey, move.site, move.to)
   @movers.remove(plan, move.site, move.from)
+  @movers.prepare_next(plan, move.from, move.to)
   @movers.add(plan.grades, move.site, move.to)
-}
-
-inline fn Reshuffler.move_for(self, from: Size, way: Way) -> Move {
-  to = @movers.destination(from, way)
-  Move { site: @movers.site(from, to), from, to }
 }
 
 // Returns a move off a satellite that has room at its other end, making that room if it has to.
 inline fn Reshuffler.find_move(edit self, survey: Survey, edit plan: Plan, from: Size) -> Move? {
-  var best = no_way
-  plan.each_with_room(to => {
-    way = max(@movers.way(from, to), @floor(to))
-    site = if way < no_way { @movers.site(from, to) } else { 0 }
-    best =
-      min(best, if survey.network.sites.bandwidth(site) <= plan.room[to] { way } else { no_way })
-  })
-
-  if best < no_way { return @move_for(from, best) }
-
-  var way = open
+  var way = movers.before_all_ways
   loop {
-    way = @movers.next_way(from, after: way, floors: @floors)
-    if way == no_way { return none }
-
-    move = @move_for(from, way)
-    if @make_room(survey, edit plan, move.to, survey.network.sites.bandwidth(move.site)) {
+    way = try @movers.next_way(from, after: way, closed: @states, room: plan.room)
+    move = @movers.move_for(from, way)
+    bandwidth = survey.network.sites.bandwidth(move.site)
+    if movers.is_direct(way) {
+      if bandwidth <= plan.room[move.to] { return move }
+    } else if @make_room(survey, edit plan, move.to, bandwidth) {
       return move
     }
   }
@@ -104,14 +79,14 @@ simd fn Reshuffler.make_room(
   simd512.enable()
   if bandwidth > survey.network.satellites[satellite].capacity { return false }
 
-  @set_floor(satellite, no_way)
+  @states[satellite] = closed
   while plan.room[satellite] < bandwidth {
     move = @find_move(survey, edit plan, satellite) else return false
     @move(survey, edit plan, move)
     @moves.push(move)
   }
 
-  @set_floor(satellite, open)
+  @states[satellite] = open
   true
 }
 
@@ -129,12 +104,18 @@ fn Reshuffler.next_choice(self, survey: Survey, plan: Plan, site: Size, after: I
 
 // Returns a satellite that a site can use, after making room for it there. If it returns none,
 // every site is back where it was.
-pub fn Reshuffler.make_room_for(edit self, survey: Survey, edit plan: Plan, site: Size) -> Size? {
+pub simd fn Reshuffler.make_room_for(
+  edit self,
+  survey: Survey,
+  edit plan: Plan,
+  site: Size,
+) -> Size? {
+  simd512.enable()
   var choice = -1
   loop {
     choice = try @next_choice(survey, plan, site, after: choice)
     satellite = choice & 0xffff_ffff
-    for other in 0..@is_packed.size { @set_floor(other, open) }
+    @states[..@is_packed.size].fill(open)
     @moves.clear()
     if @make_room(survey, edit plan, satellite, survey.network.sites.bandwidth(site)) {
       return satellite
@@ -146,7 +127,7 @@ pub fn Reshuffler.make_room_for(edit self, survey: Survey, edit plan: Plan, site
 
     // The search failed on each satellite that's still closed, for no more bandwidth than this.
     for other in 0..@is_packed.size {
-      if @floor(other) == no_way { @is_packed[other] = true }
+      if @states[other] == closed { @is_packed[other] = true }
     }
   }
 }

@@ -110,6 +110,7 @@ pub type Sites {
   unpacked_places: List<Place> = [],  // A place that's `not_packed` starts with its position here.
   margins: List<u16> = [],
   bandwidths: NarrowList = NarrowList(0, 0),
+  pub readonly least_bandwidth: Int? = none,
   names: List<u8> = [],
   name_starts: NarrowList = NarrowList(1, 0),
   obstacles: List<PackedObstacle> = [],
@@ -139,6 +140,10 @@ pub fn Sites.append(edit self, batch: SiteBatch) {
 
   @margins.extend(batch.margins)
   @bandwidths.extend(batch.bandwidths)
+  if batch.bandwidths.min() is some(least) {
+    @least_bandwidth = min(least, @least_bandwidth else least)
+  }
+
   @name_starts.extend(batch.name_ends, base: @names.size)
   @names.extend(batch.names)
 }

@@ -12,14 +12,25 @@ pub type Survey {
   pub readonly receivers: List<List<Receiver>>,  // By satellite, and then by dish.
   pub readonly diameters: List<Meters>,          // Each size of dish once, from the smallest.
 }
+  tested claim @beams == @network.satellites.map(satellite => Beam(satellite))
+  tested claim @receivers == receivers_of(@network)
+  tested claim @diameters == diameters_of(@network)
+
+fn receivers_of(network: Network) -> List<List<Receiver>> {
+  network.satellites.map(satellite => network.dishes.map(dish => Receiver(satellite, dish)))
+}
+
+fn diameters_of(network: Network) -> List<Meters> {
+  var diameters: List<Meters> = network.dishes.map(dish => dish.diameter_m).sorted()
+  diameters.dedup()
+  diameters
+}
 
 pub fn Survey.new(take network: Network) -> Survey {
   claim identical(result.network, old network)
 
   beams = network.satellites.map(satellite => Beam(satellite))
-  receivers = network.satellites.map(each => network.dishes.map(dish => Receiver(each, dish)))
-  var diameters: List<Meters> = network.dishes.map(dish => dish.diameter_m).sorted()
-  diameters.dedup()
+  (receivers, diameters) = (receivers_of(network), diameters_of(network))
   Survey { network, beams, receivers, diameters }
 }
 
