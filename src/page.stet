@@ -1,5 +1,6 @@
 // A buffer for part of the report, with quick ways to write its numbers. Each may scribble on the
 // bytes after what it writes, so the caller makes room first for a whole card or line.
+import hint
 import printf
 
 pub type Page { bytes: List<u8> = [], size: Size = 0 }
@@ -8,12 +9,19 @@ pub type Page { bytes: List<u8> = [], size: Size = 0 }
 pub const fixed_room = 1024
 
 pub fn Page.new() -> Page { Page {} }
+pub inline fn Page.reusing(take spent: Page) -> Page { Page { bytes: spent.bytes } }
 
 pub inline fn Page.text(self) -> [u8] { @bytes[..@size] }
-pub inline fn Page.clear(edit self) { @size = 0 }
 
 pub inline fn Page.make_room(edit self, size: Size) {
-  if @size + size > @bytes.size { @bytes.grow_to(@size + size + 4096, 0) }
+  if @size + size > @bytes.size { @bytes = grown(replace(edit @bytes, []), @size + size) }
+}
+
+// If a Page is never passed to a call that isn't inline, its fields can stay in registers.
+fn grown(take bytes: List<u8>, size: Size) -> List<u8> {
+  hint.no_inline()
+  bytes.grow_to(size + 4096, 0)
+  bytes
 }
 
 pub inline fn Page.put(edit self, text: [u8]) {
@@ -87,13 +95,13 @@ inline fn clearly_rounded(number: F64) -> Int? {
 
 // Writes `number.to_fixed(2)`.
 pub inline fn Page.put_two_places(edit self, number: F64) {
-  @put_hundredths(clearly_rounded(number * 100.0) else return @add(number.to_fixed(2)))
+  @put_hundredths(clearly_rounded(number * 100.0) else return @put(number.to_fixed(2)))
 }
 
 // Writes `number.to_fixed(0)`.
 pub inline fn Page.put_rounded(edit self, number: F64) {
   whole = clearly_rounded(number) else 0
-  if not 1000 <= whole < 1_000_000 { return @add(number.to_fixed(0)) }
+  if not 1000 <= whole < 1_000_000 { return @put(number.to_fixed(0)) }
 
   thousands = short_numbers[whole / 1000]
   @put_word(thousands, thousands >> 24)

@@ -5,9 +5,9 @@ import unicode
 import ./grades
 import ./page { Page, fixed_room, printable }
 import ./plan { Plan }
-import ./scenario { Decibels, Longitude }
+import ./scenario { Decibels, Longitude, Obstacle }
 import ./skyline
-import ./survey { Route, Survey }
+import ./survey { Route, Survey, smallest_dish }
 
 fn orbital_slot(longitude: Longitude) -> Text {
   "{longitude.abs().without_exponent()}° {if longitude < 0.0 { "W" } else { "E" }}"
@@ -33,10 +33,22 @@ fn Labels.new(survey: Survey) -> Labels {
   }
 }
 
-// The plan went by estimates. The card has the exact link, and the dish that it needs.
-inline fn put_card(edit page: Page, survey: Survey, labels: Labels, route: Route) {
+// The plan went by estimates, but a card has the exact link, and the dish that it needs. `spares`
+// has the spare signal with each dish.
+inline fn put_card(
+  edit page: Page,
+  survey: Survey,
+  labels: Labels,
+  route: Route,
+  spares: [i32],
+  obstacles: [Obstacle],
+) {
   (sites, site, link) = (survey.network.sites, route.site, route.link)
-  :dish(dish) = survey.fit(route) else panic("a site can use its satellite")
+  height = skyline.height(obstacles, link.azimuth)
+  if link.elevation <= height { panic("a site can see its satellite") }
+  dish = smallest_dish(survey.network.dishes, spares, sites.margin(site))
+    else panic("a site can use its satellite")
+
   (name, satellite_line) = (sites.name(site), labels.satellite_lines[route.satellite])
   page.make_room(3 * name.size + satellite_line.size + labels.dish_lines[dish].size + fixed_room)
 
@@ -48,7 +60,7 @@ inline fn put_card(edit page: Page, survey: Survey, labels: Labels, route: Route
   page.put("° clockwise from true north\n  Elevation  ")
   page.put_hundredths(link.elevation.units)
   page.put("°, over a skyline of ")
-  page.put_hundredths(skyline.height(sites.obstacles_of(site), link.azimuth).units)
+  page.put_hundredths(height.units)
   page.put("°\n  Distance   ")
   page.put_rounded(link.distance_km)
   page.put(" km\n  Bandwidth  ")
@@ -58,7 +70,7 @@ inline fn put_card(edit page: Page, survey: Survey, labels: Labels, route: Route
   page.put(" dB for ")
   page.put_shortest(sites.place(site).availability_percent)
   page.put("% of the year\n  Spare      ")
-  page.put_hundredths(survey.spare(route, dish).units)
+  page.put_hundredths(spares[dish])
   page.put(" dB in that rain, and ")
   page.put_hundredths(sites.margin(site).units)
   page.put(" dB is required\n\n")
@@ -67,15 +79,37 @@ inline fn put_card(edit page: Page, survey: Survey, labels: Labels, route: Route
 // The vector loops are given this many links at a time, so that their columns stay in the cache.
 const links_at_once = 64
 
-fn put_cards(edit page: Page, survey: Survey, plan: Plan, labels: Labels, first: Size, end: Size) {
-  var pairs = List<(Size, Size)>()
+simd fn put_cards(
+  take spent: Page,
+  survey: Survey,
+  plan: Plan,
+  labels: Labels,
+  first: Size,
+  end: Size,
+) -> Page {
+  var page = Page.reusing(spent)
+  var pairs = List<(Size, Size)>(), obstacles = List<Obstacle>()
   for site in first..end {
     if plan.satellite_of(site) is some(satellite) { pairs.push((site, satellite)) }
   }
 
   for batch in pairs.chunks(links_at_once) {
-    for route in survey.routes(batch) { put_card(edit page, survey, labels, route) }
+    routes = survey.routes(batch)
+    spares = survey.spares(routes)
+    for i, route in routes {
+      survey.network.sites.get_obstacles(route.site, edit obstacles)
+      put_card(
+        edit page,
+        survey,
+        labels,
+        route,
+        spares.chunk(i, survey.network.dishes.size),
+        obstacles,
+      )
+    }
   }
+
+  page
 }
 
 data Attempt { satellite: Size, dish: Size, spare: Decibels }
@@ -83,16 +117,13 @@ data Attempt { satellite: Size, dish: Size, spare: Decibels }
 // Returns the dish and the visible satellite that come nearest to working, or none if no dish is
 // listed.
 fn strongest_attempt(survey: Survey, site: Size, visible: [Size]) -> Attempt? {
-  var best: Attempt? = none
-  for route in survey.routes(visible.map(satellite => (site, satellite))) {
-    for dish in 0..survey.network.dishes.size {
-      spare = survey.spare(route, dish)
-      if best is some(other) and other.spare >= spare { continue }
-      best = Attempt { satellite: route.satellite, dish, spare }
-    }
+  spares = survey.spares(survey.routes(visible.map(satellite => (site, satellite))))
+  (best, count) = (try spares.find_max_by(spare => spare), survey.network.dishes.size)
+  Attempt {
+    satellite: visible[best / count],
+    dish: best % count,
+    spare: Decibels.units(spares[best]),
   }
-
-  best
 }
 
 // Says what stands in the way of a site that has no satellite.
@@ -145,15 +176,14 @@ const pages_per_round = 12
 
 // Writes pages for the items from 0 to `count`. While one core writes a round of them, the others
 // fill the next.
-inline fn write_pages(count: Size, fill: pure fn(edit Page, Size, Size)) {
+inline fn write_pages(count: Size, fill: pure fn(take Page, Size, Size) -> Page) {
   var full = List.filled(pages_per_round, Page()), filling = List.filled(pages_per_round, Page())
   for start in 0..count by items_per_page * pages_per_round {
     _ = parallel.both_complete(
       () => for page in full { print(page.text()) },
-      () => filling.parallel_each((i, edit page) => {
-        page.clear()
+      () => filling.parallel_each((i, edit slot) => {
         first = min(start + i * items_per_page, count)
-        fill(edit page, first, min(first + items_per_page, count))
+        slot = fill(replace(edit slot, Page()), first, min(first + items_per_page, count))
       }),
     )
     swap(edit full, edit filling)
@@ -165,14 +195,16 @@ inline fn write_pages(count: Size, fill: pure fn(edit Page, Size, Size)) {
 pub fn write_plan(survey: Survey, plan: Plan) {
   (labels, census) = (Labels(survey), plan.census(survey))
   print("POINTING CARDS: {census.site_counts.sum()}\n\n")
-  write_pages(plan.seats.size, (edit page, first, end) => {
-    put_cards(edit page, survey, plan, labels, first, end)
+  write_pages(plan.seats.size, (take spent, first, end) => {
+    put_cards(spent, survey, plan, labels, first, end)
   })
 
   left_out = census.unconnected
   print("BRANCHES THAT NEED A SECOND KIND OF LINK: {left_out.size}\n\n")
-  write_pages(left_out.size, (edit page, first, end) => {
+  write_pages(left_out.size, (take spent, first, end) => {
+    var page = Page.reusing(spent)
     for site in left_out[first..end] { put_reason(edit page, survey, plan, labels, site) }
+    page
   })
 
   if not left_out.is_empty() { print("\n") }

@@ -1,5 +1,6 @@
 // The link budget: how much signal a site has to spare in rain, with a dish.
 import math { pi }
+import cpu/simd512
 import ./pointing { Sighting }
 import ./rain
 import ./scenario { Decibels, Dish, Satellite }
@@ -51,10 +52,47 @@ pub fn Receiver.new(satellite: Satellite, dish: Dish) -> Receiver {
   }
 }
 
-// Returns how far the signal is above what a modem needs. It's rounded down, so a dish that falls
-// just short never passes.
+// It's rounded down, so a dish that falls just short never passes.
+inline fn spare_hundredths(signal_db: F64, noise_k: F64) -> F64 {
+  ((signal_db - noise_k.ln() / ln_per_db) * 100.0).floor()
+}
+
+fn out_of_range() -> never { panic("the inputs' ranges keep a loss under 20 million dB") }
+
+// Returns how far the signal is above what a modem needs.
 pub fn Receiver.spare(self, arrival: Arrival) -> Decibels {
-  spare_db = arrival.flux_db + @gain_db - (@noise_k + arrival.sky_noise_k).ln() / ln_per_db
-  hundredths = (spare_db * 100.0).floor().to_int(i32.min_value(), i32.max_value())
-  Decibels.units(hundredths else panic("the inputs' ranges keep a loss under 20 million dB"))
+  hundredths = spare_hundredths(arrival.flux_db + @gain_db, @noise_k + arrival.sky_noise_k)
+  Decibels.units(hundredths.to_int(i32.min_value(), i32.max_value()) else out_of_range())
+}
+
+// Many arrivals, each with several receivers, as the columns that a vector loop needs.
+pub type Receptions { signal_db: List<F64> = [], noise_k: List<F64> = [] }
+
+pub fn Receptions.new(count: Size) -> Receptions {
+  Receptions { signal_db: List.filled(count, 0.0), noise_k: List.filled(count, 0.0) }
+}
+
+pub inline fn Receptions.set(edit self, first: Size, arrival: Arrival, receivers: [Receiver]) {
+  edit signal_db = @signal_db[first..first + receivers.size]
+  edit noise_k = @noise_k[first..first + receivers.size]
+  for i, receiver in receivers {
+    signal_db[i] = arrival.flux_db + receiver.gain_db
+    noise_k[i] = receiver.noise_k + arrival.sky_noise_k
+  }
+}
+
+// Returns what `Receiver.spare` would for each, in hundredths of a dB.
+pub simd fn Receptions.spares(self) -> List<i32> {
+  simd512.enable()
+
+  // A panic inside the loop would stop it from being vectorized, so misfits are counted instead.
+  var spares = List.filled(@signal_db.size, i32(0)), misfits = 0
+  for i in 0..spares.size {
+    hundredths = spare_hundredths(@signal_db[i], @noise_k[i])
+    spares[i] = i32(hundredths.to_int_clamped(i32.min_value(), i32.max_value()))
+    misfits += Int(F64(spares[i]) != hundredths)
+  }
+
+  if misfits > 0 { out_of_range() }
+  spares
 }

@@ -5,7 +5,11 @@ import ./scenario { Site }
 
 fn spare_of(sites: [Site], satellite: Satellite, dish: Dish) -> List<Int> {
   links = link.links(sites.map(site => site.place()), List.filled(sites.size, Beam(satellite)))
-  links.map(each => Receiver(satellite, dish).spare(each.arrival).units)
+  var receptions = Receptions(sites.size)
+  for i, each in links { receptions.set(i, each.arrival, [Receiver(satellite, dish)]) }
+  spares: List<Int> = receptions.spares().map(spare => spare)
+  expect spares == links.map(each => Receiver(satellite, dish).spare(each.arrival).units)
+  spares
 }
 
 // 48 dBW - 205.106 dB of path + 41.703 dBi - 20 dBK + 228.599 - 74.771 dBHz - 5 dB is 13.425 dB.

@@ -251,6 +251,12 @@ pub fn Sites.obstacles_of(self, site: Size) -> List<Obstacle> {
   @packed_obstacles(site).map(obstacle => obstacle.unpacked())
 }
 
+// Does the same with a list that's used again and again.
+pub inline fn Sites.get_obstacles(self, site: Size, edit obstacles: List<Obstacle>) {
+  obstacles.clear()
+  for obstacle in @packed_obstacles(site) { obstacles.push(obstacle.unpacked()) }
+}
+
 // A Scenario with its sites packed.
 pub data Network { sites: Sites, satellites: List<Satellite>, dishes: List<Dish> }
 

@@ -7,7 +7,7 @@ spec fn clockwise_turn(start: Azimuth, end: Azimuth) -> Int {
 }
 
 // An obstacle includes both of its edges, and may run through north.
-pub fn spans(obstacle: Obstacle, azimuth: Azimuth) -> Bool {
+pub inline fn spans(obstacle: Obstacle, azimuth: Azimuth) -> Bool {
   claim if 0 < azimuth < 360 {
     result
       == (clockwise_turn(obstacle.from_azimuth, azimuth)
@@ -25,13 +25,14 @@ pub fn spans(obstacle: Obstacle, azimuth: Azimuth) -> Bool {
   }
 
   (start, end) = (obstacle.from_azimuth, obstacle.to_azimuth)
-  is_north = azimuth == 0 or azimuth == 360
-  if start > end { return azimuth >= start or azimuth <= end }
-  if is_north { start == 0 or end == 360 } else { start <= azimuth <= end }
+  if azimuth == 0 or azimuth == 360 { return start > end or start == 0 or end == 360 }
+
+  // It's worked out without a branch, since no processor could predict one.
+  Int(azimuth >= start) + Int(azimuth <= end) + Int(start > end) == 2
 }
 
 // Returns the skyline's elevation at an azimuth: the highest obstacle there, or else the horizon.
-pub fn height(obstacles: [Obstacle], azimuth: Azimuth) -> Degrees {
+pub inline fn height(obstacles: [Obstacle], azimuth: Azimuth) -> Degrees {
   claim result >= 0
   claim every obstacle in obstacles {
     if spans(obstacle, azimuth) { result >= obstacle.elevation }
@@ -42,7 +43,7 @@ pub fn height(obstacles: [Obstacle], azimuth: Azimuth) -> Degrees {
 
   var highest: Degrees = 0
   for obstacle in obstacles {
-    if spans(obstacle, azimuth) { highest = max(highest, obstacle.elevation) }
+    highest = max(highest, Degrees.units(obstacle.elevation.units * Int(spans(obstacle, azimuth))))
   }
 
   highest

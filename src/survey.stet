@@ -1,8 +1,8 @@
 // The exact answer for any site and satellite: its angles, its spare signal and the dish that it
 // needs. Each is worked out when it's asked for, since there are too many to keep.
 import ./link { Beam, Link }
-import ./scenario { Decibels, Meters }
-import ./signal { Receiver }
+import ./scenario { Decibels, Dish, Meters }
+import ./signal { Receiver, Receptions }
 import ./sites { Network }
 import ./skyline
 
@@ -46,7 +46,7 @@ pub fn Survey.route(self, site: Size, satellite: Size) -> Route {
 }
 
 // Returns the same as `route` for each site and satellite, by vector loops.
-pub fn Survey.routes(self, pairs: [(Size, Size)]) -> List<Route> {
+pub simd fn Survey.routes(self, pairs: [(Size, Size)]) -> List<Route> {
   places = pairs.map(((site, _)) => @network.sites.place(site))
   links = link.links(places, pairs.map(((_, satellite)) => @beams[satellite]))
   List.filled_by(pairs.size, i => Route { site: pairs[i].0, satellite: pairs[i].1, link: links[i] })
@@ -56,6 +56,17 @@ pub fn Survey.routes(self, pairs: [(Size, Size)]) -> List<Route> {
 // satellite that's below the horizon.
 pub fn Survey.spare(self, route: Route, dish: Size) -> Decibels {
   @receivers[route.satellite][dish].spare(route.link.arrival)
+}
+
+// Returns the same in hundredths of a dB, by a vector loop, for each route and then each dish.
+pub simd fn Survey.spares(self, routes: [Route]) -> List<i32> {
+  count = @network.dishes.size
+  var receptions = Receptions(routes.size * count)
+  for i, route in routes {
+    receptions.set(i * count, route.link.arrival, @receivers[route.satellite])
+  }
+
+  receptions.spares()
 }
 
 pub spec fn Survey.is_above_skyline(self, route: Route) -> Bool {
@@ -82,8 +93,27 @@ pub spec fn Survey.is_smallest_that_works(self, route: Route, dish: Size) -> Boo
 // Whether a site can use a satellite, leaving capacity aside.
 pub type Fit = hidden | too_weak | dish(Size)
 
-// A larger dish may be noisier or less efficient, so this tries every one that could be the answer.
-// Of two that are the same size, it takes the one that's listed first.
+// A larger dish may be noisier or less efficient, so this tries them all. Of two that are the same
+// size, it takes the one that's listed first. `spares` has each one's, in hundredths of a dB.
+pub inline fn smallest_dish(dishes: [Dish], spares: [i32], margin: Decibels) -> Size? {
+  require spares.size == dishes.size
+  tested claim if result is some(dish) { dish < dishes.size and spares[dish] >= margin.units }
+  tested claim every other in 0..dishes.size {
+    if spares[other] >= margin.units {
+      result is some(dish) and dishes[dish].diameter_m <= dishes[other].diameter_m
+    }
+  }
+
+  var smallest = 0, least = Int.max_value()
+  for dish, listed in dishes {
+    is_better = (spares[dish] >= margin.units) & (listed.diameter_m.units < least)
+    smallest = if is_better { dish } else { smallest }
+    least = if is_better { listed.diameter_m.units } else { least }
+  }
+
+  if least < Int.max_value() { smallest } else { none }
+}
+
 pub fn Survey.fit(self, route: Route) -> Fit {
   tested claim (result is :hidden) == not @is_above_skyline(route)
   tested claim if result is :dish(dish) { @is_smallest_that_works(route, dish) }
@@ -94,11 +124,8 @@ pub fn Survey.fit(self, route: Route) -> Fit {
   obstacles = @network.sites.obstacles_of(route.site)
   if not skyline.is_clear(obstacles, route.link.azimuth, route.link.elevation) { return :hidden }
 
-  var smallest: Size? = none
-  for dish, listed in @network.dishes {
-    if smallest is some(best) and @network.dishes[best].diameter_m <= listed.diameter_m { continue }
-    if @spare(route, dish) >= @network.sites.margin(route.site) { smallest = dish }
-  }
-
-  if smallest is some(dish) { :dish(dish) } else { :too_weak }
+  spares = List.filled_by(@network.dishes.size, dish => i32(@spare(route, dish).units))
+  :dish(
+    smallest_dish(@network.dishes, spares, @network.sites.margin(route.site)) else return :too_weak
+  )
 }

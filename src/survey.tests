@@ -72,6 +72,7 @@ test "each look and each spare signal belongs to its own site, satellite and dis
         1e-6,
       )
       for at, listed in dishes {
+        expect survey.spares([route, route])[dishes.size + at] == survey.spare(route, at).units
         exact = plain.spare_db(sites[site], satellites[satellite], listed, seen)
         expect exact - 0.01 < F64(survey.spare(route, at)) <= exact
       }
