@@ -68,10 +68,25 @@ inline fn best_offer(survey: Survey, plan: Plan, batch: Offers, at: Size) -> Siz
 simd fn connect<n>(survey: Survey, edit plan: Plan, edit reshuffler: Reshuffler<n>, batch: Offers) {
   simd512.enable()
   for at, site in batch.sites { plan.grades.set_row(site, word => batch.row_word(at, word)) }
+
+  // The favorites hold until sites are moved, which can leave room on other satellites.
+  least = survey.network.sites.bandwidth(batch.sites[0])
+  favorites = batch.favorites(grades.weak_grade(survey), each => plan.room[each] >= least)
+  var has_moved = false
   for at, site in batch.sites {
-    satellite = best_offer(survey, plan, batch, at)
-      else reshuffler.make_room_for(survey, edit plan, site)
-      else continue
+    favorite = favorites[at]
+    satellite = if not has_moved
+        and favorite != offers.no_favorite
+        and plan.room[favorite] >= survey.network.sites.bandwidth(site) {
+      Int(favorite)
+    } else if best_offer(survey, plan, batch, at) is some(best) {
+      best
+    } else {
+      freed = reshuffler.make_room_for(survey, edit plan, site) else continue
+      has_moved = true
+      freed
+    }
+
     reshuffler.connect(survey, edit plan, site, satellite)
   }
 }

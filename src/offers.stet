@@ -74,4 +74,35 @@ inline fn add_digits(
 
 pub inline fn Offers.get(self, at: Size, satellite: Size) -> Offer { @offers[satellite][at] }
 
+// In place of a satellite.
+pub const no_favorite = -1
+
+// Returns the satellite that makes each site a usable offer and beats the other contenders beyond
+// doubt, if one does.
+pub inline fn Offers.favorites(
+  self,
+  weak: Grade,
+  is_contender: fn(Size) -> Bool,
+) -> [i32; batch_size] {
+  limit = i32(weak << grade_shift)
+  var best = [limit; batch_size], next = [i32.max_value(); batch_size]
+  var favorites = [i32(no_favorite); batch_size]
+  for satellite, column in @offers {
+    if not is_contender(satellite) { continue }
+    number = i32(satellite)
+    for i in 0..batch_size {
+      offer = column[i] | 1
+      favorites[i] = if offer < best[i] { number } else { favorites[i] }
+      next[i] = min(next[i], max(best[i], offer))
+      best[i] = min(best[i], offer)
+    }
+  }
+
+  for i in 0..batch_size {
+    favorites[i] = if next[i] -% 2 > best[i] { favorites[i] } else { no_favorite }
+  }
+
+  favorites
+}
+
 pub inline fn Offers.row_word(self, at: Size, word: Size) -> u32 { @row_words[word][at] }
