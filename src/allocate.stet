@@ -145,7 +145,7 @@ fn settle(survey: Survey, edit plan: Plan, order: [u32]) {
 
 // Serving the least bandwidth first connects the most sites. Ties go in the order of the list.
 fn serving_order(sites: Sites) -> List<u32> {
-  tested claim every site in 0..sites.count() { result.has(u32(site)) }
+  claim every site in 0..sites.count() { result.has(u32(site)) }
 
   var order = List.filled_by(sites.count(), site => u32(site))
   order.sort_by_int(site => sites.bandwidth(site))

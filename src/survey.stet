@@ -12,9 +12,11 @@ pub type Survey {
   pub readonly receivers: List<List<Receiver>>,  // By satellite, and then by dish.
   pub readonly diameters: List<Meters>,          // Each size of dish once, from the smallest.
 }
-  tested claim @beams == @network.satellites.map(satellite => Beam(satellite))
-  tested claim @receivers == receivers_of(@network)
-  tested claim @diameters == diameters_of(@network)
+  claim identical(@beams, beams_of(@network))
+  claim identical(@receivers, receivers_of(@network))
+  claim @diameters == diameters_of(@network)
+
+fn beams_of(network: Network) -> List<Beam> { network.satellites.map(satellite => Beam(satellite)) }
 
 fn receivers_of(network: Network) -> List<List<Receiver>> {
   network.satellites.map(satellite => network.dishes.map(dish => Receiver(satellite, dish)))
@@ -29,7 +31,7 @@ fn diameters_of(network: Network) -> List<Meters> {
 pub fn Survey.new(take network: Network) -> Survey {
   claim identical(result.network, old network)
 
-  beams = network.satellites.map(satellite => Beam(satellite))
+  beams = beams_of(network)
   (receivers, diameters) = (receivers_of(network), diameters_of(network))
   Survey { network, beams, receivers, diameters }
 }
@@ -97,8 +99,8 @@ pub type Fit = hidden | too_weak | dish(Size)
 // size, it takes the one that's listed first. `spares` has each one's, in hundredths of a dB.
 pub inline fn smallest_dish(dishes: [Dish], spares: [i32], margin: Decibels) -> Size? {
   require spares.size == dishes.size
-  tested claim if result is some(dish) { dish < dishes.size and spares[dish] >= margin.units }
-  tested claim every other in 0..dishes.size {
+  claim if result is some(dish) { dish < dishes.size and spares[dish] >= margin.units }
+  claim every other in 0..dishes.size {
     if spares[other] >= margin.units {
       result is some(dish) and dishes[dish].diameter_m <= dishes[other].diameter_m
     }
@@ -106,6 +108,16 @@ pub inline fn smallest_dish(dishes: [Dish], spares: [i32], margin: Decibels) -> 
 
   var smallest = 0, least = Int.max_value()
   for dish, listed in dishes {
+    invariant if least < Int.max_value() {
+      smallest < dish
+        and least == dishes[smallest].diameter_m.units
+        and spares[smallest] >= margin.units
+    }
+
+    invariant every other in 0..dish {
+      if spares[other] >= margin.units { least <= dishes[other].diameter_m.units }
+    }
+
     is_better = (spares[dish] >= margin.units) & (listed.diameter_m.units < least)
     smallest = if is_better { dish } else { smallest }
     least = if is_better { listed.diameter_m.units } else { least }
@@ -115,9 +127,9 @@ pub inline fn smallest_dish(dishes: [Dish], spares: [i32], margin: Decibels) -> 
 }
 
 pub fn Survey.fit(self, route: Route) -> Fit {
-  tested claim (result is :hidden) == not @is_above_skyline(route)
-  tested claim if result is :dish(dish) { @is_smallest_that_works(route, dish) }
-  tested claim if result is :too_weak {
+  claim (result is :hidden) == not @is_above_skyline(route)
+  claim if result is :dish(dish) { @is_smallest_that_works(route, dish) }
+  claim if result is :too_weak {
     every dish in 0..@network.dishes.size { not @meets_margin(route, dish) }
   }
 
