@@ -102,6 +102,11 @@ test "so does one with many sites" {
   expect_plain_report(each(1, 2, 3), 7000, 7, 5)
 }
 
+test "so does one with more sites than are estimated in one round" {
+  set_time_limit(120s)
+  expect_plain_report(seed: 4, sites: 8400, satellites: 3, dishes: 2)
+}
+
 test "so does one with two, three or more groups of satellites" {
   set_time_limit(120s)
   (sites, satellites, dishes) = each((900, 13, 14), (900, 24, 8), (600, 70, 3), (400, 300, 2))
