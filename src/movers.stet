@@ -1,6 +1,5 @@
 // For each two satellites, the site on the first that should move to the second before any other:
 // the one whose dish would grow least, and then the one that's listed first.
-import hint
 import ./grades { Grades, group_size }
 import ./keys { KeyLayout, span_bits }
 import ./plan { Plan }
@@ -25,7 +24,6 @@ pub fn Movers.new<n>(survey: Survey) -> Movers<n> {
 }
 
 fn Movers.start_roster(edit self, satellite: Size) {
-  hint.no_inline()
   for band in 0..@rosters.size.ceil_div(n * group_size) {
     // The lanes past the last satellite never need a rank.
     var ranks = [[i32(0); group_size]; n]
@@ -66,7 +64,6 @@ inline fn Band.needs_ranks(self, no_mover: i32) -> Bool {
 }
 
 fn Roster.rank(edit self, at: Size, no_mover: i32) {
-  hint.no_inline()
   for lane in 0..n * group_size {
     (group, k) = (lane / group_size, lane % group_size)
     if @bands[at].tournament.top[group][k] < no_mover and @bands[at].ranks[group][k] < 0 {

@@ -1,5 +1,4 @@
 // A list of numbers that gives each only as many bytes as the largest of them needs.
-import hint
 import masks
 
 type Width = Int where 1 <= it <= 8
@@ -69,7 +68,6 @@ pub inline fn NarrowList.matches(self, first: Size, value: Natural) -> (u64, u64
 }
 
 fn NarrowList.wide_matches(self, first: Size, value: Natural) -> u64 {
-  hint.no_inline()
   var found: u64 = 0
   for k in 0..min(64, @size - first) { found |= u64(@get(first + k) == value) << k }
   found

@@ -1,6 +1,5 @@
 // A buffer for part of the report, with quick ways to write its numbers. Each may scribble on the
 // bytes after what it writes, so the caller makes room first for a whole card or line.
-import hint
 import printf
 
 pub type Page { bytes: List<u8> = [], size: Size = 0 }
@@ -19,7 +18,6 @@ pub inline fn Page.make_room(edit self, size: Size) {
 
 // If a Page is never passed to a call that isn't inline, its fields can stay in registers.
 fn grown(take bytes: List<u8>, size: Size) -> List<u8> {
-  hint.no_inline()
   bytes.grow_to(size + 4096, 0)
   bytes
 }

@@ -1,6 +1,5 @@
 // Turns the cells of sites.csv and skyline.csv into packed sites and obstacles. Each function
 // returns none for a row that input.stet might refuse.
-import arrays
 import ./cells { Cells, Scale, spaces, unusual }
 import ./names { NameIndex }
 import ./scenario {
@@ -62,7 +61,7 @@ fn unusual_site_in(cells: Cells, row: Size, columns: [Size]) -> Site? {
 
 // `columns` has the position of each of a Site's fields. It also returns each name's hash.
 pub simd fn sites_in(cells: Cells, columns: [Size]) -> (SiteBatch, List<u32>)? {
-  numbers = arrays.map([0, 1, 2, 3, 4, 5, 6, 7], i => cells.numbers(columns[i + 1], site_scales[i]))
+  numbers = List.filled_by(8, i => cells.numbers(columns[i + 1], site_scales[i]))
   var batch = SiteBatch.with_room(cells.row_count, cells.bytes.size)
   var hashes = List.filled(cells.row_count, u32(0))
   for row, edit hash in hashes {

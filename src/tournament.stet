@@ -4,7 +4,6 @@
 // each satellite in a band of `n` groups, so a few vector instructions settle all their contests.
 // Nodes are only ever used a lane at a time, since the compiler would copy a whole one by way of
 // the stack.
-import hint
 import masks
 import cpu/simd512
 import ./grades { Grades, group_size }
@@ -85,7 +84,6 @@ inline fn Tournament.enter_row(
 
 // Lowers each lane of a site's leaf to its key, for a row of any number of digits.
 fn Tournament.enter_slowly(edit self, layout: KeyLayout, table: Grades, site: Size) {
-  hint.no_inline()
   offset = layout.low_bits(site) - layout.sizes[table.get(site, @satellite)]
   for lane in 0..n * group_size {
     edit key = @nodes[site >> leaf_bits][lane / group_size][lane % group_size]
@@ -180,7 +178,6 @@ pub simd fn Tournament.remove(edit self, layout: KeyLayout, plan: Plan, site: u3
 }
 
 fn Tournament.refill_slowly(edit self, layout: KeyLayout, plan: Plan, site: u32) {
-  hint.no_inline()
   var rivals = List<u32>()
   @each_rival(plan, site, rival => rivals.push(rival))
   for rival in rivals { @enter_slowly(layout, plan.grades, rival) }
