@@ -21,6 +21,6 @@
 - Among sites that need the same bandwidth, the one that's listed first is served first.
 - Of two dishes of the same size that both work, the one that's listed first is used. Between satellites that need the same size, the one with more spare signal is preferred.
 - Angles are rounded to the nearest 0.01°, and the skyline is compared with those. A satellite that touches an obstacle's top or edge is hidden. No clearance is added, so a planner who wants some, or a lowest elevation, enters it as skyline.
-- Spare signal is rounded down to 0.01 dB, and a margin that's met exactly is enough.
+- Rain loss is rounded up to 0.01 dB, spare signal down to 0.01 dB, and distance to the nearest kilometer. A margin that's met exactly is enough.
 - Names in one file must differ by more than case. A skyline row for an unknown site, a missing skyline.csv and a number outside its physical range (src/scenario.stet) are each refused, and no plan is printed.
 - Control characters in a name are printed as �.

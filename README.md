@@ -16,7 +16,7 @@ The report for the folder example/ begins like this, and all of it is in test/ex
       Elevation  67.48°, over a skyline of 14.00°
       Distance   36200 km
       Bandwidth  12 units
-      Rain loss  up to 5.47 dB for 99.9% of the year
+      Rain loss  up to 5.48 dB for 99.9% of the year
       Spare      5.47 dB in that rain, and 2.00 dB is required
 
 It exits with 0 when it has printed a plan, even one that leaves branches out, with 1 for a mistake in a file, with 2 for a wrong command line or a file that can't be read, and with 3 if output was lost. On four cores, with 24 satellites and 8 dishes, 5,000 branches take about 0.01 s, and 500,000 take about 0.4 s and 70 MB. `python3 bench/islands.py FOLDER` writes that larger network.

@@ -25,6 +25,16 @@ fn nearest_hundredth(angle: F64) -> Degrees {
   Degrees.units((angle * 100.0).round().to_int() else panic("an angle is finite"))
 }
 
+// Returns the least number of hundredths that covers a loss, so that a card never understates one.
+pub inline fn rounded_up(loss_db: F64) -> i32 {
+  require 0.0 <= loss_db <= 2e7
+  claim F64(result - 1) / 100.0 < loss_db <= F64(result) / 100.0
+
+  // Multiplying rounds too, so the ceiling of this product could be a hundredth off.
+  nearest = i32((loss_db * 100.0).round().to_int() else panic("a loss is finite"))
+  nearest + i32(F64(nearest) / 100.0 < loss_db)
+}
+
 inline fn Link.from_parts(seen: Sighting, rain_db: F64, arrival: Arrival) -> Link {
   Link {
     azimuth: nearest_hundredth(seen.azimuth) % 360,

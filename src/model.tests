@@ -180,6 +180,8 @@ fn Planner.card(self, at: Size, given: Size) -> Text {
     (@scenario.sites[at], @scenario.satellites[given], @prospects[at][given])
   chosen = prospect.dish else panic("the site can use the satellite")
   (dish, look) = (@scenario.dishes[chosen], prospect.look)
+  var rain_db: Decibels = 0
+  while F64(rain_db) < look.rain_db { rain_db += 0.01 }
   side = if satellite.longitude < 0.0 { "W" } else { "E" }
   """
     {printable(site.name)}
@@ -189,7 +191,7 @@ fn Planner.card(self, at: Size, given: Size) -> Text {
       Elevation  {look.elevation}°, over a skyline of {skyline.height(site.obstacles, look.azimuth)}°
       Distance   {look.distance_km.to_fixed(0)} km
       Bandwidth  {site.bandwidth.with_noun("unit", "units")}
-      Rain loss  up to {look.rain_db.to_fixed(2)} dB for {site.availability_percent}% of the year
+      Rain loss  up to {rain_db} dB for {site.availability_percent}% of the year
       Spare      {prospect.spares[chosen]} dB in that rain, and {site.margin_db} dB is required
     """
 }

@@ -91,11 +91,6 @@ inline fn clearly_rounded(number: F64) -> Int? {
   if 0.0 < number < 1e6 and (number - nearest).abs() < 0.499_999 { nearest.to_int() } else { none }
 }
 
-// Writes `number.to_fixed(2)`.
-pub inline fn Page.put_two_places(edit self, number: F64) {
-  @put_hundredths(clearly_rounded(number * 100.0) else return @put(number.to_fixed(2)))
-}
-
 // Writes `number.to_fixed(0)`.
 pub inline fn Page.put_rounded(edit self, number: F64) {
   whole = clearly_rounded(number) else 0

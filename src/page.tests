@@ -6,7 +6,6 @@ fn written(write: fn(edit Page)) -> Text {
 }
 
 fn expect_usual_text(number: F64) {
-  expect written((edit page) => page.put_two_places(number)) == number.to_fixed(2)
   expect written((edit page) => page.put_rounded(number)) == number.to_fixed(0)
   expect written((edit page) => page.put_shortest(number)) == "{number}"
 }

@@ -3,6 +3,7 @@ import io
 import parallel
 import unicode
 import ./grades
+import ./link { rounded_up }
 import ./page { Page, fixed_room, printable }
 import ./plan { Plan }
 import ./scenario { Decibels, Longitude, Obstacle }
@@ -66,7 +67,7 @@ inline fn put_card(
   page.put(" km\n  Bandwidth  ")
   page.put_units(sites.bandwidth(site))
   page.put("\n  Rain loss  up to ")
-  page.put_two_places(link.rain_db)
+  page.put_hundredths(rounded_up(link.rain_db))
   page.put(" dB for ")
   page.put_shortest(sites.place(site).availability_percent)
   page.put("% of the year\n  Spare      ")

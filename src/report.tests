@@ -46,7 +46,7 @@ test "a whole report, with each reason for a second link" {
       Elevation  66.63°, over a skyline of 12.50°
       Distance   36231 km
       Bandwidth  1 unit
-      Rain loss  up to 2.08 dB for 99.5% of the year
+      Rain loss  up to 2.09 dB for 99.5% of the year
       Spare      7.92 dB in that rain, and 1.00 dB is required
 
     BRANCHES THAT NEED A SECOND KIND OF LINK: 3

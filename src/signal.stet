@@ -52,9 +52,15 @@ pub fn Receiver.new(satellite: Satellite, dish: Dish) -> Receiver {
   }
 }
 
-// It's rounded down, so a dish that falls just short never passes.
+// Returns whole hundredths. They're rounded down, so a dish that falls just short never passes.
+inline fn rounded_down(spare_db: F64) -> F64 {
+  claim if spare_db.abs() <= 3e7 { result <= spare_db * 100.0 < result + 1.001 }
+
+  (spare_db * 100.0).floor()
+}
+
 inline fn spare_hundredths(signal_db: F64, noise_k: F64) -> F64 {
-  ((signal_db - noise_k.ln() / ln_per_db) * 100.0).floor()
+  rounded_down(signal_db - noise_k.ln() / ln_per_db)
 }
 
 fn out_of_range() -> never { panic("the inputs' ranges keep a loss under 20 million dB") }

@@ -7,7 +7,7 @@ Suva
   Elevation  67.48°, over a skyline of 14.00°
   Distance   36200 km
   Bandwidth  12 units
-  Rain loss  up to 5.47 dB for 99.9% of the year
+  Rain loss  up to 5.48 dB for 99.9% of the year
   Spare      5.47 dB in that rain, and 2.00 dB is required
 
 Apia
@@ -17,7 +17,7 @@ Apia
   Elevation  65.16°, over a skyline of 0.00°
   Distance   36290 km
   Bandwidth  8 units
-  Rain loss  up to 3.44 dB for 99.7% of the year
+  Rain loss  up to 3.45 dB for 99.7% of the year
   Spare      4.58 dB in that rain, and 2.00 dB is required
 
 Nuku'alofa
@@ -57,7 +57,7 @@ Avarua
   Elevation  62.79°, over a skyline of 0.00°
   Distance   36388 km
   Bandwidth  4 units
-  Rain loss  up to 4.75 dB for 99.5% of the year
+  Rain loss  up to 4.76 dB for 99.5% of the year
   Spare      3.26 dB in that rain, and 2.00 dB is required
 
 Pago Pago
