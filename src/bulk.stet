@@ -8,9 +8,10 @@ import io
 import ./cells { Cells, padding }
 import ./input { Sheet }
 import ./names { NameIndex }
+import ./skylines { SkylineBuilder }
 import ./rows
 import ./scenario { Dish, Satellite, Site }
-import ./sites { Network, Sites, SkylineBuilder }
+import ./sites { Network, Sites }
 
 type GaveUp {}
 

@@ -1,11 +1,12 @@
 // What the estimates need to know about a batch of sites, as a column for each term.
 import cpu/simd512
+import ./skylines { PackedObstacle }
 import ./pointing { Position }
 import ./rain { Climate }
 import ./rough
 import ./scenario { Place }
 import ./signal
-import ./sites { PackedObstacle, Sites }
+import ./sites { Sites }
 
 pub const batch_size = 128
 pub type Column = [F32; batch_size]

@@ -2,11 +2,12 @@
 // returns none for a row that input.stet might refuse.
 import ./cells { Cells, Scale, spaces, unusual }
 import ./names { NameIndex }
+import ./skylines { PackedObstacle }
 import ./scenario {
   Altitude, Availability, Azimuth, Bandwidth, Decibels, Degrees, Latitude, Longitude, Margin, Name,
   Obstacle, RainHeight, RainRate, Site, SkylineHeight,
 }
-import ./sites { PackedObstacle, SiteBatch, Sites, place_digits }
+import ./sites { SiteBatch, Sites, place_digits }
 
 // The ranges of scenario.stet, for a Site's numbers in order.
 const site_scales = [

@@ -1,6 +1,7 @@
 // All the sites, packed into a few lists. One takes about 70 bytes here, with its name and skyline.
 import ./narrow { NarrowList }
-import ./scenario { Decibels, Degrees, Dish, Obstacle, Place, Satellite, Scenario, Site }
+import ./skylines { PackedObstacle, SkylineBuilder, Skylines }
+import ./scenario { Decibels, Dish, Obstacle, Place, Satellite, Scenario, Site }
 
 // A Place in fixed point, with as many decimal places as `place_digits` gives each field.
 pub type PackedPlace = [i32; 6]
@@ -39,25 +40,6 @@ fn packed(place: Place) -> PackedPlace? {
   }
 
   units
-}
-
-// An Obstacle in hundredths of a degree.
-pub data PackedObstacle { from_azimuth: u16, to_azimuth: u16, elevation: u16 }
-
-pub fn PackedObstacle.new(obstacle: Obstacle) -> PackedObstacle {
-  PackedObstacle {
-    from_azimuth: u16(obstacle.from_azimuth.units),
-    to_azimuth: u16(obstacle.to_azimuth.units),
-    elevation: u16(obstacle.elevation.units),
-  }
-}
-
-inline fn PackedObstacle.unpacked(self) -> Obstacle {
-  Obstacle {
-    from_azimuth: Degrees.units(@from_azimuth),
-    to_azimuth: Degrees.units(@to_azimuth),
-    elevation: Degrees.units(@elevation),
-  }
 }
 
 // A run of sites that's being collected, without their skylines.
@@ -104,7 +86,7 @@ pub fn SiteBatch.push_site(edit self, site: Site) {
   @push(site.name, site.place(), u16(site.margin_db.units), site.bandwidth)
 }
 
-// A site's name and its obstacles each run from its own start to the next site's.
+// A site's name runs from its own start to the next site's.
 pub type Sites {
   places: List<PackedPlace> = [],
   unpacked_places: List<Place> = [],  // A place that's `not_packed` starts with its position here.
@@ -113,8 +95,7 @@ pub type Sites {
   pub readonly least_bandwidth: Int? = none,
   names: List<u8> = [],
   name_starts: NarrowList = NarrowList(1, 0),
-  obstacles: List<PackedObstacle> = [],
-  obstacle_starts: NarrowList = NarrowList(0, 0),
+  pub readonly skylines: Skylines = Skylines(),
 }
 
 pub fn Sites.new() -> Sites { Sites {} }
@@ -148,80 +129,7 @@ pub fn Sites.append(edit self, batch: SiteBatch) {
   @names.extend(batch.names)
 }
 
-// Collects obstacles by site. That's quickest if they come in the order of the sites.
-pub type SkylineBuilder {
-  site_count: Size,
-
-  // Those that came in order, and where they start for each site up to the last that has any.
-  obstacles: List<PackedObstacle> = [],
-  starts: NarrowList = NarrowList(0, 0),
-
-  // The rest, from the first batch that was out of order.
-  strays: List<PackedObstacle> = [],
-  stray_owners: List<u32> = [],
-}
-
-pub fn SkylineBuilder.new(site_count: Size) -> SkylineBuilder { SkylineBuilder { site_count } }
-
-pub fn SkylineBuilder.is_empty(self) -> Bool { @obstacles.is_empty() and @strays.is_empty() }
-
-pub fn SkylineBuilder.reserve(edit self, obstacle_count: Size) {
-  @obstacles.reserve(obstacle_count)
-  @starts.reserve(@site_count + 1, largest: obstacle_count)
-}
-
-// `owners` has the site of each obstacle.
-pub fn SkylineBuilder.add(edit self, obstacles: [PackedObstacle], owners: [u32]) {
-  require owners.size == obstacles.size
-
-  if owners.is_empty() { return }
-  if not @strays.is_empty() or owners[0] < @starts.size - 1 or not owners.is_sorted() {
-    @strays.extend(obstacles)
-    return @stray_owners.extend(owners)
-  }
-
-  // Item n is for the nth site that has no start yet, which is where the site before it ends.
-  var starts = List.filled(Int(owners[owners.size - 1]) + 2 - @starts.size, 0)
-  for i, owner in owners { starts[Int(owner) + 1 - @starts.size] = i + 1 }
-  var furthest = 0
-  for edit start in starts {
-    furthest = max(furthest, start)
-    start = furthest
-  }
-
-  @starts.extend(starts[..starts.size - 1], base: @obstacles.size)
-  @obstacles.extend(obstacles)
-}
-
-// Puts each stray after its site's other obstacles, by a counting sort.
-fn SkylineBuilder.merge_strays(edit self) {
-  var next = List.filled(@site_count + 1, 0)
-  for owner in @stray_owners { next[Int(owner) + 1] += 1 }
-
-  var merged = List.filled(@obstacles.size + @strays.size, @strays[0]), strays_before = 0
-  var starts = NarrowList(@site_count + 1, merged.size)
-  for site in 0..@site_count {
-    (start, end) = (@starts.get(site), @starts.get(site + 1))
-    merged[start + strays_before..end + strays_before].copy_from(@obstacles[start..end])
-    next[site] = end + strays_before
-    strays_before += next[site + 1]
-    starts.set(site + 1, end + strays_before)
-  }
-
-  for i, owner in @stray_owners {
-    merged[next[owner]] = @strays[i]
-    next[owner] += 1
-  }
-
-  (@obstacles, @starts) = (merged, starts)
-}
-
-pub fn Sites.set_skyline(edit self, take skyline: SkylineBuilder) {
-  skyline.starts.extend(List.filled(@count() + 1 - skyline.starts.size, skyline.obstacles.size))
-  if not skyline.strays.is_empty() { skyline.merge_strays() }
-  @obstacles = take skyline.obstacles
-  @obstacle_starts = take skyline.starts
-}
+pub fn Sites.set_skyline(edit self, take skyline: SkylineBuilder) { @skylines = skyline.finish() }
 
 pub inline fn Sites.count(self) -> Size { @places.size }
 
@@ -244,7 +152,7 @@ pub inline fn Sites.bandwidth(self, site: Size) -> Int {
 }
 
 pub inline fn Sites.packed_obstacles(self, site: Size) -> [PackedObstacle] {
-  @obstacles[@obstacle_starts.get(site)..@obstacle_starts.get(site + 1)]
+  @skylines.of_site(site)
 }
 
 pub fn Sites.obstacles_of(self, site: Size) -> List<Obstacle> {
