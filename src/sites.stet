@@ -25,6 +25,8 @@ inline fn unpacked(packed: PackedPlace) -> Place {
 
 // Returns none if packing would lose anything, even the sign of a zero.
 fn packed(place: Place) -> PackedPlace? {
+  claim if result is some(units) { identical(unpacked(units), place) }
+
   Place { latitude, longitude, altitude_m, rain_mm_h, rain_height_km, availability_percent } = place
   var units = [i32(0); 6]
   for i, number in [
@@ -42,17 +44,54 @@ fn packed(place: Place) -> PackedPlace? {
   units
 }
 
+// What's kept of a site, apart from its skyline. The margin is in hundredths of a dB.
+pub spec data Entry { name: List<u8>, place: Place, margin: Int, bandwidth: Int }
+
+pub spec fn entry_of(site: Site) -> Entry {
+  Entry {
+    name: site.name.bytes,
+    place: site.place(),
+    margin: site.margin_db.units,
+    bandwidth: site.bandwidth,
+  }
+}
+
+// A place that's `not_packed` starts with its position in `full`.
+spec fn stands_for(units: PackedPlace, full: [Place], place: Place) -> Bool {
+  if units[5] == not_packed {
+    0 <= units[0] < full.size and identical(full[units[0]], place)
+  } else {
+    identical(unpacked(units), place)
+  }
+}
+
+spec fn has_name(names: [u8], start: Int, end: Int, name: [u8]) -> Bool {
+  0 <= start <= end <= names.size and names[start..end] == name
+}
+
 // A run of sites that's being collected, without their skylines.
-pub data SiteBatch {
+pub type SiteBatch {
+  pub readonly entries: ProofOnly<List<Entry>> = proof_only([]),
   places: List<PackedPlace> = [],
-  unpacked_places: List<(Size, Place)> = [],  // By position, for those that can't be packed.
-  margins: List<u16> = [],                    // In hundredths of a dB.
+  unpacked_places: List<Place> = [],
+  margins: List<u16> = [],
   bandwidths: List<Int> = [],
   names: List<u8> = [],
   name_ends: List<Int> = [],
 }
+  claim @entries.size == @places.size == @margins.size == @bandwidths.size == @name_ends.size
+  claim @names.size == (@name_ends.last() else 0)
+  claim every at, entry in @entries { stands_for(@places[at], @unpacked_places, entry.place) }
+  claim every at, entry in @entries {
+    @margins[at] == entry.margin and @bandwidths[at] == entry.bandwidth
+  }
+  claim every at, entry in @entries {
+    has_name(@names, if at == 0 { 0 } else { @name_ends[at - 1] }, @name_ends[at], entry.name)
+  }
 
 pub fn SiteBatch.with_room(count: Size, name_bytes: Size) -> SiteBatch {
+  claim result.entries.size == 0
+
   var batch = SiteBatch {}
   batch.places.reserve(count)
   batch.margins.reserve(count)
@@ -62,6 +101,25 @@ pub fn SiteBatch.with_room(count: Size, name_bytes: Size) -> SiteBatch {
   batch
 }
 
+inline fn SiteBatch.push(
+  edit self,
+  name: [u8],
+  units: PackedPlace,
+  margin: u16,
+  bandwidth: Int,
+  place: ProofOnly<Place>,
+) {
+  proved require stands_for(units, @unpacked_places, place)
+  claim identical(@entries, old @entries + [Entry { name, place, margin, bandwidth }])
+
+  @places.push(units)
+  @margins.push(margin)
+  @bandwidths.push(bandwidth)
+  @names.extend(name)
+  @name_ends.push(@names.size)
+  @entries = proof_only(@entries + [Entry { name, place, margin, bandwidth }])
+}
+
 pub inline fn SiteBatch.push_packed(
   edit self,
   name: [u8],
@@ -69,27 +127,32 @@ pub inline fn SiteBatch.push_packed(
   margin: u16,
   bandwidth: Int,
 ) {
-  @places.push(place)
-  @margins.push(margin)
-  @bandwidths.push(bandwidth)
-  @names.extend(name)
-  @name_ends.push(@names.size)
-}
+  require place[5] != not_packed
+  claim identical(
+    @entries,
+    old @entries + [Entry { name, place: unpacked(place), margin, bandwidth }],
+  )
 
-pub fn SiteBatch.push(edit self, name: [u8], place: Place, margin: u16, bandwidth: Int) {
-  units = packed(place)
-  if units is none { @unpacked_places.push((@places.size, place)) }
-  @push_packed(name, units else [not_packed; 6], margin, bandwidth)
+  @push(name, place, margin, bandwidth, proof_only(unpacked(place)))
 }
 
 pub fn SiteBatch.push_site(edit self, site: Site) {
-  @push(site.name, site.place(), u16(site.margin_db.units), site.bandwidth)
+  claim identical(@entries, old @entries + [entry_of(site)])
+
+  (place, margin) = (site.place(), u16(site.margin_db.units))
+  if packed(place) is some(units) {
+    return @push_packed(site.name, units, margin, site.bandwidth)
+  }
+
+  marker = [i32(@unpacked_places.size), 0, 0, 0, 0, not_packed]
+  @unpacked_places.push(place)
+  @push(site.name, marker, margin, site.bandwidth, proof_only(place))
 }
 
-// A site's name runs from its own start to the next site's.
 pub type Sites {
+  pub readonly entries: ProofOnly<List<Entry>> = proof_only([]),
   places: List<PackedPlace> = [],
-  unpacked_places: List<Place> = [],  // A place that's `not_packed` starts with its position here.
+  unpacked_places: List<Place> = [],
   margins: List<u16> = [],
   bandwidths: NarrowList = NarrowList(0, 0),
   pub readonly least_bandwidth: Int? = none,
@@ -97,11 +160,26 @@ pub type Sites {
   name_starts: NarrowList = NarrowList(1, 0),
   pub readonly skylines: Skylines = Skylines(),
 }
+  claim @entries.size == @places.size == @margins.size == @bandwidths.size == @name_starts.size - 1
+  claim @names.size == @name_starts.items[@entries.size]
+  claim every at, entry in @entries { stands_for(@places[at], @unpacked_places, entry.place) }
+  claim every at, entry in @entries {
+    @margins[at] == entry.margin and @bandwidths.items[at] == entry.bandwidth
+  }
+  claim every at, entry in @entries {
+    has_name(@names, @name_starts.items[at], @name_starts.items[at + 1], entry.name)
+  }
 
-pub fn Sites.new() -> Sites { Sites {} }
+pub fn Sites.new() -> Sites {
+  claim result.entries.size == 0
+
+  Sites {}
+}
 
 // Makes room for this many batches like one.
 pub fn Sites.reserve(edit self, batch: SiteBatch, times: Size) {
+  claim identical(@entries, old @entries)
+
   count = batch.places.size * times
   @places.reserve(count)
   @margins.reserve(count)
@@ -110,13 +188,22 @@ pub fn Sites.reserve(edit self, batch: SiteBatch, times: Size) {
   @name_starts.reserve(count, largest: batch.names.size * times)
 }
 
+// Returns a place as it's kept once there are `earlier` unpacked places ahead of its batch's.
+inline fn renumbered(take units: PackedPlace, earlier: Size) -> PackedPlace {
+  if units[5] == not_packed { units[0] += i32(earlier) }
+  units
+}
+
 // Call `set_skyline` after the last batch.
 pub fn Sites.append(edit self, batch: SiteBatch) {
-  first = @places.size
-  @places.extend(batch.places)
-  for (at, place) in batch.unpacked_places {
-    @places[first + at][0] = i32.wrap(u32(@unpacked_places.size))
-    @unpacked_places.push(place)
+  claim identical(@entries, old @entries + batch.entries)
+
+  if batch.unpacked_places.is_empty() {
+    @places.extend(batch.places)
+  } else {
+    earlier = @unpacked_places.size
+    @places.extend(batch.places.map(units => renumbered(units, earlier)))
+    @unpacked_places.extend(batch.unpacked_places)
   }
 
   @margins.extend(batch.margins)
@@ -127,26 +214,42 @@ pub fn Sites.append(edit self, batch: SiteBatch) {
 
   @name_starts.extend(batch.name_ends, base: @names.size)
   @names.extend(batch.names)
+  @entries = proof_only(@entries + batch.entries)
 }
 
-pub fn Sites.set_skyline(edit self, take skyline: SkylineBuilder) { @skylines = skyline.finish() }
+pub fn Sites.set_skyline(edit self, take skyline: SkylineBuilder) {
+  require skyline.site_count == @count()
+  claim identical(@entries, old @entries) and @has_skylines()
+  claim every site in 0..@count() { @packed_obstacles(site) == (old skyline).of_site(site) }
+
+  @skylines = skyline.finish()
+}
 
 pub inline fn Sites.count(self) -> Size { @places.size }
+pub inline fn Sites.has_skylines(self) -> Bool { @skylines.site_count() == @count() }
 
 // It's UTF-8.
 pub inline fn Sites.name(self, site: Size) -> [u8] {
+  claim result == @entries[site].name
+
   @names[@name_starts.get(site)..@name_starts.get(site + 1)]
 }
 
 pub inline fn Sites.place(self, site: Size) -> Place {
+  claim identical(result, @entries[site].place)
+
   units = @places[site]
-  if units[5] == not_packed { @unpacked_places[u32.wrap(units[0])] } else { unpacked(units) }
+  if units[5] == not_packed { @unpacked_places[units[0]] } else { unpacked(units) }
 }
 
-pub inline fn Sites.margin(self, site: Size) -> Decibels { Decibels.units(@margins[site]) }
+pub inline fn Sites.margin(self, site: Size) -> Decibels {
+  claim result.units == @entries[site].margin
+
+  Decibels.units(@margins[site])
+}
 
 pub inline fn Sites.bandwidth(self, site: Size) -> Int {
-  claim result >= 0
+  claim result >= 0 and result == @entries[site].bandwidth
 
   @bandwidths.get(site)
 }
@@ -161,6 +264,8 @@ pub fn Sites.obstacles_of(self, site: Size) -> List<Obstacle> {
 
 // Does the same with a list that's used again and again.
 pub inline fn Sites.get_obstacles(self, site: Size, edit obstacles: List<Obstacle>) {
+  claim obstacles == @obstacles_of(site)
+
   obstacles.clear()
   for obstacle in @packed_obstacles(site) { obstacles.push(obstacle.unpacked()) }
 }
@@ -169,19 +274,40 @@ pub inline fn Sites.get_obstacles(self, site: Size, edit obstacles: List<Obstacl
 pub data Network { sites: Sites, satellites: List<Satellite>, dishes: List<Dish> }
 
 pub fn Network.new(scenario: Scenario) -> Network {
-  var batch = SiteBatch {}, obstacles = List<PackedObstacle>(), owners = List<u32>()
+  claim identical(result.satellites, scenario.satellites)
+    and identical(result.dishes, scenario.dishes)
+
+  // Packing keeps every site, and all that was read about it.
+  claim result.sites.count() == scenario.sites.size
+  claim every at, site in scenario.sites {
+    result.sites.name(at) == site.name.bytes and identical(result.sites.place(at), site.place())
+  }
+
+  claim every at, site in scenario.sites {
+    result.sites.margin(at) == site.margin_db and result.sites.bandwidth(at) == site.bandwidth
+  }
+
+  claim every at, site in scenario.sites { result.sites.obstacles_of(at) == site.obstacles }
+
+  var batch = SiteBatch {}, skyline = SkylineBuilder(scenario.sites.size)
   for at, site in scenario.sites {
-    batch.push_site(site)
-    for obstacle in site.obstacles {
-      obstacles.push(PackedObstacle(obstacle))
-      owners.push(u32(at))
+    invariant batch.entries.size == at and skyline.site_count == scenario.sites.size
+    invariant every done in 0..at {
+      identical(batch.entries[done], entry_of(scenario.sites[done]))
     }
+
+    invariant every done in 0..at {
+      skyline.of_site(done).map(obstacle => obstacle.unpacked()) == scenario.sites[done].obstacles
+    }
+
+    invariant every later in at..scenario.sites.size { skyline.of_site(later).size == 0 }
+
+    batch.push_site(site)
+    skyline.add_to_site(u32(at), site.obstacles.map(obstacle => PackedObstacle(obstacle)))
   }
 
   var sites = Sites()
   sites.append(batch)
-  var skyline = SkylineBuilder(sites.count())
-  skyline.add(obstacles, owners)
   sites.set_skyline(skyline)
   Network { sites, satellites: scenario.satellites, dishes: scenario.dishes }
 }

@@ -117,7 +117,7 @@ proof fn owned_by_join(
   if count > 0 { owned_by_join(site, a, a_owners, b, b_owners, count - 1) }
 }
 
-pub proof fn owned_run(
+proof fn owned_run(
   site: Int,
   obstacles: [PackedObstacle],
   owners: [u32],
@@ -211,6 +211,20 @@ pub fn SkylineBuilder.add(edit self, obstacles: [PackedObstacle], owners: [u32])
       max(@start(site + 1) - base, 0),
       owners.size,
     )
+  }
+}
+
+pub fn SkylineBuilder.add_to_site(edit self, owner: u32, obstacles: [PackedObstacle]) {
+  claim every site in 0..@site_count {
+    @of_site(site) == (old self).of_site(site) + if site == owner { obstacles } else { [] }
+  }
+
+  owners = List.filled(obstacles.size, owner)
+  @add(obstacles, owners)
+  prove every site in 0..@site_count {
+    owned_by(site, obstacles, owners, owners.size) == if site == owner { obstacles } else { [] }
+  } by {
+    owned_run(site, obstacles, owners, 0, if site == owner { owners.size } else { 0 }, owners.size)
   }
 }
 
