@@ -11,24 +11,16 @@ import ./reshuffle { Reshuffler }
 import ./sites { Sites }
 import ./survey { Survey }
 
-spec fn load_on(survey: Survey, plan: Plan, satellite: Size) -> Int {
-  loads = List.filled_by(plan.seats.size, site => {
-    if plan.satellite_of(site) == satellite { survey.network.sites.bandwidth(site) } else { 0 }
-  })
-
-  loads.sum()
-}
-
 // Whether a site could take up spare capacity on a satellite, and so get connected or get a smaller
 // dish.
-spec fn would_gain(survey: Survey, plan: Plan, site: Size, satellite: Size) -> Bool {
-  (dishes, route) = (survey.network.dishes, survey.route(site, satellite))
-  survey.network.sites.bandwidth(site) <= plan.room[satellite]
-    and survey.is_above_skyline(route)
+spec fn would_gain(plan: Plan, site: Size, satellite: Size) -> Bool {
+  (dishes, route) = (plan.survey.network.dishes, plan.survey.route(site, satellite))
+  plan.bandwidth_of(site) <= plan.room[satellite]
+    and plan.survey.is_above_skyline(route)
     and any dish in 0..dishes.size {
-      survey.meets_margin(route, dish)
+      plan.survey.meets_margin(route, dish)
         and if plan.satellite_of(site) is some(own)
-            and survey.fit(survey.route(site, own)) is :dish(had) {
+            and plan.survey.fit(plan.survey.route(site, own)) is :dish(had) {
               dishes[dish].diameter_m < dishes[had].diameter_m
             }
     }
@@ -36,11 +28,11 @@ spec fn would_gain(survey: Survey, plan: Plan, site: Size, satellite: Size) -> B
 
 // Returns the satellite with room that gives a site its smallest dish, and then the most spare
 // signal, out of those that `may_win` lets through. One of them has to be usable.
-fn best_satellite(survey: Survey, plan: Plan, site: Size, may_win: fn(Size) -> Bool) -> Size {
+fn best_satellite(plan: Plan, site: Size, may_win: fn(Size) -> Bool) -> Size {
   var best = (i32.max_value(), 0)
-  plan.each_with_room(survey.network.sites.bandwidth(site), satellite => {
+  plan.each_with_room(plan.bandwidth_of(site), satellite => {
     if may_win(satellite) {
-      best = min(best, (offers.exact_offer(survey, site, satellite), satellite))
+      best = min(best, (offers.exact_offer(plan.survey, site, satellite), satellite))
     }
   })
 
@@ -49,9 +41,9 @@ fn best_satellite(survey: Survey, plan: Plan, site: Size, may_win: fn(Size) -> B
 
 // Returns the same for any satellite, or none if the site can't use one that has room. It goes by
 // the batch's offers, unless the best is doubtful and the next is as good or a hundredth behind.
-inline fn best_offer(survey: Survey, plan: Plan, batch: Offers, at: Size) -> Size? {
+inline fn best_offer(plan: Plan, batch: Offers, at: Size) -> Size? {
   site = batch.sites[at]
-  bandwidth = survey.network.sites.bandwidth(site)
+  bandwidth = plan.bandwidth_of(site)
   var best = Int.max_value(), next = Int.max_value()
   plan.each_with_room(bandwidth, satellite => {
     offered = (Int(batch.get(at, satellite) | 1) << 32) | satellite
@@ -59,35 +51,35 @@ inline fn best_offer(survey: Survey, plan: Plan, batch: Offers, at: Size) -> Siz
   })
 
   (offer, satellite) = (best >> 32, best & 0xffff_ffff)
-  if offers.grade_in(i32(offer)) >= grades.weak_grade(survey) { return none }
+  if offers.grade_in(i32(offer)) >= grades.weak_grade(plan.survey) { return none }
   if (next >> 32) > offer + 2 or (batch.get(at, satellite) & 1) == 0 { return satellite }
-  best_satellite(survey, plan, site, each => batch.get(at, each) <= offer + 2)
+  best_satellite(plan, site, each => batch.get(at, each) <= offer + 2)
 }
 
 // Gives each site in turn its best satellite with room, or else moves earlier sites to make some.
-simd fn connect<n>(survey: Survey, edit plan: Plan, edit reshuffler: Reshuffler<n>, batch: Offers) {
+simd fn connect<n>(edit plan: Plan, edit reshuffler: Reshuffler<n>, batch: Offers) {
   simd512.enable()
   for at, site in batch.sites { plan.grades.set_row(site, word => batch.row_word(at, word)) }
 
   // The favorites hold until sites are moved, which can leave room on other satellites.
-  least = survey.network.sites.bandwidth(batch.sites[0])
-  favorites = batch.favorites(grades.weak_grade(survey), each => plan.room[each] >= least)
+  least = plan.bandwidth_of(batch.sites[0])
+  favorites = batch.favorites(grades.weak_grade(plan.survey), each => plan.room[each] >= least)
   var has_moved = false
   for at, site in batch.sites {
     favorite = favorites[at]
     satellite = if not has_moved
         and favorite != offers.no_favorite
-        and plan.room[favorite] >= survey.network.sites.bandwidth(site) {
+        and plan.room[favorite] >= plan.bandwidth_of(site) {
       Int(favorite)
-    } else if best_offer(survey, plan, batch, at) is some(best) {
+    } else if best_offer(plan, batch, at) is some(best) {
       best
     } else {
-      freed = reshuffler.make_room_for(survey, edit plan, site) else continue
+      freed = reshuffler.make_room_for(edit plan, site) else continue
       has_moved = true
       freed
     }
 
-    reshuffler.connect(survey, edit plan, site, satellite)
+    reshuffler.connect(edit plan, site, satellite)
   }
 }
 
@@ -99,7 +91,7 @@ fn connect_in_order<n>(survey: Survey, edit plan: Plan, order: [u32]) {
   var reshuffler = Reshuffler.new<n>(survey), ready = List<Offers>()
   for round in order.chunks(round_size) {
     (_, next) = parallel.both_complete(
-      () => for batch in ready { connect(survey, edit plan, edit reshuffler, batch) },
+      () => for batch in ready { connect(edit plan, edit reshuffler, batch) },
       () => parallel.map(
         round.chunks(batch_size).list(),
         sites => Offers(survey, estimators, sites),
@@ -108,15 +100,15 @@ fn connect_in_order<n>(survey: Survey, edit plan: Plan, order: [u32]) {
     ready = next
   }
 
-  for batch in ready { connect(survey, edit plan, edit reshuffler, batch) }
+  for batch in ready { connect(edit plan, edit reshuffler, batch) }
 }
 
-inline fn present_grade(survey: Survey, plan: Plan, site: Size) -> Grade {
-  plan.grades.get(site, plan.satellite_of(site) else return grades.weak_grade(survey))
+inline fn present_grade(plan: Plan, site: Size) -> Grade {
+  plan.grades.get(site, plan.satellite_of(site) else return grades.weak_grade(plan.survey))
 }
 
-simd fn can_gain(survey: Survey, plan: Plan, site: Size) -> Bool {
-  (bandwidth, grade) = (survey.network.sites.bandwidth(site), present_grade(survey, plan, site))
+simd fn can_gain(plan: Plan, site: Size) -> Bool {
+  (bandwidth, grade) = (plan.bandwidth_of(site), present_grade(plan, site))
   var gains = false
   plan.each_with_room(bandwidth, satellite => { gains |= plan.grades.get(site, satellite) < grade })
 
@@ -125,20 +117,18 @@ simd fn can_gain(survey: Survey, plan: Plan, site: Size) -> Bool {
 
 // Hands out spare capacity until no site gains by it. Each change connects a site or shrinks its
 // dish, so this ends.
-fn settle(survey: Survey, edit plan: Plan, order: [u32]) {
+fn settle(edit plan: Plan, order: [u32]) {
   var start = 0
   loop {
     // It goes round the order, starting after the last site that gained.
-    at = parallel
-        .find_where(order[start..], site => can_gain(survey, plan, site))
-        .map(n => start + n)
-      else parallel.find_where(order[..start], site => can_gain(survey, plan, site))
+    at = parallel.find_where(order[start..], site => can_gain(plan, site)).map(n => start + n)
+      else parallel.find_where(order[..start], site => can_gain(plan, site))
       else return
     site = order[at]
-    grade = present_grade(survey, plan, site)
-    satellite = best_satellite(survey, plan, site, each => plan.grades.get(site, each) < grade)
+    grade = present_grade(plan, site)
+    satellite = best_satellite(plan, site, each => plan.grades.get(site, each) < grade)
 
-    plan.assign(survey, site, satellite)
+    plan.assign(site, satellite)
     start = at + 1
   }
 }
@@ -153,6 +143,8 @@ fn serving_order(sites: Sites) -> List<u32> {
 }
 
 pub fn make_plan(survey: Survey) -> Plan {
+  claim identical(result.survey, survey)
+
   // A site's satellite is above its skyline, and some dish meets its rain margin there.
   tested claim every site in 0..survey.network.sites.count() {
     if result.satellite_of(site) is some(satellite) {
@@ -163,13 +155,8 @@ pub fn make_plan(survey: Survey) -> Plan {
     }
   }
 
-  // The bandwidth of a satellite's sites never adds up to more than its capacity.
-  tested claim every at, satellite in survey.network.satellites {
-    load_on(survey, result, at) == satellite.capacity - result.room[at] and result.room[at] >= 0
-  }
-
   tested claim every site in 0..survey.network.sites.count() {
-    every satellite in 0..survey.beams.size { not would_gain(survey, result, site, satellite) }
+    every satellite in 0..survey.beams.size { not would_gain(result, site, satellite) }
   }
 
   order = serving_order(survey.network.sites)
@@ -181,6 +168,6 @@ pub fn make_plan(survey: Survey) -> Plan {
     else => connect_in_order<band_groups>(survey, edit plan, order)
   }
 
-  settle(survey, edit plan, order)
+  settle(edit plan, order)
   plan
 }

@@ -47,7 +47,7 @@ fn main() -> u8 {
 
   survey = Survey(network)
   plan = allocate.make_plan(survey)
-  report.write_plan(survey, plan) catch e {
+  report.write_plan(plan) catch e {
     return report_error(3, "the output is incomplete: {e.text()}")
   }
 

@@ -77,5 +77,5 @@ test "a damaged file is refused or planned, and never causes a panic" (
 
   scenario = input.parse(sheets) catch _ { return }
   survey = Survey(Network(scenario))
-  with Stdout = FakeStdout() { report.write_plan(survey, allocate.make_plan(survey)) }
+  with Stdout = FakeStdout() { report.write_plan(allocate.make_plan(survey)) }
 }

@@ -2,26 +2,72 @@
 import masks
 import ./grades { Grades }
 import ./narrow { NarrowList }
+import ./sites { Entry }
 import ./survey { Survey }
 
 // This many satellites' room is compared at once.
 const lane_count = 32
 
 pub type Plan {
+  pub readonly survey: read Survey,
   pub grades: Grades,
   pub readonly seats: NarrowList,  // By site: one more than its satellite, or 0 for none.
 
   // By satellite, how much of its capacity is left. Zeros fill out the last lanes.
   pub readonly room: List<Int>,
 }
+  claim @seats.size == @survey.site_count()
+  claim every seat in @seats.items { seat <= @survey.satellite_count() }
+  claim @room.size >= @survey.satellite_count()
+
+  // The whole bandwidths of a satellite's sites never add up to more than its capacity.
+  claim every at, satellite in @survey.network.satellites {
+    load_on(at, @seats.items, @survey.network.sites.entries) <= satellite.capacity
+  }
+
+  // Its room is what they leave.
+  claim every at, satellite in @survey.network.satellites {
+    @room[at] == satellite.capacity - load_on(at, @seats.items, @survey.network.sites.entries)
+  }
+
+pub spec fn load_on(satellite: Int, seats: [Int], sites: [Entry]) -> Int {
+  range_list(0, sites.size).sum(site => share_of(site, satellite, seats, sites))
+}
+
+spec fn share_of(site: Int, satellite: Int, seats: [Int], sites: [Entry]) -> Int {
+  if seats.get(site) == satellite + 1 and sites.get(site) is some(entry) {
+    entry.bandwidth
+  } else {
+    0
+  }
+}
+
+proof fn reseating(site: Int, seat: Int, satellite: Int, seats: [Int], sites: [Entry]) {
+  require 0 <= site < seats.size, seats.size == sites.size
+
+  spec changed = seats.with_item_at(site, seat)
+  claim load_on(satellite, changed, sites) - share_of(site, satellite, changed, sites)
+    == load_on(satellite, seats, sites) - share_of(site, satellite, seats, sites)
+
+  sum_differs_at(
+    range_list(0, sites.size),
+    site,
+    each => share_of(each, satellite, changed, sites),
+    each => share_of(each, satellite, seats, sites),
+  )
+}
 
 // Returns a plan in which no site is connected yet.
 pub fn Plan.new(survey: Survey) -> Plan {
+  claim identical(result.survey, survey)
+
   var room: List<Int> = survey.network.satellites.map(satellite => satellite.capacity)
-  seats = NarrowList(survey.network.sites.count(), largest: room.size)
+  seats = NarrowList(survey.site_count(), largest: room.size)
   room.grow_to(room.size.round_up(lane_count), 0)
-  Plan { grades: Grades(survey), seats, room }
+  Plan { survey, grades: Grades(survey), seats, room }
 }
+
+pub inline fn Plan.bandwidth_of(self, site: Size) -> Int { @survey.network.sites.bandwidth(site) }
 
 pub inline fn Plan.satellite_of(self, site: Size) -> Size? {
   seat = @seats.get(site)
@@ -46,20 +92,28 @@ pub inline fn Plan.each_with_room(self, bandwidth: Int, visit: fn(Size)) {
 }
 
 // Puts a site on a satellite, in place of any that it had. It has to have room there.
-pub inline fn Plan.assign(edit self, survey: Survey, site: Size, satellite: Size) {
-  require survey.network.sites.bandwidth(site) <= @room[satellite]
+pub inline fn Plan.assign(edit self, site: Size, satellite: Size) {
+  require satellite < @survey.satellite_count()
+  require @bandwidth_of(site) <= @room[satellite]
+  claim @seats.items == (old @seats.items).with_item_at(site, satellite + 1)
 
-  bandwidth = survey.network.sites.bandwidth(site)
+  spec (seats, sites) = (@seats.items, @survey.network.sites.entries)
+  bandwidth = @bandwidth_of(site)
   if @satellite_of(site) is some(previous) { @room[previous] += bandwidth }
   @room[satellite] -= bandwidth
   @seats.set(site, satellite + 1)
+  prove every at, listed in @survey.network.satellites {
+    @room[at] == listed.capacity - load_on(at, @seats.items, sites)
+  } by {
+    reseating(site, satellite + 1, at, seats, sites)
+  }
 }
 
 // How many sites each satellite has, and which have none.
 pub data Census { site_counts: List<Int>, unconnected: List<u32> }
 
-pub fn Plan.census(self, survey: Survey) -> Census {
-  var site_counts = List.filled(survey.beams.size, 0), unconnected = List<u32>()
+pub fn Plan.census(self) -> Census {
+  var site_counts = List.filled(@survey.satellite_count(), 0), unconnected = List<u32>()
   for site in 0..@seats.size {
     if @satellite_of(site) is some(satellite) {
       site_counts[satellite] += 1

@@ -13,17 +13,17 @@ fn two_by_two() -> Survey {
 test "a satellite can be filled exactly" {
   survey = two_by_two()
   var plan = Plan(survey)
-  plan.assign(survey, 0, 0)
-  plan.assign(survey, 1, 0)
+  plan.assign(0, 0)
+  plan.assign(1, 0)
   expect plan.room[..2] == [0, 70]
 }
 
 test "a site that moves gives its bandwidth back" {
   survey = two_by_two()
   var plan = Plan(survey)
-  plan.assign(survey, 0, 0)
-  plan.assign(survey, 0, 1)
+  plan.assign(0, 0)
+  plan.assign(0, 1)
   expect plan.room[..2] == [100, 10]
-    and plan.census(survey) == Census { site_counts: [0, 1], unconnected: [1] }
+    and plan.census() == Census { site_counts: [0, 1], unconnected: [1] }
   expect plan.satellite_of(0) == 1 and plan.satellite_of(1) is none
 }

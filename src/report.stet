@@ -80,14 +80,7 @@ inline fn put_card(
 // The vector loops are given this many links at a time, so that their columns stay in the cache.
 const links_at_once = 64
 
-simd fn put_cards(
-  take spent: Page,
-  survey: Survey,
-  plan: Plan,
-  labels: Labels,
-  first: Size,
-  end: Size,
-) -> Page {
+simd fn put_cards(take spent: Page, plan: Plan, labels: Labels, first: Size, end: Size) -> Page {
   var page = Page.reusing(spent)
   var pairs = List<(Size, Size)>(), obstacles = List<Obstacle>()
   for site in first..end {
@@ -95,16 +88,16 @@ simd fn put_cards(
   }
 
   for batch in pairs.chunks(links_at_once) {
-    routes = survey.routes(batch)
-    spares = survey.spares(routes)
+    routes = plan.survey.routes(batch)
+    spares = plan.survey.spares(routes)
     for i, route in routes {
-      survey.network.sites.get_obstacles(route.site, edit obstacles)
+      plan.survey.network.sites.get_obstacles(route.site, edit obstacles)
       put_card(
         edit page,
-        survey,
+        plan.survey,
         labels,
         route,
-        spares.chunk(i, survey.network.dishes.size),
+        spares.chunk(i, plan.survey.network.dishes.size),
         obstacles,
       )
     }
@@ -128,16 +121,16 @@ fn strongest_attempt(survey: Survey, site: Size, visible: [Size]) -> Attempt? {
 }
 
 // Says what stands in the way of a site that has no satellite.
-fn put_reason(edit page: Page, survey: Survey, plan: Plan, labels: Labels, site: Size) {
-  sites = survey.network.sites
+fn put_reason(edit page: Page, plan: Plan, labels: Labels, site: Size) {
+  sites = plan.survey.network.sites
   page.make_room(3 * sites.name(site).size + fixed_room)
   page.put_name(sites.name(site))
 
   var visible = List<Size>(), usable = List<Size>()
-  for satellite in 0..survey.beams.size {
+  for satellite in 0..plan.survey.satellite_count() {
     grade = plan.grades.get(site, satellite)
-    if grade < grades.hidden_grade(survey) { visible.push(satellite) }
-    if grade < grades.weak_grade(survey) { usable.push(satellite) }
+    if grade < grades.hidden_grade(plan.survey) { visible.push(satellite) }
+    if grade < grades.weak_grade(plan.survey) { usable.push(satellite) }
   }
 
   if visible.is_empty() { return page.put(": no satellite is above its skyline\n") }
@@ -152,16 +145,16 @@ fn put_reason(edit page: Page, survey: Survey, plan: Plan, labels: Labels, site:
     return page.put("\n")
   }
 
-  best = strongest_attempt(survey, site, visible) else return page.put(": no dish is listed\n")
+  best = strongest_attempt(plan.survey, site, visible) else return page.put(": no dish is listed\n")
   pair = "{labels.dish_names[best.dish]} on {labels.satellite_names[best.satellite]}"
   page.add(
     ": no dish meets its rain margin ({pair} is {sites.margin(site) - best.spare} dB short)\n"
   )
 }
 
-fn capacity_table(survey: Survey, plan: Plan, site_counts: [Int]) -> Text {
+fn capacity_table(plan: Plan, site_counts: [Int]) -> Text {
   var rows: List<List<Text>> = [["Satellite", "Branches", "Units used", "Capacity"]]
-  for at, satellite in survey.network.satellites {
+  for at, satellite in plan.survey.network.satellites {
     (branches, used) = (site_counts[at], satellite.capacity - plan.room[at])
     rows.push([satellite.name, "{branches}", "{used}", "{satellite.capacity}"])
   }
@@ -193,21 +186,21 @@ inline fn write_pages(count: Size, fill: pure fn(take Page, Size, Size) -> Page)
   for page in full { print(page.text()) }
 }
 
-pub fn write_plan(survey: Survey, plan: Plan) {
-  (labels, census) = (Labels(survey), plan.census(survey))
+pub fn write_plan(plan: Plan) {
+  (labels, census) = (Labels(plan.survey), plan.census())
   print("POINTING CARDS: {census.site_counts.sum()}\n\n")
   write_pages(plan.seats.size, (take spent, first, end) => {
-    put_cards(spent, survey, plan, labels, first, end)
+    put_cards(spent, plan, labels, first, end)
   })
 
   left_out = census.unconnected
   print("BRANCHES THAT NEED A SECOND KIND OF LINK: {left_out.size}\n\n")
   write_pages(left_out.size, (take spent, first, end) => {
     var page = Page.reusing(spent)
-    for site in left_out[first..end] { put_reason(edit page, survey, plan, labels, site) }
+    for site in left_out[first..end] { put_reason(edit page, plan, labels, site) }
     page
   })
 
   if not left_out.is_empty() { print("\n") }
-  print("CAPACITY\n\n{capacity_table(survey, plan, census.site_counts)}")
+  print("CAPACITY\n\n{capacity_table(plan, census.site_counts)}")
 }

@@ -9,7 +9,7 @@ import ./sites { Network }
 fn report_of(take scenario: Scenario) -> Text {
   survey = Survey(Network(scenario))
   with Stdout = FakeStdout() {
-    write_plan(survey, allocate.make_plan(survey))
+    write_plan(allocate.make_plan(survey))
     Stdout.out.utf8_lossy()
   }
 }

@@ -34,34 +34,28 @@ pub fn Reshuffler.new<n>(survey: Survey) -> Reshuffler<n> {
 }
 
 // Puts a site that has no satellite on one that has room.
-pub inline fn Reshuffler.connect(
-  edit self,
-  survey: Survey,
-  edit plan: Plan,
-  site: u32,
-  satellite: Size,
-) {
-  plan.assign(survey, site, satellite)
+pub inline fn Reshuffler.connect(edit self, edit plan: Plan, site: u32, satellite: Size) {
+  plan.assign(site, satellite)
   @movers.add(plan.grades, site, satellite)
 }
 
-inline fn Reshuffler.move(edit self, survey: Survey, edit plan: Plan, move: Move) {
-  plan.assign(survey, move.site, move.to)
+inline fn Reshuffler.move(edit self, edit plan: Plan, move: Move) {
+  plan.assign(move.site, move.to)
   @movers.remove(plan, move.site, move.from)
   @movers.prepare_next(plan, move.from, move.to)
   @movers.add(plan.grades, move.site, move.to)
 }
 
 // Returns a move off a satellite that has room at its other end, making that room if it has to.
-inline fn Reshuffler.find_move(edit self, survey: Survey, edit plan: Plan, from: Size) -> Move? {
+inline fn Reshuffler.find_move(edit self, edit plan: Plan, from: Size) -> Move? {
   var way = movers.before_all_ways
   loop {
     way = try @movers.next_way(from, after: way, closed: @states, room: plan.room)
     move = @movers.move_for(from, way)
-    bandwidth = survey.network.sites.bandwidth(move.site)
+    bandwidth = plan.bandwidth_of(move.site)
     if movers.is_direct(way) {
       if bandwidth <= plan.room[move.to] { return move }
-    } else if @make_room(survey, edit plan, move.to, bandwidth) {
+    } else if @make_room(edit plan, move.to, bandwidth) {
       return move
     }
   }
@@ -69,20 +63,14 @@ inline fn Reshuffler.find_move(edit self, survey: Survey, edit plan: Plan, from:
 
 // Moves sites off a satellite until it has this much room, and returns whether it got there. The
 // satellite is closed meanwhile, so the recursion is no deeper than the number of satellites.
-simd fn Reshuffler.make_room(
-  edit self,
-  survey: Survey,
-  edit plan: Plan,
-  satellite: Size,
-  bandwidth: Int,
-) -> Bool {
+simd fn Reshuffler.make_room(edit self, edit plan: Plan, satellite: Size, bandwidth: Int) -> Bool {
   simd512.enable()
-  if bandwidth > survey.network.satellites[satellite].capacity { return false }
+  if bandwidth > plan.survey.network.satellites[satellite].capacity { return false }
 
   @states[satellite] = closed
   while plan.room[satellite] < bandwidth {
-    move = @find_move(survey, edit plan, satellite) else return false
-    @move(survey, edit plan, move)
+    move = @find_move(edit plan, satellite) else return false
+    @move(edit plan, move)
     @moves.push(move)
   }
 
@@ -91,38 +79,31 @@ simd fn Reshuffler.make_room(
 }
 
 // Returns the satellite that isn't known to be packed and gives a site its smallest dish.
-fn Reshuffler.next_choice(self, survey: Survey, plan: Plan, site: Size, after: Int) -> Int? {
-  var best = grades.weak_grade(survey) << 32
+fn Reshuffler.next_choice(self, plan: Plan, site: Size, after: Int) -> Int? {
+  var best = grades.weak_grade(plan.survey) << 32
   for satellite, is_packed in @is_packed {
     if is_packed { continue }
     choice = (plan.grades.get(site, satellite) << 32) | satellite
     if choice > after { best = min(best, choice) }
   }
 
-  if best < grades.weak_grade(survey) << 32 { best } else { none }
+  if best < grades.weak_grade(plan.survey) << 32 { best } else { none }
 }
 
 // Returns a satellite that a site can use, after making room for it there. If it returns none,
 // every site is back where it was.
-pub simd fn Reshuffler.make_room_for(
-  edit self,
-  survey: Survey,
-  edit plan: Plan,
-  site: Size,
-) -> Size? {
+pub simd fn Reshuffler.make_room_for(edit self, edit plan: Plan, site: Size) -> Size? {
   simd512.enable()
   var choice = -1
   loop {
-    choice = try @next_choice(survey, plan, site, after: choice)
+    choice = try @next_choice(plan, site, after: choice)
     satellite = choice & 0xffff_ffff
     @states[..@is_packed.size].fill(open)
     @moves.clear()
-    if @make_room(survey, edit plan, satellite, survey.network.sites.bandwidth(site)) {
-      return satellite
-    }
+    if @make_room(edit plan, satellite, plan.bandwidth_of(site)) { return satellite }
 
     while @moves.pop() is some(made) {
-      @move(survey, edit plan, Move { site: made.site, from: made.to, to: made.from })
+      @move(edit plan, Move { site: made.site, from: made.to, to: made.from })
     }
 
     // The search failed on each satellite that's still closed, for no more bandwidth than this.

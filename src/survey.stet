@@ -36,6 +36,9 @@ pub fn Survey.new(take network: Network) -> Survey {
   Survey { network, beams, receivers, diameters }
 }
 
+pub inline fn Survey.site_count(self) -> Size { @network.sites.count() }
+pub inline fn Survey.satellite_count(self) -> Size { @network.satellites.size }
+
 pub fn Survey.link(self, site: Size, satellite: Size) -> Link {
   Link(@network.sites.place(site), @beams[satellite])
 }
