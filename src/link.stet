@@ -45,11 +45,19 @@ inline fn Link.from_parts(seen: Sighting, rain_db: F64, arrival: Arrival) -> Lin
   }
 }
 
-pub fn Link.new(place: Place, beam: Beam) -> Link {
-  seen = Position(place.latitude, place.longitude, place.altitude_m).sight(beam.slot)
+fn sighting(place: Place, beam: Beam) -> Sighting {
+  Position(place.latitude, place.longitude, place.altitude_m).sight(beam.slot)
+}
+
+fn rain_loss(place: Place, beam: Beam, seen: Sighting) -> F64 {
   climate =
     Climate(place.latitude, place.rain_mm_h, rain.depth_over(place), place.availability_percent)
-  rain_db = climate.loss(beam.band, seen)
+  climate.loss(beam.band, seen)
+}
+
+pub fn Link.new(place: Place, beam: Beam) -> Link {
+  seen = sighting(place, beam)
+  rain_db = rain_loss(place, beam, seen)
   Link.from_parts(seen, rain_db, beam.carrier.arrival(seen, rain_db))
 }
 
@@ -60,6 +68,14 @@ data Sightings {
   sin_elevation: List<F64>,
   cos_elevation: List<F64>,
   distance_km: List<F64>,
+}
+
+spec fn Sightings.has_size(self, size: Int) -> Bool {
+  @azimuth.size == size
+    and @elevation.size == size
+    and @sin_elevation.size == size
+    and @cos_elevation.size == size
+    and @distance_km.size == size
 }
 
 inline fn Sightings.at(self, i: Size) -> Sighting {
@@ -74,6 +90,8 @@ inline fn Sightings.at(self, i: Size) -> Sighting {
 
 simd fn sight_all(places: [Place], beams: [Beam]) -> Sightings {
   require beams.size == places.size
+  claim result.has_size(places.size)
+  claim every i in 0..places.size { identical(result.at(i), sighting(places[i], beams[i])) }
 
   simd512.enable()
   latitude = places.map(place => place.latitude)
@@ -99,6 +117,9 @@ simd fn sight_all(places: [Place], beams: [Beam]) -> Sightings {
 
 simd fn rain_losses(places: [Place], beams: [Beam], seen: Sightings) -> List<F64> {
   require beams.size == places.size
+  proved require seen.has_size(places.size)
+  claim result.size == places.size
+  claim every i, loss in result { identical(loss, rain_loss(places[i], beams[i], seen.at(i))) }
 
   simd512.enable()
   latitude = places.map(place => place.latitude)
@@ -121,6 +142,10 @@ simd fn rain_losses(places: [Place], beams: [Beam], seen: Sightings) -> List<F64
 // Returns the same as `Link.new` for each place and its beam, by vector loops.
 pub simd fn links(places: [Place], beams: [Beam]) -> List<Link> {
   require beams.size == places.size
+  claim result.size == places.size
+  claim every i, found in result {
+    Link(places[i], beams[i]) returns _ and identical(found, Link(places[i], beams[i]))
+  }
 
   simd512.enable()
   seen = sight_all(places, beams)

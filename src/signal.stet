@@ -73,12 +73,30 @@ pub fn Receiver.spare(self, arrival: Arrival) -> Decibels {
 
 // Many arrivals, each with several receivers, as the columns that a vector loop needs.
 pub type Receptions { signal_db: List<F64> = [], noise_k: List<F64> = [] }
+  claim @noise_k.size == @signal_db.size
+
+pub spec fn Receptions.size(self) -> Int { @signal_db.size }
+
+spec fn Receptions.has(self, at: Int, arrival: Arrival, receiver: Receiver) -> Bool {
+  0 <= at < @size()
+    and identical(@signal_db[at], arrival.flux_db + receiver.gain_db)
+    and identical(@noise_k[at], receiver.noise_k + arrival.sky_noise_k)
+}
+
+pub spec fn Receptions.holds(self, first: Int, arrival: Arrival, receivers: [Receiver]) -> Bool {
+  every i, receiver in receivers { @has(first + i, arrival, receiver) }
+}
 
 pub fn Receptions.new(count: Size) -> Receptions {
   Receptions { signal_db: List.filled(count, 0.0), noise_k: List.filled(count, 0.0) }
 }
 
 pub inline fn Receptions.set(edit self, first: Size, arrival: Arrival, receivers: [Receiver]) {
+  claim @size() == (old self).size() and @holds(first, arrival, receivers)
+  claim every at in 0..first {
+    identical(@signal_db[at], (old @signal_db)[at]) and identical(@noise_k[at], (old @noise_k)[at])
+  }
+
   edit signal_db = @signal_db[first..first + receivers.size]
   edit noise_k = @noise_k[first..first + receivers.size]
   for i, receiver in receivers {
@@ -89,6 +107,12 @@ pub inline fn Receptions.set(edit self, first: Size, arrival: Arrival, receivers
 
 // Returns what `Receiver.spare` would for each, in hundredths of a dB.
 pub simd fn Receptions.spares(self) -> List<i32> {
+  claim result.size == @size()
+  claim every i, spare in result {
+    spare_hundredths(@signal_db[i], @noise_k[i]).to_int(i32.min_value(), i32.max_value())
+      == Int(spare)
+  }
+
   simd512.enable()
 
   // A panic inside the loop would stop it from being vectorized, so misfits are counted instead.

@@ -52,6 +52,11 @@ pub fn Survey.route(self, site: Size, satellite: Size) -> Route {
 
 // Returns the same as `route` for each site and satellite, by vector loops.
 pub simd fn Survey.routes(self, pairs: [(Size, Size)]) -> List<Route> {
+  claim result.size == pairs.size
+  claim every i, (site, satellite) in pairs {
+    @route(site, satellite) returns _ and identical(result[i], @route(site, satellite))
+  }
+
   places = pairs.map(((site, _)) => @network.sites.place(site))
   links = link.links(places, pairs.map(((_, satellite)) => @beams[satellite]))
   List.filled_by(pairs.size, i => Route { site: pairs[i].0, satellite: pairs[i].1, link: links[i] })
@@ -63,12 +68,33 @@ pub fn Survey.spare(self, route: Route, dish: Size) -> Decibels {
   @receivers[route.satellite][dish].spare(route.link.arrival)
 }
 
+// Whether these are a route's spare signals with each dish, in hundredths of a dB.
+pub spec fn Survey.are_spares(self, route: Route, spares: [i32]) -> Bool {
+  spares.size == @network.dishes.size and every dish, spare in spares {
+    @spare(route, dish) returns _ and spare == @spare(route, dish).units
+  }
+}
+
 // Returns the same in hundredths of a dB, by a vector loop, for each route and then each dish.
 pub simd fn Survey.spares(self, routes: [Route]) -> List<i32> {
-  count = @network.dishes.size
-  var receptions = Receptions(routes.size * count)
+  spec count = @network.dishes.size
+  claim result.size == routes.size * count
+  claim every i, route in routes { @are_spares(route, result[i * count..i * count + count]) }
+
+  dish_count = @network.dishes.size
+  var receptions = Receptions(routes.size * dish_count)
   for i, route in routes {
-    receptions.set(i * count, route.link.arrival, @receivers[route.satellite])
+    invariant receptions.size() == routes.size * count
+    invariant every done in 0..i {
+      routes[done].satellite < @receivers.size
+        and receptions.holds(
+          done * count,
+          routes[done].link.arrival,
+          @receivers[routes[done].satellite],
+        )
+    }
+
+    receptions.set(i * dish_count, route.link.arrival, @receivers[route.satellite])
   }
 
   receptions.spares()
