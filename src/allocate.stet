@@ -2,6 +2,8 @@
 // doesn't promise the best plan, only one that no single site could improve on.
 import parallel
 import cpu/simd512
+import ./cards
+import ./confirm { ConfirmedPlan }
 import ./estimate { Estimator }
 import ./grades { Grade, band_groups }
 import ./ground { batch_size }
@@ -133,6 +135,33 @@ fn settle(edit plan: Plan, order: [u32]) {
   }
 }
 
+// Replaces a site's estimated grades with exact ones, and takes away a satellite that it can't use.
+fn correct(edit plan: Plan, site: Size) {
+  for satellite in 0..plan.survey.satellite_count() {
+    fit = plan.survey.fit(plan.survey.route(site, satellite))
+    plan.grades.set(site, satellite, grades.grade_of(plan.survey, fit))
+    if plan.satellite_of(site) == satellite and fit is not :dish(_) { plan.unassign(site) }
+  }
+}
+
+// Settles a plan and holds it to the exact links. No estimate is known to be wrong, but that isn't
+// proved. If one is, its site is corrected and can't be misjudged again, so this ends.
+fn finish(take plan: Plan, order: [u32]) -> ConfirmedPlan {
+  claim identical(result.plan.survey, old plan.survey)
+
+  loop {
+    settle(edit plan, order)
+    found = cards.cards_for(plan)
+    misjudged =
+      parallel.filled_by(found.size, site => confirm.is_misjudged(plan, site, found[site]))
+    if not misjudged.has(true) { return ConfirmedPlan(plan, found) }
+
+    for site, is_misjudged in misjudged {
+      if is_misjudged { correct(edit plan, site) }
+    }
+  }
+}
+
 // Serving the least bandwidth first connects the most sites. Ties go in the order of the list.
 fn serving_order(sites: Sites) -> List<u32> {
   claim every site in 0..sites.count() { result.has(u32(site)) }
@@ -142,21 +171,11 @@ fn serving_order(sites: Sites) -> List<u32> {
   order
 }
 
-pub fn make_plan(survey: Survey) -> Plan {
-  claim identical(result.survey, survey)
-
-  // A site's satellite is above its skyline, and some dish meets its rain margin there.
-  tested claim every site in 0..survey.network.sites.count() {
-    if result.satellite_of(site) is some(satellite) {
-      survey.is_above_skyline(survey.route(site, satellite))
-        and any dish in 0..survey.network.dishes.size {
-          survey.meets_margin(survey.route(site, satellite), dish)
-        }
-    }
-  }
+pub fn make_plan(survey: Survey) -> ConfirmedPlan {
+  claim identical(result.plan.survey, survey)
 
   tested claim every site in 0..survey.network.sites.count() {
-    every satellite in 0..survey.beams.size { not would_gain(result, site, satellite) }
+    every satellite in 0..survey.beams.size { not would_gain(result.plan, site, satellite) }
   }
 
   order = serving_order(survey.network.sites)
@@ -168,6 +187,5 @@ pub fn make_plan(survey: Survey) -> Plan {
     else => connect_in_order<band_groups>(survey, edit plan, order)
   }
 
-  settle(edit plan, order)
-  plan
+  finish(plan, order)
 }

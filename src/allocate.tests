@@ -39,11 +39,13 @@ data Given { satellite: Size, dish: Size }
 
 fn links_of(scenario: Scenario) -> List<Given?> {
   survey = Survey(Network(scenario))
-  plan = make_plan(survey)
-  List.filled_by(scenario.sites.size, site => {
-    satellite = try plan.satellite_of(site)
-    :dish(dish) = survey.fit(survey.route(site, satellite)) else panic("it can't use its satellite")
-    Given { satellite, dish }
+  given_by(make_plan(survey))
+}
+
+fn given_by(confirmed: ConfirmedPlan) -> List<Given?> {
+  List.filled_by(confirmed.cards.size, site => Given {
+    satellite: try confirmed.plan.satellite_of(site),
+    dish: (try confirmed.cards[site]).dish,
   })
 }
 
@@ -153,6 +155,19 @@ test "every plan keeps the rules" (branches: List<Branch>, capacities: [SmallCou
       expect links[site] is some(link) and link.dish <= dish
     }
   }
+}
+
+test "a site that wrong estimates put on a satellite that it can't use is moved or left out" {
+  weak = Site { ..seeing([0]), margin_db: 100 }
+  survey = Survey(Network(scenario_of([3, 1], [seeing([1]), seeing([]), weak])))
+
+  // Until they're set, the grades say that the smallest dish works everywhere.
+  var plan = Plan(survey)
+  for site in 0..3 { plan.assign(site, 0) }
+
+  confirmed = finish(plan, [0, 1, 2])
+  expect given_by(confirmed).map(link => link?.satellite) == [1, none, none]
+  expect confirmed.plan.room[..2] == [3, 0]
 }
 
 // By Hall's theorem, the most that can be connected is the tightest of these limits: for some set

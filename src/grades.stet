@@ -53,6 +53,14 @@ pub inline fn Grades.set_row(edit self, site: Size, word_at: fn(Size) -> u32) {
   for i in 0..size { @words[site * size + i] = word_at(i) }
 }
 
+pub fn Grades.set(edit self, site: Size, satellite: Size, grade: Grade) {
+  (first, shift) = (site * @shape.size() + satellite / group_size, satellite % group_size * 4)
+  for digit in 0..@shape.digits {
+    edit word = @words[first + digit * @shape.groups]
+    word = (word & ~(u32(15) << shift)) | (u32((grade >> (4 * digit)) & 15) << shift)
+  }
+}
+
 pub inline fn Grades.get(self, site: Size, satellite: Size) -> Grade {
   (first, shift) = (site * @shape.size() + satellite / group_size, satellite % group_size * 4)
   var grade = Int((@words[first] >> shift) & 15)

@@ -84,17 +84,9 @@ pub inline fn Page.put_hundredths(edit self, units: Int) {
 
 type Hundredths = Decimal(2)
 
-// Returns the nearest whole number, unless it's so near a tie that an earlier rounding could
-// matter.
-inline fn clearly_rounded(number: F64) -> Int? {
-  nearest = (number + 0.5).floor()
-  if 0.0 < number < 1e6 and (number - nearest).abs() < 0.499_999 { nearest.to_int() } else { none }
-}
-
-// Writes `number.to_fixed(0)`.
-pub inline fn Page.put_rounded(edit self, number: F64) {
-  whole = clearly_rounded(number) else 0
-  if not 1000 <= whole < 1_000_000 { return @put(number.to_fixed(0)) }
+// Writes `"{whole}"`.
+pub inline fn Page.put_whole(edit self, whole: u16) {
+  if whole < 1000 { return @put("{whole}") }
 
   thousands = short_numbers[whole / 1000]
   @put_word(thousands, thousands >> 24)

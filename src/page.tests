@@ -6,11 +6,11 @@ fn written(write: fn(edit Page)) -> Text {
 }
 
 fn expect_usual_text(number: F64) {
-  expect written((edit page) => page.put_rounded(number)) == number.to_fixed(0)
   expect written((edit page) => page.put_shortest(number)) == "{number}"
 }
 
 test "a whole number is written as the library writes it" (large: Int, small: u16) {
+  for n in [small, 999, 1000, 35_786] { expect written((edit page) => page.put_whole(n)) == "{n}" }
   for n in [large, Int(small), Int(small) % 3, 999, 1000, 99_999, 100_000] {
     expect written((edit page) => page.put_units(n)) == n.with_noun("unit", "units")
     expect written((edit page) => page.put_hundredths(n)) == "{Hundredths.units(n)}"

@@ -109,6 +109,19 @@ pub inline fn Plan.assign(edit self, site: Size, satellite: Size) {
   }
 }
 
+pub fn Plan.unassign(edit self, site: Size) {
+  claim @seats.items == (old @seats.items).with_item_at(site, 0)
+
+  spec (seats, sites) = (@seats.items, @survey.network.sites.entries)
+  if @satellite_of(site) is some(previous) { @room[previous] += @bandwidth_of(site) }
+  @seats.set(site, 0)
+  prove every at, listed in @survey.network.satellites {
+    @room[at] == listed.capacity - load_on(at, @seats.items, sites)
+  } by {
+    reseating(site, 0, at, seats, sites)
+  }
+}
+
 // How many sites each satellite has, and which have none.
 pub data Census { site_counts: List<Int>, unconnected: List<u32> }
 

@@ -2,13 +2,13 @@
 import io
 import parallel
 import unicode
+import ./cards { Card }
+import ./confirm { ConfirmedPlan }
 import ./grades
-import ./link { rounded_up }
 import ./page { Page, fixed_room, printable }
 import ./plan { Plan }
-import ./scenario { Decibels, Longitude, Obstacle }
-import ./skyline
-import ./survey { Route, Survey, smallest_dish }
+import ./scenario { Decibels, Longitude }
+import ./survey { Survey }
 
 fn orbital_slot(longitude: Longitude) -> Text {
   "{longitude.abs().without_exponent()}° {if longitude < 0.0 { "W" } else { "E" }}"
@@ -34,72 +34,48 @@ fn Labels.new(survey: Survey) -> Labels {
   }
 }
 
-// The plan went by estimates, but a card has the exact link, and the dish that it needs. `spares`
-// has the spare signal with each dish.
-inline fn put_card(
-  edit page: Page,
-  survey: Survey,
-  labels: Labels,
-  route: Route,
-  spares: [i32],
-  obstacles: [Obstacle],
-) {
-  (sites, site, link) = (survey.network.sites, route.site, route.link)
-  height = skyline.height(obstacles, link.azimuth)
-  if link.elevation <= height { panic("a site can see its satellite") }
-  dish = smallest_dish(survey.network.dishes, spares, sites.margin(site))
-    else panic("a site can use its satellite")
-
-  (name, satellite_line) = (sites.name(site), labels.satellite_lines[route.satellite])
-  page.make_room(3 * name.size + satellite_line.size + labels.dish_lines[dish].size + fixed_room)
+inline fn put_card(edit page: Page, plan: Plan, labels: Labels, site: Size, card: Card) {
+  sites = plan.survey.network.sites
+  satellite = plan.satellite_of(site) else panic("a site with a card has a satellite")
+  (satellite_line, dish_line) = (labels.satellite_lines[satellite], labels.dish_lines[card.dish])
+  name = sites.name(site)
+  page.make_room(3 * name.size + satellite_line.size + dish_line.size + fixed_room)
 
   page.put_name(name)
   page.put(satellite_line)
-  page.put(labels.dish_lines[dish])
+  page.put(dish_line)
   page.put("\n  Azimuth    ")
-  page.put_hundredths(link.azimuth.units)
+  page.put_hundredths(card.azimuth)
   page.put("° clockwise from true north\n  Elevation  ")
-  page.put_hundredths(link.elevation.units)
+  page.put_hundredths(card.elevation)
   page.put("°, over a skyline of ")
-  page.put_hundredths(height.units)
+  page.put_hundredths(card.skyline)
   page.put("°\n  Distance   ")
-  page.put_rounded(link.distance_km)
+  page.put_whole(card.distance_km)
   page.put(" km\n  Bandwidth  ")
   page.put_units(sites.bandwidth(site))
   page.put("\n  Rain loss  up to ")
-  page.put_hundredths(rounded_up(link.rain_db))
+  page.put_hundredths(card.rain_loss)
   page.put(" dB for ")
   page.put_shortest(sites.place(site).availability_percent)
   page.put("% of the year\n  Spare      ")
-  page.put_hundredths(spares[dish])
+  page.put_hundredths(card.spare)
   page.put(" dB in that rain, and ")
   page.put_hundredths(sites.margin(site).units)
   page.put(" dB is required\n\n")
 }
 
-// The vector loops are given this many links at a time, so that their columns stay in the cache.
-const links_at_once = 64
-
-simd fn put_cards(take spent: Page, plan: Plan, labels: Labels, first: Size, end: Size) -> Page {
+simd fn put_cards(
+  take spent: Page,
+  confirmed: ConfirmedPlan,
+  labels: Labels,
+  first: Size,
+  end: Size,
+) -> Page {
   var page = Page.reusing(spent)
-  var pairs = List<(Size, Size)>(), obstacles = List<Obstacle>()
   for site in first..end {
-    if plan.satellite_of(site) is some(satellite) { pairs.push((site, satellite)) }
-  }
-
-  for batch in pairs.chunks(links_at_once) {
-    routes = plan.survey.routes(batch)
-    spares = plan.survey.spares(routes)
-    for i, route in routes {
-      plan.survey.network.sites.get_obstacles(route.site, edit obstacles)
-      put_card(
-        edit page,
-        plan.survey,
-        labels,
-        route,
-        spares.chunk(i, plan.survey.network.dishes.size),
-        obstacles,
-      )
+    if confirmed.cards[site] is some(card) {
+      put_card(edit page, confirmed.plan, labels, site, card)
     }
   }
 
@@ -186,11 +162,12 @@ inline fn write_pages(count: Size, fill: pure fn(take Page, Size, Size) -> Page)
   for page in full { print(page.text()) }
 }
 
-pub fn write_plan(plan: Plan) {
+pub fn write_plan(confirmed: ConfirmedPlan) {
+  plan = confirmed.plan
   (labels, census) = (Labels(plan.survey), plan.census())
   print("POINTING CARDS: {census.site_counts.sum()}\n\n")
   write_pages(plan.seats.size, (take spent, first, end) => {
-    put_cards(spent, plan, labels, first, end)
+    put_cards(spent, confirmed, labels, first, end)
   })
 
   left_out = census.unconnected

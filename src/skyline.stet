@@ -31,15 +31,20 @@ pub inline fn spans(obstacle: Obstacle, azimuth: Azimuth) -> Bool {
   Int(azimuth >= start) + Int(azimuth <= end) + Int(start > end) == 2
 }
 
-// Returns the skyline's elevation at an azimuth: the highest obstacle there, or else the horizon.
-pub inline fn height(obstacles: [Obstacle], azimuth: Azimuth) -> Degrees {
-  claim result >= 0
-  claim every obstacle in obstacles {
-    if spans(obstacle, azimuth) { result >= obstacle.elevation }
-  }
+// Whether this many hundredths of a degree is the skyline's elevation at an azimuth: the highest
+// obstacle there, or else the horizon.
+pub spec fn is_height(obstacles: [Obstacle], azimuth: Azimuth, units: Int) -> Bool {
+  units >= 0
+    and (every obstacle in obstacles {
+      if spans(obstacle, azimuth) { units >= obstacle.elevation.units }
+    })
+    and (units == 0 or any obstacle in obstacles {
+      spans(obstacle, azimuth) and units == obstacle.elevation.units
+    })
+}
 
-  claim result == 0
-    or any obstacle in obstacles { spans(obstacle, azimuth) and result == obstacle.elevation }
+pub inline fn height(obstacles: [Obstacle], azimuth: Azimuth) -> Degrees {
+  claim is_height(obstacles, azimuth, result.units)
 
   var highest: Degrees = 0
   for obstacle in obstacles {

@@ -12,6 +12,7 @@ pub type Survey {
   pub readonly receivers: List<List<Receiver>>,  // By satellite, and then by dish.
   pub readonly diameters: List<Meters>,          // Each size of dish once, from the smallest.
 }
+  claim @network.sites.has_skylines()
   claim identical(@beams, beams_of(@network))
   claim identical(@receivers, receivers_of(@network))
   claim @diameters == diameters_of(@network)
@@ -29,6 +30,7 @@ fn diameters_of(network: Network) -> List<Meters> {
 }
 
 pub fn Survey.new(take network: Network) -> Survey {
+  require network.sites.has_skylines()
   claim identical(result.network, old network)
 
   beams = beams_of(network)
@@ -109,6 +111,11 @@ pub spec fn Survey.is_above_skyline(self, route: Route) -> Bool {
 
 pub spec fn Survey.meets_margin(self, route: Route, dish: Size) -> Bool {
   @spare(route, dish) >= @network.sites.margin(route.site)
+}
+
+// Whether a site can use a satellite, leaving capacity aside.
+pub spec fn Survey.is_usable(self, route: Route) -> Bool {
+  @is_above_skyline(route) and any dish in 0..@network.dishes.size { @meets_margin(route, dish) }
 }
 
 pub spec fn Survey.is_smallest_that_works(self, route: Route, dish: Size) -> Bool {
