@@ -170,6 +170,18 @@ test "a site that wrong estimates put on a satellite that it can't use is moved 
   expect confirmed.plan.room[..2] == [3, 0]
 }
 
+test "a site that wrong estimates left out is connected" {
+  survey = Survey(Network(scenario_of([1, 1], [seeing([1]), seeing([])])))
+  var plan = Plan(survey)
+  for site in 0..2 {
+    for satellite in 0..2 {
+      plan.grades.set(site, satellite, grades.hidden_grade(survey))
+    }
+  }
+
+  expect given_by(finish(plan, [0, 1])).map(link => link?.satellite) == [1, none]
+}
+
 // By Hall's theorem, the most that can be connected is the tightest of these limits: for some set
 // of satellites, their capacity plus the sites that can use one outside it.
 test "with equal bandwidths, as many sites are connected as any plan could" (

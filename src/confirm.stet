@@ -1,4 +1,5 @@
 // A plan is made from estimates, and is only printed once the exact links have confirmed it.
+import ./attempts
 import ./cards { Card, is_right }
 import ./plan { Plan }
 
@@ -14,15 +15,36 @@ pub type ConfirmedPlan {
   // there, and its card has that link's numbers.
   claim every site, card in @cards { is_right(@plan, site, card) }
 
-// Whether the estimates have put a site on a satellite that it can't use.
+  // No site is left out while a satellite that it could use has room for it.
+  claim every site, card in @cards {
+    if card is none { is_shut_out(@plan, site) }
+  }
+
+pub spec fn is_shut_out(plan: Plan, site: Size) -> Bool {
+  every satellite in 0..plan.survey.satellite_count() {
+    if plan.room[satellite] >= plan.bandwidth_of(site) { not plan.survey.can_use(site, satellite) }
+  }
+}
+
+pub spec fn is_decided(plan: Plan, site: Size, card: Card?) -> Bool {
+  if card is none { plan.satellite_of(site) is none and is_shut_out(plan, site) }
+}
+
+// Whether the estimates have put a site on a satellite that it can't use, or left it out though it
+// could use one that has room.
 pub inline fn is_misjudged(plan: Plan, site: Size, card: Card?) -> Bool {
-  plan.satellite_of(site) is not none and card is none
+  proved require site < plan.seats.size
+  claim result == not is_decided(plan, site, card)
+
+  card is none
+    and (plan.satellite_of(site) is not none
+      or attempts.can_use_any(plan.survey, site, plan.with_room(plan.bandwidth_of(site))))
 }
 
 pub fn ConfirmedPlan.new(take plan: Plan, take cards: List<Card?>) -> ConfirmedPlan {
   proved require cards.size == plan.seats.size
   proved require every site, card in cards {
-    is_right(plan, site, card) and not is_misjudged(plan, site, card)
+    is_right(plan, site, card) and is_decided(plan, site, card)
   }
 
   claim identical(result.plan, old plan)

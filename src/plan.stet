@@ -79,6 +79,23 @@ pub inline fn Plan.sites_on(self, satellite: Size, first: Size) -> (u64, u64) {
   @seats.matches(first, satellite + 1)
 }
 
+pub fn Plan.with_room(self, bandwidth: Int) -> List<Size> {
+  claim every satellite in result {
+    satellite < @survey.satellite_count() and @room[satellite] >= bandwidth
+  }
+
+  claim every satellite in 0..@survey.satellite_count() {
+    if @room[satellite] >= bandwidth { result.has(satellite) }
+  }
+
+  var found = List<Size>()
+  for satellite in 0..@survey.satellite_count() {
+    if @room[satellite] >= bandwidth { found.push(satellite) }
+  }
+
+  found
+}
+
 // Visits the satellites that have room for a site, in order.
 pub inline fn Plan.each_with_room(self, bandwidth: Int, visit: fn(Size)) {
   for first in 0..@room.size by lane_count {

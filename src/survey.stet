@@ -118,6 +118,14 @@ pub spec fn Survey.is_usable(self, route: Route) -> Bool {
   @is_above_skyline(route) and any dish in 0..@network.dishes.size { @meets_margin(route, dish) }
 }
 
+pub spec fn Survey.can_see(self, site: Size, satellite: Size) -> Bool {
+  @is_above_skyline(@route(site, satellite))
+}
+
+pub spec fn Survey.can_use(self, site: Size, satellite: Size) -> Bool {
+  @is_usable(@route(site, satellite))
+}
+
 pub spec fn Survey.is_smallest_that_works(self, route: Route, dish: Size) -> Bool {
   dish < @network.dishes.size
     and @meets_margin(route, dish)
