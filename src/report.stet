@@ -4,10 +4,10 @@ import parallel
 import unicode
 import ./cards { Card }
 import ./confirm { ConfirmedPlan }
-import ./grades
 import ./page { Page, fixed_room, printable }
 import ./plan { Plan }
-import ./scenario { Decibels, Longitude }
+import ./reasons { Reason }
+import ./scenario { Longitude }
 import ./survey { Survey }
 
 fn orbital_slot(longitude: Longitude) -> Text {
@@ -82,50 +82,30 @@ simd fn put_cards(
   page
 }
 
-data Attempt { satellite: Size, dish: Size, spare: Decibels }
-
-// Returns the dish and the visible satellite that come nearest to working, or none if no dish is
-// listed.
-fn strongest_attempt(survey: Survey, site: Size, visible: [Size]) -> Attempt? {
-  spares = survey.spares(survey.routes(visible.map(satellite => (site, satellite))))
-  (best, count) = (try spares.find_max_by(spare => spare), survey.network.dishes.size)
-  Attempt {
-    satellite: visible[best / count],
-    dish: best % count,
-    spare: Decibels.units(spares[best]),
-  }
-}
-
 // Says what stands in the way of a site that has no satellite.
-fn put_reason(edit page: Page, plan: Plan, labels: Labels, site: Size) {
-  sites = plan.survey.network.sites
+fn put_reason(edit page: Page, confirmed: ConfirmedPlan, labels: Labels, site: Size) {
+  sites = confirmed.plan.survey.network.sites
   page.make_room(3 * sites.name(site).size + fixed_room)
   page.put_name(sites.name(site))
-
-  var visible = List<Size>(), usable = List<Size>()
-  for satellite in 0..plan.survey.satellite_count() {
-    grade = plan.grades.get(site, satellite)
-    if grade < grades.hidden_grade(plan.survey) { visible.push(satellite) }
-    if grade < grades.weak_grade(plan.survey) { usable.push(satellite) }
-  }
-
-  if visible.is_empty() { return page.put(": no satellite is above its skyline\n") }
-  if not usable.is_empty() {
-    page.put(": no room for ")
-    page.put_units(sites.bandwidth(site))
-    for i, satellite in usable {
-      page.add(if i == 0 { " on " } else { " or " })
-      page.add(labels.satellite_names[satellite])
+  match Reason(confirmed, site) {
+    :hidden => page.put(": no satellite is above its skyline")
+    :no_dishes => page.put(": no dish is listed")
+    :too_weak(best) => {
+      pair = "{labels.dish_names[best.dish]} on {labels.satellite_names[best.satellite]}"
+      shortfall = sites.margin(site) - best.spare
+      page.add(": no dish meets its rain margin ({pair} is {shortfall} dB short)")
     }
-
-    return page.put("\n")
+    :no_room(usable) => {
+      page.put(": no room for ")
+      page.put_units(sites.bandwidth(site))
+      for i, satellite in usable {
+        page.add(if i == 0 { " on " } else { " or " })
+        page.add(labels.satellite_names[satellite])
+      }
+    }
   }
 
-  best = strongest_attempt(plan.survey, site, visible) else return page.put(": no dish is listed\n")
-  pair = "{labels.dish_names[best.dish]} on {labels.satellite_names[best.satellite]}"
-  page.add(
-    ": no dish meets its rain margin ({pair} is {sites.margin(site) - best.spare} dB short)\n"
-  )
+  page.put("\n")
 }
 
 fn capacity_table(plan: Plan, site_counts: [Int]) -> Text {
@@ -174,7 +154,7 @@ pub fn write_plan(confirmed: ConfirmedPlan) {
   print("BRANCHES THAT NEED A SECOND KIND OF LINK: {left_out.size}\n\n")
   write_pages(left_out.size, (take spent, first, end) => {
     var page = Page.reusing(spent)
-    for site in left_out[first..end] { put_reason(edit page, plan, labels, site) }
+    for site in left_out[first..end] { put_reason(edit page, confirmed, labels, site) }
     page
   })
 
