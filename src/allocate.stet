@@ -15,17 +15,31 @@ import ./survey { Survey }
 
 // Whether a site could take up spare capacity on a satellite, and so get connected or get a smaller
 // dish.
-spec fn would_gain(plan: Plan, site: Size, satellite: Size) -> Bool {
-  (dishes, route) = (plan.survey.network.dishes, plan.survey.route(site, satellite))
+spec fn would_gain(confirmed: ConfirmedPlan, site: Size, satellite: Size) -> Bool {
+  (plan, survey) = (confirmed.plan, confirmed.plan.survey)
+  (dishes, route) = (survey.network.dishes, survey.route(site, satellite))
   plan.bandwidth_of(site) <= plan.room[satellite]
-    and plan.survey.is_above_skyline(route)
+    and survey.is_above_skyline(route)
     and any dish in 0..dishes.size {
-      plan.survey.meets_margin(route, dish)
-        and if plan.satellite_of(site) is some(own)
-            and plan.survey.fit(plan.survey.route(site, own)) is :dish(had) {
-              dishes[dish].diameter_m < dishes[had].diameter_m
-            }
+      survey.meets_margin(route, dish)
+        and if confirmed.cards[site] is some(card) {
+          dishes[dish].diameter_m < dishes[card.dish].diameter_m
+        }
     }
+}
+
+spec fn is_settled(confirmed: ConfirmedPlan, site: Size) -> Bool {
+  every satellite in 0..confirmed.plan.survey.satellite_count() {
+    not would_gain(confirmed, site, satellite)
+  }
+}
+
+// Whether the estimates found the right size of dish for a site on every satellite.
+spec fn has_right_grades(plan: Plan, site: Size) -> Bool {
+  every satellite in 0..plan.survey.satellite_count() {
+    grades.exact_grade(plan.survey, site, satellite) returns _
+      and plan.grades.get(site, satellite) == grades.exact_grade(plan.survey, site, satellite)
+  }
 }
 
 // Returns the satellite with room that gives a site its smallest dish, and then the most spare
@@ -109,22 +123,58 @@ inline fn present_grade(plan: Plan, site: Size) -> Grade {
   plan.grades.get(site, plan.satellite_of(site) else return grades.weak_grade(plan.survey))
 }
 
-simd fn can_gain(plan: Plan, site: Size) -> Bool {
-  (bandwidth, grade) = (plan.bandwidth_of(site), present_grade(plan, site))
-  var gains = false
-  plan.each_with_room(bandwidth, satellite => { gains |= plan.grades.get(site, satellite) < grade })
+spec fn is_settled_by_grades(plan: Plan, site: Size) -> Bool {
+  every satellite in 0..plan.survey.satellite_count() {
+    if plan.room[satellite] >= plan.bandwidth_of(site) {
+      plan.grades.get(site, satellite) >= present_grade(plan, site)
+    }
+  }
+}
 
-  gains
+// Whether every satellite that has room for any site is among these.
+spec fn covers(plan: Plan, open: [Size]) -> Bool {
+  every satellite in 0..plan.survey.satellite_count() {
+    if plan.room[satellite] >= (plan.survey.network.sites.least_bandwidth else 0) {
+      open.has(satellite)
+    }
+  }
+}
+
+// It's never none. But a proof takes none for a panic, and can't otherwise tell that the calls in a
+// parallel search have returned.
+inline fn can_gain(plan: Plan, open: [Size], site: Size) -> Bool? {
+  claim if result == false and covers(plan, open) { is_settled_by_grades(plan, site) }
+
+  (bandwidth, grade) = (plan.bandwidth_of(site), present_grade(plan, site))
+  for satellite in open {
+    if plan.room[satellite] >= bandwidth and plan.grades.get(site, satellite) < grade {
+      return true
+    }
+  }
+
+  false
+}
+
+fn first_to_gain(plan: Plan, sites: [u32]) -> Size? {
+  claim if result is none {
+    every site in sites { is_settled_by_grades(plan, site) }
+  }
+
+  open = plan.with_room(plan.survey.network.sites.least_bandwidth else 0)
+  prove covers(plan, open)
+  parallel.find_where(sites, site => can_gain(plan, open, site) != false)
 }
 
 // Hands out spare capacity until no site gains by it. Each change connects a site or shrinks its
 // dish, so this ends.
 fn settle(edit plan: Plan, order: [u32]) {
+  claim every site in order { is_settled_by_grades(plan, site) }
+
   var start = 0
   loop {
     // It goes round the order, starting after the last site that gained.
-    at = parallel.find_where(order[start..], site => can_gain(plan, site)).map(n => start + n)
-      else parallel.find_where(order[..start], site => can_gain(plan, site))
+    at = first_to_gain(plan, order[start..]).map(n => start + n)
+      else first_to_gain(plan, order[..start])
       else return
     site = order[at]
     grade = present_grade(plan, site)
@@ -138,16 +188,17 @@ fn settle(edit plan: Plan, order: [u32]) {
 // Replaces a site's estimated grades with exact ones, and takes away a satellite that it can't use.
 fn correct(edit plan: Plan, site: Size) {
   for satellite in 0..plan.survey.satellite_count() {
-    fit = plan.survey.fit(plan.survey.route(site, satellite))
-    plan.grades.set(site, satellite, grades.grade_of(plan.survey, fit))
-    if plan.satellite_of(site) == satellite and fit is not :dish(_) { plan.unassign(site) }
+    plan.grades.set(site, satellite, grades.exact_grade(plan.survey, site, satellite))
   }
+
+  if present_grade(plan, site) >= grades.weak_grade(plan.survey) { plan.unassign(site) }
 }
 
 // Settles a plan and holds it to the exact links. No estimate is known to be wrong, but that isn't
 // proved. If one is, its site is corrected and can't be misjudged again, so this ends.
 fn finish(take plan: Plan, order: [u32]) -> ConfirmedPlan {
   claim identical(result.plan.survey, old plan.survey)
+  claim every site in order { is_settled_by_grades(result.plan, site) }
 
   loop {
     settle(edit plan, order)
@@ -171,12 +222,32 @@ fn serving_order(sites: Sites) -> List<u32> {
   order
 }
 
+proof fn right_grades_settle(confirmed: ConfirmedPlan, site: Size, satellite: Size) {
+  require site < confirmed.cards.size, satellite < confirmed.plan.survey.satellite_count()
+  require is_settled_by_grades(confirmed.plan, site), has_right_grades(confirmed.plan, site)
+  claim not would_gain(confirmed, site, satellite)
+
+  survey = confirmed.plan.survey
+  if confirmed.plan.satellite_of(site) is some(own) and confirmed.cards[site] is some(card) {
+    prove grades.is_grade_of(survey, survey.route(site, own), confirmed.plan.grades.get(site, own))
+    prove grades.is_grade_of(
+      survey,
+      survey.route(site, satellite),
+      confirmed.plan.grades.get(site, satellite),
+    )
+  }
+}
+
 pub fn make_plan(survey: Survey) -> ConfirmedPlan {
   claim identical(result.plan.survey, survey)
 
-  tested claim every site in 0..survey.network.sites.count() {
-    every satellite in 0..survey.beams.size { not would_gain(result.plan, site, satellite) }
+  // No site would gain by a satellite that has room for it, if its estimates were right.
+  claim every site in 0..survey.site_count() {
+    if has_right_grades(result.plan, site) { is_settled(result, site) }
   }
+
+  // That they always are is only tested, since the prover can't follow `exp`, `ln` or `sin`.
+  tested claim every site in 0..survey.site_count() { has_right_grades(result.plan, site) }
 
   order = serving_order(survey.network.sites)
   var plan = Plan(survey)
@@ -187,5 +258,16 @@ pub fn make_plan(survey: Survey) -> ConfirmedPlan {
     else => connect_in_order<band_groups>(survey, edit plan, order)
   }
 
-  finish(plan, order)
+  confirmed = finish(plan, order)
+  prove every site in 0..survey.site_count() {
+    if has_right_grades(confirmed.plan, site) { is_settled(confirmed, site) }
+  } by {
+    prove every satellite in 0..survey.satellite_count() {
+      not would_gain(confirmed, site, satellite)
+    } by {
+      right_grades_settle(confirmed, site, satellite)
+    }
+  }
+
+  confirmed
 }

@@ -182,6 +182,42 @@ test "a site that wrong estimates left out is connected" {
   expect given_by(finish(plan, [0, 1])).map(link => link?.satellite) == [1, none]
 }
 
+type Slot = Int where 0 <= it < 4
+data Guess { branch: Branch, grades: [u8; 4], satellite: Slot? }
+
+test "whatever the estimates say, finishing ends, and leaves out no site that there's room for" (
+  guesses: List<Guess>,
+  capacities: [SmallCount; 4],
+) {
+  scenario = scenario_of(capacities.map(n => n * 2), guesses.map(guess => guess.branch.site()))
+  survey = Survey(Network(scenario))
+  var plan = Plan(survey)
+  for site, guess in guesses {
+    for satellite, grade in guess.grades {
+      plan.grades.set(site, satellite, grade % (grades.hidden_grade(survey) + 1))
+    }
+
+    if guess.satellite is some(satellite) and plan.room[satellite] >= guess.branch.bandwidth {
+      plan.assign(site, satellite)
+    }
+  }
+
+  confirmed = finish(plan, serving_order(survey.network.sites))
+  for site, given in given_by(confirmed) {
+    branch = guesses[site].branch
+    if given is some(link) {
+      expect branch.sees[link.satellite] and link.dish == plain_dish(scenario, site, link.satellite)
+      continue
+    }
+
+    for satellite in 0..4 {
+      if branch.sees[satellite] and plain_dish(scenario, site, satellite) is not none {
+        expect confirmed.plan.room[satellite] < branch.bandwidth
+      }
+    }
+  }
+}
+
 // By Hall's theorem, the most that can be connected is the tightest of these limits: for some set
 // of satellites, their capacity plus the sites that can use one outside it.
 test "with equal bandwidths, as many sites are connected as any plan could" (

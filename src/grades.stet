@@ -1,6 +1,6 @@
 // How large a dish each site needs on each satellite, in four bits where that's enough.
 import ./scenario { Meters }
-import ./survey { Fit, Survey }
+import ./survey { Fit, Route, Survey }
 
 // The position of a dish's size in `Survey.diameters`. The two numbers after those stand for a link
 // that's too weak and one that's hidden, so lower is always better. There are only 10,000 sizes.
@@ -10,6 +10,8 @@ pub inline fn weak_grade(survey: Survey) -> Grade { survey.diameters.size }
 pub inline fn hidden_grade(survey: Survey) -> Grade { survey.diameters.size + 1 }
 
 pub fn grade_of_size(survey: Survey, diameter: Meters) -> Grade {
+  claim if survey.diameters.has(diameter) { survey.diameters.get(result) == diameter }
+
   survey.diameters.partition_point(size => size < diameter)
 }
 
@@ -19,6 +21,24 @@ pub fn grade_of(survey: Survey, fit: Fit) -> Grade {
     :too_weak => weak_grade(survey)
     :dish(dish) => grade_of_size(survey, survey.network.dishes[dish].diameter_m)
   }
+}
+
+// Whether a grade stands for the smallest dish that works on a route, if the route can be used.
+pub spec fn is_grade_of(survey: Survey, route: Route, grade: Int) -> Bool {
+  if survey.is_usable(route) {
+    any dish in 0..survey.network.dishes.size {
+      survey.is_smallest_that_works(route, dish)
+        and survey.diameters.get(grade) == survey.network.dishes[dish].diameter_m
+    }
+  } else {
+    grade >= survey.diameters.size
+  }
+}
+
+pub fn exact_grade(survey: Survey, site: Size, satellite: Size) -> Grade {
+  claim is_grade_of(survey, survey.route(site, satellite), result)
+
+  grade_of(survey, survey.fit(survey.route(site, satellite)))
 }
 
 // A word holds one hexadecimal digit of the grades on a group of eight satellites.

@@ -98,22 +98,26 @@ fn expect_plain_report(seed: Int, sites: Size, satellites: Size, dishes: Size) {
 }
 
 test "so does one with many sites" {
+  set_max_claim_steps(100_000_000)
   set_time_limit(120s)
   expect_plain_report(each(1, 2, 3), 7000, 7, 5)
 }
 
 test "so does one with more sites than are estimated in one round" {
+  set_max_claim_steps(100_000_000)
   set_time_limit(120s)
   expect_plain_report(seed: 4, sites: 8400, satellites: 3, dishes: 2)
 }
 
 test "so does one with two, three or more groups of satellites" {
+  set_max_claim_steps(100_000_000)
   set_time_limit(120s)
   (sites, satellites, dishes) = each((900, 13, 14), (900, 24, 8), (600, 70, 3), (400, 300, 2))
   expect_plain_report(each(1, 2, 3), sites, satellites, dishes)
 }
 
 test "so does one with many dishes" {
+  set_max_claim_steps(100_000_000)
   set_time_limit(120s)
   (sites, satellites, dishes) = each((300, 5, 40), (100, 4, 900))
   expect_plain_report(each(1, 2, 3), sites, satellites, dishes)

@@ -161,6 +161,7 @@ pub type Sites {
   pub readonly skylines: Skylines = Skylines(),
 }
   claim @entries.size == @places.size == @margins.size == @bandwidths.size == @name_starts.size - 1
+  claim every entry in @entries { @least_bandwidth is some(least) and least <= entry.bandwidth }
   claim @names.size == @name_starts.items[@entries.size]
   claim every at, entry in @entries { stands_for(@places[at], @unpacked_places, entry.place) }
   claim every at, entry in @entries {

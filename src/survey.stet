@@ -16,6 +16,7 @@ pub type Survey {
   claim identical(@beams, beams_of(@network))
   claim identical(@receivers, receivers_of(@network))
   claim @diameters == diameters_of(@network)
+  claim @diameters.is_sorted() and every dish in @network.dishes { @diameters.has(dish.diameter_m) }
 
 fn beams_of(network: Network) -> List<Beam> { network.satellites.map(satellite => Beam(satellite)) }
 
