@@ -1,14 +1,24 @@
 // A buffer for part of the report, with quick ways to write its numbers. Each may scribble on the
 // bytes after what it writes, so the caller makes room first for a whole card or line.
 import printf
+import ./sites { Sites }
 
-pub type Page { bytes: List<u8> = [], size: Size = 0 }
+pub type Page {
+  bytes: List<u8> = [],
+  size: Size = 0,
+  pub readonly sites: ProofOnly<List<u32>> = proof_only([]),  // Those whose names are on it.
+}
 
 // Enough for the fixed words and the numbers of any card or line, with what they scribble on.
 pub const fixed_room = 1024
 
 pub fn Page.new() -> Page { Page {} }
-pub inline fn Page.reusing(take spent: Page) -> Page { Page { bytes: spent.bytes } }
+
+pub inline fn Page.reusing(take spent: Page) -> Page {
+  claim result.text().is_empty() and result.sites.size == 0
+
+  Page { bytes: spent.bytes }
+}
 
 pub inline fn Page.text(self) -> [u8] { @bytes[..@size] }
 
@@ -38,8 +48,12 @@ pub fn printable(name: Str) -> Text { printf.replace_control_chars(name) }
 
 const plain_characters = ascii_set_where(c => c is ' '..='~')
 
-// The name is UTF-8, and can grow to three times its size.
-pub inline fn Page.put_name(edit self, name: [u8]) {
+// Begins a site's card or line. The name can grow to three times its size.
+pub inline fn Page.put_name(edit self, sites: Sites, site: u32) {
+  claim @sites == old @sites + [site]
+
+  name = sites.name(site)
+  @sites = proof_only(@sites + [site])
   @put(
     if name.skip(0, plain_characters) == name.size {
       name

@@ -139,18 +139,31 @@ pub fn Plan.unassign(edit self, site: Size) {
   }
 }
 
-// How many sites each satellite has, and which have none.
-pub data Census { site_counts: List<Int>, unconnected: List<u32> }
+// How many sites each satellite has, and which sites have one and which don't.
+pub data Census { site_counts: List<Int>, connected: List<u32>, unconnected: List<u32> }
 
 pub fn Plan.census(self) -> Census {
-  var site_counts = List.filled(@survey.satellite_count(), 0), unconnected = List<u32>()
+  claim every site: u32 {
+    result.connected.count_of(site) == Int(site < @seats.size and @seats.items[site] != 0)
+      and result.unconnected.count_of(site) == Int(site < @seats.size and @seats.items[site] == 0)
+  }
+
+  var site_counts = List.filled(@survey.satellite_count(), 0)
+  var connected = List<u32>(), unconnected = List<u32>()
+  connected.reserve(@seats.size)
   for site in 0..@seats.size {
+    invariant every done: u32 {
+      connected.count_of(done) == Int(done < site and @seats.items[done] != 0)
+        and unconnected.count_of(done) == Int(done < site and @seats.items[done] == 0)
+    }
+
     if @satellite_of(site) is some(satellite) {
       site_counts[satellite] += 1
+      connected.push(u32(site))
     } else {
       unconnected.push(u32(site))
     }
   }
 
-  Census { site_counts, unconnected }
+  Census { site_counts, connected, unconnected }
 }

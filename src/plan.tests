@@ -24,6 +24,6 @@ test "a site that moves gives its bandwidth back" {
   plan.assign(0, 0)
   plan.assign(0, 1)
   expect plan.room[..2] == [100, 10]
-    and plan.census() == Census { site_counts: [0, 1], unconnected: [1] }
+    and plan.census() == Census { site_counts: [0, 1], connected: [0], unconnected: [1] }
   expect plan.satellite_of(0) == 1 and plan.satellite_of(1) is none
 }

@@ -34,14 +34,15 @@ fn Labels.new(survey: Survey) -> Labels {
   }
 }
 
-inline fn put_card(edit page: Page, plan: Plan, labels: Labels, site: Size, card: Card) {
+inline fn put_card(edit page: Page, plan: Plan, labels: Labels, site: u32, card: Card) {
+  claim page.sites == old page.sites + [site]
+
   sites = plan.survey.network.sites
   satellite = plan.satellite_of(site) else panic("a site with a card has a satellite")
   (satellite_line, dish_line) = (labels.satellite_lines[satellite], labels.dish_lines[card.dish])
-  name = sites.name(site)
-  page.make_room(3 * name.size + satellite_line.size + dish_line.size + fixed_room)
+  page.make_room(3 * sites.name(site).size + satellite_line.size + dish_line.size + fixed_room)
 
-  page.put_name(name)
+  page.put_name(sites, site)
   page.put(satellite_line)
   page.put(dish_line)
   page.put("\n  Azimuth    ")
@@ -65,28 +66,13 @@ inline fn put_card(edit page: Page, plan: Plan, labels: Labels, site: Size, card
   page.put(" dB is required\n\n")
 }
 
-simd fn put_cards(
-  take spent: Page,
-  confirmed: ConfirmedPlan,
-  labels: Labels,
-  first: Size,
-  end: Size,
-) -> Page {
-  var page = Page.reusing(spent)
-  for site in first..end {
-    if confirmed.cards[site] is some(card) {
-      put_card(edit page, confirmed.plan, labels, site, card)
-    }
-  }
-
-  page
-}
-
 // Says what stands in the way of a site that has no satellite.
-fn put_reason(edit page: Page, confirmed: ConfirmedPlan, labels: Labels, site: Size) {
+fn put_reason(edit page: Page, confirmed: ConfirmedPlan, labels: Labels, site: u32) {
+  claim page.sites == old page.sites + [site]
+
   sites = confirmed.plan.survey.network.sites
   page.make_room(3 * sites.name(site).size + fixed_room)
-  page.put_name(sites.name(site))
+  page.put_name(sites, site)
   match Reason(confirmed, site) {
     :hidden => page.put(": no satellite is above its skyline")
     :no_dishes => page.put(": no dish is listed")
@@ -108,6 +94,24 @@ fn put_reason(edit page: Page, confirmed: ConfirmedPlan, labels: Labels, site: S
   page.put("\n")
 }
 
+// Returns a page with each site's card, or its reason if it has none.
+simd fn page_of(take spent: Page, confirmed: ConfirmedPlan, labels: Labels, sites: [u32]) -> Page {
+  claim result.sites == sites
+
+  var page = Page.reusing(spent)
+  for at, site in sites {
+    invariant page.sites == sites[..at]
+
+    if confirmed.cards[site] is some(card) {
+      put_card(edit page, confirmed.plan, labels, site, card)
+    } else {
+      put_reason(edit page, confirmed, labels, site)
+    }
+  }
+
+  page
+}
+
 fn capacity_table(plan: Plan, site_counts: [Int]) -> Text {
   var rows: List<List<Text>> = [["Satellite", "Branches", "Units used", "Capacity"]]
   for at, satellite in plan.survey.network.satellites {
@@ -119,45 +123,104 @@ fn capacity_table(plan: Plan, site_counts: [Int]) -> Text {
 }
 
 // Fails as soon as any output is lost, so that no more is made.
-fn print(text: [u8]) { io.with_stdout(add => add(text)) }
+fn print(text: [u8]) {
+  claim if succeeds { io.printed() == text }
+
+  io.with_stdout(add => add(text))
+}
+
+// A proof can't follow what's printed beside a parallel loop, so this keeps a record for it.
+type Printed { sites: ProofOnly<List<u32>> = proof_only([]) }
+
+fn Printed.print(edit self, page: Page) {
+  claim if succeeds {
+    io.printed() == page.text() and @sites == old @sites + page.sites
+  }
+
+  print(page.text())
+  @sites = proof_only(@sites + page.sites)
+}
 
 const items_per_page = 512
 const pages_per_round = 12
+const items_per_round = items_per_page * pages_per_round
 
-// Writes pages for the items from 0 to `count`. While one core writes a round of them, the others
-// fill the next.
-inline fn write_pages(count: Size, fill: pure fn(take Page, Size, Size) -> Page) {
+// Returns the sites that go on one page of a round.
+inline fn share_of(round: [u32], page: Size) -> [u32] {
+  round[min(page * items_per_page, round.size)..min((page + 1) * items_per_page, round.size)]
+}
+
+spec fn hold(pages: [Page], round: [u32]) -> Bool {
+  pages.size == pages_per_round
+    and round.size <= items_per_round
+    and every i, page in pages { page.sites == share_of(round, i) }
+}
+
+fn Printed.print_round(edit self, pages: [Page], round: ProofOnly<List<u32>>) {
+  proved require hold(pages, round)
+  claim if succeeds { @sites == old @sites + round }
+
+  for i, page in pages {
+    invariant @sites == old @sites + round[..min(i * items_per_page, round.size)]
+
+    @print(page)
+  }
+}
+
+fn fill_round(edit pages: [Page], confirmed: ConfirmedPlan, labels: Labels, round: [u32]) {
+  proved require pages.size == pages_per_round and round.size <= items_per_round
+  claim hold(pages, round)
+
+  pages.parallel_each((i, edit slot) => {
+    slot = page_of(replace(edit slot, Page()), confirmed, labels, share_of(round, i))
+  })
+}
+
+// While one core writes a round of pages, the others fill the next.
+fn Printed.print_sites(edit self, confirmed: ConfirmedPlan, labels: Labels, sites: [u32]) {
+  claim if succeeds { @sites == old @sites + sites }
+
   var full = List.filled(pages_per_round, Page()), filling = List.filled(pages_per_round, Page())
-  for start in 0..count by items_per_page * pages_per_round {
+  var start = 0, end = 0
+  while end < sites.size {
+    invariant 0 <= start <= end <= sites.size and filling.size == pages_per_round
+    invariant @sites == old @sites + sites[..start] and hold(full, sites[start..end])
+
+    next = sites[end..].first_items(items_per_round)
+    round: ProofOnly<List<u32>> = proof_only(sites[start..end])
     _ = parallel.both_complete(
-      () => for page in full { print(page.text()) },
-      () => filling.parallel_each((i, edit slot) => {
-        first = min(start + i * items_per_page, count)
-        slot = fill(replace(edit slot, Page()), first, min(first + items_per_page, count))
-      }),
+      () => @print_round(full, round),
+      () => fill_round(edit filling, confirmed, labels, next),
     )
     swap(edit full, edit filling)
+    (start, end) = (end, end + next.size)
   }
 
-  for page in full { print(page.text()) }
+  @print_round(full, proof_only(sites[start..end]))
+}
+
+fn write_report(edit printed: Printed, confirmed: ConfirmedPlan) {
+  proved require printed.sites.size == 0
+
+  // Each site is printed exactly once.
+  claim if succeeds {
+    every site: u32 {
+      printed.sites.count_of(site) == Int(site < confirmed.plan.seats.size)
+    }
+  }
+
+  (labels, census) = (Labels(confirmed.plan.survey), confirmed.plan.census())
+  print("POINTING CARDS: {census.connected.size}\n\n")
+  printed.print_sites(confirmed, labels, census.connected)
+
+  print("BRANCHES THAT NEED A SECOND KIND OF LINK: {census.unconnected.size}\n\n")
+  printed.print_sites(confirmed, labels, census.unconnected)
+  if not census.unconnected.is_empty() { print("\n") }
+
+  print("CAPACITY\n\n{capacity_table(confirmed.plan, census.site_counts)}")
 }
 
 pub fn write_plan(confirmed: ConfirmedPlan) {
-  plan = confirmed.plan
-  (labels, census) = (Labels(plan.survey), plan.census())
-  print("POINTING CARDS: {census.site_counts.sum()}\n\n")
-  write_pages(plan.seats.size, (take spent, first, end) => {
-    put_cards(spent, confirmed, labels, first, end)
-  })
-
-  left_out = census.unconnected
-  print("BRANCHES THAT NEED A SECOND KIND OF LINK: {left_out.size}\n\n")
-  write_pages(left_out.size, (take spent, first, end) => {
-    var page = Page.reusing(spent)
-    for site in left_out[first..end] { put_reason(edit page, confirmed, labels, site) }
-    page
-  })
-
-  if not left_out.is_empty() { print("\n") }
-  print("CAPACITY\n\n{capacity_table(plan, census.site_counts)}")
+  var printed = Printed {}
+  write_report(edit printed, confirmed)
 }
