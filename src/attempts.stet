@@ -37,8 +37,9 @@ pub fn visible_routes(survey: Survey, site: Size, satellites: [Size]) -> List<Ro
   }
 
   obstacles = survey.network.sites.obstacles_of(site)
-  routes = survey.routes(satellites.map(satellite => (site, satellite)))
-  routes.filter(route => skyline.is_clear(obstacles, route.link.azimuth, route.link.elevation))
+  var routes = survey.routes(satellites.map(satellite => (site, satellite)))
+  routes.retain(route => skyline.is_clear(obstacles, route.link.azimuth, route.link.elevation))
+  routes
 }
 
 // Returns the strongest attempt on each route.

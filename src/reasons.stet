@@ -24,25 +24,24 @@ spec fn is_strongest(survey: Survey, site: Size, best: Attempt) -> Bool {
 
 pub fn Reason.new(confirmed: ConfirmedPlan, site: Size) -> Reason {
   require confirmed.cards[site] is none
-  spec count = confirmed.plan.survey.satellite_count()
-  claim (result is :hidden)
-    == every satellite in 0..count { not confirmed.plan.survey.can_see(site, satellite) }
-  claim if result is :no_dishes { confirmed.plan.survey.network.dishes.is_empty() }
+  spec plan = confirmed.plan
+  spec exact = plan.survey
+  spec count = exact.satellite_count()
+  claim (result is :hidden) == every satellite in 0..count { not exact.can_see(site, satellite) }
+  claim if result is :no_dishes { exact.network.dishes.is_empty() }
   claim if result is :too_weak(best) {
-    is_strongest(confirmed.plan.survey, site, best)
-      and best.spare < confirmed.plan.survey.network.sites.margin(site)
+    is_strongest(exact, site, best) and best.spare < exact.network.sites.margin(site)
   }
 
   // It names just the satellites that the site could use, and none of them has room.
   claim if result is :no_room(usable) {
-    usable.size > 0 and every satellite in 0..count {
-      usable.has(satellite) == confirmed.plan.survey.can_use(site, satellite)
-    }
+    usable.size > 0
+      and every satellite in 0..count { usable.has(satellite) == exact.can_use(site, satellite) }
   }
 
   claim if result is :no_room(usable) {
     every satellite in usable {
-      satellite < count and confirmed.plan.room[satellite] < confirmed.plan.bandwidth_of(site)
+      satellite < count and plan.room[satellite] < plan.bandwidth_of(site)
     }
   }
 
