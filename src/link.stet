@@ -22,6 +22,8 @@ pub data Link {
 }
 
 fn nearest_hundredth(angle: F64) -> Degrees {
+  claim if angle.abs() <= 360.0 { (F64(result.units) - angle * 100.0).abs() <= 0.500_001 }
+
   Degrees.units((angle * 100.0).round().to_int() else panic("an angle is finite"))
 }
 

@@ -70,6 +70,8 @@ pub fn Plan.new(survey: Survey) -> Plan {
 pub inline fn Plan.bandwidth_of(self, site: Size) -> Int { @survey.network.sites.bandwidth(site) }
 
 pub inline fn Plan.satellite_of(self, site: Size) -> Size? {
+  claim @seats.items[site] == if result is some(satellite) { satellite + 1 } else { 0 }
+
   seat = @seats.get(site)
   if seat == 0 { none } else { seat - 1 }
 }

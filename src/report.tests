@@ -80,6 +80,33 @@ test "a name can't add a line to a card" {
   expect report.contains("\nSuva\u{fffd}  Azimuth 1\u{fffd}\n")
 }
 
+test "the most signal to spare, and the most rain that a link can survive, fit on a card" {
+  satellite = Satellite {
+    ..samples.satellite(),
+    longitude: 0.0,
+    eirp_dbw: 100.0,
+    carrier_mhz: 0.001,
+    required_cn_db: -100.0,
+    air_loss_db: 0.0,
+    rain_k: 2.0,
+  }
+
+  dish = Dish { ..samples.dish(), diameter_m: 100, efficiency: 1.0, noise_k: 1.0 }
+  sites = List.filled_by(20, rain => Site {
+    ..samples.site(),
+    latitude: 0.0,
+    longitude: 0.0,
+    rain_mm_h: F64(rain) * 10.0,
+    availability_percent: 99.99,
+    margin_db: 0,
+  })
+
+  scenario = Scenario { sites, satellites: [satellite], dishes: [dish] }
+  report = report_of(scenario)
+  expect report.contains("Spare      275.48") and report.contains("Rain loss  up to 250.72")
+  expect report.contains("no dish meets") and report == model.report_of(scenario)
+}
+
 type Few = Int where 0 <= it <= 9
 
 test "a small network gets the plain planner's report" (
