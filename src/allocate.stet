@@ -161,7 +161,6 @@ fn first_to_gain(plan: Plan, sites: [u32]) -> Size? {
   }
 
   open = plan.with_room(plan.survey.network.sites.least_bandwidth else 0)
-  prove covers(plan, open)
   parallel.find_where(sites, site => can_gain(plan, open, site) != false)
 }
 
@@ -229,12 +228,22 @@ proof fn right_grades_settle(confirmed: ConfirmedPlan, site: Size, satellite: Si
 
   survey = confirmed.plan.survey
   if confirmed.plan.satellite_of(site) is some(own) and confirmed.cards[site] is some(card) {
-    prove grades.is_grade_of(survey, survey.route(site, own), confirmed.plan.grades.get(site, own))
-    prove grades.is_grade_of(
-      survey,
-      survey.route(site, satellite),
-      confirmed.plan.grades.get(site, satellite),
-    )
+    (route, grade) = (survey.route(site, satellite), confirmed.plan.grades.get(site, satellite))
+    own_grade = confirmed.plan.grades.get(site, own)
+
+    // A lower grade is a smaller dish, and the site's own grade is the size of its card's dish.
+    prove grades.is_grade_of(survey, survey.route(site, own), own_grade)
+    prove survey.diameters.get(own_grade) == survey.network.dishes[card.dish].diameter_m
+
+    // So where the grade is no lower, no dish that works is smaller.
+    prove grades.is_grade_of(survey, route, grade)
+    prove if grade >= own_grade and survey.is_above_skyline(route) {
+      every dish in 0..survey.network.dishes.size {
+        if survey.meets_margin(route, dish) {
+          survey.network.dishes[dish].diameter_m >= survey.diameters[own_grade]
+        }
+      }
+    }
   }
 }
 

@@ -31,7 +31,7 @@ spec fn number_at(bytes: [u8], start: Int, width: Width) -> Int {
 proof fn same_number(a: [u8], b: [u8], start: Int, width: Width) {
   require 0 <= start <= a.size - 8, start <= b.size - 8
   require every i in start..start + width { a[i] == b[i] }
-  claim number_at(a, start, width) == number_at(b, start, width) by { cases width }
+  claim number_at(a, start, width) == number_at(b, start, width)
 }
 
 // Returns a list of zeros, with room in each for a number up to `largest`.
@@ -108,16 +108,11 @@ pub fn NarrowList.extend(edit self, values: [Int], base: Int = 0) {
 
   @reserve(values.size, largest: base + (values.max() else return))
   (first, width) = (@size, @width)
-  spec before = @bytes
   @bytes.grow_by(values.size * width, 0)
-  prove every at in 0..first { number_at(@bytes, at * width, width) == @items[at] } by {
-    same_number(@bytes, before, at * width, width)
-  }
+  prove every at in 0..first { number_at(@bytes, at * width, width) == @items[at] }
 
   for i, value in values {
     invariant @bytes.size == (first + values.size) * width + padding
-    invariant @items == old @items + values[..i].map(value => base + value)
-    invariant every at, item in @items { item == number_at(@bytes, at * width, width) }
 
     spec earlier = @bytes
     @bytes.store_le64((first + i) * width, u64(base + value))

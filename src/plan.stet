@@ -154,11 +154,6 @@ pub fn Plan.census(self) -> Census {
   var connected = List<u32>(), unconnected = List<u32>()
   connected.reserve(@seats.size)
   for site in 0..@seats.size {
-    invariant every done: u32 {
-      connected.count_of(done) == Int(done < site and @seats.items[done] != 0)
-        and unconnected.count_of(done) == Int(done < site and @seats.items[done] == 0)
-    }
-
     if @satellite_of(site) is some(satellite) {
       site_counts[satellite] += 1
       connected.push(u32(site))

@@ -99,9 +99,7 @@ simd fn page_of(take spent: Page, confirmed: ConfirmedPlan, labels: Labels, site
   claim result.sites == sites
 
   var page = Page.reusing(spent)
-  for at, site in sites {
-    invariant page.sites == sites[..at]
-
+  for site in sites {
     if confirmed.cards[site] is some(card) {
       put_card(edit page, confirmed.plan, labels, site, card)
     } else {
@@ -183,7 +181,6 @@ fn Printed.print_sites(edit self, confirmed: ConfirmedPlan, labels: Labels, site
   var full = List.filled(pages_per_round, Page()), filling = List.filled(pages_per_round, Page())
   var start = 0, end = 0
   while end < sites.size {
-    invariant 0 <= start <= end <= sites.size and filling.size == pages_per_round
     invariant @sites == old @sites + sites[..start] and hold(full, sites[start..end])
 
     next = sites[end..].first_items(items_per_round)

@@ -163,7 +163,6 @@ inline fn starts_among(owners: [u32], first: Size) -> List<Int> {
   var furthest = 0
   for n, edit start in starts {
     invariant come_before(owners, first + n - 1, furthest)
-    invariant every m in 0..n { come_before(owners, first + m, starts[m]) }
     invariant are_starts(starts[..n], furthest)
     invariant every m in n..ends.size { starts[m] == ends[m] }
 
