@@ -5,6 +5,7 @@
 - **What is a site's "rain margin"?** It's taken to be the spare signal, in dB, that must still be left in the heaviest rain that the site has to stay connected through.
 - **Does the uplink matter?** Only the signal from the satellite to the branch is worked out. A dish that receives well enough is assumed to transmit well enough.
 - **Are all satellites geostationary?** They're assumed to be, since a pointing card gives one fixed direction.
+- **Is a proof that no dish is larger than it need be worth a slower run?** Rule 5's "larger dish" half rests on the estimates, which are only tested. Working out every link that has room exactly would close that, and by a rough estimate would take two to three times as long when capacity is plentiful. Speed is taken to matter more.
 
 ## Rules that must always hold
 1. No branch is told to point at a satellite that's below its local skyline.

@@ -19,7 +19,7 @@ The report for the folder example/ begins like this, and all of it is in test/ex
       Rain loss  up to 5.48 dB for 99.9% of the year
       Spare      5.47 dB in that rain, and 2.00 dB is required
 
-It exits with 0 when it has printed a plan, even one that leaves branches out, with 1 for a mistake in a file, with 2 for a wrong command line or a file that can't be read, and with 3 if output was lost. On four cores, with 24 satellites and 8 dishes, 5,000 branches take about 0.01 s, and 500,000 take about 0.4 s and 70 MB. `python3 bench/islands.py FOLDER` writes that larger network.
+It exits with 0 when it has printed a plan, even one that leaves branches out, with 1 for a mistake in a file, with 2 for a wrong command line or a file that can't be read, and with 3 if output was lost. On four cores, with 24 satellites and 8 dishes, 5,000 branches take about 0.01 s, and 500,000 take about 0.4 s and 75 MB. Each branch that's left out takes longer, so leaving out a third of them takes about 70% more time. `python3 bench/islands.py FOLDER` writes that larger network.
 
 ## The input
 The folder has four CSV files in UTF-8, each with a header row. Every column below is required, in any order, and other columns are ignored. North and east are positive. Skyline angles, `margin_db` and `diameter_m` take at most two decimal places.
@@ -58,35 +58,39 @@ The folder has four CSV files in UTF-8, each with a header row. Every column bel
 ## How it plans
 Each site, starting with those that need the least bandwidth, takes the satellite with room that needs the smallest dish. If none has room, earlier sites are moved to their other satellites to make some.
 
-A link's angles and distance are found on the WGS 84 ellipsoid, its rain loss by the method of ITU-R P.618, and its spare signal with each dish counts the noise that rain adds. SIMD loops first estimate every link in single precision, with an allowance for their error, and wherever that could change a choice, the link is worked out exactly. Every number on a card comes from the exact formulas.
+A link's angles and distance are found on the WGS 84 ellipsoid, its rain loss by the method of ITU-R P.618, and its spare signal with each dish counts the noise that rain adds. SIMD loops first estimate every link in single precision, with an allowance for their error, and wherever that could change a choice, the link is worked out exactly. Before anything is printed, the exact formulas confirm each site's satellite and pick its dish, and a site that the estimates misjudged would be corrected and planned again. Every number on a card, and every reason for a second kind of link, comes from those formulas.
 
 | Part | In src/ | |
 |-|-|-|
-| Reading | bulk, rows, cells, names, sites | Every core reads pieces of the two large files. If anything is wrong or in doubt, input.stet reads them again plainly |
+| Reading | bulk, rows, cells, names, sites, skylines | Every core reads pieces of the two large files. If anything is wrong or in doubt, input.stet reads them again plainly |
 | Exact links | link, pointing, rain, signal, skyline, survey | Worked out when they're needed, and not kept |
 | Estimates | ground, estimate, rough, offers, grades | Only the size of dish that each link needs is kept, in four bits where that's enough |
 | Planning | allocate, plan, reshuffle, movers, tournament | One core seats the sites in order, while the others estimate ahead of it |
-| Printing | report, page | One core writes while the others fill pages |
+| Confirming | cards, attempts, confirm | Every core works out the cards, and tries the satellites that have room for a site that's left out |
+| Printing | reasons, report, page | One core writes while the others fill pages |
 
 ## What's proved, and what's tested
-These are proved of the functions that a card is made with, given the angles, the obstacles and the spare signal that they're passed:
-- The skyline in a direction is the highest obstacle there, counting its edges and those that run through north, or else the horizon.
-- The dish that's picked meets the rain margin, no smaller listed dish does, and one is picked if any would do.
+The proofs take a link's angles, distance, rain loss and spare signal to be what the exact formulas give. They cover runs that finish without a panic.
 
-It's also proved that every site is in the order in which they're served.
+These are proved of every plan that's printed, whatever the estimates say (src/plan.stet and src/confirm.stet):
+- No site is assigned a satellite at or below its skyline. The skyline in a direction is the highest obstacle there, counting its edges and those that run through north, or else the horizon.
+- The whole bandwidths of a satellite's sites never add up to more than its capacity. The count of its room is proved to be what they leave, and that a site fits in that room is checked at each assignment, with a panic if it doesn't.
+- Each connected site gets the smallest listed dish that meets its rain margin on its satellite.
+- No site is left out while a satellite that it could use has enough capacity left for it.
+- A card's angles, skyline, distance, rain loss and spare signal are those of that site's own link and dish. The vector loops give the same numbers as the formulas do for one link at a time. The rain loss is rounded up, the spare signal down, and the angles to the nearest hundredth.
 
-These aren't proved of the plan, but are checked on every run, which stops with a panic if one fails:
-- No card is printed for a satellite that's at or below the site's skyline, or on which no dish meets its rain margin.
-- No site is put on a satellite that has less room left than its bandwidth. Keeping count of the room is only tested.
+These are proved too, as far as each says:
+- No site has a larger dish than it would need on a satellite that has enough capacity left for it, **if the estimates found the right size of dish for each of its links.** That they do is only tested.
+- The reason that's worked out for a second kind of link is true: no satellite is visible, or no dish is listed, or the named dish and satellite come nearest and fall short, or the named satellites are just those that the site could use and none has room. Its wording is only tested.
+- The pages that go to the output have each branch exactly once. The proof follows a record of the names that are put on each page, and of the pages that are written. The text of each card and line, and which heading it comes under, are only tested.
+- Packing keeps each site's name, place, margin, bandwidth and obstacles, in whatever order the skyline's rows come, and the plan is for the network that was packed. For the plain reader that's proved from the sites that it parsed. The quick reader, which most runs use, packs with the same proved functions, but that it gives them the right values is only tested.
 
 These are only tested:
-- That every plan passes those checks, and that planning finishes without any other panic.
-- That the bandwidth of a satellite's sites never adds up to more than its capacity, and that each connected site gets its full bandwidth.
-- That no site is left out, or has a larger dish than it would need elsewhere, while a satellite that would do better has enough capacity left for it.
-- The angles, the distance, the rain loss and the spare signal, against plain versions of the formulas on generated inputs, and a few fixed cases. That the spare signal is a number in range is checked on every run.
-- That no estimate is further off than it allows for, on realistic and extreme inputs.
+- The exact formulas, against plain versions on generated inputs, and a few fixed cases. That the spare signal is a number in range, and that a card's numbers fit its fields, is checked on every run.
+- That no estimate is further off than it allows for, on realistic and extreme inputs, and that the estimated size of dish is right for every link, in the networks that the tests in src/ plan.
+- That planning finishes without a panic, even from estimates that are wrong on purpose.
 - Reading the files, where the quick reader is compared with the plain one.
-- The whole report, with each branch in it once, against that of a plain planner (src/model.tests) on generated networks of up to 8,400 sites. One script checks the rules on the printed plan for 50,000 sites, and another that the report for 500,000 is what it was before the program was tuned.
+- The whole report, with its table of capacity and the way that ties are broken, against that of a plain planner (src/model.tests) on generated networks of up to 8,400 sites. One script checks the printed plan for 50,000 sites against the skylines, margins and capacities. Another checks that the report for 500,000 is what it was before the program was tuned, but for the rounding of the rain loss.
 - That when all sites need the same bandwidth, no other plan connects more of them.
 
 With mixed bandwidths, another plan may connect a few more sites. Two sites might also get smaller dishes by trading satellites, which isn't tried.
