@@ -5,7 +5,7 @@ import ./scenario {
 }
 import ./sites { Network }
 
-const slots: List<F64> = [150.0, 165.0, -170.0, -150.0]
+const slots: List<F64> = [150.0, 165.0, -170.0, -150.0, -130.0]
 
 // Each satellite is weaker than the one before it, and needs a larger dish.
 fn scenario_of(capacities: [Capacity], take sites: List<Site>) -> Scenario {
@@ -116,6 +116,18 @@ test "moves that don't make enough room are undone, so another satellite can be 
 test "a site takes a smaller dish when moves leave room for it" {
   sites: List<Site> = [seeing([0, 1]), seeing([0, 1], 3), seeing([0], 3)]
   expect satellites_given([4, 9], sites) == [0, 1, 0]
+}
+
+// The search for the site on satellite 0 finds that satellite 1's sites can only go to 2, while 2
+// is busy making room. It then fails for a reason that has nothing to do with either.
+test "a site that there's no room for doesn't shut out those on another satellite" {
+  seated = [seeing([0]), seeing([0, 2])].list()
+    + List.filled(21, seeing([1, 2]))
+    + List.filled(21, seeing([2, 3]))
+    + List.filled(21, seeing([3, 4]))
+  latecomers = [seeing([0], 2)].list() + List.filled(10, seeing([1], 2))
+  given = satellites_given([2, 20, 22, 21, 100], seated + latecomers)
+  expect given[seated.size] is none and given.count(satellite => satellite is none) == 1
 }
 
 type SmallCount = Int where 0 <= it <= 6
