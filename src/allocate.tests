@@ -1,3 +1,4 @@
+import random { Rng }
 import ./plain
 import ./samples
 import ./scenario {
@@ -247,4 +248,59 @@ test "with equal bandwidths, as many sites are connected as any plan could" (
   })
 
   expect connected == limits.min()
+}
+
+// Some sites that are all alike.
+data Crowd { sees: List<Int>, bandwidth: Bandwidth, count: Size }
+
+// Returns the most units that crowds could be given if a site's bandwidth could be split, by the
+// same theorem.
+fn most_units(capacities: [Capacity], crowds: [Crowd]) -> Int {
+  limits = List.filled_by(1 << capacities.size, set => {
+    inside = List.filled_by(capacities.size, i => i).filter(each => ((set >> each) & 1) == 1)
+    inside.sum(satellite => capacities[satellite])
+      + crowds
+        .filter(crowd => not crowd.sees.all(satellite => inside.has(satellite)))
+        .sum(crowd => crowd.count * crowd.bandwidth)
+  })
+
+  limits.min() else panic("the empty set gives a limit")
+}
+
+// Four satellites are full of sites that need one unit. Each has a narrow or a wide way on toward
+// the fifth, which is empty, and one site that may go back. Then larger sites come to all four.
+fn crowded_network(edit rng: Rng) -> (List<Capacity>, List<Crowd>) {
+  var capacities = List<Capacity>(), crowds = List<Crowd>()
+  for home in 0..4 {
+    (next, back) = (min(home + 1 + rng.below(2), 4), rng.below(home + 1))
+    mobile = if rng.chance(0.4) { 1 } else { 16 * (home + 1) }
+    capacities.push(mobile + 2)
+    crowds.extend([
+      Crowd { sees: [home], bandwidth: 1, count: 1 },
+      Crowd { sees: [home, next], bandwidth: 1, count: mobile },
+      Crowd { sees: [home, back], bandwidth: 1, count: 1 },
+      Crowd { sees: [home], bandwidth: 2, count: 8 },
+    ])
+  }
+
+  capacities.push(1000)
+  (capacities, crowds)
+}
+
+// Each satellite may waste a little less room than one site needs, and no more.
+test "with mixed bandwidths, a plan falls short of the best by less than a site per satellite" (
+  seed: Int,
+) {
+  set_time_limit(120s)
+  var rng = random.new(seed)
+  for _ in 0..10 {
+    (capacities, crowds) = crowded_network(edit rng)
+    sites = crowds.flat_map(crowd => List.filled(crowd.count, seeing(crowd.sees, crowd.bandwidth)))
+    connected = satellites_given(capacities, sites).count(given => given is not none)
+
+    // No plan does better than to serve all the small sites that it can, and then the large ones.
+    small = most_units(capacities, crowds.filter(crowd => crowd.bandwidth == 1))
+    most = small + (most_units(capacities, crowds) - small) / 2
+    expect most - capacities.size < connected <= most
+  }
 }
