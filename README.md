@@ -90,7 +90,7 @@ These are only tested:
 - That no estimate is further off than it allows for, on realistic and extreme inputs, and that the estimated size of dish is right for every link, in the networks that the tests in src/ plan.
 - That planning finishes without a panic, even from estimates that are wrong on purpose.
 - Reading the files, where the quick reader is compared with the plain one.
-- The whole report, with its table of capacity and the way that ties are broken, against that of a plain planner (src/model.tests) on generated networks of up to 8,400 sites. One script checks the printed plan for 50,000 sites against the skylines, margins and capacities. Another checks that the report for 500,000 is what it was before the program was tuned, but for the rounding of the rain loss.
-- That when all sites need the same bandwidth, no other plan connects more of them.
+- The whole report, with its table of capacity and the way that ties are broken, against that of a plain planner (src/model.tests) on generated networks of up to 8,400 sites. One script checks the printed plan for 50,000 sites against the skylines, margins and capacities. Another checks that the report for 500,000 hasn't changed.
+- That when all sites need the same bandwidth, no other plan connects more of them. With mixed bandwidths, that no plan does better by as many sites as there are satellites.
 
 With mixed bandwidths, another plan may connect a few more sites. Two sites might also get smaller dishes by trading satellites, which isn't tried.

@@ -115,6 +115,7 @@ fn Planner.find_move(edit self, satellite: Size) -> Move? {
 fn Planner.make_room(edit self, satellite: Size, bandwidth: Int) -> Bool {
   if bandwidth > @scenario.satellites[satellite].capacity { return false }
 
+  was_closed = @is_closed
   @is_closed[satellite] = true
   while @room[satellite] < bandwidth {
     way = @find_move(satellite) else return false
@@ -122,7 +123,7 @@ fn Planner.make_room(edit self, satellite: Size, bandwidth: Int) -> Bool {
     @undo.push(Move { site: way.site, satellite })
   }
 
-  @is_closed[satellite] = false
+  @is_closed = was_closed
   true
 }
 

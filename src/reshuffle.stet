@@ -20,16 +20,19 @@ pub type Reshuffler<n> {
   // A satellite is closed if the current search is making room on it, or has given up on it. So are
   // the places that fill out the last band.
   states: List<i32>,
+  closings: List<Size> = [],  // The satellites that are closed, in the order that they were.
 
   // The current search's moves.
   moves: List<Move> = [],
 }
 
 pub fn Reshuffler.new<n>(survey: Survey) -> Reshuffler<n> {
+  var states = List.filled(survey.beams.size, open)
+  states.grow_to(RowShape(survey).groups * group_size, closed)
   Reshuffler {
     movers: Movers.new<n>(survey),
     is_packed: List.filled(survey.beams.size, false),
-    states: List.filled(RowShape(survey).groups * group_size, closed),
+    states,
   }
 }
 
@@ -61,12 +64,20 @@ inline fn Reshuffler.find_move(edit self, edit plan: Plan, from: Size) -> Move? 
   }
 }
 
+// Opens all but the first `count` of the satellites that are closed.
+inline fn Reshuffler.reopen(edit self, count: Size) {
+  for satellite in @closings[count..] { @states[satellite] = open }
+  @closings.truncate(count)
+}
+
 // Moves sites off a satellite until it has this much room, and returns whether it got there. The
 // satellite is closed meanwhile, so the recursion is no deeper than the number of satellites.
 simd fn Reshuffler.make_room(edit self, edit plan: Plan, satellite: Size, bandwidth: Int) -> Bool {
   simd512.enable()
   if bandwidth > plan.survey.network.satellites[satellite].capacity { return false }
 
+  closed_before = @closings.size
+  @closings.push(satellite)
   @states[satellite] = closed
   while plan.room[satellite] < bandwidth {
     move = @find_move(edit plan, satellite) else return false
@@ -74,7 +85,8 @@ simd fn Reshuffler.make_room(edit self, edit plan: Plan, satellite: Size, bandwi
     @moves.push(move)
   }
 
-  @states[satellite] = open
+  // Any that were given up on meanwhile may only have lacked a way through this one.
+  @reopen(closed_before)
   true
 }
 
@@ -98,7 +110,6 @@ pub simd fn Reshuffler.make_room_for(edit self, edit plan: Plan, site: Size) -> 
   loop {
     choice = try @next_choice(plan, site, after: choice)
     satellite = choice & 0xffff_ffff
-    @states[..@is_packed.size].fill(open)
     @moves.clear()
     if @make_room(edit plan, satellite, plan.bandwidth_of(site)) { return satellite }
 
@@ -107,8 +118,7 @@ pub simd fn Reshuffler.make_room_for(edit self, edit plan: Plan, site: Size) -> 
     }
 
     // The search failed on each satellite that's still closed, for no more bandwidth than this.
-    for other in 0..@is_packed.size {
-      if @states[other] == closed { @is_packed[other] = true }
-    }
+    for other in @closings { @is_packed[other] = true }
+    @reopen(0)
   }
 }
