@@ -109,6 +109,11 @@ test "the site whose dish grows least is the one that moves" {
   expect satellites_given([2, 1, 1], sites) == [0, 1, 0]
 }
 
+test "a small site moves aside when the first in line is too large to" {
+  sites: List<Site> = [seeing([0, 1], 2), seeing([0, 1]), seeing([0], 2)]
+  expect satellites_given([4, 1], sites) == [0, 1, 0]
+}
+
 test "moves that don't make enough room are undone, so another satellite can be tried" {
   sites: List<Site> = [seeing([0], 2), seeing([0, 1], 2), seeing([1, 2], 2), seeing([0, 1], 4)]
   expect satellites_given([4, 4, 2], sites) == [0, 0, 2, 1]
