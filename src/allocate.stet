@@ -34,6 +34,23 @@ spec fn is_settled(confirmed: ConfirmedPlan, site: Size) -> Bool {
   }
 }
 
+// Whether a site is left out, and another has a seat on a satellite that it could use.
+spec fn is_in_the_way(plan: Plan, other: Size, site: Size) -> Bool {
+  plan.satellite_of(site) is none
+    and plan.satellite_of(other) is some(own)
+    and plan.survey.can_use(site, own)
+}
+
+// Whether the other could then move to a satellite with room, and leave enough for it.
+spec fn could_make_way(plan: Plan, other: Size, site: Size) -> Bool {
+  is_in_the_way(plan, other, site)
+    and plan.satellite_of(other) is some(own)
+    and plan.room[own] + plan.bandwidth_of(other) >= plan.bandwidth_of(site)
+    and any to in 0..plan.survey.satellite_count() {
+      to != own and plan.room[to] >= plan.bandwidth_of(other) and plan.survey.can_use(other, to)
+    }
+}
+
 // Whether the estimates found the right size of dish for a site on every satellite.
 spec fn has_right_grades(plan: Plan, site: Size) -> Bool {
   every satellite in 0..plan.survey.satellite_count() {
@@ -253,6 +270,15 @@ pub fn make_plan(survey: Survey) -> ConfirmedPlan {
   // No site would gain by a satellite that has room for it, if its estimates were right.
   claim every site in 0..survey.site_count() {
     if has_right_grades(result.plan, site) { is_settled(result, site) }
+  }
+
+  // Nor is one left out while another could make way for it.
+  claim every site in 0..survey.site_count() {
+    every other in 0..survey.site_count() {
+      if has_right_grades(result.plan, site) and has_right_grades(result.plan, other) {
+        not could_make_way(result.plan, other, site)
+      }
+    }
   }
 
   // That they always are is only tested, since the prover can't follow `exp`, `ln` or `sin`.
