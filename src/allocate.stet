@@ -12,6 +12,7 @@ import ./plan { Plan }
 import ./reshuffle { Reshuffler }
 import ./sites { Sites }
 import ./survey { Survey }
+import ./waitlist
 
 // Whether a site could take up spare capacity on a satellite, and so get connected or get a smaller
 // dish.
@@ -136,6 +137,24 @@ fn connect_in_order<n>(survey: Survey, edit plan: Plan, order: [u32]) {
   for batch in ready { connect(edit plan, edit reshuffler, batch) }
 }
 
+// Returns a plan that's made from the estimates.
+fn draft(survey: Survey, order: [u32]) -> Plan {
+  claim identical(result.survey, survey)
+
+  // That they're always right is only tested, since the prover can't follow `exp`, `ln` or `sin`.
+  tested claim every site in 0..survey.site_count() { has_right_grades(result, site) }
+
+  var plan = Plan(survey)
+  match plan.grades.shape.groups {
+    1 => connect_in_order<1>(survey, edit plan, order)
+    2 => connect_in_order<2>(survey, edit plan, order)
+    3 => connect_in_order<3>(survey, edit plan, order)
+    else => connect_in_order<band_groups>(survey, edit plan, order)
+  }
+
+  plan
+}
+
 inline fn present_grade(plan: Plan, site: Size) -> Grade {
   plan.grades.get(site, plan.satellite_of(site) else return grades.weak_grade(plan.survey))
 }
@@ -183,7 +202,7 @@ fn first_to_gain(plan: Plan, sites: [u32]) -> Size? {
 
 // Hands out spare capacity until no site gains by it. Each change connects a site or shrinks its
 // dish, so this ends.
-fn settle(edit plan: Plan, order: [u32]) {
+fn hand_out_room(edit plan: Plan, order: [u32]) {
   claim every site in order { is_settled_by_grades(plan, site) }
 
   var start = 0
@@ -201,6 +220,22 @@ fn settle(edit plan: Plan, order: [u32]) {
   }
 }
 
+spec fn is_final_by_grades(plan: Plan, site: Size) -> Bool {
+  is_settled_by_grades(plan, site)
+    and every other in 0..plan.seats.size { not waitlist.may_make_way(plan, other, site) }
+}
+
+// Each pass but the last connects another site, so this ends.
+fn settle(edit plan: Plan, order: [u32]) {
+  claim identical(plan.survey, old plan.survey) and identical(plan.grades, old plan.grades)
+  claim every site in order { is_final_by_grades(plan, site) }
+
+  loop {
+    hand_out_room(edit plan, order)
+    waitlist.make_way_for(edit plan, waitlist.first_with_opening(plan, order) else return)
+  }
+}
+
 // Replaces a site's estimated grades with exact ones, and takes away a satellite that it can't use.
 fn correct(edit plan: Plan, site: Size) {
   for satellite in 0..plan.survey.satellite_count() {
@@ -214,7 +249,7 @@ fn correct(edit plan: Plan, site: Size) {
 // proved. If one is, its site is corrected and can't be misjudged again, so this ends.
 fn finish(take plan: Plan, order: [u32]) -> ConfirmedPlan {
   claim identical(result.plan.survey, old plan.survey)
-  claim every site in order { is_settled_by_grades(result.plan, site) }
+  claim every site in order { is_final_by_grades(result.plan, site) }
 
   loop {
     settle(edit plan, order)
@@ -264,6 +299,36 @@ proof fn right_grades_settle(confirmed: ConfirmedPlan, site: Size, satellite: Si
   }
 }
 
+// A right grade says whether a link can be used.
+proof fn right_grades_are_usable(plan: Plan, site: Size, satellite: Size) {
+  require satellite < plan.survey.satellite_count(), has_right_grades(plan, site)
+  claim if plan.survey.can_use(site, satellite) {
+    plan.grades.get(site, satellite) < plan.survey.diameters.size
+  }
+
+  prove grades.is_grade_of(
+    plan.survey,
+    plan.survey.route(site, satellite),
+    plan.grades.get(site, satellite),
+  )
+}
+
+proof fn right_grades_make_way(plan: Plan, other: Size, site: Size) {
+  require site < plan.seats.size, other < plan.seats.size
+  require has_right_grades(plan, site), has_right_grades(plan, other)
+  require is_final_by_grades(plan, site)
+  claim not could_make_way(plan, other, site)
+
+  if plan.satellite_of(other) is some(own) {
+    right_grades_are_usable(plan, site, own)
+    prove every to in 0..plan.survey.satellite_count() {
+      if plan.survey.can_use(other, to) { plan.grades.get(other, to) < plan.survey.diameters.size }
+    } by {
+      right_grades_are_usable(plan, other, to)
+    }
+  }
+}
+
 pub fn make_plan(survey: Survey) -> ConfirmedPlan {
   claim identical(result.plan.survey, survey)
 
@@ -281,19 +346,8 @@ pub fn make_plan(survey: Survey) -> ConfirmedPlan {
     }
   }
 
-  // That they always are is only tested, since the prover can't follow `exp`, `ln` or `sin`.
-  tested claim every site in 0..survey.site_count() { has_right_grades(result.plan, site) }
-
   order = serving_order(survey.network.sites)
-  var plan = Plan(survey)
-  match plan.grades.shape.groups {
-    1 => connect_in_order<1>(survey, edit plan, order)
-    2 => connect_in_order<2>(survey, edit plan, order)
-    3 => connect_in_order<3>(survey, edit plan, order)
-    else => connect_in_order<band_groups>(survey, edit plan, order)
-  }
-
-  confirmed = finish(plan, order)
+  confirmed = finish(draft(survey, order), order)
   prove every site in 0..survey.site_count() {
     if has_right_grades(confirmed.plan, site) { is_settled(confirmed, site) }
   } by {
@@ -302,6 +356,16 @@ pub fn make_plan(survey: Survey) -> ConfirmedPlan {
     } by {
       right_grades_settle(confirmed, site, satellite)
     }
+  }
+
+  prove every site in 0..survey.site_count() {
+    every other in 0..survey.site_count() {
+      if has_right_grades(confirmed.plan, site) and has_right_grades(confirmed.plan, other) {
+        not could_make_way(confirmed.plan, other, site)
+      }
+    }
+  } by {
+    right_grades_make_way(confirmed.plan, other, site)
   }
 
   confirmed

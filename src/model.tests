@@ -145,6 +145,51 @@ fn Planner.make_room_for(edit self, site: Size) -> Size? {
   none
 }
 
+fn Planner.hand_out_room(edit self, order: [Size]) {
+  loop {
+    var has_changed = false
+    for site in order {
+      @assign(site, @better_satellite(site) else continue)
+      has_changed = true
+    }
+
+    if not has_changed { return }
+  }
+}
+
+// Connects the first site that one move would make room for, and returns whether there was one.
+fn Planner.make_way(edit self, order: [Size]) -> Bool {
+  var exits = List.filled(@room.size, List<(Meters, Size, Size)>())
+  for other, given in @given {
+    own = given else continue
+    had = @diameter(other, own) else panic("the site can use its satellite")
+    for to, room in @room {
+      if to != own and room >= @bandwidth(other) and @diameter(other, to) is some(needed) {
+        exits[own].push((needed - had, other, to))
+      }
+    }
+  }
+
+  for site in order.filter(site => @given[site] is none) {
+    var ways = List<(Meters, Meters, Size, Size, Size)>()
+    for own, room in @room {
+      diameter = @diameter(site, own) else continue
+      for (growth, other, to) in exits[own] {
+        if room + @bandwidth(other) >= @bandwidth(site) {
+          ways.push((diameter, growth, other, to, own))
+        }
+      }
+    }
+
+    (_, _, mover, to, freed) = ways.min() else continue
+    @assign(mover, to)
+    @assign(site, freed)
+    return true
+  }
+
+  false
+}
+
 fn planned(scenario: Scenario) -> Planner {
   count = scenario.satellites.size
   var planner = Planner {
@@ -164,13 +209,8 @@ fn planned(scenario: Scenario) -> Planner {
   }
 
   loop {
-    var has_changed = false
-    for site in order {
-      planner.assign(site, planner.better_satellite(site) else continue)
-      has_changed = true
-    }
-
-    if not has_changed { return planner }
+    planner.hand_out_room(order)
+    if not planner.make_way(order) { return planner }
   }
 }
 

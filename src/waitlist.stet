@@ -1,0 +1,93 @@
+// A last look at the sites that are left out. The search in reshuffle.stet is quick because it only
+// tries the first site in line for each move, and this tries them all.
+import ./grades { Grade }
+import ./plan { Plan }
+import ./scenario { Meters }
+
+inline fn may_use(plan: Plan, site: Size, satellite: Size) -> Bool {
+  plan.grades.get(site, satellite) < grades.weak_grade(plan.survey)
+}
+
+inline fn may_move(plan: Plan, site: Size, own: Size, to: Size) -> Bool {
+  to != own and plan.room[to] >= plan.bandwidth_of(site) and may_use(plan, site, to)
+}
+
+spec fn has_way_out(plan: Plan, site: Size, own: Size) -> Bool {
+  any to in 0..plan.survey.satellite_count() { may_move(plan, site, own, to) }
+}
+
+// Whether the grades say that a site that's left out would fit if another moved.
+pub spec fn may_make_way(plan: Plan, other: Size, site: Size) -> Bool {
+  plan.satellite_of(site) is none
+    and plan.satellite_of(other) is some(own)
+    and may_use(plan, site, own)
+    and plan.room[own] + plan.bandwidth_of(other) >= plan.bandwidth_of(site)
+    and has_way_out(plan, other, own)
+}
+
+// Returns the most bandwidth that one move would free on each satellite.
+fn most_freed(plan: Plan) -> List<Int> {
+  claim result.size == plan.survey.satellite_count()
+  claim every site in 0..plan.seats.size {
+    if plan.satellite_of(site) is some(own) and has_way_out(plan, site, own) {
+      plan.bandwidth_of(site) <= result[own]
+    }
+  }
+
+  open = plan.with_room(plan.survey.network.sites.least_bandwidth else 0)
+  var most = List.filled(plan.survey.satellite_count(), 0)
+  for site in 0..plan.seats.size {
+    own = plan.satellite_of(site) else continue
+    bandwidth = plan.bandwidth_of(site)
+    if bandwidth > most[own] and open.any(to => may_move(plan, site, own, to)) {
+      most[own] = bandwidth
+    }
+  }
+
+  most
+}
+
+// Returns the first site in the order that's left out, and that one move would make room for.
+pub fn first_with_opening(plan: Plan, order: [u32]) -> u32? {
+  claim if result is none {
+    every site in order {
+      every other in 0..plan.seats.size { not may_make_way(plan, other, site) }
+    }
+  }
+
+  most = most_freed(plan)
+  for site in order {
+    if plan.satellite_of(site) is not none { continue }
+    for satellite, freed in most {
+      if plan.room[satellite] + freed >= plan.bandwidth_of(site)
+          and may_use(plan, site, satellite) {
+        return site
+      }
+    }
+  }
+
+  none
+}
+
+// Seats such a site where its dish is smallest, by the move that makes another's grow least.
+pub fn make_way_for(edit plan: Plan, site: Size) {
+  diameters = plan.survey.diameters
+  var best: (Grade, Meters, Size, Size, Size)? = none
+  for other in 0..plan.seats.size {
+    own = plan.satellite_of(other) else continue
+    if plan.room[own] + plan.bandwidth_of(other) < plan.bandwidth_of(site) { continue }
+    if not may_use(plan, site, own) { continue }
+
+    plan.each_with_room(plan.bandwidth_of(other), to => {
+      if may_move(plan, other, own, to) {
+        growth = diameters[plan.grades.get(other, to)] - diameters[plan.grades.get(other, own)]
+        way = (plan.grades.get(site, own), growth, other, to, own)
+        best = min(way, best else way)
+      }
+    })
+  }
+
+  (_, _, mover, to, freed) = best else panic("the site has an opening")
+  plan.assign(mover, to)
+  plan.assign(site, freed)
+}
