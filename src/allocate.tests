@@ -136,6 +136,33 @@ test "a site that there's no room for doesn't shut out those on another satellit
   expect given[seated.size] is none and given.count(satellite => satellite is none) == 1
 }
 
+test "room that turns up late goes to the site that's listed first" {
+  sites: List<Site> = [
+    seeing([0, 1, 3], 4),
+    seeing([2, 3], 3),
+    seeing([0, 1, 3], 5),
+    seeing([1, 3], 5),
+    seeing([1, 2], 5),
+    seeing([0, 1, 2], 5),
+    seeing([0, 1], 3),
+  ]
+
+  expect satellites_given([5, 8, 5, 7], sites) == [3, 3, 0, 1, 2, none, 1]
+}
+
+test "or to the one that needs less bandwidth" {
+  sites: List<Site> = [
+    seeing([0, 1], 7),
+    seeing([0, 1, 2], 7),
+    seeing([1, 3], 4),
+    seeing([1, 3], 5),
+    seeing([2, 3], 5),
+    seeing([1, 2], 6),
+  ]
+
+  expect satellites_given([13, 8, 3, 9], sites) == [0, none, 3, 3, none, 1]
+}
+
 type SmallCount = Int where 0 <= it <= 6
 type SmallBandwidth = Int where 1 <= it <= 4
 data Branch { sees: [Bool; 4], bandwidth: SmallBandwidth, margin: SmallCount }
