@@ -52,6 +52,12 @@ spec fn could_make_way(plan: Plan, other: Size, site: Size) -> Bool {
     }
 }
 
+// Whether the other should have gone without first: it needs more, or as much and is listed later.
+spec fn has_jumped_queue(plan: Plan, other: Size, site: Size) -> Bool {
+  (theirs, ours) = (plan.bandwidth_of(other), plan.bandwidth_of(site))
+  is_in_the_way(plan, other, site) and (theirs > ours or (theirs == ours and other > site))
+}
+
 // Whether the estimates found the right size of dish for a site on every satellite.
 spec fn has_right_grades(plan: Plan, site: Size) -> Bool {
   every satellite in 0..plan.survey.satellite_count() {
@@ -337,11 +343,12 @@ pub fn make_plan(survey: Survey) -> ConfirmedPlan {
     if has_right_grades(result.plan, site) { is_settled(result, site) }
   }
 
-  // Nor is one left out while another could make way for it.
+  // Nor is one left out while another could make way for it, or has taken its turn.
   claim every site in 0..survey.site_count() {
     every other in 0..survey.site_count() {
       if has_right_grades(result.plan, site) and has_right_grades(result.plan, other) {
         not could_make_way(result.plan, other, site)
+          and not has_jumped_queue(result.plan, other, site)
       }
     }
   }
