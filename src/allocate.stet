@@ -227,18 +227,26 @@ fn hand_out_room(edit plan: Plan, order: [u32]) {
 }
 
 spec fn is_final_by_grades(plan: Plan, site: Size) -> Bool {
-  is_settled_by_grades(plan, site)
-    and every other in 0..plan.seats.size { not waitlist.may_make_way(plan, other, site) }
+  is_settled_by_grades(plan, site) and every other in 0..plan.seats.size {
+    not waitlist.may_make_way(plan, other, site) and not waitlist.is_out_of_turn(plan, other, site)
+  }
 }
 
-// Each pass but the last connects another site, so this ends.
+// Each pass but the last connects another site, or one in place of a later one, so this ends.
 fn settle(edit plan: Plan, order: [u32]) {
   claim identical(plan.survey, old plan.survey) and identical(plan.grades, old plan.grades)
   claim every site in order { is_final_by_grades(plan, site) }
 
   loop {
     hand_out_room(edit plan, order)
-    waitlist.make_way_for(edit plan, waitlist.first_with_opening(plan, order) else return)
+    if waitlist.first_with_opening(plan, order) is some(site) {
+      waitlist.make_way_for(edit plan, site)
+    } else {
+      (site, later) = waitlist.first_passed_over(plan, order) else return
+      satellite = plan.satellite_of(later) else panic("it has a seat")
+      plan.unassign(later)
+      plan.assign(site, satellite)
+    }
   }
 }
 
@@ -319,11 +327,12 @@ proof fn right_grades_are_usable(plan: Plan, site: Size, satellite: Size) {
   )
 }
 
-proof fn right_grades_make_way(plan: Plan, other: Size, site: Size) {
+proof fn right_grades_are_fair(plan: Plan, other: Size, site: Size) {
   require site < plan.seats.size, other < plan.seats.size
   require has_right_grades(plan, site), has_right_grades(plan, other)
-  require is_final_by_grades(plan, site)
-  claim not could_make_way(plan, other, site)
+  require not waitlist.may_make_way(plan, other, site),
+    not waitlist.is_out_of_turn(plan, other, site)
+  claim not could_make_way(plan, other, site) and not has_jumped_queue(plan, other, site)
 
   if plan.satellite_of(other) is some(own) {
     right_grades_are_usable(plan, site, own)
@@ -355,6 +364,7 @@ pub fn make_plan(survey: Survey) -> ConfirmedPlan {
 
   order = serving_order(survey.network.sites)
   confirmed = finish(draft(survey, order), order)
+  prove every site in 0..survey.site_count() { is_final_by_grades(confirmed.plan, site) }
   prove every site in 0..survey.site_count() {
     if has_right_grades(confirmed.plan, site) { is_settled(confirmed, site) }
   } by {
@@ -369,10 +379,11 @@ pub fn make_plan(survey: Survey) -> ConfirmedPlan {
     every other in 0..survey.site_count() {
       if has_right_grades(confirmed.plan, site) and has_right_grades(confirmed.plan, other) {
         not could_make_way(confirmed.plan, other, site)
+          and not has_jumped_queue(confirmed.plan, other, site)
       }
     }
   } by {
-    right_grades_make_way(confirmed.plan, other, site)
+    right_grades_are_fair(confirmed.plan, other, site)
   }
 
   confirmed

@@ -190,6 +190,27 @@ fn Planner.make_way(edit self, order: [Size]) -> Bool {
   false
 }
 
+// Gives the first site that was passed over the last seat that it could use, and returns whether
+// there was one.
+fn Planner.restore_turn(edit self, order: [Size]) -> Bool {
+  last_turns = indexes(@room.size).map(each => order.find_last_where(site => @given[site] == each))
+  for turn, site in order {
+    if @given[site] is not none { continue }
+
+    usable = indexes(@room.size).filter(each => @diameter(site, each) is not none)
+    last = usable.filter_map(each => last_turns[each]).max() else continue
+    if last < turn { continue }
+
+    satellite = @given[order[last]] else panic("it has a seat")
+    @given[order[last]] = none
+    @room[satellite] += @bandwidth(order[last])
+    @assign(site, satellite)
+    return true
+  }
+
+  false
+}
+
 fn planned(scenario: Scenario) -> Planner {
   count = scenario.satellites.size
   var planner = Planner {
@@ -210,7 +231,7 @@ fn planned(scenario: Scenario) -> Planner {
 
   loop {
     planner.hand_out_room(order)
-    if not planner.make_way(order) { return planner }
+    if not planner.make_way(order) and not planner.restore_turn(order) { return planner }
   }
 }
 

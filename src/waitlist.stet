@@ -1,5 +1,6 @@
 // A last look at the sites that are left out. The search in reshuffle.stet is quick because it only
-// tries the first site in line for each move, and this tries them all.
+// tries the first site in line for each move, and never comes back to one that it has refused. This
+// tries every move, and gives any room that turned up later to the site whose turn it was.
 import ./grades { Grade }
 import ./plan { Plan }
 import ./scenario { Meters }
@@ -69,7 +70,8 @@ pub fn first_with_opening(plan: Plan, order: [u32]) -> u32? {
   none
 }
 
-// Seats such a site where its dish is smallest, by the move that makes another's grow least.
+// Seats such a site where its dish is smallest, by the move that makes another's grow least. Spare
+// capacity has to have been handed out first.
 pub fn make_way_for(edit plan: Plan, site: Size) {
   diameters = plan.survey.diameters
   var best: (Grade, Meters, Size, Size, Size)? = none
@@ -90,4 +92,72 @@ pub fn make_way_for(edit plan: Plan, site: Size) {
   (_, _, mover, to, freed) = best else panic("the site has an opening")
   plan.assign(mover, to)
   plan.assign(site, freed)
+}
+
+// Sites are served from the least bandwidth up, and then in the order of the list.
+inline fn comes_after(plan: Plan, other: Size, site: Size) -> Bool {
+  (plan.bandwidth_of(other), other) > (plan.bandwidth_of(site), site)
+}
+
+// Whether the grades say that a site that's left out could use the seat of one that comes after it.
+pub spec fn is_out_of_turn(plan: Plan, other: Size, site: Size) -> Bool {
+  plan.satellite_of(site) is none
+    and plan.satellite_of(other) is some(own)
+    and may_use(plan, site, own)
+    and comes_after(plan, other, site)
+}
+
+// Returns the site that comes last on each satellite.
+fn last_seated(plan: Plan) -> List<Size?> {
+  claim result.size == plan.survey.satellite_count()
+  claim every site in 0..plan.seats.size {
+    if plan.satellite_of(site) is some(own) {
+      result[own] is some(last) and last < plan.seats.size and not comes_after(plan, site, last)
+    }
+  }
+
+  var lasts: List<Size?> = List.filled(plan.survey.satellite_count(), none)
+  for site in 0..plan.seats.size {
+    own = plan.satellite_of(site) else continue
+    if lasts[own] is some(last) and comes_after(plan, last, site) { continue }
+    lasts[own] = site
+  }
+
+  lasts
+}
+
+// Returns whichever comes last, of a site and those of `lasts` whose satellites it could use.
+fn last_in_reach(plan: Plan, lasts: [Size?], site: Size) -> Size {
+  claim every satellite, found in lasts {
+    if found is some(last) and may_use(plan, site, satellite) {
+      not comes_after(plan, last, result)
+    }
+  }
+
+  var latest = site
+  for satellite, found in lasts {
+    last = found else continue
+    if may_use(plan, site, satellite) and comes_after(plan, last, latest) { latest = last }
+  }
+
+  latest
+}
+
+// Returns the first site in the order that's left out while one that comes after it has a seat that
+// it could use, and the last such one.
+pub fn first_passed_over(plan: Plan, order: [u32]) -> (Size, Size)? {
+  claim if result is none {
+    every site in order {
+      every other in 0..plan.seats.size { not is_out_of_turn(plan, other, site) }
+    }
+  }
+
+  lasts = last_seated(plan)
+  for site in order {
+    if plan.satellite_of(site) is not none { continue }
+    latest = last_in_reach(plan, lasts, site)
+    if latest != site { return (site, latest) }
+  }
+
+  none
 }
