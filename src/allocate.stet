@@ -319,12 +319,6 @@ proof fn right_grades_are_usable(plan: Plan, site: Size, satellite: Size) {
   claim if plan.survey.can_use(site, satellite) {
     plan.grades.get(site, satellite) < plan.survey.diameters.size
   }
-
-  prove grades.is_grade_of(
-    plan.survey,
-    plan.survey.route(site, satellite),
-    plan.grades.get(site, satellite),
-  )
 }
 
 proof fn right_grades_are_fair(plan: Plan, other: Size, site: Size) {
@@ -338,8 +332,6 @@ proof fn right_grades_are_fair(plan: Plan, other: Size, site: Size) {
     right_grades_are_usable(plan, site, own)
     prove every to in 0..plan.survey.satellite_count() {
       if plan.survey.can_use(other, to) { plan.grades.get(other, to) < plan.survey.diameters.size }
-    } by {
-      right_grades_are_usable(plan, other, to)
     }
   }
 }

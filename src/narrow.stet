@@ -109,7 +109,6 @@ pub fn NarrowList.extend(edit self, values: [Int], base: Int = 0) {
   @reserve(values.size, largest: base + (values.max() else return))
   (first, width) = (@size, @width)
   @bytes.grow_by(values.size * width, 0)
-  prove every at in 0..first { number_at(@bytes, at * width, width) == @items[at] }
 
   for i, value in values {
     invariant @bytes.size == (first + values.size) * width + padding

@@ -159,12 +159,10 @@ inline fn starts_among(owners: [u32], first: Size) -> List<Int> {
     starts[Int(owner) + 1 - first] = i + 1
   }
 
-  spec ends = starts
   var furthest = 0
   for n, edit start in starts {
     invariant come_before(owners, first + n - 1, furthest)
     invariant are_starts(starts[..n], furthest)
-    invariant every m in n..ends.size { starts[m] == ends[m] }
 
     furthest = max(furthest, start)
     start = furthest
