@@ -19,10 +19,10 @@ The report for the folder example/ begins like this, and all of it is in test/ex
       Rain loss  up to 5.48 dB for 99.9% of the year
       Spare      5.47 dB in that rain, and 2.00 dB is required
 
-It exits with 0 when it has printed a plan, even one that leaves branches out, with 1 for a mistake in a file, with 2 for a wrong command line or a file that can't be read, and with 3 if output was lost. On four cores, with 24 satellites and 8 dishes, 5,000 branches take about 0.01 s, and 500,000 take about 0.4 s and 75 MB. Each branch that's left out takes longer, so leaving out a third of them takes about 70% more time. `python3 bench/islands.py FOLDER` writes that larger network.
+It exits with 0 when it has printed a plan, even one that leaves branches out, with 1 for a mistake in a file, with 2 for a wrong command line or a file that can't be read, and with 3 if output was lost, or 141 if a pipe's reader went away. On four cores, with 24 satellites and 8 dishes, 5,000 branches take about 0.01 s, and 500,000 take about 0.4 s and 75 MB. Each branch that's left out takes longer, so leaving out a third of them takes about 70% more time. `python3 bench/islands.py FOLDER` writes that larger network.
 
 ## The input
-The folder has four CSV files in UTF-8, each with a header row. Every column below is required, in any order, and other columns are ignored. North and east are positive. Skyline angles, `margin_db` and `diameter_m` take at most two decimal places.
+The folder has four CSV files in UTF-8, each with a header row. Every column below is required, in any order, and other columns are ignored, though no two may have the same name. North and east are positive. Skyline angles, `margin_db` and `diameter_m` take at most two decimal places.
 
 | sites.csv | |
 |-|-|
@@ -56,7 +56,7 @@ The folder has four CSV files in UTF-8, each with a header row. Every column bel
 | `noise_k` | The noise temperature of the dish and its receiver, without the sky |
 
 ## How it plans
-Each site, starting with those that need the least bandwidth, takes the satellite with room that needs the smallest dish. If none has room, earlier sites are moved to their other satellites to make some.
+Each site, starting with those that need the least bandwidth, takes the satellite with room that needs the smallest dish. If none has room, earlier sites are moved to their other satellites to make some. Last, each site that's still left out gets another look, in case one more move would connect it, or a later site has a seat that it could use.
 
 A link's angles and distance are found on the WGS 84 ellipsoid, its rain loss by the method of ITU-R P.618, and its spare signal with each dish counts the noise that rain adds. SIMD loops first estimate every link in single precision, with an allowance for their error, and wherever that could change a choice, the link is worked out exactly. Before anything is printed, the exact formulas confirm each site's satellite and pick its dish, and a site that the estimates misjudged would be corrected and planned again. Every number on a card, and every reason for a second kind of link, comes from those formulas.
 
@@ -65,7 +65,7 @@ A link's angles and distance are found on the WGS 84 ellipsoid, its rain loss by
 | Reading | bulk, rows, cells, names, sites, skylines | Every core reads pieces of the two large files. If anything is wrong or in doubt, input.stet reads them again plainly |
 | Exact links | link, pointing, rain, signal, skyline, survey | Worked out when they're needed, and not kept |
 | Estimates | ground, estimate, rough, offers, grades | Only the size of dish that each link needs is kept, in four bits where that's enough |
-| Planning | allocate, plan, reshuffle, movers, tournament | One core seats the sites in order, while the others estimate ahead of it |
+| Planning | allocate, plan, reshuffle, movers, tournament, waitlist | One core seats the sites in order, while the others estimate ahead of it |
 | Confirming | cards, attempts, confirm | Every core works out the cards, and tries the satellites that have room for a site that's left out |
 | Printing | reasons, report, page | One core writes while the others fill pages |
 
@@ -79,8 +79,12 @@ These are proved of every plan that's printed, whatever the estimates say (src/p
 - No site is left out while a satellite that it could use has enough capacity left for it.
 - A card's angles, skyline, distance, rain loss and spare signal are those of that site's own link and dish. The vector loops give the same numbers as the formulas do for one link at a time. The rain loss is rounded up, the spare signal down, and the angles to the nearest hundredth.
 
+These are proved **if the estimates found the right size of dish for each link,** and that they do is only tested (src/allocate.stet):
+- No site has a larger dish than it would need on a satellite that has enough capacity left for it.
+- No site is left out if moving one other site to a satellite with room would make room for it.
+- No site is left out while a satellite that it could use carries one that needs more bandwidth, or needs the same and is listed later.
+
 These are proved too, as far as each says:
-- No site has a larger dish than it would need on a satellite that has enough capacity left for it, **if the estimates found the right size of dish for each of its links.** That they do is only tested.
 - The reason that's worked out for a second kind of link is true: no satellite is visible, or no dish is listed, or the named dish and satellite come nearest and fall short, or the named satellites are just those that the site could use and none has room. Its wording is only tested.
 - The pages that go to the output have each branch exactly once. The proof follows a record of the names that are put on each page, and of the pages that are written. The text of each card and line, and which heading it comes under, are only tested.
 - Packing keeps each site's name, place, margin, bandwidth and obstacles, in whatever order the skyline's rows come, and the plan is for the network that was packed. For the plain reader that's proved from the sites that it parsed. The quick reader, which most runs use, packs with the same proved functions, but that it gives them the right values is only tested.
@@ -91,6 +95,6 @@ These are only tested:
 - That planning finishes without a panic, even from estimates that are wrong on purpose.
 - Reading the files, where the quick reader is compared with the plain one.
 - The whole report, with its table of capacity and the way that ties are broken, against that of a plain planner (src/model.tests) on generated networks of up to 8,400 sites. One script checks the printed plan for 50,000 sites against the skylines, margins and capacities. Another checks that the report for 500,000 hasn't changed.
-- That when all sites need the same bandwidth, no other plan connects more of them. With mixed bandwidths, that no plan does better by as many sites as there are satellites.
+- That when all sites need the same bandwidth, no other plan connects more of them. With mixed bandwidths, that the best plan's lead is less than one site for each satellite, on generated networks of five satellites.
 
-With mixed bandwidths, another plan may connect a few more sites. Two sites might also get smaller dishes by trading satellites, which isn't tried.
+So the plan isn't always the best one. With mixed bandwidths, another may connect a few more sites by moving several at once. Two sites might also get smaller dishes by trading satellites, which isn't tried.
