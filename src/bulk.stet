@@ -114,7 +114,9 @@ fn read_small<T: csv.Csv + Owned + Copy>(
 
 fn read_all(folder: Path, piece_size: Size) -> Network {
   // A pipe couldn't be read a second time.
-  if not Sheet.all.all(sheet => io.stat(sheet.path_in(folder))?.kind == :file) { fail GaveUp {} }
+  for sheet in Sheet.all {
+    if sheet != :installed and io.stat(sheet.path_in(folder))?.kind != :file { fail GaveUp {} }
+  }
 
   site_table = Table.open(Sheet.sites.path_in(folder), csv.column_names<Site>())
   skyline_table = Table.open(Sheet.skyline.path_in(folder), csv.column_names<input.SkylineRow>())

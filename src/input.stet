@@ -1,18 +1,22 @@
-// Reads the planner's four CSV files into a Scenario.
+// Reads the planner's four CSV files into a Scenario, and then any installed.csv.
 import csv
 import unicode
-import ./scenario { Azimuth, Dish, Name, Obstacle, Satellite, Scenario, Site, SkylineHeight }
+import ./scenario {
+  Azimuth, Dish, Equipment, Installed, Name, Obstacle, Satellite, Scenario, Site, SkylineHeight,
+}
+import ./sites { Network }
 
 pub table Sheet | file_name: Str {
   sites         | "sites.csv"
   skyline       | "skyline.csv"
   satellites    | "satellites.csv"
   dishes        | "dishes.csv"
+  installed     | "installed.csv"
 }
 
 pub fn Sheet.path_in(self, folder: Path) -> Path { "{folder}/{@file_name}" }
 
-// The text of each file.
+// The text of each file that every folder has.
 pub data Sheets { sites: Text, skyline: Text, satellites: Text, dishes: Text }
 
 pub data Mistake { sheet: Sheet, message: Text }
@@ -25,6 +29,10 @@ pub data SkylineRow {
 }
 
 pub SkylineRow is csv.Csv
+
+pub data InstalledRow { site: Name, satellite: Name, dish: Name }
+
+pub InstalledRow is csv.Csv
 
 data Row<T> { line: Size, value: T }
 
@@ -65,19 +73,24 @@ fn read_rows<T: csv.Csv + Owned>(sheet: Sheet, text: Str) -> List<Row<T>> {
   }
 }
 
+fn repeated(sheet: Sheet, name: Str, first_line: Size, line: Size) -> Mistake {
+  Mistake { sheet, message: "\"{name}\" is on line {first_line}, and again on line {line}" }
+}
+
+// Returns the position of what a row refers to. Skipping a misspelled name would leave a site with
+// a hill or a dish that the plan doesn't know about.
+fn look_up(positions: Map<Text, Size>, noun: Str, name: Str, sheet: Sheet, line: Size) -> Size {
+  positions.get(unicode.name_key(name))
+    else fail Mistake { sheet, message: "no {noun} is named \"{name}\", on line {line}" }
+}
+
 // Returns each name's position among the rows. Names that differ only in case are the same name.
 fn index_names<T>(sheet: Sheet, rows: [Row<T>], name_of: fn(T) -> Text) -> Map<Text, Size> {
   var positions = Map<Text, Size>()
   for position, row in rows {
     name = name_of(row.value)
     key = unicode.name_key(name)
-    if positions.get(key) is some(first) {
-      fail Mistake {
-        sheet,
-        message: "\"{name}\" is on line {rows[first].line}, and again on line {row.line}",
-      }
-    }
-
+    if positions.get(key) is some(first) { fail repeated(sheet, name, rows[first].line, row.line) }
     positions[key] = position
   }
 
@@ -106,13 +119,7 @@ pub fn parse(sheets: Sheets) -> Scenario {
   var sites = site_rows.map(row => row.value)
   for row in read_rows<SkylineRow>(:skyline, sheets.skyline) {
     SkylineRow { site, from_azimuth, to_azimuth, elevation } = row.value
-
-    // Skipping a misspelled name would leave a site with a hill that the plan doesn't know about.
-    position = site_positions.get(unicode.name_key(site)) else fail Mistake {
-      sheet: :skyline,
-      message: "no site is named \"{site}\", on line {row.line}",
-    }
-
+    position = look_up(site_positions, "site", site, :skyline, row.line)
     sites[position].obstacles.push(Obstacle { from_azimuth, to_azimuth, elevation })
   }
 
@@ -121,4 +128,34 @@ pub fn parse(sheets: Sheets) -> Scenario {
     satellites: satellite_rows.map(row => row.value),
     dishes: dish_rows.map(row => row.value),
   }
+}
+
+// The names are already known to differ.
+fn positions_of(count: Size, name_at: fn(Size) -> Text) -> Map<Text, Size> {
+  var positions = Map<Text, Size>()
+  for position in 0..count { positions[unicode.name_key(name_at(position))] = position }
+  positions
+}
+
+pub fn parse_installed(text: Str, network: Network) -> Installed {
+  rows = read_rows<InstalledRow>(:installed, text)
+  sites = positions_of(network.sites.count(), at => network.sites.name(at).utf8_lossy())
+  satellites = positions_of(network.satellites.size, at => network.satellites[at].name)
+  dishes = positions_of(network.dishes.size, at => network.dishes[at].name)
+
+  var installed: Installed = List.filled(network.sites.count(), none)
+  var lines = List.filled(network.sites.count(), 0)
+  for row in rows {
+    InstalledRow { site, satellite, dish } = row.value
+    at = look_up(sites, "site", site, :installed, row.line)
+    if installed[at] is not none { fail repeated(:installed, site, lines[at], row.line) }
+
+    lines[at] = row.line
+    installed[at] = Equipment {
+      satellite: u32(look_up(satellites, "satellite", satellite, :installed, row.line)),
+      dish: u32(look_up(dishes, "dish", dish, :installed, row.line)),
+    }
+  }
+
+  installed
 }

@@ -76,3 +76,35 @@ test "an empty skyline file isn't taken for a clear sky" {
   expect mistake_in(Sheets { ..samples.sheets(), skyline: "" })
     == "skyline.csv: there's no column named site"
 }
+
+fn installed_in(text: Str) -> Installed {
+  sheets = with_sites("Apia,0,0,0,0,0,99,0,1\nNouméa,0,0,0,0,0,99,0,1\n")
+  network = Network(parse(Sheets { ..sheets, dishes: sheets.dishes + "Storm,2.4,0.6,90\n" }))
+  parse_installed(text, network)
+}
+
+fn mistake_in_installed(text: Str) -> Text {
+  _ = installed_in(text) catch e { return "{e.sheet.file_name}: {e.message}" }
+  "none"
+}
+
+test "installed.csv is read like the other files, and a site with no row is new" {
+  expect installed_in("\u{feff}Dish,since, SITE ,satellite\r\nstorm,2019,\"NOUMÉA\", tern \r\n")
+    == [none, Equipment { satellite: 0, dish: 1 }]
+  expect installed_in(samples.installed_header) == [none, none]
+}
+
+test "an unknown name, a site's second row and an empty installed.csv are refused" {
+  start = samples.installed_header + "Apia,Tern,Storm\n\n"
+  expect mistake_in_installed(start + "Noumea,Tern,Storm\n")
+    == `installed.csv: no site is named "Noumea", on line 4`
+  expect mistake_in_installed(start + "Nouméa,Storm,Storm\n")
+    == `installed.csv: no satellite is named "Storm", on line 4`
+  expect mistake_in_installed(start + "Nouméa,Tern,Tern\n")
+    == `installed.csv: no dish is named "Tern", on line 4`
+  expect mistake_in_installed(start + "apia,Tern,Storm\n")
+    == `installed.csv: "apia" is on line 2, and again on line 4`
+  expect mistake_in_installed(start + "Nouméa,Tern,\n")
+    == "installed.csv: dish: can't be blank, on line 4"
+  expect mistake_in_installed("") == "installed.csv: there's no column named site"
+}

@@ -13,7 +13,7 @@ import ./sites { Network }
 import ./survey { Survey }
 
 // Picks a satellite and the smallest dish for each branch, and prints pointing cards. FOLDER holds
-// sites.csv, skyline.csv, satellites.csv and dishes.csv.
+// sites.csv, skyline.csv, satellites.csv and dishes.csv, and may hold installed.csv.
 data Options { folder: cli.File }
 
 Options is cli.Cli { folder as "FOLDER" }
@@ -29,6 +29,17 @@ fn read_sheets(folder: Path) -> Sheets {
   }
 }
 
+fn read_network(folder: Path) -> Network {
+  var network = bulk.read(folder) else Network(input.parse(read_sheets(folder)))
+
+  // A link to nothing exists too, so it's reported and isn't taken for a bank with no dishes.
+  if io.exists(Sheet.installed.path_in(folder)) {
+    network.installed = input.parse_installed(read_sheet(folder, :installed), network)
+  }
+
+  network
+}
+
 // Prints the message on standard error, with any control characters escaped, and returns the code.
 fn report_error(exit_code: u8, message: Str) -> u8 {
   io.report(exit_code, "dishplan: {system.unquoted_line(message)}")
@@ -37,12 +48,11 @@ fn report_error(exit_code: u8, message: Str) -> u8 {
 fn main() -> u8 {
   options = cli.read<Options>("dishplan") catch e { return cli.report(e) }
   cores.use_huge_pages()
-  folder = options.folder.path()
-  network = bulk.read(folder) else {
-    sheets = read_sheets(folder) catch e { return report_error(2, "{e}") }
-    Network(input.parse(sheets) catch e {
-      return report_error(1, "{e.sheet.file_name}: {e.message}")
-    })
+  network = read_network(options.folder.path()) catch e {
+    return match e {
+      io.Error(error) => report_error(2, "{error}")
+      input.Mistake(mistake) => report_error(1, "{mistake.sheet.file_name}: {mistake.message}")
+    }
   }
 
   survey = Survey(network)

@@ -49,6 +49,19 @@ test "a missing file or folder name exits with 2" with scenarios {
   })
 }
 
+test "a mistake in installed.csv exits with 1, and one that can't be read with 2" with scenarios {
+  with_tool(() => {
+    write_file("in/installed.csv", samples.installed_header + "Suva,Gannet,Standard\n")
+    stderr = "dishplan: installed.csv: no satellite is named \"Gannet\", on line 2\n"
+    expect run_command("in") == CommandResult { exit_code: 1, stderr }
+
+    write_file("in/installed.csv", [0xff])
+    unreadable = run_command("in")
+    expect unreadable.exit_code == 2 and unreadable.stdout == ""
+    expect unreadable.stderr.contains("installed.csv")
+  })
+}
+
 test "a reader that goes away ends the tool with 141" with scenarios {
   with_tool(() => {
     process = start_command("in")
@@ -63,11 +76,13 @@ test "a damaged file is refused or planned, and never causes a panic" (
   sheet: Sheet,
 ) {
   var sheets = Sheets { ..samples.sheets(), skyline: samples.skyline_header + "Suva,300,10,12.5\n" }
+  var installed = samples.installed_header + "Suva,Tern,Standard\n"
   edit text = match sheet {
     :sites => sheets.sites
     :skyline => sheets.skyline
     :satellites => sheets.satellites
     :dishes => sheets.dishes
+    :installed => installed
   }
 
   var bytes = copy text.bytes
@@ -75,7 +90,11 @@ test "a damaged file is refused or planned, and never causes a panic" (
   if new_byte is some(byte) { bytes[index] = byte } else { bytes.truncate(index) }
   text = bytes.utf8_lossy()
 
-  scenario = input.parse(sheets) catch _ { return }
-  survey = Survey(Network(scenario))
+  var network = Network(input.parse(sheets) catch _ { return })
+  if sheet == :installed {
+    network.installed = input.parse_installed(installed, network) catch _ { return }
+  }
+
+  survey = Survey(network)
   with Stdout = FakeStdout() { report.write_plan(allocate.make_plan(survey)) }
 }

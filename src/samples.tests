@@ -45,6 +45,8 @@ pub const satellites_header = "name,longitude,capacity,frequency_ghz,eirp_dbw,ca
 
 pub const dishes_header = "name,diameter_m,efficiency,noise_k\n"
 
+pub const installed_header = "site,satellite,dish\n"
+
 // The same site, satellite and dish, as a planner would write them.
 pub fn sheets() -> Sheets {
   Sheets {

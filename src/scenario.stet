@@ -105,5 +105,11 @@ pub Site is csv.Csv { skip obstacles }
 pub Satellite is csv.Csv
 pub Dish is csv.Csv
 
+// What's on a site's roof now.
+pub data Equipment { satellite: u32, dish: u32 }
+
+// By site. A new branch has none.
+pub type Installed = List<Equipment?>
+
 // Elsewhere, a site, a satellite or a dish is known by its position in these lists.
 pub data Scenario { sites: List<Site>, satellites: List<Satellite>, dishes: List<Dish> }

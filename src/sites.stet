@@ -1,7 +1,9 @@
 // All the sites, packed into a few lists. One takes about 70 bytes here, with its name and skyline.
 import ./narrow { NarrowList }
 import ./skylines { PackedObstacle, SkylineBuilder, Skylines }
-import ./scenario { Decibels, Dish, Obstacle, Place, Satellite, Scenario, Site }
+import ./scenario {
+  Decibels, Dish, Equipment, Installed, Obstacle, Place, Satellite, Scenario, Site,
+}
 
 // A Place in fixed point, with as many decimal places as `place_digits` gives each field.
 pub type PackedPlace = [i32; 6]
@@ -271,8 +273,17 @@ pub inline fn Sites.get_obstacles(self, site: Size, edit obstacles: List<Obstacl
   for obstacle in @packed_obstacles(site) { obstacles.push(obstacle.unpacked()) }
 }
 
-// A Scenario with its sites packed.
-pub data Network { sites: Sites, satellites: List<Satellite>, dishes: List<Dish> }
+// A Scenario with its sites packed, and what installed.csv says if there is one.
+pub data Network {
+  sites: Sites,
+  satellites: List<Satellite>,
+  dishes: List<Dish>,
+  installed: Installed? = none,
+}
+
+pub inline fn Network.equipment_of(self, site: Size) -> Equipment? {
+  if @installed is some(installed) { installed[site] } else { none }
+}
 
 pub fn Network.new(scenario: Scenario) -> Network {
   claim identical(result.satellites, scenario.satellites)

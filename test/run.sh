@@ -11,3 +11,14 @@ code=0
 "$PROGRAM" missing 2> err || code=$?
 test "$code" = 2
 grep -q 'no such file or folder' err
+
+# An installed.csv that can't be read isn't taken as absent.
+cp -R "$here/../example" bank
+printf 'site,satellite,dish\n' > outside.csv
+for make in mkdir mkfifo 'ln -s nothing' 'ln -s ../outside.csv'; do
+  $make bank/installed.csv
+  code=0
+  "$PROGRAM" bank > out 2> err || code=$?
+  test "$code" = 2 && test ! -s out && grep -q installed.csv err || exit 1
+  rm -r bank/installed.csv
+done
