@@ -1,4 +1,5 @@
-// The plan as people read it: pointing cards, the branches that are left over, and the capacity.
+// The plan as people read it: pointing cards, the branches that are left over, the capacity, and
+// with an installed.csv, the visits and the dishes to order.
 import io
 import parallel
 import unicode
@@ -9,6 +10,7 @@ import ./plan { Plan }
 import ./reasons { Reason }
 import ./scenario { Longitude }
 import ./survey { Survey }
+import ./work { Work }
 
 fn orbital_slot(longitude: Longitude) -> Text {
   "{longitude.abs().without_exponent()}° {if longitude < 0.0 { "W" } else { "E" }}"
@@ -31,6 +33,15 @@ fn Labels.new(survey: Survey) -> Labels {
       "\n  Satellite  {printable(satellite.name)} at {orbital_slot(satellite.longitude)}"
     }),
     dish_lines: dishes.map(dish => "\n  Dish       {printable(dish.name)}, {dish.diameter_m} m"),
+  }
+}
+
+fn Labels.describe(self, work: Work) -> Text {
+  repoint = work.repoint_from.map(from => "repoint from {@satellite_names[from]}, ")
+  match work.job {
+    :install => "install"
+    :keep(spare) => "{repoint else "none, "}keep {@dish_names[work.dish]} ({spare} dB spare)"
+    :replace(dish) => "{repoint else ""}replace {@dish_names[dish]}"
   }
 }
 
@@ -63,7 +74,7 @@ inline fn put_card(edit page: Page, plan: Plan, labels: Labels, site: u32, card:
   page.put_hundredths(card.spare)
   page.put(" dB in that rain, and ")
   page.put_hundredths(sites.margin(site).units)
-  page.put(" dB is required\n\n")
+  page.put(" dB is required\n")
 }
 
 // Says what stands in the way of a site that has no satellite.
@@ -91,6 +102,10 @@ fn put_reason(edit page: Page, confirmed: ConfirmedPlan, labels: Labels, site: u
     }
   }
 
+  if confirmed.plan.survey.network.equipment_of(site) is some(had) {
+    page.add("; it loses its link on {labels.satellite_names[had.satellite]}")
+  }
+
   page.put("\n")
 }
 
@@ -102,6 +117,11 @@ simd fn page_of(take spent: Page, confirmed: ConfirmedPlan, labels: Labels, site
   for site in sites {
     if confirmed.cards[site] is some(card) {
       put_card(edit page, confirmed.plan, labels, site, card)
+      if confirmed.plan.survey.network.installed is not none {
+        page.add("  Work       {labels.describe(Work(confirmed, site))}\n")
+      }
+
+      page.put("\n")
     } else {
       put_reason(edit page, confirmed, labels, site)
     }
@@ -125,6 +145,28 @@ fn print(text: [u8]) {
   claim if succeeds { io.printed() == text }
 
   io.with_stdout(add => add(text))
+}
+
+// Prints the sections that follow the capacity table. `sites` are those that have cards.
+fn print_work(confirmed: ConfirmedPlan, labels: Labels, sites: [u32]) {
+  works = parallel.map(sites, site => Work(confirmed, site))
+  var visits = "", orders = List.filled(labels.dish_names.size, 0)
+  for i, work in works {
+    if work.needs_dish() { orders[work.dish] += 1 }
+    if work.needs_visit() {
+      name = confirmed.plan.survey.network.sites.name(sites[i]).utf8_lossy()
+      visits.add("{printable(name)}: {labels.describe(work)}\n")
+    }
+  }
+
+  print("\nVISITS: {works.count(work => work.needs_visit())}\n")
+  if not visits.is_empty() { print("\n{visits}") }
+
+  print("\nDISHES TO ORDER: {orders.sum()}\n")
+  if orders.sum() > 0 { print("\n") }
+  for dish, count in orders {
+    if count > 0 { print("{labels.dish_names[dish]}: {count}\n") }
+  }
 }
 
 // A proof can't follow what's printed beside a parallel loop, so this keeps a record for it.
@@ -215,6 +257,9 @@ fn write_report(edit printed: Printed, confirmed: ConfirmedPlan) {
   if not census.unconnected.is_empty() { print("\n") }
 
   print("CAPACITY\n\n{capacity_table(confirmed.plan, census.site_counts)}")
+  if confirmed.plan.survey.network.installed is not none {
+    print_work(confirmed, labels, census.connected)
+  }
 }
 
 pub fn write_plan(confirmed: ConfirmedPlan) {

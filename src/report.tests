@@ -3,11 +3,11 @@ import ./allocate
 import ./model
 import ./networks
 import ./samples
-import ./scenario { Dish, Obstacle, Satellite, Scenario, Site }
+import ./scenario { Dish, Equipment, Installed, Margin, Obstacle, Satellite, Scenario, Site }
 import ./sites { Network }
 
-fn report_of(take scenario: Scenario) -> Text {
-  survey = Survey(Network(scenario))
+fn report_of(take scenario: Scenario, installed: Installed? = none) -> Text {
+  survey = Survey(Network { ..Network(scenario), installed })
   with Stdout = FakeStdout() {
     write_plan(allocate.make_plan(survey))
     Stdout.out.utf8_lossy()
@@ -78,6 +78,44 @@ test "an empty list of dishes is given as the reason" {
 test "a name can't add a line to a card" {
   report = report_of(alone(Site { ..samples.site(), name: "Suva\n  Azimuth 1\u{1b}" }))
   expect report.contains("\nSuva\u{fffd}  Azimuth 1\u{fffd}\n")
+}
+
+fn work_with(margin_db: Margin, satellite: u32, dish: u32) -> Text {
+  scenario = Scenario {
+    sites: [Site { ..samples.site(), margin_db }],
+    satellites: [
+      samples.satellite(),
+      Satellite { ..samples.satellite(), name: "Full", capacity: 0 },
+    ],
+    dishes: [samples.dish(), Dish { ..samples.dish(), name: "Large", diameter_m: 2.4 }],
+  }
+
+  report = report_of(scenario, [Equipment { satellite, dish }])
+  report.lines().filter_map(line => line.strip_prefix("  Work       ")).join("\n")
+}
+
+test "a dish is kept just if it meets the margin, and the work names the old equipment" {
+  expect work_with(margin_db: 1, satellite: 0, dish: 1) == "none, keep Large (13.94 dB spare)"
+  expect work_with(7.92, 0, 0) == "none, keep Standard (7.92 dB spare)"
+  expect work_with(7.93, 0, 0) == "replace Standard"
+  expect work_with(7.92, 1, 0) == "repoint from Full, keep Standard (7.92 dB spare)"
+  expect work_with(7.93, 1, 0) == "repoint from Full, replace Standard"
+}
+
+test "with an installed.csv, the visits and the dishes to order follow the capacity" {
+  site = samples.site()
+  sites: List<Site> = [
+    site,
+    Site { ..site, name: "New\n" },
+    Site { ..site, name: "Busy", bandwidth: 101 },
+  ]
+  had = Equipment { satellite: 0, dish: 0 }
+  report = report_of(Scenario { ..alone(site), sites }, [had, none, had])
+  expect report.contains("\nBusy: no room for 101 units on Tern; it loses its link on Tern\n")
+  expect report.ends_with(
+    "100\n\nVISITS: 1\n\nNew\u{fffd}: install\n\nDISHES TO ORDER: 1\n\nStandard: 1\n"
+  )
+  expect report_of(alone(site), [had]).ends_with("100\n\nVISITS: 0\n\nDISHES TO ORDER: 0\n")
 }
 
 test "the most signal to spare, and the most rain that a link can survive, fit on a card" {

@@ -186,3 +186,26 @@ pub fn Survey.fit(self, route: Route) -> Fit {
     smallest_dish(@network.dishes, spares, @network.sites.margin(route.site)) else return :too_weak
   )
 }
+
+// Whether a site has a dish already, and that would keep it connected on a satellite.
+pub spec fn Survey.can_keep_dish(self, site: Size, satellite: Size) -> Bool {
+  @network.equipment_of(site) is some(had)
+    and @can_see(site, satellite)
+    and @meets_margin(@route(site, satellite), had.dish)
+}
+
+// Returns the signal that such a dish has to spare there.
+pub fn Survey.kept_spare(self, site: Size, satellite: Size) -> Decibels? {
+  claim (result is not none) == @can_keep_dish(site, satellite)
+  claim if result is some(spare) {
+    @network.equipment_of(site) is some(had) and spare == @spare(@route(site, satellite), had.dish)
+  }
+
+  had = try @network.equipment_of(site)
+  route = @route(site, satellite)
+  obstacles = @network.sites.obstacles_of(site)
+  if not skyline.is_clear(obstacles, route.link.azimuth, route.link.elevation) { return none }
+
+  spare = @spare(route, had.dish)
+  if spare >= @network.sites.margin(site) { spare } else { none }
+}
