@@ -1,4 +1,4 @@
-// dishplan FOLDER
+// dishplan FOLDER [--as-installed]
 //
 // Reads the planner's CSV files from a folder, and prints the plan.
 import cli
@@ -7,6 +7,7 @@ import io
 import system
 import ./allocate
 import ./bulk
+import ./confirm { ConfirmedPlan }
 import ./input { Sheet, Sheets }
 import ./report
 import ./sites { Network }
@@ -14,7 +15,10 @@ import ./survey { Survey }
 
 // Picks a satellite and the smallest dish for each branch, and prints pointing cards. FOLDER holds
 // sites.csv, skyline.csv, satellites.csv and dishes.csv, and may hold installed.csv.
-data Options { folder: cli.File }
+data Options {
+  folder: cli.File,
+  as_installed: Bool,  // print installed.csv as it will be after the work, in place of the report
+}
 
 Options is cli.Cli { folder as "FOLDER" }
 
@@ -40,6 +44,10 @@ fn read_network(folder: Path) -> Network {
   network
 }
 
+fn write_output(plan: ConfirmedPlan, as_installed: Bool) {
+  if as_installed { report.write_installed(plan) } else { report.write_plan(plan) }
+}
+
 // Prints the message on standard error, with any control characters escaped, and returns the code.
 fn report_error(exit_code: u8, message: Str) -> u8 {
   io.report(exit_code, "dishplan: {system.unquoted_line(message)}")
@@ -57,7 +65,7 @@ fn main() -> u8 {
 
   survey = Survey(network)
   plan = allocate.make_plan(survey)
-  report.write_plan(plan) catch e {
+  write_output(plan, options.as_installed) catch e {
     return report_error(3, "the output is incomplete: {e.text()}")
   }
 

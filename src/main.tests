@@ -62,6 +62,20 @@ test "a mistake in installed.csv exits with 1, and one that can't be read with 2
   })
 }
 
+test "--as-installed prints names as their files have them, and can be read back" with scenarios {
+  with_tool(() => {
+    names = ["=Suva\u{1b}", `"Levuka, ""Ovalau"""`, "\"Two\r\nlines\""]
+    rows = names.map(name => "{name},-18.14,178.44,10,100,5,99.5,1,1\n")
+    write_file("in/sites.csv", samples.sites_header + rows.join("") + "Far,0,0,0,0,0,99,0,1\n")
+    stdout = samples.installed_header + names.map(name => "{name},Tern,Standard\n").join("")
+    expect run_command("in --as-installed") == CommandResult { stdout }
+
+    write_file("in/installed.csv", stdout.lower_ascii())
+    expect run_command("in --as-installed") == CommandResult { stdout }
+    expect run_command("in").stdout.ends_with("\nVISITS: 0\n\nDISHES TO ORDER: 0\n")
+  })
+}
+
 test "a reader that goes away ends the tool with 141" with scenarios {
   with_tool(() => {
     process = start_command("in")

@@ -1,10 +1,12 @@
 // The plan as people read it: pointing cards, the branches that are left over, the capacity, and
 // with an installed.csv, the visits and the dishes to order.
+import csv
 import io
 import parallel
 import unicode
 import ./cards { Card }
 import ./confirm { ConfirmedPlan }
+import ./input { InstalledRow }
 import ./page { Page, fixed_room, printable }
 import ./plan { Plan }
 import ./reasons { Reason }
@@ -265,4 +267,19 @@ fn write_report(edit printed: Printed, confirmed: ConfirmedPlan) {
 pub fn write_plan(confirmed: ConfirmedPlan) {
   var printed = Printed {}
   write_report(edit printed, confirmed)
+}
+
+// Prints installed.csv as it will be after the work. It's read back, so no name is altered.
+pub fn write_installed(confirmed: ConfirmedPlan) {
+  (network, sites) = (confirmed.plan.survey.network, confirmed.plan.census().connected)
+  var writer = csv.Writer.for_programs(',', line_ending: :lf)
+  writer.write_header<InstalledRow>()
+  for i, work in parallel.map(sites, site => Work(confirmed, site)) {
+    writer.write_cell(network.sites.name(sites[i]).utf8_lossy())
+    writer.write_cell(network.satellites[work.satellite].name)
+    writer.write_cell(network.dishes[work.dish].name)
+    writer.end_row()
+  }
+
+  print(writer.take_text())
 }
