@@ -10,7 +10,6 @@ import ./ground { batch_size }
 import ./offers { Offers }
 import ./plan { Plan }
 import ./reshuffle { Reshuffler }
-import ./sites { Sites }
 import ./survey { Survey }
 import ./waitlist
 
@@ -144,13 +143,13 @@ fn connect_in_order<n>(survey: Survey, edit plan: Plan, order: [u32]) {
 }
 
 // Returns a plan that's made from the estimates.
-fn draft(survey: Survey, order: [u32]) -> Plan {
-  claim identical(result.survey, survey)
+fn draft(take plan: Plan, order: [u32]) -> Plan {
+  claim identical(result.survey, old plan.survey)
 
   // That they're always right is only tested, since the prover can't follow `exp`, `ln` or `sin`.
-  tested claim every site in 0..survey.site_count() { has_right_grades(result, site) }
+  tested claim every site in 0..result.seats.size { has_right_grades(result, site) }
 
-  var plan = Plan(survey)
+  survey = plan.survey
   match plan.grades.shape.groups {
     1 => connect_in_order<1>(survey, edit plan, order)
     2 => connect_in_order<2>(survey, edit plan, order)
@@ -278,15 +277,6 @@ fn finish(take plan: Plan, order: [u32]) -> ConfirmedPlan {
   }
 }
 
-// Serving the least bandwidth first connects the most sites. Ties go in the order of the list.
-fn serving_order(sites: Sites) -> List<u32> {
-  claim every site in 0..sites.count() { result.has(u32(site)) }
-
-  var order = List.filled_by(sites.count(), site => u32(site))
-  order.sort_by_int(site => sites.bandwidth(site))
-  order
-}
-
 proof fn right_grades_settle(confirmed: ConfirmedPlan, site: Size, satellite: Size) {
   require site < confirmed.cards.size, satellite < confirmed.plan.survey.satellite_count()
   require is_settled_by_grades(confirmed.plan, site), has_right_grades(confirmed.plan, site)
@@ -354,8 +344,9 @@ pub fn make_plan(survey: Survey) -> ConfirmedPlan {
     }
   }
 
-  order = serving_order(survey.network.sites)
-  confirmed = finish(draft(survey, order), order)
+  plan = Plan(survey)
+  order = plan.groups.serving_order(survey)
+  confirmed = finish(draft(plan, order), order)
   prove every site in 0..survey.site_count() { is_final_by_grades(confirmed.plan, site) }
   prove every site in 0..survey.site_count() {
     if has_right_grades(confirmed.plan, site) { is_settled(confirmed, site) }

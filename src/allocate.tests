@@ -247,7 +247,7 @@ test "whatever the estimates say, finishing ends, and leaves out no site that th
     }
   }
 
-  confirmed = finish(plan, serving_order(survey.network.sites))
+  confirmed = finish(plan, plan.groups.serving_order(survey))
   for site, given in given_by(confirmed) {
     branch = guesses[site].branch
     if given is some(link) {

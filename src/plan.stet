@@ -1,6 +1,7 @@
 // Which satellite each site has, and how much room that leaves.
 import masks
 import ./grades { Grades }
+import ./groups { Groups }
 import ./narrow { NarrowList }
 import ./sites { Entry }
 import ./survey { Survey }
@@ -10,6 +11,7 @@ const lane_count = 32
 
 pub type Plan {
   pub readonly survey: read Survey,
+  pub readonly groups: Groups,
   pub grades: Grades,
   pub readonly seats: NarrowList,  // By site: one more than its satellite, or 0 for none.
 
@@ -64,7 +66,7 @@ pub fn Plan.new(survey: Survey) -> Plan {
   var room: List<Int> = survey.network.satellites.map(satellite => satellite.capacity)
   seats = NarrowList(survey.site_count(), largest: room.size)
   room.grow_to(room.size.round_up(lane_count), 0)
-  Plan { survey, grades: Grades(survey), seats, room }
+  Plan { survey, groups: Groups(survey), grades: Grades(survey), seats, room }
 }
 
 pub inline fn Plan.bandwidth_of(self, site: Size) -> Int { @survey.network.sites.bandwidth(site) }

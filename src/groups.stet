@@ -1,0 +1,65 @@
+// Which branches are working, and the three groups that are served in turn.
+import parallel
+import ./survey { Survey }
+
+pub type Group =
+  | kept       // Working branches that their own satellites have capacity for.
+  | installed  // All other installed branches.
+  | new
+
+// Both lists are by site, and are empty if there's no installed.csv.
+pub type Groups { groups: List<Group> = [], homes: List<u32?> = [] }
+
+// Returns a site's installed satellite, if it's working there.
+fn home_in(survey: Survey, site: Size) -> u32? {
+  had = try survey.network.equipment_of(site)
+  if survey.kept_spare(site, had.satellite) is none { none } else { had.satellite }
+}
+
+// Serving the least bandwidth first connects the most sites. Ties go in the order of the list.
+fn by_bandwidth(survey: Survey) -> List<u32> {
+  claim every site in 0..survey.site_count() { result.has(u32(site)) }
+
+  var order = List.filled_by(survey.site_count(), site => u32(site))
+  order.sort_by_int(site => survey.network.sites.bandwidth(site))
+  order
+}
+
+pub fn Groups.new(survey: Survey) -> Groups {
+  installed = survey.network.installed else return Groups {}
+  homes = parallel.filled_by(survey.site_count(), site => home_in(survey, site))
+  var groups: List<Group> = installed.map(had => if had is none { :new } else { :installed })
+  var room: List<Int> = survey.network.satellites.map(satellite => satellite.capacity)
+  for site in by_bandwidth(survey) {
+    bandwidth = survey.network.sites.bandwidth(site)
+    if homes[site] is some(home) and bandwidth <= room[home] {
+      room[home] -= bandwidth
+      groups[site] = :kept
+    }
+  }
+
+  Groups { groups, homes }
+}
+
+pub inline fn Groups.of(self, site: Size) -> Group {
+  if @groups.is_empty() { :new } else { @groups[site] }
+}
+
+// Returns a working branch's own satellite.
+pub inline fn Groups.home_of(self, site: Size) -> u32? {
+  if @homes.is_empty() { none } else { @homes[site] }
+}
+
+// Returns the sites by group, then from the least bandwidth up, and then as they're listed.
+pub fn Groups.serving_order(self, survey: Survey) -> List<u32> {
+  claim every site in 0..survey.site_count() { result.has(u32(site)) }
+
+  var order = by_bandwidth(survey)
+  if not @groups.is_empty() { order.sort_by_int(site => Int(@of(site))) }
+  order
+}
+
+// Returns where a group starts in the serving order.
+pub fn Groups.start_of(self, group: Group, order: [u32]) -> Size {
+  order.partition_point(site => Int(@of(site)) < Int(group))
+}
