@@ -7,6 +7,7 @@ import ./confirm { ConfirmedPlan }
 import ./estimate { Estimator }
 import ./grades { Grade, band_groups }
 import ./ground { batch_size }
+import ./groups { Group }
 import ./offers { Offers }
 import ./plan { Plan }
 import ./reshuffle { Reshuffler }
@@ -95,10 +96,14 @@ inline fn best_offer(plan: Plan, batch: Offers, at: Size) -> Size? {
   best_satellite(plan, site, each => batch.get(at, each) <= offer + 2)
 }
 
+inline fn note_grades(edit plan: Plan, batch: Offers) {
+  for at, site in batch.sites { plan.grades.set_row(site, word => batch.row_word(at, word)) }
+}
+
 // Gives each site in turn its best satellite with room, or else moves earlier sites to make some.
 simd fn connect<n>(edit plan: Plan, edit reshuffler: Reshuffler<n>, batch: Offers) {
   simd512.enable()
-  for at, site in batch.sites { plan.grades.set_row(site, word => batch.row_word(at, word)) }
+  note_grades(edit plan, batch)
 
   // The favorites hold until sites are moved, which can leave room on other satellites.
   least = plan.bandwidth_of(batch.sites[0])
@@ -124,17 +129,18 @@ simd fn connect<n>(edit plan: Plan, edit reshuffler: Reshuffler<n>, batch: Offer
 
 const round_size = 64 * batch_size
 
+fn offers_for(survey: Survey, estimators: [Estimator], round: [u32]) -> List<Offers> {
+  parallel.map(round.chunks(batch_size).list(), sites => Offers(survey, estimators, sites))
+}
+
 // While one core connects a round's sites, the others work out the offers for the next.
-fn connect_in_order<n>(survey: Survey, edit plan: Plan, order: [u32]) {
-  estimators = List.filled_by(survey.beams.size, satellite => Estimator(survey, satellite))
-  var reshuffler = Reshuffler.new<n>(survey), ready = List<Offers>()
+fn connect_in_order<n>(edit plan: Plan, estimators: [Estimator], order: [u32]) {
+  survey = plan.survey
+  var reshuffler = Reshuffler.new<n>(plan), ready = List<Offers>()
   for round in order.chunks(round_size) {
     (_, next) = parallel.both_complete(
       () => for batch in ready { connect(edit plan, edit reshuffler, batch) },
-      () => parallel.map(
-        round.chunks(batch_size).list(),
-        sites => Offers(survey, estimators, sites),
-      ),
+      () => offers_for(survey, estimators, round),
     )
     ready = next
   }
@@ -142,7 +148,16 @@ fn connect_in_order<n>(survey: Survey, edit plan: Plan, order: [u32]) {
   for batch in ready { connect(edit plan, edit reshuffler, batch) }
 }
 
-// Returns a plan that's made from the estimates.
+fn connect_group(edit plan: Plan, estimators: [Estimator], order: [u32]) {
+  match plan.grades.shape.groups {
+    1 => connect_in_order<1>(edit plan, estimators, order)
+    2 => connect_in_order<2>(edit plan, estimators, order)
+    3 => connect_in_order<3>(edit plan, estimators, order)
+    else => connect_in_order<band_groups>(edit plan, estimators, order)
+  }
+}
+
+// Returns a plan that's made from the estimates, with each group in the capacity that's left.
 fn draft(take plan: Plan, order: [u32]) -> Plan {
   claim identical(result.survey, old plan.survey)
 
@@ -150,13 +165,19 @@ fn draft(take plan: Plan, order: [u32]) -> Plan {
   tested claim every site in 0..result.seats.size { has_right_grades(result, site) }
 
   survey = plan.survey
-  match plan.grades.shape.groups {
-    1 => connect_in_order<1>(survey, edit plan, order)
-    2 => connect_in_order<2>(survey, edit plan, order)
-    3 => connect_in_order<3>(survey, edit plan, order)
-    else => connect_in_order<band_groups>(survey, edit plan, order)
+  estimators = List.filled_by(survey.beams.size, satellite => Estimator(survey, satellite))
+  (second, third) = (plan.groups.start_of(:installed, order), plan.groups.start_of(:new, order))
+  if third > 0 {
+    plan.start_over()
+    for round in order[..second].chunks(round_size) {
+      for batch in offers_for(survey, estimators, round) { note_grades(edit plan, batch) }
+    }
+
+    connect_group(edit plan, estimators, order[second..third])
+    settle(edit plan, order[second..third], :installed)
   }
 
+  connect_group(edit plan, estimators, order[third..])
   plan
 }
 
@@ -165,8 +186,8 @@ inline fn present_grade(plan: Plan, site: Size) -> Grade {
 }
 
 spec fn is_settled_by_grades(plan: Plan, site: Size) -> Bool {
-  every satellite in 0..plan.survey.satellite_count() {
-    if plan.room[satellite] >= plan.bandwidth_of(site) {
+  plan.open_home(site) is none and every satellite in 0..plan.survey.satellite_count() {
+    if plan.room[satellite] >= plan.bandwidth_of(site) and not plan.is_at_home(site) {
       plan.grades.get(site, satellite) >= present_grade(plan, site)
     }
   }
@@ -185,6 +206,9 @@ spec fn covers(plan: Plan, open: [Size]) -> Bool {
 // parallel search have returned.
 inline fn can_gain(plan: Plan, open: [Size], site: Size) -> Bool? {
   claim if result == false and covers(plan, open) { is_settled_by_grades(plan, site) }
+
+  if plan.is_at_home(site) { return false }
+  if plan.open_home(site) is not none { return true }
 
   (bandwidth, grade) = (plan.bandwidth_of(site), present_grade(plan, site))
   for satellite in open {
@@ -205,8 +229,14 @@ fn first_to_gain(plan: Plan, sites: [u32]) -> Size? {
   parallel.find_where(sites, site => can_gain(plan, open, site) != false)
 }
 
-// Hands out spare capacity until no site gains by it. Each change connects a site or shrinks its
-// dish, so this ends.
+// Returns where a site that would gain by spare capacity should go.
+fn better_satellite(plan: Plan, site: Size) -> Size {
+  grade = present_grade(plan, site)
+  plan.open_home(site) else best_satellite(plan, site, each => plan.grades.get(site, each) < grade)
+}
+
+// Hands out spare capacity until no site gains by it. Each change connects a site, shrinks its dish
+// or puts it on its own satellite for good, so this ends.
 fn hand_out_room(edit plan: Plan, order: [u32]) {
   claim every site in order { is_settled_by_grades(plan, site) }
 
@@ -217,10 +247,7 @@ fn hand_out_room(edit plan: Plan, order: [u32]) {
       else first_to_gain(plan, order[..start])
       else return
     site = order[at]
-    grade = present_grade(plan, site)
-    satellite = best_satellite(plan, site, each => plan.grades.get(site, each) < grade)
-
-    plan.assign(site, satellite)
+    plan.assign(site, better_satellite(plan, site))
     start = at + 1
   }
 }
@@ -231,17 +258,20 @@ spec fn is_final_by_grades(plan: Plan, site: Size) -> Bool {
   }
 }
 
-// Each pass but the last connects another site, or one in place of a later one, so this ends.
-fn settle(edit plan: Plan, order: [u32]) {
+// Settles one group, whose sites are in `order`, and disturbs no other. Each pass but the last
+// connects another site, or one in place of a later one, so this ends.
+fn settle(edit plan: Plan, order: [u32], group: Group) {
   claim identical(plan.survey, old plan.survey) and identical(plan.grades, old plan.grades)
-  claim every site in order { is_final_by_grades(plan, site) }
+  claim if every site in 0..plan.seats.size { plan.groups.of(site) == group } {
+    every site in order { is_final_by_grades(plan, site) }
+  }
 
   loop {
     hand_out_room(edit plan, order)
-    if waitlist.first_with_opening(plan, order) is some(site) {
+    if waitlist.first_with_opening(plan, order, group) is some(site) {
       waitlist.make_way_for(edit plan, site)
     } else {
-      (site, later) = waitlist.first_passed_over(plan, order) else return
+      (site, later) = waitlist.first_passed_over(plan, order, group) else return
       satellite = plan.satellite_of(later) else panic("it has a seat")
       plan.unassign(later)
       plan.assign(site, satellite)
@@ -265,7 +295,7 @@ fn finish(take plan: Plan, order: [u32]) -> ConfirmedPlan {
   claim every site in order { is_final_by_grades(result.plan, site) }
 
   loop {
-    settle(edit plan, order)
+    settle(edit plan, order[plan.groups.start_of(:new, order)..], :new)
     found = cards.cards_for(plan)
     misjudged =
       parallel.filled_by(found.size, site => confirm.is_misjudged(plan, site, found[site]))

@@ -4,7 +4,7 @@
 import printf
 import unicode
 import ./link { Beam, Link }
-import ./scenario { Decibels, Meters, Scenario }
+import ./scenario { Decibels, Equipment, Installed, Meters, Scenario }
 import ./signal { Receiver }
 import ./skyline
 
@@ -42,9 +42,13 @@ data Move { site: Size, satellite: Size }
 
 type Planner {
   scenario: Scenario,
+  installed: Installed?,
   prospects: List<List<Prospect>>,
   given: List<Size?>,
   room: List<Int>,
+
+  // The rest are for the group that's being connected.
+  capacities: List<Int> = [],
   movers: List<Map<Size, Heap<Mover>>>,  // By their satellite, and then the one they could move to.
   is_packed: List<Bool>,
   is_closed: List<Bool>,
@@ -55,6 +59,19 @@ fn Planner.bandwidth(self, site: Size) -> Int { @scenario.sites[site].bandwidth 
 
 fn Planner.diameter(self, site: Size, satellite: Size) -> Meters? {
   @scenario.dishes[try @prospects[site][satellite].dish].diameter_m
+}
+
+fn Planner.equipment(self, site: Size) -> Equipment? { (try @installed)[site] }
+
+fn Planner.dish_will_do(self, site: Size, satellite: Size) -> Bool {
+  (had, prospect) = (@equipment(site) else return false, @prospects[site][satellite])
+  prospect.is_visible and prospect.spares[had.dish] >= @scenario.sites[site].margin_db
+}
+
+// Returns a working site's own satellite.
+fn Planner.home(self, site: Size) -> Size? {
+  own = (try @equipment(site)).satellite
+  if @dish_will_do(site, own) { own } else { none }
 }
 
 fn Planner.assign(edit self, site: Size, satellite: Size) {
@@ -72,6 +89,11 @@ fn Planner.assign(edit self, site: Size, satellite: Size) {
 }
 
 fn Planner.better_satellite(self, site: Size) -> Size? {
+  if @home(site) is some(home) {
+    if @given[site] == home { return none }
+    if @bandwidth(site) <= @room[home] { return home }
+  }
+
   var offers = List<(Meters, Decibels, Size)>()
   for satellite, prospect in @prospects[site] {
     dish = prospect.dish else continue
@@ -113,7 +135,7 @@ fn Planner.find_move(edit self, satellite: Size) -> Move? {
 }
 
 fn Planner.make_room(edit self, satellite: Size, bandwidth: Int) -> Bool {
-  if bandwidth > @scenario.satellites[satellite].capacity { return false }
+  if bandwidth > @capacities[satellite] { return false }
 
   was_closed = @is_closed
   @is_closed[satellite] = true
@@ -160,8 +182,8 @@ fn Planner.hand_out_room(edit self, order: [Size]) {
 // Connects the first site that one move would make room for, and returns whether there was one.
 fn Planner.make_way(edit self, order: [Size]) -> Bool {
   var exits = List.filled(@room.size, List<(Meters, Size, Size)>())
-  for other, given in @given {
-    own = given else continue
+  for other in order {
+    own = @given[other] else continue
     had = @diameter(other, own) else panic("the site can use its satellite")
     for to, room in @room {
       if to != own and room >= @bandwidth(other) and @diameter(other, to) is some(needed) {
@@ -211,10 +233,26 @@ fn Planner.restore_turn(edit self, order: [Size]) -> Bool {
   false
 }
 
-fn planned(scenario: Scenario) -> Planner {
+// Plans a group in the capacity that's left, and moves no other.
+fn Planner.serve(edit self, order: [Size]) {
+  @capacities = @room
+  @movers = List.filled_by(@room.size, _ => Map())
+  @is_packed.fill(false)
+  for site in order {
+    @assign(site, @better_satellite(site) else @make_room_for(site) else continue)
+  }
+
+  loop {
+    @hand_out_room(order)
+    if not @make_way(order) and not @restore_turn(order) { return }
+  }
+}
+
+fn planned(scenario: Scenario, installed: Installed?) -> Planner {
   count = scenario.satellites.size
   var planner = Planner {
     scenario,
+    installed,
     prospects: prospects_of(scenario),
     given: List.filled(scenario.sites.size, none),
     room: scenario.satellites.map(satellite => satellite.capacity),
@@ -225,14 +263,16 @@ fn planned(scenario: Scenario) -> Planner {
 
   order = indexes(scenario.sites.size).sorted_by(site => scenario.sites[site].bandwidth)
   for site in order {
-    satellite = planner.better_satellite(site) else planner.make_room_for(site) else continue
-    planner.assign(site, satellite)
+    if planner.home(site) is some(home) and planner.bandwidth(site) <= planner.room[home] {
+      planner.assign(site, home)
+    }
   }
 
-  loop {
-    planner.hand_out_room(order)
-    if not planner.make_way(order) and not planner.restore_turn(order) { return planner }
-  }
+  second = order.filter(site => planner.equipment(site) is not none and planner.given[site] is none)
+  third = order.filter(site => planner.equipment(site) is none)
+  planner.serve(second)
+  planner.serve(third)
+  planner
 }
 
 fn printable(name: Str) -> Text { printf.replace_control_chars(name) }
@@ -277,14 +317,47 @@ fn Planner.why_unconnected(self, at: Size) -> Text {
   "no dish meets its rain margin ({printable(pair)} is {shortfall} dB short)"
 }
 
-pub fn report_of(scenario: Scenario) -> Text {
-  planner = planned(scenario)
+fn Planner.work(self, at: Size, given: Size) -> Text {
+  had = @equipment(at) else return "install"
+  (from, dish) = (@scenario.satellites[had.satellite].name, @scenario.dishes[had.dish].name)
+  spare = @prospects[at][given].spares[had.dish]
+  printable(match (given == had.satellite, @dish_will_do(at, given)) {
+    (true, true) => "none, keep {dish} ({spare} dB spare)"
+    (false, true) => "repoint from {from}, keep {dish} ({spare} dB spare)"
+    (true, false) => "replace {dish}"
+    (false, false) => "repoint from {from}, replace {dish}"
+  })
+}
+
+fn Planner.work_sections(self) -> Text {
+  var visits = List<Text>(), orders = List<Size?>()
+  for at, site in @scenario.sites {
+    given = @given[at] else continue
+    if @home(at) != given { visits.push("{printable(site.name)}: {@work(at, given)}\n") }
+    if not @dish_will_do(at, given) { orders.push(@prospects[at][given].dish) }
+  }
+
+  counts = indexes(@scenario.dishes.size).filter(dish => orders.has(dish)).map(dish => {
+    "{printable(@scenario.dishes[dish].name)}: {orders.count(each => each == dish)}\n"
+  })
+
+  "\nVISITS: {visits.size}\n{if visits.is_empty() { "" } else { "\n" }}{visits.join("")}"
+    + "\nDISHES TO ORDER: {orders.size}\n{if orders.is_empty() { "" } else { "\n" }}{counts.join("")}"
+}
+
+pub fn report_of(scenario: Scenario, installed: Installed? = none) -> Text {
+  planner = planned(scenario, installed)
   var cards = List<Text>(), left_out = List<Text>()
   for at, site in scenario.sites {
     if planner.given[at] is some(satellite) {
-      cards.push("{planner.card(at, satellite)}\n\n")
+      work = if installed is none { "" } else { "  Work       {planner.work(at, satellite)}\n" }
+      cards.push("{planner.card(at, satellite)}\n{work}\n")
     } else {
-      left_out.push("{printable(site.name)}: {planner.why_unconnected(at)}\n")
+      lost = planner.equipment(at).map(had => {
+        "; it loses its link on {printable(scenario.satellites[had.satellite].name)}"
+      })
+
+      left_out.push("{printable(site.name)}: {planner.why_unconnected(at)}{lost else ""}\n")
     }
   }
 
@@ -299,4 +372,5 @@ pub fn report_of(scenario: Scenario) -> Text {
     + "BRANCHES THAT NEED A SECOND KIND OF LINK: {left_out.size}\n\n{left_out.join("")}"
     + (if left_out.is_empty() { "" } else { "\n" })
     + "CAPACITY\n\n{unicode.format_table(rows, [:left, :right, :right, :right])}"
+    + (if installed is none { "" } else { planner.work_sections() })
 }

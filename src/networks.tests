@@ -1,7 +1,10 @@
 // Made-up networks that are like real ones, which a test's generated values seldom are.
 import random { Rng }
+import ./model
 import ./samples
-import ./scenario { Decibels, Degrees, Dish, Meters, Obstacle, Satellite, Scenario, Site }
+import ./scenario {
+  Decibels, Degrees, Dish, Equipment, Installed, Meters, Obstacle, Satellite, Scenario, Site,
+}
 
 fn number_in(edit rng: Rng, low: F64, high: F64, places: Int) -> F64 {
   (low + (high - low) * rng.float()).round_to(places)
@@ -89,4 +92,19 @@ pub fn network(seed: Int, site_count: Size, satellite_count: Size, dish_count: S
     }),
     dishes: List.filled_by(dish_count, number => any_dish(edit rng, number)),
   }
+}
+
+// Most of these dishes are working, and some are larger than they need be. They crowd onto the
+// satellites that are listed first, so that others have room to move to.
+pub fn installed(seed: Int, scenario: Scenario) -> Installed {
+  var rng = random.new(seed)
+  (share, broken) = (one_of(edit rng, [0.3, 0.7, 0.9, 1.0]), one_of(edit rng, [0.0, 0.1, 0.5]))
+  model.prospects_of(scenario).map(prospects => {
+    if prospects.is_empty() or scenario.dishes.is_empty() or not rng.chance(share) { return none }
+
+    (start, any_dish) = (rng.below(rng.below(prospects.size) + 1), rng.below(scenario.dishes.size))
+    satellite = start + (prospects[start..].find_where(each => each.dish is not none) else 0)
+    dish = if rng.chance(broken) { any_dish } else { prospects[satellite].dish else any_dish }
+    Equipment { satellite: u32(satellite), dish: u32(dish) }
+  })
 }

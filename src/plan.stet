@@ -71,6 +71,17 @@ pub fn Plan.new(survey: Survey) -> Plan {
 
 pub inline fn Plan.bandwidth_of(self, site: Size) -> Int { @survey.network.sites.bandwidth(site) }
 
+// Whether a site is working, and is on its own satellite. Any other that has a seat needs a visit.
+pub inline fn Plan.is_at_home(self, site: Size) -> Bool {
+  @groups.home_of(site) is some(home) and @satellite_of(site) == Int(home)
+}
+
+// Returns a working site's own satellite, if it isn't on that and there's room for it.
+pub inline fn Plan.open_home(self, site: Size) -> Size? {
+  home = try @groups.home_of(site)
+  if @satellite_of(site) != Int(home) and @room[home] >= @bandwidth_of(site) { home } else { none }
+}
+
 pub inline fn Plan.satellite_of(self, site: Size) -> Size? {
   claim @seats.items[site] == if result is some(satellite) { satellite + 1 } else { 0 }
 
@@ -140,6 +151,16 @@ pub fn Plan.unassign(edit self, site: Size) {
     @room[at] == listed.capacity - load_on(at, @seats.items, sites)
   } by {
     reseating(site, 0, at, seats, sites)
+  }
+}
+
+// Puts group 1 on its own satellites, and leaves every other site out.
+pub fn Plan.start_over(edit self) {
+  for site in 0..@seats.size { @unassign(site) }
+  for site in 0..@seats.size {
+    if @groups.of(site) == :kept {
+      @assign(site, @groups.home_of(site) else panic("group 1 is working"))
+    }
   }
 }
 

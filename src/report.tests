@@ -191,3 +191,25 @@ test "so does one with many dishes" {
 test "so do numbers from anywhere in their ranges" (scenario: Scenario) {
   expect report_of(scenario) == model.report_of(scenario)
 }
+
+fn expect_plain_report_around_dishes(seed: Int, sites: Size, satellites: Size, dishes: Size) {
+  scenario = networks.network(seed, sites, satellites, dishes)
+  installed = networks.installed(seed, scenario)
+  expect report_of(scenario, installed) == model.report_of(scenario, installed)
+}
+
+test "a small network with installed dishes gets the plain planner's report" (
+  seed: Int,
+  site_count: u8,
+  satellite_count: Few,
+  dish_count: Few,
+) {
+  expect_plain_report_around_dishes(seed, site_count, satellite_count, dish_count)
+}
+
+test "so does a larger one with installed dishes" {
+  set_max_claim_steps(100_000_000)
+  set_time_limit(120s)
+  (sites, satellites, dishes) = each((1500, 6, 5), (600, 24, 8), (300, 70, 3), (300, 5, 40))
+  expect_plain_report_around_dishes(each(1..=6), sites, satellites, dishes)
+}

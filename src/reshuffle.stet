@@ -5,14 +5,15 @@ import cpu/simd512
 import ./grades { RowShape, group_size }
 import ./movers { Move, Movers }
 import ./plan { Plan }
-import ./survey { Survey }
 
 const open = i32.min_value()
 const closed = i32.max_value()
 
-// `n` is the number of groups in a band of satellites.
+// It only moves the sites that it connected, which are of one group. `n` is the number of groups in
+// a band of satellites.
 pub type Reshuffler<n> {
   movers: Movers<n>,
+  capacities: List<Int>,  // What the earlier groups left.
 
   // Sites come in order of bandwidth, so where room couldn't be made for one, it isn't tried again.
   is_packed: List<Bool>,
@@ -26,11 +27,13 @@ pub type Reshuffler<n> {
   moves: List<Move> = [],
 }
 
-pub fn Reshuffler.new<n>(survey: Survey) -> Reshuffler<n> {
+pub fn Reshuffler.new<n>(plan: Plan) -> Reshuffler<n> {
+  survey = plan.survey
   var states = List.filled(survey.beams.size, open)
   states.grow_to(RowShape(survey).groups * group_size, closed)
   Reshuffler {
     movers: Movers.new<n>(survey),
+    capacities: plan.room,
     is_packed: List.filled(survey.beams.size, false),
     states,
   }
@@ -74,7 +77,7 @@ inline fn Reshuffler.reopen(edit self, count: Size) {
 // satellite is closed meanwhile, so the recursion is no deeper than the number of satellites.
 simd fn Reshuffler.make_room(edit self, edit plan: Plan, satellite: Size, bandwidth: Int) -> Bool {
   simd512.enable()
-  if bandwidth > plan.survey.network.satellites[satellite].capacity { return false }
+  if bandwidth > @capacities[satellite] { return false }
 
   closed_before = @closings.size
   @closings.push(satellite)

@@ -124,17 +124,16 @@ pub simd fn Tournament.add(edit self, layout: KeyLayout, table: Grades, site: u3
   }
 }
 
-// Visits the satellite's sites in the same leaf as a site.
+// Visits the satellite's sites in the same leaf as a site, apart from those of earlier groups.
 inline fn Tournament.each_rival(self, plan: Plan, site: u32, visit: fn(u32)) {
   first = site >> leaf_bits << leaf_bits
   var (low, high) = plan.sites_on(@satellite, first)
   for _ in 0..low.count_ones() + high.count_ones() {
     in_high = 0 -% u64(low == 0)
-    visit(
-      first
-        +% u32.wrap(masks.first_set_bit(low))
-        +% u32.wrap(u64(masks.first_set_bit(high)) & in_high)
-    )
+    rival = first
+      +% u32.wrap(masks.first_set_bit(low))
+      +% u32.wrap(u64(masks.first_set_bit(high)) & in_high)
+    if plan.groups.of(rival) == plan.groups.of(site) { visit(rival) }
     high &= high +% in_high
     low = masks.clear_first_set_bit(low)
   }

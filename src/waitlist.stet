@@ -2,6 +2,7 @@
 // tries the first site in line for each move, and never comes back to one that it has refused. This
 // tries every move, and gives any room that turned up later to the site whose turn it was.
 import ./grades { Grade }
+import ./groups { Group }
 import ./plan { Plan }
 import ./scenario { Meters }
 
@@ -26,11 +27,13 @@ pub spec fn may_make_way(plan: Plan, other: Size, site: Size) -> Bool {
     and has_way_out(plan, other, own)
 }
 
-// Returns the most bandwidth that one move would free on each satellite.
-fn most_freed(plan: Plan) -> List<Int> {
+// Returns the most bandwidth that one move by a site of a group would free on each satellite.
+fn most_freed(plan: Plan, group: Group) -> List<Int> {
   claim result.size == plan.survey.satellite_count()
   claim every site in 0..plan.seats.size {
-    if plan.satellite_of(site) is some(own) and has_way_out(plan, site, own) {
+    if plan.satellite_of(site) is some(own)
+        and plan.groups.of(site) == group
+        and has_way_out(plan, site, own) {
       plan.bandwidth_of(site) <= result[own]
     }
   }
@@ -40,7 +43,9 @@ fn most_freed(plan: Plan) -> List<Int> {
   for site in 0..plan.seats.size {
     own = plan.satellite_of(site) else continue
     bandwidth = plan.bandwidth_of(site)
-    if bandwidth > most[own] and open.any(to => may_move(plan, site, own, to)) {
+    if bandwidth > most[own]
+        and plan.groups.of(site) == group
+        and open.any(to => may_move(plan, site, own, to)) {
       most[own] = bandwidth
     }
   }
@@ -48,15 +53,18 @@ fn most_freed(plan: Plan) -> List<Int> {
   most
 }
 
-// Returns the first site in the order that's left out, and that one move would make room for.
-pub fn first_with_opening(plan: Plan, order: [u32]) -> u32? {
+// Returns the first site in the order that's left out, and that one move by a site of a group would
+// make room for.
+pub fn first_with_opening(plan: Plan, order: [u32], group: Group) -> u32? {
   claim if result is none {
     every site in order {
-      every other in 0..plan.seats.size { not may_make_way(plan, other, site) }
+      every other in 0..plan.seats.size {
+        if plan.groups.of(other) == group { not may_make_way(plan, other, site) }
+      }
     }
   }
 
-  most = most_freed(plan)
+  most = most_freed(plan, group)
   for site in order {
     if plan.satellite_of(site) is not none { continue }
     for satellite, freed in most {
@@ -70,15 +78,15 @@ pub fn first_with_opening(plan: Plan, order: [u32]) -> u32? {
   none
 }
 
-// Seats such a site where its dish is smallest, by the move that makes another's grow least. Spare
-// capacity has to have been handed out first.
+// Seats such a site where its dish is smallest, by the move that makes another's of its group grow
+// least. Spare capacity has to have been handed out first.
 pub fn make_way_for(edit plan: Plan, site: Size) {
   diameters = plan.survey.diameters
   var best: (Grade, Meters, Size, Size, Size)? = none
   for other in 0..plan.seats.size {
     own = plan.satellite_of(other) else continue
     if plan.room[own] + plan.bandwidth_of(other) < plan.bandwidth_of(site) { continue }
-    if not may_use(plan, site, own) { continue }
+    if plan.groups.of(other) != plan.groups.of(site) or not may_use(plan, site, own) { continue }
 
     plan.each_with_room(plan.bandwidth_of(other), to => {
       if may_move(plan, other, own, to) {
@@ -94,24 +102,26 @@ pub fn make_way_for(edit plan: Plan, site: Size) {
   plan.assign(site, freed)
 }
 
-// Sites are served from the least bandwidth up, and then in the order of the list.
+// A group's sites are served from the least bandwidth up, and then in the order of the list.
 inline fn comes_after(plan: Plan, other: Size, site: Size) -> Bool {
   (plan.bandwidth_of(other), other) > (plan.bandwidth_of(site), site)
 }
 
-// Whether the grades say that a site that's left out could use the seat of one that comes after it.
+// Whether the grades say that a site that's left out could use the seat of one that comes after it
+// in its group.
 pub spec fn is_out_of_turn(plan: Plan, other: Size, site: Size) -> Bool {
   plan.satellite_of(site) is none
     and plan.satellite_of(other) is some(own)
     and may_use(plan, site, own)
+    and plan.groups.of(other) == plan.groups.of(site)
     and comes_after(plan, other, site)
 }
 
-// Returns the site that comes last on each satellite.
-fn last_seated(plan: Plan) -> List<Size?> {
+// Returns the site of a group that comes last on each satellite.
+fn last_seated(plan: Plan, group: Group) -> List<Size?> {
   claim result.size == plan.survey.satellite_count()
   claim every site in 0..plan.seats.size {
-    if plan.satellite_of(site) is some(own) {
+    if plan.satellite_of(site) is some(own) and plan.groups.of(site) == group {
       result[own] is some(last) and last < plan.seats.size and not comes_after(plan, site, last)
     }
   }
@@ -119,6 +129,7 @@ fn last_seated(plan: Plan) -> List<Size?> {
   var lasts: List<Size?> = List.filled(plan.survey.satellite_count(), none)
   for site in 0..plan.seats.size {
     own = plan.satellite_of(site) else continue
+    if plan.groups.of(site) != group { continue }
     if lasts[own] is some(last) and comes_after(plan, last, site) { continue }
     lasts[own] = site
   }
@@ -143,18 +154,20 @@ fn last_in_reach(plan: Plan, lasts: [Size?], site: Size) -> Size {
   latest
 }
 
-// Returns the first site in the order that's left out while one that comes after it has a seat that
+// Returns the first site of a group that's left out while one that comes after it has a seat that
 // it could use, and the last such one.
-pub fn first_passed_over(plan: Plan, order: [u32]) -> (Size, Size)? {
+pub fn first_passed_over(plan: Plan, order: [u32], group: Group) -> (Size, Size)? {
   claim if result is none {
     every site in order {
-      every other in 0..plan.seats.size { not is_out_of_turn(plan, other, site) }
+      every other in 0..plan.seats.size {
+        if plan.groups.of(site) == group { not is_out_of_turn(plan, other, site) }
+      }
     }
   }
 
-  lasts = last_seated(plan)
+  lasts = last_seated(plan, group)
   for site in order {
-    if plan.satellite_of(site) is not none { continue }
+    if plan.satellite_of(site) is not none or plan.groups.of(site) != group { continue }
     latest = last_in_reach(plan, lasts, site)
     if latest != site { return (site, latest) }
   }

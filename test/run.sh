@@ -22,3 +22,14 @@ for make in mkdir mkfifo 'ln -s nothing' 'ln -s ../outside.csv'; do
   test "$code" = 2 && test ! -s out && grep -q installed.csv err || exit 1
   rm -r bank/installed.csv
 done
+
+# Each of these has an installed.csv, and either its report or what --as-installed prints.
+for folder in "$here"/cases/*; do
+  if test -f "$folder/next.csv"; then
+    "$PROGRAM" "$folder" --as-installed > out
+    diff "$folder/next.csv" out
+  else
+    "$PROGRAM" "$folder" > out
+    diff "$folder/report.txt" out
+  fi
+done

@@ -1,0 +1,5 @@
+site,satellite,dish
+pago pago,Tern,Large
+APIA,albatross,storm
+Funafuti,Tern,Compact
+Hanavave,Petrel,Compact

@@ -1,0 +1,4 @@
+site,from_azimuth,to_azimuth,elevation
+Hanavave,0,360,35
+Hanavave,270,340,74
+Pago Pago,250,340,66

@@ -1,0 +1,4 @@
+site,satellite,dish
+Suva,Tern,Large
+Pago Pago,Tern,Standard
+Hanavave,Petrel,Compact

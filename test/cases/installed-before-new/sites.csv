@@ -1,0 +1,5 @@
+name,latitude,longitude,altitude_m,rain_mm_h,rain_height_km,availability_percent,margin_db,bandwidth
+Funafuti,-8.52,179.2,2,115,5.1,99.5,2,2
+Suva,-18.14,178.44,10,95,4.9,99.9,2,12
+Pago Pago,-14.28,-170.7,4,120,5.0,99.7,2,5
+Hanavave,-10.46,-138.66,15,60,4.9,99.5,2,1

@@ -1,0 +1,3 @@
+site,satellite,dish
+Suva,Albatross,Large
+Apia,Tern,Large
