@@ -13,6 +13,7 @@ import ./plan { Plan }
 import ./reshuffle { Reshuffler }
 import ./survey { Survey }
 import ./waitlist
+import ./handout
 
 // Whether a site could take up spare capacity on a satellite, and so get connected or get a smaller
 // dish.
@@ -66,19 +67,6 @@ spec fn has_right_grades(plan: Plan, site: Size) -> Bool {
   }
 }
 
-// Returns the satellite with room that gives a site its smallest dish, and then the most spare
-// signal, out of those that `may_win` lets through. One of them has to be usable.
-fn best_satellite(plan: Plan, site: Size, may_win: fn(Size) -> Bool) -> Size {
-  var best = (i32.max_value(), 0)
-  plan.each_with_room(plan.bandwidth_of(site), satellite => {
-    if may_win(satellite) {
-      best = min(best, (offers.exact_offer(plan.survey, site, satellite), satellite))
-    }
-  })
-
-  best.1
-}
-
 // Returns the same for any satellite, or none if the site can't use one that has room. It goes by
 // the batch's offers, unless the best is doubtful and the next is as good or a hundredth behind.
 inline fn best_offer(plan: Plan, batch: Offers, at: Size) -> Size? {
@@ -93,7 +81,7 @@ inline fn best_offer(plan: Plan, batch: Offers, at: Size) -> Size? {
   (offer, satellite) = (best >> 32, best & 0xffff_ffff)
   if offers.grade_in(i32(offer)) >= grades.weak_grade(plan.survey) { return none }
   if (next >> 32) > offer + 2 or (batch.get(at, satellite) & 1) == 0 { return satellite }
-  best_satellite(plan, site, each => batch.get(at, each) <= offer + 2)
+  handout.best_satellite(plan, site, each => batch.get(at, each) <= offer + 2)
 }
 
 inline fn note_grades(edit plan: Plan, batch: Offers) {
@@ -181,79 +169,8 @@ fn draft(take plan: Plan, order: [u32]) -> Plan {
   plan
 }
 
-inline fn present_grade(plan: Plan, site: Size) -> Grade {
-  plan.grades.get(site, plan.satellite_of(site) else return grades.weak_grade(plan.survey))
-}
-
-spec fn is_settled_by_grades(plan: Plan, site: Size) -> Bool {
-  plan.open_home(site) is none and every satellite in 0..plan.survey.satellite_count() {
-    if plan.room[satellite] >= plan.bandwidth_of(site) and not plan.is_at_home(site) {
-      plan.grades.get(site, satellite) >= present_grade(plan, site)
-    }
-  }
-}
-
-// Whether every satellite that has room for any site is among these.
-spec fn covers(plan: Plan, open: [Size]) -> Bool {
-  every satellite in 0..plan.survey.satellite_count() {
-    if plan.room[satellite] >= (plan.survey.network.sites.least_bandwidth else 0) {
-      open.has(satellite)
-    }
-  }
-}
-
-// It's never none. But a proof takes none for a panic, and can't otherwise tell that the calls in a
-// parallel search have returned.
-inline fn can_gain(plan: Plan, open: [Size], site: Size) -> Bool? {
-  claim if result == false and covers(plan, open) { is_settled_by_grades(plan, site) }
-
-  if plan.is_at_home(site) { return false }
-  if plan.open_home(site) is not none { return true }
-
-  (bandwidth, grade) = (plan.bandwidth_of(site), present_grade(plan, site))
-  for satellite in open {
-    if plan.room[satellite] >= bandwidth and plan.grades.get(site, satellite) < grade {
-      return true
-    }
-  }
-
-  false
-}
-
-fn first_to_gain(plan: Plan, sites: [u32]) -> Size? {
-  claim if result is none {
-    every site in sites { is_settled_by_grades(plan, site) }
-  }
-
-  open = plan.with_room(plan.survey.network.sites.least_bandwidth else 0)
-  parallel.find_where(sites, site => can_gain(plan, open, site) != false)
-}
-
-// Returns where a site that would gain by spare capacity should go.
-fn better_satellite(plan: Plan, site: Size) -> Size {
-  grade = present_grade(plan, site)
-  plan.open_home(site) else best_satellite(plan, site, each => plan.grades.get(site, each) < grade)
-}
-
-// Hands out spare capacity until no site gains by it. Each change connects a site, shrinks its dish
-// or puts it on its own satellite for good, so this ends.
-fn hand_out_room(edit plan: Plan, order: [u32]) {
-  claim every site in order { is_settled_by_grades(plan, site) }
-
-  var start = 0
-  loop {
-    // It goes round the order, starting after the last site that gained.
-    at = first_to_gain(plan, order[start..]).map(n => start + n)
-      else first_to_gain(plan, order[..start])
-      else return
-    site = order[at]
-    plan.assign(site, better_satellite(plan, site))
-    start = at + 1
-  }
-}
-
 spec fn is_final_by_grades(plan: Plan, site: Size) -> Bool {
-  is_settled_by_grades(plan, site) and every other in 0..plan.seats.size {
+  handout.is_settled_by_grades(plan, site) and every other in 0..plan.seats.size {
     not waitlist.may_make_way(plan, other, site) and not waitlist.is_out_of_turn(plan, other, site)
   }
 }
@@ -267,7 +184,7 @@ fn settle(edit plan: Plan, order: [u32], group: Group) {
   }
 
   loop {
-    hand_out_room(edit plan, order)
+    handout.hand_out_room(edit plan, order)
     if waitlist.first_with_opening(plan, order, group) is some(site) {
       waitlist.make_way_for(edit plan, site)
     } else {
@@ -285,7 +202,7 @@ fn correct(edit plan: Plan, site: Size) {
     plan.grades.set(site, satellite, grades.exact_grade(plan.survey, site, satellite))
   }
 
-  if present_grade(plan, site) >= grades.weak_grade(plan.survey) { plan.unassign(site) }
+  if handout.present_grade(plan, site) >= grades.weak_grade(plan.survey) { plan.unassign(site) }
 }
 
 // Settles a plan and holds it to the exact links. No estimate is known to be wrong, but that isn't
@@ -309,7 +226,7 @@ fn finish(take plan: Plan, order: [u32]) -> ConfirmedPlan {
 
 proof fn right_grades_settle(confirmed: ConfirmedPlan, site: Size, satellite: Size) {
   require site < confirmed.cards.size, satellite < confirmed.plan.survey.satellite_count()
-  require is_settled_by_grades(confirmed.plan, site), has_right_grades(confirmed.plan, site)
+  require handout.is_settled_by_grades(confirmed.plan, site), has_right_grades(confirmed.plan, site)
   claim not would_gain(confirmed, site, satellite)
 
   survey = confirmed.plan.survey
