@@ -17,7 +17,7 @@ fn home_in(survey: Survey, site: Size) -> u32? {
 }
 
 // Serving the least bandwidth first connects the most sites. Ties go in the order of the list.
-fn by_bandwidth(survey: Survey) -> List<u32> {
+pub fn by_bandwidth(survey: Survey) -> List<u32> {
   claim every site in 0..survey.site_count() { result.has(u32(site)) }
 
   var order = List.filled_by(survey.site_count(), site => u32(site))

@@ -1,0 +1,157 @@
+// Finds the site that should move off a satellite, without looking at all of its sites. Thousands
+// of new branches may each need such a move, among half a million that are installed.
+//
+// Each two satellites have a tree over the sites in order of bandwidth. No site below a node has a
+// lower key for that move than the node does. So a site that leaves needs no update, and a search
+// corrects the nodes that it visits.
+import ./groups
+import ./plan { Plan }
+
+// The lowest key wins. From its high bits down, it has whether the site needs no visit otherwise,
+// whether it would need a dish, how many centimeters its smallest dish would grow, and the site.
+type Key = Int
+
+const extra_visit: Key = 1 << 49
+const needs_dish: Key = 1 << 48
+const no_growth = 1 << 14  // A dish is at most 100 m across.
+const nobody: Key = Int.max_value()
+
+pub data Exit { key: Key, to: Size }
+
+pub fn Exit.site(self) -> Size { @key & 0xffff_ffff }
+
+// Lower is better. It counts an extra visit first, and then the need for a dish.
+pub fn Exit.trouble(self) -> Int { @key / needs_dish }
+
+// Returns none if the grades rule the move out. It takes any dish that's large enough to do, since
+// only the exact link can say.
+inline fn hopeful_key(plan: Plan, site: Size, from: Size, to: Size) -> Key? {
+  (network, diameters) = (plan.survey.network, plan.survey.diameters)
+  if to == from { return none }
+  needed = try diameters.get(plan.grades.get(site, to))
+
+  // A working site is on its own satellite even if a wrong estimate says that no dish would do.
+  present = diameters[min(plan.grades.get(site, from), diameters.size - 1)]
+  may_keep =
+    network.equipment_of(site) is some(had) and network.dishes[had.dish].diameter_m >= needed
+  (if plan.is_at_home(site) { extra_visit } else { 0 })
+    | (if may_keep { 0 } else { needs_dish })
+    | ((no_growth + (needed - present).units) << 32)
+    | site
+}
+
+pub type Exits {
+  sites: List<u32>,       // From the least bandwidth up.
+  bandwidths: List<Int>,  // Of those.
+  positions: List<u32>,   // By site, where it is among those.
+  leaf_size: Size,
+  leaf_count: Size,
+
+  // By the satellite that's left, and then the other. The root is at 1, and a tree is empty until a
+  // site could make its move.
+  trees: List<List<List<Key>>>,
+}
+
+pub fn Exits.new(plan: Plan) -> Exits {
+  (sites, count) = (groups.by_bandwidth(plan.survey), plan.survey.satellite_count())
+  var positions = List.filled(sites.size, u32(0))
+  for position, site in sites { positions[site] = u32(position) }
+
+  // A leaf then has about eight sites of each satellite.
+  leaf_size = 8 * max(count, 1)
+  var exits = Exits {
+    bandwidths: sites.map(site => plan.bandwidth_of(site)),
+    positions,
+    leaf_size,
+    leaf_count: 1 << (sites.size / leaf_size).bit_width(),
+    trees: List.filled(count, List.filled(count, List<Key>())),
+    sites,
+  }
+
+  for site in 0..plan.seats.size { exits.note(plan, site) }
+  exits
+}
+
+// Call this whenever a site has been given a seat.
+pub fn Exits.note(edit self, plan: Plan, site: Size) {
+  from = plan.satellite_of(site) else return
+  leaf = @leaf_count + @positions[site] / @leaf_size
+  for to, edit tree in @trees[from] {
+    key = hopeful_key(plan, site, from, to) else continue
+    if tree.is_empty() { tree.grow_to(2 * @leaf_count, nobody) }
+
+    var node = leaf
+    while node > 0 and tree[node] > key {
+      tree[node] = key
+      node /= 2
+    }
+  }
+}
+
+// A move that frees at least `least` units, and fits in the room at its other end.
+data Wanted { from: Size, to: Size, least: Int }
+
+fn Exits.search_leaf(self, plan: Plan, wanted: Wanted, first: Size, edit best: Key) -> Key {
+  var lowest = nobody
+  for at in first..min(first + @leaf_size, @sites.size) {
+    site = @sites[at]
+    if plan.satellite_of(site) != wanted.from { continue }
+
+    var key = hopeful_key(plan, site, wanted.from, wanted.to) else continue
+    if key < best and wanted.least <= @bandwidths[at] <= plan.room[wanted.to] {
+      if (key & needs_dish) == 0 and plan.survey.kept_spare(site, wanted.to) is none {
+        key |= needs_dish
+      }
+
+      best = min(best, key)
+    }
+
+    lowest = min(lowest, key)
+  }
+
+  lowest
+}
+
+// Lowers `best` to the key of any better site below a node, which covers `size` sites from `first`.
+fn Exits.search(
+  edit self,
+  plan: Plan,
+  wanted: Wanted,
+  node: Size,
+  first: Size,
+  size: Size,
+  edit best: Key,
+) {
+  Wanted { from, to, least } = wanted
+  if @trees[from][to][node] >= best { return }
+  if @bandwidths[first] > plan.room[to] or @bandwidths[min(first + size, @sites.size) - 1] < least {
+    return
+  }
+
+  if node >= @leaf_count {
+    @trees[from][to][node] = @search_leaf(plan, wanted, first, edit best)
+    return
+  }
+
+  (left, half) = (2 * node, size / 2)
+  sooner = Int(@trees[from][to][left + 1] < @trees[from][to][left])
+  for side in [sooner, 1 - sooner] {
+    @search(plan, wanted, left + side, first + side * half, half, edit best)
+  }
+
+  @trees[from][to][node] = min(@trees[from][to][left], @trees[from][to][left + 1])
+}
+
+// Returns the best move to a satellite with room that frees at least this much on another.
+pub fn Exits.best(edit self, plan: Plan, from: Size, least: Int) -> Exit? {
+  var best = nobody, found: Exit? = none
+  for to in 0..@trees.size {
+    if plan.room[to] < least or @trees[from][to].is_empty() { continue }
+
+    before = best
+    @search(plan, Wanted { from, to, least }, 1, 0, @leaf_count * @leaf_size, edit best)
+    if best < before { found = Exit { key: best, to } }
+  }
+
+  found
+}
