@@ -10,6 +10,7 @@ import ./ground { batch_size }
 import ./groups { Group }
 import ./offers { Offers }
 import ./plan { Plan }
+import ./rearrange
 import ./reshuffle { Reshuffler }
 import ./survey { Survey }
 import ./waitlist
@@ -163,9 +164,11 @@ fn draft(take plan: Plan, order: [u32]) -> Plan {
 
     connect_group(edit plan, estimators, order[second..third])
     settle(edit plan, order[second..third], :installed)
+    rearrange.rearrange(edit plan, order[..third])
   }
 
   connect_group(edit plan, estimators, order[third..])
+  if third > 0 { settle(edit plan, order[third..], :new) }
   plan
 }
 
@@ -212,7 +215,12 @@ fn finish(take plan: Plan, order: [u32]) -> ConfirmedPlan {
   claim every site in order { is_final_by_grades(result.plan, site) }
 
   loop {
-    settle(edit plan, order[plan.groups.start_of(:new, order)..], :new)
+    if plan.groups.start_of(:new, order) == 0 {
+      settle(edit plan, order, :new)
+    } else {
+      rearrange.rearrange(edit plan, order)
+    }
+
     found = cards.cards_for(plan)
     misjudged =
       parallel.filled_by(found.size, site => confirm.is_misjudged(plan, site, found[site]))

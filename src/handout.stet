@@ -66,24 +66,25 @@ fn first_to_gain(plan: Plan, sites: [u32]) -> Size? {
 }
 
 // Returns where a site that would gain by spare capacity should go.
-fn better_satellite(plan: Plan, site: Size) -> Size {
+pub fn better_satellite(plan: Plan, site: Size) -> Size {
   grade = present_grade(plan, site)
   plan.open_home(site) else best_satellite(plan, site, each => plan.grades.get(site, each) < grade)
 }
 
-// Hands out spare capacity until no site gains by it. Each change connects a site, shrinks its dish
-// or puts it on its own satellite for good, so this ends.
-pub fn hand_out_room(edit plan: Plan, order: [u32]) {
+// Hands out spare capacity until no site gains by it, and returns those that did. Each change
+// connects a site, shrinks its dish or puts it on its own satellite for good, so this ends.
+pub fn hand_out_room(edit plan: Plan, order: [u32]) -> ignorable List<u32> {
   claim every site in order { is_settled_by_grades(plan, site) }
 
-  var start = 0
+  var start = 0, gainers = List<u32>()
   loop {
     // It goes round the order, starting after the last site that gained.
     at = first_to_gain(plan, order[start..]).map(n => start + n)
       else first_to_gain(plan, order[..start])
-      else return
+      else return gainers
     site = order[at]
     plan.assign(site, better_satellite(plan, site))
+    gainers.push(site)
     start = at + 1
   }
 }

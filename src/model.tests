@@ -46,6 +46,7 @@ type Planner {
   prospects: List<List<Prospect>>,
   given: List<Size?>,
   room: List<Int>,
+  group_of: List<Int>,
 
   // The rest are for the group that's being connected.
   capacities: List<Int> = [],
@@ -167,7 +168,9 @@ fn Planner.make_room_for(edit self, site: Size) -> Size? {
   none
 }
 
-fn Planner.hand_out_room(edit self, order: [Size]) {
+// Returns whether any site gained.
+fn Planner.hand_out_room(edit self, order: [Size]) -> ignorable Bool {
+  var has_gained = false
   loop {
     var has_changed = false
     for site in order {
@@ -175,7 +178,8 @@ fn Planner.hand_out_room(edit self, order: [Size]) {
       has_changed = true
     }
 
-    if not has_changed { return }
+    if not has_changed { return has_gained }
+    has_gained = true
   }
 }
 
@@ -248,6 +252,71 @@ fn Planner.serve(edit self, order: [Size]) {
   }
 }
 
+// A site that could move to a satellite with room, with what's held against that move, in order.
+data Exit { is_extra_visit: Bool, needs_dish: Bool, growth: Meters, site: Size, to: Size }
+
+Exit is Ordered
+
+fn Planner.exits(self, own: Size) -> List<Exit> {
+  var exits = List<Exit>()
+  for site, given in @given {
+    if given != own { continue }
+    had = @diameter(site, own) else panic("the site can use its satellite")
+    for to, room in @room {
+      if to == own or room < @bandwidth(site) { continue }
+      growth = (@diameter(site, to) else continue) - had
+      (is_extra_visit, needs_dish) = (@home(site) == own, not @dish_will_do(site, to))
+      exits.push(Exit { is_extra_visit, needs_dish, growth, site, to })
+    }
+  }
+
+  exits
+}
+
+// Gives room to the first site that's left out, or that's of group 1 and off its own satellite.
+fn Planner.give_room(edit self, order: [Size]) -> Bool {
+  for site in order {
+    is_due = if @group_of[site] == 1 {
+      @home(site) is some(home) and @bandwidth(site) <= @room[home]
+    } else {
+      @given[site] is none
+    }
+
+    if not is_due { continue }
+    @assign(site, @better_satellite(site) else continue)
+    return true
+  }
+
+  false
+}
+
+// Connects the first site that one move by a site of any group would make room for.
+fn Planner.move_any_group(edit self, order: [Size]) -> Bool {
+  exits = indexes(@room.size).map(own => @exits(own))
+  for site in order.filter(site => @given[site] is none) {
+    var ways = List<(Bool, Bool, Bool, Meters, Exit, Size)>()
+    for own, room in @room {
+      diameter = @diameter(site, own) else continue
+      for exit in exits[own] {
+        if room + @bandwidth(exit.site) >= @bandwidth(site) {
+          ways.push((exit.is_extra_visit, exit.needs_dish, @home(site) != own, diameter, exit, own))
+        }
+      }
+    }
+
+    (_, _, _, _, best, freed) = ways.min() else continue
+    @assign(best.site, best.to)
+    @assign(site, freed)
+    return true
+  }
+
+  false
+}
+
+fn Planner.rearrange(edit self, order: [Size]) {
+  while @give_room(order) or @move_any_group(order) or @hand_out_room(order) {}
+}
+
 fn planned(scenario: Scenario, installed: Installed?) -> Planner {
   count = scenario.satellites.size
   var planner = Planner {
@@ -256,6 +325,7 @@ fn planned(scenario: Scenario, installed: Installed?) -> Planner {
     prospects: prospects_of(scenario),
     given: List.filled(scenario.sites.size, none),
     room: scenario.satellites.map(satellite => satellite.capacity),
+    group_of: List.filled(scenario.sites.size, 3),
     movers: List.filled_by(count, _ => Map()),
     is_packed: List.filled(count, false),
     is_closed: List.filled(count, false),
@@ -265,13 +335,20 @@ fn planned(scenario: Scenario, installed: Installed?) -> Planner {
   for site in order {
     if planner.home(site) is some(home) and planner.bandwidth(site) <= planner.room[home] {
       planner.assign(site, home)
+      planner.group_of[site] = 1
+    } else if planner.equipment(site) is not none {
+      planner.group_of[site] = 2
     }
   }
 
-  second = order.filter(site => planner.equipment(site) is not none and planner.given[site] is none)
-  third = order.filter(site => planner.equipment(site) is none)
-  planner.serve(second)
-  planner.serve(third)
+  var served = order.filter(site => planner.group_of[site] == 1)
+  for group in 2..=3 {
+    members = order.filter(site => planner.group_of[site] == group)
+    planner.serve(members)
+    served.extend(members)
+    if installed is not none { planner.rearrange(served) }
+  }
+
   planner
 }
 

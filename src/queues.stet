@@ -1,0 +1,81 @@
+// For each satellite and group, the sites that are waiting for a seat there.
+import ./grades
+import ./groups { Group }
+import ./plan { Plan }
+
+// A site's position in the serving order.
+pub type Turn = u32
+
+fn is_sooner(a: Turn, b: Turn) -> Bool { a < b }
+
+// A site stays in a heap after it stops belonging there, until it comes to the top.
+type Queue { waiting: Heap<Turn> = Heap() }
+
+pub type Queues {
+  order: List<u32>,
+  turns: List<Turn>,          // By site.
+  queues: List<List<Queue>>,  // By satellite, and then by group.
+}
+
+// Only the sites in `order` take part.
+pub fn Queues.new(plan: Plan, order: [u32]) -> Queues {
+  var all = Queues {
+    order,
+    turns: List.filled(plan.seats.size, Turn(0)),
+    queues: List.filled(plan.survey.satellite_count(), List.filled(Group.all.size, Queue {})),
+  }
+
+  for turn, site in order {
+    all.turns[site] = Turn(turn)
+    all.note(plan, site)
+  }
+
+  all
+}
+
+// A site of group 1 waits for its own satellite, and any other for one that it can use.
+fn is_waiting(plan: Plan, site: Size) -> Bool {
+  if plan.groups.of(site) == :kept {
+    not plan.is_at_home(site)
+  } else {
+    plan.satellite_of(site) is none
+  }
+}
+
+// Call this whenever a site's seat has changed.
+pub fn Queues.note(edit self, plan: Plan, site: Size) {
+  (turn, group) = (@turns[site], plan.groups.of(site))
+  if not is_waiting(plan, site) { return }
+
+  for satellite, edit queues in @queues {
+    is_wanted = if group == :kept {
+      plan.groups.home_of(site) == u32(satellite)
+    } else {
+      plan.grades.get(site, satellite) < grades.weak_grade(plan.survey)
+    }
+
+    if is_wanted { queues[Int(group)].waiting.push(turn, is_sooner) }
+  }
+}
+
+// The first of a group to wait for a satellite. It needs the least bandwidth, so if there's no way
+// to seat it there, there's none for those behind it.
+pub data Request { turn: Turn, site: Size, satellite: Size }
+
+// Returns them in turn.
+pub fn Queues.requests(edit self, plan: Plan) -> List<Request> {
+  var requests = List<Request>()
+  for satellite, edit queues in @queues {
+    for edit queue in queues {
+      while queue.waiting.peek() is some(turn) and not is_waiting(plan, @order[turn]) {
+        queue.waiting.pop(is_sooner)
+      }
+
+      turn = queue.waiting.peek() else continue
+      requests.push(Request { turn, site: @order[turn], satellite })
+    }
+  }
+
+  requests.sort_by(request => request.turn)
+  requests
+}

@@ -1,0 +1,72 @@
+// The changes that cross from one group to another, once each has been planned in the capacity
+// that was left. There may be very many, so none of them looks at every site as waitlist.stet does.
+import ./exits { Exits }
+import ./handout
+import ./plan { Plan }
+import ./queues { Queues, Request }
+
+type Rearranger { queues: Queues, exits: Exits }
+
+fn Rearranger.note(edit self, plan: Plan, site: Size) {
+  @queues.note(plan, site)
+  @exits.note(plan, site)
+}
+
+fn Rearranger.assign(edit self, edit plan: Plan, site: Size, satellite: Size) {
+  plan.assign(site, satellite)
+  @note(plan, site)
+}
+
+// How much more room a site needs on a satellite that it isn't on.
+fn shortfall(plan: Plan, site: Size, satellite: Size) -> Int {
+  plan.bandwidth_of(site) - plan.room[satellite]
+}
+
+// Seats the first site that there's room for, and returns whether there was one.
+fn Rearranger.give_room(edit self, edit plan: Plan, requests: [Request]) -> Bool {
+  request =
+    requests.first_where(each => shortfall(plan, each.site, each.satellite) <= 0) else return false
+  @assign(edit plan, request.site, handout.better_satellite(plan, request.site))
+  true
+}
+
+// Connects the first site that one move would make room for, and returns whether there was one. It
+// takes the move that's least trouble, and then prefers the site's own satellite or smallest dish.
+fn Rearranger.make_way(edit self, edit plan: Plan, requests: [Request]) -> Bool {
+  var best: (u32, Int, Int, Int, Size, Size, Size, Size)? = none
+  for request in requests {
+    Request { turn, site, satellite } = request
+    if best is some(found) and found.0 < turn { break }
+    if plan.groups.of(site) == :kept { continue }
+
+    exit = @exits.best(plan, satellite, shortfall(plan, site, satellite)) else continue
+    is_home = plan.groups.home_of(site) == u32(satellite)
+    rank = if is_home { -1 } else { plan.grades.get(site, satellite) }
+    way = (turn, exit.trouble(), rank, exit.key, exit.to, exit.site(), site, satellite)
+    best = min(way, best else way)
+  }
+
+  (_, _, _, _, to, mover, seated, freed) = best else return false
+  @assign(edit plan, mover, to)
+  @assign(edit plan, seated, freed)
+  true
+}
+
+// `order` has the groups that have been planned so far. Each step connects a site or leaves the
+// same ones better off, so this ends.
+pub fn rearrange(edit plan: Plan, order: [u32]) {
+  claim identical(plan.survey, old plan.survey)
+  claim every site in order { handout.is_settled_by_grades(plan, site) }
+
+  var rearranger = Rearranger { queues: Queues(plan, order), exits: Exits(plan) }
+  loop {
+    requests = rearranger.queues.requests(plan)
+    if rearranger.give_room(edit plan, requests) or rearranger.make_way(edit plan, requests) {
+      continue
+    }
+
+    gainers = handout.hand_out_room(edit plan, order)
+    if gainers.is_empty() { return }
+    for site in gainers { rearranger.note(plan, site) }
+  }
+}

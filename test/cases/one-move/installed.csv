@@ -1,0 +1,3 @@
+site,satellite,dish
+Nouméa,Albatross,Standard
+Ducos,Albatross,Storm
