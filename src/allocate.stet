@@ -17,11 +17,12 @@ import ./waitlist
 import ./handout
 
 // Whether a site could take up spare capacity on a satellite, and so get connected or get a smaller
-// dish.
+// dish. A working site would rather stay on its own satellite.
 spec fn would_gain(confirmed: ConfirmedPlan, site: Size, satellite: Size) -> Bool {
   (plan, survey) = (confirmed.plan, confirmed.plan.survey)
   (dishes, route) = (survey.network.dishes, survey.route(site, satellite))
-  plan.bandwidth_of(site) <= plan.room[satellite]
+  not plan.is_at_home(site)
+    and plan.bandwidth_of(site) <= plan.room[satellite]
     and survey.is_above_skyline(route)
     and any dish in 0..dishes.size {
       survey.meets_margin(route, dish)
@@ -54,10 +55,13 @@ spec fn could_make_way(plan: Plan, other: Size, site: Size) -> Bool {
     }
 }
 
-// Whether the other should have gone without first: it needs more, or as much and is listed later.
+// Whether the other should have gone without first: it's of the same group, and needs more, or as
+// much and is listed later.
 spec fn has_jumped_queue(plan: Plan, other: Size, site: Size) -> Bool {
   (theirs, ours) = (plan.bandwidth_of(other), plan.bandwidth_of(site))
-  is_in_the_way(plan, other, site) and (theirs > ours or (theirs == ours and other > site))
+  is_in_the_way(plan, other, site)
+    and plan.groups.of(other) == plan.groups.of(site)
+    and (theirs > ours or (theirs == ours and other > site))
 }
 
 // Whether the estimates found the right size of dish for a site on every satellite.

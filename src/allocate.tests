@@ -2,7 +2,8 @@ import random { Rng }
 import ./plain
 import ./samples
 import ./scenario {
-  Bandwidth, Capacity, Decibels, Degrees, Dish, Meters, Obstacle, Satellite, Scenario, Site,
+  Bandwidth, Capacity, Decibels, Degrees, Dish, Equipment, Meters, Obstacle, Satellite, Scenario,
+  Site,
 }
 import ./sites { Network }
 
@@ -335,4 +336,40 @@ test "with mixed bandwidths, a plan falls short of the best by less than a site 
     most = small + (most_units(capacities, crowds) - small) / 2
     expect most - capacities.size < connected <= most
   }
+}
+
+// The largest dish works on every satellite, and the smallest on none.
+fn working_on(satellite: u32) -> Equipment { Equipment { satellite, dish: 11 } }
+fn broken_on(satellite: u32) -> Equipment { Equipment { satellite, dish: 0 } }
+
+fn given_around(capacities: [Capacity], branches: [(Site, Equipment?)]) -> List<Size?> {
+  network = Network(scenario_of(capacities, branches.map(branch => branch.0)))
+  survey = Survey(Network { ..network, installed: branches.map(branch => branch.1) })
+  given_by(make_plan(survey)).map(link => link?.satellite)
+}
+
+test "a working branch stays where it is, though another satellite would allow a smaller dish" {
+  expect given_around([9, 9], [(seeing([0, 1]), working_on(1)), (seeing([0, 1]), broken_on(1))])
+    == [1, 0]
+}
+
+test "a branch that needs a visit anyway makes way before a working one" {
+  expect given_around(
+    [2, 1],
+    [(seeing([0, 1]), working_on(0)), (seeing([0, 1]), broken_on(0)), (seeing([0]), none)],
+  ) == [0, 1, 0]
+}
+
+// No single move makes room for the installed branch, but the two that are made for new ones do.
+test "new branches give up their seats to an installed one" {
+  expect given_around(
+    [2, 2],
+    [
+      (seeing([0]), none),
+      (seeing([0]), none),
+      (seeing([0], 2), broken_on(0)),
+      (seeing([0, 1]), working_on(0)),
+      (seeing([0, 1]), working_on(0)),
+    ],
+  ) == [none, none, 0, 1, 1]
 }

@@ -89,6 +89,11 @@ fn Planner.assign(edit self, site: Size, satellite: Size) {
   }
 }
 
+fn Planner.unassign(edit self, site: Size) {
+  @room[@given[site] else panic("it has a seat")] += @bandwidth(site)
+  @given[site] = none
+}
+
 fn Planner.better_satellite(self, site: Size) -> Size? {
   if @home(site) is some(home) {
     if @given[site] == home { return none }
@@ -228,8 +233,7 @@ fn Planner.restore_turn(edit self, order: [Size]) -> Bool {
     if last < turn { continue }
 
     satellite = @given[order[last]] else panic("it has a seat")
-    @given[order[last]] = none
-    @room[satellite] += @bandwidth(order[last])
+    @unassign(order[last])
     @assign(site, satellite)
     return true
   }
@@ -313,8 +317,40 @@ fn Planner.move_any_group(edit self, order: [Size]) -> Bool {
   false
 }
 
+// Seats the first site that's left out in place of new branches, if it's installed and they'd leave
+// it room, or else of a later one of its own group.
+fn Planner.displace(edit self, order: [Size]) -> Bool {
+  turns_on =
+    indexes(@room.size).map(own => indexes(order.size).filter(turn => @given[order[turn]] == own))
+  for turn, site in order {
+    if @given[site] is not none { continue }
+
+    var ways = List<(Size, Size, List<Size>)>()
+    for own, room in @room {
+      if @diameter(site, own) is none { continue }
+      for group in [3, @group_of[site]] {
+        later = turns_on[own].filter(other => other > turn and @group_of[order[other]] == group)
+        if room + later.sum(other => @bandwidth(order[other])) >= @bandwidth(site) {
+          ways.push((later[later.size - 1], own, later))
+        }
+      }
+    }
+
+    (_, freed, in_the_way) = ways.max() else continue
+    for other in in_the_way.reversed() {
+      if @room[freed] >= @bandwidth(site) { break }
+      @unassign(order[other])
+    }
+
+    @assign(site, freed)
+    return true
+  }
+
+  false
+}
+
 fn Planner.rearrange(edit self, order: [Size]) {
-  while @give_room(order) or @move_any_group(order) or @hand_out_room(order) {}
+  while @give_room(order) or @move_any_group(order) or @displace(order) or @hand_out_room(order) {}
 }
 
 fn planned(scenario: Scenario, installed: Installed?) -> Planner {

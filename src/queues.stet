@@ -1,4 +1,5 @@
-// For each satellite and group, the sites that are waiting for a seat there.
+// For each satellite and group, the sites that are waiting for a seat there, and those that have
+// one.
 import ./grades
 import ./groups { Group }
 import ./plan { Plan }
@@ -7,13 +8,19 @@ import ./plan { Plan }
 pub type Turn = u32
 
 fn is_sooner(a: Turn, b: Turn) -> Bool { a < b }
+fn is_later(a: Turn, b: Turn) -> Bool { a > b }
 
 // A site stays in a heap after it stops belonging there, until it comes to the top.
-type Queue { waiting: Heap<Turn> = Heap() }
+type Queue {
+  waiting: Heap<Turn> = Heap(),
+  seated: Heap<Turn> = Heap(),  // Group 1's aren't listed, since they never lose their seats.
+  load: Int = 0,                // The bandwidth of those.
+}
 
 pub type Queues {
   order: List<u32>,
   turns: List<Turn>,          // By site.
+  counted_on: List<u32?>,     // By site, the satellite in whose load it is.
   queues: List<List<Queue>>,  // By satellite, and then by group.
 }
 
@@ -22,6 +29,7 @@ pub fn Queues.new(plan: Plan, order: [u32]) -> Queues {
   var all = Queues {
     order,
     turns: List.filled(plan.seats.size, Turn(0)),
+    counted_on: List.filled(plan.seats.size, none),
     queues: List.filled(plan.survey.satellite_count(), List.filled(Group.all.size, Queue {})),
   }
 
@@ -45,6 +53,17 @@ fn is_waiting(plan: Plan, site: Size) -> Bool {
 // Call this whenever a site's seat has changed.
 pub fn Queues.note(edit self, plan: Plan, site: Size) {
   (turn, group) = (@turns[site], plan.groups.of(site))
+  if @counted_on[site].take() is some(had) {
+    @queues[had][Int(group)].load -= plan.bandwidth_of(site)
+  }
+
+  if group != :kept and plan.satellite_of(site) is some(own) {
+    @counted_on[site] = u32(own)
+    edit queue = @queues[own][Int(group)]
+    queue.load += plan.bandwidth_of(site)
+    queue.seated.push(turn, is_later)
+  }
+
   if not is_waiting(plan, site) { return }
 
   for satellite, edit queues in @queues {
@@ -78,4 +97,18 @@ pub fn Queues.requests(edit self, plan: Plan) -> List<Request> {
 
   requests.sort_by(request => request.turn)
   requests
+}
+
+pub fn Queues.load(self, satellite: Size, group: Group) -> Int {
+  @queues[satellite][Int(group)].load
+}
+
+// Returns the turn and the site of a group that comes last on a satellite.
+pub fn Queues.last_seated(edit self, satellite: Size, group: Group) -> (Turn, Size)? {
+  edit seated = @queues[satellite][Int(group)].seated
+  loop {
+    turn = try seated.peek()
+    if @counted_on[@order[turn]] == u32(satellite) { return (turn, @order[turn]) }
+    seated.pop(is_later)
+  }
 }

@@ -3,7 +3,7 @@
 import ./exits { Exits }
 import ./handout
 import ./plan { Plan }
-import ./queues { Queues, Request }
+import ./queues { Queues, Request, Turn }
 
 type Rearranger { queues: Queues, exits: Exits }
 
@@ -33,7 +33,7 @@ fn Rearranger.give_room(edit self, edit plan: Plan, requests: [Request]) -> Bool
 // Connects the first site that one move would make room for, and returns whether there was one. It
 // takes the move that's least trouble, and then prefers the site's own satellite or smallest dish.
 fn Rearranger.make_way(edit self, edit plan: Plan, requests: [Request]) -> Bool {
-  var best: (u32, Int, Int, Int, Size, Size, Size, Size)? = none
+  var best: (Turn, Int, Int, Int, Size, Size, Size, Size)? = none
   for request in requests {
     Request { turn, site, satellite } = request
     if best is some(found) and found.0 < turn { break }
@@ -52,8 +52,35 @@ fn Rearranger.make_way(edit self, edit plan: Plan, requests: [Request]) -> Bool 
   true
 }
 
-// `order` has the groups that have been planned so far. Each step connects a site or leaves the
-// same ones better off, so this ends.
+// Seats the first site that's left out while later ones are in its way, and returns whether there
+// was one. Those are new branches if removing them makes room for an installed one, or else one of
+// its own group. The last go first, and then get their own chance.
+fn Rearranger.displace(edit self, edit plan: Plan, requests: [Request]) -> Bool {
+  var best: (Turn, Int, Size, Size, Size)? = none
+  for request in requests {
+    Request { turn, site, satellite } = request
+    if plan.groups.of(site) == :kept { continue }
+
+    are_new_enough = @queues.load(satellite, :new) >= shortfall(plan, site, satellite)
+    group = if are_new_enough { :new } else { plan.groups.of(site) }
+    (last_turn, last) = @queues.last_seated(satellite, group) else continue
+    way = (turn, -Int(last_turn), last, site, satellite)
+    if last_turn > turn { best = min(way, best else way) }
+  }
+
+  (_, _, first_out, seated, freed) = best else return false
+  while shortfall(plan, seated, freed) > 0 {
+    (_, last) = @queues.last_seated(freed, plan.groups.of(first_out)) else panic("they make room")
+    plan.unassign(last)
+    @note(plan, last)
+  }
+
+  @assign(edit plan, seated, freed)
+  true
+}
+
+// `order` has the groups that have been planned so far. Each step connects a site at the cost of
+// none but later ones, or leaves the same ones better off, so this ends.
 pub fn rearrange(edit plan: Plan, order: [u32]) {
   claim identical(plan.survey, old plan.survey)
   claim every site in order { handout.is_settled_by_grades(plan, site) }
@@ -61,9 +88,9 @@ pub fn rearrange(edit plan: Plan, order: [u32]) {
   var rearranger = Rearranger { queues: Queues(plan, order), exits: Exits(plan) }
   loop {
     requests = rearranger.queues.requests(plan)
-    if rearranger.give_room(edit plan, requests) or rearranger.make_way(edit plan, requests) {
-      continue
-    }
+    if rearranger.give_room(edit plan, requests) { continue }
+    if rearranger.make_way(edit plan, requests) { continue }
+    if rearranger.displace(edit plan, requests) { continue }
 
     gainers = handout.hand_out_room(edit plan, order)
     if gainers.is_empty() { return }
