@@ -373,3 +373,16 @@ test "new branches give up their seats to an installed one" {
     ],
   ) == [none, none, 0, 1, 1]
 }
+
+// The first working branch makes way for the first new one. The second then leaves room for both.
+test "a working branch goes back when a later move has made its own needless" {
+  expect given_around(
+    [1, 3, 4],
+    [
+      (seeing([0, 2]), working_on(0)),
+      (seeing([1, 2], 3), working_on(1)),
+      (seeing([0, 1]), none),
+      (seeing([1], 2), none),
+    ],
+  ) == [0, 2, 1, 1]
+}

@@ -143,8 +143,14 @@ fn Exits.search(
 }
 
 // Returns the best move to a satellite with room that frees at least this much on another.
-pub fn Exits.best(edit self, plan: Plan, from: Size, least: Int) -> Exit? {
-  var best = nobody, found: Exit? = none
+pub fn Exits.best(
+  edit self,
+  plan: Plan,
+  from: Size,
+  least: Int,
+  may_add_visit: Bool = true,
+) -> Exit? {
+  var best = if may_add_visit { nobody } else { extra_visit }, found: Exit? = none
   for to in 0..@trees.size {
     if plan.room[to] < least or @trees[from][to].is_empty() { continue }
 

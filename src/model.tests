@@ -349,8 +349,42 @@ fn Planner.displace(edit self, order: [Size]) -> Bool {
   false
 }
 
+// Puts each site of group 1 back on its own satellite, if sites that need a visit anyway can leave
+// room for it there. One that's enough alone is preferred.
+fn Planner.bring_home(edit self, order: [Size]) -> Bool {
+  var has_changed = false
+  for site in order.filter(site => @group_of[site] == 1) {
+    home = @home(site) else panic("it's working")
+    if @given[site] == home { continue }
+
+    (given, room) = (@given, @room)
+    @unassign(site)
+    while @room[home] < @bandwidth(site) {
+      best = @exits(home)
+          .filter(exit => not exit.is_extra_visit)
+          .map(exit => (@room[home] + @bandwidth(exit.site) < @bandwidth(site), exit))
+          .min()
+        else break
+      @assign(best.1.site, best.1.to)
+    }
+
+    if @room[home] >= @bandwidth(site) {
+      @assign(site, home)
+      has_changed = true
+    } else {
+      (@given, @room) = (given, room)
+    }
+  }
+
+  has_changed
+}
+
 fn Planner.rearrange(edit self, order: [Size]) {
-  while @give_room(order) or @move_any_group(order) or @displace(order) or @hand_out_room(order) {}
+  while @give_room(order)
+    or @move_any_group(order)
+    or @displace(order)
+    or @bring_home(order)
+    or @hand_out_room(order) {}
 }
 
 fn planned(scenario: Scenario, installed: Installed?) -> Planner {

@@ -79,18 +79,55 @@ fn Rearranger.displace(edit self, edit plan: Plan, requests: [Request]) -> Bool 
   true
 }
 
+// Later changes can make a move needless. This takes back a site's, if those on its own satellite
+// that need a visit anyway can step aside, even into its seat. Otherwise nothing changes.
+fn Rearranger.bring_home(edit self, edit plan: Plan, site: Size) -> Bool {
+  home = plan.groups.home_of(site) else panic("group 1 is working")
+  away = plan.satellite_of(site) else panic("group 1 has seats")
+  plan.unassign(site)
+
+  var moved = List<Size>()
+  while shortfall(plan, site, home) > 0 {
+    exit = @exits.best(plan, home, shortfall(plan, site, home), may_add_visit: false)
+      else @exits.best(plan, home, 1, may_add_visit: false)
+      else break
+    @assign(edit plan, exit.site(), exit.to)
+    moved.push(exit.site())
+  }
+
+  has_room = shortfall(plan, site, home) <= 0
+  if not has_room {
+    for other in moved { @assign(edit plan, other, home) }
+  }
+
+  @assign(edit plan, site, if has_room { home } else { away })
+  has_room
+}
+
+// Returns whether any of group 1 came home.
+fn Rearranger.bring_all_home(edit self, edit plan: Plan, kept: [u32]) -> Bool {
+  var has_changed = false
+  for site in kept {
+    if not plan.is_at_home(site) and @bring_home(edit plan, site) { has_changed = true }
+  }
+
+  has_changed
+}
+
 // `order` has the groups that have been planned so far. Each step connects a site at the cost of
 // none but later ones, or leaves the same ones better off, so this ends.
 pub fn rearrange(edit plan: Plan, order: [u32]) {
   claim identical(plan.survey, old plan.survey)
   claim every site in order { handout.is_settled_by_grades(plan, site) }
 
+  kept = order[..plan.groups.start_of(:installed, order)]
   var rearranger = Rearranger { queues: Queues(plan, order), exits: Exits(plan) }
   loop {
     requests = rearranger.queues.requests(plan)
     if rearranger.give_room(edit plan, requests) { continue }
     if rearranger.make_way(edit plan, requests) { continue }
     if rearranger.displace(edit plan, requests) { continue }
+    if rearranger.bring_all_home(edit plan, kept) { continue }
 
     gainers = handout.hand_out_room(edit plan, order)
     if gainers.is_empty() { return }
