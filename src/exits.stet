@@ -18,10 +18,17 @@ const nobody: Key = Int.max_value()
 
 pub data Exit { key: Key, to: Size }
 
+pub Exit is Ordered
+
 pub fn Exit.site(self) -> Size { @key & 0xffff_ffff }
 
 // Lower is better. It counts an extra visit first, and then the need for a dish.
-pub fn Exit.trouble(self) -> Int { @key / needs_dish }
+pub type Trouble = Int
+
+pub const any_trouble: Trouble = (extra_visit | needs_dish) / needs_dish
+pub const no_extra_visit: Trouble = extra_visit / needs_dish - 1
+
+pub fn Exit.trouble(self) -> Trouble { @key / needs_dish }
 
 // Returns none if the grades rule the move out. It takes any dish that's large enough to do, since
 // only the exact link can say.
@@ -52,40 +59,47 @@ pub type Exits {
   trees: List<List<List<Key>>>,
 }
 
-pub fn Exits.new(plan: Plan) -> Exits {
-  (sites, count) = (groups.by_bandwidth(plan.survey), plan.survey.satellite_count())
-  var positions = List.filled(sites.size, u32(0))
-  for position, site in sites { positions[site] = u32(position) }
-
-  // A leaf then has about eight sites of each satellite.
-  leaf_size = 8 * max(count, 1)
-  var exits = Exits {
-    bandwidths: sites.map(site => plan.bandwidth_of(site)),
-    positions,
-    leaf_size,
-    leaf_count: 1 << (sites.size / leaf_size).bit_width(),
-    trees: List.filled(count, List.filled(count, List<Key>())),
-    sites,
-  }
-
-  for site in 0..plan.seats.size { exits.note(plan, site) }
-  exits
-}
-
-// Call this whenever a site has been given a seat.
-pub fn Exits.note(edit self, plan: Plan, site: Size) {
+// Enters a site at a leaf of each tree of its satellite.
+fn enter(edit trees: [List<Key>], plan: Plan, site: Size, leaf: Size, leaf_count: Size) {
   from = plan.satellite_of(site) else return
-  leaf = @leaf_count + @positions[site] / @leaf_size
-  for to, edit tree in @trees[from] {
+  for to, edit tree in trees {
     key = hopeful_key(plan, site, from, to) else continue
-    if tree.is_empty() { tree.grow_to(2 * @leaf_count, nobody) }
+    if tree.is_empty() { tree.grow_to(2 * leaf_count, nobody) }
 
-    var node = leaf
+    var node = leaf_count + leaf
     while node > 0 and tree[node] > key {
       tree[node] = key
       node /= 2
     }
   }
+}
+
+pub fn Exits.new(plan: Plan) -> Exits {
+  (sites, count) = (groups.by_bandwidth(plan.survey), plan.survey.satellite_count())
+  var positions = List.filled(sites.size, u32(0)), seated = List.filled(count, List<u32>())
+  for position, site in sites {
+    positions[site] = u32(position)
+    if plan.satellite_of(site) is some(own) { seated[own].push(u32(position)) }
+  }
+
+  // A leaf then has about eight sites of each satellite.
+  leaf_size = 8 * max(count, 1)
+  leaf_count = 1 << (sites.size / leaf_size).bit_width()
+  var trees = List.filled(count, List.filled(count, List<Key>()))
+  trees.parallel_each((from, edit own) => {
+    for position in seated[from] {
+      enter(edit own, plan, sites[position], position / leaf_size, leaf_count)
+    }
+  })
+
+  bandwidths = sites.map(site => plan.bandwidth_of(site))
+  Exits { sites, bandwidths, positions, leaf_size, leaf_count, trees }
+}
+
+// Call this whenever a site has been given a seat.
+pub fn Exits.note(edit self, plan: Plan, site: Size) {
+  from = plan.satellite_of(site) else return
+  enter(edit @trees[from], plan, site, @positions[site] / @leaf_size, @leaf_count)
 }
 
 // A move that frees at least `least` units, and fits in the room at its other end.
@@ -148,9 +162,9 @@ pub fn Exits.best(
   plan: Plan,
   from: Size,
   least: Int,
-  may_add_visit: Bool = true,
+  most_trouble: Trouble = any_trouble,
 ) -> Exit? {
-  var best = if may_add_visit { nobody } else { extra_visit }, found: Exit? = none
+  var best = (most_trouble + 1) * needs_dish, found: Exit? = none
   for to in 0..@trees.size {
     if plan.room[to] < least or @trees[from][to].is_empty() { continue }
 

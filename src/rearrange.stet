@@ -1,6 +1,6 @@
 // The changes that cross from one group to another, once each has been planned in the capacity
 // that was left. There may be very many, so none of them looks at every site as waitlist.stet does.
-import ./exits { Exits }
+import ./exits { Exit, Exits, Trouble }
 import ./handout
 import ./plan { Plan }
 import ./queues { Queues, Request, Turn }
@@ -30,25 +30,32 @@ fn Rearranger.give_room(edit self, edit plan: Plan, requests: [Request]) -> Bool
   true
 }
 
-// Connects the first site that one move would make room for, and returns whether there was one. It
-// takes the move that's least trouble, and then prefers the site's own satellite or smallest dish.
+// A move that would make room for a site on a satellite. The best is the least trouble, and then
+// has the lowest rank, which prefers the site's own satellite and then its smallest dish.
+data Opening { trouble: Trouble, rank: Int, exit: Exit, site: Size, satellite: Size }
+
+Opening is Ordered
+
+// Connects the first site that one move would make room for, and returns whether there was one.
 fn Rearranger.make_way(edit self, edit plan: Plan, requests: [Request]) -> Bool {
-  var best: (Turn, Int, Int, Int, Size, Size, Size, Size)? = none
+  var best: Opening? = none
   for request in requests {
-    Request { turn, site, satellite } = request
-    if best is some(found) and found.0 < turn { break }
+    Request { site, satellite, .. } = request
+    if best is some(found) and found.site != site { break }
     if plan.groups.of(site) == :kept { continue }
 
-    exit = @exits.best(plan, satellite, shortfall(plan, site, satellite)) else continue
     is_home = plan.groups.home_of(site) == u32(satellite)
     rank = if is_home { -1 } else { plan.grades.get(site, satellite) }
-    way = (turn, exit.trouble(), rank, exit.key, exit.to, exit.site(), site, satellite)
-    best = min(way, best else way)
+    most_trouble = best.map(found => found.trouble - Int(rank > found.rank)) else exits.any_trouble
+    exit =
+      @exits.best(plan, satellite, shortfall(plan, site, satellite), most_trouble) else continue
+    opening = Opening { trouble: exit.trouble(), rank, exit, site, satellite }
+    best = min(opening, best else opening)
   }
 
-  (_, _, _, _, to, mover, seated, freed) = best else return false
-  @assign(edit plan, mover, to)
-  @assign(edit plan, seated, freed)
+  chosen = best else return false
+  @assign(edit plan, chosen.exit.site(), chosen.exit.to)
+  @assign(edit plan, chosen.site, chosen.satellite)
   true
 }
 
@@ -88,8 +95,8 @@ fn Rearranger.bring_home(edit self, edit plan: Plan, site: Size) -> Bool {
 
   var moved = List<Size>()
   while shortfall(plan, site, home) > 0 {
-    exit = @exits.best(plan, home, shortfall(plan, site, home), may_add_visit: false)
-      else @exits.best(plan, home, 1, may_add_visit: false)
+    exit = @exits.best(plan, home, shortfall(plan, site, home), exits.no_extra_visit)
+      else @exits.best(plan, home, 1, exits.no_extra_visit)
       else break
     @assign(edit plan, exit.site(), exit.to)
     moved.push(exit.site())
