@@ -159,20 +159,25 @@ fn draft(take plan: Plan, order: [u32]) -> Plan {
 
   survey = plan.survey
   estimators = List.filled_by(survey.beams.size, satellite => Estimator(survey, satellite))
-  (second, third) = (plan.groups.start_of(:installed, order), plan.groups.start_of(:new, order))
-  if third > 0 {
-    plan.start_over()
-    for round in order[..second].chunks(round_size) {
-      for batch in offers_for(survey, estimators, round) { note_grades(edit plan, batch) }
-    }
+  if survey.network.installed is none {
+    connect_group(edit plan, estimators, order)
+    return plan
+  }
 
+  (second, third) = (plan.groups.start_of(:installed, order), plan.groups.start_of(:new, order))
+  plan.start_over()
+  for round in order[..second].chunks(round_size) {
+    for batch in offers_for(survey, estimators, round) { note_grades(edit plan, batch) }
+  }
+
+  if second < third {
     connect_group(edit plan, estimators, order[second..third])
     settle(edit plan, order[second..third], :installed)
     rearrange.rearrange(edit plan, order[..third])
   }
 
   connect_group(edit plan, estimators, order[third..])
-  if third > 0 { settle(edit plan, order[third..], :new) }
+  settle(edit plan, order[third..], :new)
   plan
 }
 
@@ -219,7 +224,7 @@ fn finish(take plan: Plan, order: [u32]) -> ConfirmedPlan {
   claim every site in order { is_final_by_grades(result.plan, site) }
 
   loop {
-    if plan.groups.start_of(:new, order) == 0 {
+    if plan.survey.network.installed is none {
       settle(edit plan, order, :new)
     } else {
       rearrange.rearrange(edit plan, order)
@@ -233,6 +238,10 @@ fn finish(take plan: Plan, order: [u32]) -> ConfirmedPlan {
     for site, is_misjudged in misjudged {
       if is_misjudged { correct(edit plan, site) }
     }
+
+    // If one of group 1 was moved to a satellite that it can't use, others have its seat by now.
+    kept = order[..plan.groups.start_of(:installed, order)]
+    if kept.any(site => plan.satellite_of(site) is none) { plan.start_over() }
   }
 }
 

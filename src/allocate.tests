@@ -386,3 +386,44 @@ test "a working branch goes back when a later move has made its own needless" {
     ],
   ) == [0, 2, 1, 1]
 }
+
+test "a working branch that wrong estimates moved to a hidden satellite gets its own back" {
+  network = Network(scenario_of([1, 1], [seeing([0]), seeing([0])]))
+  survey = Survey(Network { ..network, installed: [working_on(0), none] })
+
+  // Until they're set, the grades say that the smallest dish works everywhere.
+  var plan = Plan(survey)
+  plan.assign(0, 1)
+  plan.assign(1, 0)
+  expect given_by(finish(plan, [0, 1])).map(link => link?.satellite) == [0, none]
+}
+
+type DishNumber = Int where 0 <= it < 12
+
+test "whatever the estimates say, group 1 keeps a link" (
+  guesses: List<(Guess, DishNumber)>,
+  capacities: [SmallCount; 4],
+) {
+  sites = guesses.map(((guess, _)) => guess.branch.site())
+  installed = guesses.map(((guess, dish)) => {
+    guess.satellite.map(satellite => Equipment { satellite: u32(satellite), dish: u32(dish) })
+  })
+
+  survey = Survey(Network { ..Network(scenario_of(capacities.map(n => n * 2), sites)), installed })
+  var plan = Plan(survey)
+  plan.start_over()
+  for site, (guess, _) in guesses {
+    for satellite, grade in guess.grades {
+      plan.grades.set(site, satellite, grade % (grades.hidden_grade(survey) + 1))
+    }
+  }
+
+  confirmed = finish(plan, plan.groups.serving_order(survey))
+  for site, given in given_by(confirmed) {
+    if given is some(link) {
+      expect guesses[site].0.branch.sees[link.satellite]
+    } else {
+      expect confirmed.plan.groups.of(site) != :kept
+    }
+  }
+}

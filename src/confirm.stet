@@ -15,6 +15,11 @@ pub type ConfirmedPlan {
   // there, and its card has that link's numbers.
   claim every site, card in @cards { is_right(@plan, site, card) }
 
+  // A site of group 1 never loses its link.
+  claim every site, card in @cards {
+    if @plan.groups.of(site) == :kept { card is not none }
+  }
+
   // No site is left out while a satellite that it could use has room for it.
   claim every site, card in @cards {
     if card is none { is_shut_out(@plan, site) }
@@ -27,17 +32,20 @@ pub spec fn is_shut_out(plan: Plan, site: Size) -> Bool {
 }
 
 pub spec fn is_decided(plan: Plan, site: Size, card: Card?) -> Bool {
-  if card is none { plan.satellite_of(site) is none and is_shut_out(plan, site) }
+  if card is none {
+    plan.satellite_of(site) is none and plan.groups.of(site) != :kept and is_shut_out(plan, site)
+  }
 }
 
 // Whether the estimates have put a site on a satellite that it can't use, or left it out though it
-// could use one that has room.
+// could use one that has room or is of group 1.
 pub inline fn is_misjudged(plan: Plan, site: Size, card: Card?) -> Bool {
   proved require site < plan.seats.size
   claim result == not is_decided(plan, site, card)
 
   card is none
     and (plan.satellite_of(site) is not none
+      or plan.groups.of(site) == :kept
       or attempts.can_use_any(plan.survey, site, plan.with_room(plan.bandwidth_of(site))))
 }
 
