@@ -1,11 +1,13 @@
 import random { Rng }
+import ./model
 import ./plain
 import ./samples
 import ./scenario {
-  Bandwidth, Capacity, Decibels, Degrees, Dish, Equipment, Meters, Obstacle, Satellite, Scenario,
-  Site,
+  Bandwidth, Capacity, Decibels, Degrees, Dish, Equipment, Installed, Meters, Obstacle, Satellite,
+  Scenario, Site,
 }
 import ./sites { Network }
+import ./work { Work }
 
 const slots: List<F64> = [150.0, 165.0, -170.0, -150.0, -130.0]
 
@@ -424,6 +426,100 @@ test "whatever the estimates say, group 1 keeps a link" (
       expect guesses[site].0.branch.sees[link.satellite]
     } else {
       expect confirmed.plan.groups.of(site) != :kept
+    }
+  }
+}
+
+// A few branches that compete for a little capacity, with mixed bandwidths.
+fn tight_network(edit rng: Rng) -> (Scenario, Installed) {
+  var sites = List<Site>(), installed: Installed = []
+  for _ in 0..rng.between(4, 12) {
+    own = rng.below(4)
+    sees = [0, 1, 2, 3].filter(each => rng.chance(if each == own { 0.9 } else { 0.35 }))
+    sites.push(seeing(sees, [1, 1, 2, 3, 5][rng.below(5)]))
+    had = Equipment { satellite: u32(own), dish: u32([rng.below(12), 11][rng.below(2)]) }
+    installed.push(if rng.chance(0.6) { had } else { none })
+  }
+
+  (scenario_of(List.filled_by(4, _ => rng.below(10)), sites), installed)
+}
+
+// Holds a plan to the rules for installed branches, without the planner's own groups or grades.
+fn expect_fair_plan(scenario: Scenario, installed: Installed, given: [Size?]) {
+  (prospects, sites) = (model.prospects_of(scenario), List.filled_by(given.size, site => site))
+  needs = scenario.sites.map(site => site.bandwidth)
+  usable = prospects.map(each => [0, 1, 2, 3].filter(satellite => each[satellite].dish is not none))
+  homes: List<Size?> = sites.map(site => {
+    had = installed[site] else return none
+    prospect = prospects[site][had.satellite]
+    works = prospect.is_visible and prospect.spares[had.dish] >= scenario.sites[site].margin_db
+    if works { Int(had.satellite) } else { none }
+  })
+
+  group_of = sites.map(site => {
+    home = homes[site] else return if installed[site] is none { 3 } else { 2 }
+    ahead =
+      sites.filter(other => homes[other] == home and (needs[other], other) <= (needs[site], site))
+    if ahead.sum(other => needs[other]) <= scenario.satellites[home].capacity { 1 } else { 2 }
+  })
+
+  seated = List.filled_by(4, satellite => sites.filter(site => given[site] == satellite))
+  room =
+    List.filled_by(4, at => scenario.satellites[at].capacity - seated[at].sum(site => needs[site]))
+  can_leave =
+    sites.map(site => usable[site].any(to => given[site] != to and room[to] >= needs[site]))
+  expect room.all(units => units >= 0)
+  for site in sites {
+    if homes[site] is some(home) and given[site] != home {
+      expect room[home] < needs[site]
+      for other in seated[home] {
+        if group_of[site] == 1 and homes[other] != home and can_leave[other] {
+          expect room[home] + needs[other] < needs[site]
+        }
+      }
+    }
+
+    if given[site] is some(own) {
+      expect usable[site].has(own)
+      continue
+    }
+
+    expect group_of[site] != 1
+    for own in usable[site] {
+      removable = seated[own].filter(other => group_of[other] > group_of[site])
+      expect room[own] + removable.sum(other => needs[other]) < needs[site]
+      for other in seated[own] {
+        expect not can_leave[other] or room[own] + needs[other] < needs[site]
+        expect group_of[other] != group_of[site] or (needs[other], other) < (needs[site], site)
+      }
+    }
+  }
+}
+
+test "a plan around installed dishes is fair, and planning again from it calls for no visit" (
+  seed: Int,
+) {
+  set_time_limit(120s)
+  var rng = random.new(seed)
+  for _ in 0..30 {
+    (scenario, installed) = tight_network(edit rng)
+    survey = Survey(Network { ..Network(scenario), installed })
+    confirmed = make_plan(survey)
+    given = given_by(confirmed).map(link => link?.satellite)
+    expect_fair_plan(scenario, installed, given)
+
+    next: Installed = List.filled_by(given.size, site => {
+      given[site].map(own => Equipment {
+        satellite: u32(own),
+        dish: u32(Work(confirmed, site).dish),
+      })
+    })
+
+    later_survey = Survey(Network { ..Network(scenario), installed: next })
+    later = make_plan(later_survey)
+    for site, link in given_by(later) {
+      expect link?.satellite == given[site]
+      expect link is none or not Work(later, site).needs_visit()
     }
   }
 }
