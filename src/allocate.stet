@@ -45,14 +45,18 @@ spec fn is_in_the_way(plan: Plan, other: Size, site: Size) -> Bool {
     and plan.survey.can_use(site, own)
 }
 
+spec fn could_leave(plan: Plan, site: Size) -> Bool {
+  plan.satellite_of(site) is some(own) and any to in 0..plan.survey.satellite_count() {
+    to != own and plan.room[to] >= plan.bandwidth_of(site) and plan.survey.can_use(site, to)
+  }
+}
+
 // Whether the other could then move to a satellite with room, and leave enough for it.
 spec fn could_make_way(plan: Plan, other: Size, site: Size) -> Bool {
   is_in_the_way(plan, other, site)
     and plan.satellite_of(other) is some(own)
     and plan.room[own] + plan.bandwidth_of(other) >= plan.bandwidth_of(site)
-    and any to in 0..plan.survey.satellite_count() {
-      to != own and plan.room[to] >= plan.bandwidth_of(other) and plan.survey.can_use(other, to)
-    }
+    and could_leave(plan, other)
 }
 
 // Whether the other should have gone without first: it's of the same group, and needs more, or as
@@ -62,6 +66,20 @@ spec fn has_jumped_queue(plan: Plan, other: Size, site: Size) -> Bool {
   is_in_the_way(plan, other, site)
     and plan.groups.of(other) == plan.groups.of(site)
     and (theirs > ours or (theirs == ours and other > site))
+}
+
+// Whether an installed site is left out, though it would fit on a satellite without the new ones.
+spec fn has_lost_out_to_new(plan: Plan, site: Size, satellite: Size) -> Bool {
+  plan.satellite_of(site) is none
+    and plan.survey.network.equipment_of(site) is not none
+    and plan.survey.can_use(site, satellite)
+    and waitlist.fits_without_new(plan, site, satellite)
+}
+
+// Whether a site of group 1 is repointed, though the other needs a visit anyway and could move out
+// of its way.
+spec fn could_let_home(plan: Plan, other: Size, site: Size) -> Bool {
+  waitlist.is_in_home_of(plan, other, site) and could_leave(plan, other)
 }
 
 // Whether the estimates found the right size of dish for a site on every satellite.
@@ -152,14 +170,14 @@ fn connect_group(edit plan: Plan, estimators: [Estimator], order: [u32]) {
 
 // Returns a plan that's made from the estimates, with each group in the capacity that's left.
 fn draft(take plan: Plan, order: [u32]) -> Plan {
-  claim identical(result.survey, old plan.survey)
+  claim identical(result.survey, old plan.survey) and identical(result.groups, old plan.groups)
 
   // That they're always right is only tested, since the prover can't follow `exp`, `ln` or `sin`.
   tested claim every site in 0..result.seats.size { has_right_grades(result, site) }
 
   survey = plan.survey
   estimators = List.filled_by(survey.beams.size, satellite => Estimator(survey, satellite))
-  if survey.network.installed is none {
+  if plan.groups.are_all_new() {
     connect_group(edit plan, estimators, order)
     return plan
   }
@@ -182,22 +200,27 @@ fn draft(take plan: Plan, order: [u32]) -> Plan {
 }
 
 spec fn is_final_by_grades(plan: Plan, site: Size) -> Bool {
-  handout.is_settled_by_grades(plan, site) and every other in 0..plan.seats.size {
-    not waitlist.may_make_way(plan, other, site) and not waitlist.is_out_of_turn(plan, other, site)
-  }
+  handout.is_settled_by_grades(plan, site)
+    and not waitlist.is_crowded_out(plan, site)
+    and every other in 0..plan.seats.size {
+      not waitlist.may_make_way(plan, other, site)
+        and not waitlist.is_out_of_turn(plan, other, site)
+        and not waitlist.may_let_home(plan, other, site)
+    }
 }
 
 // Settles one group, whose sites are in `order`, and disturbs no other. Each pass but the last
 // connects another site, or one in place of a later one, so this ends.
 fn settle(edit plan: Plan, order: [u32], group: Group) {
   claim identical(plan.survey, old plan.survey) and identical(plan.grades, old plan.grades)
-  claim if every site in 0..plan.seats.size { plan.groups.of(site) == group } {
+  claim identical(plan.groups, old plan.groups)
+  claim if group == :new and plan.groups.are_all_new() {
     every site in order { is_final_by_grades(plan, site) }
   }
 
   loop {
     handout.hand_out_room(edit plan, order)
-    if waitlist.first_with_opening(plan, order, group) is some(site) {
+    if waitlist.first_with_opening(plan, order, :group(group)) is some(site) {
       waitlist.make_way_for(edit plan, site)
     } else {
       (site, later) = waitlist.first_passed_over(plan, order, group) else return
@@ -205,6 +228,22 @@ fn settle(edit plan: Plan, order: [u32], group: Group) {
       plan.unassign(later)
       plan.assign(site, satellite)
     }
+  }
+}
+
+// Settles all the groups together. The rearranging isn't proved, so its result is checked.
+fn settle_all(edit plan: Plan, order: [u32]) {
+  claim identical(plan.survey, old plan.survey) and identical(plan.groups, old plan.groups)
+  claim every site in order { is_final_by_grades(plan, site) }
+
+  if plan.groups.are_all_new() { return settle(edit plan, order, :new) }
+
+  rearrange.rearrange(edit plan, order)
+  if waitlist.first_with_opening(plan, order, :all) is not none
+      or Group.all.any(group => waitlist.first_passed_over(plan, order, group) is not none)
+      or waitlist.is_any_crowded_out(plan, order)
+      or waitlist.may_any_go_home(plan, order) {
+    panic("rearranging leaves no change to make")
   }
 }
 
@@ -221,15 +260,11 @@ fn correct(edit plan: Plan, site: Size) {
 // proved. If one is, its site is corrected and can't be misjudged again, so this ends.
 fn finish(take plan: Plan, order: [u32]) -> ConfirmedPlan {
   claim identical(result.plan.survey, old plan.survey)
+  claim identical(result.plan.groups, old plan.groups)
   claim every site in order { is_final_by_grades(result.plan, site) }
 
   loop {
-    if plan.survey.network.installed is none {
-      settle(edit plan, order, :new)
-    } else {
-      rearrange.rearrange(edit plan, order)
-    }
-
+    settle_all(edit plan, order)
     found = cards.cards_for(plan)
     misjudged =
       parallel.filled_by(found.size, site => confirm.is_misjudged(plan, site, found[site]))
@@ -279,12 +314,23 @@ proof fn right_grades_are_usable(plan: Plan, site: Size, satellite: Size) {
   }
 }
 
+proof fn right_grades_put_installed_first(plan: Plan, site: Size, satellite: Size) {
+  require site < plan.seats.size, satellite < plan.survey.satellite_count()
+  require has_right_grades(plan, site), plan.groups.are_right_for(plan.survey, site)
+  require not waitlist.is_crowded_out(plan, site)
+  claim not has_lost_out_to_new(plan, site, satellite)
+
+  right_grades_are_usable(plan, site, satellite)
+}
+
 proof fn right_grades_are_fair(plan: Plan, other: Size, site: Size) {
   require site < plan.seats.size, other < plan.seats.size
   require has_right_grades(plan, site), has_right_grades(plan, other)
   require not waitlist.may_make_way(plan, other, site),
-    not waitlist.is_out_of_turn(plan, other, site)
+    not waitlist.is_out_of_turn(plan, other, site),
+    not waitlist.may_let_home(plan, other, site)
   claim not could_make_way(plan, other, site) and not has_jumped_queue(plan, other, site)
+  claim not could_let_home(plan, other, site)
 
   if plan.satellite_of(other) is some(own) {
     right_grades_are_usable(plan, site, own)
@@ -297,17 +343,33 @@ proof fn right_grades_are_fair(plan: Plan, other: Size, site: Size) {
 pub fn make_plan(survey: Survey) -> ConfirmedPlan {
   claim identical(result.plan.survey, survey)
 
+  claim every site in 0..survey.site_count() { result.plan.groups.are_right_for(survey, site) }
+
+  // A working site is on its own satellite whenever that has room for it.
+  claim every site in 0..survey.site_count() { not handout.could_go_home(result.plan, site) }
+
   // No site would gain by a satellite that has room for it, if its estimates were right.
   claim every site in 0..survey.site_count() {
     if has_right_grades(result.plan, site) { is_settled(result, site) }
   }
 
-  // Nor is one left out while another could make way for it, or has taken its turn.
+  // Nor is one left out while another could make way for it, or has taken its turn, and none of
+  // group 1 is repointed while another could let it go back.
   claim every site in 0..survey.site_count() {
     every other in 0..survey.site_count() {
       if has_right_grades(result.plan, site) and has_right_grades(result.plan, other) {
         not could_make_way(result.plan, other, site)
           and not has_jumped_queue(result.plan, other, site)
+          and not could_let_home(result.plan, other, site)
+      }
+    }
+  }
+
+  // Nor is an installed one left out for the sake of new ones.
+  claim every site in 0..survey.site_count() {
+    every satellite in 0..survey.satellite_count() {
+      if has_right_grades(result.plan, site) {
+        not has_lost_out_to_new(result.plan, site, satellite)
       }
     }
   }
@@ -331,10 +393,21 @@ pub fn make_plan(survey: Survey) -> ConfirmedPlan {
       if has_right_grades(confirmed.plan, site) and has_right_grades(confirmed.plan, other) {
         not could_make_way(confirmed.plan, other, site)
           and not has_jumped_queue(confirmed.plan, other, site)
+          and not could_let_home(confirmed.plan, other, site)
       }
     }
   } by {
     right_grades_are_fair(confirmed.plan, other, site)
+  }
+
+  prove every site in 0..survey.site_count() {
+    every satellite in 0..survey.satellite_count() {
+      if has_right_grades(confirmed.plan, site) {
+        not has_lost_out_to_new(confirmed.plan, site, satellite)
+      }
+    }
+  } by {
+    right_grades_put_installed_first(confirmed.plan, site, satellite)
   }
 
   confirmed

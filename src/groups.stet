@@ -7,11 +7,34 @@ pub type Group =
   | installed  // All other installed branches.
   | new
 
-// Both lists are by site, and are empty if there's no installed.csv.
+// Both lists are by site, and are empty if no site has a row in installed.csv.
 pub type Groups { groups: List<Group> = [], homes: List<u32?> = [] }
+  claim @homes.size == @groups.size
+
+pub spec fn Groups.cover(self, site_count: Size) -> Bool {
+  @groups.size == 0 or @groups.size == site_count
+}
+
+pub spec fn is_home_of(survey: Survey, site: Size, home: u32?) -> Bool {
+  if survey.network.equipment_of(site) is some(had) and survey.can_keep_dish(site, had.satellite) {
+    home == had.satellite
+  } else {
+    home is none
+  }
+}
+
+// Whether a site is new just if it has no row, has a home just if it's working, and is only in
+// group 1 if it is.
+pub spec fn Groups.are_right_for(self, survey: Survey, site: Size) -> Bool {
+  (@of(site) == :new) == (survey.network.equipment_of(site) is none)
+    and is_home_of(survey, site, @home_of(site))
+    and if @of(site) == :kept { @home_of(site) is not none }
+}
 
 // Returns a site's installed satellite, if it's working there.
 fn home_in(survey: Survey, site: Size) -> u32? {
+  claim is_home_of(survey, site, result)
+
   had = try survey.network.equipment_of(site)
   if survey.kept_spare(site, had.satellite) is none { none } else { had.satellite }
 }
@@ -26,7 +49,12 @@ pub fn by_bandwidth(survey: Survey) -> List<u32> {
 }
 
 pub fn Groups.new(survey: Survey) -> Groups {
+  claim result.cover(survey.site_count())
+  claim every site in 0..survey.site_count() { result.are_right_for(survey, site) }
+
   installed = survey.network.installed else return Groups {}
+  if installed.all(had => had is none) { return Groups {} }
+
   homes = parallel.filled_by(survey.site_count(), site => home_in(survey, site))
   var groups: List<Group> = installed.map(had => if had is none { :new } else { :installed })
   var room: List<Int> = survey.network.satellites.map(satellite => satellite.capacity)
@@ -41,8 +69,10 @@ pub fn Groups.new(survey: Survey) -> Groups {
   Groups { groups, homes }
 }
 
+pub inline fn Groups.are_all_new(self) -> Bool { @groups.is_empty() }
+
 pub inline fn Groups.of(self, site: Size) -> Group {
-  if @groups.is_empty() { :new } else { @groups[site] }
+  if @are_all_new() { :new } else { @groups[site] }
 }
 
 // Returns a working branch's own satellite.
@@ -55,7 +85,7 @@ pub fn Groups.serving_order(self, survey: Survey) -> List<u32> {
   claim every site in 0..survey.site_count() { result.has(u32(site)) }
 
   var order = by_bandwidth(survey)
-  if not @groups.is_empty() { order.sort_by_int(site => Int(@of(site))) }
+  if not @are_all_new() { order.sort_by_int(site => Int(@of(site))) }
   order
 }
 

@@ -18,7 +18,7 @@ pub type Plan {
   // By satellite, how much of its capacity is left. Zeros fill out the last lanes.
   pub readonly room: List<Int>,
 }
-  claim @seats.size == @survey.site_count()
+  claim @seats.size == @survey.site_count() and @groups.cover(@seats.size)
   claim every seat in @seats.items { seat <= @survey.satellite_count() }
   claim @room.size >= @survey.satellite_count()
 
@@ -62,6 +62,7 @@ proof fn reseating(site: Int, seat: Int, satellite: Int, seats: [Int], sites: [E
 // Returns a plan in which no site is connected yet.
 pub fn Plan.new(survey: Survey) -> Plan {
   claim identical(result.survey, survey)
+  claim every site in 0..survey.site_count() { result.groups.are_right_for(survey, site) }
 
   var room: List<Int> = survey.network.satellites.map(satellite => satellite.capacity)
   seats = NarrowList(survey.site_count(), largest: room.size)

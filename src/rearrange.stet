@@ -124,7 +124,7 @@ fn Rearranger.bring_all_home(edit self, edit plan: Plan, kept: [u32]) -> Bool {
 // `order` has the groups that have been planned so far. Each step connects a site at the cost of
 // none but later ones, or leaves the same ones better off, so this ends.
 pub fn rearrange(edit plan: Plan, order: [u32]) {
-  claim identical(plan.survey, old plan.survey)
+  claim identical(plan.survey, old plan.survey) and identical(plan.groups, old plan.groups)
   claim every site in order { handout.is_settled_by_grades(plan, site) }
 
   kept = order[..plan.groups.start_of(:installed, order)]

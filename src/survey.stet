@@ -13,6 +13,7 @@ pub type Survey {
   pub readonly diameters: List<Meters>,          // Each size of dish once, from the smallest.
 }
   claim @network.sites.has_skylines()
+  claim if @network.installed is some(installed) { installed.size == @network.sites.count() }
   claim identical(@beams, beams_of(@network))
   claim identical(@receivers, receivers_of(@network))
   claim @diameters == diameters_of(@network)
@@ -32,6 +33,7 @@ fn diameters_of(network: Network) -> List<Meters> {
 
 pub fn Survey.new(take network: Network) -> Survey {
   require network.sites.has_skylines()
+  require if network.installed is some(installed) { installed.size == network.sites.count() }
   claim identical(result.network, old network)
 
   beams = beams_of(network)

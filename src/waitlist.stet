@@ -27,12 +27,23 @@ pub spec fn may_make_way(plan: Plan, other: Size, site: Size) -> Bool {
     and has_way_out(plan, other, own)
 }
 
-// Returns the most bandwidth that one move by a site of a group would free on each satellite.
-fn most_freed(plan: Plan, group: Group) -> List<Int> {
+// Which sites may be asked to move.
+pub type Among = group(Group) | needing_visit | all
+
+pub inline fn Among.has(self, plan: Plan, site: Size) -> Bool {
+  match self {
+    :group(group) => plan.groups.of(site) == group
+    :needing_visit => not plan.is_at_home(site)
+    :all => true
+  }
+}
+
+// Returns the most bandwidth that one move would free on each satellite.
+fn most_freed(plan: Plan, movers: Among) -> List<Int> {
   claim result.size == plan.survey.satellite_count()
   claim every site in 0..plan.seats.size {
     if plan.satellite_of(site) is some(own)
-        and plan.groups.of(site) == group
+        and movers.has(plan, site)
         and has_way_out(plan, site, own) {
       plan.bandwidth_of(site) <= result[own]
     }
@@ -44,7 +55,7 @@ fn most_freed(plan: Plan, group: Group) -> List<Int> {
     own = plan.satellite_of(site) else continue
     bandwidth = plan.bandwidth_of(site)
     if bandwidth > most[own]
-        and plan.groups.of(site) == group
+        and movers.has(plan, site)
         and open.any(to => may_move(plan, site, own, to)) {
       most[own] = bandwidth
     }
@@ -53,18 +64,17 @@ fn most_freed(plan: Plan, group: Group) -> List<Int> {
   most
 }
 
-// Returns the first site in the order that's left out, and that one move by a site of a group would
-// make room for.
-pub fn first_with_opening(plan: Plan, order: [u32], group: Group) -> u32? {
+// Returns the first site in the order that's left out, and that one move would make room for.
+pub fn first_with_opening(plan: Plan, order: [u32], movers: Among) -> u32? {
   claim if result is none {
     every site in order {
       every other in 0..plan.seats.size {
-        if plan.groups.of(other) == group { not may_make_way(plan, other, site) }
+        if movers.has(plan, other) { not may_make_way(plan, other, site) }
       }
     }
   }
 
-  most = most_freed(plan, group)
+  most = most_freed(plan, movers)
   for site in order {
     if plan.satellite_of(site) is not none { continue }
     for satellite, freed in most {
@@ -173,4 +183,86 @@ pub fn first_passed_over(plan: Plan, order: [u32], group: Group) -> (Size, Size)
   }
 
   none
+}
+
+spec fn installed_share(plan: Plan, site: Size, satellite: Size) -> Int {
+  is_counted = plan.satellite_of(site) == satellite and plan.groups.of(site) != :new
+  if is_counted { plan.bandwidth_of(site) } else { 0 }
+}
+
+// Whether a satellite would have room for a site, were it not for its new branches.
+pub spec fn fits_without_new(plan: Plan, site: Size, satellite: Size) -> Bool {
+  range_list(0, plan.seats.size).sum(other => installed_share(plan, other, satellite))
+      + plan.bandwidth_of(site)
+    <= plan.survey.network.satellites[satellite].capacity
+}
+
+// Whether the grades say that new branches are keeping an installed one off some satellite.
+pub spec fn is_crowded_out(plan: Plan, site: Size) -> Bool {
+  plan.satellite_of(site) is none
+    and plan.groups.of(site) != :new
+    and any satellite in 0..plan.survey.satellite_count() {
+      may_use(plan, site, satellite) and fits_without_new(plan, site, satellite)
+    }
+}
+
+pub fn is_any_crowded_out(plan: Plan, order: [u32]) -> Bool {
+  claim if not result {
+    every site in order { not is_crowded_out(plan, site) }
+  }
+
+  var loads = List.filled(plan.survey.satellite_count(), 0)
+  for site in 0..plan.seats.size {
+    invariant every satellite, load in loads {
+      load == range_list(0, site).sum(other => installed_share(plan, other, satellite))
+    }
+
+    if plan.satellite_of(site) is some(own) and plan.groups.of(site) != :new {
+      loads[own] += plan.bandwidth_of(site)
+    }
+  }
+
+  for site in order {
+    if plan.satellite_of(site) is not none or plan.groups.of(site) == :new { continue }
+    for satellite, listed in plan.survey.network.satellites {
+      room = listed.capacity - loads[satellite]
+      if plan.bandwidth_of(site) <= room and may_use(plan, site, satellite) { return true }
+    }
+  }
+
+  false
+}
+
+// Whether the grades say that a site of group 1 could go back to its own satellite, if another
+// there that needs a visit anyway moved.
+pub spec fn may_let_home(plan: Plan, other: Size, site: Size) -> Bool {
+  is_in_home_of(plan, other, site)
+    and plan.satellite_of(other) is some(own)
+    and has_way_out(plan, other, own)
+}
+
+pub spec fn is_in_home_of(plan: Plan, other: Size, site: Size) -> Bool {
+  plan.groups.of(site) == :kept
+    and not plan.is_at_home(site)
+    and not plan.is_at_home(other)
+    and plan.groups.home_of(site) is some(home)
+    and plan.satellite_of(other) == Int(home)
+    and plan.room[home] + plan.bandwidth_of(other) >= plan.bandwidth_of(site)
+}
+
+pub fn may_any_go_home(plan: Plan, order: [u32]) -> Bool {
+  claim if not result {
+    every site in order {
+      every other in 0..plan.seats.size { not may_let_home(plan, other, site) }
+    }
+  }
+
+  most = most_freed(plan, :needing_visit)
+  for site in order {
+    if plan.groups.of(site) != :kept or plan.is_at_home(site) { continue }
+    home = plan.groups.home_of(site) else panic("group 1 is working")
+    if plan.room[home] + most[home] >= plan.bandwidth_of(site) { return true }
+  }
+
+  false
 }
