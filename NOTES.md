@@ -1,7 +1,7 @@
 # Notes
 
 ## Open questions
-- **May a branch of group 1 move for one that could have been connected by moving several others?** It may, since only a single move disturbs an earlier group. It goes back if the branches that need a visit anyway can each step aside to a satellite with room.
+- **May a branch of group 1 move for one that could have been connected by moving several others?** It may, since only a single move disturbs an earlier group. It goes back if the branches that need a visit anyway can each step aside to a satellite with room. In small, crowded networks, about 1 in 100 of the plans that repoint such a branch could have spared it by a longer chain of moves.
 - **Does "prefer one whose installed dish will still do" apply within group 2?** Not while that group is planned by the old rules, which move the branch whose dish would grow least. It applies to the single moves that come after.
 
 ## Rules that must always hold
@@ -22,12 +22,12 @@ A branch is *working* if its installed satellite is above its skyline and its in
 ## Other rules
 - The groups are served in turn, each in the capacity that's left. Within one, the branches that need the most bandwidth go without first, and so do the new ones that are removed for an installed branch.
 - Only a single move disturbs an earlier group. It's made by a branch that needs a visit anyway if there is one, and then by one whose installed dish will still do. After that, the smallest dish for the branch that's connected decides, then how little the mover's dish grows, then the listed order.
-- An installed branch that isn't working has no claim to its old satellite, so it may be repointed for a smaller dish.
+- An installed branch that isn't working has no claim to its old satellite, so it may be repointed for a smaller dish. Any branch that needs a visit goes where rule 5 says, even if its old dish would only have done elsewhere.
 - Connecting one more branch comes before keeping another's dish small.
 - A branch uses one satellite for all its bandwidth, and its bandwidth doesn't change the signal that it needs.
 - Only the signal from the satellite to the branch is worked out. A dish that receives well enough is taken to transmit well enough.
 - A satellite's power is the same at every site that can see it. There are no beams.
-- Among sites that need the same bandwidth, the one that's listed first chooses its satellite first.
+- Among a group's sites that need the same bandwidth, the one that's listed first chooses its satellite first.
 - Of two dishes of the same size that both work, the one that's listed first is used. Between satellites that need the same size, the one with more spare signal is preferred.
 - Angles are rounded to the nearest 0.01°, and the skyline is compared with those. A satellite that touches an obstacle's top or edge is hidden. No clearance is added, so a planner who wants some, or a lowest elevation, enters it as skyline.
 - An obstacle whose two azimuths are the same blocks only that one direction.

@@ -1,6 +1,6 @@
 # Dishes for Island Branches
 
-`dishplan` works out the pointing angles and rain margins of thousands of remote branches, and gives each a satellite with room and the smallest dish that keeps it connected. It prints the installers' pointing cards, the branches that need a second kind of link and why, and how full each satellite is.
+`dishplan` works out the pointing angles and rain margins of thousands of remote branches, and gives each a satellite with room and the smallest dish that keeps it connected. It prints the installers' pointing cards, the branches that need a second kind of link and why, and how full each satellite is. If it's told which dishes are installed, it plans around them, and lists the visits to make and the dishes to order.
 
     stet release -o out/dishplan
     out/dishplan example
@@ -19,10 +19,12 @@ The report for the folder example/ begins like this, and all of it is in test/ex
       Rain loss  up to 5.48 dB for 99.9% of the year
       Spare      5.47 dB in that rain, and 2.00 dB is required
 
-It exits with 0 when it has printed a plan, even one that leaves branches out, with 1 for a mistake in a file, with 2 for a wrong command line or a file that can't be read, and with 3 if output was lost, or 141 if a pipe's reader went away. On four cores, with 24 satellites and 8 dishes, 5,000 branches take about 0.01 s, and 500,000 take about 0.4 s and 75 MB. Each branch that's left out takes longer, so leaving out a third of them takes about 70% more time. `python3 bench/islands.py FOLDER` writes that larger network.
+It exits with 0 when it has printed a plan, even one that leaves branches out, with 1 for a mistake in a file, with 2 for a wrong command line or a file that can't be read, and with 3 if output was lost, or 141 if a pipe's reader went away. On four cores, with 24 satellites and 8 dishes, 5,000 branches take about 0.01 s, and 500,000 take about 0.4 s and 75 MB. Each branch that's left out takes longer, so leaving out a third of them takes about 70% more time. `python3 bench/islands.py FOLDER` writes that larger network. With 500,000 installed and 5,000 new, a run takes 1 to 2 s and about 200 MB, or up to 5 s if lost capacity forces over 100,000 visits.
 
 ## The input
-The folder has four CSV files in UTF-8, each with a header row. Every column below is required, in any order, and other columns are ignored, though no two may have the same name. North and east are positive. Skyline angles, `margin_db` and `diameter_m` take at most two decimal places.
+The folder has four CSV files in UTF-8, and may have installed.csv as a fifth. Each has a header row. Every column below is required, in any order, and other columns are ignored, though no two may have the same name. North and east are positive. Skyline angles, `margin_db` and `diameter_m` take at most two decimal places.
+
+**A file that's cut short may go unnoticed.** Rows that are missing from its end aren't missed, and a last number that has lost digits is read as it stands. A skyline would then look lower than it is, and installed branches would be planned as new. Check that a file was copied or saved whole.
 
 | sites.csv | |
 |-|-|
@@ -55,34 +57,70 @@ The folder has four CSV files in UTF-8, each with a header row. Every column bel
 | `efficiency` | As a fraction, such as 0.65 |
 | `noise_k` | The noise temperature of the dish and its receiver, without the sky |
 
+| installed.csv | At most one row for a site, and one with none is a new branch |
+|-|-|
+| `site`, `satellite`, `dish` | Names from the other files, in any case |
+
+## Planning around installed dishes
+A branch is *working* if its installed satellite is above its skyline and its installed dish meets its rain margin there. Three groups are served in turn:
+1. Working branches keep their satellites while capacity lasts, from the least bandwidth up, and then in listed order.
+2. All other installed branches.
+3. New branches.
+
+Only a single move, which connects a branch that would be left out, disturbs an earlier group. A branch that needs a visit anyway is moved first, and then one whose installed dish will still do.
+
+A card still names the smallest dish that meets the margin, and ends with a `Work` line that names the old equipment. An installed dish is kept whenever it meets the margin.
+
+      Work       install
+      Work       none, keep Storm (8.07 dB spare)
+      Work       repoint from Tern, keep Large (3.74 dB spare)
+      Work       replace Compact
+      Work       repoint from Tern, replace Standard
+
+The line of an installed branch that's left out says where it loses its link. After the capacity table, VISITS lists the work, and DISHES TO ORDER counts the dishes for installs and replacements. test/cases/ has whole examples.
+
+`--as-installed` prints installed.csv as it will be after the work, in place of the report, even if there's none yet. Once the work is done, save it under another name and then rename it:
+
+    out/dishplan bank --as-installed > bank/next.csv && mv bank/next.csv bank/installed.csv
+
+Don't send it straight to bank/installed.csv, since the shell would empty that file before it's read.
+
 ## How it plans
 Each site, starting with those that need the least bandwidth, takes the satellite with room that needs the smallest dish. If none has room, earlier sites are moved to their other satellites to make some. Last, each site that's still left out gets another look, in case one more move would connect it, or a later site has a seat that it could use.
+
+With installed dishes, groups 2 and 3 are each planned that way in the capacity that's left, and then the changes that cross between groups are made. Any branch may move to connect one that's left out, new branches give up their seats to an installed one, and a branch of group 1 goes back to its own satellite if those that need a visit anyway can step aside.
 
 A link's angles and distance are found on the WGS 84 ellipsoid, its rain loss by the method of ITU-R P.618, and its spare signal with each dish counts the noise that rain adds. SIMD loops first estimate every link in single precision, with an allowance for their error, and wherever that could change a choice, the link is worked out exactly. Before anything is printed, the exact formulas confirm each site's satellite and pick its dish, and a site that the estimates misjudged would be corrected and planned again. Every number on a card, and every reason for a second kind of link, comes from those formulas.
 
 | Part | In src/ | |
 |-|-|-|
-| Reading | bulk, rows, cells, names, sites, skylines | Every core reads pieces of the two large files. If anything is wrong or in doubt, input.stet reads them again plainly |
+| Reading | bulk, rows, cells, names, sites, skylines | Every core reads pieces of the two large files. If anything is wrong or in doubt, input.stet reads them again plainly, as it always does installed.csv |
 | Exact links | link, pointing, rain, signal, skyline, survey | Worked out when they're needed, and not kept |
 | Estimates | ground, estimate, rough, offers, grades | Only the size of dish that each link needs is kept, in four bits where that's enough |
-| Planning | allocate, plan, reshuffle, movers, tournament, waitlist | One core seats the sites in order, while the others estimate ahead of it |
+| Planning | allocate, plan, reshuffle, movers, tournament, handout, waitlist | One core seats the sites in order, while the others estimate ahead of it |
+| Installed dishes | groups, rearrange, queues, exits, work | The exact links say who's working and which dishes are kept. Trees of the possible moves find each one without a scan of all the sites |
 | Confirming | cards, attempts, confirm | Every core works out the cards, and tries the satellites that have room for a site that's left out |
 | Printing | reasons, report, page | One core writes while the others fill pages |
 
 ## What's proved, and what's tested
 The proofs take a link's angles, distance, rain loss and spare signal to be what the exact formulas give. They cover runs that finish without a panic.
 
-These are proved of every plan that's printed, whatever the estimates say (src/plan.stet and src/confirm.stet):
+These are proved of every plan that's printed, whatever the estimates say (src/plan.stet, src/confirm.stet, src/groups.stet and src/work.stet):
 - No site is assigned a satellite at or below its skyline. The skyline in a direction is the highest obstacle there, counting its edges and those that run through north, or else the horizon.
 - The whole bandwidths of a satellite's sites never add up to more than its capacity. The count of its room is proved to be what they leave, and that a site fits in that room is checked at each assignment, with a panic if it doesn't.
-- Each connected site gets the smallest listed dish that meets its rain margin on its satellite.
+- Each connected site's card names the smallest listed dish that meets its rain margin on its satellite.
 - No site is left out while a satellite that it could use has enough capacity left for it.
 - A card's angles, skyline, distance, rain loss and spare signal are those of that site's own link and dish. The vector loops give the same numbers as the formulas do for one link at a time. The rain loss is rounded up, the spare signal down, and the angles to the nearest hundredth.
+- A branch counts as working just if its installed satellite is above its skyline and its installed dish meets its margin there. It's on that satellite whenever there's room for it.
+- No branch of group 1 is left out. That's checked before printing, and the plan is made again if one is. Group 1 has only working branches, but that it has the right ones is only tested.
+- An installed dish is kept just if it meets the margin on the assigned satellite, and the spare signal that's worked out for it is its own. Whichever dish will be on the roof meets the margin.
 
-These are proved **if the estimates found the right size of dish for each link,** and that they do is only tested (src/allocate.stet):
-- No site has a larger dish than it would need on a satellite that has enough capacity left for it.
+These are proved **if the estimates found the right size of dish for each link,** and that they do is only tested (src/allocate.stet). With installed dishes, all but the first hold because they're checked at the end of every run, with a panic if one fails:
+- No site has a larger dish than it would need on a satellite that has enough capacity left for it, unless it's working and on its own satellite.
 - No site is left out if moving one other site to a satellite with room would make room for it.
-- No site is left out while a satellite that it could use carries one that needs more bandwidth, or needs the same and is listed later.
+- No site is left out while a satellite that it could use carries one of its own group that needs more bandwidth, or needs the same and is listed later.
+- No installed branch is left out if removing the new branches from one satellite would make room for it.
+- No branch of group 1 is repointed if one move to a satellite with room, by a branch that needs a visit anyway, would let it go back.
 
 These are proved too, as far as each says:
 - The reason that's worked out for a second kind of link is true: no satellite is visible, or no dish is listed, or the named dish and satellite come nearest and fall short, or the named satellites are just those that the site could use and none has room. Its wording is only tested.
@@ -93,8 +131,10 @@ These are only tested:
 - The exact formulas, against plain versions on generated inputs, and a few fixed cases. That the spare signal is a number in range, and that a card's numbers fit its fields, is checked on every run.
 - That no estimate is further off than it allows for, on realistic and extreme inputs, and that the estimated size of dish is right for every link, in the networks that the tests in src/ plan.
 - That planning finishes without a panic, even from estimates that are wrong on purpose.
+- That planning again from what `--as-installed` printed calls for no visit, on small generated networks and on one of 505,000 branches.
+- That group 1 is moved only to connect a branch, which branch is moved, and the text of the `Work` lines, the last two sections and `--as-installed`. Reports with installed dishes are compared with a plain planner's, on generated networks of up to 1,500 sites.
 - Reading the files, where the quick reader is compared with the plain one.
 - The whole report, with its table of capacity and the way that ties are broken, against that of a plain planner (src/model.tests) on generated networks of up to 8,400 sites. One script checks the printed plan for 50,000 sites against the skylines, margins and capacities. Another checks that the report for 500,000 hasn't changed.
-- That when all sites need the same bandwidth, no other plan connects more of them. With mixed bandwidths, that the best plan's lead is less than one site for each satellite, on generated networks of five satellites.
+- Without installed dishes, that when all sites need the same bandwidth, no other plan connects more of them. With mixed bandwidths, that the best plan's lead is less than one site for each satellite, on generated networks of five satellites.
 
-So the plan isn't always the best one. With mixed bandwidths, another may connect a few more sites by moving several at once. Two sites might also get smaller dishes by trading satellites, which isn't tried.
+So the plan isn't always the best one. With mixed bandwidths, another may connect a few more sites by moving several at once. Two sites might also get smaller dishes by trading satellites, which isn't tried. Nor are the visits always the fewest: moving several other branches at once could sometimes spare a working one its repointing.
