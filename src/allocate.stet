@@ -319,8 +319,6 @@ proof fn right_grades_put_installed_first(plan: Plan, site: Size, satellite: Siz
   require has_right_grades(plan, site), plan.groups.are_right_for(plan.survey, site)
   require not waitlist.is_crowded_out(plan, site)
   claim not has_lost_out_to_new(plan, site, satellite)
-
-  right_grades_are_usable(plan, site, satellite)
 }
 
 proof fn right_grades_are_fair(plan: Plan, other: Size, site: Size) {
