@@ -1,8 +1,8 @@
 # Notes
 
 ## Open questions
-- **May a branch of group 1 move for one that could have been connected by moving several others?** It may, since only a single move disturbs an earlier group. It goes back if the branches that need a visit anyway can each step aside to a satellite with room. In small, crowded networks, about 1 in 100 of the plans that repoint such a branch could have spared it by a longer chain of moves.
-- **Does "prefer one whose installed dish will still do" apply within group 2?** Not while that group is planned by the old rules, which move the branch whose dish would grow least. It applies to the single moves that come after.
+- **What should become of a marked branch that's installed but isn't working?** Leaving it as it is would break rule 1 or 10, and mending it would break rule 12. So it gets no card, takes no capacity and is listed as losing its link. Like any branch with no card, it has no row in `--as-installed`.
+- **When a satellite can't carry all its working branches, should a marked one stay even if that cuts off one of group 1?** It doesn't, since rules 2 and 9 come first. Others are repointed so that it can stay, if each can go straight to a satellite with room. Otherwise it loses its link, though no boat can bring it another kind.
 
 ## Rules that must always hold
 1. No branch is told to point at a satellite that's below its local skyline, even if it points there now.
@@ -16,12 +16,17 @@
 9. A branch in group 1 never loses its link, and is repointed only to connect a branch that would otherwise be left out.
 10. No dish is kept unless it meets its branch's rain margin on the assigned satellite, and one that does is always kept.
 11. Planning again from what `--as-installed` printed, with nothing else changed, calls for no visit.
+12. A marked branch never appears under VISITS, and no dish is ordered for it.
+13. Where no branch is marked, the plan is the same as without the `can_visit` column.
 
-A branch is *working* if its installed satellite is above its skyline and its installed dish meets its rain margin there. Group 1 is the working branches that their own satellites have capacity for, taken from the least bandwidth up and then in listed order. Group 2 is all other installed branches, and group 3 is the new ones.
+A branch is *working* if its installed satellite is above its skyline and its installed dish meets its rain margin there. Group 1 is the working branches that their own satellites have capacity for, taken from the least bandwidth up and then in listed order. Any other working branch that's marked is *held*, and those are a group of their own, which is served next. Group 2 is all other installed branches, and group 3 is the new ones.
+
+A branch is *marked* if its `can_visit` is `no`. In rules 5, 7 and 8, the only satellite that it could use is its own, and only if it's working. So it's never moved, and a new one gets no card.
 
 ## Other rules
 - The groups are served in turn, each in the capacity that's left. Within one, the branches that need the most bandwidth go without first, and so do the new ones that are removed for an installed branch.
-- Only a single move disturbs an earlier group. It's made by a branch that needs a visit anyway if there is one, and then by one whose installed dish will still do. After that, the smallest dish for the branch that's connected decides, then how little the mover's dish grows, then the listed order.
+- Only a single move disturbs an earlier group, though several may be made for a held branch. A move is made by a branch that needs a visit anyway if there is one, and then by one whose installed dish will still do. After that, the smallest dish for the branch that's connected decides, then how little the mover's dish grows, then the listed order. While group 2 or 3 is being planned on its own, the mover is the one whose dish would grow least, whatever it has installed.
+- A branch of group 1 may move for one that could have been connected by moving several others. It goes back if the branches that need a visit anyway can each step aside to a satellite with room. Longer chains of moves aren't tried.
 - An installed branch that isn't working has no claim to its old satellite, so it may be repointed for a smaller dish. Any branch that needs a visit goes where rule 5 says, even if its old dish would only have done elsewhere.
 - Connecting one more branch comes before keeping another's dish small.
 - A branch uses one satellite for all its bandwidth, and its bandwidth doesn't change the signal that it needs.
