@@ -48,7 +48,7 @@ fn Table.open(path: Path, names: [Text]) -> Table {
   size = file.size()
   (bytes, end) = read_lines(file, 0, 0)
   header = input.open_rows(bytes[padding..end].utf8() else fail GaveUp {}).names
-  columns: List<Size> = names.map(name => header.find(name) else fail GaveUp {})
+  columns = input.find_columns(header, names)
   Table { file, rows_start: end - padding, size, column_count: header.size, columns }
 }
 

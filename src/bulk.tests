@@ -27,6 +27,7 @@ fn reads_them(sheets: Sheets, piece_size: Size = 1000) -> Bool {
     expect network.sites.place(at).latitude.bits() == site.latitude.bits()
     expect network.sites.margin(at) == site.margin_db
     expect network.sites.bandwidth(at) == site.bandwidth
+    expect network.sites.is_marked(at) == (site.can_visit == :no)
     expect network.sites.obstacles_of(at) == site.obstacles
   }
 
@@ -66,6 +67,7 @@ fn sheets_of(seed: Int, site_count: Size) -> Sheets {
       "{site.availability_percent}",
       "{site.margin_db}",
       "{site.bandwidth}",
+      ["", "yes", "no", "YES", "No"][rng.below(5)],
     ])
 
     for each in site.obstacles {
@@ -76,9 +78,10 @@ fn sheets_of(seed: Int, site_count: Size) -> Sheets {
 
   // Any number of the last rows may be out of order.
   rng.shuffle(edit skyline_rows[min(rng.below(3 * site_count + 1), skyline_rows.size)..])
+  header = if rng.chance(0.5) { samples.marked_sites_header } else { samples.sites_header }
   Sheets {
     ..samples.sheets(),
-    sites: sheet_of(edit rng, samples.sites_header, site_rows),
+    sites: sheet_of(edit rng, header, site_rows),
     skyline: sheet_of(edit rng, samples.skyline_header, skyline_rows),
   }
 }
@@ -126,6 +129,11 @@ test "a number is accepted only where the plain reader accepts it" {
       skyline: samples.skyline_header + "Suva," + texts[9..].join(","),
     })
   }
+}
+
+test "it gives up on a can_visit that isn't yes or no, whatever the row's numbers are like" {
+  row = "Suva,{each("1", "1e0")},1,1,1,1,99,1,1,{each("maybe", "n", "noo", "ye", "true", "0")}"
+  expect not reads_them(Sheets { ..samples.sheets(), sites: samples.marked_sites_header + row })
 }
 
 test "it gives up on a repeated name, an unknown site, a lone CR and a line break between pieces" {

@@ -38,23 +38,33 @@ data Row<T> { line: Size, value: T }
 
 data MissingColumn { name: Text }
 
+const optional_column = "can_visit"
+
 pub fn open_rows(text: Str) -> csv.Reader {
   var reader = csv.named_reader(text, ',')
   reader.rename_columns(name => name.trim().lower_ascii())
   reader
 }
 
+// Returns the position of each of a record's columns. The optional one is the last, if it's there.
+pub fn find_columns(header: [Text], names: [Text]) -> List<Size> {
+  for name in names {
+    if name != optional_column and not header.has(name) { fail MissingColumn { name } }
+  }
+
+  names.filter_map(name => header.find(name))
+}
+
 fn decode_rows<T: csv.Csv + Owned>(text: Str) -> List<Row<T>> {
   var reader = open_rows(text)
 
   // A file with no rows needs its header too, so that one that was emptied by accident is noticed.
-  for name in csv.column_names<T>() {
-    if not reader.names.has(name) { fail MissingColumn { name } }
-  }
+  _ = find_columns(reader.names, csv.column_names<T>())
 
   var rows = List<Row<T>>()
   while reader.next() {
-    value = reader.decode<T>(csv.RecordOptions { trim_cells: true })
+    value =
+      reader.decode<T>(csv.RecordOptions { trim_cells: true, allow_missing: [optional_column] })
     rows.push(Row { line: reader.line, value })
   }
 

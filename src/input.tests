@@ -72,6 +72,25 @@ test "a bad cell is named, with its line" {
     == "skyline.csv: a row has a different number of cells than the header, on line 2"
 }
 
+fn with_can_visit(cell: Str) -> Sheets {
+  rows = "Suva,0,0,0,0,0,99,0,1,yes\nApia,0,0,0,0,0,99,0,1,{cell}\n"
+  Sheets { ..samples.sheets(), sites: samples.marked_sites_header + rows }
+}
+
+test "can_visit is yes or no in any case, and an empty cell or no such column means yes" {
+  for cell in ["no", "NO", " No "] { expect parse(with_can_visit(cell)).sites[1].can_visit == :no }
+  for cell in ["yes", "yEs", "", " "] {
+    expect parse(with_can_visit(cell)).sites[1].can_visit == :yes
+  }
+
+  expect parse(samples.sheets()).sites[0].can_visit == :yes
+}
+
+test "any other can_visit is named, with its line" {
+  expect mistake_in(with_can_visit(each("maybe", "n", "true", "0")))
+    == "sites.csv: can_visit: must be yes or no, on line 3"
+}
+
 test "an empty skyline file isn't taken for a clear sky" {
   expect mistake_in(Sheets { ..samples.sheets(), skyline: "" })
     == "skyline.csv: there's no column named site"

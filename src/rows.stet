@@ -4,8 +4,8 @@ import ./cells { Cells, Scale, spaces, unusual }
 import ./names { NameIndex }
 import ./skylines { PackedObstacle }
 import ./scenario {
-  Altitude, Availability, Azimuth, Bandwidth, Decibels, Degrees, Latitude, Longitude, Margin, Name,
-  Obstacle, RainHeight, RainRate, Site, SkylineHeight,
+  Altitude, Availability, Azimuth, Bandwidth, CanVisit, Decibels, Degrees, Latitude, Longitude,
+  Margin, Name, Obstacle, RainHeight, RainRate, Site, SkylineHeight,
 }
 import ./sites { SiteBatch, Sites, place_digits }
 
@@ -45,6 +45,11 @@ fn decimal<D: Decimal>(text: Str) -> D? {
   if text.has('e') or text.has('E') { none } else { D.read(text) }
 }
 
+inline fn can_visit_in(cells: Cells, row: Size, columns: [Size]) -> CanVisit? {
+  (start, end) = cells.bounds(row, columns.get(9) else return :yes)
+  scenario.can_visit_in(cells.bytes[start..end].trim_chars(spaces))
+}
+
 fn unusual_site_in(cells: Cells, row: Size, columns: [Size]) -> Site? {
   texts = columns.map(column => cells.text(row, column))
   Site {
@@ -57,6 +62,7 @@ fn unusual_site_in(cells: Cells, row: Size, columns: [Size]) -> Site? {
     availability_percent: try Availability.of(try texts[6].to_float()),
     margin_db: try Margin.of(try decimal<Decibels>(texts[7])),
     bandwidth: try Bandwidth.of(try texts[8].to_int()),
+    can_visit: try can_visit_in(cells, row, columns),
   }
 }
 
@@ -79,7 +85,8 @@ pub simd fn sites_in(cells: Cells, columns: [Size]) -> (SiteBatch, List<u32>)? {
       batch.push_site(try unusual_site_in(cells, row, columns))
     } else {
       place = [values[0], values[1], values[2], values[3], values[4], values[5]]
-      batch.push_packed(cells.bytes[name.start..name.end], place, u16(values[6]), values[7])
+      (margin, is_marked) = (u16(values[6]), (try can_visit_in(cells, row, columns)) == :no)
+      batch.push_packed(cells.bytes[name.start..name.end], place, margin, values[7], is_marked)
     }
   }
 

@@ -38,6 +38,8 @@ pub fn dish() -> Dish {
 pub const sites_header = "name,latitude,longitude,altitude_m,rain_mm_h,rain_height_km,"
   + "availability_percent,margin_db,bandwidth\n"
 
+pub const marked_sites_header = sites_header.replace("\n", ",can_visit\n")
+
 pub const skyline_header = "site,from_azimuth,to_azimuth,elevation\n"
 
 pub const satellites_header = "name,longitude,capacity,frequency_ghz,eirp_dbw,carrier_mhz,"

@@ -33,6 +33,23 @@ pub type Margin = Decibels where 0 <= it <= 100, "must be from 0 to 100"
 pub type Bandwidth = Int where it >= 1, "must be at least 1"
 pub type Capacity = Int where it >= 0, "can't be negative"
 
+pub type CanVisit = yes | no
+
+pub CanVisit is Shown {
+  fn text(self) -> Text { @name }
+}
+
+pub CanVisit is FromText {
+  misfit = "must be yes or no"
+
+  fn read(text: Str) -> CanVisit? { can_visit_in(text) }
+}
+
+pub inline fn can_visit_in(cell: [u8]) -> CanVisit? {
+  if cell.is_empty() or cell.equals_no_case_ascii("yes") { return :yes }
+  if cell.equals_no_case_ascii("no") { :no } else { none }
+}
+
 pub data Site {
   name: Name,
   latitude: Latitude,
@@ -43,6 +60,7 @@ pub data Site {
   availability_percent: Availability,  // How much of the year the link has to work.
   margin_db: Margin,                   // The spare signal that it needs even then.
   bandwidth: Bandwidth,
+  can_visit: CanVisit = :yes,  // One that can't be is "marked".
   obstacles: List<Obstacle> = [],
 }
 

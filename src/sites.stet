@@ -47,7 +47,7 @@ fn packed(place: Place) -> PackedPlace? {
 }
 
 // What's kept of a site, apart from its skyline. The margin is in hundredths of a dB.
-pub spec data Entry { name: List<u8>, place: Place, margin: Int, bandwidth: Int }
+pub spec data Entry { name: List<u8>, place: Place, margin: Int, bandwidth: Int, is_marked: Bool }
 
 pub spec fn entry_of(site: Site) -> Entry {
   Entry {
@@ -55,6 +55,7 @@ pub spec fn entry_of(site: Site) -> Entry {
     place: site.place(),
     margin: site.margin_db.units,
     bandwidth: site.bandwidth,
+    is_marked: site.can_visit == :no,
   }
 }
 
@@ -78,11 +79,14 @@ pub type SiteBatch {
   unpacked_places: List<Place> = [],
   margins: List<u16> = [],
   bandwidths: List<Int> = [],
+  marks: List<Bool> = [],
   names: List<u8> = [],
   name_ends: List<Int> = [],
 }
   claim @entries.size == @places.size == @margins.size == @bandwidths.size == @name_ends.size
   claim @names.size == (@name_ends.last() else 0)
+  claim @marks.size == @entries.size
+  claim every at, entry in @entries { @marks[at] == entry.is_marked }
   claim every at, entry in @entries { stands_for(@places[at], @unpacked_places, entry.place) }
   claim every at, entry in @entries {
     @margins[at] == entry.margin and @bandwidths[at] == entry.bandwidth
@@ -98,6 +102,7 @@ pub fn SiteBatch.with_room(count: Size, name_bytes: Size) -> SiteBatch {
   batch.places.reserve(count)
   batch.margins.reserve(count)
   batch.bandwidths.reserve(count)
+  batch.marks.reserve(count)
   batch.names.reserve(name_bytes)
   batch.name_ends.reserve(count)
   batch
@@ -109,17 +114,19 @@ inline fn SiteBatch.push(
   units: PackedPlace,
   margin: u16,
   bandwidth: Int,
+  is_marked: Bool,
   place: ProofOnly<Place>,
 ) {
   proved require stands_for(units, @unpacked_places, place)
-  claim identical(@entries, old @entries + [Entry { name, place, margin, bandwidth }])
+  claim identical(@entries, old @entries + [Entry { name, place, margin, bandwidth, is_marked }])
 
   @places.push(units)
   @margins.push(margin)
   @bandwidths.push(bandwidth)
+  @marks.push(is_marked)
   @names.extend(name)
   @name_ends.push(@names.size)
-  @entries = proof_only(@entries + [Entry { name, place, margin, bandwidth }])
+  @entries = proof_only(@entries + [Entry { name, place, margin, bandwidth, is_marked }])
 }
 
 pub inline fn SiteBatch.push_packed(
@@ -128,27 +135,28 @@ pub inline fn SiteBatch.push_packed(
   place: PackedPlace,
   margin: u16,
   bandwidth: Int,
+  is_marked: Bool,
 ) {
   require place[5] != not_packed
   claim identical(
     @entries,
-    old @entries + [Entry { name, place: unpacked(place), margin, bandwidth }],
+    old @entries + [Entry { name, place: unpacked(place), margin, bandwidth, is_marked }],
   )
 
-  @push(name, place, margin, bandwidth, proof_only(unpacked(place)))
+  @push(name, place, margin, bandwidth, is_marked, proof_only(unpacked(place)))
 }
 
 pub fn SiteBatch.push_site(edit self, site: Site) {
   claim identical(@entries, old @entries + [entry_of(site)])
 
-  (place, margin) = (site.place(), u16(site.margin_db.units))
+  (place, margin, is_marked) = (site.place(), u16(site.margin_db.units), site.can_visit == :no)
   if packed(place) is some(units) {
-    return @push_packed(site.name, units, margin, site.bandwidth)
+    return @push_packed(site.name, units, margin, site.bandwidth, is_marked)
   }
 
   marker = [i32(@unpacked_places.size), 0, 0, 0, 0, not_packed]
   @unpacked_places.push(place)
-  @push(site.name, marker, margin, site.bandwidth, proof_only(place))
+  @push(site.name, marker, margin, site.bandwidth, is_marked, proof_only(place))
 }
 
 pub type Sites {
@@ -158,6 +166,7 @@ pub type Sites {
   margins: List<u16> = [],
   bandwidths: NarrowList = NarrowList(0, 0),
   pub readonly least_bandwidth: Int? = none,
+  marks: List<Bool> = [],
   names: List<u8> = [],
   name_starts: NarrowList = NarrowList(1, 0),
   pub readonly skylines: Skylines = Skylines(),
@@ -165,6 +174,8 @@ pub type Sites {
   claim @entries.size == @places.size == @margins.size == @bandwidths.size == @name_starts.size - 1
   claim every entry in @entries { @least_bandwidth is some(least) and least <= entry.bandwidth }
   claim @names.size == @name_starts.items[@entries.size]
+  claim @marks.size == @entries.size
+  claim every at, entry in @entries { @marks[at] == entry.is_marked }
   claim every at, entry in @entries { stands_for(@places[at], @unpacked_places, entry.place) }
   claim every at, entry in @entries {
     @margins[at] == entry.margin and @bandwidths.items[at] == entry.bandwidth
@@ -186,6 +197,7 @@ pub fn Sites.reserve(edit self, batch: SiteBatch, times: Size) {
   count = batch.places.size * times
   @places.reserve(count)
   @margins.reserve(count)
+  @marks.reserve(count)
   @bandwidths.reserve(count, largest: batch.bandwidths.max() else 0)
   @names.reserve(batch.names.size * times)
   @name_starts.reserve(count, largest: batch.names.size * times)
@@ -210,6 +222,7 @@ pub fn Sites.append(edit self, batch: SiteBatch) {
   }
 
   @margins.extend(batch.margins)
+  @marks.extend(batch.marks)
   @bandwidths.extend(batch.bandwidths)
   if batch.bandwidths.min() is some(least) {
     @least_bandwidth = min(least, @least_bandwidth else least)
@@ -257,6 +270,13 @@ pub inline fn Sites.bandwidth(self, site: Size) -> Int {
   @bandwidths.get(site)
 }
 
+// Whether it can't be visited.
+pub inline fn Sites.is_marked(self, site: Size) -> Bool {
+  claim result == @entries[site].is_marked
+
+  @marks[site]
+}
+
 pub inline fn Sites.packed_obstacles(self, site: Size) -> [PackedObstacle] {
   @skylines.of_site(site)
 }
@@ -300,6 +320,7 @@ pub fn Network.new(scenario: Scenario) -> Network {
   }
 
   claim every at, site in scenario.sites { result.sites.obstacles_of(at) == site.obstacles }
+  claim every at, site in scenario.sites { result.sites.is_marked(at) == (site.can_visit == :no) }
 
   var batch = SiteBatch {}, skyline = SkylineBuilder(scenario.sites.size)
   for at, site in scenario.sites {

@@ -7,6 +7,7 @@ pub fn expect_same(sites: Sites, plain: [Site]) {
     expect sites.name(at) == site.name.bytes
     expect sites.place(at) == site.place()
     expect sites.margin(at) == site.margin_db and sites.bandwidth(at) == site.bandwidth
+    expect sites.is_marked(at) == (site.can_visit == :no)
     expect sites.obstacles_of(at) == site.obstacles
   }
 }
