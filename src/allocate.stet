@@ -23,6 +23,7 @@ spec fn would_gain(confirmed: ConfirmedPlan, site: Size, satellite: Size) -> Boo
   (dishes, route) = (survey.network.dishes, survey.route(site, satellite))
   not plan.is_at_home(site)
     and plan.bandwidth_of(site) <= plan.room[satellite]
+    and not survey.is_barred(site, satellite)
     and survey.is_above_skyline(route)
     and any dish in 0..dishes.size {
       survey.meets_margin(route, dish)
@@ -38,16 +39,16 @@ spec fn is_settled(confirmed: ConfirmedPlan, site: Size) -> Bool {
   }
 }
 
-// Whether a site is left out, and another has a seat on a satellite that it could use.
+// Whether a site is left out, and another has a seat on a satellite that it could take.
 spec fn is_in_the_way(plan: Plan, other: Size, site: Size) -> Bool {
   plan.satellite_of(site) is none
     and plan.satellite_of(other) is some(own)
-    and plan.survey.can_use(site, own)
+    and plan.survey.can_take(site, own)
 }
 
 spec fn could_leave(plan: Plan, site: Size) -> Bool {
   plan.satellite_of(site) is some(own) and any to in 0..plan.survey.satellite_count() {
-    to != own and plan.room[to] >= plan.bandwidth_of(site) and plan.survey.can_use(site, to)
+    to != own and plan.room[to] >= plan.bandwidth_of(site) and plan.survey.can_take(site, to)
   }
 }
 
@@ -72,7 +73,7 @@ spec fn has_jumped_queue(plan: Plan, other: Size, site: Size) -> Bool {
 spec fn has_lost_out_to_new(plan: Plan, site: Size, satellite: Size) -> Bool {
   plan.satellite_of(site) is none
     and plan.survey.network.equipment_of(site) is not none
-    and plan.survey.can_use(site, satellite)
+    and plan.survey.can_take(site, satellite)
     and waitlist.fits_without_new(plan, site, satellite)
 }
 
@@ -286,6 +287,7 @@ proof fn right_grades_settle(confirmed: ConfirmedPlan, site: Size, satellite: Si
   claim not would_gain(confirmed, site, satellite)
 
   survey = confirmed.plan.survey
+  if survey.is_barred(site, satellite) { return }
   if confirmed.plan.satellite_of(site) is some(own) and confirmed.cards[site] is some(card) {
     (route, grade) = (survey.route(site, satellite), confirmed.plan.grades.get(site, satellite))
     own_grade = confirmed.plan.grades.get(site, own)
@@ -309,7 +311,7 @@ proof fn right_grades_settle(confirmed: ConfirmedPlan, site: Size, satellite: Si
 // A right grade says whether a link can be used.
 proof fn right_grades_are_usable(plan: Plan, site: Size, satellite: Size) {
   require satellite < plan.survey.satellite_count(), has_right_grades(plan, site)
-  claim if plan.survey.can_use(site, satellite) {
+  claim if plan.survey.can_take(site, satellite) {
     plan.grades.get(site, satellite) < plan.survey.diameters.size
   }
 }
@@ -333,7 +335,7 @@ proof fn right_grades_are_fair(plan: Plan, other: Size, site: Size) {
   if plan.satellite_of(other) is some(own) {
     right_grades_are_usable(plan, site, own)
     prove every to in 0..plan.survey.satellite_count() {
-      if plan.survey.can_use(other, to) { plan.grades.get(other, to) < plan.survey.diameters.size }
+      if plan.survey.can_take(other, to) { plan.grades.get(other, to) < plan.survey.diameters.size }
     }
   }
 }

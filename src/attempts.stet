@@ -55,11 +55,22 @@ pub simd fn attempts_on(survey: Survey, routes: [Route]) -> List<Attempt> {
 }
 
 // Returns whether a site could use any of some satellites, leaving capacity aside.
-pub fn can_use_any(survey: Survey, site: Size, satellites: [Size]) -> Bool {
+fn can_use_any(survey: Survey, site: Size, satellites: [Size]) -> Bool {
   proved require site < survey.site_count()
   claim result == any satellite in satellites { survey.can_use(site, satellite) }
 
   if satellites.is_empty() or survey.network.dishes.is_empty() { return false }
   margin = survey.network.sites.margin(site)
   attempts_on(survey, visible_routes(survey, site, satellites)).any(each => each.spare >= margin)
+}
+
+pub fn can_take_any(survey: Survey, site: Size, satellites: [Size]) -> Bool {
+  proved require site < survey.site_count()
+  claim result == any satellite in satellites { survey.can_take(site, satellite) }
+
+  if survey.network.sites.is_marked(site) {
+    satellites.any(satellite => survey.allows(site, satellite))
+  } else {
+    can_use_any(survey, site, satellites)
+  }
 }

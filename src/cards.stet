@@ -63,6 +63,7 @@ inline fn Card.new(survey: Survey, route: Route, spares: [i32], obstacles: [Obst
 pub spec fn is_right(plan: Plan, site: Size, found: Card?) -> Bool {
   if found is some(card) {
     plan.satellite_of(site) is some(satellite)
+      and not plan.survey.is_barred(site, satellite)
       and plan.survey.route(site, satellite) returns _
       and card.is_right_for(plan.survey, plan.survey.route(site, satellite))
   }
@@ -77,11 +78,16 @@ simd fn fill(edit cards: [Card?], plan: Plan, first: Size) {
   pairs.reserve(cards.size)
   for at, edit card in cards {
     invariant every (site, satellite) in pairs {
-      first <= site < first + at and plan.satellite_of(site) == satellite
+      first <= site < first + at
+        and plan.satellite_of(site) == satellite
+        and not plan.survey.is_barred(site, satellite)
     }
 
     card = none
-    if plan.satellite_of(first + at) is some(satellite) { pairs.push((first + at, satellite)) }
+    if plan.satellite_of(first + at) is some(satellite)
+        and plan.survey.allows(first + at, satellite) {
+      pairs.push((first + at, satellite))
+    }
   }
 
   survey = plan.survey
@@ -100,7 +106,7 @@ simd fn fill(edit cards: [Card?], plan: Plan, first: Size) {
 // The vector loops are given this many links at a time, so that their columns stay in the cache.
 const links_at_once = 64
 
-// Returns each site's card, or none if it has no satellite or can't use the one that it has.
+// Returns each site's card, or none if it has no satellite or can't take the one that it has.
 pub fn cards_for(plan: Plan) -> List<Card?> {
   claim result.size == plan.seats.size
   claim every site, card in result { is_right(plan, site, card) }

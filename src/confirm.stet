@@ -12,7 +12,7 @@ pub type ConfirmedPlan {
   claim every site, card in @cards { (card is none) == (@plan.satellite_of(site) is none) }
 
   // A site's satellite is above its skyline, its dish is the smallest that meets its rain margin
-  // there, and its card has that link's numbers.
+  // there, and its card has that link's numbers. If it's marked, it's working there already.
   claim every site, card in @cards { is_right(@plan, site, card) }
 
   // A site of group 1 never loses its link.
@@ -20,14 +20,14 @@ pub type ConfirmedPlan {
     if @plan.groups.of(site) == :kept { card is not none }
   }
 
-  // No site is left out while a satellite that it could use has room for it.
+  // No site is left out while a satellite that it could take has room for it.
   claim every site, card in @cards {
     if card is none { is_shut_out(@plan, site) }
   }
 
 pub spec fn is_shut_out(plan: Plan, site: Size) -> Bool {
   every satellite in 0..plan.survey.satellite_count() {
-    if plan.room[satellite] >= plan.bandwidth_of(site) { not plan.survey.can_use(site, satellite) }
+    if plan.room[satellite] >= plan.bandwidth_of(site) { not plan.survey.can_take(site, satellite) }
   }
 }
 
@@ -37,8 +37,8 @@ pub spec fn is_decided(plan: Plan, site: Size, card: Card?) -> Bool {
   }
 }
 
-// Whether the estimates have put a site on a satellite that it can't use, or left it out though it
-// could use one that has room or is of group 1.
+// Whether the estimates have put a site on a satellite that it can't take, or left it out though it
+// could take one that has room or is of group 1.
 pub inline fn is_misjudged(plan: Plan, site: Size, card: Card?) -> Bool {
   proved require site < plan.seats.size
   claim result == not is_decided(plan, site, card)
@@ -46,7 +46,7 @@ pub inline fn is_misjudged(plan: Plan, site: Size, card: Card?) -> Bool {
   card is none
     and (plan.satellite_of(site) is not none
       or plan.groups.of(site) == :kept
-      or attempts.can_use_any(plan.survey, site, plan.with_room(plan.bandwidth_of(site))))
+      or attempts.can_take_any(plan.survey, site, plan.with_room(plan.bandwidth_of(site))))
 }
 
 pub fn ConfirmedPlan.new(take plan: Plan, take cards: List<Card?>) -> ConfirmedPlan {

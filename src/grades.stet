@@ -3,7 +3,8 @@ import ./scenario { Meters }
 import ./survey { Fit, Route, Survey }
 
 // The position of a dish's size in `Survey.diameters`. The two numbers after those stand for a link
-// that's too weak and one that's hidden, so lower is always better. There are only 10,000 sizes.
+// that's too weak and one that's hidden or barred, so lower is always better. There are only 10,000
+// sizes.
 pub type Grade = Int where 0 <= it < 1 << 14
 
 pub inline fn weak_grade(survey: Survey) -> Grade { survey.diameters.size }
@@ -36,8 +37,13 @@ pub spec fn is_grade_of(survey: Survey, route: Route, grade: Int) -> Bool {
 }
 
 pub fn exact_grade(survey: Survey, site: Size, satellite: Size) -> Grade {
-  claim is_grade_of(survey, survey.route(site, satellite), result)
+  claim if survey.is_barred(site, satellite) {
+    result >= survey.diameters.size
+  } else {
+    is_grade_of(survey, survey.route(site, satellite), result)
+  }
 
+  if not survey.allows(site, satellite) { return hidden_grade(survey) }
   grade_of(survey, survey.fit(survey.route(site, satellite)))
 }
 

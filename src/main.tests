@@ -40,6 +40,16 @@ test "a mistake in a file exits with 1, and prints no plan" with scenarios {
   })
 }
 
+test "so does a can_visit that isn't yes or no" with scenarios {
+  with_tool(() => {
+    rows =
+      "Suva,-18.14,178.44,10,95,4.9,99.9,2,3,yes\nApia,-13.83,-171.76,5,105,5.0,99.7,2,2,maybe\n"
+    write_file("in/sites.csv", samples.marked_sites_header + rows)
+    stderr = "dishplan: sites.csv: can_visit: must be yes or no, on line 3\n"
+    expect run_command("in") == CommandResult { exit_code: 1, stderr }
+  })
+}
+
 test "a missing file or folder name exits with 2" with scenarios {
   with_tool(() => {
     stderr = "dishplan: \"partial/skyline.csv\": no such file or folder\n"

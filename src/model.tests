@@ -58,7 +58,11 @@ type Planner {
 
 fn Planner.bandwidth(self, site: Size) -> Int { @scenario.sites[site].bandwidth }
 
+fn Planner.is_marked(self, site: Size) -> Bool { @scenario.sites[site].can_visit == :no }
+
+// Returns none if the site can't be put on the satellite.
 fn Planner.diameter(self, site: Size, satellite: Size) -> Meters? {
+  if @is_marked(site) and @home(site) != satellite { return none }
   @scenario.dishes[try @prospects[site][satellite].dish].diameter_m
 }
 
@@ -103,7 +107,7 @@ fn Planner.better_satellite(self, site: Size) -> Size? {
   var offers = List<(Meters, Decibels, Size)>()
   for satellite, prospect in @prospects[site] {
     dish = prospect.dish else continue
-    diameter = @scenario.dishes[dish].diameter_m
+    diameter = @diameter(site, satellite) else continue
     if @bandwidth(site) > @room[satellite] { continue }
     if @given[site] is some(own) and @diameter(site, own) is some(had) and had <= diameter {
       continue
@@ -447,12 +451,17 @@ fn Planner.card(self, at: Size, given: Size) -> Text {
 
 fn Planner.why_unconnected(self, at: Size) -> Text {
   (site, prospects) = (@scenario.sites[at], @prospects[at])
+  if @is_marked(at) and @equipment(at) is none { return "it can't be visited to install a dish" }
+
   visible = indexes(prospects.size).filter(satellite => prospects[satellite].is_visible)
   if visible.is_empty() { return "no satellite is above its skyline" }
 
   usable = visible.filter(satellite => prospects[satellite].dish is not none)
   if not usable.is_empty() {
-    names = usable.map(satellite => printable(@scenario.satellites[satellite].name))
+    open = usable.filter(satellite => @diameter(at, satellite) is not none)
+    if open.is_empty() { return "it can't be visited to repoint or replace its dish" }
+
+    names = open.map(satellite => printable(@scenario.satellites[satellite].name))
     return "no room for {site.bandwidth.with_noun("unit", "units")} on {names.join(" or ")}"
   }
 

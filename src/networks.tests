@@ -108,3 +108,14 @@ pub fn installed(seed: Int, scenario: Scenario) -> Installed {
     Equipment { satellite: u32(satellite), dish: u32(dish) }
   })
 }
+
+// Marks a few, many or all of the sites.
+pub fn with_marks(seed: Int, take scenario: Scenario) -> Scenario {
+  var rng = random.new(~seed)  // The same numbers would mark just the ones that are installed.
+  share = one_of(edit rng, [0.05, 0.2, 0.2, 0.5, 1.0])
+  for edit site in scenario.sites {
+    if rng.chance(share) { site.can_visit = :no }
+  }
+
+  scenario
+}

@@ -37,8 +37,12 @@ pub simd fn Offers.new(survey: Survey, estimators: [Estimator], sites: [u32]) ->
   var scratch = Scratch()
   var offers = List.filled(estimators.size, [estimate.unknown; batch_size])
   var row_words = List.filled(shape.size(), [u32(0); batch_size])
+  (marked, barred) = (marked_among(survey, sites), i32(grades.hidden_grade(survey) << grade_shift))
   for satellite, edit column in offers {
     estimators[satellite].estimate(ground, edit scratch, edit column)
+    for at in marked {
+      if not survey.allows(sites[at], satellite) { column[at] = barred }
+    }
 
     var least: Offer = 0
     for offer in column { least = min(least, offer) }
@@ -51,6 +55,16 @@ pub simd fn Offers.new(survey: Survey, estimators: [Estimator], sites: [u32]) ->
   }
 
   Offers { sites, offers, row_words }
+}
+
+// Returns their positions in `sites`.
+fn marked_among(survey: Survey, sites: [u32]) -> List<Size> {
+  var marked = List<Size>()
+  for at, site in sites {
+    if survey.network.sites.is_marked(site) { marked.push(at) }
+  }
+
+  marked
 }
 
 fn resolve(survey: Survey, sites: [u32], satellite: Size, edit column: [Offer; batch_size]) {

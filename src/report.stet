@@ -89,6 +89,8 @@ fn put_reason(edit page: Page, confirmed: ConfirmedPlan, labels: Labels, site: u
   match Reason(confirmed, site) {
     :hidden => page.put(": no satellite is above its skyline")
     :no_dishes => page.put(": no dish is listed")
+    :cannot_install => page.put(": it can't be visited to install a dish")
+    :cannot_mend => page.put(": it can't be visited to repoint or replace its dish")
     :too_weak(best) => {
       pair = "{labels.dish_names[best.dish]} on {labels.satellite_names[best.satellite]}"
       shortfall = sites.margin(site) - best.spare

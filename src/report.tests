@@ -213,3 +213,62 @@ test "so does a larger one with installed dishes" {
   (sites, satellites, dishes) = each((1500, 6, 5), (600, 24, 8), (300, 70, 3), (300, 5, 40))
   expect_plain_report_around_dishes(each(1..=6), sites, satellites, dishes)
 }
+
+fn expect_plain_report_with_marks(seed: Int, sites: Size, satellites: Size, dishes: Size) {
+  scenario = networks.with_marks(seed, networks.network(seed, sites, satellites, dishes))
+  installed = networks.installed(seed, scenario)
+  expect report_of(scenario, installed) == model.report_of(scenario, installed)
+  expect report_of(scenario) == model.report_of(scenario)
+}
+
+test "a small network with marked branches gets the plain planner's report" (
+  seed: Int,
+  site_count: u8,
+  satellite_count: Few,
+  dish_count: Few,
+) {
+  expect_plain_report_with_marks(seed, site_count, satellite_count, dish_count)
+}
+
+test "so does a larger one with marked branches" {
+  set_max_claim_steps(100_000_000)
+  set_time_limit(120s)
+  (sites, satellites, dishes) = each((1500, 6, 5), (600, 24, 8), (300, 70, 3), (300, 5, 40))
+  expect_plain_report_with_marks(each(1..=6), sites, satellites, dishes)
+}
+
+// Returns why a marked branch has no card. The second satellite is below the horizon.
+fn line_of_marked(site: Site, had: Equipment?) -> Text {
+  tern = samples.satellite()
+  scenario = Scenario {
+    sites: [Site { ..site, can_visit: :no }],
+    satellites: [
+      tern,
+      Satellite { ..tern, name: "Far", longitude: -20.0 },
+      Satellite { ..tern, name: "Roomy", capacity: 1000 },
+    ],
+    dishes: [samples.dish(), Dish { ..samples.dish(), name: "Large", diameter_m: 2.4 }],
+  }
+
+  report = report_of(scenario, [had])
+  expect report.starts_with("POINTING CARDS: 0\n")
+  expect report.ends_with("\nVISITS: 0\n\nDISHES TO ORDER: 0\n")
+  report.lines().filter_map(line => line.strip_prefix("Suva: ")).join("\n")
+}
+
+test "a marked branch that's new can't be visited, whatever other reason there is" {
+  site = Site { ..samples.site(), margin_db: each(1, 20), bandwidth: each(1, 5000) }
+  expect line_of_marked(site, none) == "it can't be visited to install a dish"
+}
+
+test "a marked branch isn't left as it is against the skyline, its margin or the capacity" {
+  (site, had) = (samples.site(), Equipment { satellite: 0, dish: 0 })
+  expect line_of_marked(site, Equipment { ..had, satellite: 1 })
+    == "it can't be visited to repoint or replace its dish; it loses its link on Far"
+  expect line_of_marked(Site { ..site, margin_db: 7.93 }, had)
+    == "it can't be visited to repoint or replace its dish; it loses its link on Tern"
+  expect line_of_marked(Site { ..site, margin_db: 20 }, had)
+    == "no dish meets its rain margin (Large on Tern is 6.06 dB short); it loses its link on Tern"
+  expect line_of_marked(Site { ..site, bandwidth: 101 }, had)
+    == "no room for 101 units on Tern; it loses its link on Tern"
+}

@@ -211,3 +211,24 @@ pub fn Survey.kept_spare(self, site: Size, satellite: Size) -> Decibels? {
   spare = @spare(route, had.dish)
   if spare >= @network.sites.margin(site) { spare } else { none }
 }
+
+// Whether a site is marked, and would need a visit before it could work on a satellite.
+pub spec fn Survey.is_barred(self, site: Size, satellite: Size) -> Bool {
+  @network.sites.is_marked(site)
+    and not (@network.equipment_of(site) is some(had)
+      and had.satellite == satellite
+      and @can_keep_dish(site, satellite))
+}
+
+pub inline fn Survey.allows(self, site: Size, satellite: Size) -> Bool {
+  claim result == not @is_barred(site, satellite)
+
+  if not @network.sites.is_marked(site) { return true }
+  had = @network.equipment_of(site) else return false
+  had.satellite == satellite and @kept_spare(site, satellite) is not none
+}
+
+// Whether a plan may put a site on a satellite that has room.
+pub spec fn Survey.can_take(self, site: Size, satellite: Size) -> Bool {
+  not @is_barred(site, satellite) and @can_use(site, satellite)
+}

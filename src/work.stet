@@ -30,6 +30,11 @@ pub fn Work.new(confirmed: ConfirmedPlan, site: Size) -> Work {
   // Whichever dish is on the roof afterward keeps the branch connected.
   claim exact.meets_margin(exact.route(site, result.satellite), result.dish)
 
+  // A marked branch gets no visit, and no dish is ordered for it.
+  claim if exact.network.sites.is_marked(site) {
+    not result.needs_visit() and not result.needs_dish()
+  }
+
   survey = confirmed.plan.survey
   card = confirmed.cards[site] else panic("only a site with a card has work")
   satellite = confirmed.plan.satellite_of(site) else panic("a site with a card has a satellite")

@@ -23,7 +23,7 @@ for make in mkdir mkfifo 'ln -s nothing' 'ln -s ../outside.csv'; do
   rm -r bank/installed.csv
 done
 
-# Each of these has an installed.csv, and either its report or what --as-installed prints.
+# Each of these has either its report or what --as-installed prints.
 for folder in "$here"/cases/*; do
   if test -f "$folder/next.csv"; then
     "$PROGRAM" "$folder" --as-installed > out

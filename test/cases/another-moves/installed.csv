@@ -1,0 +1,3 @@
+site,satellite,dish
+Apia,Tern,Large
+Nouméa,Tern,Standard

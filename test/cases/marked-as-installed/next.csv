@@ -1,0 +1,4 @@
+site,satellite,dish
+Apia,Tern,Large
+Nouméa,Petrel,Large
+Suva,Tern,Large

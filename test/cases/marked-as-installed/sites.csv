@@ -1,0 +1,5 @@
+name,latitude,longitude,altitude_m,rain_mm_h,rain_height_km,availability_percent,margin_db,bandwidth,can_visit
+Apia,-13.83,-171.76,5,105,5.0,99.7,2,4,No
+Nouméa,-22.27,166.45,12,65,4.4,99.9,2,4,
+Suva,-18.14,178.44,10,95,4.9,99.9,2,4,
+Funafuti,-8.52,179.2,2,115,5.1,99.5,2,1,no
