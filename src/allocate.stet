@@ -189,6 +189,7 @@ fn draft(take plan: Plan, order: [u32]) -> Plan {
     for batch in offers_for(survey, estimators, round) { note_grades(edit plan, batch) }
   }
 
+  if plan.groups.start_of(:held, order) < second { rearrange.rearrange(edit plan, order[..second]) }
   if second < third {
     connect_group(edit plan, estimators, order[second..third])
     settle(edit plan, order[second..third], :installed)
@@ -276,7 +277,7 @@ fn finish(take plan: Plan, order: [u32]) -> ConfirmedPlan {
     }
 
     // If one of group 1 was moved to a satellite that it can't use, others have its seat by now.
-    kept = order[..plan.groups.start_of(:installed, order)]
+    kept = order[..plan.groups.start_of(:held, order)]
     if kept.any(site => plan.satellite_of(site) is none) { plan.start_over() }
   }
 }

@@ -1,5 +1,6 @@
 import random { Rng }
 import ./model
+import ./networks
 import ./plain
 import ./samples
 import ./scenario {
@@ -389,6 +390,40 @@ test "a working branch goes back when a later move has made its own needless" {
   ) == [0, 2, 1, 1]
 }
 
+fn marked(site: Site) -> Site { Site { ..site, can_visit: :no } }
+
+test "another branch makes way in place of a marked one, or else nobody does" {
+  (stays, newcomer) = (marked(seeing([0, 1])), seeing([0]))
+  expect given_around(
+    [2, 1],
+    [(stays, working_on(0)), (seeing([0, 1]), working_on(0)), (newcomer, none)],
+  ) == [0, 1, 0]
+  expect given_around([1, 1], [(stays, working_on(0)), (newcomer, broken_on(0))]) == [0, none]
+}
+
+test "when capacity is cut, group 1 is repointed for a marked branch, but never cut off" {
+  branches: List<(Site, Equipment?)> = [
+    (seeing([0, 1]), working_on(0)),
+    (seeing([0, 1]), working_on(0)),
+    (marked(seeing([0, 2], 3)), working_on(0)),
+  ]
+
+  expect given_around([4, 2, 9], branches) == [1, 0, 0]
+  expect given_around([3, 2, 9], branches) == [1, 1, 0]
+  expect given_around([3, 1, 9], branches) == [0, 0, none]
+}
+
+test "a marked branch that's working comes before a smaller one of group 2" {
+  expect given_around(
+    [3, 1],
+    [
+      (seeing([0, 1]), broken_on(0)),
+      (seeing([0, 1]), working_on(0)),
+      (marked(seeing([0], 3)), working_on(0)),
+    ],
+  ) == [none, 1, 0]
+}
+
 test "a working branch that wrong estimates moved to a hidden satellite gets its own back" {
   network = Network(scenario_of([1, 1], [seeing([0]), seeing([0])]))
   survey = Survey(Network { ..network, installed: [working_on(0), none] })
@@ -402,11 +437,18 @@ test "a working branch that wrong estimates moved to a hidden satellite gets its
 
 type DishNumber = Int where 0 <= it < 12
 
-test "whatever the estimates say, group 1 keeps a link" (
+test "whatever the estimates say, group 1 keeps a link, and no marked branch gets a visit" (
   guesses: List<(Guess, DishNumber)>,
+  marks: u64,
   capacities: [SmallCount; 4],
 ) {
-  sites = guesses.map(((guess, _)) => guess.branch.site())
+  var sites = guesses.map(((guess, _)) => guess.branch.site())
+  if each(false, true) {
+    for at, edit site in sites {
+      if ((marks >> (at % 64)) & 1) == 1 { site.can_visit = :no }
+    }
+  }
+
   installed = guesses.map(((guess, dish)) => {
     guess.satellite.map(satellite => Equipment { satellite: u32(satellite), dish: u32(dish) })
   })
@@ -424,6 +466,7 @@ test "whatever the estimates say, group 1 keeps a link" (
   for site, given in given_by(confirmed) {
     if given is some(link) {
       expect guesses[site].0.branch.sees[link.satellite]
+      expect sites[site].can_visit == :yes or not Work(confirmed, site).needs_visit()
     } else {
       expect confirmed.plan.groups.of(site) != :kept
     }
@@ -448,7 +491,6 @@ fn tight_network(edit rng: Rng) -> (Scenario, Installed) {
 fn expect_fair_plan(scenario: Scenario, installed: Installed, given: [Size?]) {
   (prospects, sites) = (model.prospects_of(scenario), List.filled_by(given.size, site => site))
   needs = scenario.sites.map(site => site.bandwidth)
-  usable = prospects.map(each => [0, 1, 2, 3].filter(satellite => each[satellite].dish is not none))
   homes: List<Size?> = sites.map(site => {
     had = installed[site] else return none
     prospect = prospects[site][had.satellite]
@@ -456,11 +498,18 @@ fn expect_fair_plan(scenario: Scenario, installed: Installed, given: [Size?]) {
     if works { Int(had.satellite) } else { none }
   })
 
+  can_visit = scenario.sites.map(site => site.can_visit == :yes)
+  usable = sites.map(site => [0, 1, 2, 3].filter(satellite => {
+    prospects[site][satellite].dish is not none and (can_visit[site] or homes[site] == satellite)
+  }))
+
+  // These count the groups as they're served, so the held branches have 2.
   group_of = sites.map(site => {
-    home = homes[site] else return if installed[site] is none { 3 } else { 2 }
+    home = homes[site] else return if installed[site] is none { 4 } else { 3 }
     ahead =
       sites.filter(other => homes[other] == home and (needs[other], other) <= (needs[site], site))
-    if ahead.sum(other => needs[other]) <= scenario.satellites[home].capacity { 1 } else { 2 }
+    if ahead.sum(other => needs[other]) <= scenario.satellites[home].capacity { return 1 }
+    if can_visit[site] { 3 } else { 2 }
   })
 
   seated = List.filled_by(4, satellite => sites.filter(site => given[site] == satellite))
@@ -486,8 +535,12 @@ fn expect_fair_plan(scenario: Scenario, installed: Installed, given: [Size?]) {
 
     expect group_of[site] != 1
     for own in usable[site] {
-      removable = seated[own].filter(other => group_of[other] > group_of[site])
-      expect room[own] + removable.sum(other => needs[other]) < needs[site]
+      expect room[own] < needs[site]
+      for later in group_of[site] + 1..=4 {
+        removable = seated[own].filter(other => group_of[other] == later)
+        expect room[own] + removable.sum(other => needs[other]) < needs[site]
+      }
+
       for other in seated[own] {
         expect not can_leave[other] or room[own] + needs[other] < needs[site]
         expect group_of[other] != group_of[site] or (needs[other], other) < (needs[site], site)
@@ -500,9 +553,11 @@ test "a plan around installed dishes is fair, and planning again from it calls f
   seed: Int,
 ) {
   set_time_limit(120s)
+  has_marks = each(false, true)
   var rng = random.new(seed)
   for _ in 0..30 {
-    (scenario, installed) = tight_network(edit rng)
+    (unmarked, installed) = tight_network(edit rng)
+    scenario = if has_marks { networks.with_marks(rng.below(1 << 30), unmarked) } else { unmarked }
     survey = Survey(Network { ..Network(scenario), installed })
     confirmed = make_plan(survey)
     given = given_by(confirmed).map(link => link?.satellite)

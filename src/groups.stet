@@ -1,11 +1,12 @@
-// Which branches are working, and the three groups that are served in turn.
+// Which branches are working, and the groups that are served in turn.
 import parallel
 import ./survey { Survey }
 
 pub type Group =
-  | kept       // Working branches that their own satellites have capacity for.
-  | installed  // All other installed branches.
-  | new
+  | kept       // Group 1: working branches that their own satellites have capacity for.
+  | held       // The other working branches that are marked, and so can't go anywhere else.
+  | installed  // Group 2: all other installed branches.
+  | new        // Group 3.
 
 // Both lists are by site, and are empty if no site has a row in installed.csv.
 pub type Groups { groups: List<Group> = [], homes: List<u32?> = [] }
@@ -60,9 +61,12 @@ pub fn Groups.new(survey: Survey) -> Groups {
   var room: List<Int> = survey.network.satellites.map(satellite => satellite.capacity)
   for site in by_bandwidth(survey) {
     bandwidth = survey.network.sites.bandwidth(site)
-    if homes[site] is some(home) and bandwidth <= room[home] {
+    home = homes[site] else continue
+    if bandwidth <= room[home] {
       room[home] -= bandwidth
       groups[site] = :kept
+    } else if survey.network.sites.is_marked(site) {
+      groups[site] = :held
     }
   }
 

@@ -36,6 +36,19 @@ test "working branches are kept while capacity lasts, from the least bandwidth u
   expect groups.home_of(0) == 0 and groups.of(0) == :installed
 }
 
+test "a mark doesn't change group 1, and a marked branch that's working comes next" {
+  sites = [70, 40, 40, 40, 20].map(bandwidth => Site {
+    ..samples.site(),
+    bandwidth,
+    can_visit: if bandwidth == 40 { :yes } else { :no },
+  })
+
+  survey = survey_of(sites, [had, had, had, had, had])
+  groups = Groups(survey)
+  expect List.filled_by(5, at => groups.of(at)) == [:held, :kept, :kept, :installed, :kept]
+  expect groups.serving_order(survey) == [4, 1, 2, 0, 3]
+}
+
 test "with no installed.csv, every branch is new" {
   groups = Groups(survey_of([samples.site()], none))
   expect groups.of(0) == :new and groups.home_of(0) is none

@@ -40,6 +40,9 @@ fn moves_sooner(a: Mover, b: Mover) -> Bool { (a.growth, a.site) < (b.growth, b.
 
 data Move { site: Size, satellite: Size }
 
+// The group that's served between 1 and 2.
+const held = 0
+
 type Planner {
   scenario: Scenario,
   installed: Installed?,
@@ -321,8 +324,8 @@ fn Planner.move_any_group(edit self, order: [Size]) -> Bool {
   false
 }
 
-// Seats the first site that's left out in place of new branches, if it's installed and they'd leave
-// it room, or else of a later one of its own group.
+// Seats the first site that's left out in place of a later group's branches, if they'd leave it
+// room, or else of a later one of its own group.
 fn Planner.displace(edit self, order: [Size]) -> Bool {
   turns_on =
     indexes(@room.size).map(own => indexes(order.size).filter(turn => @given[order[turn]] == own))
@@ -332,7 +335,7 @@ fn Planner.displace(edit self, order: [Size]) -> Bool {
     var ways = List<(Size, Size, List<Size>)>()
     for own, room in @room {
       if @diameter(site, own) is none { continue }
-      for group in [3, @group_of[site]] {
+      for group in [3, 2, @group_of[site]] {
         later = turns_on[own].filter(other => other > turn and @group_of[order[other]] == group)
         if room + later.sum(other => @bandwidth(order[other])) >= @bandwidth(site) {
           ways.push((later[later.size - 1], own, later))
@@ -353,30 +356,47 @@ fn Planner.displace(edit self, order: [Size]) -> Bool {
   false
 }
 
-// Puts each site of group 1 back on its own satellite, if sites that need a visit anyway can leave
-// room for it there. One that's enough alone is preferred.
+// Puts a working site on its own satellite, if others can leave room for it there. One that's
+// enough alone is preferred.
+fn Planner.clear_way_home(edit self, site: Size, may_add_visits: Bool) -> Bool {
+  home = @home(site) else panic("it's working")
+  (given, room) = (@given, @room)
+  if @given[site] is not none { @unassign(site) }
+  while @room[home] < @bandwidth(site) {
+    best = @exits(home)
+        .filter(exit => may_add_visits or not exit.is_extra_visit)
+        .map(exit => (@room[home] + @bandwidth(exit.site) < @bandwidth(site), exit))
+        .min()
+      else break
+    @assign(best.1.site, best.1.to)
+  }
+
+  has_room = @room[home] >= @bandwidth(site)
+  if has_room { @assign(site, home) } else { (@given, @room) = (given, room) }
+  has_room
+}
+
+// Moves any sites to keep the held ones where they are, up to the first on each satellite that
+// can't be kept.
+fn Planner.seat_held(edit self, order: [Size]) -> Bool {
+  var has_changed = false, packed = List<Size?>()
+  for site in order.filter(site => @group_of[site] == held and @given[site] is none) {
+    if not packed.has(@home(site)) and @clear_way_home(site, may_add_visits: true) {
+      has_changed = true
+    } else {
+      packed.push(@home(site))
+    }
+  }
+
+  has_changed
+}
+
+// Puts each site of group 1 back, if sites that need a visit anyway can leave room for it.
 fn Planner.bring_home(edit self, order: [Size]) -> Bool {
   var has_changed = false
   for site in order.filter(site => @group_of[site] == 1) {
-    home = @home(site) else panic("it's working")
-    if @given[site] == home { continue }
-
-    (given, room) = (@given, @room)
-    @unassign(site)
-    while @room[home] < @bandwidth(site) {
-      best = @exits(home)
-          .filter(exit => not exit.is_extra_visit)
-          .map(exit => (@room[home] + @bandwidth(exit.site) < @bandwidth(site), exit))
-          .min()
-        else break
-      @assign(best.1.site, best.1.to)
-    }
-
-    if @room[home] >= @bandwidth(site) {
-      @assign(site, home)
+    if @given[site] != @home(site) and @clear_way_home(site, may_add_visits: false) {
       has_changed = true
-    } else {
-      (@given, @room) = (given, room)
     }
   }
 
@@ -387,6 +407,7 @@ fn Planner.rearrange(edit self, order: [Size]) {
   while @give_room(order)
     or @move_any_group(order)
     or @displace(order)
+    or @seat_held(order)
     or @bring_home(order)
     or @hand_out_room(order) {}
 }
@@ -410,13 +431,15 @@ fn planned(scenario: Scenario, installed: Installed?) -> Planner {
     if planner.home(site) is some(home) and planner.bandwidth(site) <= planner.room[home] {
       planner.assign(site, home)
       planner.group_of[site] = 1
+    } else if planner.home(site) is not none and planner.is_marked(site) {
+      planner.group_of[site] = held
     } else if planner.equipment(site) is not none {
       planner.group_of[site] = 2
     }
   }
 
   var served = order.filter(site => planner.group_of[site] == 1)
-  for group in 2..=3 {
+  for group in [held, 2, 3] {
     members = order.filter(site => planner.group_of[site] == group)
     planner.serve(members)
     served.extend(members)

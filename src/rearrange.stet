@@ -4,6 +4,7 @@ import ./exits { Exit, Exits, Trouble }
 import ./handout
 import ./plan { Plan }
 import ./queues { Queues, Request, Turn }
+import ./groups { Group }
 
 type Rearranger { queues: Queues, exits: Exits }
 
@@ -60,16 +61,18 @@ fn Rearranger.make_way(edit self, edit plan: Plan, requests: [Request]) -> Bool 
 }
 
 // Seats the first site that's left out while later ones are in its way, and returns whether there
-// was one. Those are new branches if removing them makes room for an installed one, or else one of
-// its own group. The last go first, and then get their own chance.
+// was one. Those are of the last group whose removal makes room for it, or else one of its own
+// group. The last go first, and then get their own chance.
 fn Rearranger.displace(edit self, edit plan: Plan, requests: [Request]) -> Bool {
   var best: (Turn, Int, Size, Size, Size)? = none
   for request in requests {
     Request { turn, site, satellite } = request
     if plan.groups.of(site) == :kept { continue }
 
-    are_new_enough = @queues.load(satellite, :new) >= shortfall(plan, site, satellite)
-    group = if are_new_enough { :new } else { plan.groups.of(site) }
+    needed = shortfall(plan, site, satellite)
+    group = [Group.new, Group.installed].first_where(
+      each => @queues.load(satellite, each) >= needed
+    ) else plan.groups.of(site)
     (last_turn, last) = @queues.last_seated(satellite, group) else continue
     way = (turn, -Int(last_turn), last, site, satellite)
     if last_turn > turn { best = min(way, best else way) }
@@ -86,29 +89,58 @@ fn Rearranger.displace(edit self, edit plan: Plan, requests: [Request]) -> Bool 
   true
 }
 
-// Later changes can make a move needless. This takes back a site's, if those on its own satellite
-// that need a visit anyway can step aside, even into its seat. Otherwise nothing changes.
-fn Rearranger.bring_home(edit self, edit plan: Plan, site: Size) -> Bool {
-  home = plan.groups.home_of(site) else panic("group 1 is working")
-  away = plan.satellite_of(site) else panic("group 1 has seats")
-  plan.unassign(site)
-
+// Puts a working site that has no seat on its own satellite, if enough of those there can step
+// aside to satellites with room. Otherwise nothing changes.
+fn Rearranger.clear_way_home(
+  edit self,
+  edit plan: Plan,
+  site: Size,
+  most_trouble: Trouble,
+) -> Bool {
+  home = plan.groups.home_of(site) else panic("it's working")
   var moved = List<Size>()
   while shortfall(plan, site, home) > 0 {
-    exit = @exits.best(plan, home, shortfall(plan, site, home), exits.no_extra_visit)
-      else @exits.best(plan, home, 1, exits.no_extra_visit)
+    exit = @exits.best(plan, home, shortfall(plan, site, home), most_trouble)
+      else @exits.best(plan, home, 1, most_trouble)
       else break
     @assign(edit plan, exit.site(), exit.to)
     moved.push(exit.site())
   }
 
-  has_room = shortfall(plan, site, home) <= 0
-  if not has_room {
+  if shortfall(plan, site, home) > 0 {
     for other in moved { @assign(edit plan, other, home) }
+    return false
   }
 
-  @assign(edit plan, site, if has_room { home } else { away })
-  has_room
+  @assign(edit plan, site, home)
+  true
+}
+
+// Seats the held sites that several moves make room for, and returns whether there were any. They
+// come in order of bandwidth, so a satellite isn't tried again once that has failed.
+fn Rearranger.seat_held(edit self, edit plan: Plan, held: [u32]) -> Bool {
+  var has_changed = false, is_packed = List.filled(plan.survey.satellite_count(), false)
+  for site in held {
+    home = plan.groups.home_of(site) else panic("a held site is working")
+    if plan.is_at_home(site) or is_packed[home] { continue }
+    if @clear_way_home(edit plan, site, exits.any_trouble) {
+      has_changed = true
+    } else {
+      is_packed[home] = true
+    }
+  }
+
+  has_changed
+}
+
+// Later changes can make a move needless. This takes back a site's, if those on its own satellite
+// that need a visit anyway can step aside, even into its seat. Otherwise nothing changes.
+fn Rearranger.bring_home(edit self, edit plan: Plan, site: Size) -> Bool {
+  away = plan.satellite_of(site) else panic("group 1 has seats")
+  plan.unassign(site)
+  is_home = @clear_way_home(edit plan, site, exits.no_extra_visit)
+  if not is_home { @assign(edit plan, site, away) }
+  is_home
 }
 
 // Returns whether any of group 1 came home.
@@ -127,13 +159,15 @@ pub fn rearrange(edit plan: Plan, order: [u32]) {
   claim identical(plan.survey, old plan.survey) and identical(plan.groups, old plan.groups)
   claim every site in order { handout.is_settled_by_grades(plan, site) }
 
-  kept = order[..plan.groups.start_of(:installed, order)]
+  kept = order[..plan.groups.start_of(:held, order)]
+  held = order[kept.size..plan.groups.start_of(:installed, order)]
   var rearranger = Rearranger { queues: Queues(plan, order), exits: Exits(plan) }
   loop {
     requests = rearranger.queues.requests(plan)
     if rearranger.give_room(edit plan, requests) { continue }
     if rearranger.make_way(edit plan, requests) { continue }
     if rearranger.displace(edit plan, requests) { continue }
+    if rearranger.seat_held(edit plan, held) { continue }
     if rearranger.bring_all_home(edit plan, kept) { continue }
 
     gainers = handout.hand_out_room(edit plan, order)
