@@ -25,10 +25,14 @@ pub spec fn is_home_of(survey: Survey, site: Size, home: u32?) -> Bool {
 }
 
 // Whether a site is new just if it has no row, has a home just if it's working, and is only in
-// group 1 if it is.
+// group 1 if it is. Of the other working sites, just those that are marked are held.
 pub spec fn Groups.are_right_for(self, survey: Survey, site: Size) -> Bool {
   (@of(site) == :new) == (survey.network.equipment_of(site) is none)
     and is_home_of(survey, site, @home_of(site))
+    and (@of(site) == :held)
+      == (@of(site) != :kept
+        and @home_of(site) is not none
+        and survey.network.sites.is_marked(site))
     and if @of(site) == :kept { @home_of(site) is not none }
 }
 
@@ -57,16 +61,21 @@ pub fn Groups.new(survey: Survey) -> Groups {
   if installed.all(had => had is none) { return Groups {} }
 
   homes = parallel.filled_by(survey.site_count(), site => home_in(survey, site))
-  var groups: List<Group> = installed.map(had => if had is none { :new } else { :installed })
+  var groups: List<Group> = List.filled_by(survey.site_count(), site => {
+    if installed[site] is none { return Group.new }
+    if homes[site] is not none and survey.network.sites.is_marked(site) {
+      :held
+    } else {
+      :installed
+    }
+  })
+
   var room: List<Int> = survey.network.satellites.map(satellite => satellite.capacity)
   for site in by_bandwidth(survey) {
     bandwidth = survey.network.sites.bandwidth(site)
-    home = homes[site] else continue
-    if bandwidth <= room[home] {
+    if homes[site] is some(home) and bandwidth <= room[home] {
       room[home] -= bandwidth
       groups[site] = :kept
-    } else if survey.network.sites.is_marked(site) {
-      groups[site] = :held
     }
   }
 

@@ -1,10 +1,10 @@
 // The changes that cross from one group to another, once each has been planned in the capacity
 // that was left. There may be very many, so none of them looks at every site as waitlist.stet does.
 import ./exits { Exit, Exits, Trouble }
+import ./groups { Group }
 import ./handout
 import ./plan { Plan }
 import ./queues { Queues, Request, Turn }
-import ./groups { Group }
 
 type Rearranger { queues: Queues, exits: Exits }
 
