@@ -1,6 +1,6 @@
 # Dishes for Island Branches
 
-`dishplan` works out the pointing angles and rain margins of thousands of remote branches, and gives each a satellite with room and the smallest dish that keeps it connected. It prints the installers' pointing cards, the branches that need a second kind of link and why, and how full each satellite is. If it's told which dishes are installed, it plans around them, and lists the visits to make and the dishes to order.
+`dishplan` works out the pointing angles and rain margins of thousands of remote branches, and gives each a satellite with room and the smallest dish that keeps it connected. It prints the installers' pointing cards, the branches that need a second kind of link and why, and how full each satellite is. If it's told which dishes are installed, it plans around them, and lists the visits to make and the dishes to order. It sends nobody to a branch that can't be visited.
 
     stet release -o out/dishplan
     out/dishplan example
@@ -22,7 +22,7 @@ The report for the folder example/ begins like this, and all of it is in test/ex
 It exits with 0 when it has printed a plan, even one that leaves branches out, with 1 for a mistake in a file, with 2 for a wrong command line or a file that can't be read, and with 3 if output was lost, or 141 if a pipe's reader went away. On four cores, with 24 satellites and 8 dishes, 5,000 branches take about 0.01 s, and 500,000 take about 0.4 s and 75 MB. Each branch that's left out takes longer, so leaving out a third of them takes about 70% more time. `python3 bench/islands.py FOLDER` writes that larger network. With 500,000 installed and 5,000 new, a run takes 1 to 2 s and about 200 MB, or up to 5 s if lost capacity forces over 100,000 visits.
 
 ## The input
-The folder has four CSV files in UTF-8, and may have installed.csv as a fifth. Each has a header row. Every column below is required, in any order, and other columns are ignored, though no two may have the same name. North and east are positive. Skyline angles, `margin_db` and `diameter_m` take at most two decimal places.
+The folder has four CSV files in UTF-8, and may have installed.csv as a fifth. Each has a header row. Every column below but `can_visit` is required, in any order, and other columns are ignored, though no two may have the same name. North and east are positive. Skyline angles, `margin_db` and `diameter_m` take at most two decimal places.
 
 **A file that's cut short may go unnoticed.** Rows that are missing from its end aren't missed, and a last number that has lost digits is read as it stands. A skyline would then look lower than it is, and installed branches would be planned as new. Check that a file was copied or saved whole.
 
@@ -35,6 +35,7 @@ The folder has four CSV files in UTF-8, and may have installed.csv as a fifth. E
 | `availability_percent` | How much of the year the link has to work, from 95 to 99.999 |
 | `margin_db` | The rain margin: the signal that must be left to spare in the heaviest rain of that time |
 | `bandwidth` | In whole units |
+| `can_visit` | `yes` or `no`, in any case. An empty cell, or no such column, means `yes`, and anything else is a mistake |
 
 | skyline.csv | A site may have any number of rows, and with none its skyline is the horizon |
 |-|-|
@@ -67,7 +68,7 @@ A branch is *working* if its installed satellite is above its skyline and its in
 2. All other installed branches.
 3. New branches.
 
-Only a single move, which connects a branch that would be left out, disturbs an earlier group. A branch that needs a visit anyway is moved first, and then one whose installed dish will still do.
+Only a single move, which connects a branch that would be left out, disturbs an earlier group, except for a marked branch as below. A branch that needs a visit anyway is moved first, and then one whose installed dish will still do.
 
 A card still names the smallest dish that meets the margin, and ends with a `Work` line that names the old equipment. An installed dish is kept whenever it meets the margin.
 
@@ -85,10 +86,23 @@ The line of an installed branch that's left out says where it loses its link. Af
 
 Don't send it straight to bank/installed.csv, since the shell would empty that file before it's read.
 
+## Branches that can't be visited
+A branch whose `can_visit` is `no` is *marked*. It never appears under VISITS, and no dish is ordered for it.
+- One that's working is left as it is, and is never moved to make room. Another is moved instead, or else the branch that wanted the room is left out.
+- One that's new, as all are without installed.csv, gets no card and takes no capacity.
+- One that's installed but isn't working gets no card either, since a card never names a hidden satellite or keeps a dish that misses its margin. It has its usual line if no visit could have helped.
+- If a satellite can't carry all its working branches, a mark doesn't change who's in group 1. A marked one that doesn't fit is *held*. Those are served before group 2, and as many others are repointed for one as it needs, if each can go straight to a satellite with room. Otherwise it loses its link, since capacity is never exceeded and group 1 is never cut off.
+
+The lines for the last three read like these. Such a branch has no row in `--as-installed`, so a plan from that file takes it as new.
+
+    Suva: it can't be visited to install a dish
+    Apia: it can't be visited to repoint or replace its dish; it loses its link on Tern
+    Niue: no room for 4 units on Tern; it loses its link on Tern
+
 ## How it plans
 Each site, starting with those that need the least bandwidth, takes the satellite with room that needs the smallest dish. If none has room, earlier sites are moved to their other satellites to make some. Last, each site that's still left out gets another look, in case one more move would connect it, or a later site has a seat that it could use.
 
-With installed dishes, groups 2 and 3 are each planned that way in the capacity that's left, and then the changes that cross between groups are made. Any branch may move to connect one that's left out, new branches give up their seats to an installed one, and a branch of group 1 goes back to its own satellite if those that need a visit anyway can step aside.
+With installed dishes, groups 2 and 3 are each planned that way in the capacity that's left, and then the changes that cross between groups are made. Any branch that isn't marked may move to connect one that's left out, new branches give up their seats to an installed one, and a branch of group 1 goes back to its own satellite if those that need a visit anyway can step aside.
 
 A link's angles and distance are found on the WGS 84 ellipsoid, its rain loss by the method of ITU-R P.618, and its spare signal with each dish counts the noise that rain adds. SIMD loops first estimate every link in single precision, with an allowance for their error, and wherever that could change a choice, the link is worked out exactly. Before anything is printed, the exact formulas confirm each site's satellite and pick its dish, and a site that the estimates misjudged would be corrected and planned again. Every number on a card, and every reason for a second kind of link, comes from those formulas.
 
@@ -103,7 +117,7 @@ A link's angles and distance are found on the WGS 84 ellipsoid, its rain loss by
 | Printing | reasons, report, page | One core writes while the others fill pages |
 
 ## What's proved, and what's tested
-The proofs take a link's angles, distance, rain loss and spare signal to be what the exact formulas give. They cover runs that finish without a panic.
+The proofs take a link's angles, distance, rain loss and spare signal to be what the exact formulas give. They cover runs that finish without a panic. Below, the only satellite that a marked branch "could use" or move to is the one that it's working on, and the held branches are a group of their own.
 
 These are proved of every plan that's printed, whatever the estimates say (src/plan.stet, src/confirm.stet, src/groups.stet and src/work.stet):
 - No site is assigned a satellite at or below its skyline. The skyline in a direction is the highest obstacle there, counting its edges and those that run through north, or else the horizon.
@@ -114,6 +128,7 @@ These are proved of every plan that's printed, whatever the estimates say (src/p
 - A branch counts as working just if its installed satellite is above its skyline and its installed dish meets its margin there. It's on that satellite whenever there's room for it.
 - No branch of group 1 is left out. That's checked before printing, and the plan is made again if one is. Group 1 has only working branches, but that it has the right ones is only tested.
 - An installed dish is kept just if it meets the margin on the assigned satellite, and the spare signal that's worked out for it is its own. Whichever dish will be on the roof meets the margin.
+- A marked branch only has a card for the satellite that it's working on, so a new one has none and takes no capacity. The work that's found for it needs no visit and no dish. That VISITS and DISHES TO ORDER list just that work is only tested.
 
 These are proved **if the estimates found the right size of dish for each link,** and that they do is only tested (src/allocate.stet). With installed dishes, all but the first hold because they're checked at the end of every run, with a panic if one fails:
 - No site has a larger dish than it would need on a satellite that has enough capacity left for it, unless it's working and on its own satellite.
@@ -123,9 +138,9 @@ These are proved **if the estimates found the right size of dish for each link,*
 - No branch of group 1 is repointed if one move to a satellite with room, by a branch that needs a visit anyway, would let it go back.
 
 These are proved too, as far as each says:
-- The reason that's worked out for a second kind of link is true: no satellite is visible, or no dish is listed, or the named dish and satellite come nearest and fall short, or the named satellites are just those that the site could use and none has room. Its wording is only tested.
+- The reason that's worked out for a second kind of link is true: the branch is marked and is new or isn't working, or no satellite is visible, or no dish is listed, or the named dish and satellite come nearest and fall short, or the named satellites are just those that the site could use and none has room. Its wording is only tested.
 - The pages that go to the output have each branch exactly once. The proof follows a record of the names that are put on each page, and of the pages that are written. The text of each card and line, and which heading it comes under, are only tested.
-- Packing keeps each site's name, place, margin, bandwidth and obstacles, in whatever order the skyline's rows come, and the plan is for the network that was packed. For the plain reader that's proved from the sites that it parsed. The quick reader, which most runs use, packs with the same proved functions, but that it gives them the right values is only tested.
+- Packing keeps each site's name, place, margin, bandwidth, mark and obstacles, in whatever order the skyline's rows come, and the plan is for the network that was packed. For the plain reader that's proved from the sites that it parsed. The quick reader, which most runs use, packs with the same proved functions, but that it gives them the right values is only tested.
 
 These are only tested:
 - The exact formulas, against plain versions on generated inputs, and a few fixed cases. That the spare signal is a number in range, and that a card's numbers fit its fields, is checked on every run.
@@ -133,8 +148,9 @@ These are only tested:
 - That planning finishes without a panic, even from estimates that are wrong on purpose.
 - That planning again from what `--as-installed` printed calls for no visit, on small generated networks and on one of 505,000 branches.
 - That group 1 is moved only to connect a branch, which branch is moved, and the text of the `Work` lines, the last two sections and `--as-installed`. Reports with installed dishes are compared with a plain planner's, on generated networks of up to 1,500 sites.
+- That several branches move for a held one, and that a `can_visit` column with no marks changes nothing. Reports with marked branches are compared with the plain planner's too, and a script checks a plan with 250,000 of them.
 - Reading the files, where the quick reader is compared with the plain one.
 - The whole report, with its table of capacity and the way that ties are broken, against that of a plain planner (src/model.tests) on generated networks of up to 8,400 sites. One script checks the printed plan for 50,000 sites against the skylines, margins and capacities. Another checks that the report for 500,000 hasn't changed.
 - Without installed dishes, that when all sites need the same bandwidth, no other plan connects more of them. With mixed bandwidths, that the best plan's lead is less than one site for each satellite, on generated networks of five satellites.
 
-So the plan isn't always the best one. With mixed bandwidths, another may connect a few more sites by moving several at once. Two sites might also get smaller dishes by trading satellites, which isn't tried. Nor are the visits always the fewest: moving several other branches at once could sometimes spare a working one its repointing.
+So the plan isn't always the best one. With mixed bandwidths, another may connect a few more sites by moving several at once. Two sites might also get smaller dishes by trading satellites, which isn't tried. Nor are the visits always the fewest: moving several other branches at once could sometimes spare a working one its repointing, and a chain of moves could sometimes keep a held one's link.
