@@ -227,6 +227,7 @@ fn Printed.print_sites(edit self, confirmed: ConfirmedPlan, labels: Labels, site
   var full = List.filled(pages_per_round, Page()), filling = List.filled(pages_per_round, Page())
   var start = 0, end = 0
   while end < sites.size {
+    // The sites before `start` are printed, and those from there to `end` are on the full pages.
     invariant @sites == old @sites + sites[..start] and hold(full, sites[start..end])
 
     next = sites[end..].first_items(items_per_round)
