@@ -117,40 +117,45 @@ A link's angles and distance are found on the WGS 84 ellipsoid, its rain loss by
 | Printing | reasons, report, page | One core writes while the others fill pages |
 
 ## What's proved, and what's tested
-The proofs take a link's angles, distance, rain loss and spare signal to be what the exact formulas give. They cover runs that finish without a panic. Below, the only satellite that a marked branch "could use" or move to is the one that it's working on, and the held branches are a group of their own.
+The proofs are about the plan that's worked out, in runs that finish without a panic. Three things around it are only tested, and every rule below relies on them: reading the files, the exact formulas for a link's angles, distance, rain loss and spare signal, and the text that's printed.
 
-These are proved of every plan that's printed, whatever the estimates say (src/plan.stet, src/confirm.stet, src/groups.stet and src/work.stet):
+Below, a site *could use* a satellite if that's above its skyline and some listed dish meets its margin there. A marked branch could use only the satellite that it's working on. The held branches are a group of their own.
+
+These are proved of every plan, whatever the estimates say (src/plan.stet, src/confirm.stet, src/groups.stet and src/work.stet):
 - No site is assigned a satellite at or below its skyline. The skyline in a direction is the highest obstacle there, counting its edges and those that run through north, or else the horizon.
-- The whole bandwidths of a satellite's sites never add up to more than its capacity. The count of its room is proved to be what they leave, and that a site fits in that room is checked at each assignment, with a panic if it doesn't.
+- The bandwidths of a satellite's sites never add up to more than its capacity. The capacity that's left is proved to be counted right, and each assignment is checked against it, with a panic if the site doesn't fit.
 - Each connected site's card names the smallest listed dish that meets its rain margin on its satellite.
 - No site is left out while a satellite that it could use has enough capacity left for it.
-- A card's angles, skyline, distance, rain loss and spare signal are those of that site's own link and dish. The vector loops give the same numbers as the formulas do for one link at a time. The rain loss is rounded up, the spare signal down, and the angles to the nearest hundredth.
-- A branch counts as working just if its installed satellite is above its skyline and its installed dish meets its margin there. It's on that satellite whenever there's room for it.
+- A card's angles, skyline, distance, rain loss and spare signal are those of that site's own link and dish. The rain loss is rounded up, the spare signal down, and the angles to the nearest hundredth.
+- A branch counts as working exactly when its installed satellite is above its skyline and its installed dish meets its margin there. It's on that satellite whenever there's room for it.
 - No branch of group 1 is left out. That's checked before printing, and the plan is made again if one is. Group 1 has only working branches, but that it has the right ones is only tested.
-- An installed dish is kept just if it meets the margin on the assigned satellite, and the spare signal that's worked out for it is its own. Whichever dish will be on the roof meets the margin.
-- A marked branch only has a card for the satellite that it's working on, so a new one has none and takes no capacity. The work that's found for it needs no visit and no dish. That VISITS and DISHES TO ORDER list just that work is only tested.
+- An installed dish is kept exactly when it meets the margin on the assigned satellite, and the spare signal that's given for it is its own. Whichever dish will be on the roof meets the margin.
+- If a marked branch has a card, it's for the satellite that it's working on, and calls for no visit and no dish. So a new one has no card and takes no capacity. That doesn't promise a card to a held one: see the end of this page.
 
 These are proved **if the estimates found the right size of dish for each link,** and that they do is only tested (src/allocate.stet). With installed dishes, all but the first hold because they're checked at the end of every run, with a panic if one fails:
-- No site has a larger dish than it would need on a satellite that has enough capacity left for it, unless it's working and on its own satellite.
+- No card names a larger dish than its site would need on another satellite that it could use and that has room for it, unless the site is working and on its own satellite.
 - No site is left out if moving one other site to a satellite with room would make room for it.
 - No site is left out while a satellite that it could use carries one of its own group that needs more bandwidth, or needs the same and is listed later.
 - No installed branch is left out if removing the new branches from one satellite would make room for it.
 - No branch of group 1 is repointed if one move to a satellite with room, by a branch that needs a visit anyway, would let it go back.
 
-These are proved too, as far as each says:
-- The reason that's worked out for a second kind of link is true: the branch is marked and is new or isn't working, or no satellite is visible, or no dish is listed, or the named dish and satellite come nearest and fall short, or the named satellites are just those that the site could use and none has room. Its wording is only tested.
-- The pages that go to the output have each branch exactly once. The proof follows a record of the names that are put on each page, and of the pages that are written. The text of each card and line, and which heading it comes under, are only tested.
-- Packing keeps each site's name, place, margin, bandwidth, mark and obstacles, in whatever order the skyline's rows come, and the plan is for the network that was packed. For the plain reader that's proved from the sites that it parsed. The quick reader, which most runs use, packs with the same proved functions, but that it gives them the right values is only tested.
+These are proved too:
+- The reason for a second kind of link is true. It's one of these: the branch is marked and is new or isn't working; no satellite is visible; no dish is listed; the named dish and satellite come nearest and fall short; or the named satellites are all that the site could use, and none has room.
+- Each branch gets exactly one card or one line in the list of those that need a second kind of link. Which heading it comes under is only tested.
+- Once a site has been read, storing it changes nothing of its name, place, margin, bandwidth, mark or obstacles, in whatever order the skyline's rows come.
 
 These are only tested:
 - The exact formulas, against plain versions on generated inputs, and a few fixed cases. That the spare signal is a number in range, and that a card's numbers fit its fields, is checked on every run.
 - That no estimate is further off than it allows for, on realistic and extreme inputs, and that the estimated size of dish is right for every link, in the networks that the tests in src/ plan.
 - That planning finishes without a panic, even from estimates that are wrong on purpose.
 - That planning again from what `--as-installed` printed calls for no visit, on small generated networks and on one of 505,000 branches.
-- That group 1 is moved only to connect a branch, which branch is moved, and the text of the `Work` lines, the last two sections and `--as-installed`. Reports with installed dishes are compared with a plain planner's, on generated networks of up to 1,500 sites.
+- The text of the `Work` lines and `--as-installed`, and that VISITS and DISHES TO ORDER list just the cards' work.
+- That the groups are served in turn, that group 1 is moved only to connect a branch, and which branch is moved. Reports with installed dishes are compared with a plain planner's, on generated networks of up to 1,500 sites.
 - That several branches move for a held one, and that a `can_visit` column with no marks changes nothing. Reports with marked branches are compared with the plain planner's too, and a script checks a plan with 250,000 of them.
-- Reading the files, where the quick reader is compared with the plain one.
+- Reading the files, including which site each skyline row and installed dish belongs to. The quick reader, which most runs use, is compared with the plain one.
 - The whole report, with its table of capacity and the way that ties are broken, against that of a plain planner (src/model.tests) on generated networks of up to 8,400 sites. One script checks the printed plan for 50,000 sites against the skylines, margins and capacities. Another checks that the report for 500,000 hasn't changed.
 - Without installed dishes, that when all sites need the same bandwidth, no other plan connects more of them. With mixed bandwidths, that the best plan's lead is less than one site for each satellite, on generated networks of five satellites.
 
-So the plan isn't always the best one. With mixed bandwidths, another may connect a few more sites by moving several at once. Two sites might also get smaller dishes by trading satellites, which isn't tried. Nor are the visits always the fewest: moving several other branches at once could sometimes spare a working one its repointing, and a chain of moves could sometimes keep a held one's link.
+So the plan isn't always the best one. With mixed bandwidths, another may connect a few more sites by moving several at once. Two sites might also get smaller dishes by trading satellites, which isn't tried. Nor are the visits always the fewest: moving several other branches at once could sometimes spare a working one its repointing.
+
+**Check any held branch that loses its link.** A chain of moves could sometimes have kept it, and those aren't tried. REVIEWS.md also has two bugs that aren't mended yet: it can lose its link though the others could each have gone straight to a satellite with room, and a later group can be given the room that would have kept it.
