@@ -563,13 +563,7 @@ test "a plan around installed dishes is fair, and planning again from it calls f
     given = given_by(confirmed).map(link => link?.satellite)
     expect_fair_plan(scenario, installed, given)
 
-    next: Installed = List.filled_by(given.size, site => {
-      given[site].map(own => Equipment {
-        satellite: u32(own),
-        dish: u32(Work(confirmed, site).dish),
-      })
-    })
-
+    next: Installed = List.filled_by(given.size, site => work.equipment_after(confirmed, site))
     later_survey = Survey(Network { ..Network(scenario), installed: next })
     later = make_plan(later_survey)
     for site, link in given_by(later) {

@@ -274,13 +274,15 @@ pub fn write_plan(confirmed: ConfirmedPlan) {
 
 // Prints installed.csv as it will be after the work. It's read back, so no name is altered.
 pub fn write_installed(confirmed: ConfirmedPlan) {
-  (network, sites) = (confirmed.plan.survey.network, confirmed.plan.census().connected)
+  network = confirmed.plan.survey.network
+  rows = parallel.filled_by(confirmed.cards.size, site => work.equipment_after(confirmed, site))
   var writer = csv.Writer.for_programs(',', line_ending: :lf)
   writer.write_header<InstalledRow>()
-  for i, work in parallel.map(sites, site => Work(confirmed, site)) {
-    writer.write_cell(network.sites.name(sites[i]).utf8_lossy())
-    writer.write_cell(network.satellites[work.satellite].name)
-    writer.write_cell(network.dishes[work.dish].name)
+  for site, row in rows {
+    equipment = row else continue
+    writer.write_cell(network.sites.name(site).utf8_lossy())
+    writer.write_cell(network.satellites[equipment.satellite].name)
+    writer.write_cell(network.dishes[equipment.dish].name)
     writer.end_row()
   }
 

@@ -1,6 +1,6 @@
 // What an installer has to do at a branch that has a card, by its exact link.
 import ./confirm { ConfirmedPlan }
-import ./scenario { Decibels }
+import ./scenario { Decibels, Equipment }
 
 pub type Job =
   | install
@@ -51,3 +51,17 @@ pub fn Work.new(confirmed: ConfirmedPlan, site: Size) -> Work {
 
 pub fn Work.needs_dish(self) -> Bool { @job is not :keep(_) }
 pub fn Work.needs_visit(self) -> Bool { @needs_dish() or @repoint_from is not none }
+
+// Returns a site's row in installed.csv as it will be after the work.
+pub fn equipment_after(confirmed: ConfirmedPlan, site: Size) -> Equipment? {
+  spec network = confirmed.plan.survey.network
+
+  // Nobody goes to a marked branch, so whatever is on its roof stays there.
+  claim if network.sites.is_marked(site) { result == network.equipment_of(site) }
+  claim if not network.sites.is_marked(site) { (result is none) == (confirmed.cards[site] is none) }
+
+  if confirmed.cards[site] is none { return none }
+
+  work = Work(confirmed, site)
+  Equipment { satellite: u32(work.satellite), dish: u32(work.dish) }
+}
