@@ -1,9 +1,5 @@
 # Notes
 
-## Open questions
-- **What should become of a marked branch that's installed but isn't working?** Leaving it as it is would break rule 1 or 10, and mending it would break rule 12. So it gets no card, takes no capacity and is listed as losing its link. Like any branch with no card, it has no row in `--as-installed`.
-- **When a satellite can't carry all its working branches, should a marked one stay even if that cuts off one of group 1?** It doesn't, since rules 2 and 9 come first. Others are repointed so that it can stay, if each can go straight to a satellite with room. Otherwise it loses its link, though no boat can bring it another kind.
-
 ## Rules that must always hold
 1. No branch is told to point at a satellite that's below its local skyline, even if it points there now.
 2. No satellite is given more bandwidth, in whole units, than its capacity, even if it carries more now.
@@ -18,6 +14,7 @@
 11. Planning again from what `--as-installed` printed, with nothing else changed, calls for no visit.
 12. A marked branch never appears under VISITS, and no dish is ordered for it.
 13. Where no branch is marked, the plan is the same as without the `can_visit` column.
+14. `--as-installed` never drops or changes a marked branch's dish, whether or not it has a card.
 
 A branch is *working* if its installed satellite is above its skyline and its installed dish meets its rain margin there. Group 1 is the working branches that their own satellites have capacity for, taken from the least bandwidth up and then in listed order. Any other working branch that's marked is *held*, and those are a group of their own, which is served next. Group 2 is all other installed branches, and group 3 is the new ones.
 

@@ -93,7 +93,7 @@ A branch whose `can_visit` is `no` is *marked*. It never appears under VISITS, a
 - One that's installed but isn't working gets no card either, since a card never names a hidden satellite or keeps a dish that misses its margin. It has its usual line if no visit could have helped.
 - If a satellite can't carry all its working branches, a mark doesn't change who's in group 1. A marked one that doesn't fit is *held*. Those are served before group 2, and as many others are repointed for one as it needs, if each can go straight to a satellite with room. Otherwise it loses its link, since capacity is never exceeded and group 1 is never cut off.
 
-The lines for the last three read like these. Such a branch has no row in `--as-installed`, so a plan from that file takes it as new.
+The lines for the last three read like these. A marked branch that has a row keeps it in `--as-installed`, card or no card, so it's connected again when its satellite has room. An unmarked one with no card has no row.
 
     Suva: it can't be visited to install a dish
     Apia: it can't be visited to repoint or replace its dish; it loses its link on Tern
@@ -131,6 +131,7 @@ These are proved of every plan, whatever the estimates say (src/plan.stet, src/c
 - No branch of group 1 is left out. That's checked before printing, and the plan is made again if one is. Group 1 has only working branches, but that it has the right ones is only tested.
 - An installed dish is kept exactly when it meets the margin on the assigned satellite, and the spare signal that's given for it is its own. Whichever dish will be on the roof meets the margin.
 - If a marked branch has a card, it's for the satellite that it's working on, and calls for no visit and no dish. So a new one has no card and takes no capacity. That doesn't promise a card to a held one: see the end of this page.
+- `--as-installed` has the same satellite and dish for a marked branch as installed.csv had, or no row if it had none. Any other branch has a row exactly when it has a card.
 
 These are proved **if the estimates found the right size of dish for each link,** and that they do is only tested (src/allocate.stet). With installed dishes, all but the first hold because they're checked at the end of every run, with a panic if one fails:
 - No card names a larger dish than its site would need on another satellite that it could use and that has room for it, unless the site is working and on its own satellite.

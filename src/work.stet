@@ -54,13 +54,16 @@ pub fn Work.needs_visit(self) -> Bool { @needs_dish() or @repoint_from is not no
 
 // Returns a site's row in installed.csv as it will be after the work.
 pub fn equipment_after(confirmed: ConfirmedPlan, site: Size) -> Equipment? {
-  spec network = confirmed.plan.survey.network
+  spec listed = confirmed.plan.survey.network
 
   // Nobody goes to a marked branch, so whatever is on its roof stays there.
-  claim if network.sites.is_marked(site) { result == network.equipment_of(site) }
-  claim if not network.sites.is_marked(site) { (result is none) == (confirmed.cards[site] is none) }
+  claim if listed.sites.is_marked(site) { result == listed.equipment_of(site) }
+  claim if not listed.sites.is_marked(site) { (result is none) == (confirmed.cards[site] is none) }
 
-  if confirmed.cards[site] is none { return none }
+  if confirmed.cards[site] is none {
+    network = confirmed.plan.survey.network
+    return if network.sites.is_marked(site) { network.equipment_of(site) } else { none }
+  }
 
   work = Work(confirmed, site)
   Equipment { satellite: u32(work.satellite), dish: u32(work.dish) }

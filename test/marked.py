@@ -57,11 +57,16 @@ assert run("--as-installed") == unmarked
 marked = {site[0] for site in sites[::2]}
 mark(marked)
 after = rows_in(run("--as-installed"))
-stayed = {row for row in after if row[0] in marked}
-assert stayed <= set(before)
+assert [row for row in after if row[0] in marked] == [row for row in before if row[0] in marked]
+
+report = run()
+no_card = report.split("SECOND KIND OF LINK: ")[1].split("\n\n")[1].splitlines()
+left_out = {line.split(":")[0] for line in no_card}
+connected = [row for row in after[1:] if row[0] not in left_out]
+stayed = {row for row in connected if row[0] in marked}
 
 needs, loads = {site[0]: int(site[8]) for site in sites}, collections.Counter()
-for site, satellite, _ in after[1:]:
+for site, satellite, _ in connected:
     loads[satellite] += needs[site]
 assert all(used <= capacities[name] for name, used in loads.items())
 
@@ -70,7 +75,7 @@ cut = {each[0] for each in satellites[::2]}
 lost = [row for row in before if row[0] in marked and row not in stayed]
 assert all(own in cut and loads[own] + needs[site] > capacities[own] for site, own, _ in lost)
 
-visits = run().split("\nVISITS: ")[1].split("\n\n")[1].splitlines()
+visits = report.split("\nVISITS: ")[1].split("\n\n")[1].splitlines()
 assert len(visits) > 1000 and not any(line.split(":")[0] in marked for line in visits)
 
 save("installed", after)
