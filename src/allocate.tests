@@ -487,6 +487,64 @@ fn tight_network(edit rng: Rng) -> (Scenario, Installed) {
   (scenario_of(List.filled_by(4, _ => rng.below(10)), sites), installed)
 }
 
+// The first satellite is full of small working branches, and has larger marked ones too. The next
+// two have a little room, and may have a branch whose move to the last would leave more.
+fn puzzle(edit rng: Rng) -> (Scenario, Installed) {
+  var branches = List<(Site, Equipment?)>(), capacities: List<Capacity> = [rng.below(3), 0, 0, 0]
+  for _ in 0..rng.between(2, 9) {
+    sees = [0, 1, 2].filter(each => each == 0 or rng.chance(0.75))
+    bandwidth = rng.between(1, 3)
+    branches.push((seeing(sees, bandwidth), working_on(0)))
+    capacities[0] += bandwidth
+  }
+
+  for _ in 0..rng.between(1, 2) {
+    branches.push((marked(seeing([0], rng.between(4, 9))), working_on(0)))
+  }
+
+  for own in [1, 2] {
+    bandwidth = rng.between(2, 7)
+    capacities[own] = bandwidth
+    if rng.chance(0.5) {
+      branches.push((seeing([own, 3], bandwidth), working_on(u32(own))))
+      capacities[3] += bandwidth
+    }
+  }
+
+  for _ in 0..rng.below(7) {
+    own = rng.below(3)
+    sees = [0, 1, 2].filter(each => each == own or rng.chance(0.2))
+    branches.push(
+      (seeing(sees, rng.between(1, 3)), if rng.chance(0.3) { broken_on(3) } else { none })
+    )
+  }
+
+  rng.shuffle(edit branches)
+  (scenario_of(capacities, branches.map(branch => branch.0)), branches.map(branch => branch.1))
+}
+
+// A branch's bandwidth, and the other satellites that it could use.
+type Leaver = (Int, List<Int>)
+
+// Tries every way for some branches to stay or go straight to a satellite with room.
+fn most_freed_by(leavers: [Leaver], edit room: List<Int>) -> Int {
+  (bandwidth, others) = leavers.first() else return 0
+  var most = most_freed_by(leavers[1..], edit room)
+  for to in others.filter(to => room[to] >= bandwidth) {
+    room[to] -= bandwidth
+    most = max(most, bandwidth + most_freed_by(leavers[1..], edit room))
+    room[to] += bandwidth
+  }
+
+  most
+}
+
+// Whether there's a way for branches to free this much, and it's within the limit of eight.
+fn could_free(needed: Int, branches: [Leaver], take room: List<Int>) -> Bool {
+  leavers = branches.filter(((bandwidth, others)) => others.any(to => room[to] >= bandwidth))
+  leavers.size <= 8 and most_freed_by(leavers, edit room) >= needed
+}
+
 // Holds a plan to the rules for installed branches, without the planner's own groups or grades.
 fn expect_fair_plan(scenario: Scenario, installed: Installed, given: [Size?]) {
   (prospects, sites) = (model.prospects_of(scenario), List.filled_by(given.size, site => site))
@@ -517,10 +575,17 @@ fn expect_fair_plan(scenario: Scenario, installed: Installed, given: [Size?]) {
     List.filled_by(4, at => scenario.satellites[at].capacity - seated[at].sum(site => needs[site]))
   can_leave =
     sites.map(site => usable[site].any(to => given[site] != to and room[to] >= needs[site]))
+  leavers: List<Leaver> =
+    sites.map(site => (needs[site], usable[site].filter(to => given[site] != to)))
   expect room.all(units => units >= 0)
   for site in sites {
     if homes[site] is some(home) and given[site] != home {
-      expect room[home] < needs[site]
+      needed = needs[site] - room[home]
+      expect needed > 0
+      if group_of[site] == 2 {
+        expect not could_free(needed, seated[home].map(other => leavers[other]), room)
+      }
+
       for other in seated[home] {
         if group_of[site] == 1 and homes[other] != home and can_leave[other] {
           expect room[home] + needs[other] < needs[site]
@@ -549,6 +614,21 @@ fn expect_fair_plan(scenario: Scenario, installed: Installed, given: [Size?]) {
   }
 }
 
+fn expect_fair_and_lasting_plan(scenario: Scenario, installed: Installed) {
+  survey = Survey(Network { ..Network(scenario), installed })
+  confirmed = make_plan(survey)
+  given = given_by(confirmed).map(link => link?.satellite)
+  expect_fair_plan(scenario, installed, given)
+
+  next: Installed = List.filled_by(given.size, site => work.equipment_after(confirmed, site))
+  later_survey = Survey(Network { ..Network(scenario), installed: next })
+  later = make_plan(later_survey)
+  for site, link in given_by(later) {
+    expect link?.satellite == given[site]
+    expect link is none or not Work(later, site).needs_visit()
+  }
+}
+
 test "a plan around installed dishes is fair, and planning again from it calls for no visit" (
   seed: Int,
 ) {
@@ -558,17 +638,15 @@ test "a plan around installed dishes is fair, and planning again from it calls f
   for _ in 0..30 {
     (unmarked, installed) = tight_network(edit rng)
     scenario = if has_marks { networks.with_marks(rng.below(1 << 30), unmarked) } else { unmarked }
-    survey = Survey(Network { ..Network(scenario), installed })
-    confirmed = make_plan(survey)
-    given = given_by(confirmed).map(link => link?.satellite)
-    expect_fair_plan(scenario, installed, given)
+    expect_fair_and_lasting_plan(scenario, installed)
+  }
+}
 
-    next: Installed = List.filled_by(given.size, site => work.equipment_after(confirmed, site))
-    later_survey = Survey(Network { ..Network(scenario), installed: next })
-    later = make_plan(later_survey)
-    for site, link in given_by(later) {
-      expect link?.satellite == given[site]
-      expect link is none or not Work(later, site).needs_visit()
-    }
+test "so is one in which several branches have to step aside for a held one" (seed: Int) {
+  set_time_limit(120s)
+  var rng = random.new(seed)
+  for _ in 0..30 {
+    (scenario, installed) = puzzle(edit rng)
+    expect_fair_and_lasting_plan(scenario, installed)
   }
 }
