@@ -1,0 +1,2 @@
+site,satellite,dish
+Suva,Tern,Large
