@@ -523,6 +523,30 @@ fn puzzle(edit rng: Rng) -> (Scenario, Installed) {
   (scenario_of(capacities, branches.map(branch => branch.0)), branches.map(branch => branch.1))
 }
 
+// The first satellite has room for all the new branches, or for its working ones and some of those.
+// The largest new one can go nowhere else.
+fn rush(edit rng: Rng) -> (Scenario, Installed) {
+  var branches = List<(Site, Equipment?)>()
+  var capacities: List<Capacity> = [rng.below(3), rng.below(2), rng.below(5), 0]
+  for _ in 0..rng.between(1, 2) {
+    (other, bandwidth) = (rng.between(1, 2), rng.between(5, 8))
+    branches.push((seeing([0, other], bandwidth), working_on(0)))
+    branches.push((seeing([0], bandwidth), none))
+    capacities[0] += bandwidth
+    capacities[other] += bandwidth
+  }
+
+  for _ in 0..rng.between(3, 9) {
+    sees = [0, 1, 2].filter(each => each == 0 or rng.chance(0.7))
+    bandwidth = rng.between(2, 5)
+    branches.push((seeing(sees, bandwidth), if rng.chance(0.3) { broken_on(3) } else { none }))
+    capacities[0] += bandwidth
+  }
+
+  rng.shuffle(edit branches)
+  (scenario_of(capacities, branches.map(branch => branch.0)), branches.map(branch => branch.1))
+}
+
 // A branch's bandwidth, and the other satellites that it could use.
 type Leaver = (Int, List<Int>)
 
@@ -586,6 +610,13 @@ fn expect_fair_plan(scenario: Scenario, installed: Installed, given: [Size?]) {
         expect not could_free(needed, seated[home].map(other => leavers[other]), room)
       }
 
+      if group_of[site] == 1 and given[site] is some(away) {
+        visited = seated[home].filter(other => homes[other] != home)
+        var with_its_seat = room
+        with_its_seat[away] += needs[site]
+        expect not could_free(needed, visited.map(other => leavers[other]), with_its_seat)
+      }
+
       for other in seated[home] {
         if group_of[site] == 1 and homes[other] != home and can_leave[other] {
           expect room[home] + needs[other] < needs[site]
@@ -647,6 +678,15 @@ test "so is one in which several branches have to step aside for a held one" (se
   var rng = random.new(seed)
   for _ in 0..30 {
     (scenario, installed) = puzzle(edit rng)
+    expect_fair_and_lasting_plan(scenario, installed)
+  }
+}
+
+test "so is one in which several could step aside to leave a working one alone" (seed: Int) {
+  set_time_limit(120s)
+  var rng = random.new(seed)
+  for _ in 0..30 {
+    (scenario, installed) = rush(edit rng)
     expect_fair_and_lasting_plan(scenario, installed)
   }
 }
