@@ -413,6 +413,15 @@ test "when capacity is cut, group 1 is repointed for a marked branch, but never 
   expect given_around([3, 1, 9], branches) == [0, 0, none]
 }
 
+// The first would rather go to satellite 1, which is all that the next seven can use.
+test "eight branches find the one way to step aside, among others that can't leave" {
+  sites = [seeing([0, 1, 2]), marked(seeing([0], 8))].list()
+    + List.filled(7, seeing([0, 1]))
+    + List.filled(20, seeing([0, 3]))
+  given = given_around([28, 7, 1, 0], sites.map(site => (site, working_on(0))))
+  expect given[..9] == [2, 0, 1, 1, 1, 1, 1, 1, 1] and given[9..].all(own => own == 0)
+}
+
 test "a marked branch that's working comes before a smaller one of group 2" {
   expect given_around(
     [3, 1],
@@ -650,6 +659,7 @@ fn expect_fair_and_lasting_plan(scenario: Scenario, installed: Installed) {
   confirmed = make_plan(survey)
   given = given_by(confirmed).map(link => link?.satellite)
   expect_fair_plan(scenario, installed, given)
+  expect given == model.satellites_of(scenario, installed)
 
   next: Installed = List.filled_by(given.size, site => work.equipment_after(confirmed, site))
   later_survey = Survey(Network { ..Network(scenario), installed: next })

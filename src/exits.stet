@@ -30,6 +30,12 @@ pub const no_extra_visit: Trouble = extra_visit / needs_dish - 1
 
 pub fn Exit.trouble(self) -> Trouble { @key / needs_dish }
 
+// A sum of a few of these counts the extra visits first, then the dishes, the moves and the growth.
+pub fn Exit.cost(self) -> Int {
+  growth = ((@key % needs_dish) >> 32) - no_growth
+  ((@key / extra_visit) << 28) + ((@trouble() % 2) << 24) + (1 << 20) + growth
+}
+
 // Returns none if the grades rule the move out. It takes any dish that's large enough to do, since
 // only the exact link can say.
 inline fn hopeful_key(plan: Plan, site: Size, from: Size, to: Size) -> Key? {
@@ -45,6 +51,19 @@ inline fn hopeful_key(plan: Plan, site: Size, from: Size, to: Size) -> Key? {
     | (if may_keep { 0 } else { needs_dish })
     | ((no_growth + (needed - present).units) << 32)
     | site
+}
+
+inline fn exact_key(plan: Plan, site: Size, to: Size, hopeful: Key) -> Key {
+  falls_short = (hopeful & needs_dish) == 0 and plan.survey.kept_spare(site, to) is none
+  if falls_short { hopeful | needs_dish } else { hopeful }
+}
+
+// Returns each move that a site could make to a satellite with room.
+pub fn all_from(plan: Plan, site: Size) -> List<Exit> {
+  from = plan.satellite_of(site) else panic("it has a seat")
+  plan.with_room(plan.bandwidth_of(site)).filter_map(to => {
+    Exit { key: exact_key(plan, site, to, try hopeful_key(plan, site, from, to)), to }
+  })
 }
 
 pub type Exits {
@@ -113,10 +132,7 @@ fn Exits.search_leaf(self, plan: Plan, wanted: Wanted, first: Size, edit best: K
 
     var key = hopeful_key(plan, site, wanted.from, wanted.to) else continue
     if key < best and wanted.least <= @bandwidths[at] <= plan.room[wanted.to] {
-      if (key & needs_dish) == 0 and plan.survey.kept_spare(site, wanted.to) is none {
-        key |= needs_dish
-      }
-
+      key = exact_key(plan, site, wanted.to, key)
       best = min(best, key)
     }
 

@@ -356,22 +356,71 @@ fn Planner.displace(edit self, order: [Size]) -> Bool {
   false
 }
 
-// Puts a working site on its own satellite, if others can leave room for it there. One that's
-// enough alone is preferred.
-fn Planner.clear_way_home(edit self, site: Size, may_add_visits: Bool) -> Bool {
-  home = @home(site) else panic("it's working")
-  (given, room) = (@given, @room)
-  if @given[site] is not none { @unassign(site) }
-  while @room[home] < @bandwidth(site) {
-    best = @exits(home)
-        .filter(exit => may_add_visits or not exit.is_extra_visit)
-        .map(exit => (@room[home] + @bandwidth(exit.site) < @bandwidth(site), exit))
-        .min()
-      else break
-    @assign(best.1.site, best.1.to)
+// Lists every way for the sites that have these exits to free `needed`, each by one move or none.
+fn Planner.ways(self, exits: [Exit], needed: Int, room: List<Int>) -> List<List<Exit>> {
+  if needed > Set.of(exits.map(exit => exit.site)).keys().sum(site => @bandwidth(site)) {
+    return []
   }
 
-  has_room = @room[home] >= @bandwidth(site)
+  site = (exits.first() else return [[]]).site
+  rest = exits.filter(exit => exit.site != site)
+  var ways = @ways(rest, needed, room)
+  for exit in exits.filter(exit => exit.site == site and room[exit.to] >= @bandwidth(site)) {
+    var left = room
+    left[exit.to] -= @bandwidth(site)
+    for way in @ways(rest, needed - @bandwidth(site), left) { ways.push([exit].list() + way) }
+  }
+
+  ways
+}
+
+// Frees room by the best of all ways, if at most eight sites could leave.
+fn Planner.pack(edit self, exits: [Exit], needed: Int) {
+  if Set.of(exits.map(exit => exit.site)).size > 8 { return }
+
+  best = @ways(exits, needed, @room).min_by(
+    way => (
+      way.count(exit => exit.is_extra_visit),
+      way.count(exit => exit.needs_dish),
+      way.size,
+      way.sum(exit => exit.growth.units),
+      way.map(exit => (exit.site, exit.to)),
+    )
+  ) else return
+  for exit in best { @assign(exit.site, exit.to) }
+}
+
+// Frees room by one move after another, or changes nothing. One that's enough alone is preferred.
+fn Planner.step_aside(edit self, own: Size, bandwidth: Int, may_ask: fn(Exit) -> Bool) {
+  (given, room) = (@given, @room)
+  while @room[own] < bandwidth {
+    best = @exits(own)
+      .filter(may_ask)
+      .map(exit => (@room[own] + @bandwidth(exit.site) < bandwidth, exit))
+      .min()
+    if best is some((_, exit)) {
+      @assign(exit.site, exit.to)
+    } else {
+      (@given, @room) = (given, room)
+      return
+    }
+  }
+}
+
+// Puts a working site on its own satellite, if others can leave room for it there.
+fn Planner.clear_way_home(edit self, site: Size, may_add_visits: Bool) -> Bool {
+  (home, bandwidth) = (@home(site) else panic("it's working"), @bandwidth(site))
+  (given, room) = (@given, @room)
+  if @given[site] is not none { @unassign(site) }
+  @step_aside(home, bandwidth, exit => may_add_visits or not exit.is_extra_visit)
+  if @room[home] < bandwidth {
+    @pack(
+      @exits(home).filter(exit => may_add_visits or not exit.is_extra_visit),
+      bandwidth - @room[home],
+    )
+  }
+
+  has_room = @room[home] >= bandwidth
   if has_room { @assign(site, home) } else { (@given, @room) = (given, room) }
   has_room
 }
@@ -447,6 +496,10 @@ fn planned(scenario: Scenario, installed: Installed?) -> Planner {
   }
 
   planner
+}
+
+pub fn satellites_of(scenario: Scenario, installed: Installed) -> List<Size?> {
+  planned(scenario, installed).given
 }
 
 fn printable(name: Str) -> Text { printf.replace_control_chars(name) }

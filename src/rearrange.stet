@@ -1,5 +1,6 @@
 // The changes that cross from one group to another, once each has been planned in the capacity
 // that was left. There may be very many, so none of them looks at every site as waitlist.stet does.
+import ./aside { Need }
 import ./exits { Exit, Exits, Trouble }
 import ./groups { Group }
 import ./handout
@@ -98,20 +99,9 @@ fn Rearranger.clear_way_home(
   most_trouble: Trouble,
 ) -> Bool {
   home = plan.groups.home_of(site) else panic("it's working")
-  var moved = List<Size>()
-  while shortfall(plan, site, home) > 0 {
-    exit = @exits.best(plan, home, shortfall(plan, site, home), most_trouble)
-      else @exits.best(plan, home, 1, most_trouble)
-      else break
-    @assign(edit plan, exit.site(), exit.to)
-    moved.push(exit.site())
-  }
-
-  if shortfall(plan, site, home) > 0 {
-    for other in moved { @assign(edit plan, other, home) }
-    return false
-  }
-
+  need = Need { satellite: home, units: shortfall(plan, site, home), most_trouble }
+  moves = aside.moves_for(edit @exits, edit plan, need) else return false
+  for exit in moves { @assign(edit plan, exit.site(), exit.to) }
   @assign(edit plan, site, home)
   true
 }

@@ -1,0 +1,78 @@
+// Shares out the room on other satellites among a few sites, so that those who go free enough. That
+// is a bin-packing problem, and the work triples with each site.
+import ./exits { Exit }
+
+pub const most_movers = 8
+
+// A site, and each way that it could go if it went alone.
+pub data Mover { bandwidth: Int, exits: List<Exit> }
+
+const stays = Int.max_value()
+
+// Where each mover goes. Of two ways that cost the same, the better moves the earlier ones.
+data Way { cost: Int = 0, destinations: [Int; most_movers] = [stays; most_movers] }
+
+Way is Ordered
+
+// A bit for each of some movers.
+type Party = Size
+
+fn is_in(party: Party, mover: Size) -> Bool { ((party >> mover) & 1) == 1 }
+
+// Returns the way for a party to go to one satellite, if they can all use it.
+fn way_to(movers: [Mover], party: Party, to: Size) -> Way? {
+  var way = Way {}
+  for at, mover in movers {
+    if not is_in(party, at) { continue }
+    way.cost += (try mover.exits.first_where(exit => exit.to == to)).cost()
+    way.destinations[at] = to
+  }
+
+  way
+}
+
+// The two have no mover in common.
+fn Way.joined(self, other: Way) -> Way {
+  var way = Way { ..self, cost: @cost + other.cost }
+  for at, to in other.destinations { way.destinations[at] = min(to, @destinations[at]) }
+  way
+}
+
+// Returns the moves that free at least `needed` at the least cost, if any do.
+pub fn best_moves(movers: [Mover], room: [Int], needed: Int) -> List<Exit>? {
+  require movers.size <= most_movers
+
+  if movers.sum(mover => mover.bandwidth) < needed { return none }
+
+  var loads: List<Int> = [0]  // By party.
+  for mover in movers { loads.append(loads.map(load => load + mover.bandwidth)) }
+
+  // By party, its best way onto the satellites so far.
+  var ways: List<Way?> = List.filled(loads.size, none)
+  ways[0] = Way {}
+  for to in Set.of(movers.flat_map(mover => mover.exits.map(exit => exit.to))) {
+    before = copy ways
+    for going in 1..loads.size {
+      if loads[going] > room[to] { continue }
+      step = way_to(movers, going, to) else continue
+      for gone, earlier in before {
+        if (gone & going) != 0 { continue }
+        way = (earlier else continue).joined(step)
+        ways[gone | going] = min(way, ways[gone | going] else way)
+      }
+    }
+  }
+
+  var best: Way? = none
+  for party, found in ways {
+    if loads[party] >= needed and found is some(way) { best = min(way, best else way) }
+  }
+
+  chosen = try best
+  var moves = List<Exit>()
+  for at, mover in movers {
+    moves.extend(mover.exits.filter(exit => exit.to == chosen.destinations[at]))
+  }
+
+  moves
+}
