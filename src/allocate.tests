@@ -433,6 +433,21 @@ test "a marked branch that's working comes before a smaller one of group 2" {
   ) == [none, 1, 0]
 }
 
+// The move that's made for the first new branch leaves room for the two to step aside.
+test "room that turns up goes to keep a held branch before it goes to a new one" {
+  expect given_around(
+    [6, 8, 7],
+    [
+      (seeing([0, 1], 3), working_on(0)),
+      (seeing([0, 1], 3), working_on(0)),
+      (marked(seeing([0], 6)), working_on(0)),
+      (seeing([1, 2], 7), working_on(1)),
+      (seeing([1], 2), none),
+      (seeing([each(0, 1)], 3), none),
+    ],
+  ) == [1, 1, 0, 2, 1, none]
+}
+
 test "a working branch that wrong estimates moved to a hidden satellite gets its own back" {
   network = Network(scenario_of([1, 1], [seeing([0]), seeing([0])]))
   survey = Survey(Network { ..network, installed: [working_on(0), none] })

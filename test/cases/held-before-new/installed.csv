@@ -1,0 +1,5 @@
+site,satellite,dish
+Apia,Tern,Large
+Niue,Tern,Large
+Suva,Tern,Large
+Avarua,Petrel,Large
