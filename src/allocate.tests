@@ -632,6 +632,10 @@ fn expect_fair_plan(scenario: Scenario, installed: Installed, given: [Size?]) {
       expect needed > 0
       if group_of[site] == 2 {
         expect not could_free(needed, seated[home].map(other => leavers[other]), room)
+
+        given_up = seated[home].filter(other => group_of[other] > 2).sum(other => needs[other])
+        earlier = seated[home].filter(other => group_of[other] <= 2)
+        expect not could_free(needed - given_up, earlier.map(other => leavers[other]), room)
       }
 
       if group_of[site] == 1 and given[site] is some(away) {
