@@ -50,6 +50,8 @@ type Planner {
   given: List<Size?>,
   room: List<Int>,
   group_of: List<Int>,
+  // By satellite, the room each time that a held site failed.
+  failures: List<List<List<Int>>> = [],
 
   // The rest are for the group that's being connected.
   capacities: List<Int> = [],
@@ -325,11 +327,11 @@ fn Planner.move_any_group(edit self, order: [Size]) -> Bool {
 }
 
 // Seats the first site that's left out in place of a later group's branches, if they'd leave it
-// room, or else of a later one of its own group.
-fn Planner.displace(edit self, order: [Size]) -> Bool {
+// room, or else of a later one of its own group. It's one of the first `count`.
+fn Planner.displace(edit self, order: [Size], count: Size) -> Bool {
   turns_on =
     indexes(@room.size).map(own => indexes(order.size).filter(turn => @given[order[turn]] == own))
-  for turn, site in order {
+  for turn, site in order[..count] {
     if @given[site] is not none { continue }
 
     var ways = List<(Size, Size, List<Size>)>()
@@ -425,19 +427,44 @@ fn Planner.clear_way_home(edit self, site: Size, may_add_visits: Bool) -> Bool {
   has_room
 }
 
-// Moves any sites to keep the held ones where they are, up to the first on each satellite that
-// can't be kept.
-fn Planner.seat_held(edit self, order: [Size]) -> Bool {
-  var has_changed = false, packed = List<Size?>()
-  for site in order.filter(site => @group_of[site] == held and @given[site] is none) {
-    if not packed.has(@home(site)) and @clear_way_home(site, may_add_visits: true) {
-      has_changed = true
-    } else {
-      packed.push(@home(site))
-    }
+// Keeps a held site where it is by moving any others, or else with the later groups gone too.
+fn Planner.keep_connected(edit self, site: Size) -> Bool {
+  if @clear_way_home(site, may_add_visits: true) { return true }
+
+  (given, room) = (@given, @room)
+  for other, own in given {
+    if own == @home(site) and @group_of[other] >= 2 { @unassign(other) }
   }
 
-  has_changed
+  if @clear_way_home(site, may_add_visits: true) { return true }
+  (@given, @room) = (given, room)
+  false
+}
+
+// Whether some satellite has more room than at any of the failures on this one.
+fn Planner.has_new_room(self, own: Size) -> Bool {
+  indexes(@room.size).any(to => @failures[own].all(room => @room[to] > room[to]))
+}
+
+// Keeps the held sites where they are, up to the first on each satellite that can't be kept.
+fn Planner.seat_held(edit self, order: [Size]) -> Bool {
+  var has_changed = false
+  loop {
+    site = order.first_where(each => {
+      @group_of[each] == held
+        and @given[each] is none
+        and @home(each) is some(home)
+        and @has_new_room(home)
+    }) else return has_changed
+
+    home = @home(site) else panic("it's working")
+    if @keep_connected(site) {
+      has_changed = true
+      @failures[home].clear()
+    } else {
+      @failures[home].push(@room)
+    }
+  }
 }
 
 // Puts each site of group 1 back, if sites that need a visit anyway can leave room for it.
@@ -452,13 +479,29 @@ fn Planner.bring_home(edit self, order: [Size]) -> Bool {
   has_changed
 }
 
+fn Planner.forget_failures(edit self) { @failures = List.filled(@room.size, []) }
+
 fn Planner.rearrange(edit self, order: [Size]) {
-  while @give_room(order)
-    or @move_any_group(order)
-    or @displace(order)
-    or @seat_held(order)
-    or @bring_home(order)
-    or @hand_out_room(order) {}
+  first = order.filter(site => @group_of[site] <= 1)
+  @forget_failures()
+  loop {
+    if @give_room(first)
+        or @move_any_group(first)
+        or @displace(order, first.size)
+        or @seat_held(order) {
+      continue
+    }
+
+    if @give_room(order)
+        or @move_any_group(order)
+        or @displace(order, order.size)
+        or @bring_home(order) {
+      continue
+    }
+
+    @forget_failures()
+    if not @seat_held(order) and not @hand_out_room(order) { return }
+  }
 }
 
 fn planned(scenario: Scenario, installed: Installed?) -> Planner {

@@ -81,17 +81,21 @@ pub fn Queues.note(edit self, plan: Plan, site: Size) {
 // to seat it there, there's none for those behind it.
 pub data Request { turn: Turn, site: Size, satellite: Size }
 
-// Returns them in turn.
-pub fn Queues.requests(edit self, plan: Plan) -> List<Request> {
-  var requests = List<Request>()
-  for satellite, edit queues in @queues {
-    for edit queue in queues {
-      while queue.waiting.peek() is some(turn) and not is_waiting(plan, @order[turn]) {
-        queue.waiting.pop(is_sooner)
-      }
+pub inline fn Queues.request(edit self, plan: Plan, satellite: Size, group: Group) -> Request? {
+  edit waiting = @queues[satellite][Int(group)].waiting
+  loop {
+    turn = try waiting.peek()
+    if is_waiting(plan, @order[turn]) { return Request { turn, site: @order[turn], satellite } }
+    waiting.pop(is_sooner)
+  }
+}
 
-      turn = queue.waiting.peek() else continue
-      requests.push(Request { turn, site: @order[turn], satellite })
+// Returns those of some groups, in turn.
+pub fn Queues.requests(edit self, plan: Plan, groups: [Group]) -> List<Request> {
+  var requests = List<Request>()
+  for satellite in 0..@queues.size {
+    for group in groups {
+      requests.push(@request(plan, satellite, group) else continue)
     }
   }
 

@@ -7,7 +7,16 @@ import ./handout
 import ./plan { Plan }
 import ./queues { Queues, Request, Turn }
 
-type Rearranger { queues: Queues, exits: Exits }
+const later_groups = [Group.installed, Group.new]
+
+type Rearranger {
+  queues: Queues,
+  exits: Exits,
+
+  // By satellite, if no way was found for its first held site: the most room that each has had
+  // then.
+  failed_with: Map<Size, List<Int>> = Map(),
+}
 
 fn Rearranger.note(edit self, plan: Plan, site: Size) {
   @queues.note(plan, site)
@@ -16,6 +25,11 @@ fn Rearranger.note(edit self, plan: Plan, site: Size) {
 
 fn Rearranger.assign(edit self, edit plan: Plan, site: Size, satellite: Size) {
   plan.assign(site, satellite)
+  @note(plan, site)
+}
+
+fn Rearranger.unassign(edit self, edit plan: Plan, site: Size) {
+  plan.unassign(site)
   @note(plan, site)
 }
 
@@ -82,12 +96,19 @@ fn Rearranger.displace(edit self, edit plan: Plan, requests: [Request]) -> Bool 
   (_, _, first_out, seated, freed) = best else return false
   while shortfall(plan, seated, freed) > 0 {
     (_, last) = @queues.last_seated(freed, plan.groups.of(first_out)) else panic("they make room")
-    plan.unassign(last)
-    @note(plan, last)
+    @unassign(edit plan, last)
   }
 
   @assign(edit plan, seated, freed)
   true
+}
+
+// Seats one site of these groups by a single change, and returns whether it could.
+fn Rearranger.serve(edit self, edit plan: Plan, groups: [Group]) -> Bool {
+  requests = @queues.requests(plan, groups)
+  @give_room(edit plan, requests)
+    or @make_way(edit plan, requests)
+    or @displace(edit plan, requests)
 }
 
 // Puts a working site that has no seat on its own satellite, if enough of those there can step
@@ -106,21 +127,51 @@ fn Rearranger.clear_way_home(
   true
 }
 
-// Seats the held sites that several moves make room for, and returns whether there were any. They
-// come in order of bandwidth, so a satellite isn't tried again once that has failed.
-fn Rearranger.seat_held(edit self, edit plan: Plan, held: [u32]) -> Bool {
-  var has_changed = false, is_packed = List.filled(plan.survey.satellite_count(), false)
-  for site in held {
-    home = plan.groups.home_of(site) else panic("a held site is working")
-    if plan.is_at_home(site) or is_packed[home] { continue }
-    if @clear_way_home(edit plan, site, exits.any_trouble) {
-      has_changed = true
-    } else {
-      is_packed[home] = true
+// The same for a held site. If moves aren't enough, the later groups give up their seats there too,
+// and then get their own chance.
+fn Rearranger.keep_connected(edit self, edit plan: Plan, site: Size) -> Bool {
+  if @clear_way_home(edit plan, site, exits.any_trouble) { return true }
+
+  home = plan.groups.home_of(site) else panic("a held site is working")
+  var unseated = List<Size>()
+  for group in later_groups {
+    while @queues.last_seated(home, group) is some((_, last)) {
+      @unassign(edit plan, last)
+      unseated.push(last)
     }
   }
 
-  has_changed
+  if not unseated.is_empty() and @clear_way_home(edit plan, site, exits.any_trouble) { return true }
+  for other in unseated { @assign(edit plan, other, home) }
+  false
+}
+
+fn Rearranger.is_worth_trying(self, plan: Plan, satellite: Size) -> Bool {
+  most = @failed_with.get(satellite) else return true
+  for other, room in plan.room {
+    if room > most[other] { return true }
+  }
+
+  false
+}
+
+// Seats the held sites that several changes make room for, and returns whether there were any. A
+// try can take many moves, so one that has failed isn't made again until more room turns up.
+fn Rearranger.seat_held(edit self, edit plan: Plan) -> Bool {
+  var has_changed = false
+  loop {
+    requests = @queues.requests(plan, [:held])
+    Request { site, satellite, .. } =
+      requests.first_where(each => @is_worth_trying(plan, each.satellite)) else return has_changed
+    if @keep_connected(edit plan, site) {
+      has_changed = true
+      @failed_with.swap_remove(satellite)
+    } else {
+      for other, edit most in @failed_with.get_or_insert(satellite, plan.room) {
+        most = max(most, plan.room[other])
+      }
+    }
+  }
 }
 
 // Later changes can make a move needless. This takes back a site's, if those on its own satellite
@@ -150,15 +201,16 @@ pub fn rearrange(edit plan: Plan, order: [u32]) {
   claim every site in order { handout.is_settled_by_grades(plan, site) }
 
   kept = order[..plan.groups.start_of(:held, order)]
-  held = order[kept.size..plan.groups.start_of(:installed, order)]
   var rearranger = Rearranger { queues: Queues(plan, order), exits: Exits(plan) }
   loop {
-    requests = rearranger.queues.requests(plan)
-    if rearranger.give_room(edit plan, requests) { continue }
-    if rearranger.make_way(edit plan, requests) { continue }
-    if rearranger.displace(edit plan, requests) { continue }
-    if rearranger.seat_held(edit plan, held) { continue }
+    if rearranger.serve(edit plan, [:kept, :held]) { continue }
+    if rearranger.seat_held(edit plan) { continue }
+    if rearranger.serve(edit plan, later_groups) { continue }
     if rearranger.bring_all_home(edit plan, kept) { continue }
+
+    // No way that's been given up on is missed for good.
+    rearranger.failed_with.clear()
+    if rearranger.seat_held(edit plan) { continue }
 
     gainers = handout.hand_out_room(edit plan, order)
     if gainers.is_empty() { return }
