@@ -1,6 +1,5 @@
-// Finds a way for several sites to leave a satellite, each straight to another that has room. Moves
-// are tried on the plan itself, and it's always left as it was.
-import ./exits { Exit, Exits, Trouble, all_from }
+// Has several sites leave a satellite, each straight to another that has room.
+import ./exits { Exits, Trouble, all_from }
 import ./packing { Mover }
 import ./plan { Plan }
 
@@ -16,19 +15,20 @@ fn put_back(edit exits: Exits, edit plan: Plan, sites: [Size], satellite: Size) 
 
 // Takes the best move that frees all that's still needed, or else the best of any, until that's
 // enough. It misses a way if one of those takes the room that a later one needs.
-fn quick_moves(edit exits: Exits, edit plan: Plan, need: Need) -> List<Exit>? {
-  var moves = List<Exit>(), units = need.units
+fn move_quickly(edit exits: Exits, edit plan: Plan, need: Need) -> List<Size>? {
+  var moved = List<Size>(), units = need.units
   while units > 0 {
     exit = exits.best(plan, need.satellite, units, need.most_trouble)
       else exits.best(plan, need.satellite, 1, need.most_trouble)
       else break
     plan.assign(exit.site(), exit.to)
-    moves.push(exit)
+    moved.push(exit.site())
     units -= plan.bandwidth_of(exit.site())
   }
 
-  put_back(edit exits, edit plan, moves.map(exit => exit.site()), need.satellite)
-  if units > 0 { none } else { moves }
+  if units <= 0 { return moved }
+  put_back(edit exits, edit plan, moved, need.satellite)
+  none
 }
 
 // Returns the sites that could each leave, as they're listed, unless there are too many to pack.
@@ -46,10 +46,13 @@ fn few_movers(edit exits: Exits, edit plan: Plan, need: Need) -> List<Mover>? {
     .map(site => Mover { bandwidth: plan.bandwidth_of(site), exits: all_from(plan, site) })
 }
 
-// Where few enough sites could leave, this finds a way if there is one.
-pub fn moves_for(edit exits: Exits, edit plan: Plan, need: Need) -> List<Exit>? {
-  if quick_moves(edit exits, edit plan, need) is some(moves) { return moves }
+// Returns the sites that it has moved, which have yet to be noted, or none if nothing has changed.
+// Where few enough could leave, it finds a way if there is one.
+pub fn make_room(edit exits: Exits, edit plan: Plan, need: Need) -> List<Size>? {
+  if move_quickly(edit exits, edit plan, need) is some(moved) { return moved }
 
   movers = try few_movers(edit exits, edit plan, need)
-  packing.best_moves(movers, plan.room, need.units)
+  moves = try packing.best_moves(movers, plan.room, need.units)
+  for exit in moves { plan.assign(exit.site(), exit.to) }
+  moves.map(exit => exit.site())
 }

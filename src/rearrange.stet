@@ -121,8 +121,8 @@ fn Rearranger.clear_way_home(
 ) -> Bool {
   home = plan.groups.home_of(site) else panic("it's working")
   need = Need { satellite: home, units: shortfall(plan, site, home), most_trouble }
-  moves = aside.moves_for(edit @exits, edit plan, need) else return false
-  for exit in moves { @assign(edit plan, exit.site(), exit.to) }
+  moved = aside.make_room(edit @exits, edit plan, need) else return false
+  for other in moved { @note(plan, other) }
   @assign(edit plan, site, home)
   true
 }
