@@ -1,0 +1,5 @@
+name,longitude,capacity,frequency_ghz,eirp_dbw,carrier_mhz,required_cn_db,air_loss_db,rain_k,rain_alpha
+Tern,172,12,12.2,50,30,5,0.07,0.025,1.15
+Petrel,-150,2,12.2,50,30,5,0.07,0.025,1.15
+Albatross,140,4,12.2,50,30,5,0.07,0.025,1.15
+Noddy,-170,2,12.2,50,30,5,0.07,0.025,1.15
