@@ -43,6 +43,9 @@ data Move { site: Size, satellite: Size }
 // The group that's served between 1 and 2.
 const held = 0
 
+// A site's own satellite, and the one that it's on.
+type Detour = (Size?, Size?)
+
 type Planner {
   scenario: Scenario,
   installed: Installed?,
@@ -52,6 +55,9 @@ type Planner {
   group_of: List<Int>,
   // By satellite, the room each time that a held site failed.
   failures: List<List<List<Int>>> = [],
+
+  stuck: Map<Size, Detour> = Map(),  // Those of group 1 that couldn't go back.
+  delays: Map<Detour, Int> = Map(),
 
   // The rest are for the group that's being connected.
   capacities: List<Int> = [],
@@ -467,22 +473,49 @@ fn Planner.seat_held(edit self, order: [Size]) -> Bool {
   }
 }
 
-// Puts each site of group 1 back, if sites that need a visit anyway can leave room for it.
-fn Planner.bring_home(edit self, order: [Size]) -> Bool {
+// Puts a site of group 1 back, if sites that need a visit anyway can leave room for it. If they
+// can't, it joins the stuck ones.
+fn Planner.bring_home(edit self, site: Size) -> Bool {
+  if @given[site] == @home(site) { return false }
+  if @clear_way_home(site, may_add_visits: false) { return true }
+  @stuck[site] = (@home(site), @given[site])
+  false
+}
+
+// Tries all of group 1 that aren't known to be stuck, or else those that are until one goes back.
+// The detours take turns, after a delay of one for each round that they've been tried in vain.
+fn Planner.bring_any_home(edit self, order: [Size]) -> Bool {
   var has_changed = false
-  for site in order.filter(site => @group_of[site] == 1) {
-    if @given[site] != @home(site) and @clear_way_home(site, may_add_visits: false) {
-      has_changed = true
-    }
+  for site in order.filter(site => @group_of[site] == 1 and not @stuck.has(site)) {
+    if @bring_home(site) { has_changed = true }
   }
 
-  has_changed
+  if has_changed { return true }
+
+  waiting = order.filter_map(site => (site, try @stuck.get(site)))
+  queue = indexes(waiting.size).map(at => {
+    (site, detour) = waiting[at]
+    (site, detour, waiting[..at].count(each => each.1 == detour))
+  })
+
+  for (site, detour, place) in queue.sorted_by(((_, its, at)) => at + (@delays.get(its) else 0)) {
+    @stuck.swap_remove(site)
+    if @bring_home(site) {
+      @delays[detour] = 0
+      return true
+    }
+
+    if place == 0 { @delays.increment(detour) }
+  }
+
+  false
 }
 
 fn Planner.forget_failures(edit self) { @failures = List.filled(@room.size, []) }
 
 fn Planner.rearrange(edit self, order: [Size]) {
   first = order.filter(site => @group_of[site] <= 1)
+  (@stuck, @delays) = (Map(), Map())
   @forget_failures()
   loop {
     if @give_room(first)
@@ -495,7 +528,7 @@ fn Planner.rearrange(edit self, order: [Size]) {
     if @give_room(order)
         or @move_any_group(order)
         or @displace(order, order.size)
-        or @bring_home(order) {
+        or @bring_any_home(order) {
       continue
     }
 

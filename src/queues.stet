@@ -7,7 +7,7 @@ import ./plan { Plan }
 // A site's position in the serving order.
 pub type Turn = u32
 
-fn is_sooner(a: Turn, b: Turn) -> Bool { a < b }
+pub fn is_sooner(a: Turn, b: Turn) -> Bool { a < b }
 fn is_later(a: Turn, b: Turn) -> Bool { a > b }
 
 // A site stays in a heap after it stops belonging there, until it comes to the top.
@@ -19,9 +19,10 @@ type Queue {
 
 pub type Queues {
   order: List<u32>,
-  turns: List<Turn>,          // By site.
-  counted_on: List<u32?>,     // By site, the satellite in whose load it is.
-  queues: List<List<Queue>>,  // By satellite, and then by group.
+  turns: List<Turn>,           // By site.
+  counted_on: List<u32?>,      // By site, the satellite in whose load it is.
+  queues: List<List<Queue>>,   // By satellite, and then by group.
+  repointed: List<Turn> = [],  // Those of group 1 that have been, since they were last asked for.
 }
 
 // Only the sites in `order` take part.
@@ -65,6 +66,7 @@ pub fn Queues.note(edit self, plan: Plan, site: Size) {
   }
 
   if not is_waiting(plan, site) { return }
+  if group == :kept { @repointed.push(turn) }
 
   for satellite, edit queues in @queues {
     is_wanted = if group == :kept {
@@ -102,6 +104,8 @@ pub fn Queues.requests(edit self, plan: Plan, groups: [Group]) -> List<Request> 
   requests.sort_by(request => request.turn)
   requests
 }
+
+pub fn Queues.take_repointed(edit self) -> List<Turn> { replace(edit @repointed, []) }
 
 pub fn Queues.load(self, satellite: Size, group: Group) -> Int {
   @queues[satellite][Int(group)].load

@@ -6,6 +6,7 @@ import ./groups { Group }
 import ./handout
 import ./plan { Plan }
 import ./queues { Queues, Request, Turn }
+import ./strays { Detour, Outcome, Strays }
 
 const later_groups = [Group.installed, Group.new]
 
@@ -175,23 +176,45 @@ fn Rearranger.seat_held(edit self, edit plan: Plan) -> Bool {
 }
 
 // Later changes can make a move needless. This takes back a site's, if those on its own satellite
-// that need a visit anyway can step aside, even into its seat. Otherwise nothing changes.
-fn Rearranger.bring_home(edit self, edit plan: Plan, site: Size) -> Bool {
-  away = plan.satellite_of(site) else panic("group 1 has seats")
-  plan.unassign(site)
-  is_home = @clear_way_home(edit plan, site, exits.no_extra_visit)
-  if not is_home { @assign(edit plan, site, away) }
-  is_home
-}
+// that need a visit anyway can step aside, even into its seat. Otherwise nothing changes, and any
+// that has the same detour and bandwidth would fail too, so `hopeless` has those.
+fn Rearranger.bring_home(
+  edit self,
+  edit plan: Plan,
+  site: Size,
+  edit hopeless: Set<(Detour, Int)>,
+) -> Outcome {
+  if plan.is_at_home(site) { return :was_home }
 
-// Returns whether any of group 1 came home.
-fn Rearranger.bring_all_home(edit self, edit plan: Plan, kept: [u32]) -> Bool {
-  var has_changed = false
-  for site in kept {
-    if not plan.is_at_home(site) and @bring_home(edit plan, site) { has_changed = true }
+  detour = Detour {
+    home: plan.groups.home_of(site) else panic("group 1 is working"),
+    away: plan.satellite_of(site) else panic("group 1 has seats"),
   }
 
-  has_changed
+  if hopeless.has((detour, plan.bandwidth_of(site))) { return :stuck(detour) }
+
+  plan.unassign(site)
+  if @clear_way_home(edit plan, site, exits.no_extra_visit) {
+    hopeless = Set()
+    return :came_home
+  }
+
+  plan.assign(site, detour.away)
+  hopeless.add((detour, plan.bandwidth_of(site)))
+  :stuck(detour)
+}
+
+// Returns whether any of group 1 came home. If none did, they've all been tried.
+fn Rearranger.bring_any_home(
+  edit self,
+  edit plan: Plan,
+  edit strays: Strays,
+  order: [u32],
+) -> Bool {
+  var hopeless = Set<(Detour, Int)>()
+  repointed = @queues.take_repointed()
+  strays.try_new(repointed, turn => @bring_home(edit plan, order[turn], edit hopeless))
+    or strays.try_stuck(turn => @bring_home(edit plan, order[turn], edit hopeless))
 }
 
 // `order` has the groups that have been planned so far. Each step connects a site at the cost of
@@ -200,13 +223,13 @@ pub fn rearrange(edit plan: Plan, order: [u32]) {
   claim identical(plan.survey, old plan.survey) and identical(plan.groups, old plan.groups)
   claim every site in order { handout.is_settled_by_grades(plan, site) }
 
-  kept = order[..plan.groups.start_of(:held, order)]
+  var strays = Strays()
   var rearranger = Rearranger { queues: Queues(plan, order), exits: Exits(plan) }
   loop {
     if rearranger.serve(edit plan, [:kept, :held]) { continue }
     if rearranger.seat_held(edit plan) { continue }
     if rearranger.serve(edit plan, later_groups) { continue }
-    if rearranger.bring_all_home(edit plan, kept) { continue }
+    if rearranger.bring_any_home(edit plan, edit strays, order) { continue }
 
     // No way that's been given up on is missed for good.
     rearranger.failed_with.clear()

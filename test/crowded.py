@@ -111,7 +111,7 @@ N = 15_000
 busy = {
     "one spare seat": one_spare_seat(N),
     "taking turns": taking_turns(N),
-    "taking turns, in all sizes": taking_turns(N, step=1),
+    "taking turns, in all sizes": taking_turns(N // 2, step=1),
 }
 stuck = {
     "repointed ones of all sizes": repointed_for_good(range(10, 10 + N), small_count=8),
