@@ -673,13 +673,8 @@ fn expect_fair_plan(scenario: Scenario, installed: Installed, given: [Size?]) {
   }
 }
 
-fn expect_fair_and_lasting_plan(scenario: Scenario, installed: Installed) {
-  survey = Survey(Network { ..Network(scenario), installed })
-  confirmed = make_plan(survey)
+fn expect_lasting(scenario: Scenario, confirmed: ConfirmedPlan) {
   given = given_by(confirmed).map(link => link?.satellite)
-  expect_fair_plan(scenario, installed, given)
-  expect given == model.satellites_of(scenario, installed)
-
   next: Installed = List.filled_by(given.size, site => work.equipment_after(confirmed, site))
   later_survey = Survey(Network { ..Network(scenario), installed: next })
   later = make_plan(later_survey)
@@ -687,6 +682,15 @@ fn expect_fair_and_lasting_plan(scenario: Scenario, installed: Installed) {
     expect link?.satellite == given[site]
     expect link is none or not Work(later, site).needs_visit()
   }
+}
+
+fn expect_fair_and_lasting_plan(scenario: Scenario, installed: Installed) {
+  survey = Survey(Network { ..Network(scenario), installed })
+  confirmed = make_plan(survey)
+  given = given_by(confirmed).map(link => link?.satellite)
+  expect_fair_plan(scenario, installed, given)
+  expect given == model.satellites_of(scenario, installed)
+  expect_lasting(scenario, confirmed)
 }
 
 test "a plan around installed dishes is fair, and planning again from it calls for no visit" (
@@ -718,4 +722,73 @@ test "so is one in which several could step aside to leave a working one alone" 
     (scenario, installed) = rush(edit rng)
     expect_fair_and_lasting_plan(scenario, installed)
   }
+}
+
+fn expect_lasting_around(capacities: [Capacity], branches: [(Site, Equipment?)]) {
+  (scenario, installed) =
+    (scenario_of(capacities, branches.map(branch => branch.0)), branches.map(branch => branch.1))
+  survey = Survey(Network { ..Network(scenario), installed })
+  confirmed = make_plan(survey)
+  expect_lasting(scenario, confirmed)
+  expect given_by(confirmed).map(link => link?.satellite)
+    == model.satellites_of(scenario, installed)
+}
+
+// All ten on satellite 0 have to go. The one from satellite 3 needs a visit anyway, so the quick
+// rule takes it first and falls short. Once that visit is made, it would take it last and succeed.
+test "beyond the limit, the next plan finds no way for a held branch that this one missed" {
+  var branches: List<(Site, Equipment?)> = List.filled(9, (seeing([0, 1]), working_on(0)))
+  branches.extend([
+    (marked(seeing([0], 10)), working_on(0)),
+    (seeing([0, 1, 2, 3]), working_on(3)),
+    (seeing([1, 4], 11), working_on(1)),
+    (seeing([2, 4], 3), working_on(2)),
+    (seeing([3]), none),
+    (seeing([1], 2), none),
+    (seeing([2], 2), none),
+  ])
+  expect_lasting_around([10, 11, 3, 1, 14], branches)
+}
+
+// The branch of 5 on satellite 2 is moved to 1, and could trade with the one of 3 that's moved from
+// there to 0. But the next plan would put the marked one there in group 1, and cut it off.
+test "no trade puts a branch of group 1 where a held one would come before it next time" {
+  expect_lasting_around(
+    [6, 8, 5, 4, 4],
+    [
+      (marked(seeing([0], 5)), working_on(0)),
+      (seeing([0, 3], 3), working_on(0)),
+      (seeing([0, 1], 3), working_on(1)),
+      (seeing([0, 1, 2], 5), working_on(2)),
+      (marked(seeing([2], 5)), working_on(2)),
+      (seeing([3, 4], 4), working_on(3)),
+      (seeing([1], 3), broken_on(1)),
+      (seeing([0]), none),
+      (seeing([3]), none),
+    ],
+  )
+}
+
+// Each that moves for a smaller dish leaves room for the next.
+test "nor does a move for a smaller dish" {
+  branches: List<(Site, Equipment?, Size?)> = [
+    (seeing([0, 2]), working_on(2), 0),
+    (marked(seeing([2])), working_on(2), none),
+    (seeing([1, 2, 4]), working_on(4), 2),
+    (seeing([2, 3, 4]), working_on(4), 3),
+    (seeing([0, 1]), none, 1),
+    (seeing([4]), none, 4),
+    (seeing([4]), none, 4),
+    (seeing([3]), none, none),
+  ]
+
+  scenario = scenario_of([2, 1, 1, 1, 2], branches.map(branch => branch.0))
+  survey = Survey(Network { ..Network(scenario), installed: branches.map(branch => branch.1) })
+  var plan = Plan(survey)
+  for site, (_, _, seat) in branches {
+    correct(edit plan, site)
+    plan.assign(site, seat else continue)
+  }
+
+  expect_lasting(scenario, finish(plan, plan.groups.serving_order(survey)))
 }
