@@ -605,7 +605,8 @@ fn expect_fair_plan(scenario: Scenario, installed: Installed, given: [Size?]) {
   })
 
   can_visit = scenario.sites.map(site => site.can_visit == :yes)
-  usable = sites.map(site => [0, 1, 2, 3].filter(satellite => {
+  satellites = List.filled_by(scenario.satellites.size, satellite => satellite)
+  usable = sites.map(site => satellites.filter(satellite => {
     prospects[site][satellite].dish is not none and (can_visit[site] or homes[site] == satellite)
   }))
 
@@ -618,9 +619,9 @@ fn expect_fair_plan(scenario: Scenario, installed: Installed, given: [Size?]) {
     if can_visit[site] { 3 } else { 2 }
   })
 
-  seated = List.filled_by(4, satellite => sites.filter(site => given[site] == satellite))
+  seated = satellites.map(satellite => sites.filter(site => given[site] == satellite))
   room =
-    List.filled_by(4, at => scenario.satellites[at].capacity - seated[at].sum(site => needs[site]))
+    satellites.map(at => scenario.satellites[at].capacity - seated[at].sum(site => needs[site]))
   can_leave =
     sites.map(site => usable[site].any(to => given[site] != to and room[to] >= needs[site]))
   leavers: List<Leaver> =
@@ -642,7 +643,18 @@ fn expect_fair_plan(scenario: Scenario, installed: Installed, given: [Size?]) {
         visited = seated[home].filter(other => homes[other] != home)
         var with_its_seat = room
         with_its_seat[away] += needs[site]
-        expect not could_free(needed, visited.map(other => leavers[other]), with_its_seat)
+
+        // The next plan would cut off one of group 1 that took a seat ahead of a held branch.
+        waiting =
+          sites.filter(each => group_of[each] == 2 and homes[each] == away and given[each] is none)
+        may_leave: List<Leaver> = visited.map(other => {
+          is_ahead = waiting.any(
+            held => group_of[other] == 1 and (needs[held], held) < (needs[other], other)
+          )
+          (needs[other], leavers[other].1.filter(to => to != away or not is_ahead))
+        })
+
+        expect not could_free(needed, may_leave, with_its_seat)
       }
 
       for other in seated[home] {
@@ -724,19 +736,16 @@ test "so is one in which several could step aside to leave a working one alone" 
   }
 }
 
-fn expect_lasting_around(capacities: [Capacity], branches: [(Site, Equipment?)]) {
-  (scenario, installed) =
-    (scenario_of(capacities, branches.map(branch => branch.0)), branches.map(branch => branch.1))
-  survey = Survey(Network { ..Network(scenario), installed })
-  confirmed = make_plan(survey)
-  expect_lasting(scenario, confirmed)
-  expect given_by(confirmed).map(link => link?.satellite)
-    == model.satellites_of(scenario, installed)
+data Layout { capacities: List<Capacity>, branches: List<(Site, Equipment?)> }
+
+fn Layout.expect_fair_and_lasting_plan(self) {
+  scenario = scenario_of(@capacities, @branches.map(branch => branch.0))
+  expect_fair_and_lasting_plan(scenario, @branches.map(branch => branch.1))
 }
 
 // All ten on satellite 0 have to go. The one from satellite 3 needs a visit anyway, so the quick
 // rule takes it first and falls short. Once that visit is made, it would take it last and succeed.
-test "beyond the limit, the next plan finds no way for a held branch that this one missed" {
+fn ten_in_the_way() -> Layout {
   var branches: List<(Site, Equipment?)> = List.filled(9, (seeing([0, 1]), working_on(0)))
   branches.extend([
     (marked(seeing([0], 10)), working_on(0)),
@@ -747,15 +756,19 @@ test "beyond the limit, the next plan finds no way for a held branch that this o
     (seeing([1], 2), none),
     (seeing([2], 2), none),
   ])
-  expect_lasting_around([10, 11, 3, 1, 14], branches)
+  Layout { capacities: [10, 11, 3, 1, 14], branches }
+}
+
+test "beyond the limit, the next plan finds no way for a held branch that this one missed" {
+  ten_in_the_way().expect_fair_and_lasting_plan()
 }
 
 // The branch of 5 on satellite 2 is moved to 1, and could trade with the one of 3 that's moved from
 // there to 0. But the next plan would put the marked one there in group 1, and cut it off.
-test "no trade puts a branch of group 1 where a held one would come before it next time" {
-  expect_lasting_around(
-    [6, 8, 5, 4, 4],
-    [
+fn tempting_trade() -> Layout {
+  Layout {
+    capacities: [6, 8, 5, 4, 4],
+    branches: [
       (marked(seeing([0], 5)), working_on(0)),
       (seeing([0, 3], 3), working_on(0)),
       (seeing([0, 1], 3), working_on(1)),
@@ -766,11 +779,32 @@ test "no trade puts a branch of group 1 where a held one would come before it ne
       (seeing([0]), none),
       (seeing([3]), none),
     ],
-  )
+  }
+}
+
+test "no trade puts a branch of group 1 where a held one would come before it next time" {
+  tempting_trade().expect_fair_and_lasting_plan()
+}
+
+test "nor does the next plan differ on networks that are near those two" (seed: Int) {
+  set_time_limit(120s)
+  var rng = random.new(seed)
+  for round in 0..10 {
+    var layout = if round % 2 == 0 { ten_in_the_way() } else { tempting_trade() }
+    for _ in 0..rng.below(4) {
+      layout.capacities[rng.below(5)] += rng.below(3)
+      sees = [0, 1, 2, 3, 4].filter(_ => rng.chance(0.4))
+      had = if rng.chance(0.5) { working_on(u32(rng.below(5))) } else { none }
+      if rng.chance(0.5) { layout.branches.push((seeing(sees, rng.between(1, 5)), had)) }
+    }
+
+    rng.shuffle(edit layout.branches)
+    layout.expect_fair_and_lasting_plan()
+  }
 }
 
 // Each that moves for a smaller dish leaves room for the next.
-test "nor does a move for a smaller dish" {
+test "no move for a smaller dish takes the room that a held branch could have" {
   branches: List<(Site, Equipment?, Size?)> = [
     (seeing([0, 2]), working_on(2), 0),
     (marked(seeing([2])), working_on(2), none),
