@@ -1,5 +1,8 @@
 # Notes
 
+## Open questions
+- **When rules 11 and 16 clash, which gives way?** Rule 16 does. A branch of group 1 doesn't go back if the only way is for another of group 1 to take its seat, on a satellite where a held branch is left out that needs less than that other, or as much and is listed earlier. The next plan would put the held one in group 1, and cut off or repoint the other. It costs one visit, and has only been seen in networks that were built to show it.
+
 ## Rules that must always hold
 1. No branch is told to point at a satellite that's below its local skyline, even if it points there now.
 2. No satellite is given more bandwidth, in whole units, than its capacity, even if it carries more now.
@@ -16,7 +19,7 @@
 13. Where no branch is marked, the plan is the same as without the `can_visit` column.
 14. `--as-installed` never drops or changes a marked branch's dish, whether or not it has a card.
 15. Within the limit, a held branch keeps its link if it would fit once groups 2 and 3 gave up their seats on its satellite, and others there went straight to satellites with room.
-16. Within the limit, a branch of group 1 isn't repointed if those on its satellite that need a visit anyway could step aside for it, even into the seat that it would leave.
+16. Within the limit, a branch of group 1 isn't repointed if those on its satellite that need a visit anyway could step aside for it, even into the seat that it would leave, unless that would break rule 11 as above.
 
 A branch is *working* if its installed satellite is above its skyline and its installed dish meets its rain margin there. Group 1 is the working branches that their own satellites have capacity for, taken from the least bandwidth up and then in listed order. Any other working branch that's marked is *held*, and those are a group of their own, which is served next. Group 2 is all other installed branches, and group 3 is the new ones.
 
@@ -29,7 +32,7 @@ The *limit* is that at most eight of the satellite's branches each have another 
 - Only a single move disturbs an earlier group, though several may be made for a held branch. A move is made by a branch that needs a visit anyway if there is one, and then by one whose installed dish will still do. After that, the smallest dish for the branch that's connected decides, then how little the mover's dish grows, then the listed order. While group 2 or 3 is being planned on its own, the mover is the one whose dish would grow least, whatever it has installed.
 - A branch of group 1 may move for one that could have been connected by moving several others. It goes back if rule 16 says so. Chains of moves aren't tried.
 - Room that a move leaves over is tried for the held branches before groups 2 and 3 get it. Those give up seats only on the held branch's own satellite, and then get their own chance elsewhere.
-- When several have to step aside, they're chosen one at a time as above, starting with any that's enough alone. If that falls short, and it's within the limit, the way that's taken has the fewest extra visits, then dishes to order, then moves, and then the least growth of dishes.
+- When several have to step aside, they're chosen one at a time as above, starting with any that's enough alone. If that falls short, and it's within the limit, the way that's taken has the fewest extra visits, then dishes to order, then moves, and then the least growth of dishes. Beyond the limit, a held branch gets one more try, in the order that the next plan would choose them, so that rule 11 holds.
 - An installed branch that isn't working has no claim to its old satellite, so it may be repointed for a smaller dish. Any branch that needs a visit goes where rule 5 says, even if its old dish would only have done elsewhere.
 - Connecting one more branch comes before keeping another's dish small.
 - A branch uses one satellite for all its bandwidth, and its bandwidth doesn't change the signal that it needs.

@@ -1,10 +1,15 @@
 // Has several sites leave a satellite, each straight to another that has room.
-import ./exits { Exits, Trouble, all_from }
+import ./exits { Exits, Trouble, any_trouble }
 import ./packing { Mover }
 import ./plan { Plan }
 
 // How much has to be freed on a satellite, and who may be asked to leave it.
-pub data Need { satellite: Size, units: Int, most_trouble: Trouble }
+pub data Need {
+  satellite: Size,
+  units: Int,
+  most_trouble: Trouble = any_trouble,
+  waiting: Size? = none,  // A held site whose own satellite has room just for the moment.
+}
 
 fn put_back(edit exits: Exits, edit plan: Plan, sites: [Size], satellite: Size) {
   for site in sites {
@@ -18,8 +23,8 @@ fn put_back(edit exits: Exits, edit plan: Plan, sites: [Size], satellite: Size) 
 fn move_quickly(edit exits: Exits, edit plan: Plan, need: Need) -> List<Size>? {
   var moved = List<Size>(), units = need.units
   while units > 0 {
-    exit = exits.best(plan, need.satellite, units, need.most_trouble)
-      else exits.best(plan, need.satellite, 1, need.most_trouble)
+    exit = exits.best(plan, need.satellite, units, need.most_trouble, need.waiting)
+      else exits.best(plan, need.satellite, 1, need.most_trouble, need.waiting)
       else break
     plan.assign(exit.site(), exit.to)
     moved.push(exit.site())
@@ -32,18 +37,20 @@ fn move_quickly(edit exits: Exits, edit plan: Plan, need: Need) -> List<Size>? {
 }
 
 // Returns the sites that could each leave, as they're listed, unless there are too many to pack.
-fn few_movers(edit exits: Exits, edit plan: Plan, need: Need) -> List<Mover>? {
+pub fn few_movers(edit exits: Exits, edit plan: Plan, need: Need) -> List<Mover>? {
   var sites = List<Size>()
   while sites.size <= packing.most_movers {
-    exit = exits.best(plan, need.satellite, 1, need.most_trouble) else break
+    exit = exits.best(plan, need.satellite, 1, need.most_trouble, need.waiting) else break
     plan.unassign(exit.site())
     sites.push(exit.site())
   }
 
   put_back(edit exits, edit plan, sites, need.satellite)
   if sites.size > packing.most_movers { return none }
-  sites.sorted()
-    .map(site => Mover { bandwidth: plan.bandwidth_of(site), exits: all_from(plan, site) })
+  sites.sorted().map(site => Mover {
+    bandwidth: plan.bandwidth_of(site),
+    exits: exits.of(plan, site, need.waiting),
+  })
 }
 
 // Returns the sites that it has moved, which have yet to be noted, or none if nothing has changed.

@@ -6,6 +6,8 @@
 // corrects the nodes that it visits.
 import ./groups
 import ./plan { Plan }
+import ./survey { Survey }
+import ./waitlist
 
 // The lowest key wins. From its high bits down, it has whether the site needs no visit otherwise,
 // whether it would need a dish, how many centimeters its smallest dish would grow, and the site.
@@ -36,37 +38,39 @@ pub fn Exit.cost(self) -> Int {
   ((@key / extra_visit) << 28) + ((@trouble() % 2) << 24) + (1 << 20) + growth
 }
 
+// Whether moves are ranked for this plan, or as the next would rank them once its work is done.
+pub type Basis = this_plan | next_plan
+
 // Returns none if the grades rule the move out. It takes any dish that's large enough to do, since
 // only the exact link can say.
-inline fn hopeful_key(plan: Plan, site: Size, from: Size, to: Size) -> Key? {
+inline fn hopeful_key(plan: Plan, basis: Basis, site: Size, from: Size, to: Size) -> Key? {
   (network, diameters) = (plan.survey.network, plan.survey.diameters)
   if to == from { return none }
   needed = try diameters.get(plan.grades.get(site, to))
 
   // A working site is on its own satellite even if a wrong estimate says that no dish would do.
   present = diameters[min(plan.grades.get(site, from), diameters.size - 1)]
-  may_keep =
-    network.equipment_of(site) is some(had) and network.dishes[had.dish].diameter_m >= needed
-  (if plan.is_at_home(site) { extra_visit } else { 0 })
+  may_keep = (network.equipment_of(site) is some(had)
+      and network.dishes[had.dish].diameter_m >= needed)
+    or (basis == :next_plan and present >= needed)
+  (if basis == :next_plan or plan.is_at_home(site) { extra_visit } else { 0 })
     | (if may_keep { 0 } else { needs_dish })
     | ((no_growth + (needed - present).units) << 32)
     | site
 }
 
-inline fn exact_key(plan: Plan, site: Size, to: Size, hopeful: Key) -> Key {
-  falls_short = (hopeful & needs_dish) == 0 and plan.survey.kept_spare(site, to) is none
-  if falls_short { hopeful | needs_dish } else { hopeful }
-}
+// Whether the dish on a site's roof would do after a move, by the exact links.
+fn dish_will_do(survey: Survey, basis: Basis, site: Size, from: Size, to: Size) -> Bool {
+  if basis == :this_plan or survey.kept_spare(site, from) is not none {
+    return survey.kept_spare(site, to) is not none
+  }
 
-// Returns each move that a site could make to a satellite with room.
-pub fn all_from(plan: Plan, site: Size) -> List<Exit> {
-  from = plan.satellite_of(site) else panic("it has a seat")
-  plan.with_room(plan.bandwidth_of(site)).filter_map(to => {
-    Exit { key: exact_key(plan, site, to, try hopeful_key(plan, site, from, to)), to }
-  })
+  survey.fit(survey.route(site, from)) is :dish(ordered)
+    and survey.spare(survey.route(site, to), ordered) >= survey.network.sites.margin(site)
 }
 
 pub type Exits {
+  basis: Basis,
   sites: List<u32>,       // From the least bandwidth up.
   bandwidths: List<Int>,  // Of those.
   positions: List<u32>,   // By site, where it is among those.
@@ -79,10 +83,17 @@ pub type Exits {
 }
 
 // Enters a site at a leaf of each tree of its satellite.
-fn enter(edit trees: [List<Key>], plan: Plan, site: Size, leaf: Size, leaf_count: Size) {
+fn enter(
+  edit trees: [List<Key>],
+  plan: Plan,
+  basis: Basis,
+  site: Size,
+  leaf: Size,
+  leaf_count: Size,
+) {
   from = plan.satellite_of(site) else return
   for to, edit tree in trees {
-    key = hopeful_key(plan, site, from, to) else continue
+    key = hopeful_key(plan, basis, site, from, to) else continue
     if tree.is_empty() { tree.grow_to(2 * leaf_count, nobody) }
 
     var node = leaf_count + leaf
@@ -93,7 +104,7 @@ fn enter(edit trees: [List<Key>], plan: Plan, site: Size, leaf: Size, leaf_count
   }
 }
 
-pub fn Exits.new(plan: Plan) -> Exits {
+pub fn Exits.new(plan: Plan, basis: Basis = :this_plan) -> Exits {
   (sites, count) = (groups.by_bandwidth(plan.survey), plan.survey.satellite_count())
   var positions = List.filled(sites.size, u32(0)), seated = List.filled(count, List<u32>())
   for position, site in sites {
@@ -107,22 +118,47 @@ pub fn Exits.new(plan: Plan) -> Exits {
   var trees = List.filled(count, List.filled(count, List<Key>()))
   trees.parallel_each((from, edit own) => {
     for position in seated[from] {
-      enter(edit own, plan, sites[position], position / leaf_size, leaf_count)
+      enter(edit own, plan, basis, sites[position], position / leaf_size, leaf_count)
     }
   })
 
   bandwidths = sites.map(site => plan.bandwidth_of(site))
-  Exits { sites, bandwidths, positions, leaf_size, leaf_count, trees }
+  Exits { basis, sites, bandwidths, positions, leaf_size, leaf_count, trees }
 }
 
 // Call this whenever a site has been given a seat.
 pub fn Exits.note(edit self, plan: Plan, site: Size) {
   from = plan.satellite_of(site) else return
-  enter(edit @trees[from], plan, site, @positions[site] / @leaf_size, @leaf_count)
+  enter(edit @trees[from], plan, @basis, site, @positions[site] / @leaf_size, @leaf_count)
+}
+
+inline fn Exits.exact_key(self, plan: Plan, site: Size, from: Size, to: Size, hopeful: Key) -> Key {
+  falls_short =
+    (hopeful & needs_dish) == 0 and not dish_will_do(plan.survey, @basis, site, from, to)
+  if falls_short { hopeful | needs_dish } else { hopeful }
+}
+
+// Whether a site of group 1 would take a seat ahead of a held one that's waiting for it. The next
+// plan would put the held one in group 1 in its place, and so cut it off.
+inline fn would_be_cut_off(plan: Plan, site: Size, to: Size, waiting: Size?) -> Bool {
+  waiting is some(held)
+    and plan.groups.home_of(held) == u32(to)
+    and plan.groups.of(site) == :kept
+    and waitlist.comes_after(plan, site, held)
+}
+
+// Returns each move that a site could make to a satellite with room.
+pub fn Exits.of(self, plan: Plan, site: Size, waiting: Size?) -> List<Exit> {
+  from = plan.satellite_of(site) else panic("it has a seat")
+  plan.with_room(plan.bandwidth_of(site)).filter_map(to => {
+    if would_be_cut_off(plan, site, to, waiting) { return none }
+    hopeful = try hopeful_key(plan, @basis, site, from, to)
+    Exit { key: @exact_key(plan, site, from, to, hopeful), to }
+  })
 }
 
 // A move that frees at least `least` units, and fits in the room at its other end.
-data Wanted { from: Size, to: Size, least: Int }
+data Wanted { from: Size, to: Size, least: Int, waiting: Size? }
 
 fn Exits.search_leaf(self, plan: Plan, wanted: Wanted, first: Size, edit best: Key) -> Key {
   var lowest = nobody
@@ -130,9 +166,11 @@ fn Exits.search_leaf(self, plan: Plan, wanted: Wanted, first: Size, edit best: K
     site = @sites[at]
     if plan.satellite_of(site) != wanted.from { continue }
 
-    var key = hopeful_key(plan, site, wanted.from, wanted.to) else continue
-    if key < best and wanted.least <= @bandwidths[at] <= plan.room[wanted.to] {
-      key = exact_key(plan, site, wanted.to, key)
+    var key = hopeful_key(plan, @basis, site, wanted.from, wanted.to) else continue
+    if key < best
+        and wanted.least <= @bandwidths[at] <= plan.room[wanted.to]
+        and not would_be_cut_off(plan, site, wanted.to, wanted.waiting) {
+      key = @exact_key(plan, site, wanted.from, wanted.to, key)
       best = min(best, key)
     }
 
@@ -152,7 +190,7 @@ fn Exits.search(
   size: Size,
   edit best: Key,
 ) {
-  Wanted { from, to, least } = wanted
+  Wanted { from, to, least, .. } = wanted
   if @trees[from][to][node] >= best { return }
   if @bandwidths[first] > plan.room[to] or @bandwidths[min(first + size, @sites.size) - 1] < least {
     return
@@ -179,13 +217,14 @@ pub fn Exits.best(
   from: Size,
   least: Int,
   most_trouble: Trouble = any_trouble,
+  waiting: Size? = none,
 ) -> Exit? {
   var best = (most_trouble + 1) * needs_dish, found: Exit? = none
   for to in 0..@trees.size {
     if plan.room[to] < least or @trees[from][to].is_empty() { continue }
 
     before = best
-    @search(plan, Wanted { from, to, least }, 1, 0, @leaf_count * @leaf_size, edit best)
+    @search(plan, Wanted { from, to, least, waiting }, 1, 0, @leaf_count * @leaf_size, edit best)
     if best < before { found = Exit { key: best, to } }
   }
 

@@ -79,20 +79,23 @@ pub fn better_satellite(plan: Plan, site: Size) -> Size {
   plan.open_home(site) else best_satellite(plan, site, each => plan.grades.get(site, each) < grade)
 }
 
-// Hands out spare capacity until no site gains by it, and returns those that did. Each change
-// connects a site, shrinks its dish or puts it on its own satellite for good, so this ends.
-pub fn hand_out_room(edit plan: Plan, order: [u32]) -> ignorable List<u32> {
+// Returns the position of a site that would gain, going round the order from `start`.
+pub fn next_to_gain(plan: Plan, order: [u32], start: Size) -> Size? {
+  claim if result is none {
+    every site in order { is_settled_by_grades(plan, site) }
+  }
+
+  first_to_gain(plan, order[start..]).map(n => start + n) else first_to_gain(plan, order[..start])
+}
+
+// Hands out spare capacity until no site gains by it. Each change connects a site, shrinks its dish
+// or puts it on its own satellite for good, so this ends.
+pub fn hand_out_room(edit plan: Plan, order: [u32]) {
   claim every site in order { is_settled_by_grades(plan, site) }
 
-  var start = 0, gainers = List<u32>()
-  loop {
-    // It goes round the order, starting after the last site that gained.
-    at = first_to_gain(plan, order[start..]).map(n => start + n)
-      else first_to_gain(plan, order[..start])
-      else return gainers
-    site = order[at]
-    plan.assign(site, better_satellite(plan, site))
-    gainers.push(site)
+  var start = 0
+  while next_to_gain(plan, order, start) is some(at) {
+    plan.assign(order[at], better_satellite(plan, order[at]))
     start = at + 1
   }
 }

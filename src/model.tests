@@ -188,6 +188,12 @@ fn Planner.make_room_for(edit self, site: Size) -> Size? {
   none
 }
 
+fn Planner.give_room_to_held(edit self, order: [Size]) {
+  for site in order.filter(site => @group_of[site] == held and @given[site] is none) {
+    @assign(site, @better_satellite(site) else continue)
+  }
+}
+
 // Returns whether any site gained.
 fn Planner.hand_out_room(edit self, order: [Size]) -> ignorable Bool {
   var has_gained = false
@@ -195,6 +201,7 @@ fn Planner.hand_out_room(edit self, order: [Size]) -> ignorable Bool {
     var has_changed = false
     for site in order {
       @assign(site, @better_satellite(site) else continue)
+      @give_room_to_held(order)
       has_changed = true
     }
 
@@ -276,13 +283,21 @@ data Exit { is_extra_visit: Bool, needs_dish: Bool, growth: Meters, site: Size, 
 
 Exit is Ordered
 
+// None of group 1 may go ahead of a held site that's left out.
 fn Planner.exits(self, own: Size) -> List<Exit> {
+  left_out = indexes(@given.size).filter(site => @group_of[site] == held and @given[site] is none)
   var exits = List<Exit>()
   for site, given in @given {
     if given != own { continue }
     had = @diameter(site, own) else panic("the site can use its satellite")
     for to, room in @room {
       if to == own or room < @bandwidth(site) { continue }
+      is_ahead = @group_of[site] == 1 and left_out.any(other => {
+        @home(other) == to and (@bandwidth(other), other) < (@bandwidth(site), site)
+      })
+
+      if is_ahead { continue }
+
       growth = (@diameter(site, to) else continue) - had
       (is_extra_visit, needs_dish) = (@home(site) == own, not @dish_will_do(site, to))
       exits.push(Exit { is_extra_visit, needs_dish, growth, site, to })
@@ -433,9 +448,29 @@ fn Planner.clear_way_home(edit self, site: Size, may_add_visits: Bool) -> Bool {
   has_room
 }
 
+fn Planner.installed_after(self) -> Installed {
+  indexes(@given.size).map(site => {
+    own = @given[site] else return if @is_marked(site) { @equipment(site) } else { none }
+    smallest = @prospects[site][own].dish else panic("the site can use its satellite")
+    dish = if @equipment(site) is some(had) and @dish_will_do(site, own) {
+      had.dish
+    } else {
+      u32(smallest)
+    }
+
+    Equipment { satellite: u32(own), dish }
+  })
+}
+
 // Keeps a held site where it is by moving any others, or else with the later groups gone too.
 fn Planner.keep_connected(edit self, site: Size) -> Bool {
   if @clear_way_home(site, may_add_visits: true) { return true }
+
+  // What the next plan would do, with the dishes as they'll be.
+  installed = replace(edit @installed, @installed_after())
+  is_kept = @clear_way_home(site, may_add_visits: true)
+  @installed = installed
+  if is_kept { return true }
 
   (given, room) = (@given, @room)
   for other, own in given {
@@ -475,9 +510,13 @@ fn Planner.seat_held(edit self, order: [Size]) -> Bool {
 
 // Puts a site of group 1 back, if sites that need a visit anyway can leave room for it. If they
 // can't, it joins the stuck ones.
-fn Planner.bring_home(edit self, site: Size) -> Bool {
+fn Planner.bring_home(edit self, order: [Size], site: Size) -> Bool {
   if @given[site] == @home(site) { return false }
-  if @clear_way_home(site, may_add_visits: false) { return true }
+  if @clear_way_home(site, may_add_visits: false) {
+    @give_room_to_held(order)
+    return true
+  }
+
   @stuck[site] = (@home(site), @given[site])
   false
 }
@@ -487,7 +526,7 @@ fn Planner.bring_home(edit self, site: Size) -> Bool {
 fn Planner.bring_any_home(edit self, order: [Size]) -> Bool {
   var has_changed = false
   for site in order.filter(site => @group_of[site] == 1 and not @stuck.has(site)) {
-    if @bring_home(site) { has_changed = true }
+    if @bring_home(order, site) { has_changed = true }
   }
 
   if has_changed { return true }
@@ -500,7 +539,7 @@ fn Planner.bring_any_home(edit self, order: [Size]) -> Bool {
 
   for (site, detour, place) in queue.sorted_by(((_, its, at)) => at + (@delays.get(its) else 0)) {
     @stuck.swap_remove(site)
-    if @bring_home(site) {
+    if @bring_home(order, site) {
       @delays[detour] = 0
       return true
     }

@@ -1,7 +1,7 @@
 // The changes that cross from one group to another, once each has been planned in the capacity
 // that was left. There may be very many, so none of them looks at every site as waitlist.stet does.
 import ./aside { Need }
-import ./exits { Exit, Exits, Trouble }
+import ./exits { Basis, Exit, Exits, Trouble }
 import ./groups { Group }
 import ./handout
 import ./plan { Plan }
@@ -13,6 +13,7 @@ const later_groups = [Group.installed, Group.new]
 type Rearranger {
   queues: Queues,
   exits: Exits,
+  next_exits: Exits? = none,  // As the next plan would rank them. They're seldom needed.
 
   // By satellite, if no way was found for its first held site: the most room that each has had
   // then.
@@ -22,6 +23,7 @@ type Rearranger {
 fn Rearranger.note(edit self, plan: Plan, site: Size) {
   @queues.note(plan, site)
   @exits.note(plan, site)
+  if edit @next_exits is some(next) { next.note(plan, site) }
 }
 
 fn Rearranger.assign(edit self, edit plan: Plan, site: Size, satellite: Size) {
@@ -45,6 +47,11 @@ fn Rearranger.give_room(edit self, edit plan: Plan, requests: [Request]) -> Bool
     requests.first_where(each => shortfall(plan, each.site, each.satellite) <= 0) else return false
   @assign(edit plan, request.site, handout.better_satellite(plan, request.site))
   true
+}
+
+// A run of changes calls this after each, so that the next can't take the room that it has left.
+fn Rearranger.give_room_to_held(edit self, edit plan: Plan) {
+  while @give_room(edit plan, @queues.requests(plan, [:held])) {}
 }
 
 // A move that would make room for a site on a satellite. The best is the least trouble, and then
@@ -112,28 +119,45 @@ fn Rearranger.serve(edit self, edit plan: Plan, groups: [Group]) -> Bool {
     or @displace(edit plan, requests)
 }
 
+fn need_at_home(plan: Plan, site: Size) -> Need {
+  home = plan.groups.home_of(site) else panic("it's working")
+  Need { satellite: home, units: shortfall(plan, site, home) }
+}
+
 // Puts a working site that has no seat on its own satellite, if enough of those there can step
 // aside to satellites with room. Otherwise nothing changes.
 fn Rearranger.clear_way_home(
   edit self,
   edit plan: Plan,
   site: Size,
-  most_trouble: Trouble,
+  need: Need,
+  basis: Basis = :this_plan,
 ) -> Bool {
-  home = plan.groups.home_of(site) else panic("it's working")
-  need = Need { satellite: home, units: shortfall(plan, site, home), most_trouble }
-  moved = aside.make_room(edit @exits, edit plan, need) else return false
+  if basis == :next_plan and @next_exits is none { @next_exits = Exits(plan, basis) }
+
+  found = if basis == :next_plan and edit @next_exits is some(next) {
+    aside.make_room(edit next, edit plan, need)
+  } else {
+    aside.make_room(edit @exits, edit plan, need)
+  }
+
+  moved = found else return false
   for other in moved { @note(plan, other) }
-  @assign(edit plan, site, home)
+  @assign(edit plan, site, need.satellite)
   true
 }
 
 // The same for a held site. If moves aren't enough, the later groups give up their seats there too,
 // and then get their own chance.
 fn Rearranger.keep_connected(edit self, edit plan: Plan, site: Size) -> Bool {
-  if @clear_way_home(edit plan, site, exits.any_trouble) { return true }
+  need = need_at_home(plan, site)
+  if @clear_way_home(edit plan, site, need) { return true }
 
-  home = plan.groups.home_of(site) else panic("a held site is working")
+  // The next plan mustn't find a way that this one missed, or it would call for visits.
+  is_beyond_limit = aside.few_movers(edit @exits, edit plan, need) is none
+  if is_beyond_limit and @clear_way_home(edit plan, site, need, :next_plan) { return true }
+
+  home = need.satellite
   var unseated = List<Size>()
   for group in later_groups {
     while @queues.last_seated(home, group) is some((_, last)) {
@@ -142,7 +166,10 @@ fn Rearranger.keep_connected(edit self, edit plan: Plan, site: Size) -> Bool {
     }
   }
 
-  if not unseated.is_empty() and @clear_way_home(edit plan, site, exits.any_trouble) { return true }
+  if not unseated.is_empty() and @clear_way_home(edit plan, site, need_at_home(plan, site)) {
+    return true
+  }
+
   for other in unseated { @assign(edit plan, other, home) }
   false
 }
@@ -193,8 +220,11 @@ fn Rearranger.bring_home(
 
   if hopeless.has((detour, plan.bandwidth_of(site))) { return :stuck(detour) }
 
+  waiting = @queues.request(plan, detour.away, :held)?.site
+  need = Need { ..need_at_home(plan, site), most_trouble: exits.no_extra_visit, waiting }
   plan.unassign(site)
-  if @clear_way_home(edit plan, site, exits.no_extra_visit) {
+  if @clear_way_home(edit plan, site, need) {
+    @give_room_to_held(edit plan)
     hopeless = Set()
     return :came_home
   }
@@ -217,6 +247,22 @@ fn Rearranger.bring_any_home(
     or strays.try_stuck(turn => @bring_home(edit plan, order[turn], edit hopeless))
 }
 
+// Returns whether any site gained by spare capacity.
+fn Rearranger.hand_out_room(edit self, edit plan: Plan, order: [u32]) -> Bool {
+  claim if not result {
+    every site in order { handout.is_settled_by_grades(plan, site) }
+  }
+
+  var start = 0
+  while handout.next_to_gain(plan, order, start) is some(at) {
+    @assign(edit plan, order[at], handout.better_satellite(plan, order[at]))
+    @give_room_to_held(edit plan)
+    start = at + 1
+  }
+
+  start > 0
+}
+
 // `order` has the groups that have been planned so far. Each step connects a site at the cost of
 // none but later ones, or leaves the same ones better off, so this ends.
 pub fn rearrange(edit plan: Plan, order: [u32]) {
@@ -234,9 +280,6 @@ pub fn rearrange(edit plan: Plan, order: [u32]) {
     // No way that's been given up on is missed for good.
     rearranger.failed_with.clear()
     if rearranger.seat_held(edit plan) { continue }
-
-    gainers = handout.hand_out_room(edit plan, order)
-    if gainers.is_empty() { return }
-    for site in gainers { rearranger.note(plan, site) }
+    if not rearranger.hand_out_room(edit plan, order) { return }
   }
 }

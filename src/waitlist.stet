@@ -113,7 +113,7 @@ pub fn make_way_for(edit plan: Plan, site: Size) {
 }
 
 // A group's sites are served from the least bandwidth up, and then in the order of the list.
-inline fn comes_after(plan: Plan, other: Size, site: Size) -> Bool {
+pub inline fn comes_after(plan: Plan, other: Size, site: Size) -> Bool {
   (plan.bandwidth_of(other), other) > (plan.bandwidth_of(site), site)
 }
 
