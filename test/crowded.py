@@ -19,8 +19,9 @@ SATELLITES = {
 }
 
 # A kind of branch is their bandwidths, the satellites that they can see, the one that they're
-# installed on, and whether they can be visited. The last two numbers are what the plan should have.
-Network = collections.namedtuple("Network", "capacities kinds left_out visits")
+# installed on, and whether they can be visited. The two numbers are what the plan should have, and
+# the weak satellites need a larger dish.
+Network = collections.namedtuple("Network", "capacities kinds left_out visits weak", defaults=[""])
 
 
 def one_spare_seat(n):
@@ -49,6 +50,13 @@ def taking_turns(n, step=0):
     ], left_out=0, visits=6 * n)
 
 
+def by_smaller_dishes(n):
+    """The same, but some step aside to Petrel, and only leave it when they can get a smaller dish."""
+    network = taking_turns(n)
+    network.kinds[2] = ([1] * 2 * n, "Tern Petrel Albatross", "Noddy", "yes")
+    return network._replace(weak="Petrel Noddy")
+
+
 def repointed_for_good(sizes, small_count):
     """Working branches make way for new ones, and the small ones that could leave aren't enough."""
     return Network([sum(sizes) + small_count, sum(sizes), small_count, 0], [
@@ -73,11 +81,12 @@ def write(networks):
     skyline, installed = ["site,from_azimuth,to_azimuth,elevation"], ["site,satellite,dish"]
     satellites = ["name,longitude,capacity,frequency_ghz,eirp_dbw,carrier_mhz,required_cn_db,"
                   "air_loss_db,rain_k,rain_alpha"]
-    dishes = ["name,diameter_m,efficiency,noise_k", "Large,1.8,0.65,105"]
+    dishes = ["name,diameter_m,efficiency,noise_k", "Large,1.8,0.65,105", "Small,1,0.65,105"]
     for side, network in enumerate(networks):
         for (name, (longitude, _)), capacity in zip(SATELLITES.items(), network.capacities):
             slot = (longitude + 180 - 180 * side) % 360 - 180
-            satellites.append(f"{name}{side},{slot},{capacity},12.2,50,30,5,0.07,0.025,1.15")
+            power = 46 if name in network.weak else 50
+            satellites.append(f"{name}{side},{slot},{capacity},12.2,{power},30,5,0.07,0.025,1.15")
 
         for bandwidths, sees, own, can_visit in network.kinds:
             masts = [mast for name, (_, mast) in SATELLITES.items() if name not in sees]
@@ -106,12 +115,14 @@ def check(label, *networks):
 
 check("one spare seat, for 500,000", one_spare_seat(50_000))
 check("taking turns, for 500,000", taking_turns(62_500))
+check("by smaller dishes, for 500,000", by_smaller_dishes(62_500))
 
 N = 15_000
 busy = {
     "one spare seat": one_spare_seat(N),
     "taking turns": taking_turns(N),
     "taking turns, in all sizes": taking_turns(N // 2, step=1),
+    "by smaller dishes": by_smaller_dishes(N),
 }
 stuck = {
     "repointed ones of all sizes": repointed_for_good(range(10, 10 + N), small_count=8),
