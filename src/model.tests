@@ -521,16 +521,18 @@ fn Planner.bring_home(edit self, order: [Size], site: Size) -> Bool {
   false
 }
 
-// Tries all of group 1 that aren't known to be stuck, or else those that are until one goes back.
-// The detours take turns, after a delay of one for each round that they've been tried in vain.
-fn Planner.bring_any_home(edit self, order: [Size]) -> Bool {
+fn Planner.bring_new_home(edit self, order: [Size]) -> Bool {
   var has_changed = false
   for site in order.filter(site => @group_of[site] == 1 and not @stuck.has(site)) {
     if @bring_home(order, site) { has_changed = true }
   }
 
-  if has_changed { return true }
+  has_changed
+}
 
+// Tries the stuck sites until one goes back. The detours take turns, after a delay of one for each
+// round that they've been tried in vain.
+fn Planner.bring_stuck_home(edit self, order: [Size]) -> Bool {
   waiting = order.filter_map(site => (site, try @stuck.get(site)))
   queue = indexes(waiting.size).map(at => {
     (site, detour) = waiting[at]
@@ -552,27 +554,37 @@ fn Planner.bring_any_home(edit self, order: [Size]) -> Bool {
 
 fn Planner.forget_failures(edit self) { @failures = List.filled(@room.size, []) }
 
+// Moves the first site that would gain by spare capacity, and returns whether there was one.
+fn Planner.improve_one(edit self, order: [Size]) -> Bool {
+  for site in order {
+    @assign(site, @better_satellite(site) else continue)
+    return true
+  }
+
+  false
+}
+
+// Seats one of the first `count` sites by a single change, and returns whether it could.
+fn Planner.seat_one(edit self, order: [Size], count: Size) -> Bool {
+  @give_room(order[..count]) or @move_any_group(order[..count]) or @displace(order, count)
+}
+
 fn Planner.rearrange(edit self, order: [Size]) {
-  first = order.filter(site => @group_of[site] <= 1)
   (@stuck, @delays) = (Map(), Map())
   @forget_failures()
+  var has_handed_out = false
   loop {
-    if @give_room(first)
-        or @move_any_group(first)
-        or @displace(order, first.size)
-        or @seat_held(order) {
-      continue
-    }
-
-    if @give_room(order)
-        or @move_any_group(order)
-        or @displace(order, order.size)
-        or @bring_any_home(order) {
-      continue
-    }
+    while @seat_one(order, order.count(site => @group_of[site] <= 1))
+      or @seat_held(order)
+      or @seat_one(order, order.size)
+      or @bring_new_home(order)
+      or (has_handed_out and @improve_one(order))
+      or @bring_stuck_home(order) {}
 
     @forget_failures()
-    if not @seat_held(order) and not @hand_out_room(order) { return }
+    if @seat_held(order) { continue }
+    if not @hand_out_room(order) { return }
+    has_handed_out = true
   }
 }
 

@@ -13,6 +13,7 @@ fn is_later(a: Turn, b: Turn) -> Bool { a > b }
 // A site stays in a heap after it stops belonging there, until it comes to the top.
 type Queue {
   waiting: Heap<Turn> = Heap(),
+  hoping: Heap<Turn> = Heap(),  // These have seats elsewhere, and would rather be here.
   seated: Heap<Turn> = Heap(),  // Group 1's aren't listed, since they never lose their seats.
   load: Int = 0,                // The bandwidth of those.
 }
@@ -23,6 +24,7 @@ pub type Queues {
   counted_on: List<u32?>,      // By site, the satellite in whose load it is.
   queues: List<List<Queue>>,   // By satellite, and then by group.
   repointed: List<Turn> = [],  // Those of group 1 that have been, since they were last asked for.
+  has_hopes: Bool = false,     // Whether those are being listed.
 }
 
 // Only the sites in `order` take part.
@@ -51,6 +53,30 @@ fn is_waiting(plan: Plan, site: Size) -> Bool {
   }
 }
 
+// Whether a site that has a seat would get a smaller dish on a satellite, or is working there.
+fn is_hoping(plan: Plan, site: Size, satellite: Size) -> Bool {
+  own = plan.satellite_of(site) else return false
+  not plan.is_at_home(site)
+    and (plan.groups.home_of(site) == u32(satellite)
+      or plan.grades.get(site, satellite) < plan.grades.get(site, own))
+}
+
+fn Queues.note_hopes(edit self, plan: Plan, site: Size) {
+  if plan.is_at_home(site) { return }
+
+  for satellite, edit queues in @queues {
+    if is_hoping(plan, site, satellite) {
+      queues[Int(plan.groups.of(site))].hoping.push(@turns[site], is_sooner)
+    }
+  }
+}
+
+// Most plans don't need them, so they aren't listed until this is called.
+pub fn Queues.list_hopes(edit self, plan: Plan) {
+  if replace(edit @has_hopes, true) { return }
+  for turn in 0..@order.size { @note_hopes(plan, @order[turn]) }
+}
+
 // Call this whenever a site's seat has changed.
 pub fn Queues.note(edit self, plan: Plan, site: Size) {
   (turn, group) = (@turns[site], plan.groups.of(site))
@@ -65,6 +91,7 @@ pub fn Queues.note(edit self, plan: Plan, site: Size) {
     queue.seated.push(turn, is_later)
   }
 
+  if @has_hopes { @note_hopes(plan, site) }
   if not is_waiting(plan, site) { return }
   if group == :kept { @repointed.push(turn) }
 
@@ -103,6 +130,24 @@ pub fn Queues.requests(edit self, plan: Plan, groups: [Group]) -> List<Request> 
 
   requests.sort_by(request => request.turn)
   requests
+}
+
+// Returns the first of each group that hopes for each satellite, in turn.
+pub fn Queues.hopes(edit self, plan: Plan) -> List<Request> {
+  var hopes = List<Request>()
+  for satellite, edit queues in @queues {
+    for edit queue in queues {
+      while queue.hoping.peek() is some(turn) and not is_hoping(plan, @order[turn], satellite) {
+        queue.hoping.pop(is_sooner)
+      }
+
+      turn = queue.hoping.peek() else continue
+      hopes.push(Request { turn, site: @order[turn], satellite })
+    }
+  }
+
+  hopes.sort_by(hope => hope.turn)
+  hopes
 }
 
 pub fn Queues.take_repointed(edit self) -> List<Turn> { replace(edit @repointed, []) }

@@ -234,17 +234,29 @@ fn Rearranger.bring_home(
   :stuck(detour)
 }
 
-// Returns whether any of group 1 came home. If none did, they've all been tried.
-fn Rearranger.bring_any_home(
+// Tries those of group 1 that have just been repointed, and returns whether any came home.
+fn Rearranger.bring_new_home(
   edit self,
   edit plan: Plan,
   edit strays: Strays,
   order: [u32],
 ) -> Bool {
   var hopeless = Set<(Detour, Int)>()
-  repointed = @queues.take_repointed()
-  strays.try_new(repointed, turn => @bring_home(edit plan, order[turn], edit hopeless))
-    or strays.try_stuck(turn => @bring_home(edit plan, order[turn], edit hopeless))
+  strays.try_new(
+    @queues.take_repointed(),
+    turn => @bring_home(edit plan, order[turn], edit hopeless),
+  )
+}
+
+// The same for the rest. If none came home, they've all been tried.
+fn Rearranger.bring_stuck_home(
+  edit self,
+  edit plan: Plan,
+  edit strays: Strays,
+  order: [u32],
+) -> Bool {
+  var hopeless = Set<(Detour, Int)>()
+  strays.try_stuck(turn => @bring_home(edit plan, order[turn], edit hopeless))
 }
 
 // Returns whether any site gained by spare capacity.
@@ -275,11 +287,16 @@ pub fn rearrange(edit plan: Plan, order: [u32]) {
     if rearranger.serve(edit plan, [:kept, :held]) { continue }
     if rearranger.seat_held(edit plan) { continue }
     if rearranger.serve(edit plan, later_groups) { continue }
-    if rearranger.bring_any_home(edit plan, edit strays, order) { continue }
+    if rearranger.bring_new_home(edit plan, edit strays, order) { continue }
+    if rearranger.give_room(edit plan, rearranger.queues.hopes(plan)) { continue }
+    if rearranger.bring_stuck_home(edit plan, edit strays, order) { continue }
 
     // No way that's been given up on is missed for good.
     rearranger.failed_with.clear()
     if rearranger.seat_held(edit plan) { continue }
     if not rearranger.hand_out_room(edit plan, order) { return }
+
+    // That looked at every site, so any more who would gain are found from the queues.
+    rearranger.queues.list_hopes(plan)
   }
 }
