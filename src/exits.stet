@@ -210,6 +210,22 @@ fn Exits.search(
   @trees[from][to][node] = min(@trees[from][to][left], @trees[from][to][left + 1])
 }
 
+// Whether any site could make a move between two satellites.
+pub fn Exits.has_move(edit self, plan: Plan, from: Size, to: Size) -> Bool {
+  if @trees[from][to].is_empty() { return false }
+
+  var best = nobody
+  @search(
+    plan,
+    Wanted { from, to, least: 1, waiting: none },
+    1,
+    0,
+    @leaf_count * @leaf_size,
+    edit best,
+  )
+  best < nobody
+}
+
 // Returns the best move to a satellite with room that frees at least this much on another.
 pub fn Exits.best(
   edit self,

@@ -482,30 +482,35 @@ fn Planner.keep_connected(edit self, site: Size) -> Bool {
   false
 }
 
-// Whether some satellite has more room than at any of the failures on this one.
+// Whether a satellite is yet to be tried, or else it or one that a site there could move to has
+// more room than at any of its failures.
 fn Planner.has_new_room(self, own: Size) -> Bool {
-  indexes(@room.size).any(to => @failures[own].all(room => @room[to] > room[to]))
+  @failures[own].is_empty() or ([own].list() + @exits(own).map(exit => exit.to)).any(to => {
+    @failures[own].all(room => @room[to] > room[to])
+  })
 }
 
-// Keeps the held sites where they are, up to the first on each satellite that can't be kept.
+// Keeps the first held site that can be kept, of the first on each satellite.
+fn Planner.keep_one(edit self, order: [Size]) -> Bool {
+  var tried = Set<Size>()
+  for site in order.filter(site => @group_of[site] == held and @given[site] is none) {
+    home = @home(site) else panic("it's working")
+    if not tried.add(home) { continue }
+    if @has_new_room(home) and @keep_connected(site) {
+      @failures[home].clear()
+      return true
+    }
+
+    @failures[home].push(@room)
+  }
+
+  false
+}
+
 fn Planner.seat_held(edit self, order: [Size]) -> Bool {
   var has_changed = false
-  loop {
-    site = order.first_where(each => {
-      @group_of[each] == held
-        and @given[each] is none
-        and @home(each) is some(home)
-        and @has_new_room(home)
-    }) else return has_changed
-
-    home = @home(site) else panic("it's working")
-    if @keep_connected(site) {
-      has_changed = true
-      @failures[home].clear()
-    } else {
-      @failures[home].push(@room)
-    }
-  }
+  while @keep_one(order) { has_changed = true }
+  has_changed
 }
 
 // Puts a site of group 1 back, if sites that need a visit anyway can leave room for it. If they

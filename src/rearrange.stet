@@ -15,9 +15,8 @@ type Rearranger {
   exits: Exits,
   next_exits: Exits? = none,  // As the next plan would rank them. They're seldom needed.
 
-  // By satellite, if no way was found for its first held site: the most room that each has had
-  // then.
-  failed_with: Map<Size, List<Int>> = Map(),
+  // By satellite, once its first held site has been tried: the most room that each has had since.
+  room_seen: Map<Size, List<Int>> = Map(),
 }
 
 fn Rearranger.note(edit self, plan: Plan, site: Size) {
@@ -151,13 +150,20 @@ fn Rearranger.clear_way_home(
 // and then get their own chance.
 fn Rearranger.keep_connected(edit self, edit plan: Plan, site: Size) -> Bool {
   need = need_at_home(plan, site)
+  home = need.satellite
+  movers = aside.few_movers(edit @exits, edit plan, need)
+
+  // Most tries end here, since it wouldn't be enough for everyone to go who could.
+  unseatable = later_groups.sum(group => @queues.load(home, group))
+  if movers is some(few) and few.sum(mover => mover.bandwidth) < need.units - unseatable {
+    return false
+  }
+
   if @clear_way_home(edit plan, site, need) { return true }
 
-  // The next plan mustn't find a way that this one missed, or it would call for visits.
-  is_beyond_limit = aside.few_movers(edit @exits, edit plan, need) is none
-  if is_beyond_limit and @clear_way_home(edit plan, site, need, :next_plan) { return true }
+  // Beyond the limit, the next plan could find a way that this one missed, and call for visits.
+  if movers is none and @clear_way_home(edit plan, site, need, :next_plan) { return true }
 
-  home = need.satellite
   var unseated = List<Size>()
   for group in later_groups {
     while @queues.last_seated(home, group) is some((_, last)) {
@@ -174,13 +180,22 @@ fn Rearranger.keep_connected(edit self, edit plan: Plan, site: Size) -> Bool {
   false
 }
 
-fn Rearranger.is_worth_trying(self, plan: Plan, satellite: Size) -> Bool {
-  most = @failed_with.get(satellite) else return true
-  for other, room in plan.room {
-    if room > most[other] { return true }
+// Whether room that could help has turned up since a satellite's first held site was last looked
+// at.
+fn Rearranger.has_new_room(edit self, plan: Plan, home: Size) -> Bool {
+  edit most = @room_seen.get(home) else {
+    @room_seen[home] = plan.room
+    return true
   }
 
-  false
+  var is_new = false
+  for other, room in plan.room {
+    if room <= most[other] { continue }
+    most[other] = room
+    is_new = is_new or other == home or @exits.has_move(plan, home, other)
+  }
+
+  is_new
 }
 
 // Seats the held sites that several changes make room for, and returns whether there were any. A
@@ -189,16 +204,12 @@ fn Rearranger.seat_held(edit self, edit plan: Plan) -> Bool {
   var has_changed = false
   loop {
     requests = @queues.requests(plan, [:held])
-    Request { site, satellite, .. } =
-      requests.first_where(each => @is_worth_trying(plan, each.satellite)) else return has_changed
-    if @keep_connected(edit plan, site) {
-      has_changed = true
-      @failed_with.swap_remove(satellite)
-    } else {
-      for other, edit most in @failed_with.get_or_insert(satellite, plan.room) {
-        most = max(most, plan.room[other])
-      }
-    }
+    seated = requests.first_where(each => {
+      @has_new_room(plan, each.satellite) and @keep_connected(edit plan, each.site)
+    }) else return has_changed
+
+    @room_seen.swap_remove(seated.satellite)
+    has_changed = true
   }
 }
 
@@ -292,7 +303,7 @@ pub fn rearrange(edit plan: Plan, order: [u32]) {
     if rearranger.bring_stuck_home(edit plan, edit strays, order) { continue }
 
     // No way that's been given up on is missed for good.
-    rearranger.failed_with.clear()
+    rearranger.room_seen.clear()
     if rearranger.seat_held(edit plan) { continue }
     if not rearranger.hand_out_room(edit plan, order) { return }
 
