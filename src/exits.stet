@@ -212,7 +212,7 @@ fn Exits.search(
 
 // Whether any site could make a move between two satellites.
 pub fn Exits.has_move(edit self, plan: Plan, from: Size, to: Size) -> Bool {
-  if @trees[from][to].is_empty() { return false }
+  if plan.room[to] == 0 or @trees[from][to].is_empty() { return false }
 
   var best = nobody
   @search(
@@ -224,6 +224,16 @@ pub fn Exits.has_move(edit self, plan: Plan, from: Size, to: Size) -> Bool {
     edit best,
   )
   best < nobody
+}
+
+// Whether the room that a satellite's sites could move to adds up to this much.
+pub fn Exits.has_room_for(edit self, plan: Plan, from: Size, units: Int) -> Bool {
+  var missing = units
+  for to in 0..@trees.size {
+    if missing > 0 and @has_move(plan, from, to) { missing -= plan.room[to] }
+  }
+
+  missing <= 0
 }
 
 // Returns the best move to a satellite with room that frees at least this much on another.

@@ -151,18 +151,13 @@ fn Rearranger.clear_way_home(
 fn Rearranger.keep_connected(edit self, edit plan: Plan, site: Size) -> Bool {
   need = need_at_home(plan, site)
   home = need.satellite
-  movers = aside.few_movers(edit @exits, edit plan, need)
-
-  // Most tries end here, since it wouldn't be enough for everyone to go who could.
   unseatable = later_groups.sum(group => @queues.load(home, group))
-  if movers is some(few) and few.sum(mover => mover.bandwidth) < need.units - unseatable {
-    return false
-  }
-
+  if not @exits.has_room_for(plan, home, need.units - unseatable) { return false }
   if @clear_way_home(edit plan, site, need) { return true }
 
   // Beyond the limit, the next plan could find a way that this one missed, and call for visits.
-  if movers is none and @clear_way_home(edit plan, site, need, :next_plan) { return true }
+  is_beyond_limit = aside.few_movers(edit @exits, edit plan, need) is none
+  if is_beyond_limit and @clear_way_home(edit plan, site, need, :next_plan) { return true }
 
   var unseated = List<Size>()
   for group in later_groups {
