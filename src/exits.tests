@@ -1,9 +1,12 @@
 import random
+import ./allocate
 import ./grades
 import ./model
 import ./networks
+import ./scenario { Installed }
 import ./sites { Network }
 import ./survey { Survey }
+import ./work
 
 type Several = Int where 1 <= it <= 5
 
@@ -50,5 +53,25 @@ test "it finds the move that trying every site would, as sites come and go" (
 
     expect exits.best(plan, from, least).map(exit => (exit.site(), exit.to))
       == moves.min().map(move => (move.3, move.4))
+  }
+}
+
+test "it can rank the moves as the next plan will" (
+  seed: Int,
+  site_count: u8,
+  satellite_count: Several,
+  dish_count: Several,
+) {
+  scenario = networks.network(seed, Int(site_count) + 1, satellite_count, dish_count)
+  survey = Survey(Network { ..Network(scenario), installed: networks.installed(seed, scenario) })
+  confirmed = allocate.make_plan(survey)
+  next: Installed =
+    List.filled_by(survey.site_count(), site => work.equipment_after(confirmed, site))
+  later_survey = Survey(Network { ..Network(scenario), installed: next })
+  later = allocate.make_plan(later_survey)
+
+  var foreseen = Exits(confirmed.plan, :next_plan), actual = Exits(later.plan)
+  for from in 0..satellite_count {
+    expect foreseen.best(confirmed.plan, from, 1) == actual.best(later.plan, from, 1)
   }
 }
