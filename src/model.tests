@@ -53,10 +53,10 @@ type Planner {
   given: List<Size?>,
   room: List<Int>,
   group_of: List<Int>,
-  // By satellite, the room each time that a held site failed.
-  failures: List<List<List<Int>>> = [],
 
-  stuck: Map<Size, Detour> = Map(),  // Those of group 1 that couldn't go back.
+  // These decide the order of the changes that cross between groups.
+  failures: List<List<List<Int>>> = [],  // By satellite, the room whenever a held site failed.
+  stuck: Map<Size, Detour> = Map(),      // Those of group 1 that couldn't go back.
   delays: Map<Detour, Int> = Map(),
 
   // The rest are for the group that's being connected.

@@ -15,7 +15,7 @@ type Queue {
   waiting: Heap<Turn> = Heap(),
   hoping: Heap<Turn> = Heap(),  // These have seats elsewhere, and would rather be here.
   seated: Heap<Turn> = Heap(),  // Group 1's aren't listed, since they never lose their seats.
-  load: Int = 0,                // The bandwidth of those.
+  load: Int = 0,                // The bandwidth of those that are seated.
 }
 
 pub type Queues {
@@ -23,8 +23,8 @@ pub type Queues {
   turns: List<Turn>,           // By site.
   counted_on: List<u32?>,      // By site, the satellite in whose load it is.
   queues: List<List<Queue>>,   // By satellite, and then by group.
-  repointed: List<Turn> = [],  // Those of group 1 that have been, since they were last asked for.
-  has_hopes: Bool = false,     // Whether those are being listed.
+  repointed: List<Turn> = [],  // Those of group 1 that were moved since this was last taken.
+  has_hopes: Bool = false,     // Whether `hoping` is kept up.
 }
 
 // Only the sites in `order` take part.
@@ -71,7 +71,7 @@ fn Queues.note_hopes(edit self, plan: Plan, site: Size) {
   }
 }
 
-// Most plans don't need them, so they aren't listed until this is called.
+// Most plans never ask who's hoping for a satellite, so nobody is listed until this is called.
 pub fn Queues.list_hopes(edit self, plan: Plan) {
   if replace(edit @has_hopes, true) { return }
   for turn in 0..@order.size { @note_hopes(plan, @order[turn]) }

@@ -146,8 +146,8 @@ fn Rearranger.clear_way_home(
   true
 }
 
-// The same for a held site. If moves aren't enough, the later groups give up their seats there too,
-// and then get their own chance.
+// Does that for a held site. If moves aren't enough, the later groups give up their seats there
+// too, and then get their own chance.
 fn Rearranger.keep_connected(edit self, edit plan: Plan, site: Size) -> Bool {
   need = need_at_home(plan, site)
   home = need.satellite
@@ -297,7 +297,7 @@ pub fn rearrange(edit plan: Plan, order: [u32]) {
     if rearranger.give_room(edit plan, rearranger.queues.hopes(plan)) { continue }
     if rearranger.bring_stuck_home(edit plan, edit strays, order) { continue }
 
-    // No way that's been given up on is missed for good.
+    // The held sites get a last try, since room that isn't new may be enough by now.
     rearranger.room_seen.clear()
     if rearranger.seat_held(edit plan) { continue }
     if not rearranger.hand_out_room(edit plan, order) { return }
