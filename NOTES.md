@@ -31,7 +31,7 @@ The *limit* is that at most eight of the satellite's branches each have another 
 - The groups are served in turn, each in the capacity that's left. Within one, the branches that need the most bandwidth go without first, and so do the new ones that are removed for an installed branch.
 - Only a single move disturbs an earlier group, though several may be made for a held branch. A move is made by a branch that needs a visit anyway if there is one, and then by one whose installed dish will still do. After that, the smallest dish for the branch that's connected decides, then how little the mover's dish grows, then the listed order. While group 2 or 3 is being planned on its own, the mover is the one whose dish would grow least, whatever it has installed.
 - A branch of group 1 may move for one that could have been connected by moving several others. It goes back if rule 16 says so. Chains of moves aren't tried.
-- Room that a move leaves over is tried for the held branches before groups 2 and 3 get it. Those give up seats only on the held branch's own satellite, and then get their own chance elsewhere.
+- Room that a move leaves over is tried for the held branches before groups 2 and 3 get it, unless as much has been tried in vain already. Those groups give up seats only on the held branch's own satellite, and then get their own chance elsewhere.
 - When several have to step aside, they're chosen one at a time as above, starting with any that's enough alone. If that falls short, and it's within the limit, the way that's taken has the fewest extra visits, then dishes to order, then moves, and then the least growth of dishes. Beyond the limit, a held branch gets one more try, in the order that the next plan would choose them, so that rule 11 holds.
 - An installed branch that isn't working has no claim to its old satellite, so it may be repointed for a smaller dish. Any branch that needs a visit goes where rule 5 says, even if its old dish would only have done elsewhere.
 - Connecting one more branch comes before keeping another's dish small.

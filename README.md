@@ -19,7 +19,7 @@ The report for the folder example/ begins like this, and all of it is in test/ex
       Rain loss  up to 5.48 dB for 99.9% of the year
       Spare      5.47 dB in that rain, and 2.00 dB is required
 
-It exits with 0 when it has printed a plan, even one that leaves branches out, with 1 for a mistake in a file, with 2 for a wrong command line or a file that can't be read, and with 3 if output was lost, or 141 if a pipe's reader went away. On four cores, with 24 satellites and 8 dishes, 5,000 branches take about 0.01 s, and 500,000 take about 0.4 s and 75 MB. Each branch that's left out takes longer, so leaving out a third of them takes about 70% more time. `python3 bench/islands.py FOLDER` writes that larger network. With 500,000 installed and 5,000 new, a run takes 1 to 2 s and about 200 MB, or up to 5 s if lost capacity forces over 100,000 visits.
+It exits with 0 when it has printed a plan, even one that leaves branches out, with 1 for a mistake in a file, with 2 for a wrong command line or a file that can't be read, and with 3 if output was lost, or 141 if a pipe's reader went away. On four cores, with 24 satellites and 8 dishes, 5,000 branches take about 0.01 s, and 500,000 take about 0.4 s and 75 MB. Each branch that's left out takes longer, so leaving out a third of them takes about 70% more time. `python3 bench/islands.py FOLDER` writes that larger network. With 500,000 installed and 5,000 new, a run takes 1 to 2 s and about 200 MB, even if lost capacity forces over 100,000 visits or a satellite is nearly full. Hundreds of satellites with many marked branches are slower: 300, with 20,000 branches and cuts in capacity, took 10 s.
 
 ## The input
 The folder has four CSV files in UTF-8, and may have installed.csv as a fifth. Each has a header row. Every column below but `can_visit` is required, in any order, and other columns are ignored, though no two may have the same name. North and east are positive. Skyline angles, `margin_db` and `diameter_m` take at most two decimal places.
@@ -68,7 +68,9 @@ A branch is *working* if its installed satellite is above its skyline and its in
 2. All other installed branches.
 3. New branches.
 
-Only a single move, which connects a branch that would be left out, disturbs an earlier group, except for a marked branch as below. A branch that needs a visit anyway is moved first, and then one whose installed dish will still do.
+Only a single move, which connects a branch that would be left out, disturbs an earlier group, except for a marked branch as below. A branch that needs a visit anyway is moved first, and then one whose installed dish will still do. A branch of group 1 isn't repointed if those on its satellite that need a visit anyway can step aside for it, even into the seat that it would leave.
+
+**The limit on stepping aside.** Sharing out room is a packing puzzle. Where at most eight of a satellite's branches each have another satellite with room, a way for them to step aside is always found if there is one. With more, they're taken one at a time, the least trouble first, and that can miss a way. Each goes straight to a satellite with room: chains of moves aren't tried.
 
 A card still names the smallest dish that meets the margin, and ends with a `Work` line that names the old equipment. An installed dish is kept whenever it meets the margin.
 
@@ -91,9 +93,9 @@ A branch whose `can_visit` is `no` is *marked*. It never appears under VISITS, a
 - One that's working is left as it is, and is never moved to make room. Another is moved instead, or else the branch that wanted the room is left out.
 - One that's new, as all are without installed.csv, gets no card and takes no capacity.
 - One that's installed but isn't working gets no card either, since a card never names a hidden satellite or keeps a dish that misses its margin. It has its usual line if no visit could have helped.
-- If a satellite can't carry all its working branches, a mark doesn't change who's in group 1. A marked one that doesn't fit is *held*. Those are served before group 2, and as many others are repointed for one as it needs, if each can go straight to a satellite with room. Otherwise it loses its link, since capacity is never exceeded and group 1 is never cut off.
+- If a satellite can't carry all its working branches, a mark doesn't change who's in group 1. A marked one that doesn't fit is *held*. Those are served before group 2, and as many others are repointed for one as it needs, if each can go straight to a satellite with room. If that isn't enough, groups 2 and 3 give up their seats on its satellite too. The limit above applies. Otherwise it loses its link, since capacity is never exceeded and group 1 is never cut off.
 
-The lines for the last three read like these. A marked branch that has a row keeps it in `--as-installed`, card or no card, so it's connected again when its satellite has room. An unmarked one with no card has no row.
+The lines for the last three read like these. A marked branch that has a row keeps it in `--as-installed`, card or no card, so one that's working is connected again when its satellite has room. An unmarked one with no card has no row.
 
     Suva: it can't be visited to install a dish
     Apia: it can't be visited to repoint or replace its dish; it loses its link on Tern
@@ -102,7 +104,7 @@ The lines for the last three read like these. A marked branch that has a row kee
 ## How it plans
 Each site, starting with those that need the least bandwidth, takes the satellite with room that needs the smallest dish. If none has room, earlier sites are moved to their other satellites to make some. Last, each site that's still left out gets another look, in case one more move would connect it, or a later site has a seat that it could use.
 
-With installed dishes, groups 2 and 3 are each planned that way in the capacity that's left, and then the changes that cross between groups are made. Any branch that isn't marked may move to connect one that's left out, new branches give up their seats to an installed one, and a branch of group 1 goes back to its own satellite if those that need a visit anyway can step aside.
+With installed dishes, groups 2 and 3 are each planned that way in the capacity that's left, and then the changes that cross between groups are made. Any branch that isn't marked may move to connect one that's left out, new branches give up their seats to an installed one, a held branch has first call on any room that turns up, and a branch of group 1 goes back to its own satellite if those that need a visit anyway can step aside.
 
 A link's angles and distance are found on the WGS 84 ellipsoid, its rain loss by the method of ITU-R P.618, and its spare signal with each dish counts the noise that rain adds. SIMD loops first estimate every link in single precision, with an allowance for their error, and wherever that could change a choice, the link is worked out exactly. Before anything is printed, the exact formulas confirm each site's satellite and pick its dish, and a site that the estimates misjudged would be corrected and planned again. Every number on a card, and every reason for a second kind of link, comes from those formulas.
 
@@ -112,7 +114,7 @@ A link's angles and distance are found on the WGS 84 ellipsoid, its rain loss by
 | Exact links | link, pointing, rain, signal, skyline, survey | Worked out when they're needed, and not kept |
 | Estimates | ground, estimate, rough, offers, grades | Only the size of dish that each link needs is kept, in four bits where that's enough |
 | Planning | allocate, plan, reshuffle, movers, tournament, handout, waitlist | One core seats the sites in order, while the others estimate ahead of it |
-| Installed dishes | groups, rearrange, queues, exits, work | The exact links say who's working and which dishes are kept. Trees of the possible moves find each one without a scan of all the sites |
+| Installed dishes | groups, rearrange, queues, exits, aside, packing, strays, work | The exact links say who's working and which dishes are kept. Trees of the possible moves find each one without a scan of all the sites, and a branch that's been tried in vain waits until there's nothing else to do |
 | Confirming | cards, attempts, confirm | Every core works out the cards, and tries the satellites that have room for a site that's left out |
 | Printing | reasons, report, page | One core writes while the others fill pages |
 
@@ -131,7 +133,7 @@ These are proved of every plan, whatever the estimates say (src/plan.stet, src/c
 - No branch of group 1 is left out. That's checked before printing, and the plan is made again if one is. Group 1 has only working branches, but that it has the right ones is only tested.
 - An installed dish is kept exactly when it meets the margin on the assigned satellite, and the spare signal that's given for it is its own. Whichever dish will be on the roof meets the margin.
 - If a marked branch has a card, it's for the satellite that it's working on, and calls for no visit and no dish. So a new one has no card and takes no capacity. That doesn't promise a card to a held one: see the end of this page.
-- `--as-installed` has the same satellite and dish for a marked branch as installed.csv had, or no row if it had none. Any other branch has a row exactly when it has a card.
+- The row that's worked out for `--as-installed` has the same satellite and dish for a marked branch as installed.csv had, and there's none if it had none. Any other branch has a row exactly when it has a card.
 
 These are proved **if the estimates found the right size of dish for each link,** and that they do is only tested (src/allocate.stet). With installed dishes, all but the first hold because they're checked at the end of every run, with a panic if one fails:
 - No card names a larger dish than its site would need on another satellite that it could use and that has room for it, unless the site is working and on its own satellite.
@@ -149,14 +151,18 @@ These are only tested:
 - The exact formulas, against plain versions on generated inputs, and a few fixed cases. That the spare signal is a number in range, and that a card's numbers fit its fields, is checked on every run.
 - That no estimate is further off than it allows for, on realistic and extreme inputs, and that the estimated size of dish is right for every link, in the networks that the tests in src/ plan.
 - That planning finishes without a panic, even from estimates that are wrong on purpose.
-- That planning again from what `--as-installed` printed calls for no visit, on small generated networks and on one of 505,000 branches.
+- That planning again from what `--as-installed` printed calls for no visit, on small generated networks and on two of about 500,000 branches.
 - The text of the `Work` lines and `--as-installed`, and that VISITS and DISHES TO ORDER list just the cards' work.
 - That the groups are served in turn, that group 1 is moved only to connect a branch, and which branch is moved. Reports with installed dishes are compared with a plain planner's, on generated networks of up to 1,500 sites.
-- That several branches move for a held one, and that a `can_visit` column with no marks changes nothing. Reports with marked branches are compared with the plain planner's too, and a script checks a plan with 250,000 of them.
+- That within the limit, a held branch keeps its link and one of group 1 is left alone whenever others could step aside. Plans for small generated networks are checked by trying every way.
+- That the time grows about in step with the branches when a little room is used over and over, on fifteen networks of up to 500,000 that are built to need that.
+- That a `can_visit` column with no marks changes nothing. Reports with marked branches are compared with the plain planner's too, and a script checks a plan with 250,000 of them.
 - Reading the files, including which site each skyline row and installed dish belongs to. The quick reader, which most runs use, is compared with the plain one.
 - The whole report, with its table of capacity and the way that ties are broken, against that of a plain planner (src/model.tests) on generated networks of up to 8,400 sites. One script checks the printed plan for 50,000 sites against the skylines, margins and capacities. Another checks that the report for 500,000 hasn't changed.
 - Without installed dishes, that when all sites need the same bandwidth, no other plan connects more of them. With mixed bandwidths, that the best plan's lead is less than one site for each satellite, on generated networks of five satellites.
 
 So the plan isn't always the best one. With mixed bandwidths, another may connect a few more sites by moving several at once. Two sites might also get smaller dishes by trading satellites, which isn't tried. Nor are the visits always the fewest: moving several other branches at once could sometimes spare a working one its repointing.
 
-**Check any held branch that loses its link.** A chain of moves could sometimes have kept it, and those aren't tried. REVIEWS.md also has two bugs that aren't mended yet: it can lose its link though the others could each have gone straight to a satellite with room, and a later group can be given the room that would have kept it.
+**Check any held branch that loses its link.** A chain of moves could sometimes have kept it, and so could a way of stepping aside that's beyond the limit. A later group may also hold room on another satellite that would have helped, since it only gives up seats on the held branch's own.
+
+In one rare case, a branch of group 1 stays repointed though it could trade seats, because the next plan would cut off the one that it traded with. NOTES.md has that as an open question.
