@@ -165,4 +165,4 @@ So the plan isn't always the best one. With mixed bandwidths, another may connec
 
 **Check any held branch that loses its link.** A chain of moves could sometimes have kept it, and so could a way of stepping aside that's beyond the limit. A later group may also hold room on another satellite that would have helped, since it only gives up seats on the held branch's own.
 
-In one rare case, a branch of group 1 stays repointed though it could trade seats, because the next plan would cut off the one that it traded with. NOTES.md has that as an open question.
+In one rare case, a branch of group 1 stays repointed though it could trade seats, because the next plan would cut off the one that it traded with. That is rule 11 in NOTES.md.
