@@ -50,6 +50,14 @@ test "so does a can_visit that isn't yes or no" with scenarios {
   })
 }
 
+test "so does a skyline row for a site that isn't listed" with scenarios {
+  with_tool(() => {
+    write_file("in/skyline.csv", samples.skyline_header + "Suva,300,40,14\nSuvva,10,20,30\n")
+    stderr = "dishplan: skyline.csv: no site is named \"Suvva\", on line 3\n"
+    expect run_command("in") == CommandResult { exit_code: 1, stderr }
+  })
+}
+
 test "a missing file or folder name exits with 2" with scenarios {
   with_tool(() => {
     stderr = "dishplan: \"partial/skyline.csv\": no such file or folder\n"

@@ -1,5 +1,6 @@
 #!/bin/sh
-# Runs the built program, $PROGRAM, on the example in README.md. It starts in an empty folder.
+# Runs the built program, $PROGRAM, on example/, on files that it can't read, and on every folder in
+# test/cases/. It starts in an empty folder.
 set -eu
 
 here=$(dirname "$0")

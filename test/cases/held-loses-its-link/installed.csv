@@ -1,0 +1,3 @@
+site,satellite,dish
+Suva,Tern,Large
+Apia,Tern,Large

@@ -1,0 +1,1 @@
+site,from_azimuth,to_azimuth,elevation

@@ -1,0 +1,4 @@
+site,satellite,dish
+Apia,Tern,Large
+Niue,Tern,Large
+Suva,Tern,Large
