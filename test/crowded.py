@@ -5,17 +5,16 @@ mustn't be tried in every round. The files go in the current folder.
 """
 import collections
 import itertools
-import os
-import subprocess
-import time
+
+import bank
 
 # A run takes about a second. A look at every branch in each round would take minutes.
 MOST_SECONDS = 10
 
 # Each satellite's longitude, and the azimuths of a mast that hides it.
 SATELLITES = {
-    "Tern": (172, "338,344"), "Petrel": (-150, "61,67"),
-    "Albatross": (140, "289,295"), "Noddy": (-170, "30,37"),
+    "Tern": (172, 338, 344), "Petrel": (-150, 61, 67),
+    "Albatross": (140, 289, 295), "Noddy": (-170, 30, 37),
 }
 
 # A kind of branch is their bandwidths, the satellites that they can see, the one that they're
@@ -76,41 +75,45 @@ def held_in_vain(n):
 
 def write(networks):
     """A second network is on the far side of the world, out of sight of the first."""
-    sites = ["name,latitude,longitude,altitude_m,rain_mm_h,rain_height_km,availability_percent,"
-             "margin_db,bandwidth,can_visit"]
-    skyline, installed = ["site,from_azimuth,to_azimuth,elevation"], ["site,satellite,dish"]
-    satellites = ["name,longitude,capacity,frequency_ghz,eirp_dbw,carrier_mhz,required_cn_db,"
-                  "air_loss_db,rain_k,rain_alpha"]
-    dishes = ["name,diameter_m,efficiency,noise_k", "Large,1.8,0.65,105", "Small,1,0.65,105"]
+    sites, skyline, satellites, installed = [], [], [], []
     for side, network in enumerate(networks):
-        for (name, (longitude, _)), capacity in zip(SATELLITES.items(), network.capacities):
-            slot = (longitude + 180 - 180 * side) % 360 - 180
-            power = 46 if name in network.weak else 50
-            satellites.append(f"{name}{side},{slot},{capacity},12.2,{power},30,5,0.07,0.025,1.15")
+        for (name, (longitude, _, _)), capacity in zip(SATELLITES.items(), network.capacities):
+            satellites.append(dict(
+                name=f"{name}{side}", longitude=(longitude + 180 - 180 * side) % 360 - 180,
+                capacity=capacity, frequency_ghz=12.2, eirp_dbw=46 if name in network.weak else 50,
+                carrier_mhz=30, required_cn_db=5, air_loss_db=0.07, rain_k=0.025, rain_alpha=1.15,
+            ))
 
+        place = dict(
+            latitude="-18", longitude=str(178 - 180 * side), altitude_m="10", rain_mm_h="95",
+            rain_height_km="4.9", availability_percent="99.9", margin_db="2",
+        )
         for bandwidths, sees, own, can_visit in network.kinds:
-            masts = [mast for name, (_, mast) in SATELLITES.items() if name not in sees]
+            masts = [mast for name, (_, *mast) in SATELLITES.items() if name not in sees]
             for bandwidth in bandwidths:
-                site = len(sites)
-                sites.append(f"{site},-18,{178 - 180 * side},10,95,4.9,99.9,2,{bandwidth},{can_visit}")
-                skyline.extend(f"{site},{mast},80" for mast in masts)
+                site = str(len(sites) + 1)
+                sites.append(dict(name=site, **place, bandwidth=bandwidth, can_visit=can_visit))
+                for start, end in masts:
+                    skyline.append(dict(site=site, from_azimuth=start, to_azimuth=end, elevation=80))
                 if own:
-                    installed.append(f"{site},{own}{side},Large")
+                    installed.append(dict(site=site, satellite=f"{own}{side}", dish="Large"))
 
-    os.makedirs("bank", exist_ok=True)
-    files = dict(sites=sites, skyline=skyline, satellites=satellites, dishes=dishes, installed=installed)
-    for name, lines in files.items():
-        with open(f"bank/{name}.csv", "w", encoding="utf-8") as file:
-            file.write("\n".join(lines) + "\n")
+    bank.save("sites", sites)
+    bank.save("skyline", skyline)
+    bank.save("satellites", satellites)
+    bank.save("installed", installed)
+    bank.save("dishes", [
+        dict(name="Large", diameter_m=1.8, efficiency=0.65, noise_k=105),
+        dict(name="Small", diameter_m=1, efficiency=0.65, noise_k=105),
+    ])
 
 
 def check(label, *networks):
     write(networks)
-    began = time.monotonic()
-    report = subprocess.check_output([os.environ["PROGRAM"], "bank"], timeout=MOST_SECONDS)
-    print(f"{label}: {time.monotonic() - began:.2f} s")
-    assert f"KIND OF LINK: {sum(each.left_out for each in networks)}\n".encode() in report
-    assert f"\nVISITS: {sum(each.visits for each in networks)}\n".encode() in report
+    print(label, end=": ")
+    report = bank.run(most_seconds=MOST_SECONDS)
+    assert f"KIND OF LINK: {sum(each.left_out for each in networks)}\n" in report
+    assert f"\nVISITS: {sum(each.visits for each in networks)}\n" in report
 
 
 check("one spare seat, for 500,000", one_spare_seat(50_000))

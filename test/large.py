@@ -5,13 +5,11 @@ Capacity is short, so that satellites fill up and sites have to be moved. The fi
 the current folder. An argument sets the number of sites.
 """
 import collections
-import csv
-import os
 import random
 import re
-import subprocess
 import sys
-import time
+
+import bank
 
 SITE_COUNT = int(sys.argv[1]) if len(sys.argv) > 1 else 50_000
 SATELLITE_COUNT = 24
@@ -28,13 +26,6 @@ rng = random.Random(1)
 
 def between(low, high):
     return round(rng.uniform(low, high), 2)
-
-
-def save(name, rows):
-    with open(name, "w", newline="") as file:
-        writer = csv.DictWriter(file, rows[0].keys())
-        writer.writeheader()
-        writer.writerows(rows)
 
 
 def make_site(name):
@@ -72,15 +63,12 @@ def hides(obstacle, azimuth, elevation):
 sites = {f"site{i}": make_site(f"site{i}") for i in range(SITE_COUNT)}
 skylines = {name: [make_obstacle(name) for _ in range(rng.randrange(5))] for name in sites}
 satellites = [make_satellite(number) for number in range(SATELLITE_COUNT)]
-save("sites.csv", list(sites.values()))
-save("skyline.csv", [obstacle for skyline in skylines.values() for obstacle in skyline])
-save("satellites.csv", satellites)
-save("dishes.csv", [dict(name=f"dish{d}", diameter_m=d, efficiency=0.65, noise_k=110) for d in DIAMETERS])
+bank.save("sites", list(sites.values()))
+bank.save("skyline", [obstacle for skyline in skylines.values() for obstacle in skyline])
+bank.save("satellites", satellites)
+bank.save("dishes", [dict(name=f"dish{d}", diameter_m=d, efficiency=0.65, noise_k=110) for d in DIAMETERS])
 
-began = time.monotonic()
-report = subprocess.check_output([os.environ["PROGRAM"], "."], encoding="utf-8")
-seconds = time.monotonic() - began
-
+report = bank.run()
 cards = CARD.findall(report)
 used = collections.Counter()
 for name, satellite, azimuth, elevation, bandwidth, spare in cards:
@@ -103,4 +91,4 @@ for name, reason in left_over:
 reasons = collections.Counter(" ".join(reason.split()[:2]) for _, reason in left_over)
 assert set(reasons) == {"no room", "no dish", "no satellite"}, reasons
 assert len(cards) > SITE_COUNT * 0.8, len(cards)
-print(f"{len(cards)} cards and {dict(reasons)} in {seconds:.2f} s, with {sum(room.values())} units free")
+print(f"{len(cards)} cards and {dict(reasons)}, with {sum(room.values())} units free")

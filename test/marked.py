@@ -2,12 +2,9 @@
 """Marks half of 500,000 branches and cuts half the satellites' capacity, with the built program.
 
 Thousands of others then have to be repointed for the marked ones. The files go in the current
-folder. No name in them has a comma or a quote.
+folder.
 """
-import collections
-import os
-import subprocess
-import sys
+import bank
 
 COUNT, NEW = 500_000, 5000
 
@@ -15,69 +12,56 @@ COUNT, NEW = 500_000, 5000
 MOST_SECONDS = 15
 
 
-def rows_in(text):
-    return [tuple(line.split(",")) for line in text.splitlines()]
-
-
-def read(name):
-    with open(f"bank/{name}.csv", encoding="utf-8") as file:
-        return rows_in(file.read())
-
-
-def save(name, rows):
-    with open(f"bank/{name}.csv", "w", encoding="utf-8") as file:
-        file.writelines(",".join(row) + "\n" for row in rows)
-
-
-def run(*options):
-    command = [os.environ["PROGRAM"], "bank", *options]
-    return subprocess.check_output(command, encoding="utf-8", timeout=MOST_SECONDS)
-
-
 def mark(names):
-    rows = [(*site, "no" if site[0] in names else "yes") for site in sites]
-    save("sites", [(*sites_header, "can_visit"), *rows])
+    bank.save("sites", [dict(site, can_visit="no" if site["name"] in names else "yes") for site in sites])
 
 
-bench = os.path.join(os.path.dirname(__file__), "..", "bench", "islands.py")
-subprocess.check_call([sys.executable, bench, "bank", str(COUNT)])
-sites_header, *sites = read("sites")
-satellites_header, *satellites = read("satellites")
+def of_marked(rows):
+    return [row for row in rows if row["site"] in marked]
 
-before = rows_in(run("--as-installed"))[:-NEW]
-save("installed", before)
-capacities = {each[0]: int(each[2]) * [1, 3][at % 2] // 2 for at, each in enumerate(satellites)}
-changed = [(*each[:2], str(capacities[each[0]]), *each[3:]) for each in satellites]
-save("satellites", [satellites_header, *changed])
 
-unmarked = run("--as-installed")
+def names_under(heading):
+    lines = report.split(f"{heading}: ")[1].split("\n\n")[1].splitlines()
+    return [line.split(":")[0] for line in lines]
+
+
+bank.save_islands(COUNT)
+sites, satellites = bank.read("sites"), bank.read("satellites")
+
+before = bank.as_installed(MOST_SECONDS)[:-NEW]
+bank.save("installed", before)
+capacities = {
+    each["name"]: int(each["capacity"]) * [1, 3][at % 2] // 2 for at, each in enumerate(satellites)
+}
+bank.save("satellites", [dict(each, capacity=capacities[each["name"]]) for each in satellites])
+
+unmarked = bank.run("--as-installed", most_seconds=MOST_SECONDS)
 mark(set())
-assert run("--as-installed") == unmarked
+assert bank.run("--as-installed", most_seconds=MOST_SECONDS) == unmarked
 
-marked = {site[0] for site in sites[::2]}
+marked = {site["name"] for site in sites[::2]}
 mark(marked)
-after = rows_in(run("--as-installed"))
-assert [row for row in after if row[0] in marked] == [row for row in before if row[0] in marked]
+after = bank.as_installed(MOST_SECONDS)
+assert of_marked(after) == of_marked(before)
 
-report = run()
-no_card = report.split("SECOND KIND OF LINK: ")[1].split("\n\n")[1].splitlines()
-left_out = {line.split(":")[0] for line in no_card}
-connected = [row for row in after[1:] if row[0] not in left_out]
-stayed = {row for row in connected if row[0] in marked}
-
-needs, loads = {site[0]: int(site[8]) for site in sites}, collections.Counter()
-for site, satellite, _ in connected:
-    loads[satellite] += needs[site]
+report = bank.run(most_seconds=MOST_SECONDS)
+left_out = set(names_under("SECOND KIND OF LINK"))
+connected = [row for row in after if row["site"] not in left_out]
+needs = {site["name"]: int(site["bandwidth"]) for site in sites}
+loads = bank.loads(connected, needs)
 assert all(used <= capacities[name] for name, used in loads.items())
 
 # A marked branch only loses its link on a satellite that was cut, and has no room left for it.
-cut = {each[0] for each in satellites[::2]}
-lost = [row for row in before if row[0] in marked and row not in stayed]
-assert all(own in cut and loads[own] + needs[site] > capacities[own] for site, own, _ in lost)
+cut = {each["name"] for each in satellites[::2]}
+lost = [row for row in of_marked(before) if row["site"] in left_out]
+for row in lost:
+    own = row["satellite"]
+    assert own in cut and loads[own] + needs[row["site"]] > capacities[own], row
 
-visits = report.split("\nVISITS: ")[1].split("\n\n")[1].splitlines()
-assert len(visits) > 1000 and not any(line.split(":")[0] in marked for line in visits)
+visits = names_under("\nVISITS")
+assert len(visits) > 1000 and marked.isdisjoint(visits)
 
-save("installed", after)
-assert run().endswith("\nVISITS: 0\n\nDISHES TO ORDER: 0\n")
+bank.save("installed", after)
+assert bank.run(most_seconds=MOST_SECONDS).endswith("\nVISITS: 0\n\nDISHES TO ORDER: 0\n")
+stayed = of_marked(connected)
 print(f"{len(stayed)} marked branches stayed and {len(lost)} didn't, with {len(visits)} visits")
