@@ -1,15 +1,7 @@
 // Has several sites leave a satellite, each straight to another that has room.
-import ./exits { Exits, Trouble, any_trouble }
+import ./exits { Exits, Need }
 import ./packing { Mover }
 import ./plan { Plan }
-
-// How much has to be freed on a satellite, and who may be asked to leave it.
-pub data Need {
-  satellite: Size,
-  units: Int,
-  most_trouble: Trouble = any_trouble,
-  waiting: Size? = none,  // A held site whose own satellite has room just for the moment.
-}
 
 fn put_back(edit exits: Exits, edit plan: Plan, sites: [Size], satellite: Size) {
   for site in sites {
@@ -21,17 +13,15 @@ fn put_back(edit exits: Exits, edit plan: Plan, sites: [Size], satellite: Size) 
 // Takes the best move that frees all that's still needed, or else the best of any, until that's
 // enough. It misses a way if one of those takes the room that a later one needs.
 fn move_quickly(edit exits: Exits, edit plan: Plan, need: Need) -> List<Size>? {
-  var moved = List<Size>(), units = need.units
-  while units > 0 {
-    exit = exits.best(plan, need.satellite, units, need.most_trouble, need.waiting)
-      else exits.best(plan, need.satellite, 1, need.most_trouble, need.waiting)
-      else break
+  var moved = List<Size>(), rest = need
+  while rest.units > 0 {
+    exit = exits.best(plan, rest) else exits.best(plan, need.in_part()) else break
     plan.assign(exit.site(), exit.to)
     moved.push(exit.site())
-    units -= plan.bandwidth_of(exit.site())
+    rest.units -= plan.bandwidth_of(exit.site())
   }
 
-  if units <= 0 { return moved }
+  if rest.units <= 0 { return moved }
   put_back(edit exits, edit plan, moved, need.satellite)
   none
 }
@@ -40,17 +30,15 @@ fn move_quickly(edit exits: Exits, edit plan: Plan, need: Need) -> List<Size>? {
 pub fn few_movers(edit exits: Exits, edit plan: Plan, need: Need) -> List<Mover>? {
   var sites = List<Size>()
   while sites.size <= packing.most_movers {
-    exit = exits.best(plan, need.satellite, 1, need.most_trouble, need.waiting) else break
+    exit = exits.best(plan, need.in_part()) else break
     plan.unassign(exit.site())
     sites.push(exit.site())
   }
 
   put_back(edit exits, edit plan, sites, need.satellite)
   if sites.size > packing.most_movers { return none }
-  sites.sorted().map(site => Mover {
-    bandwidth: plan.bandwidth_of(site),
-    exits: exits.of(plan, site, need.waiting),
-  })
+  sites.sorted()
+    .map(site => Mover { bandwidth: plan.bandwidth_of(site), exits: exits.of(plan, site, need) })
 }
 
 // Returns the sites that it has moved, which have yet to be noted, or none if nothing has changed.

@@ -147,30 +147,38 @@ inline fn would_be_cut_off(plan: Plan, site: Size, to: Size, waiting: Size?) -> 
     and waitlist.comes_after(plan, site, held)
 }
 
-// Returns each move that a site could make to a satellite with room.
-pub fn Exits.of(self, plan: Plan, site: Size, waiting: Size?) -> List<Exit> {
-  from = plan.satellite_of(site) else panic("it has a seat")
+// How much has to be freed on a satellite, and who may be asked to leave it.
+pub data Need {
+  satellite: Size,
+  units: Int,
+  most_trouble: Trouble = any_trouble,
+  waiting: Size? = none,  // A held site whose own satellite has room just for the moment.
+}
+
+// Returns a need that any move meets, however little it frees.
+pub fn Need.in_part(self) -> Need { Need { ..self, units: 1 } }
+
+// Returns each move that a site of the need's satellite could make to another with room.
+pub fn Exits.of(self, plan: Plan, site: Size, need: Need) -> List<Exit> {
+  from = need.satellite
   plan.with_room(plan.bandwidth_of(site)).filter_map(to => {
-    if would_be_cut_off(plan, site, to, waiting) { return none }
+    if would_be_cut_off(plan, site, to, need.waiting) { return none }
     hopeful = try hopeful_key(plan, @basis, site, from, to)
     Exit { key: @exact_key(plan, site, from, to, hopeful), to }
   })
 }
 
-// A move that frees at least `least` units, and fits in the room at its other end.
-data Wanted { from: Size, to: Size, least: Int, waiting: Size? }
-
-fn Exits.search_leaf(self, plan: Plan, wanted: Wanted, first: Size, edit best: Key) -> Key {
+fn Exits.search_leaf(self, plan: Plan, need: Need, to: Size, first: Size, edit best: Key) -> Key {
   var lowest = nobody
   for at in first..min(first + @leaf_size, @sites.size) {
     site = @sites[at]
-    if plan.satellite_of(site) != wanted.from { continue }
+    if plan.satellite_of(site) != need.satellite { continue }
 
-    var key = hopeful_key(plan, @basis, site, wanted.from, wanted.to) else continue
+    var key = hopeful_key(plan, @basis, site, need.satellite, to) else continue
     if key < best
-        and wanted.least <= @bandwidths[at] <= plan.room[wanted.to]
-        and not would_be_cut_off(plan, site, wanted.to, wanted.waiting) {
-      key = @exact_key(plan, site, wanted.from, wanted.to, key)
+        and need.units <= @bandwidths[at] <= plan.room[to]
+        and not would_be_cut_off(plan, site, to, need.waiting) {
+      key = @exact_key(plan, site, need.satellite, to, key)
       best = min(best, key)
     }
 
@@ -184,46 +192,45 @@ fn Exits.search_leaf(self, plan: Plan, wanted: Wanted, first: Size, edit best: K
 fn Exits.search(
   edit self,
   plan: Plan,
-  wanted: Wanted,
+  need: Need,
+  to: Size,
   node: Size,
   first: Size,
   size: Size,
   edit best: Key,
 ) {
-  Wanted { from, to, least, .. } = wanted
+  (from, least) = (need.satellite, need.units)
   if @trees[from][to][node] >= best { return }
   if @bandwidths[first] > plan.room[to] or @bandwidths[min(first + size, @sites.size) - 1] < least {
     return
   }
 
   if node >= @leaf_count {
-    @trees[from][to][node] = @search_leaf(plan, wanted, first, edit best)
+    @trees[from][to][node] = @search_leaf(plan, need, to, first, edit best)
     return
   }
 
   (left, half) = (2 * node, size / 2)
   sooner = Int(@trees[from][to][left + 1] < @trees[from][to][left])
   for side in [sooner, 1 - sooner] {
-    @search(plan, wanted, left + side, first + side * half, half, edit best)
+    @search(plan, need, to, left + side, first + side * half, half, edit best)
   }
 
   @trees[from][to][node] = min(@trees[from][to][left], @trees[from][to][left + 1])
 }
 
+// Returns the best move to one satellite that meets a need alone, if its key is below `bound`.
+inline fn Exits.best_to(edit self, plan: Plan, need: Need, to: Size, bound: Key) -> Exit? {
+  if plan.room[to] < need.units or @trees[need.satellite][to].is_empty() { return none }
+
+  var best = bound
+  @search(plan, need, to, node: 1, first: 0, size: @leaf_count * @leaf_size, edit best)
+  if best < bound { Exit { key: best, to } } else { none }
+}
+
 // Whether any site could make a move between two satellites.
 pub fn Exits.has_move(edit self, plan: Plan, from: Size, to: Size) -> Bool {
-  if plan.room[to] == 0 or @trees[from][to].is_empty() { return false }
-
-  var best = nobody
-  @search(
-    plan,
-    Wanted { from, to, least: 1, waiting: none },
-    1,
-    0,
-    @leaf_count * @leaf_size,
-    edit best,
-  )
-  best < nobody
+  @best_to(plan, Need { satellite: from, units: 1 }, to, bound: nobody) is not none
 }
 
 // Whether the room that a satellite's sites could move to adds up to this much.
@@ -236,22 +243,12 @@ pub fn Exits.has_room_for(edit self, plan: Plan, from: Size, units: Int) -> Bool
   missing <= 0
 }
 
-// Returns the best move to a satellite with room that frees at least this much on another.
-pub fn Exits.best(
-  edit self,
-  plan: Plan,
-  from: Size,
-  least: Int,
-  most_trouble: Trouble = any_trouble,
-  waiting: Size? = none,
-) -> Exit? {
-  var best = (most_trouble + 1) * needs_dish, found: Exit? = none
+// Returns the best move to a satellite with room that meets a need alone.
+pub fn Exits.best(edit self, plan: Plan, need: Need) -> Exit? {
+  var bound = (need.most_trouble + 1) * needs_dish, found: Exit? = none
   for to in 0..@trees.size {
-    if plan.room[to] < least or @trees[from][to].is_empty() { continue }
-
-    before = best
-    @search(plan, Wanted { from, to, least, waiting }, 1, 0, @leaf_count * @leaf_size, edit best)
-    if best < before { found = Exit { key: best, to } }
+    exit = @best_to(plan, need, to, bound) else continue
+    (bound, found) = (exit.key, exit)
   }
 
   found

@@ -51,7 +51,8 @@ test "it finds the move that trying every site would, as sites come and go" (
       }
     }
 
-    expect exits.best(plan, from, least).map(exit => (exit.site(), exit.to))
+    expect exits.best(plan, Need { satellite: from, units: least })
+        .map(exit => (exit.site(), exit.to))
       == moves.min().map(move => (move.3, move.4))
   }
 }
@@ -72,6 +73,7 @@ test "it can rank the moves as the next plan will" (
 
   var foreseen = Exits(confirmed.plan, :next_plan), actual = Exits(later.plan)
   for from in 0..satellite_count {
-    expect foreseen.best(confirmed.plan, from, 1) == actual.best(later.plan, from, 1)
+    need = Need { satellite: from, units: 1 }
+    expect foreseen.best(confirmed.plan, need) == actual.best(later.plan, need)
   }
 }

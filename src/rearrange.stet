@@ -1,7 +1,7 @@
 // The changes that cross from one group to another, once each has been planned in the capacity
 // that was left. There may be very many, so none of them looks at every site as waitlist.stet does.
-import ./aside { Need }
-import ./exits { Basis, Exit, Exits, Trouble }
+import ./aside
+import ./exits { Basis, Exit, Exits, Need, Trouble }
 import ./groups { Group }
 import ./handout
 import ./plan { Plan }
@@ -70,8 +70,8 @@ fn Rearranger.make_way(edit self, edit plan: Plan, requests: [Request]) -> Bool 
     is_home = plan.groups.home_of(site) == u32(satellite)
     rank = if is_home { -1 } else { plan.grades.get(site, satellite) }
     most_trouble = best.map(found => found.trouble - Int(rank > found.rank)) else exits.any_trouble
-    exit =
-      @exits.best(plan, satellite, shortfall(plan, site, satellite), most_trouble) else continue
+    need = Need { satellite, units: shortfall(plan, site, satellite), most_trouble }
+    exit = @exits.best(plan, need) else continue
     opening = Opening { trouble: exit.trouble(), rank, exit, site, satellite }
     best = min(opening, best else opening)
   }
