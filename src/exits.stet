@@ -15,14 +15,15 @@ type Key = Int
 
 const extra_visit: Key = 1 << 49
 const needs_dish: Key = 1 << 48
-const no_growth = 1 << 14  // A dish is at most 100 m across.
+pub const most_growth = 1 << 14  // A dish is at most 100 m across.
+const site_bits = 32
 const nobody: Key = Int.max_value()
 
 pub data Exit { key: Key, to: Size }
 
 pub Exit is Ordered
 
-pub fn Exit.site(self) -> Size { @key & 0xffff_ffff }
+pub fn Exit.site(self) -> Size { @key & ((1 << site_bits) - 1) }
 
 // Lower is better. It counts an extra visit first, and then the need for a dish.
 pub type Trouble = Int
@@ -32,11 +33,11 @@ pub const no_extra_visit: Trouble = extra_visit / needs_dish - 1
 
 pub fn Exit.trouble(self) -> Trouble { @key / needs_dish }
 
-// A sum of a few of these counts the extra visits first, then the dishes, the moves and the growth.
-pub fn Exit.cost(self) -> Int {
-  growth = ((@key % needs_dish) >> 32) - no_growth
-  ((@key / extra_visit) << 28) + ((@trouble() % 2) << 24) + (1 << 20) + growth
-}
+pub fn Exit.is_extra_visit(self) -> Bool { (@key & extra_visit) != 0 }
+pub fn Exit.needs_dish(self) -> Bool { (@key & needs_dish) != 0 }
+
+// In centimeters. It's negative if the site's smallest dish would shrink.
+pub fn Exit.growth(self) -> Int { ((@key % needs_dish) >> site_bits) - most_growth }
 
 // Whether moves are ranked for this plan, or as the next would rank them once its work is done.
 pub type Basis = this_plan | next_plan
@@ -55,7 +56,7 @@ inline fn hopeful_key(plan: Plan, basis: Basis, site: Size, from: Size, to: Size
     or (basis == :next_plan and present >= needed)
   (if basis == :next_plan or plan.is_at_home(site) { extra_visit } else { 0 })
     | (if may_keep { 0 } else { needs_dish })
-    | ((no_growth + (needed - present).units) << 32)
+    | ((most_growth + (needed - present).units) << site_bits)
     | site
 }
 

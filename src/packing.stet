@@ -7,6 +7,19 @@ pub const most_movers = 8
 // A site, and each way that it could go if it went alone.
 pub data Mover { bandwidth: Int, exits: List<Exit> }
 
+// Each weighs more than all that's lighter can differ by, over the most movers. So a sum of costs
+// counts the extra visits first, then the dishes, then the moves, and then the growth.
+const move_weight = 2 * most_movers * exits.most_growth
+const dish_weight = (most_movers + 1) * move_weight
+const visit_weight = (most_movers + 1) * dish_weight
+
+fn cost_of(exit: Exit) -> Int {
+  Int(exit.is_extra_visit()) * visit_weight
+    + Int(exit.needs_dish()) * dish_weight
+    + move_weight
+    + exit.growth()
+}
+
 const stays = Int.max_value()
 
 // Where each mover goes. Of two ways that cost the same, the better moves the earlier ones.
@@ -24,7 +37,7 @@ fn way_to(movers: [Mover], party: Party, to: Size) -> Way? {
   var way = Way {}
   for at, mover in movers {
     if not is_in(party, at) { continue }
-    way.cost += (try mover.exits.first_where(exit => exit.to == to)).cost()
+    way.cost += cost_of(try mover.exits.first_where(exit => exit.to == to))
     way.destinations[at] = to
   }
 
