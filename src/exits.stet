@@ -5,73 +5,12 @@
 // lower key for that move than the node does. So a site that leaves needs no update, and a search
 // corrects the nodes that it visits.
 import ./groups
+import ./needs { Need }
 import ./plan { Plan }
-import ./survey { Survey }
-import ./waitlist
+import ./ranking { Exit, Key, Ranking, nobody }
 
-// The lowest key wins. From its high bits down, it has whether the site needs no visit otherwise,
-// whether it would need a dish, how many centimeters its smallest dish would grow, and the site.
-type Key = Int
-
-const extra_visit: Key = 1 << 49
-const needs_dish: Key = 1 << 48
-pub const most_growth = 1 << 14  // A dish is at most 100 m across.
-const site_bits = 32
-const nobody: Key = Int.max_value()
-
-pub data Exit { key: Key, to: Size }
-
-pub Exit is Ordered
-
-pub fn Exit.site(self) -> Size { @key & ((1 << site_bits) - 1) }
-
-// Lower is better. It counts an extra visit first, and then the need for a dish.
-pub type Trouble = Int
-
-pub const any_trouble: Trouble = (extra_visit | needs_dish) / needs_dish
-pub const no_extra_visit: Trouble = extra_visit / needs_dish - 1
-
-pub fn Exit.trouble(self) -> Trouble { @key / needs_dish }
-
-pub fn Exit.is_extra_visit(self) -> Bool { (@key & extra_visit) != 0 }
-pub fn Exit.needs_dish(self) -> Bool { (@key & needs_dish) != 0 }
-
-// In centimeters. It's negative if the site's smallest dish would shrink.
-pub fn Exit.growth(self) -> Int { ((@key % needs_dish) >> site_bits) - most_growth }
-
-// Whether moves are ranked for this plan, or as the next would rank them once its work is done.
-pub type Basis = this_plan | next_plan
-
-// Returns none if the grades rule the move out. It takes any dish that's large enough to do, since
-// only the exact link can say.
-inline fn hopeful_key(plan: Plan, basis: Basis, site: Size, from: Size, to: Size) -> Key? {
-  (network, diameters) = (plan.survey.network, plan.survey.diameters)
-  if to == from { return none }
-  needed = try diameters.get(plan.grades.get(site, to))
-
-  // A working site is on its own satellite even if a wrong estimate says that no dish would do.
-  present = diameters[min(plan.grades.get(site, from), diameters.size - 1)]
-  may_keep = (network.equipment_of(site) is some(had)
-      and network.dishes[had.dish].diameter_m >= needed)
-    or (basis == :next_plan and present >= needed)
-  (if basis == :next_plan or plan.is_at_home(site) { extra_visit } else { 0 })
-    | (if may_keep { 0 } else { needs_dish })
-    | ((most_growth + (needed - present).units) << site_bits)
-    | site
-}
-
-// Whether the dish on a site's roof would do after a move, by the exact links.
-fn dish_will_do(survey: Survey, basis: Basis, site: Size, from: Size, to: Size) -> Bool {
-  if basis == :this_plan or survey.kept_spare(site, from) is not none {
-    return survey.kept_spare(site, to) is not none
-  }
-
-  survey.fit(survey.route(site, from)) is :dish(ordered)
-    and survey.spare(survey.route(site, to), ordered) >= survey.network.sites.margin(site)
-}
-
-pub type Exits {
-  basis: Basis,
+pub type Exits<R: Ranking> {
+  ranked_as: R,
   sites: List<u32>,       // From the least bandwidth up.
   bandwidths: List<Int>,  // Of those.
   positions: List<u32>,   // By site, where it is among those.
@@ -84,17 +23,17 @@ pub type Exits {
 }
 
 // Enters a site at a leaf of each tree of its satellite.
-fn enter(
+fn enter<R: Ranking>(
   edit trees: [List<Key>],
   plan: Plan,
-  basis: Basis,
+  ranked_as: R,
   site: Size,
   leaf: Size,
   leaf_count: Size,
 ) {
   from = plan.satellite_of(site) else return
   for to, edit tree in trees {
-    key = hopeful_key(plan, basis, site, from, to) else continue
+    key = ranking.least_key(ranked_as, plan, site, from, to) else continue
     if tree.is_empty() { tree.grow_to(2 * leaf_count, nobody) }
 
     var node = leaf_count + leaf
@@ -105,7 +44,7 @@ fn enter(
   }
 }
 
-pub fn Exits.new(plan: Plan, basis: Basis = :this_plan) -> Exits {
+pub fn Exits.new<R: Ranking>(plan: Plan, take ranked_as: R) -> Exits<R> {
   (sites, count) = (groups.by_bandwidth(plan.survey), plan.survey.satellite_count())
   var positions = List.filled(sites.size, u32(0)), seated = List.filled(count, List<u32>())
   for position, site in sites {
@@ -119,53 +58,27 @@ pub fn Exits.new(plan: Plan, basis: Basis = :this_plan) -> Exits {
   var trees = List.filled(count, List.filled(count, List<Key>()))
   trees.parallel_each((from, edit own) => {
     for position in seated[from] {
-      enter(edit own, plan, basis, sites[position], position / leaf_size, leaf_count)
+      enter(edit own, plan, ranked_as, sites[position], position / leaf_size, leaf_count)
     }
   })
 
   bandwidths = sites.map(site => plan.bandwidth_of(site))
-  Exits { basis, sites, bandwidths, positions, leaf_size, leaf_count, trees }
+  Exits { ranked_as, sites, bandwidths, positions, leaf_size, leaf_count, trees }
 }
 
 // Call this whenever a site has been given a seat.
 pub fn Exits.note(edit self, plan: Plan, site: Size) {
   from = plan.satellite_of(site) else return
-  enter(edit @trees[from], plan, @basis, site, @positions[site] / @leaf_size, @leaf_count)
+  enter(edit @trees[from], plan, @ranked_as, site, @positions[site] / @leaf_size, @leaf_count)
 }
-
-inline fn Exits.exact_key(self, plan: Plan, site: Size, from: Size, to: Size, hopeful: Key) -> Key {
-  falls_short =
-    (hopeful & needs_dish) == 0 and not dish_will_do(plan.survey, @basis, site, from, to)
-  if falls_short { hopeful | needs_dish } else { hopeful }
-}
-
-// Whether a site of group 1 would take a seat ahead of a held one that's waiting for it. The next
-// plan would put the held one in group 1 in its place, and so cut it off.
-inline fn would_be_cut_off(plan: Plan, site: Size, to: Size, waiting: Size?) -> Bool {
-  waiting is some(held)
-    and plan.groups.home_of(held) == u32(to)
-    and plan.groups.of(site) == :kept
-    and waitlist.comes_after(plan, site, held)
-}
-
-// How much has to be freed on a satellite, and who may be asked to leave it.
-pub data Need {
-  satellite: Size,
-  units: Int,
-  most_trouble: Trouble = any_trouble,
-  waiting: Size? = none,  // A held site whose own satellite has room just for the moment.
-}
-
-// Returns a need that any move meets, however little it frees.
-pub fn Need.in_part(self) -> Need { Need { ..self, units: 1 } }
 
 // Returns each move that a site of the need's satellite could make to another with room.
 pub fn Exits.of(self, plan: Plan, site: Size, need: Need) -> List<Exit> {
   from = need.satellite
   plan.with_room(plan.bandwidth_of(site)).filter_map(to => {
-    if would_be_cut_off(plan, site, to, need.waiting) { return none }
-    hopeful = try hopeful_key(plan, @basis, site, from, to)
-    Exit { key: @exact_key(plan, site, from, to, hopeful), to }
+    if not need.allows(plan, site, to) { return none }
+    least = try ranking.least_key(@ranked_as, plan, site, from, to)
+    Exit { key: ranking.exact_key(@ranked_as, plan, site, from, to, least), to }
   })
 }
 
@@ -175,11 +88,11 @@ fn Exits.search_leaf(self, plan: Plan, need: Need, to: Size, first: Size, edit b
     site = @sites[at]
     if plan.satellite_of(site) != need.satellite { continue }
 
-    var key = hopeful_key(plan, @basis, site, need.satellite, to) else continue
+    var key = ranking.least_key(@ranked_as, plan, site, need.satellite, to) else continue
     if key < best
         and need.units <= @bandwidths[at] <= plan.room[to]
-        and not would_be_cut_off(plan, site, to, need.waiting) {
-      key = @exact_key(plan, site, need.satellite, to, key)
+        and need.allows(plan, site, to) {
+      key = ranking.exact_key(@ranked_as, plan, site, need.satellite, to, key)
       best = min(best, key)
     }
 
@@ -246,7 +159,7 @@ pub fn Exits.has_room_for(edit self, plan: Plan, from: Size, units: Int) -> Bool
 
 // Returns the best move to a satellite with room that meets a need alone.
 pub fn Exits.best(edit self, plan: Plan, need: Need) -> Exit? {
-  var bound = (need.most_trouble + 1) * needs_dish, found: Exit? = none
+  var bound = ranking.first_key_beyond(need.most_trouble), found: Exit? = none
   for to in 0..@trees.size {
     exit = @best_to(plan, need, to, bound) else continue
     (bound, found) = (exit.key, exit)

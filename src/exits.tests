@@ -3,6 +3,8 @@ import ./allocate
 import ./grades
 import ./model
 import ./networks
+import ./next_plan { NextPlan }
+import ./ranking { ThisPlan }
 import ./scenario { Installed }
 import ./sites { Network }
 import ./survey { Survey }
@@ -27,7 +29,7 @@ test "it finds the move that trying every site would, as sites come and go" (
   }
 
   plan.start_over()
-  var exits = Exits(plan)
+  var exits = Exits(plan, ThisPlan {})
   for _ in 0..50 {
     (mover, from) = (rng.below(scenario.sites.size), rng.below(satellite_count))
     if prospects[mover][from].dish is not none and plan.room[from] >= plan.bandwidth_of(mover) {
@@ -71,7 +73,7 @@ test "it can rank the moves as the next plan will" (
   later_survey = Survey(Network { ..Network(scenario), installed: next })
   later = allocate.make_plan(later_survey)
 
-  var foreseen = Exits(confirmed.plan, :next_plan), actual = Exits(later.plan)
+  var foreseen = Exits(confirmed.plan, NextPlan {}), actual = Exits(later.plan, ThisPlan {})
   for from in 0..satellite_count {
     need = Need { satellite: from, units: 1 }
     expect foreseen.best(confirmed.plan, need) == actual.best(later.plan, need)

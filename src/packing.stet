@@ -1,6 +1,6 @@
 // Shares out the room on other satellites among a few sites, so that those who go free enough. That
 // is a bin-packing problem, and the work triples with each site.
-import ./exits { Exit }
+import ./ranking { Exit }
 
 pub const most_movers = 8
 
@@ -9,7 +9,7 @@ pub data Mover { bandwidth: Int, exits: List<Exit> }
 
 // Each weighs more than all that's lighter can differ by, over the most movers. So a sum of costs
 // counts the extra visits first, then the dishes, then the moves, and then the growth.
-const move_weight = 2 * most_movers * exits.most_growth
+const move_weight = 2 * most_movers * ranking.most_growth
 const dish_weight = (most_movers + 1) * move_weight
 const visit_weight = (most_movers + 1) * dish_weight
 

@@ -1,19 +1,22 @@
 // The changes that cross from one group to another, once each has been planned in the capacity
 // that was left. There may be very many, so none of them looks at every site as waitlist.stet does.
 import ./aside
-import ./exits { Basis, Exit, Exits, Need, Trouble }
+import ./exits { Exits }
 import ./groups { Group }
 import ./handout
+import ./needs { Need }
+import ./next_plan { NextPlan }
 import ./plan { Plan }
 import ./queues { Queues, Request, Turn }
+import ./ranking { Exit, ThisPlan, Trouble }
 import ./strays { Detour, Outcome, Strays }
 
 const later_groups = [Group.installed, Group.new]
 
 type Rearranger {
   queues: Queues,
-  exits: Exits,
-  next_exits: Exits? = none,  // As the next plan would rank them. They're seldom needed.
+  exits: Exits<ThisPlan>,
+  next_exits: Exits<NextPlan>? = none,  // As the next plan would rank them. They're seldom needed.
 
   // By satellite, once its first held site has been tried: the most room that each has had since.
   room_seen: Map<Size, List<Int>> = Map(),
@@ -69,7 +72,8 @@ fn Rearranger.make_way(edit self, edit plan: Plan, requests: [Request]) -> Bool 
 
     is_home = plan.groups.home_of(site) == u32(satellite)
     rank = if is_home { -1 } else { plan.grades.get(site, satellite) }
-    most_trouble = best.map(found => found.trouble - Int(rank > found.rank)) else exits.any_trouble
+    most_trouble =
+      best.map(found => found.trouble - Int(rank > found.rank)) else ranking.any_trouble
     need = Need { satellite, units: shortfall(plan, site, satellite), most_trouble }
     exit = @exits.best(plan, need) else continue
     opening = Opening { trouble: exit.trouble(), rank, exit, site, satellite }
@@ -125,25 +129,26 @@ fn need_at_home(plan: Plan, site: Size) -> Need {
 
 // Puts a working site that has no seat on its own satellite, if enough of those there can step
 // aside to satellites with room. Otherwise nothing changes.
-fn Rearranger.clear_way_home(
-  edit self,
-  edit plan: Plan,
-  site: Size,
-  need: Need,
-  basis: Basis = :this_plan,
-) -> Bool {
-  if basis == :next_plan and @next_exits is none { @next_exits = Exits(plan, basis) }
-
-  found = if basis == :next_plan and edit @next_exits is some(next) {
-    aside.make_room(edit next, edit plan, need)
-  } else {
-    aside.make_room(edit @exits, edit plan, need)
-  }
-
-  moved = found else return false
-  for other in moved { @note(plan, other) }
-  @assign(edit plan, site, need.satellite)
+fn Rearranger.clear_way_home(edit self, edit plan: Plan, site: Size, need: Need) -> Bool {
+  moved = aside.make_room(edit @exits, edit plan, need) else return false
+  @assign_after(edit plan, moved, site, need.satellite)
   true
+}
+
+// The same, by the moves that the next plan would choose. next_plan.stet says why.
+fn Rearranger.clear_way_as_next_plan(edit self, edit plan: Plan, site: Size, need: Need) -> Bool {
+  if @next_exits is none { @next_exits = Exits(plan, NextPlan {}) }
+
+  edit next = @next_exits else panic("they've just been made")
+  moved = aside.make_room(edit next, edit plan, need) else return false
+  @assign_after(edit plan, moved, site, need.satellite)
+  true
+}
+
+// Seats a site in the room that others have just left.
+fn Rearranger.assign_after(edit self, edit plan: Plan, moved: [Size], site: Size, satellite: Size) {
+  for other in moved { @note(plan, other) }
+  @assign(edit plan, site, satellite)
 }
 
 // Does that for a held site. If moves aren't enough, the later groups give up their seats there
@@ -157,7 +162,7 @@ fn Rearranger.keep_connected(edit self, edit plan: Plan, site: Size) -> Bool {
 
   // Beyond the limit, the next plan could find a way that this one missed, and call for visits.
   is_beyond_limit = aside.few_movers(edit @exits, edit plan, need) is none
-  if is_beyond_limit and @clear_way_home(edit plan, site, need, :next_plan) { return true }
+  if is_beyond_limit and @clear_way_as_next_plan(edit plan, site, need) { return true }
 
   var unseated = List<Size>()
   for group in later_groups {
@@ -226,8 +231,8 @@ fn Rearranger.bring_home(
 
   if hopeless.has((detour, plan.bandwidth_of(site))) { return :stuck(detour) }
 
-  waiting = @queues.request(plan, detour.away, :held)?.site
-  need = Need { ..need_at_home(plan, site), most_trouble: exits.no_extra_visit, waiting }
+  waiting_held = @queues.request(plan, detour.away, :held)?.site
+  need = Need { ..need_at_home(plan, site), most_trouble: ranking.no_extra_visit, waiting_held }
   plan.unassign(site)
   if @clear_way_home(edit plan, site, need) {
     @give_room_to_held(edit plan)
@@ -288,7 +293,7 @@ pub fn rearrange(edit plan: Plan, order: [u32]) {
   claim every site in order { handout.is_settled_by_grades(plan, site) }
 
   var strays = Strays()
-  var rearranger = Rearranger { queues: Queues(plan, order), exits: Exits(plan) }
+  var rearranger = Rearranger { queues: Queues(plan, order), exits: Exits(plan, ThisPlan {}) }
   loop {
     if rearranger.serve(edit plan, [:kept, :held]) { continue }
     if rearranger.seat_held(edit plan) { continue }
