@@ -62,6 +62,12 @@ data Opening { trouble: Trouble, rank: Int, exit: Exit, site: Size, satellite: S
 
 Opening is Ordered
 
+// Returns the most trouble that an opening of some rank could be and still beat this one. A higher
+// rank loses a tie, so it has to be less trouble, and the search can skip the moves that aren't.
+fn Opening.most_trouble_to_beat(self, rank: Int) -> Trouble {
+  if rank > @rank { @trouble - 1 } else { @trouble }
+}
+
 // Connects the first site that one move would make room for, and returns whether there was one.
 fn Rearranger.make_way(edit self, edit plan: Plan, requests: [Request]) -> Bool {
   var best: Opening? = none
@@ -72,8 +78,7 @@ fn Rearranger.make_way(edit self, edit plan: Plan, requests: [Request]) -> Bool 
 
     is_home = plan.groups.home_of(site) == u32(satellite)
     rank = if is_home { -1 } else { plan.grades.get(site, satellite) }
-    most_trouble =
-      best.map(found => found.trouble - Int(rank > found.rank)) else ranking.any_trouble
+    most_trouble = best.map(found => found.most_trouble_to_beat(rank)) else ranking.any_trouble
     need = Need { satellite, units: shortfall(plan, site, satellite), most_trouble }
     exit = @exits.best(plan, need) else continue
     opening = Opening { trouble: exit.trouble(), rank, exit, site, satellite }
@@ -86,31 +91,38 @@ fn Rearranger.make_way(edit self, edit plan: Plan, requests: [Request]) -> Bool 
   true
 }
 
+// A site could have a seat on a satellite if some of a group there gave up theirs. The first of
+// them to go has `last_turn`.
+data Displacement { site: Size, satellite: Size, group: Group, last_turn: Turn }
+
 // Seats the first site that's left out while later ones are in its way, and returns whether there
 // was one. Those are of the last group whose removal makes room for it, or else one of its own
-// group. The last go first, and then get their own chance.
+// group. It takes the satellite with the latest of them. The last go first, and then get their own
+// chance.
 fn Rearranger.displace(edit self, edit plan: Plan, requests: [Request]) -> Bool {
-  var best: (Turn, Int, Size, Size, Size)? = none
+  var best: Displacement? = none
   for request in requests {
     Request { turn, site, satellite } = request
+    if best is some(found) and found.site != site { break }
     if plan.groups.of(site) == :kept { continue }
 
     needed = shortfall(plan, site, satellite)
     group = [Group.new, Group.installed].first_where(
       each => @queues.load(satellite, each) >= needed
     ) else plan.groups.of(site)
-    (last_turn, last) = @queues.last_seated(satellite, group) else continue
-    way = (turn, -Int(last_turn), last, site, satellite)
-    if last_turn > turn { best = min(way, best else way) }
+    (last_turn, _) = @queues.last_seated(satellite, group) else continue
+    if last_turn > (best?.last_turn else turn) {
+      best = Displacement { site, satellite, group, last_turn }
+    }
   }
 
-  (_, _, first_out, seated, freed) = best else return false
-  while shortfall(plan, seated, freed) > 0 {
-    (_, last) = @queues.last_seated(freed, plan.groups.of(first_out)) else panic("they make room")
+  chosen = best else return false
+  while shortfall(plan, chosen.site, chosen.satellite) > 0 {
+    (_, last) = @queues.last_seated(chosen.satellite, chosen.group) else panic("they make room")
     @unassign(edit plan, last)
   }
 
-  @assign(edit plan, seated, freed)
+  @assign(edit plan, chosen.site, chosen.satellite)
   true
 }
 
