@@ -8,6 +8,9 @@ pub type Group =
   | installed  // Group 2: all other installed branches.
   | new        // Group 3.
 
+// The groups that are served after the held branches.
+pub const later = [Group.installed, Group.new]
+
 // Both lists are by site, and are empty if no site has a row in installed.csv.
 pub type Groups { groups: List<Group> = [], homes: List<u32?> = [] }
   claim @homes.size == @groups.size

@@ -11,6 +11,12 @@ pub data Need {
   waiting_held: Size? = none,  // A held site whose own satellite has room just for the moment.
 }
 
+// Returns what a working site needs in order to go back to its own satellite.
+pub fn Need.at_home(plan: Plan, site: Size) -> Need {
+  home = plan.groups.home_of(site) else panic("it's working")
+  Need { satellite: home, units: plan.shortfall(site, home) }
+}
+
 // Returns a need that any move meets, however little it frees.
 pub fn Need.in_part(self) -> Need { Need { ..self, units: 1 } }
 

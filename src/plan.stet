@@ -72,6 +72,11 @@ pub fn Plan.new(survey: Survey) -> Plan {
 
 pub inline fn Plan.bandwidth_of(self, site: Size) -> Int { @survey.network.sites.bandwidth(site) }
 
+// How much more room a site needs on a satellite that it isn't on.
+pub inline fn Plan.shortfall(self, site: Size, satellite: Size) -> Int {
+  @bandwidth_of(site) - @room[satellite]
+}
+
 // Whether a site is working, and is on its own satellite. Any other that has a seat needs a visit.
 pub inline fn Plan.is_at_home(self, site: Size) -> Bool {
   @groups.home_of(site) is some(home) and @satellite_of(site) == Int(home)

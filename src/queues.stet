@@ -150,6 +150,8 @@ pub fn Queues.hopes(edit self, plan: Plan) -> List<Request> {
   hopes
 }
 
+pub fn Queues.site_at(self, turn: Turn) -> Size { @order[turn] }
+
 pub fn Queues.take_repointed(edit self) -> List<Turn> { replace(edit @repointed, []) }
 
 pub fn Queues.load(self, satellite: Size, group: Group) -> Int {
