@@ -3,7 +3,7 @@ import ./needs { Need }
 import ./plan { Plan }
 import ./ranking
 import ./seating { Seating }
-import ./strays { Detour, Outcome, Strays }
+import ./stuck { Detour, Outcome, StuckSites }
 
 // Takes back a site's move, if those on its own satellite that need a visit anyway can step aside,
 // even into its seat. Otherwise nothing changes, and any that has the same detour and bandwidth
@@ -48,16 +48,16 @@ pub type Round =
 pub fn bring_home(
   edit seating: Seating,
   edit plan: Plan,
-  edit strays: Strays,
+  edit stuck_sites: StuckSites,
   round: Round,
 ) -> Bool {
   var failed = Set<(Detour, Int)>()
   match round {
-    :just_repointed => strays.try_new(
+    :just_repointed => stuck_sites.try_first_time(
       seating.queues.take_repointed(),
       turn => try_one(edit seating, edit plan, seating.queues.site_at(turn), edit failed),
     )
-    :stuck => strays.try_stuck(
+    :stuck => stuck_sites.try_again(
       turn => try_one(edit seating, edit plan, seating.queues.site_at(turn), edit failed)
     )
   }

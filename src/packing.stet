@@ -4,7 +4,7 @@ import ./ranking { Exit }
 
 pub const most_movers = 8
 
-// A site, and each way that it could go if it went alone.
+// A site, and each move that it could make alone.
 pub data Mover { bandwidth: Int, exits: List<Exit> }
 
 // Each weighs more than all that's lighter can differ by, over the most movers. So a sum of costs
@@ -22,33 +22,33 @@ fn cost_of(exit: Exit) -> Int {
 
 const stays = Int.max_value()
 
-// Where each mover goes. Of two ways that cost the same, the better moves the earlier ones.
-data Way { cost: Int = 0, destinations: [Int; most_movers] = [stays; most_movers] }
+// Where each mover goes. Of two packings that cost the same, the better moves the earlier ones.
+data Packing { cost: Int = 0, destinations: [Int; most_movers] = [stays; most_movers] }
 
-Way is Ordered
+Packing is Ordered
 
 // A bit for each of some movers.
 type Party = Size
 
 fn is_in(party: Party, mover: Size) -> Bool { ((party >> mover) & 1) == 1 }
 
-// Returns the way for a party to go to one satellite, if they can all use it.
-fn way_to(movers: [Mover], party: Party, to: Size) -> Way? {
-  var way = Way {}
+// Returns the packing that sends a party to one satellite, if they can all use it.
+fn packing_onto(movers: [Mover], party: Party, to: Size) -> Packing? {
+  var packing = Packing {}
   for at, mover in movers {
     if not is_in(party, at) { continue }
-    way.cost += cost_of(try mover.exits.first_where(exit => exit.to == to))
-    way.destinations[at] = to
+    packing.cost += cost_of(try mover.exits.first_where(exit => exit.to == to))
+    packing.destinations[at] = to
   }
 
-  way
+  packing
 }
 
 // The two have no mover in common.
-fn Way.joined(self, other: Way) -> Way {
-  var way = Way { ..self, cost: @cost + other.cost }
-  for at, to in other.destinations { way.destinations[at] = min(to, @destinations[at]) }
-  way
+fn Packing.joined(self, other: Packing) -> Packing {
+  var packing = Packing { ..self, cost: @cost + other.cost }
+  for at, to in other.destinations { packing.destinations[at] = min(to, @destinations[at]) }
+  packing
 }
 
 // Returns the moves that free at least `needed` at the least cost, if any do.
@@ -60,25 +60,25 @@ pub fn best_moves(movers: [Mover], room: [Int], needed: Int) -> List<Exit>? {
   var loads: List<Int> = [0]  // By party.
   for mover in movers { loads.append(loads.map(load => load + mover.bandwidth)) }
 
-  // By party, its best way onto the satellites so far.
-  var ways: List<Way?> = List.filled(loads.size, none)
-  ways[0] = Way {}
+  // By party, its best packing onto the satellites so far.
+  var packings: List<Packing?> = List.filled(loads.size, none)
+  packings[0] = Packing {}
   for to in Set.of(movers.flat_map(mover => mover.exits.map(exit => exit.to))) {
-    before = copy ways
+    before = copy packings
     for going in 1..loads.size {
       if loads[going] > room[to] { continue }
-      step = way_to(movers, going, to) else continue
+      step = packing_onto(movers, going, to) else continue
       for gone, earlier in before {
         if (gone & going) != 0 { continue }
-        way = (earlier else continue).joined(step)
-        ways[gone | going] = min(way, ways[gone | going] else way)
+        packing = (earlier else continue).joined(step)
+        packings[gone | going] = min(packing, packings[gone | going] else packing)
       }
     }
   }
 
-  var best: Way? = none
-  for party, found in ways {
-    if loads[party] >= needed and found is some(way) { best = min(way, best else way) }
+  var best: Packing? = none
+  for party, found in packings {
+    if loads[party] >= needed and found is some(packing) { best = min(packing, best else packing) }
   }
 
   chosen = try best

@@ -13,18 +13,18 @@ fn is_later(a: Turn, b: Turn) -> Bool { a > b }
 // A site stays in a heap after it stops belonging there, until it comes to the top.
 type Queue {
   waiting: Heap<Turn> = Heap(),
-  hoping: Heap<Turn> = Heap(),  // These have seats elsewhere, and would rather be here.
-  seated: Heap<Turn> = Heap(),  // Group 1's aren't listed, since they never lose their seats.
-  load: Int = 0,                // The bandwidth of those that are seated.
+  preferring: Heap<Turn> = Heap(),  // These have seats elsewhere, and would rather be here.
+  seated: Heap<Turn> = Heap(),      // Group 1's aren't listed, since they never lose their seats.
+  load: Int = 0,                    // The bandwidth of those that are seated.
 }
 
 pub type Queues {
   order: List<u32>,
-  turns: List<Turn>,           // By site.
-  counted_on: List<u32?>,      // By site, the satellite in whose load it is.
-  queues: List<List<Queue>>,   // By satellite, and then by group.
-  repointed: List<Turn> = [],  // Those of group 1 that were moved since this was last taken.
-  has_hopes: Bool = false,     // Whether `hoping` is kept up.
+  turns: List<Turn>,                // By site.
+  counted_on: List<u32?>,           // By site, the satellite in whose load it is.
+  queues: List<List<Queue>>,        // By satellite, and then by group.
+  repointed: List<Turn> = [],       // Those of group 1 that were moved since this was last taken.
+  lists_preferences: Bool = false,  // Whether `preferring` is kept up.
 }
 
 // Only the sites in `order` take part.
@@ -54,27 +54,27 @@ fn is_waiting(plan: Plan, site: Size) -> Bool {
 }
 
 // Whether a site that has a seat would get a smaller dish on a satellite, or is working there.
-fn is_hoping(plan: Plan, site: Size, satellite: Size) -> Bool {
+fn prefers(plan: Plan, site: Size, satellite: Size) -> Bool {
   own = plan.satellite_of(site) else return false
   not plan.is_at_home(site)
     and (plan.groups.home_of(site) == u32(satellite)
       or plan.grades.get(site, satellite) < plan.grades.get(site, own))
 }
 
-fn Queues.note_hopes(edit self, plan: Plan, site: Size) {
+fn Queues.note_preferences(edit self, plan: Plan, site: Size) {
   if plan.is_at_home(site) { return }
 
   for satellite, edit queues in @queues {
-    if is_hoping(plan, site, satellite) {
-      queues[Int(plan.groups.of(site))].hoping.push(@turns[site], is_sooner)
+    if prefers(plan, site, satellite) {
+      queues[Int(plan.groups.of(site))].preferring.push(@turns[site], is_sooner)
     }
   }
 }
 
-// Most plans never ask who's hoping for a satellite, so nobody is listed until this is called.
-pub fn Queues.list_hopes(edit self, plan: Plan) {
-  if replace(edit @has_hopes, true) { return }
-  for turn in 0..@order.size { @note_hopes(plan, @order[turn]) }
+// Most plans never ask who would prefer a satellite, so nobody is listed until this is called.
+pub fn Queues.list_preferences(edit self, plan: Plan) {
+  if replace(edit @lists_preferences, true) { return }
+  for turn in 0..@order.size { @note_preferences(plan, @order[turn]) }
 }
 
 // Call this whenever a site's seat has changed.
@@ -91,7 +91,7 @@ pub fn Queues.note(edit self, plan: Plan, site: Size) {
     queue.seated.push(turn, is_later)
   }
 
-  if @has_hopes { @note_hopes(plan, site) }
+  if @lists_preferences { @note_preferences(plan, site) }
   if not is_waiting(plan, site) { return }
   if group == :kept { @repointed.push(turn) }
 
@@ -132,22 +132,22 @@ pub fn Queues.requests(edit self, plan: Plan, groups: [Group]) -> List<Request> 
   requests
 }
 
-// Returns the first of each group that hopes for each satellite, in turn.
-pub fn Queues.hopes(edit self, plan: Plan) -> List<Request> {
-  var hopes = List<Request>()
+// Returns the first of each group that prefers each satellite, in turn.
+pub fn Queues.preferences(edit self, plan: Plan) -> List<Request> {
+  var requests = List<Request>()
   for satellite, edit queues in @queues {
     for edit queue in queues {
-      while queue.hoping.peek() is some(turn) and not is_hoping(plan, @order[turn], satellite) {
-        queue.hoping.pop(is_sooner)
+      while queue.preferring.peek() is some(turn) and not prefers(plan, @order[turn], satellite) {
+        queue.preferring.pop(is_sooner)
       }
 
-      turn = queue.hoping.peek() else continue
-      hopes.push(Request { turn, site: @order[turn], satellite })
+      turn = queue.preferring.peek() else continue
+      requests.push(Request { turn, site: @order[turn], satellite })
     }
   }
 
-  hopes.sort_by(hope => hope.turn)
-  hopes
+  requests.sort_by(request => request.turn)
+  requests
 }
 
 pub fn Queues.site_at(self, turn: Turn) -> Size { @order[turn] }

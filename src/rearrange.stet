@@ -7,7 +7,7 @@ import ./homing
 import ./plan { Plan }
 import ./seating { Seating }
 import ./single_changes
-import ./strays { Strays }
+import ./stuck { StuckSites }
 
 // Returns whether any site gained by spare capacity.
 fn hand_out_room(edit seating: Seating, edit plan: Plan, order: [u32]) -> Bool {
@@ -31,7 +31,7 @@ pub fn rearrange(edit plan: Plan, order: [u32]) {
   claim identical(plan.survey, old plan.survey) and identical(plan.groups, old plan.groups)
   claim every site in order { handout.is_settled_by_grades(plan, site) }
 
-  var seating = Seating(plan, order), held_tries = HeldTries(), strays = Strays()
+  var seating = Seating(plan, order), held_tries = HeldTries(), stuck_sites = StuckSites()
 
   // Any change can leave room, so the loop starts over after each, and the earlier steps have first
   // call on that room.
@@ -44,9 +44,9 @@ pub fn rearrange(edit plan: Plan, order: [u32]) {
 
     // Sparing group 1 a visit comes before another site's smaller dish. But a round of the stuck
     // sites may try them all in vain, so it waits until the quick steps have nothing to do.
-    if homing.bring_home(edit seating, edit plan, edit strays, :just_repointed) { continue }
-    if seating.give_room(edit plan, seating.queues.hopes(plan)) { continue }
-    if homing.bring_home(edit seating, edit plan, edit strays, :stuck) { continue }
+    if homing.bring_home(edit seating, edit plan, edit stuck_sites, :just_repointed) { continue }
+    if seating.give_room(edit plan, seating.queues.preferences(plan)) { continue }
+    if homing.bring_home(edit seating, edit plan, edit stuck_sites, :stuck) { continue }
 
     // The held sites get a last try before the room is handed out, since room that isn't new may be
     // enough by now.
@@ -56,6 +56,6 @@ pub fn rearrange(edit plan: Plan, order: [u32]) {
     // This looks at every site, so it comes last, and any more who would gain are then found from
     // the queues.
     if not hand_out_room(edit seating, edit plan, order) { return }
-    seating.queues.list_hopes(plan)
+    seating.queues.list_preferences(plan)
   }
 }

@@ -70,11 +70,11 @@ pub type SkylineBuilder {
   starts: NarrowList = NarrowList(0, 0),
 
   // The rest, from the first batch that was out of order.
-  strays: List<PackedObstacle> = [],
-  stray_owners: List<u32> = [],
+  unsorted: List<PackedObstacle> = [],
+  unsorted_owners: List<u32> = [],
 }
   claim are_starts(@starts.items, @obstacles.size)
-  claim @stray_owners.size == @strays.size
+  claim @unsorted_owners.size == @unsorted.size
 
 spec fn SkylineBuilder.start(self, site: Int) -> Int {
   if 0 <= site < @starts.size { @starts.items[site] } else { @obstacles.size }
@@ -82,7 +82,8 @@ spec fn SkylineBuilder.start(self, site: Int) -> Int {
 
 // The obstacles that a site has been given so far.
 pub spec fn SkylineBuilder.of_site(self, site: Size) -> [PackedObstacle] {
-  @obstacles[@start(site)..@start(site + 1)] + owned_by(site, @strays, @stray_owners, @strays.size)
+  @obstacles[@start(site)..@start(site + 1)]
+    + owned_by(site, @unsorted, @unsorted_owners, @unsorted.size)
 }
 
 pub fn SkylineBuilder.new(site_count: Size) -> SkylineBuilder {
@@ -92,7 +93,7 @@ pub fn SkylineBuilder.new(site_count: Size) -> SkylineBuilder {
   SkylineBuilder { site_count }
 }
 
-pub fn SkylineBuilder.is_empty(self) -> Bool { @obstacles.is_empty() and @strays.is_empty() }
+pub fn SkylineBuilder.is_empty(self) -> Bool { @obstacles.is_empty() and @unsorted.is_empty() }
 
 pub fn SkylineBuilder.reserve(edit self, obstacle_count: Size) {
   claim every site in 0..@site_count { @of_site(site) == (old self).of_site(site) }
@@ -181,13 +182,13 @@ pub fn SkylineBuilder.add(edit self, obstacles: [PackedObstacle], owners: [u32])
 
   if owners.is_empty() { return }
   spec was = self
-  if not @strays.is_empty() or owners[0] < @starts.size - 1 or not owners.is_sorted() {
-    @strays.extend(obstacles)
-    @stray_owners.extend(owners)
+  if not @unsorted.is_empty() or owners[0] < @starts.size - 1 or not owners.is_sorted() {
+    @unsorted.extend(obstacles)
+    @unsorted_owners.extend(owners)
     prove every site in 0..@site_count {
       @of_site(site) == was.of_site(site) + owned_by(site, obstacles, owners, owners.size)
     } by {
-      owned_by_join(site, was.strays, was.stray_owners, obstacles, owners, @strays.size)
+      owned_by_join(site, was.unsorted, was.unsorted_owners, obstacles, owners, @unsorted.size)
     }
 
     return
@@ -240,25 +241,25 @@ proof fn owned_grows(
   if fewer < count { owned_grows(site, obstacles, owners, fewer, count - 1) }
 }
 
-// Puts each stray after its site's other obstacles, by a counting sort.
-fn Skylines.with_strays(self, strays: [PackedObstacle], owners: [u32]) -> Skylines {
-  require strays.size > 0, owners.size == strays.size
+// Puts each unsorted obstacle after its site's other obstacles, by a counting sort.
+fn Skylines.with_unsorted(self, unsorted: [PackedObstacle], owners: [u32]) -> Skylines {
+  require unsorted.size > 0, owners.size == unsorted.size
   claim result.site_count() == @site_count()
   claim every site in 0..@site_count() {
-    result.of_site(site) == @of_site(site) + owned_by(site, strays, owners, strays.size)
+    result.of_site(site) == @of_site(site) + owned_by(site, unsorted, owners, unsorted.size)
   }
 
   var counts = List.filled(@site_count(), 0)
   for i, owner in owners {
-    invariant every site, count in counts { count == owned_by(site, strays, owners, i).size }
+    invariant every site, count in counts { count == owned_by(site, unsorted, owners, i).size }
 
     counts[owner] += 1
   }
 
-  // Each site's own obstacles are followed by a gap for its strays.
+  // Each site's own obstacles are followed by a gap for its unsorted ones.
   var merged = List<PackedObstacle>(), next = List<Int>()
-  var starts = NarrowList(counts.size + 1, @obstacles.size + strays.size)
-  merged.reserve(@obstacles.size + strays.size)
+  var starts = NarrowList(counts.size + 1, @obstacles.size + unsorted.size)
+  merged.reserve(@obstacles.size + unsorted.size)
   for site, count in counts {
     invariant next.size == site and starts.size == counts.size + 1
     invariant starts.items[site] == merged.size
@@ -271,23 +272,23 @@ fn Skylines.with_strays(self, strays: [PackedObstacle], owners: [u32]) -> Skylin
 
     merged.extend(@of_site(site))
     next.push(merged.size)
-    merged.grow_by(count, strays[0])
+    merged.grow_by(count, unsorted[0])
     starts.set(site + 1, merged.size)
   }
 
   spec gaps = next
   for i, owner in owners {
     invariant every site in 0..counts.size {
-      next[site] == gaps[site] + owned_by(site, strays, owners, i).size
+      next[site] == gaps[site] + owned_by(site, unsorted, owners, i).size
         and next[site] <= starts.items[site + 1]
     }
 
     invariant every site in 0..counts.size {
-      merged[starts.items[site]..next[site]] == @of_site(site) + owned_by(site, strays, owners, i)
+      merged[starts.items[site]..next[site]] == @of_site(site) + owned_by(site, unsorted, owners, i)
     }
 
-    proof owned_grows(owner, strays, owners, i + 1, strays.size)
-    merged[next[owner]] = strays[i]
+    proof owned_grows(owner, unsorted, owners, i + 1, unsorted.size)
+    merged[next[owner]] = unsorted[i]
     next[owner] += 1
   }
 
@@ -300,5 +301,5 @@ pub fn SkylineBuilder.finish(take self) -> Skylines {
 
   @starts.extend(List.filled(@site_count + 1 - @starts.size, @obstacles.size))
   skylines = Skylines { obstacles: take @obstacles, starts: take @starts }
-  if @strays.is_empty() { skylines } else { skylines.with_strays(@strays, @stray_owners) }
+  if @unsorted.is_empty() { skylines } else { skylines.with_unsorted(@unsorted, @unsorted_owners) }
 }

@@ -13,11 +13,11 @@ type Line {
   delay: Int = 0,  // The rounds that it's been tried in, since one of its sites came home.
 }
 
-pub type Strays { lines: Map<Detour, Line> = Map(), in_line: Set<Turn> = Set() }
+pub type StuckSites { lines: Map<Detour, Line> = Map(), in_line: Set<Turn> = Set() }
 
-pub fn Strays.new() -> Strays { Strays {} }
+pub fn StuckSites.new() -> StuckSites { StuckSites {} }
 
-fn Strays.note(edit self, turn: Turn, outcome: Outcome) {
+fn StuckSites.note(edit self, turn: Turn, outcome: Outcome) {
   if outcome is :stuck(detour) {
     @lines.get_or_insert(detour, Line {}).turns.push(turn, is_sooner)
     @in_line.add(turn)
@@ -27,7 +27,7 @@ fn Strays.note(edit self, turn: Turn, outcome: Outcome) {
 }
 
 // Tries each of these that isn't stuck already, and returns whether any came home.
-pub fn Strays.try_new(edit self, turns: [Turn], attempt: fn(Turn) -> Outcome) -> Bool {
+pub fn StuckSites.try_first_time(edit self, turns: [Turn], attempt: fn(Turn) -> Outcome) -> Bool {
   var has_changed = false
   for turn in turns.sorted() {
     if @in_line.has(turn) { continue }
@@ -46,7 +46,7 @@ fn is_due_sooner(a: Head, b: Head) -> Bool { (a.delay, a.turn) < (b.delay, b.tur
 
 // Tries the stuck sites until one comes home, and returns whether one did. The lines take turns,
 // but each first sits out its `delay`, so those that are getting somewhere don't wait for the rest.
-pub fn Strays.try_stuck(edit self, attempt: fn(Turn) -> Outcome) -> Bool {
+pub fn StuckSites.try_again(edit self, attempt: fn(Turn) -> Outcome) -> Bool {
   var heads = Heap<Head>()
   for detour, line in @lines {
     heads.push(
