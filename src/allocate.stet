@@ -5,7 +5,7 @@ import cpu/simd512
 import ./cards
 import ./confirm { ConfirmedPlan }
 import ./estimate { Estimator }
-import ./grades { Grade, band_groups }
+import ./grades { band_groups }
 import ./ground { batch_size }
 import ./groups { Group }
 import ./offers { Offers }

@@ -38,7 +38,7 @@ data Row<T> { line: Size, value: T }
 
 data MissingColumn { name: Text }
 
-const optional_column = "can_visit"
+pub const optional_column = "can_visit"
 
 pub fn open_rows(text: Str) -> csv.Reader {
   var reader = csv.named_reader(text, ',')
@@ -94,17 +94,24 @@ fn look_up(positions: Map<Text, Size>, noun: Str, name: Str, sheet: Sheet, line:
     else fail Mistake { sheet, message: "no {noun} is named \"{name}\", on line {line}" }
 }
 
-// Returns each name's position among the rows. Names that differ only in case are the same name.
-fn index_names<T>(sheet: Sheet, rows: [Row<T>], name_of: fn(T) -> Text) -> Map<Text, Size> {
+// Returns each name's position, up to the first that's a repeat. Names that differ only in case are
+// the same name.
+fn positions_of(count: Size, name_at: fn(Size) -> Text) -> Map<Text, Size> {
   var positions = Map<Text, Size>()
-  for position, row in rows {
-    name = name_of(row.value)
-    key = unicode.name_key(name)
-    if positions.get(key) is some(first) { fail repeated(sheet, name, rows[first].line, row.line) }
-    positions[key] = position
+  for position in 0..count {
+    if positions.get_or_insert(unicode.name_key(name_at(position)), position) != position { break }
   }
 
   positions
+}
+
+// Returns each name's position among a file's rows, and fails if one is repeated.
+fn index_names<T>(sheet: Sheet, rows: [Row<T>], name_of: fn(T) -> Text) -> Map<Text, Size> {
+  positions = positions_of(rows.size, at => name_of(rows[at].value))
+  repeat = rows.get(positions.size) else return positions
+  name = name_of(repeat.value)
+  first = positions.get(unicode.name_key(name)) else panic("it's a repeat")
+  fail repeated(sheet, name, rows[first].line, repeat.line)
 }
 
 // Reads a file on its own, so it may not be the one that `parse` would report a mistake in first.
@@ -140,15 +147,10 @@ pub fn parse(sheets: Sheets) -> Scenario {
   }
 }
 
-// The names are already known to differ.
-fn positions_of(count: Size, name_at: fn(Size) -> Text) -> Map<Text, Size> {
-  var positions = Map<Text, Size>()
-  for position in 0..count { positions[unicode.name_key(name_at(position))] = position }
-  positions
-}
-
 pub fn parse_installed(text: Str, network: Network) -> Installed {
   rows = read_rows<InstalledRow>(:installed, text)
+
+  // The network's names are already known to differ.
   sites = positions_of(network.sites.count(), at => network.sites.name(at).utf8_lossy())
   satellites = positions_of(network.satellites.size, at => network.satellites[at].name)
   dishes = positions_of(network.dishes.size, at => network.dishes[at].name)

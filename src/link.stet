@@ -2,8 +2,8 @@
 import cpu/simd512
 import ./pointing { Position, Sighting, Slot }
 import ./rain { Band, Climate }
-import ./scenario { Azimuth, Decibels, Degrees, Diameter, Dish, Obstacle, Place, Satellite }
-import ./signal { Arrival, Carrier, Receiver }
+import ./scenario { Azimuth, Degrees, Place, Satellite }
+import ./signal { Arrival, Carrier }
 
 // The terms that depend only on the satellite.
 pub data Beam { slot: Slot, band: Band, carrier: Carrier }

@@ -1,6 +1,8 @@
 // Turns the cells of sites.csv and skyline.csv into packed sites and obstacles. Each function
 // returns none for a row that input.stet might refuse.
+import csv
 import ./cells { Cells, Scale, spaces, unusual }
+import ./input
 import ./names { NameIndex }
 import ./skylines { PackedObstacle }
 import ./scenario {
@@ -45,8 +47,12 @@ fn decimal<D: Decimal>(text: Str) -> D? {
   if text.has('e') or text.has('E') { none } else { D.read(text) }
 }
 
+// Where `can_visit` is among a Site's fields. `columns` stops short of it if the file has none.
+const can_visit_field =
+  csv.column_names<Site>().find(input.optional_column) else panic("a Site has it")
+
 inline fn can_visit_in(cells: Cells, row: Size, columns: [Size]) -> CanVisit? {
-  (start, end) = cells.bounds(row, columns.get(9) else return :yes)
+  (start, end) = cells.bounds(row, columns.get(can_visit_field) else return :yes)
   scenario.can_visit_in(cells.bytes[start..end].trim_chars(spaces))
 }
 
