@@ -5,6 +5,7 @@ import cpu/simd512
 import ./cards
 import ./confirm { ConfirmedPlan }
 import ./estimate { Estimator }
+import ./final_checks
 import ./grades { band_groups }
 import ./ground { batch_size }
 import ./groups { Group }
@@ -74,13 +75,13 @@ spec fn has_lost_out_to_new(plan: Plan, site: Size, satellite: Size) -> Bool {
   plan.satellite_of(site) is none
     and plan.survey.network.equipment_of(site) is not none
     and plan.survey.can_take(site, satellite)
-    and waitlist.fits_without_new(plan, site, satellite)
+    and final_checks.fits_without_new(plan, site, satellite)
 }
 
 // Whether a site of group 1 is repointed, though the other needs a visit anyway and could move out
 // of its way.
 spec fn could_let_home(plan: Plan, other: Size, site: Size) -> Bool {
-  waitlist.is_in_home_of(plan, other, site) and could_leave(plan, other)
+  final_checks.is_in_home_of(plan, other, site) and could_leave(plan, other)
 }
 
 // Whether the estimates found the right size of dish for a site on every satellite.
@@ -202,13 +203,7 @@ fn draft(take plan: Plan, order: [u32]) -> Plan {
 }
 
 spec fn is_final_by_grades(plan: Plan, site: Size) -> Bool {
-  handout.is_settled_by_grades(plan, site)
-    and not waitlist.is_crowded_out(plan, site)
-    and every other in 0..plan.seats.size {
-      not waitlist.may_make_way(plan, other, site)
-        and not waitlist.is_out_of_turn(plan, other, site)
-        and not waitlist.may_let_home(plan, other, site)
-    }
+  handout.is_settled_by_grades(plan, site) and final_checks.is_served_fairly(plan, site)
 }
 
 // Settles one group, whose sites are in `order`, and disturbs no other. Each pass but the last
@@ -241,12 +236,7 @@ fn settle_all(edit plan: Plan, order: [u32]) {
   if plan.groups.are_all_new() { return settle(edit plan, order, :new) }
 
   rearrange.rearrange(edit plan, order)
-  if waitlist.first_with_opening(plan, order, :all) is not none
-      or Group.all.any(group => waitlist.first_passed_over(plan, order, group) is not none)
-      or waitlist.is_any_crowded_out(plan, order)
-      or waitlist.may_any_go_home(plan, order) {
-    panic("rearranging leaves no change to make")
-  }
+  if final_checks.has_change_left(plan, order) { panic("rearranging leaves no change to make") }
 }
 
 // Replaces a site's estimated grades with exact ones, and takes away a satellite that it can't use.
@@ -320,7 +310,7 @@ proof fn right_grades_are_usable(plan: Plan, site: Size, satellite: Size) {
 proof fn right_grades_put_installed_first(plan: Plan, site: Size, satellite: Size) {
   require site < plan.seats.size, satellite < plan.survey.satellite_count()
   require has_right_grades(plan, site), plan.groups.are_right_for(plan.survey, site)
-  require not waitlist.is_crowded_out(plan, site)
+  require not final_checks.is_crowded_out(plan, site)
   claim not has_lost_out_to_new(plan, site, satellite)
 }
 
@@ -329,7 +319,7 @@ proof fn right_grades_are_fair(plan: Plan, other: Size, site: Size) {
   require has_right_grades(plan, site), has_right_grades(plan, other)
   require not waitlist.may_make_way(plan, other, site),
     not waitlist.is_out_of_turn(plan, other, site),
-    not waitlist.may_let_home(plan, other, site)
+    not final_checks.may_let_home(plan, other, site)
   claim not could_make_way(plan, other, site) and not has_jumped_queue(plan, other, site)
   claim not could_let_home(plan, other, site)
 

@@ -56,6 +56,11 @@ pub fn by_bandwidth(survey: Survey) -> List<u32> {
   order
 }
 
+// Whether the other comes after a site in that order, which is how a group's sites are served.
+pub inline fn comes_after(survey: Survey, other: Size, site: Size) -> Bool {
+  (survey.network.sites.bandwidth(other), other) > (survey.network.sites.bandwidth(site), site)
+}
+
 pub fn Groups.new(survey: Survey) -> Groups {
   claim result.cover(survey.site_count())
   claim every site in 0..survey.site_count() { result.are_right_for(survey, site) }

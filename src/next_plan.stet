@@ -6,11 +6,11 @@
 //   site that this plan missed. So this plan also tries the moves as `NextPlan` ranks them.
 // - It picks group 1 afresh, and the held site could come before one that's moved onto its
 //   satellite. So this plan makes no move for which `would_be_cut_off` holds.
+import ./groups
 import ./plan { Plan }
 import ./ranking { Ranking, ThisPlan }
 import ./scenario { Meters }
 import ./survey { Survey }
-import ./waitlist
 
 // Goes by installed.csv as it will be after the work.
 pub data NextPlan {}
@@ -35,5 +35,5 @@ pub NextPlan is Ranking {
 pub inline fn would_be_cut_off(plan: Plan, site: Size, to: Size, held: Size) -> Bool {
   plan.groups.home_of(held) == u32(to)
     and plan.groups.of(site) == :kept
-    and waitlist.comes_after(plan, site, held)
+    and groups.comes_after(plan.survey, site, held)
 }

@@ -2,11 +2,11 @@
 // tries the first site in line for each move, and never comes back to one that it has refused. This
 // tries every move, and gives any room that turned up later to the site whose turn it was.
 import ./grades { Grade }
-import ./groups { Group }
+import ./groups { Group, comes_after }
 import ./plan { Plan }
 import ./scenario { Meters }
 
-inline fn may_use(plan: Plan, site: Size, satellite: Size) -> Bool {
+pub inline fn may_use(plan: Plan, site: Size, satellite: Size) -> Bool {
   plan.grades.get(site, satellite) < grades.weak_grade(plan.survey)
 }
 
@@ -14,7 +14,7 @@ inline fn may_move(plan: Plan, site: Size, own: Size, to: Size) -> Bool {
   to != own and plan.room[to] >= plan.bandwidth_of(site) and may_use(plan, site, to)
 }
 
-spec fn has_way_out(plan: Plan, site: Size, own: Size) -> Bool {
+pub spec fn has_way_out(plan: Plan, site: Size, own: Size) -> Bool {
   any to in 0..plan.survey.satellite_count() { may_move(plan, site, own, to) }
 }
 
@@ -39,7 +39,7 @@ pub inline fn Among.has(self, plan: Plan, site: Size) -> Bool {
 }
 
 // Returns the most bandwidth that one move would free on each satellite.
-fn most_freed(plan: Plan, movers: Among) -> List<Int> {
+pub fn most_freed(plan: Plan, movers: Among) -> List<Int> {
   claim result.size == plan.survey.satellite_count()
   claim every site in 0..plan.seats.size {
     if plan.satellite_of(site) is some(own)
@@ -112,11 +112,6 @@ pub fn make_way_for(edit plan: Plan, site: Size) {
   plan.assign(site, freed)
 }
 
-// A group's sites are served from the least bandwidth up, and then in the order of the list.
-pub inline fn comes_after(plan: Plan, other: Size, site: Size) -> Bool {
-  (plan.bandwidth_of(other), other) > (plan.bandwidth_of(site), site)
-}
-
 // Whether the grades say that a site that's left out could use the seat of one that comes after it
 // in its group.
 pub spec fn is_out_of_turn(plan: Plan, other: Size, site: Size) -> Bool {
@@ -124,7 +119,7 @@ pub spec fn is_out_of_turn(plan: Plan, other: Size, site: Size) -> Bool {
     and plan.satellite_of(other) is some(own)
     and may_use(plan, site, own)
     and plan.groups.of(other) == plan.groups.of(site)
-    and comes_after(plan, other, site)
+    and comes_after(plan.survey, other, site)
 }
 
 // Returns the site of a group that comes last on each satellite.
@@ -132,7 +127,9 @@ fn last_seated(plan: Plan, group: Group) -> List<Size?> {
   claim result.size == plan.survey.satellite_count()
   claim every site in 0..plan.seats.size {
     if plan.satellite_of(site) is some(own) and plan.groups.of(site) == group {
-      result[own] is some(last) and last < plan.seats.size and not comes_after(plan, site, last)
+      result[own] is some(last)
+        and last < plan.seats.size
+        and not comes_after(plan.survey, site, last)
     }
   }
 
@@ -140,7 +137,7 @@ fn last_seated(plan: Plan, group: Group) -> List<Size?> {
   for site in 0..plan.seats.size {
     own = plan.satellite_of(site) else continue
     if plan.groups.of(site) != group { continue }
-    if lasts[own] is some(last) and comes_after(plan, last, site) { continue }
+    if lasts[own] is some(last) and comes_after(plan.survey, last, site) { continue }
     lasts[own] = site
   }
 
@@ -151,14 +148,14 @@ fn last_seated(plan: Plan, group: Group) -> List<Size?> {
 fn last_in_reach(plan: Plan, lasts: [Size?], site: Size) -> Size {
   claim every satellite, found in lasts {
     if found is some(last) and may_use(plan, site, satellite) {
-      not comes_after(plan, last, result)
+      not comes_after(plan.survey, last, result)
     }
   }
 
   var latest = site
   for satellite, found in lasts {
     last = found else continue
-    if may_use(plan, site, satellite) and comes_after(plan, last, latest) { latest = last }
+    if may_use(plan, site, satellite) and comes_after(plan.survey, last, latest) { latest = last }
   }
 
   latest
@@ -183,86 +180,4 @@ pub fn first_passed_over(plan: Plan, order: [u32], group: Group) -> (Size, Size)
   }
 
   none
-}
-
-spec fn installed_share(plan: Plan, site: Size, satellite: Size) -> Int {
-  is_counted = plan.satellite_of(site) == satellite and plan.groups.of(site) != :new
-  if is_counted { plan.bandwidth_of(site) } else { 0 }
-}
-
-// Whether a satellite would have room for a site, were it not for its new branches.
-pub spec fn fits_without_new(plan: Plan, site: Size, satellite: Size) -> Bool {
-  range_list(0, plan.seats.size).sum(other => installed_share(plan, other, satellite))
-      + plan.bandwidth_of(site)
-    <= plan.survey.network.satellites[satellite].capacity
-}
-
-// Whether the grades say that new branches are keeping an installed one off some satellite.
-pub spec fn is_crowded_out(plan: Plan, site: Size) -> Bool {
-  plan.satellite_of(site) is none
-    and plan.groups.of(site) != :new
-    and any satellite in 0..plan.survey.satellite_count() {
-      may_use(plan, site, satellite) and fits_without_new(plan, site, satellite)
-    }
-}
-
-pub fn is_any_crowded_out(plan: Plan, order: [u32]) -> Bool {
-  claim if not result {
-    every site in order { not is_crowded_out(plan, site) }
-  }
-
-  var loads = List.filled(plan.survey.satellite_count(), 0)
-  for site in 0..plan.seats.size {
-    invariant every satellite, load in loads {
-      load == range_list(0, site).sum(other => installed_share(plan, other, satellite))
-    }
-
-    if plan.satellite_of(site) is some(own) and plan.groups.of(site) != :new {
-      loads[own] += plan.bandwidth_of(site)
-    }
-  }
-
-  for site in order {
-    if plan.satellite_of(site) is not none or plan.groups.of(site) == :new { continue }
-    for satellite, listed in plan.survey.network.satellites {
-      room = listed.capacity - loads[satellite]
-      if plan.bandwidth_of(site) <= room and may_use(plan, site, satellite) { return true }
-    }
-  }
-
-  false
-}
-
-// Whether the grades say that a site of group 1 could go back to its own satellite, if another
-// there that needs a visit anyway moved.
-pub spec fn may_let_home(plan: Plan, other: Size, site: Size) -> Bool {
-  is_in_home_of(plan, other, site)
-    and plan.satellite_of(other) is some(own)
-    and has_way_out(plan, other, own)
-}
-
-pub spec fn is_in_home_of(plan: Plan, other: Size, site: Size) -> Bool {
-  plan.groups.of(site) == :kept
-    and not plan.is_at_home(site)
-    and not plan.is_at_home(other)
-    and plan.groups.home_of(site) is some(home)
-    and plan.satellite_of(other) == Int(home)
-    and plan.room[home] + plan.bandwidth_of(other) >= plan.bandwidth_of(site)
-}
-
-pub fn may_any_go_home(plan: Plan, order: [u32]) -> Bool {
-  claim if not result {
-    every site in order {
-      every other in 0..plan.seats.size { not may_let_home(plan, other, site) }
-    }
-  }
-
-  most = most_freed(plan, :needing_visit)
-  for site in order {
-    if plan.groups.of(site) != :kept or plan.is_at_home(site) { continue }
-    home = plan.groups.home_of(site) else panic("group 1 is working")
-    if plan.room[home] + most[home] >= plan.bandwidth_of(site) { return true }
-  }
-
-  false
 }
