@@ -1,21 +1,18 @@
 // Picks a satellite for each site. Packing bandwidths perfectly is a bin-packing problem, so this
 // doesn't promise the best plan, only one that no single site could improve on.
 import parallel
-import cpu/simd512
 import ./cards
 import ./confirm { ConfirmedPlan }
+import ./connect
 import ./estimate { Estimator }
 import ./final_checks
-import ./grades { band_groups }
-import ./ground { batch_size }
-import ./groups { Group }
-import ./offers { Offers }
+import ./grades
+import ./handout
 import ./plan { Plan }
 import ./rearrange
-import ./reshuffle { Reshuffler }
+import ./settle
 import ./survey { Survey }
 import ./waitlist
-import ./handout
 
 // Whether a site could take up spare capacity on a satellite, and so get connected or get a smaller
 // dish. A working site would rather stay on its own satellite.
@@ -92,84 +89,6 @@ spec fn has_right_grades(plan: Plan, site: Size) -> Bool {
   }
 }
 
-// Returns the same for any satellite, or none if the site can't use one that has room. It goes by
-// the batch's offers, unless the best is doubtful and the next is as good or a hundredth behind.
-inline fn best_offer(plan: Plan, batch: Offers, at: Size) -> Size? {
-  site = batch.sites[at]
-  bandwidth = plan.bandwidth_of(site)
-  var best = Int.max_value(), next = Int.max_value()
-  plan.each_with_room(bandwidth, satellite => {
-    offered = (Int(batch.get(at, satellite) | 1) << 32) | satellite
-    (best, next) = (min(best, offered), min(next, max(best, offered)))
-  })
-
-  (offer, satellite) = (best >> 32, best & 0xffff_ffff)
-  if offers.grade_in(i32(offer)) >= grades.weak_grade(plan.survey) { return none }
-  if (next >> 32) > offer + 2 or (batch.get(at, satellite) & 1) == 0 { return satellite }
-  handout.best_satellite(plan, site, each => batch.get(at, each) <= offer + 2)
-}
-
-inline fn note_grades(edit plan: Plan, batch: Offers) {
-  for at, site in batch.sites { plan.grades.set_row(site, word => batch.row_word(at, word)) }
-}
-
-// Gives each site in turn its best satellite with room, or else moves earlier sites to make some.
-simd fn connect<n>(edit plan: Plan, edit reshuffler: Reshuffler<n>, batch: Offers) {
-  simd512.enable()
-  note_grades(edit plan, batch)
-
-  // The favorites hold until sites are moved, which can leave room on other satellites.
-  least = plan.bandwidth_of(batch.sites[0])
-  favorites = batch.favorites(grades.weak_grade(plan.survey), each => plan.room[each] >= least)
-  var has_moved = false
-  for at, site in batch.sites {
-    favorite = favorites[at]
-    satellite = if not has_moved
-        and favorite != offers.no_favorite
-        and plan.room[favorite] >= plan.bandwidth_of(site) {
-      Int(favorite)
-    } else if best_offer(plan, batch, at) is some(best) {
-      best
-    } else {
-      freed = reshuffler.make_room_for(edit plan, site) else continue
-      has_moved = true
-      freed
-    }
-
-    reshuffler.connect(edit plan, site, satellite)
-  }
-}
-
-const round_size = 64 * batch_size
-
-fn offers_for(survey: Survey, estimators: [Estimator], round: [u32]) -> List<Offers> {
-  parallel.map(round.chunks(batch_size).list(), sites => Offers(survey, estimators, sites))
-}
-
-// While one core connects a round's sites, the others work out the offers for the next.
-fn connect_in_order<n>(edit plan: Plan, estimators: [Estimator], order: [u32]) {
-  survey = plan.survey
-  var reshuffler = Reshuffler.new<n>(plan), ready = List<Offers>()
-  for round in order.chunks(round_size) {
-    (_, next) = parallel.both_complete(
-      () => for batch in ready { connect(edit plan, edit reshuffler, batch) },
-      () => offers_for(survey, estimators, round),
-    )
-    ready = next
-  }
-
-  for batch in ready { connect(edit plan, edit reshuffler, batch) }
-}
-
-fn connect_group(edit plan: Plan, estimators: [Estimator], order: [u32]) {
-  match plan.grades.shape.groups {
-    1 => connect_in_order<1>(edit plan, estimators, order)
-    2 => connect_in_order<2>(edit plan, estimators, order)
-    3 => connect_in_order<3>(edit plan, estimators, order)
-    else => connect_in_order<band_groups>(edit plan, estimators, order)
-  }
-}
-
 // Returns a plan that's made from the estimates, with each group in the capacity that's left.
 fn draft(take plan: Plan, order: [u32]) -> Plan {
   claim identical(result.survey, old plan.survey) and identical(result.groups, old plan.groups)
@@ -180,63 +99,23 @@ fn draft(take plan: Plan, order: [u32]) -> Plan {
   survey = plan.survey
   estimators = List.filled_by(survey.beams.size, satellite => Estimator(survey, satellite))
   if plan.groups.are_all_new() {
-    connect_group(edit plan, estimators, order)
+    connect.connect_group(edit plan, estimators, order)
     return plan
   }
 
   (second, third) = (plan.groups.start_of(:installed, order), plan.groups.start_of(:new, order))
   plan.start_over()
-  for round in order[..second].chunks(round_size) {
-    for batch in offers_for(survey, estimators, round) { note_grades(edit plan, batch) }
-  }
-
+  connect.grade(edit plan, estimators, order[..second])
   if plan.groups.start_of(:held, order) < second { rearrange.rearrange(edit plan, order[..second]) }
   if second < third {
-    connect_group(edit plan, estimators, order[second..third])
-    settle(edit plan, order[second..third], :installed)
+    connect.connect_group(edit plan, estimators, order[second..third])
+    settle.settle_group(edit plan, order[second..third], :installed)
     rearrange.rearrange(edit plan, order[..third])
   }
 
-  connect_group(edit plan, estimators, order[third..])
-  settle(edit plan, order[third..], :new)
+  connect.connect_group(edit plan, estimators, order[third..])
+  settle.settle_group(edit plan, order[third..], :new)
   plan
-}
-
-spec fn is_final_by_grades(plan: Plan, site: Size) -> Bool {
-  handout.is_settled_by_grades(plan, site) and final_checks.is_served_fairly(plan, site)
-}
-
-// Settles one group, whose sites are in `order`, and disturbs no other. Each pass but the last
-// connects another site, or one in place of a later one, so this ends.
-fn settle(edit plan: Plan, order: [u32], group: Group) {
-  claim identical(plan.survey, old plan.survey) and identical(plan.grades, old plan.grades)
-  claim identical(plan.groups, old plan.groups)
-  claim if group == :new and plan.groups.are_all_new() {
-    every site in order { is_final_by_grades(plan, site) }
-  }
-
-  loop {
-    handout.hand_out_room(edit plan, order)
-    if waitlist.first_with_opening(plan, order, :group(group)) is some(site) {
-      waitlist.make_way_for(edit plan, site)
-    } else {
-      (site, later) = waitlist.first_passed_over(plan, order, group) else return
-      satellite = plan.satellite_of(later) else panic("it has a seat")
-      plan.unassign(later)
-      plan.assign(site, satellite)
-    }
-  }
-}
-
-// Settles all the groups together. The rearranging isn't proved, so its result is checked.
-fn settle_all(edit plan: Plan, order: [u32]) {
-  claim identical(plan.survey, old plan.survey) and identical(plan.groups, old plan.groups)
-  claim every site in order { is_final_by_grades(plan, site) }
-
-  if plan.groups.are_all_new() { return settle(edit plan, order, :new) }
-
-  rearrange.rearrange(edit plan, order)
-  if final_checks.has_change_left(plan, order) { panic("rearranging leaves no change to make") }
 }
 
 // Replaces a site's estimated grades with exact ones, and takes away a satellite that it can't use.
@@ -253,10 +132,10 @@ fn correct(edit plan: Plan, site: Size) {
 fn finish(take plan: Plan, order: [u32]) -> ConfirmedPlan {
   claim identical(result.plan.survey, old plan.survey)
   claim identical(result.plan.groups, old plan.groups)
-  claim every site in order { is_final_by_grades(result.plan, site) }
+  claim every site in order { settle.is_final_by_grades(result.plan, site) }
 
   loop {
-    settle_all(edit plan, order)
+    settle.settle_all(edit plan, order)
     found = cards.cards_for(plan)
     misjudged =
       parallel.filled_by(found.size, site => confirm.is_misjudged(plan, site, found[site]))
@@ -368,7 +247,7 @@ pub fn make_plan(survey: Survey) -> ConfirmedPlan {
   plan = Plan(survey)
   order = plan.groups.serving_order(survey)
   confirmed = finish(draft(plan, order), order)
-  prove every site in 0..survey.site_count() { is_final_by_grades(confirmed.plan, site) }
+  prove every site in 0..survey.site_count() { settle.is_final_by_grades(confirmed.plan, site) }
   prove every site in 0..survey.site_count() {
     if has_right_grades(confirmed.plan, site) { is_settled(confirmed, site) }
   } by {
