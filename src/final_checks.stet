@@ -2,19 +2,8 @@
 // at every site for a change that it has missed, without using its queues or its search.
 import ./groups { Group }
 import ./plan { Plan }
+import ./promises { fits_without_new, installed_share, is_in_home_of }
 import ./waitlist { may_use }
-
-spec fn installed_share(plan: Plan, site: Size, satellite: Size) -> Int {
-  is_counted = plan.satellite_of(site) == satellite and plan.groups.of(site) != :new
-  if is_counted { plan.bandwidth_of(site) } else { 0 }
-}
-
-// Whether a satellite would have room for a site, were it not for its new branches.
-pub spec fn fits_without_new(plan: Plan, site: Size, satellite: Size) -> Bool {
-  range_list(0, plan.seats.size).sum(other => installed_share(plan, other, satellite))
-      + plan.bandwidth_of(site)
-    <= plan.survey.network.satellites[satellite].capacity
-}
 
 // Whether the grades say that new branches are keeping an installed one off some satellite.
 pub spec fn is_crowded_out(plan: Plan, site: Size) -> Bool {
@@ -58,15 +47,6 @@ pub spec fn may_let_home(plan: Plan, other: Size, site: Size) -> Bool {
   is_in_home_of(plan, other, site)
     and plan.satellite_of(other) is some(own)
     and waitlist.has_way_out(plan, other, own)
-}
-
-pub spec fn is_in_home_of(plan: Plan, other: Size, site: Size) -> Bool {
-  plan.groups.of(site) == :kept
-    and not plan.is_at_home(site)
-    and not plan.is_at_home(other)
-    and plan.groups.home_of(site) is some(home)
-    and plan.satellite_of(other) == Int(home)
-    and plan.room[home] + plan.bandwidth_of(other) >= plan.bandwidth_of(site)
 }
 
 fn may_any_go_home(plan: Plan, order: [u32]) -> Bool {

@@ -3,6 +3,7 @@ import parallel
 import ./grades { Grade }
 import ./offers
 import ./plan { Plan }
+import ./promises
 
 // Returns the satellite with room that gives a site its smallest dish, and then the most spare
 // signal, out of those that `may_win` lets through. One of them has to be usable.
@@ -21,16 +22,8 @@ pub inline fn present_grade(plan: Plan, site: Size) -> Grade {
   plan.grades.get(site, plan.satellite_of(site) else return grades.weak_grade(plan.survey))
 }
 
-// Whether a working site is off its own satellite, though that has room for it.
-pub spec fn could_go_home(plan: Plan, site: Size) -> Bool {
-  plan.groups.home_of(site) is some(home)
-    and plan.satellite_of(site) != Int(home)
-    and plan.room.get(home) is some(room)
-    and room >= plan.bandwidth_of(site)
-}
-
 pub spec fn is_settled_by_grades(plan: Plan, site: Size) -> Bool {
-  not could_go_home(plan, site) and every satellite in 0..plan.survey.satellite_count() {
+  not promises.could_go_home(plan, site) and every satellite in 0..plan.survey.satellite_count() {
     if plan.room[satellite] >= plan.bandwidth_of(site) and not plan.is_at_home(site) {
       plan.grades.get(site, satellite) >= present_grade(plan, site)
     }
