@@ -7,7 +7,6 @@ import ./scenario {
   Bandwidth, Capacity, Decibels, Degrees, Dish, Equipment, Installed, Meters, Obstacle, Satellite,
   Scenario, Site,
 }
-import ./sites { Network }
 import ./work { Work }
 
 const slots: List<F64> = [150.0, 165.0, -170.0, -150.0, -130.0]
@@ -43,7 +42,7 @@ fn to_degrees(angle: F64) -> Degrees { Degrees.from_float(angle, :down) else pan
 data Given { satellite: Size, dish: Size }
 
 fn links_of(scenario: Scenario) -> List<Given?> {
-  survey = Survey(Network(scenario))
+  survey = samples.survey_of(scenario)
   given_by(make_plan(survey))
 }
 
@@ -208,7 +207,7 @@ test "every plan keeps the rules" (branches: List<Branch>, capacities: [SmallCou
 
 test "a site that wrong estimates put on a satellite that it can't use is moved or left out" {
   weak = Site { ..seeing([0]), margin_db: 100 }
-  survey = Survey(Network(scenario_of([3, 1], [seeing([1]), seeing([]), weak])))
+  survey = samples.survey_of(scenario_of([3, 1], [seeing([1]), seeing([]), weak]))
 
   // Until they're set, the grades say that the smallest dish works everywhere.
   var plan = Plan(survey)
@@ -220,7 +219,7 @@ test "a site that wrong estimates put on a satellite that it can't use is moved 
 }
 
 test "a site that wrong estimates left out is connected" {
-  survey = Survey(Network(scenario_of([1, 1], [seeing([1]), seeing([])])))
+  survey = samples.survey_of(scenario_of([1, 1], [seeing([1]), seeing([])]))
   var plan = Plan(survey)
   for site in 0..2 {
     for satellite in 0..2 {
@@ -239,7 +238,7 @@ test "whatever the estimates say, finishing ends, and leaves out no site that th
   capacities: [SmallCount; 4],
 ) {
   scenario = scenario_of(capacities.map(n => n * 2), guesses.map(guess => guess.branch.site()))
-  survey = Survey(Network(scenario))
+  survey = samples.survey_of(scenario)
   var plan = Plan(survey)
   for site, guess in guesses {
     for satellite, grade in guess.grades {
@@ -346,8 +345,8 @@ fn working_on(satellite: u32) -> Equipment { Equipment { satellite, dish: 11 } }
 fn broken_on(satellite: u32) -> Equipment { Equipment { satellite, dish: 0 } }
 
 fn given_around(capacities: [Capacity], branches: [(Site, Equipment?)]) -> List<Size?> {
-  network = Network(scenario_of(capacities, branches.map(branch => branch.0)))
-  survey = Survey(Network { ..network, installed: branches.map(branch => branch.1) })
+  scenario = scenario_of(capacities, branches.map(branch => branch.0))
+  survey = samples.survey_of(scenario, branches.map(branch => branch.1))
   given_by(make_plan(survey)).map(link => link?.satellite)
 }
 
@@ -449,8 +448,8 @@ test "room that turns up goes to keep a held branch before it goes to a new one"
 }
 
 test "a working branch that wrong estimates moved to a hidden satellite gets its own back" {
-  network = Network(scenario_of([1, 1], [seeing([0]), seeing([0])]))
-  survey = Survey(Network { ..network, installed: [working_on(0), none] })
+  scenario = scenario_of([1, 1], [seeing([0]), seeing([0])])
+  survey = samples.survey_of(scenario, [working_on(0), none])
 
   // Until they're set, the grades say that the smallest dish works everywhere.
   var plan = Plan(survey)
@@ -477,7 +476,7 @@ test "whatever the estimates say, group 1 keeps a link, and no marked branch get
     guess.satellite.map(satellite => Equipment { satellite: u32(satellite), dish: u32(dish) })
   })
 
-  survey = Survey(Network { ..Network(scenario_of(capacities.map(n => n * 2), sites)), installed })
+  survey = samples.survey_of(scenario_of(capacities.map(n => n * 2), sites), installed)
   var plan = Plan(survey)
   plan.start_over()
   for site, (guess, _) in guesses {
@@ -688,7 +687,7 @@ fn expect_fair_plan(scenario: Scenario, installed: Installed, given: [Size?]) {
 fn expect_lasting(scenario: Scenario, confirmed: ConfirmedPlan) {
   given = given_by(confirmed).map(link => link?.satellite)
   next: Installed = List.filled_by(given.size, site => work.equipment_after(confirmed, site))
-  later_survey = Survey(Network { ..Network(scenario), installed: next })
+  later_survey = samples.survey_of(scenario, next)
   later = make_plan(later_survey)
   for site, link in given_by(later) {
     expect link?.satellite == given[site]
@@ -697,7 +696,7 @@ fn expect_lasting(scenario: Scenario, confirmed: ConfirmedPlan) {
 }
 
 fn expect_fair_and_lasting_plan(scenario: Scenario, installed: Installed) {
-  survey = Survey(Network { ..Network(scenario), installed })
+  survey = samples.survey_of(scenario, installed)
   confirmed = make_plan(survey)
   given = given_by(confirmed).map(link => link?.satellite)
   expect_fair_plan(scenario, installed, given)
@@ -817,7 +816,7 @@ test "no move for a smaller dish takes the room that a held branch could have" {
   ]
 
   scenario = scenario_of([2, 1, 1, 1, 2], branches.map(branch => branch.0))
-  survey = Survey(Network { ..Network(scenario), installed: branches.map(branch => branch.1) })
+  survey = samples.survey_of(scenario, branches.map(branch => branch.1))
   var plan = Plan(survey)
   for site, (_, _, seat) in branches {
     correct(edit plan, site)

@@ -20,17 +20,7 @@ fn reads_them(sheets: Sheets, piece_size: Size = 1000) -> Bool {
   network = read_quickly(sheets, piece_size) else return false
   plain = input.parse(sheets)
   expect network.satellites == plain.satellites and network.dishes == plain.dishes
-  expect network.sites.count() == plain.sites.size
-  for at, site in plain.sites {
-    expect network.sites.name(at) == site.name.bytes
-    expect network.sites.place(at) == site.place()
-    expect network.sites.place(at).latitude.bits() == site.latitude.bits()
-    expect network.sites.margin(at) == site.margin_db
-    expect network.sites.bandwidth(at) == site.bandwidth
-    expect network.sites.is_marked(at) == (site.can_visit == :no)
-    expect network.sites.obstacles_of(at) == site.obstacles
-  }
-
+  sites.expect_same(network.sites, plain.sites)
   true
 }
 

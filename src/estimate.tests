@@ -2,11 +2,10 @@ import random { Rng }
 import ./networks
 import ./samples
 import ./scenario { Decibels, Degrees, Dish, Meters, Obstacle, Satellite, Scenario, Site }
-import ./sites { Network }
 
 // Checks every estimate against the exact offer, and returns how many were unknown.
 fn check(scenario: Scenario) -> Int {
-  survey = Survey(Network(scenario))
+  survey = samples.survey_of(scenario)
   var scratch = Scratch(), estimates = [unknown; batch_size], unknowns = 0
   for batch in List.filled_by(scenario.sites.size, site => u32(site)).chunks(batch_size) {
     ground = Ground(survey.network.sites, batch)
@@ -97,7 +96,7 @@ test "nor for an extreme link whose angles and margin are right at their limits"
     }
   })
 
-  survey = Survey(Network(Scenario { sites, satellites: [satellite], dishes }))
+  survey = samples.survey_of(Scenario { sites, satellites: [satellite], dishes })
   for at, edit site in sites {
     route = survey.route(at, 0)
     spare = survey.spare(route, rng.below(3)).units + rng.below(2)

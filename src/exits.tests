@@ -5,9 +5,8 @@ import ./model
 import ./networks
 import ./next_plan { NextPlan }
 import ./ranking { ThisPlan }
+import ./samples
 import ./scenario { Installed }
-import ./sites { Network }
-import ./survey { Survey }
 import ./work
 
 type Several = Int where 1 <= it <= 5
@@ -20,7 +19,7 @@ test "it finds the move that trying every site would, as sites come and go" (
 ) {
   scenario = networks.network(seed, Int(site_count) + 1, satellite_count, dish_count)
   (installed, prospects) = (networks.installed(seed, scenario), model.prospects_of(scenario))
-  survey = Survey(Network { ..Network(scenario), installed })
+  survey = samples.survey_of(scenario, installed)
   var plan = Plan(survey), rng = random.new(seed)
   for site in 0..scenario.sites.size {
     for each in 0..satellite_count {
@@ -66,11 +65,11 @@ test "it can rank the moves as the next plan will" (
   dish_count: Several,
 ) {
   scenario = networks.network(seed, Int(site_count) + 1, satellite_count, dish_count)
-  survey = Survey(Network { ..Network(scenario), installed: networks.installed(seed, scenario) })
+  survey = samples.survey_of(scenario, networks.installed(seed, scenario))
   confirmed = allocate.make_plan(survey)
   next: Installed =
     List.filled_by(survey.site_count(), site => work.equipment_after(confirmed, site))
-  later_survey = Survey(Network { ..Network(scenario), installed: next })
+  later_survey = samples.survey_of(scenario, next)
   later = allocate.make_plan(later_survey)
 
   var foreseen = Exits(confirmed.plan, NextPlan {}), actual = Exits(later.plan, ThisPlan {})

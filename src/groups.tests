@@ -1,11 +1,10 @@
 import ./samples
 import ./scenario { Equipment, Installed, Obstacle, Scenario, Site }
-import ./sites { Network }
 
 // The satellite has 100 units.
 fn survey_of(take sites: List<Site>, installed: Installed?) -> Survey {
   scenario = Scenario { sites, satellites: [samples.satellite()], dishes: [samples.dish()] }
-  Survey(Network { ..Network(scenario), installed })
+  samples.survey_of(scenario, installed)
 }
 
 const had = Equipment { satellite: 0, dish: 0 }

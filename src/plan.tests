@@ -1,13 +1,12 @@
 import ./samples
 import ./scenario { Satellite, Scenario, Site }
-import ./sites { Network }
 
 fn two_by_two() -> Survey {
-  Survey(Network(Scenario {
+  samples.survey_of(Scenario {
     sites: [Site { ..samples.site(), bandwidth: 60 }, Site { ..samples.site(), bandwidth: 40 }],
     satellites: [samples.satellite(), Satellite { ..samples.satellite(), capacity: 70 }],
     dishes: [samples.dish()],
-  }))
+  })
 }
 
 test "a satellite can be filled exactly" {

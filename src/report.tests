@@ -4,10 +4,9 @@ import ./model
 import ./networks
 import ./samples
 import ./scenario { Dish, Equipment, Installed, Margin, Obstacle, Satellite, Scenario, Site }
-import ./sites { Network }
 
 fn report_of(take scenario: Scenario, installed: Installed? = none) -> Text {
-  survey = Survey(Network { ..Network(scenario), installed })
+  survey = samples.survey_of(scenario, installed)
   with Stdout = FakeStdout() {
     write_plan(allocate.make_plan(survey))
     Stdout.out.utf8_lossy()

@@ -1,6 +1,8 @@
 // Ordinary values, for a test to change the fields that it's about.
 import ./input { Sheets }
-import ./scenario { Dish, Satellite, Site }
+import ./scenario { Dish, Installed, Satellite, Scenario, Site }
+import ./sites { Network }
+import ./survey { Survey }
 
 pub fn site() -> Site {
   Site {
@@ -33,6 +35,11 @@ pub fn satellite() -> Satellite {
 
 pub fn dish() -> Dish {
   Dish { name: "Standard", diameter_m: 1.2, efficiency: 0.65, noise_k: 100.0 }
+}
+
+// With no `installed`, it's as if the folder had no installed.csv.
+pub fn survey_of(take scenario: Scenario, installed: Installed? = none) -> Survey {
+  Survey(Network { ..Network(scenario), installed })
 }
 
 pub const sites_header = "name,latitude,longitude,altitude_m,rain_mm_h,rain_height_km,"

@@ -6,6 +6,7 @@ pub fn expect_same(sites: Sites, plain: [Site]) {
   for at, site in plain {
     expect sites.name(at) == site.name.bytes
     expect sites.place(at) == site.place()
+    expect sites.place(at).latitude.bits() == site.latitude.bits()
     expect sites.margin(at) == site.margin_db and sites.bandwidth(at) == site.bandwidth
     expect sites.is_marked(at) == (site.can_visit == :no)
     expect sites.obstacles_of(at) == site.obstacles

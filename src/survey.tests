@@ -5,7 +5,7 @@ import ./scenario { Diameter, Dish, Obstacle, Satellite, Scenario, Site }
 fn dish(diameter_m: Diameter) -> Dish { Dish { ..samples.dish(), diameter_m } }
 
 fn survey_of(site: Site, dishes: [Dish]) -> Survey {
-  Survey(Network(Scenario { sites: [site], satellites: [samples.satellite()], dishes }))
+  samples.survey_of(Scenario { sites: [site], satellites: [samples.satellite()], dishes })
 }
 
 fn Survey.first_fit(self) -> Fit { @fit(@route(0, 0)) }
@@ -57,7 +57,7 @@ test "each look and each spare signal belongs to its own site, satellite and dis
   satellites =
     List.filled_by(3, i => Satellite { ..samples.satellite(), longitude: 120.0 + F64(i) * 25.0 })
   dishes = [dish(1.8), dish(0.6)]
-  survey = Survey(Network(Scenario { sites, satellites, dishes }))
+  survey = samples.survey_of(Scenario { sites, satellites, dishes })
   for site in 0..sites.size {
     for satellite in 0..satellites.size {
       route = survey.route(site, satellite)
