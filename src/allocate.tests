@@ -1,61 +1,10 @@
 import random { Rng }
+import ./layouts { Branch, Layout, satellites_given, satellites_in, seeing }
 import ./model
-import ./networks
 import ./plain
 import ./samples
-import ./scenario {
-  Bandwidth, Capacity, Decibels, Degrees, Dish, Equipment, Installed, Meters, Obstacle, Satellite,
-  Scenario, Site,
-}
+import ./scenario { Bandwidth, Capacity, Installed, Satellite, Scenario }
 import ./work { Work }
-
-const slots: List<F64> = [150.0, 165.0, -170.0, -150.0, -130.0]
-
-// Each satellite is weaker than the one before it, and needs a larger dish.
-fn scenario_of(capacities: [Capacity], take sites: List<Site>) -> Scenario {
-  satellites = List.filled_by(capacities.size, i => Satellite {
-    ..samples.satellite(),
-    longitude: slots[i],
-    capacity: capacities[i],
-    eirp_dbw: 50.0 - 4.0 * F64(i),
-  })
-
-  dishes =
-    List.filled_by(12, i => Dish { ..samples.dish(), diameter_m: Meters.units(30 * (i + 1)) })
-  Scenario { sites, satellites, dishes }
-}
-
-// Returns a site with a mast in front of every satellite but these.
-fn seeing(satellites: [Int], bandwidth: Bandwidth = 1) -> Site {
-  var obstacles = List<Obstacle>()
-  for satellite, slot in slots {
-    if satellites.has(satellite) { continue }
-    azimuth = to_degrees(plain.look(samples.site(), slot).azimuth)
-    obstacles.push(Obstacle { from_azimuth: azimuth - 1, to_azimuth: azimuth + 1, elevation: 90 })
-  }
-
-  Site { ..samples.site(), bandwidth, obstacles }
-}
-
-fn to_degrees(angle: F64) -> Degrees { Degrees.from_float(angle, :down) else panic("it's finite") }
-
-data Given { satellite: Size, dish: Size }
-
-fn links_of(scenario: Scenario) -> List<Given?> {
-  survey = samples.survey_of(scenario)
-  given_by(make_plan(survey))
-}
-
-fn given_by(confirmed: ConfirmedPlan) -> List<Given?> {
-  List.filled_by(confirmed.cards.size, site => Given {
-    satellite: try confirmed.plan.satellite_of(site),
-    dish: (try confirmed.cards[site]).dish,
-  })
-}
-
-fn satellites_given(capacities: [Capacity], take sites: List<Site>) -> List<Size?> {
-  links_of(scenario_of(capacities, sites)).map(link => link?.satellite)
-}
 
 test "sites take the satellite with the smallest dish until it's full" {
   sites = List.filled(4, seeing([0, 1]))
@@ -67,19 +16,19 @@ test "a hidden satellite isn't used, though it has room" {
 }
 
 test "when capacity is short, two small sites come before one large one" {
-  sites: List<Site> = [seeing([0], 10), seeing([0], 5), seeing([0], 5)]
+  sites: List<Branch> = [seeing([0], 10), seeing([0], 5), seeing([0], 5)]
   expect satellites_given([10], sites) == [none, 0, 0]
 }
 
 test "between equal dishes, the satellite with more spare signal wins" {
   stronger = Satellite { ..samples.satellite(), eirp_dbw: 49.0 }
-  links = links_of(Scenario {
+  survey = samples.survey_of(Scenario {
     sites: [samples.site()],
     satellites: [samples.satellite(), stronger, samples.satellite()],
     dishes: [samples.dish()],
   })
 
-  expect links[0]?.satellite == 1
+  expect satellites_in(make_plan(survey)) == [1]
 }
 
 test "the largest bandwidths don't overflow" {
@@ -98,32 +47,32 @@ test "a site moves aside for one that sees only its satellite" {
 }
 
 test "a chain of moves makes room" {
-  sites: List<Site> = [seeing([0, 1]), seeing([1, 2]), seeing([2, 3]), seeing([0])]
+  sites: List<Branch> = [seeing([0, 1]), seeing([1, 2]), seeing([2, 3]), seeing([0])]
   expect satellites_given([1, 1, 1, 1], sites) == [1, 2, 3, 0]
 }
 
 test "several small sites move for a large one" {
-  sites: List<Site> = [seeing([0], 3), seeing([0, 1]), seeing([0, 1]), seeing([0, 2])]
+  sites: List<Branch> = [seeing([0], 3), seeing([0, 1]), seeing([0, 1]), seeing([0, 2])]
   expect satellites_given([3, 2, 1], sites) == [0, 1, 1, 2]
 }
 
 test "the site whose dish grows least is the one that moves" {
-  sites: List<Site> = [seeing([0, 2]), seeing([0, 1]), seeing([0])]
+  sites: List<Branch> = [seeing([0, 2]), seeing([0, 1]), seeing([0])]
   expect satellites_given([2, 1, 1], sites) == [0, 1, 0]
 }
 
 test "a small site moves aside when the first in line is too large to" {
-  sites: List<Site> = [seeing([0, 1], 2), seeing([0, 1]), seeing([0], 2)]
+  sites: List<Branch> = [seeing([0, 1], 2), seeing([0, 1]), seeing([0], 2)]
   expect satellites_given([4, 1], sites) == [0, 1, 0]
 }
 
 test "moves that don't make enough room are undone, so another satellite can be tried" {
-  sites: List<Site> = [seeing([0], 2), seeing([0, 1], 2), seeing([1, 2], 2), seeing([0, 1], 4)]
+  sites: List<Branch> = [seeing([0], 2), seeing([0, 1], 2), seeing([1, 2], 2), seeing([0, 1], 4)]
   expect satellites_given([4, 4, 2], sites) == [0, 0, 2, 1]
 }
 
 test "a site takes a smaller dish when moves leave room for it" {
-  sites: List<Site> = [seeing([0, 1]), seeing([0, 1], 3), seeing([0], 3)]
+  sites: List<Branch> = [seeing([0, 1]), seeing([0, 1], 3), seeing([0], 3)]
   expect satellites_given([4, 9], sites) == [0, 1, 0]
 }
 
@@ -140,7 +89,7 @@ test "a site that there's no room for doesn't shut out those on another satellit
 }
 
 test "room that turns up late goes to the site that's listed first" {
-  sites: List<Site> = [
+  sites: List<Branch> = [
     seeing([0, 1, 3], 4),
     seeing([2, 3], 3),
     seeing([0, 1, 3], 5),
@@ -154,7 +103,7 @@ test "room that turns up late goes to the site that's listed first" {
 }
 
 test "or to the one that needs less bandwidth" {
-  sites: List<Site> = [
+  sites: List<Branch> = [
     seeing([0, 1], 7),
     seeing([0, 1, 2], 7),
     seeing([1, 3], 4),
@@ -168,11 +117,12 @@ test "or to the one that needs less bandwidth" {
 
 type SmallCount = Int where 0 <= it <= 6
 type SmallBandwidth = Int where 1 <= it <= 4
-data Branch { sees: [Bool; 4], bandwidth: SmallBandwidth, margin: SmallCount }
 
-fn Branch.site(self) -> Site {
-  visible = [0, 1, 2, 3].filter(satellite => @sees[satellite])
-  Site { ..seeing(visible, @bandwidth), margin_db: Decibels(@margin) }
+// What a test draws to make a new branch.
+data Sketch { sees: [Bool; 4], bandwidth: SmallBandwidth, margin: SmallCount }
+
+fn Sketch.branch(self) -> Branch {
+  seeing([0, 1, 2, 3].filter(satellite => @sees[satellite]), @bandwidth).with_margin(@margin)
 }
 
 // Returns the first and smallest dish that works, by the plain link budget.
@@ -184,42 +134,47 @@ fn plain_dish(scenario: Scenario, site: Size, satellite: Size) -> Size? {
   )
 }
 
-test "every plan keeps the rules" (branches: List<Branch>, capacities: [SmallCount; 4]) {
-  scenario = scenario_of(capacities.map(n => n * 2), branches.map(branch => branch.site()))
-  links = links_of(scenario)
+test "every plan keeps the rules" (sketches: List<Sketch>, capacities: [SmallCount; 4]) {
+  layout = Layout {
+    capacities: capacities.map(n => n * 2),
+    branches: sketches.map(sketch => sketch.branch()),
+  }
+
+  (scenario, survey) = (layout.scenario(), layout.survey())
+  confirmed = make_plan(survey)
   var room = capacities.map(n => n * 2)
-  for site, branch in branches {
-    link = links[site] else continue
-    expect branch.sees[link.satellite]
-    expect link.dish == plain_dish(scenario, site, link.satellite)
-    room[link.satellite] -= branch.bandwidth
+  for site, sketch in sketches {
+    own = confirmed.plan.satellite_of(site) else continue
+    expect sketch.sees[own]
+    expect confirmed.cards[site] is some(card) and card.dish == plain_dish(scenario, site, own)
+    room[own] -= sketch.bandwidth
   }
 
   expect room.all(units => units >= 0)
-  for site, branch in branches {
+  for site, sketch in sketches {
     for satellite in 0..4 {
-      if not branch.sees[satellite] or room[satellite] < branch.bandwidth { continue }
+      if not sketch.sees[satellite] or room[satellite] < sketch.bandwidth { continue }
       dish = plain_dish(scenario, site, satellite) else continue
-      expect links[site] is some(link) and link.dish <= dish
+      expect confirmed.cards[site] is some(card) and card.dish <= dish
     }
   }
 }
 
 test "a site that wrong estimates put on a satellite that it can't use is moved or left out" {
-  weak = Site { ..seeing([0]), margin_db: 100 }
-  survey = samples.survey_of(scenario_of([3, 1], [seeing([1]), seeing([]), weak]))
+  weak = seeing([0]).with_margin(100)
+  survey = Layout { capacities: [3, 1], branches: [seeing([1]), seeing([]), weak] }.survey()
 
   // Until they're set, the grades say that the smallest dish works everywhere.
   var plan = Plan(survey)
   for site in 0..3 { plan.assign(site, 0) }
 
   confirmed = finish(plan, [0, 1, 2])
-  expect given_by(confirmed).map(link => link?.satellite) == [1, none, none]
+  expect satellites_in(confirmed) == [1, none, none]
   expect confirmed.plan.room[..2] == [3, 0]
 }
 
 test "a site that wrong estimates left out is connected" {
-  survey = samples.survey_of(scenario_of([1, 1], [seeing([1]), seeing([])]))
+  survey = Layout { capacities: [1, 1], branches: [seeing([1]), seeing([])] }.survey()
   var plan = Plan(survey)
   for site in 0..2 {
     for satellite in 0..2 {
@@ -227,40 +182,42 @@ test "a site that wrong estimates left out is connected" {
     }
   }
 
-  expect given_by(finish(plan, [0, 1])).map(link => link?.satellite) == [1, none]
+  expect satellites_in(finish(plan, [0, 1])) == [1, none]
 }
 
 type Slot = Int where 0 <= it < 4
-data Guess { branch: Branch, grades: [u8; 4], satellite: Slot? }
+data Guess { sketch: Sketch, grades: [u8; 4], satellite: Slot? }
 
 test "whatever the estimates say, finishing ends, and leaves out no site that there's room for" (
   guesses: List<Guess>,
   capacities: [SmallCount; 4],
 ) {
-  scenario = scenario_of(capacities.map(n => n * 2), guesses.map(guess => guess.branch.site()))
-  survey = samples.survey_of(scenario)
+  branches = guesses.map(guess => guess.sketch.branch())
+  layout = Layout { capacities: capacities.map(n => n * 2), branches }
+  (scenario, survey) = (layout.scenario(), layout.survey())
   var plan = Plan(survey)
   for site, guess in guesses {
     for satellite, grade in guess.grades {
       plan.grades.set(site, satellite, grade % (grades.hidden_grade(survey) + 1))
     }
 
-    if guess.satellite is some(satellite) and plan.room[satellite] >= guess.branch.bandwidth {
+    if guess.satellite is some(satellite) and plan.room[satellite] >= guess.sketch.bandwidth {
       plan.assign(site, satellite)
     }
   }
 
   confirmed = finish(plan, plan.groups.serving_order(survey))
-  for site, given in given_by(confirmed) {
-    branch = guesses[site].branch
-    if given is some(link) {
-      expect branch.sees[link.satellite] and link.dish == plain_dish(scenario, site, link.satellite)
+  for site, given in satellites_in(confirmed) {
+    sketch = guesses[site].sketch
+    if given is some(own) {
+      expect sketch.sees[own]
+      expect confirmed.cards[site] is some(card) and card.dish == plain_dish(scenario, site, own)
       continue
     }
 
     for satellite in 0..4 {
-      if branch.sees[satellite] and plain_dish(scenario, site, satellite) is not none {
-        expect confirmed.plan.room[satellite] < branch.bandwidth
+      if sketch.sees[satellite] and plain_dish(scenario, site, satellite) is not none {
+        expect confirmed.plan.room[satellite] < sketch.bandwidth
       }
     }
   }
@@ -273,7 +230,7 @@ test "with equal bandwidths, as many sites are connected as any plan could" (
   capacities: [SmallCount; 4],
   bandwidth: SmallBandwidth,
 ) {
-  sites = views.map(sees => Branch { sees, bandwidth, margin: 0 }.site())
+  sites = views.map(sees => Sketch { sees, bandwidth, margin: 0 }.branch())
   connected = satellites_given(capacities.map(n => n), sites).count(given => given is not none)
   limits = List.filled_by(16, set => {
     inside = [0, 1, 2, 3].filter(satellite => ((set >> satellite) & 1) == 1)
@@ -340,122 +297,102 @@ test "with mixed bandwidths, a plan falls short of the best by less than a site 
   }
 }
 
-// The largest dish works on every satellite, and the smallest on none.
-fn working_on(satellite: u32) -> Equipment { Equipment { satellite, dish: 11 } }
-fn broken_on(satellite: u32) -> Equipment { Equipment { satellite, dish: 0 } }
-
-fn given_around(capacities: [Capacity], branches: [(Site, Equipment?)]) -> List<Size?> {
-  scenario = scenario_of(capacities, branches.map(branch => branch.0))
-  survey = samples.survey_of(scenario, branches.map(branch => branch.1))
-  given_by(make_plan(survey)).map(link => link?.satellite)
-}
-
 test "a working branch stays where it is, though another satellite would allow a smaller dish" {
-  expect given_around([9, 9], [(seeing([0, 1]), working_on(1)), (seeing([0, 1]), broken_on(1))])
+  expect satellites_given([9, 9], [seeing([0, 1]).working_on(1), seeing([0, 1]).broken_on(1)])
     == [1, 0]
 }
 
 test "a branch that needs a visit anyway makes way before a working one" {
-  expect given_around(
+  expect satellites_given(
     [2, 1],
-    [(seeing([0, 1]), working_on(0)), (seeing([0, 1]), broken_on(0)), (seeing([0]), none)],
+    [seeing([0, 1]).working_on(0), seeing([0, 1]).broken_on(0), seeing([0])],
   ) == [0, 1, 0]
 }
 
 // No single move makes room for the installed branch, but the two that are made for new ones do.
 test "new branches give up their seats to an installed one" {
-  expect given_around(
+  expect satellites_given(
     [2, 2],
     [
-      (seeing([0]), none),
-      (seeing([0]), none),
-      (seeing([0], 2), broken_on(0)),
-      (seeing([0, 1]), working_on(0)),
-      (seeing([0, 1]), working_on(0)),
+      seeing([0]),
+      seeing([0]),
+      seeing([0], 2).broken_on(0),
+      seeing([0, 1]).working_on(0),
+      seeing([0, 1]).working_on(0),
     ],
   ) == [none, none, 0, 1, 1]
 }
 
 // The first working branch makes way for the first new one. The second then leaves room for both.
 test "a working branch goes back when a later move has made its own needless" {
-  expect given_around(
+  expect satellites_given(
     [1, 3, 4],
-    [
-      (seeing([0, 2]), working_on(0)),
-      (seeing([1, 2], 3), working_on(1)),
-      (seeing([0, 1]), none),
-      (seeing([1], 2), none),
-    ],
+    [seeing([0, 2]).working_on(0), seeing([1, 2], 3).working_on(1), seeing([0, 1]), seeing([1], 2)],
   ) == [0, 2, 1, 1]
 }
 
-fn marked(site: Site) -> Site { Site { ..site, can_visit: :no } }
-
 test "another branch makes way in place of a marked one, or else nobody does" {
-  (stays, newcomer) = (marked(seeing([0, 1])), seeing([0]))
-  expect given_around(
-    [2, 1],
-    [(stays, working_on(0)), (seeing([0, 1]), working_on(0)), (newcomer, none)],
-  ) == [0, 1, 0]
-  expect given_around([1, 1], [(stays, working_on(0)), (newcomer, broken_on(0))]) == [0, none]
+  (stays, newcomer) = (seeing([0, 1]).marked().working_on(0), seeing([0]))
+  expect satellites_given([2, 1], [stays, seeing([0, 1]).working_on(0), newcomer]) == [0, 1, 0]
+  expect satellites_given([1, 1], [stays, newcomer.broken_on(0)]) == [0, none]
 }
 
 test "when capacity is cut, group 1 is repointed for a marked branch, but never cut off" {
-  branches: List<(Site, Equipment?)> = [
-    (seeing([0, 1]), working_on(0)),
-    (seeing([0, 1]), working_on(0)),
-    (marked(seeing([0, 2], 3)), working_on(0)),
+  branches: List<Branch> = [
+    seeing([0, 1]).working_on(0),
+    seeing([0, 1]).working_on(0),
+    seeing([0, 2], 3).marked().working_on(0),
   ]
 
-  expect given_around([4, 2, 9], branches) == [1, 0, 0]
-  expect given_around([3, 2, 9], branches) == [1, 1, 0]
-  expect given_around([3, 1, 9], branches) == [0, 0, none]
+  expect satellites_given([4, 2, 9], branches) == [1, 0, 0]
+  expect satellites_given([3, 2, 9], branches) == [1, 1, 0]
+  expect satellites_given([3, 1, 9], branches) == [0, 0, none]
 }
 
 // The first would rather go to satellite 1, which is all that the next seven can use.
 test "eight branches find the one way to step aside, among others that can't leave" {
-  sites = [seeing([0, 1, 2]), marked(seeing([0], 8))].list()
+  sites = [seeing([0, 1, 2]), seeing([0], 8).marked()].list()
     + List.filled(7, seeing([0, 1]))
     + List.filled(20, seeing([0, 3]))
-  given = given_around([28, 7, 1, 0], sites.map(site => (site, working_on(0))))
+  given = satellites_given([28, 7, 1, 0], sites.map(site => site.working_on(0)))
   expect given[..9] == [2, 0, 1, 1, 1, 1, 1, 1, 1] and given[9..].all(own => own == 0)
 }
 
 test "a marked branch that's working comes before a smaller one of group 2" {
-  expect given_around(
+  expect satellites_given(
     [3, 1],
     [
-      (seeing([0, 1]), broken_on(0)),
-      (seeing([0, 1]), working_on(0)),
-      (marked(seeing([0], 3)), working_on(0)),
+      seeing([0, 1]).broken_on(0),
+      seeing([0, 1]).working_on(0),
+      seeing([0], 3).marked().working_on(0),
     ],
   ) == [none, 1, 0]
 }
 
 // The move that's made for the first new branch leaves room for the two to step aside.
 test "room that turns up goes to keep a held branch before it goes to a new one" {
-  expect given_around(
+  expect satellites_given(
     [6, 8, 7],
     [
-      (seeing([0, 1], 3), working_on(0)),
-      (seeing([0, 1], 3), working_on(0)),
-      (marked(seeing([0], 6)), working_on(0)),
-      (seeing([1, 2], 7), working_on(1)),
-      (seeing([1], 2), none),
-      (seeing([each(0, 1)], 3), none),
+      seeing([0, 1], 3).working_on(0),
+      seeing([0, 1], 3).working_on(0),
+      seeing([0], 6).marked().working_on(0),
+      seeing([1, 2], 7).working_on(1),
+      seeing([1], 2),
+      seeing([each(0, 1)], 3),
     ],
   ) == [1, 1, 0, 2, 1, none]
 }
 
 test "a working branch that wrong estimates moved to a hidden satellite gets its own back" {
-  scenario = scenario_of([1, 1], [seeing([0]), seeing([0])])
-  survey = samples.survey_of(scenario, [working_on(0), none])
+  survey =
+    Layout { capacities: [1, 1], branches: [seeing([0]).working_on(0), seeing([0])] }.survey()
 
   // Until they're set, the grades say that the smallest dish works everywhere.
   var plan = Plan(survey)
   plan.assign(0, 1)
   plan.assign(1, 0)
-  expect given_by(finish(plan, [0, 1])).map(link => link?.satellite) == [0, none]
+  expect satellites_in(finish(plan, [0, 1])) == [0, none]
 }
 
 type DishNumber = Int where 0 <= it < 12
@@ -465,18 +402,18 @@ test "whatever the estimates say, group 1 keeps a link, and no marked branch get
   marks: u64,
   capacities: [SmallCount; 4],
 ) {
-  var sites = guesses.map(((guess, _)) => guess.branch.site())
+  var branches = guesses.map(((guess, dish)) => {
+    branch = guess.sketch.branch()
+    if guess.satellite is some(own) { branch.installed_on(own, dish) } else { branch }
+  })
+
   if each(false, true) {
-    for at, edit site in sites {
-      if ((marks >> (at % 64)) & 1) == 1 { site.can_visit = :no }
+    for at, edit branch in branches {
+      if ((marks >> (at % 64)) & 1) == 1 { branch = branch.marked() }
     }
   }
 
-  installed = guesses.map(((guess, dish)) => {
-    guess.satellite.map(satellite => Equipment { satellite: u32(satellite), dish: u32(dish) })
-  })
-
-  survey = samples.survey_of(scenario_of(capacities.map(n => n * 2), sites), installed)
+  survey = Layout { capacities: capacities.map(n => n * 2), branches }.survey()
   var plan = Plan(survey)
   plan.start_over()
   for site, (guess, _) in guesses {
@@ -486,10 +423,10 @@ test "whatever the estimates say, group 1 keeps a link, and no marked branch get
   }
 
   confirmed = finish(plan, plan.groups.serving_order(survey))
-  for site, given in given_by(confirmed) {
-    if given is some(link) {
-      expect guesses[site].0.branch.sees[link.satellite]
-      expect sites[site].can_visit == :yes or not Work(confirmed, site).needs_visit()
+  for site, given in satellites_in(confirmed) {
+    if given is some(own) {
+      expect guesses[site].0.sketch.sees[own]
+      expect branches[site].site.can_visit == :yes or not Work(confirmed, site).needs_visit()
     } else {
       expect confirmed.plan.groups.of(site) != :kept
     }
@@ -497,39 +434,39 @@ test "whatever the estimates say, group 1 keeps a link, and no marked branch get
 }
 
 // A few branches that compete for a little capacity, with mixed bandwidths.
-fn tight_network(edit rng: Rng) -> (Scenario, Installed) {
-  var sites = List<Site>(), installed: Installed = []
+fn tight_network(edit rng: Rng) -> Layout {
+  var branches = List<Branch>()
   for _ in 0..rng.between(4, 12) {
     own = rng.below(4)
     sees = [0, 1, 2, 3].filter(each => rng.chance(if each == own { 0.9 } else { 0.35 }))
-    sites.push(seeing(sees, [1, 1, 2, 3, 5][rng.below(5)]))
-    had = Equipment { satellite: u32(own), dish: u32([rng.below(12), 11][rng.below(2)]) }
-    installed.push(if rng.chance(0.6) { had } else { none })
+    branch = seeing(sees, [1, 1, 2, 3, 5][rng.below(5)])
+    dish = [rng.below(12), 11][rng.below(2)]
+    branches.push(if rng.chance(0.6) { branch.installed_on(own, dish) } else { branch })
   }
 
-  (scenario_of(List.filled_by(4, _ => rng.below(10)), sites), installed)
+  Layout { capacities: List.filled_by(4, _ => rng.below(10)), branches }
 }
 
 // The first satellite is full of small working branches, and has larger marked ones too. The next
 // two have a little room, and may have a branch whose move to the last would leave more.
-fn puzzle(edit rng: Rng) -> (Scenario, Installed) {
-  var branches = List<(Site, Equipment?)>(), capacities: List<Capacity> = [rng.below(3), 0, 0, 0]
+fn puzzle(edit rng: Rng) -> Layout {
+  var branches = List<Branch>(), capacities: List<Capacity> = [rng.below(3), 0, 0, 0]
   for _ in 0..rng.between(2, 9) {
     sees = [0, 1, 2].filter(each => each == 0 or rng.chance(0.75))
     bandwidth = rng.between(1, 3)
-    branches.push((seeing(sees, bandwidth), working_on(0)))
+    branches.push(seeing(sees, bandwidth).working_on(0))
     capacities[0] += bandwidth
   }
 
   for _ in 0..rng.between(1, 2) {
-    branches.push((marked(seeing([0], rng.between(4, 9))), working_on(0)))
+    branches.push(seeing([0], rng.between(4, 9)).marked().working_on(0))
   }
 
   for own in [1, 2] {
     bandwidth = rng.between(2, 7)
     capacities[own] = bandwidth
     if rng.chance(0.5) {
-      branches.push((seeing([own, 3], bandwidth), working_on(u32(own))))
+      branches.push(seeing([own, 3], bandwidth).working_on(own))
       capacities[3] += bandwidth
     }
   }
@@ -537,24 +474,23 @@ fn puzzle(edit rng: Rng) -> (Scenario, Installed) {
   for _ in 0..rng.below(7) {
     own = rng.below(3)
     sees = [0, 1, 2].filter(each => each == own or rng.chance(0.2))
-    branches.push(
-      (seeing(sees, rng.between(1, 3)), if rng.chance(0.3) { broken_on(3) } else { none })
-    )
+    branch = seeing(sees, rng.between(1, 3))
+    branches.push(if rng.chance(0.3) { branch.broken_on(3) } else { branch })
   }
 
   rng.shuffle(edit branches)
-  (scenario_of(capacities, branches.map(branch => branch.0)), branches.map(branch => branch.1))
+  Layout { capacities, branches }
 }
 
 // The first satellite has room for all the new branches, or for its working ones and some of those.
 // The largest new one can go nowhere else.
-fn rush(edit rng: Rng) -> (Scenario, Installed) {
-  var branches = List<(Site, Equipment?)>()
+fn rush(edit rng: Rng) -> Layout {
+  var branches = List<Branch>()
   var capacities: List<Capacity> = [rng.below(3), rng.below(2), rng.below(5), 0]
   for _ in 0..rng.between(1, 2) {
     (other, bandwidth) = (rng.between(1, 2), rng.between(5, 8))
-    branches.push((seeing([0, other], bandwidth), working_on(0)))
-    branches.push((seeing([0], bandwidth), none))
+    branches.push(seeing([0, other], bandwidth).working_on(0))
+    branches.push(seeing([0], bandwidth))
     capacities[0] += bandwidth
     capacities[other] += bandwidth
   }
@@ -562,12 +498,13 @@ fn rush(edit rng: Rng) -> (Scenario, Installed) {
   for _ in 0..rng.between(3, 9) {
     sees = [0, 1, 2].filter(each => each == 0 or rng.chance(0.7))
     bandwidth = rng.between(2, 5)
-    branches.push((seeing(sees, bandwidth), if rng.chance(0.3) { broken_on(3) } else { none }))
+    branch = seeing(sees, bandwidth)
+    branches.push(if rng.chance(0.3) { branch.broken_on(3) } else { branch })
     capacities[0] += bandwidth
   }
 
   rng.shuffle(edit branches)
-  (scenario_of(capacities, branches.map(branch => branch.0)), branches.map(branch => branch.1))
+  Layout { capacities, branches }
 }
 
 // A branch's bandwidth, and the other satellites that it could use.
@@ -593,7 +530,8 @@ fn could_free(needed: Int, branches: [Leaver], take room: List<Int>) -> Bool {
 }
 
 // Holds a plan to the rules for installed branches, without the planner's own groups or grades.
-fn expect_fair_plan(scenario: Scenario, installed: Installed, given: [Size?]) {
+fn expect_fair_plan(layout: Layout, given: [Size?]) {
+  (scenario, installed) = (layout.scenario(), layout.installed())
   (prospects, sites) = (model.prospects_of(scenario), List.filled_by(given.size, site => site))
   needs = scenario.sites.map(site => site.bandwidth)
   homes: List<Size?> = sites.map(site => {
@@ -684,24 +622,22 @@ fn expect_fair_plan(scenario: Scenario, installed: Installed, given: [Size?]) {
   }
 }
 
-fn expect_lasting(scenario: Scenario, confirmed: ConfirmedPlan) {
-  given = given_by(confirmed).map(link => link?.satellite)
+fn expect_lasting(layout: Layout, confirmed: ConfirmedPlan) {
+  given = satellites_in(confirmed)
   next: Installed = List.filled_by(given.size, site => work.equipment_after(confirmed, site))
-  later_survey = samples.survey_of(scenario, next)
+  later_survey = samples.survey_of(layout.scenario(), next)
   later = make_plan(later_survey)
-  for site, link in given_by(later) {
-    expect link?.satellite == given[site]
-    expect link is none or not Work(later, site).needs_visit()
-  }
+  expect satellites_in(later) == given
+  for site, own in given { expect own is none or not Work(later, site).needs_visit() }
 }
 
-fn expect_fair_and_lasting_plan(scenario: Scenario, installed: Installed) {
-  survey = samples.survey_of(scenario, installed)
+fn expect_fair_and_lasting_plan(layout: Layout) {
+  survey = layout.survey()
   confirmed = make_plan(survey)
-  given = given_by(confirmed).map(link => link?.satellite)
-  expect_fair_plan(scenario, installed, given)
-  expect given == model.satellites_of(scenario, installed)
-  expect_lasting(scenario, confirmed)
+  given = satellites_in(confirmed)
+  expect_fair_plan(layout, given)
+  expect given == model.satellites_of(layout.scenario(), layout.installed())
+  expect_lasting(layout, confirmed)
 }
 
 test "a plan around installed dishes is fair, and planning again from it calls for no visit" (
@@ -711,55 +647,43 @@ test "a plan around installed dishes is fair, and planning again from it calls f
   has_marks = each(false, true)
   var rng = random.new(seed)
   for _ in 0..30 {
-    (unmarked, installed) = tight_network(edit rng)
-    scenario = if has_marks { networks.with_marks(rng.below(1 << 30), unmarked) } else { unmarked }
-    expect_fair_and_lasting_plan(scenario, installed)
+    layout = tight_network(edit rng)
+    expect_fair_and_lasting_plan(
+      if has_marks { layout.with_marks(rng.below(1 << 30)) } else { layout }
+    )
   }
 }
 
 test "so is one in which several branches have to step aside for a held one" (seed: Int) {
   set_time_limit(120s)
   var rng = random.new(seed)
-  for _ in 0..30 {
-    (scenario, installed) = puzzle(edit rng)
-    expect_fair_and_lasting_plan(scenario, installed)
-  }
+  for _ in 0..30 { expect_fair_and_lasting_plan(puzzle(edit rng)) }
 }
 
 test "so is one in which several could step aside to leave a working one alone" (seed: Int) {
   set_time_limit(120s)
   var rng = random.new(seed)
-  for _ in 0..30 {
-    (scenario, installed) = rush(edit rng)
-    expect_fair_and_lasting_plan(scenario, installed)
-  }
-}
-
-data Layout { capacities: List<Capacity>, branches: List<(Site, Equipment?)> }
-
-fn Layout.expect_fair_and_lasting_plan(self) {
-  scenario = scenario_of(@capacities, @branches.map(branch => branch.0))
-  expect_fair_and_lasting_plan(scenario, @branches.map(branch => branch.1))
+  for _ in 0..30 { expect_fair_and_lasting_plan(rush(edit rng)) }
 }
 
 // All ten on satellite 0 have to go. The one from satellite 3 needs a visit anyway, so the quick
 // rule takes it first and falls short. Once that visit is made, it would take it last and succeed.
 fn ten_in_the_way() -> Layout {
-  var branches: List<(Site, Equipment?)> = List.filled(9, (seeing([0, 1]), working_on(0)))
+  var branches: List<Branch> = List.filled(9, seeing([0, 1]).working_on(0))
   branches.extend([
-    (marked(seeing([0], 10)), working_on(0)),
-    (seeing([0, 1, 2, 3]), working_on(3)),
-    (seeing([1, 4], 11), working_on(1)),
-    (seeing([2, 4], 3), working_on(2)),
-    (seeing([3]), none),
-    (seeing([1], 2), none),
-    (seeing([2], 2), none),
+    seeing([0], 10).marked().working_on(0),
+    seeing([0, 1, 2, 3]).working_on(3),
+    seeing([1, 4], 11).working_on(1),
+    seeing([2, 4], 3).working_on(2),
+    seeing([3]),
+    seeing([1], 2),
+    seeing([2], 2),
   ])
   Layout { capacities: [10, 11, 3, 1, 14], branches }
 }
 
 test "beyond the limit, the next plan finds no way for a held branch that this one missed" {
-  ten_in_the_way().expect_fair_and_lasting_plan()
+  expect_fair_and_lasting_plan(ten_in_the_way())
 }
 
 // The branch of 5 on satellite 2 is moved to 1, and could trade with the one of 3 that's moved from
@@ -768,21 +692,21 @@ fn tempting_trade() -> Layout {
   Layout {
     capacities: [6, 8, 5, 4, 4],
     branches: [
-      (marked(seeing([0], 5)), working_on(0)),
-      (seeing([0, 3], 3), working_on(0)),
-      (seeing([0, 1], 3), working_on(1)),
-      (seeing([0, 1, 2], 5), working_on(2)),
-      (marked(seeing([2], 5)), working_on(2)),
-      (seeing([3, 4], 4), working_on(3)),
-      (seeing([1], 3), broken_on(1)),
-      (seeing([0]), none),
-      (seeing([3]), none),
+      seeing([0], 5).marked().working_on(0),
+      seeing([0, 3], 3).working_on(0),
+      seeing([0, 1], 3).working_on(1),
+      seeing([0, 1, 2], 5).working_on(2),
+      seeing([2], 5).marked().working_on(2),
+      seeing([3, 4], 4).working_on(3),
+      seeing([1], 3).broken_on(1),
+      seeing([0]),
+      seeing([3]),
     ],
   }
 }
 
 test "no trade puts a branch of group 1 where a held one would come before it next time" {
-  tempting_trade().expect_fair_and_lasting_plan()
+  expect_fair_and_lasting_plan(tempting_trade())
 }
 
 test "nor does the next plan differ on networks that are near those two" (seed: Int) {
@@ -793,35 +717,40 @@ test "nor does the next plan differ on networks that are near those two" (seed: 
     for _ in 0..rng.below(4) {
       layout.capacities[rng.below(5)] += rng.below(3)
       sees = [0, 1, 2, 3, 4].filter(_ => rng.chance(0.4))
-      had = if rng.chance(0.5) { working_on(u32(rng.below(5))) } else { none }
-      if rng.chance(0.5) { layout.branches.push((seeing(sees, rng.between(1, 5)), had)) }
+      own = if rng.chance(0.5) { rng.below(5) } else { none }
+      if not rng.chance(0.5) { continue }
+
+      branch = seeing(sees, rng.between(1, 5))
+      layout.branches.push(
+        if own is some(satellite) { branch.working_on(satellite) } else { branch }
+      )
     }
 
     rng.shuffle(edit layout.branches)
-    layout.expect_fair_and_lasting_plan()
+    expect_fair_and_lasting_plan(layout)
   }
 }
 
 // Each that moves for a smaller dish leaves room for the next.
 test "no move for a smaller dish takes the room that a held branch could have" {
-  branches: List<(Site, Equipment?, Size?)> = [
-    (seeing([0, 2]), working_on(2), 0),
-    (marked(seeing([2])), working_on(2), none),
-    (seeing([1, 2, 4]), working_on(4), 2),
-    (seeing([2, 3, 4]), working_on(4), 3),
-    (seeing([0, 1]), none, 1),
-    (seeing([4]), none, 4),
-    (seeing([4]), none, 4),
-    (seeing([3]), none, none),
+  seated: List<(Branch, Size?)> = [
+    (seeing([0, 2]).working_on(2), 0),
+    (seeing([2]).marked().working_on(2), none),
+    (seeing([1, 2, 4]).working_on(4), 2),
+    (seeing([2, 3, 4]).working_on(4), 3),
+    (seeing([0, 1]), 1),
+    (seeing([4]), 4),
+    (seeing([4]), 4),
+    (seeing([3]), none),
   ]
 
-  scenario = scenario_of([2, 1, 1, 1, 2], branches.map(branch => branch.0))
-  survey = samples.survey_of(scenario, branches.map(branch => branch.1))
+  layout = Layout { capacities: [2, 1, 1, 1, 2], branches: seated.map(((branch, _)) => branch) }
+  survey = layout.survey()
   var plan = Plan(survey)
-  for site, (_, _, seat) in branches {
+  for site, (_, seat) in seated {
     correct(edit plan, site)
     plan.assign(site, seat else continue)
   }
 
-  expect_lasting(scenario, finish(plan, plan.groups.serving_order(survey)))
+  expect_lasting(layout, finish(plan, plan.groups.serving_order(survey)))
 }

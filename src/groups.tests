@@ -48,7 +48,7 @@ test "a mark doesn't change group 1, and a marked branch that's working comes ne
   expect groups.serving_order(survey) == [4, 1, 2, 0, 3]
 }
 
-test "with no installed.csv, every branch is new" {
-  groups = Groups(survey_of([samples.site()], none))
+test "with no installed.csv, or one with no rows, every branch is new" {
+  groups = Groups(survey_of([samples.site()], if each(false, true) { [none] } else { none }))
   expect groups.of(0) == :new and groups.home_of(0) is none
 }
