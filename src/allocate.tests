@@ -1,9 +1,9 @@
 import random { Rng }
+import ./fairness { expect_fair_and_lasting_plan, expect_lasting }
 import ./layouts { Branch, Layout, satellites_given, satellites_in, seeing }
-import ./model
 import ./plain
 import ./samples
-import ./scenario { Bandwidth, Capacity, Installed, Satellite, Scenario }
+import ./scenario { Bandwidth, Capacity, Satellite, Scenario }
 import ./work { Work }
 
 test "sites take the satellite with the smallest dish until it's full" {
@@ -505,139 +505,6 @@ fn rush(edit rng: Rng) -> Layout {
 
   rng.shuffle(edit branches)
   Layout { capacities, branches }
-}
-
-// A branch's bandwidth, and the other satellites that it could use.
-type Leaver = (Int, List<Int>)
-
-// Tries every way for some branches to stay or go straight to a satellite with room.
-fn most_freed_by(leavers: [Leaver], edit room: List<Int>) -> Int {
-  (bandwidth, others) = leavers.first() else return 0
-  var most = most_freed_by(leavers[1..], edit room)
-  for to in others.filter(to => room[to] >= bandwidth) {
-    room[to] -= bandwidth
-    most = max(most, bandwidth + most_freed_by(leavers[1..], edit room))
-    room[to] += bandwidth
-  }
-
-  most
-}
-
-// Whether there's a way for branches to free this much, and it's within the limit of eight.
-fn could_free(needed: Int, branches: [Leaver], take room: List<Int>) -> Bool {
-  leavers = branches.filter(((bandwidth, others)) => others.any(to => room[to] >= bandwidth))
-  leavers.size <= 8 and most_freed_by(leavers, edit room) >= needed
-}
-
-// Holds a plan to the rules for installed branches, without the planner's own groups or grades.
-fn expect_fair_plan(layout: Layout, given: [Size?]) {
-  (scenario, installed) = (layout.scenario(), layout.installed())
-  (prospects, sites) = (model.prospects_of(scenario), List.filled_by(given.size, site => site))
-  needs = scenario.sites.map(site => site.bandwidth)
-  homes: List<Size?> = sites.map(site => {
-    had = installed[site] else return none
-    prospect = prospects[site][had.satellite]
-    works = prospect.is_visible and prospect.spares[had.dish] >= scenario.sites[site].margin_db
-    if works { Int(had.satellite) } else { none }
-  })
-
-  can_visit = scenario.sites.map(site => site.can_visit == :yes)
-  satellites = List.filled_by(scenario.satellites.size, satellite => satellite)
-  usable = sites.map(site => satellites.filter(satellite => {
-    prospects[site][satellite].dish is not none and (can_visit[site] or homes[site] == satellite)
-  }))
-
-  // These count the groups as they're served, so the held branches have 2.
-  group_of = sites.map(site => {
-    home = homes[site] else return if installed[site] is none { 4 } else { 3 }
-    ahead =
-      sites.filter(other => homes[other] == home and (needs[other], other) <= (needs[site], site))
-    if ahead.sum(other => needs[other]) <= scenario.satellites[home].capacity { return 1 }
-    if can_visit[site] { 3 } else { 2 }
-  })
-
-  seated = satellites.map(satellite => sites.filter(site => given[site] == satellite))
-  room =
-    satellites.map(at => scenario.satellites[at].capacity - seated[at].sum(site => needs[site]))
-  can_leave =
-    sites.map(site => usable[site].any(to => given[site] != to and room[to] >= needs[site]))
-  leavers: List<Leaver> =
-    sites.map(site => (needs[site], usable[site].filter(to => given[site] != to)))
-  expect room.all(units => units >= 0)
-  for site in sites {
-    if homes[site] is some(home) and given[site] != home {
-      needed = needs[site] - room[home]
-      expect needed > 0
-      if group_of[site] == 2 {
-        expect not could_free(needed, seated[home].map(other => leavers[other]), room)
-
-        given_up = seated[home].filter(other => group_of[other] > 2).sum(other => needs[other])
-        earlier = seated[home].filter(other => group_of[other] <= 2)
-        expect not could_free(needed - given_up, earlier.map(other => leavers[other]), room)
-      }
-
-      if group_of[site] == 1 and given[site] is some(away) {
-        visited = seated[home].filter(other => homes[other] != home)
-        var with_its_seat = room
-        with_its_seat[away] += needs[site]
-
-        // The next plan would cut off one of group 1 that took a seat ahead of a held branch.
-        waiting =
-          sites.filter(each => group_of[each] == 2 and homes[each] == away and given[each] is none)
-        may_leave: List<Leaver> = visited.map(other => {
-          is_ahead = waiting.any(
-            held => group_of[other] == 1 and (needs[held], held) < (needs[other], other)
-          )
-          (needs[other], leavers[other].1.filter(to => to != away or not is_ahead))
-        })
-
-        expect not could_free(needed, may_leave, with_its_seat)
-      }
-
-      for other in seated[home] {
-        if group_of[site] == 1 and homes[other] != home and can_leave[other] {
-          expect room[home] + needs[other] < needs[site]
-        }
-      }
-    }
-
-    if given[site] is some(own) {
-      expect usable[site].has(own)
-      continue
-    }
-
-    expect group_of[site] != 1
-    for own in usable[site] {
-      expect room[own] < needs[site]
-      for later in group_of[site] + 1..=4 {
-        removable = seated[own].filter(other => group_of[other] == later)
-        expect room[own] + removable.sum(other => needs[other]) < needs[site]
-      }
-
-      for other in seated[own] {
-        expect not can_leave[other] or room[own] + needs[other] < needs[site]
-        expect group_of[other] != group_of[site] or (needs[other], other) < (needs[site], site)
-      }
-    }
-  }
-}
-
-fn expect_lasting(layout: Layout, confirmed: ConfirmedPlan) {
-  given = satellites_in(confirmed)
-  next: Installed = List.filled_by(given.size, site => work.equipment_after(confirmed, site))
-  later_survey = samples.survey_of(layout.scenario(), next)
-  later = make_plan(later_survey)
-  expect satellites_in(later) == given
-  for site, own in given { expect own is none or not Work(later, site).needs_visit() }
-}
-
-fn expect_fair_and_lasting_plan(layout: Layout) {
-  survey = layout.survey()
-  confirmed = make_plan(survey)
-  given = satellites_in(confirmed)
-  expect_fair_plan(layout, given)
-  expect given == model.satellites_of(layout.scenario(), layout.installed())
-  expect_lasting(layout, confirmed)
 }
 
 test "a plan around installed dishes is fair, and planning again from it calls for no visit" (

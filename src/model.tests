@@ -40,8 +40,10 @@ fn moves_sooner(a: Mover, b: Mover) -> Bool { (a.growth, a.site) < (b.growth, b.
 
 data Move { site: Size, satellite: Size }
 
-// The group that's served between 1 and 2.
-const held = 0
+// As README.md has them, in the order that they're served.
+pub type Group = group_1 | held | group_2 | group_3
+
+pub fn Group.is_after(self, other: Group) -> Bool { Int(self) > Int(other) }
 
 // A site's own satellite, and the one that it's on.
 type Detour = (Size?, Size?)
@@ -52,7 +54,7 @@ type Planner {
   prospects: List<List<Prospect>>,
   given: List<Size?>,
   room: List<Int>,
-  group_of: List<Int>,
+  group_of: List<Group>,
 
   // These decide the order of the changes that cross between groups.
   failures: List<List<List<Int>>> = [],  // By satellite, the room whenever a held site failed.
@@ -189,7 +191,7 @@ fn Planner.make_room_for(edit self, site: Size) -> Size? {
 }
 
 fn Planner.give_room_to_held(edit self, order: [Size]) {
-  for site in order.filter(site => @group_of[site] == held and @given[site] is none) {
+  for site in order.filter(site => @group_of[site] == :held and @given[site] is none) {
     @assign(site, @better_satellite(site) else continue)
   }
 }
@@ -285,14 +287,14 @@ Exit is Ordered
 
 // None of group 1 may go ahead of a held site that's left out.
 fn Planner.exits(self, own: Size) -> List<Exit> {
-  left_out = indexes(@given.size).filter(site => @group_of[site] == held and @given[site] is none)
+  left_out = indexes(@given.size).filter(site => @group_of[site] == :held and @given[site] is none)
   var exits = List<Exit>()
   for site, given in @given {
     if given != own { continue }
     had = @diameter(site, own) else panic("the site can use its satellite")
     for to, room in @room {
       if to == own or room < @bandwidth(site) { continue }
-      is_ahead = @group_of[site] == 1 and left_out.any(other => {
+      is_ahead = @group_of[site] == :group_1 and left_out.any(other => {
         @home(other) == to and (@bandwidth(other), other) < (@bandwidth(site), site)
       })
 
@@ -310,7 +312,7 @@ fn Planner.exits(self, own: Size) -> List<Exit> {
 // Gives room to the first site that's left out, or that's of group 1 and off its own satellite.
 fn Planner.give_room(edit self, order: [Size]) -> Bool {
   for site in order {
-    is_due = if @group_of[site] == 1 {
+    is_due = if @group_of[site] == :group_1 {
       @home(site) is some(home) and @bandwidth(site) <= @room[home]
     } else {
       @given[site] is none
@@ -358,7 +360,7 @@ fn Planner.displace(edit self, order: [Size], count: Size) -> Bool {
     var ways = List<(Size, Size, List<Size>)>()
     for own, room in @room {
       if @diameter(site, own) is none { continue }
-      for group in [3, 2, @group_of[site]] {
+      for group in [Group.group_3, :group_2, @group_of[site]] {
         later = turns_on[own].filter(other => other > turn and @group_of[order[other]] == group)
         if room + later.sum(other => @bandwidth(order[other])) >= @bandwidth(site) {
           ways.push((later[later.size - 1], own, later))
@@ -474,7 +476,7 @@ fn Planner.keep_connected(edit self, site: Size) -> Bool {
 
   (given, room) = (@given, @room)
   for other, own in given {
-    if own == @home(site) and @group_of[other] >= 2 { @unassign(other) }
+    if own == @home(site) and @group_of[other].is_after(:held) { @unassign(other) }
   }
 
   if @clear_way_home(site, may_add_visits: true) { return true }
@@ -493,7 +495,7 @@ fn Planner.has_new_room(self, own: Size) -> Bool {
 // Keeps the first held site that can be kept, of the first on each satellite.
 fn Planner.keep_one(edit self, order: [Size]) -> Bool {
   var tried = Set<Size>()
-  for site in order.filter(site => @group_of[site] == held and @given[site] is none) {
+  for site in order.filter(site => @group_of[site] == :held and @given[site] is none) {
     home = @home(site) else panic("it's working")
     if not tried.add(home) { continue }
     if @has_new_room(home) and @keep_connected(site) {
@@ -528,7 +530,7 @@ fn Planner.bring_home(edit self, order: [Size], site: Size) -> Bool {
 
 fn Planner.bring_new_home(edit self, order: [Size]) -> Bool {
   var has_changed = false
-  for site in order.filter(site => @group_of[site] == 1 and not @stuck.has(site)) {
+  for site in order.filter(site => @group_of[site] == :group_1 and not @stuck.has(site)) {
     if @bring_home(order, site) { has_changed = true }
   }
 
@@ -579,7 +581,7 @@ fn Planner.rearrange(edit self, order: [Size]) {
   @forget_failures()
   var has_handed_out = false
   loop {
-    while @seat_one(order, order.count(site => @group_of[site] <= 1))
+    while @seat_one(order, order.count(site => not @group_of[site].is_after(:held)))
       or @seat_held(order)
       or @seat_one(order, order.size)
       or @bring_new_home(order)
@@ -601,7 +603,7 @@ fn planned(scenario: Scenario, installed: Installed?) -> Planner {
     prospects: prospects_of(scenario),
     given: List.filled(scenario.sites.size, none),
     room: scenario.satellites.map(satellite => satellite.capacity),
-    group_of: List.filled(scenario.sites.size, 3),
+    group_of: List.filled(scenario.sites.size, Group.group_3),
     movers: List.filled_by(count, _ => Map()),
     is_packed: List.filled(count, false),
     is_closed: List.filled(count, false),
@@ -611,16 +613,16 @@ fn planned(scenario: Scenario, installed: Installed?) -> Planner {
   for site in order {
     if planner.home(site) is some(home) and planner.bandwidth(site) <= planner.room[home] {
       planner.assign(site, home)
-      planner.group_of[site] = 1
+      planner.group_of[site] = :group_1
     } else if planner.home(site) is not none and planner.is_marked(site) {
-      planner.group_of[site] = held
+      planner.group_of[site] = :held
     } else if planner.equipment(site) is not none {
-      planner.group_of[site] = 2
+      planner.group_of[site] = :group_2
     }
   }
 
-  var served = order.filter(site => planner.group_of[site] == 1)
-  for group in [held, 2, 3] {
+  var served = order.filter(site => planner.group_of[site] == :group_1)
+  for group in [Group.held, :group_2, :group_3] {
     members = order.filter(site => planner.group_of[site] == group)
     planner.serve(members)
     served.extend(members)
