@@ -1,6 +1,6 @@
 // Slow, textbook versions of the vector loops, one site at a time. They share no code with them.
 import math { pi }
-import ./scenario { Dish, Satellite, Site }
+import ./scenario { Dish, Satellite, Scenario, Site }
 
 pub data Look { azimuth: F64, elevation: F64, distance_km: F64 }
 
@@ -78,4 +78,11 @@ pub fn spare_db(site: Site, satellite: Satellite, dish: Dish, seen: Look) -> F64
   10.0 * (watts_per_square_meter * area / noise_watts).log10()
     - absorbed_db
     - satellite.required_cn_db
+}
+
+// Returns the first and smallest dish that works.
+pub fn smallest_dish(scenario: Scenario, site: Size, satellite: Size) -> Size? {
+  (place, craft) = (scenario.sites[site], scenario.satellites[satellite])
+  seen = look(place, craft.longitude)
+  scenario.dishes.find_where(dish => spare_db(place, craft, dish, seen) >= F64(place.margin_db))
 }
